@@ -1,0 +1,20 @@
+// A triangle mesh as it's read or written, before anything is known about its shape.
+import vectors { Vec3 }
+
+pub type Point = Vec3<F64>
+
+// Corners are numbered with 32 bits, which halves the memory that the hot loops touch.
+pub const max_faces = 0xffff_ffff / 3
+pub const max_vertices = 0xffff_ffff
+
+// Face f has the corners 3f, 3f + 1 and 3f + 2, which go counterclockwise as seen from its front.
+pub data Mesh {
+  points: List<Point> = [],
+  corners: List<u32> = [],  // The vertex at each corner, as an index into `points`.
+}
+
+pub fn Mesh.face_count(self) -> Size { @corners.size / 3 }
+
+pub fn Mesh.add_face(edit self, a: Int, b: Int, c: Int) {
+  @corners.extend([u32(a), u32(b), u32(c)])
+}

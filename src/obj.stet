@@ -1,0 +1,94 @@
+// Reads and writes Wavefront OBJ files. Only the `v` and `f` lines matter here.
+import vectors { vec3 }
+import ./mesh { Mesh, Point, max_faces, max_vertices }
+
+pub table Problem | message: Str {
+  bad_vertex      | "a vertex needs three finite numbers"
+  bad_face        | "a face needs whole vertex numbers"
+  not_triangle    | "this face isn't a triangle"
+  no_such_vertex  | "this face names a vertex that isn't in the file"
+  too_large       | "the mesh is too large to number with 32 bits"
+}
+
+pub data BadLine { line_number: Int, problem: Problem }
+
+BadLine is Shown {
+  fn text(self) -> Text { "line {@line_number}: {@problem.message}" }
+}
+
+const byte_order_mark: [u8; 3] = [0xef, 0xbb, 0xbf]
+
+pub fn parse(input: [u8]) -> Mesh fails BadLine {
+  var mesh = Mesh {}, line_number = 0
+
+  // A face may come before its vertices, so the highest one that's named is checked at the end.
+  var highest_vertex = -1, highest_line = 0
+  for line in (input.strip_prefix(byte_order_mark) else input).split('\n') {
+    line_number += 1
+    var words = line[..line.find_or_end('#')].words()
+    keyword = words.next() else continue
+    {
+      if keyword == "v" {
+        if mesh.points.size == max_vertices { fail Problem.too_large }
+        mesh.points.push(parse_point(edit words))
+      } else if keyword == "f" {
+        if mesh.face_count() == max_faces { fail Problem.too_large }
+        for _ in 0..3 {
+          word = words.next() else fail Problem.not_triangle
+          vertex = parse_corner(word, mesh.points.size)
+          if vertex > highest_vertex { (highest_vertex, highest_line) = (vertex, line_number) }
+          mesh.corners.push(vertex)
+        }
+
+        if words.next() is not none { fail Problem.not_triangle }
+      }
+    } catch problem {
+      fail BadLine { line_number, problem }
+    }
+  }
+
+  if highest_vertex >= mesh.points.size {
+    fail BadLine { line_number: highest_line, problem: :no_such_vertex }
+  }
+
+  mesh
+}
+
+fn parse_point(edit words: ByteWordParts) -> Point {
+  x = parse_coordinate(words.next())
+  y = parse_coordinate(words.next())
+  z = parse_coordinate(words.next())
+
+  // Some programs add a weight or a color, which isn't kept.
+  while words.next() is some(extra) { _ = parse_coordinate(extra) }
+  vec3(x, y, z)
+}
+
+fn parse_coordinate(word: [u8]?) -> F64 {
+  number = word?.to_float() else fail Problem.bad_vertex
+  if not number.is_finite() { fail Problem.bad_vertex }
+  number
+}
+
+// Reads `7`, `7/2` or `7/2/5` as the seventh vertex, and `-1` as the latest one.
+fn parse_corner(word: [u8], vertices_so_far: Size) -> u32 {
+  number = word[..word.find_or_end('/')].to_int() else fail Problem.bad_face
+  u32.of(if number < 0 { vertices_so_far + number } else { number - 1 })
+    else fail Problem.no_such_vertex
+}
+
+// Passes the file to `add` a line at a time. Each number reads back exactly as it was.
+pub fn write<E>(mesh: Mesh, add: fn([u8]) fails E) {
+  var line = ""
+  for point in mesh.points {
+    line.clear()
+    line.add("v {point.x} {point.y} {point.z}\n")
+    add(line)
+  }
+
+  for face in mesh.corners.chunks(3) {
+    line.clear()
+    line.add("f {Int(face[0]) + 1} {Int(face[1]) + 1} {Int(face[2]) + 1}\n")
+    add(line)
+  }
+}

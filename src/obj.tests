@@ -1,0 +1,55 @@
+fn written(mesh: Mesh) -> List<u8> {
+  var output = List<u8>()
+  write(mesh, piece => output.extend(piece))
+  output
+}
+
+const three_points = "v 0 0 0\nv 1.5 0 0\nv 0 -2 0.1\n"
+
+test "a plain file is written back as it was" {
+  text = three_points + "f 1 2 3\nf 1 3 2\n"
+  expect parse(text).corners == [0, 1, 2, 0, 2, 1]
+  expect written(parse(text)) == text.bytes
+}
+
+test "what other programs add is passed over" {
+  text = "\u{feff}v 0 0 0 1\r\n# a comment\r\n\r\no thing\nv\t+1.5 0 0 0.2 0.3 0.4\nvn 0 0 1\n"
+    + "  v 0 -2e0 .1 # here too\nvt 0 1\ns off\nf 1/1 2//1 -1/1/1"
+  expect parse(text) == parse(three_points + "f 1 2 3\n")
+}
+
+test "a face may come before its vertices" {
+  expect parse("f 1 2 3\n" + three_points) == parse(three_points + "f 1 2 3\n")
+}
+
+test "a bad line is named" {
+  (line, problem) = each(
+    ("v 1 2", Problem.bad_vertex),
+    ("v 1 2 x", Problem.bad_vertex),
+    ("v 1 2 3 x", Problem.bad_vertex),
+    ("v 1 2 nan", Problem.bad_vertex),
+    ("v 1 2 1e999", Problem.bad_vertex),
+    ("f 1 2", Problem.not_triangle),
+    ("f 1 2 3 1", Problem.not_triangle),
+    ("f 1 2 3.0", Problem.bad_face),
+    ("f 1 2 0", Problem.no_such_vertex),
+    ("f 1 2 4", Problem.no_such_vertex),
+    ("f 1 2 -4", Problem.no_such_vertex),
+    ("f 1 2 4294967299", Problem.no_such_vertex),
+    ("f 1 2 -9223372036854775808", Problem.no_such_vertex),
+  )
+  _ = parse("{three_points}{line}\nf 1 2 3\n") catch e {
+    expect e == BadLine { line_number: 4, problem }
+    return
+  }
+
+  expect false
+}
+
+test "every finite number reads back exactly" (bits: u64, ordinary: F64) {
+  for number in [F64.from_bits(bits), ordinary] {
+    if not number.is_finite() { continue }
+    mesh = Mesh { points: [vec3(number, -number, number / 3.0)] }
+    expect parse(written(mesh)) == mesh
+  }
+}
