@@ -18,3 +18,12 @@ pub fn Mesh.face_count(self) -> Size { @corners.size / 3 }
 pub fn Mesh.add_face(edit self, a: Int, b: Int, c: Int) {
   @corners.extend([u32(a), u32(b), u32(c)])
 }
+
+// An edge has the number of the corner that it starts at, and ends at the next corner of its face.
+pub fn next(corner: u32) -> u32 {
+  if corner % 3 == 2 { corner - 2 } else { corner + 1 }
+}
+
+pub fn previous(corner: u32) -> u32 {
+  if corner % 3 == 0 { corner + 2 } else { corner - 1 }
+}

@@ -1,0 +1,50 @@
+// Meshes for the tests of several modules.
+import random
+import vectors { vec3 }
+import ./mesh { Mesh }
+
+pub type Face = [Int; 3]
+
+pub const tetrahedron: List<Face> = [[0, 1, 2], [0, 3, 1], [1, 3, 2], [2, 3, 0]]
+
+// Puts each vertex at a place of its own, in no particular shape.
+pub fn mesh_of(faces: [Face]) -> Mesh {
+  var mesh = Mesh {}, rng = random.new(faces.size)
+  for face in faces { mesh.add_face(face[0], face[1], face[2]) }
+  for _ in 0..=Int(mesh.corners.max() else 0) {
+    mesh.points.push(vec3(rng.float(), rng.float(), rng.float()))
+  }
+
+  mesh
+}
+
+// Grows a tetrahedron by splitting faces and flipping edges, which can reach every triangulation of
+// a sphere. Then it shuffles the faces, their first corners and the vertex numbers.
+pub fn random_sphere(seed: Int, extra_vertices: Int) -> List<Face> {
+  var rng = random.new(seed), faces = copy tetrahedron
+  for vertex in 4..4 + extra_vertices {
+    [a, b, c] = faces.swap_remove(rng.below(faces.size))
+    faces.extend([[a, b, vertex], [b, c, vertex], [c, a, vertex]])
+    for _ in 0..rng.below(5) { flip_edge(edit faces, rng.below(faces.size), rng.below(3)) }
+  }
+
+  var names = List.filled_by(4 + extra_vertices, vertex => vertex)
+  rng.shuffle(edit names)
+  rng.shuffle(edit faces)
+  faces.map(face => turned([names[face[0]], names[face[1]], names[face[2]]], rng.below(3)))
+}
+
+pub fn turned(face: Face, first: Int) -> Face {
+  [face[first], face[(first + 1) % 3], face[(first + 2) % 3]]
+}
+
+// Swaps the diagonal of two neighboring faces, unless the other diagonal is an edge already.
+fn flip_edge(edit faces: List<Face>, index: Int, side: Int) {
+  [a, b, c] = turned(faces[index], side)
+  other = faces.find_where(face => face.has(a) and face.has(b) and not face.has(c))
+    else panic("every edge has two faces")
+  d = faces[other].sum() - a - b
+  if faces.any(face => face.has(c) and face.has(d)) { return }
+  faces[index] = [c, a, d]
+  faces[other] = [d, b, c]
+}
