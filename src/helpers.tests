@@ -48,3 +48,24 @@ fn flip_edge(edit faces: List<Face>, index: Int, side: Int) {
   faces[index] = [c, a, d]
   faces[other] = [d, b, c]
 }
+
+// A mesh's triangles by position, in a form that ignores the order of the faces, which corner comes
+// first and how the vertices are numbered, but not which way a face faces.
+pub fn triangles_of(mesh: Mesh) -> List<List<u64>> {
+  var triangles = List<List<u64>>()
+  for face in mesh.corners.chunks(3) {
+    turns = List.filled_by(3, first => {
+      var numbers = List<u64>()
+      for corner in first..first + 3 {
+        point = mesh.points[face[corner % 3]]
+        numbers.extend([point.x, point.y, point.z].map(x => (x + 0.0).bits()))
+      }
+
+      numbers
+    })
+
+    triangles.push(turns.sorted()[0])
+  }
+
+  triangles.sorted()
+}
