@@ -1,0 +1,120 @@
+// The .peel file, which has these parts in order:
+//
+//   5 bytes     "PEEL" and the version, which is 1
+//   4 bytes     the number of faces, F, little-endian
+//   2F - 1 bits the steps of the spiral, highest bit first, padded with zeros to a whole byte
+//   some bytes  the F / 2 + 2 positions, as positions.stet describes
+//   4 bytes     the CRC-32 of all the above, little-endian
+//
+// About half of the steps create a vertex, so that step takes one bit, and the others take three.
+import crc
+import cursor
+import cursor/bits
+import ./mesh { Mesh, max_faces }
+import ./positions
+import ./spiral { Step }
+import ./surface { Surface }
+
+const magic = "PEEL"
+const version = 1
+
+// A surface that was rebuilt from its bits, so its faces are in the spiral's order.
+pub type Peel { pub readonly surface: Surface }
+
+pub table Damage  | message: Str {
+  not_peel        | "this isn't a .peel file"
+  unknown_version | "this version of the .peel format isn't known"
+  bad_checksum    | "the file is damaged or cut short"
+  bad_size        | "the file's size doesn't match its number of faces"
+  bad_steps       | "the file's bits don't describe a closed surface"
+  bad_positions   | "the file's vertex positions aren't valid"
+}
+
+pub fn encode(surface: Surface) -> List<u8> {
+  recorded = spiral.record(surface)
+  var output = copy magic.bytes
+  output.push(version)
+  output.put_le32(u32(surface.mesh.face_count()))
+  output.extend(pack(recorded.steps))
+  positions.write(recorded.points, edit output)
+  output.put_le32(crc.crc32(0, output))
+  output
+}
+
+pub fn decode(file: [u8]) -> Peel fails Damage {
+  var input = cursor.new(checked_contents(file))
+  mesh = read_mesh(edit input) catch e {
+    fail match e {
+      cursor.Error { kind: :truncated, .. } => Damage.bad_size
+      cursor.Error(_) | positions.BadPositions(_) => Damage.bad_positions
+      spiral.BadSteps(_) => Damage.bad_steps
+    }
+  }
+
+  if not input.is_at_end() { fail :bad_size }
+
+  // Steps that weren't recorded from a surface can close up with an edge that's used twice.
+  Peel { surface: Surface.of(mesh) catch _ { fail :bad_steps } }
+}
+
+// Returns what's between the version and the checksum.
+fn checked_contents(file: [u8]) -> [u8] fails Damage {
+  if not file.starts_with(magic) { fail :not_peel }
+  (start, end) = (magic.size + 1, file.size - 4)
+  if end < start { fail :bad_checksum }
+  if file[magic.size] != version { fail :unknown_version }
+  if crc.crc32(0, file[..end]) != file.load_le32(end) { fail :bad_checksum }
+  file[start..end]
+}
+
+fn read_mesh(edit input: cursor.Cursor) -> Mesh {
+  face_count = Int(input.le32())
+  if not 2 <= face_count <= max_faces { fail spiral.BadSteps {} }
+  corners = spiral.replay(unpack(input.bytes(connectivity_size(face_count)), face_count - 1))
+  Mesh { points: positions.read(edit input, face_count / 2 + 2), corners }
+}
+
+// How many of a file's bytes say how the faces are joined.
+pub fn connectivity_size(face_count: Size) -> Size { (2 * face_count + 6) / 8 }
+
+// Returns a step's bits, and how many there are.
+table code_of(step: Step) -> (Int, Int) {
+  :create => (0b0, 1)
+  :split  => (0b100, 3)
+  :right  => (0b101, 3)
+  :left   => (0b110, 3)
+  :end    => (0b111, 3)
+}
+
+const step_starting_with: [Step; 8] = [
+  :create,
+  :create,
+  :create,
+  :create,
+  :split,
+  :right,
+  :left,
+  :end,
+]
+
+fn pack(steps: [Step]) -> List<u8> {
+  var writer = bits.Writer.new()
+  for step in steps {
+    (code, width) = code_of(step)
+    writer.put(code, width)
+  }
+
+  writer.finish()
+}
+
+fn unpack(packed: [u8], count: Size) -> List<Step> fails spiral.BadSteps {
+  var steps = List<Step>(), reader = bits.reader(packed)
+  for _ in 0..count {
+    step = step_starting_with[reader.peek() >> 61]
+    reader.skip(code_of(step).1) catch _ { fail spiral.BadSteps {} }
+    steps.push(step)
+  }
+
+  if reader.align() != 0 { fail spiral.BadSteps {} }
+  steps
+}
