@@ -3,11 +3,15 @@ import cli
 import io
 import system
 import ./obj
+import ./peel { Peel }
 import ./samples
+import ./surface { Surface }
 
 // Packs a closed triangle mesh into about two bits a face, and unfolds it into a paper pattern.
 type Command =
   | sample(shape: samples.Shape, Sample)  // write a sample shape as OBJ
+  | encode(file: cli.FileOrDash, Encode)  // pack an OBJ file into a .peel file
+  | decode(file: cli.FileOrDash, Decode)  // turn a .peel file back into OBJ
 
 Command is cli.Cli
 
@@ -16,17 +20,49 @@ data Sample {
   out: cli.File?,           // where to write, in place of standard output
 }
 
-Sample is cli.Cli { detail as "-d --detail N", out as "-o --out FILE" }
-
-table Stage | exit_code: u8 {
-  writing   | 3
+data Encode {
+  out: cli.File,  // where to write
 }
 
-data Failure { stage: Stage, message: Text }
+data Decode {
+  out: cli.File?,  // where to write, in place of standard output
+}
+
+Sample is cli.Cli { detail as "-d --detail N", out as "-o --out FILE" }
+Encode is cli.Cli { out as "-o --out FILE" }
+Decode is cli.Cli { out as "-o --out FILE" }
+
+table Cause  | exit_code: u8 {
+  refused    | 1
+  cant_start | 2
+  cant_write | 3
+}
+
+data Failure { cause: Cause, message: Text }
+
+fn failure(cause: Cause, take message: Text) -> Failure { Failure { cause, message } }
+
+// Reads standard input if there's no path. Fails if writing to `out` would destroy the input.
+fn read_input(path: Path?, out: Path?) -> List<u8> {
+  {
+    if path is some(source) and out is some(target) and io.is_same_file(source, target) {
+      fail failure(:cant_start, "the output would replace the input")
+    }
+
+    io.reader_or_stdin(path).read_all()
+  } catch io.Error(e) {
+    fail failure(:cant_start, "{e}")
+  }
+}
+
+fn read_peel(path: Path?, out: Path?) -> Peel {
+  file = read_input(path, out)
+  peel.decode(file) catch damage { fail failure(:refused, damage.message) }
+}
 
 // A file is replaced whole or not at all.
 fn write_output(out: Path?, fill: fn(fn([u8]) fails io.Error) fails io.Error) {
-  io.save_or_print(out, fill) catch e { fail Failure { stage: :writing, message: "{e}" } }
+  io.save_or_print(out, fill) catch e { fail failure(:cant_write, "{e}") }
 }
 
 fn sample(shape: samples.Shape, options: Sample) {
@@ -34,14 +70,36 @@ fn sample(shape: samples.Shape, options: Sample) {
   write_output(options.out?.path(), add => obj.write(mesh, add))
 }
 
+fn encode(path: Path?, out: Path) {
+  text = read_input(path, out)
+  mesh = obj.parse(text) catch e { fail failure(:refused, "{e}") }
+  surface = Surface.of(mesh) catch e { fail failure(:refused, "{e}") }
+  file = peel.encode(surface)
+  write_output(out, add => add(file))
+
+  faces = surface.mesh.face_count()
+  connectivity = peel.connectivity_size(faces)
+  io.print_error(
+    "{faces.with_commas()} faces in {file.size.with_commas()} bytes, of which connectivity takes "
+      + "{connectivity.with_commas()} ({(F64(8 * connectivity) / F64(faces)).to_fixed(2)} bits a face)"
+  )
+}
+
+fn decode(path: Path?, out: Path?) {
+  decoded = read_peel(path, out)
+  write_output(out, add => obj.write(decoded.surface.mesh, add))
+}
+
 fn main() -> u8 {
   command = cli.read<Command>("peel") catch e { return cli.report(e) }
   {
     match command {
       :sample(shape, options) => sample(shape, options)
+      :encode(file, options) => encode(file.path(), options.out.path())
+      :decode(file, options) => decode(file.path(), options.out?.path())
     }
-  } catch failure {
-    return io.report(failure.stage.exit_code, "peel: {system.unquoted_line(failure.message)}")
+  } catch e {
+    return io.report(e.cause.exit_code, "peel: {system.unquoted_line(e.message)}")
   }
 
   0

@@ -1,5 +1,5 @@
 // These tests run the real main on a simulated machine.
-import server/scenarios { CommandResult, read_file, run_command }
+import server/scenarios { CommandResult, check_all_or_nothing, read_file, run_command, write_file }
 
 const tetrahedron = """
   v 1 1 1
@@ -34,5 +34,62 @@ test "a wrong command line exits with 2, and output that can't be written with 3
 
     expect run_command("sample cube -o no/out.obj")
       == CommandResult { exit_code: 3, stderr: "peel: \"no/out.obj\": no such file or folder\n" }
+  })
+}
+
+fn refusal(message: Str) -> CommandResult {
+  CommandResult { exit_code: 1, stderr: "peel: {message}\n" }
+}
+
+test "a mesh is encoded and decoded" with scenarios {
+  with_tool(() => {
+    summary = "4 faces in 27 bytes, of which connectivity takes 1 (2.00 bits a face)\n"
+    expect run_command("encode in.obj -o a.peel") == CommandResult { stderr: summary }
+    expect run_command("encode - -o b.peel", input: tetrahedron)
+      == CommandResult { stderr: summary }
+
+    decoded = "v 1 1 1\nv 1 -1 -1\nv -1 1 -1\nv -1 -1 1\nf 1 2 3\nf 1 3 4\nf 4 3 2\nf 4 2 1\n"
+    expect run_command("decode a.peel") == CommandResult { stdout: decoded }
+    expect run_command("decode b.peel -o out.obj") == CommandResult {}
+    expect read_file("out.obj") == decoded
+  })
+}
+
+test "input that's refused exits with 1, and leaves the output alone" with scenarios {
+  with_tool(() => {
+    write_file("out", "as it was")
+    torus = run_command("sample torus").stdout
+    for (input, message) in [
+      (torus, "the mesh has 1 handle"),
+      (
+        tetrahedron.replace("f 1 2 3\n", ""),
+        "the mesh has a hole, beside the edge from vertex 2 to vertex 1",
+      ),
+      (tetrahedron + "v 5 5 5\nv 6 5 5\nf 4 5 6\nf 4 6 5\n", "the mesh is pinched at vertex 4"),
+      (tetrahedron + "f 1 2 3 4\n", "line 9: this face isn't a triangle"),
+    ] {
+      expect run_command("encode - -o out", input: input) == refusal(message)
+    }
+
+    expect run_command("encode out -o other") == refusal("the mesh has no faces")
+    expect run_command("decode in.obj -o out") == refusal("this isn't a .peel file")
+    expect read_file("out") == "as it was"
+  })
+}
+
+test "a missing input exits with 2, and so does one that would be overwritten" with scenarios {
+  with_tool(() => {
+    expect run_command("decode x")
+      == CommandResult { exit_code: 2, stderr: "peel: \"x\": no such file or folder\n" }
+    expect run_command("encode in.obj -o ./in.obj")
+      == CommandResult { exit_code: 2, stderr: "peel: the output would replace the input\n" }
+    expect read_file("in.obj") == tetrahedron
+  })
+}
+
+test "whatever fails, a saved file is the old one or the new one" with scenarios {
+  with_tool(() => {
+    _ = run_command("encode - -o a.peel", input: run_command("sample cube").stdout)
+    check_all_or_nothing("encode in.obj -o a.peel", reads: ["decode a.peel"])
   })
 }
