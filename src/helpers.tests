@@ -1,6 +1,6 @@
 // Meshes for the tests of several modules.
 import random
-import vectors { vec3 }
+import vectors { Vec2, vec3 }
 import ./mesh { Mesh }
 
 pub type Face = [Int; 3]
@@ -68,4 +68,31 @@ pub fn triangles_of(mesh: Mesh) -> List<List<u64>> {
   }
 
   triangles.sorted()
+}
+
+// The area that two convex, counterclockwise polygons share. It clips one by the other, so it has
+// nothing in common with the program's own test for overlap.
+pub fn shared_area(a: [Vec2<F64>], b: [Vec2<F64>]) -> F64 {
+  var inside = copy a
+  for index, from in b {
+    along = b[(index + 1) % b.size] - from
+    var kept = List<Vec2<F64>>()
+    for at, p in inside {
+      q = inside[(at + 1) % inside.size]
+      (p_side, q_side) = (along.cross(p - from), along.cross(q - from))
+      if p_side >= 0.0 { kept.push(p) }
+      if (p_side < 0.0) != (q_side < 0.0) { kept.push(p.mix(q, p_side / (p_side - q_side))) }
+    }
+
+    inside = kept
+  }
+
+  min(area_of(inside), area_of(b))
+}
+
+// This is negative if the polygon goes clockwise.
+pub fn area_of(polygon: [Vec2<F64>]) -> F64 {
+  var total = 0.0
+  for at, spot in polygon { total += spot.cross(polygon[(at + 1) % polygon.size]) / 2.0 }
+  total
 }

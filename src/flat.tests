@@ -1,0 +1,46 @@
+import ./helpers { area_of, shared_area }
+
+// On so small a grid, triangles often share an edge or a corner.
+type OnGrid = Int where 0 <= it <= 4
+
+fn triangle(corners: [(OnGrid, OnGrid); 3]) -> List<Spot> {
+  spots: List<Spot> = corners.map(((x, y)) => vec2(F64(x), F64(y)))
+  if area_of(spots) < 0.0 { spots.reversed() } else { spots }
+}
+
+test "triangles overlap just when they share some area" (
+  first: [(OnGrid, OnGrid); 3],
+  others: List<[(OnGrid, OnGrid); 3]>,
+  turn: Turn,
+) {
+  a = triangle(first).map(spot => turned(spot, turn))
+  var footprint = Footprint.new()
+  footprint.add(a)
+  for other in others {
+    b = triangle(other).map(spot => turned(spot, turn))
+    if area_of(a) < 0.1 or area_of(b) < 0.1 { continue }
+    expect overlaps(a, b) == (shared_area(a, b) > 1e-9)
+    expect footprint.is_clear_of(b) == not overlaps(a, b)
+  }
+}
+
+test "a triangle with no area overlaps what it crosses, and not what it lies beside" {
+  solid = triangle([(0, 0), (4, 0), (0, 4)])
+  expect overlaps(solid, triangle([(0, 0), (1, 1), (4, 4)]))
+  expect overlaps(solid, triangle([(1, 1), (1, 1), (1, 1)]))
+  expect not overlaps(solid, triangle([(0, 0), (2, 0), (4, 0)]))
+}
+
+test "turning keeps a shape's area, and doesn't mirror it" {
+  turn = each(0..turn_count)
+  expect area_of(triangle([(1, 0), (4, 0), (1, 4)]).map(s => turned(s, turn))).is_near(6.0, 1e-9)
+}
+
+test "a piece fits if any turn of it does" {
+  room: Spot = vec2(100, 200)
+  start = Reach.of(vec2(500, 500))
+  expect start.including(vec2(699, 500)).fits(room)
+  expect start.including(vec2(715, 500)).fits(room)  // Only on a slant.
+  expect not start.including(vec2(725, 500)).fits(room)
+  expect not start.including(vec2(650, 500)).including(vec2(575, 630)).fits(room)
+}
