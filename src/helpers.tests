@@ -2,6 +2,8 @@
 import random
 import vectors { Vec2, vec3 }
 import ./mesh { Mesh }
+import ./peel { Peel }
+import ./surface { Surface }
 
 pub type Face = [Int; 3]
 
@@ -95,4 +97,14 @@ pub fn area_of(polygon: [Vec2<F64>]) -> F64 {
   var total = 0.0
   for at, spot in polygon { total += spot.cross(polygon[(at + 1) % polygon.size]) / 2.0 }
   total
+}
+
+pub fn peeled(mesh: Mesh) -> Peel { peel.decode(peel.encode(Surface.of(mesh))) }
+
+// A random sphere whose vertices are on a coarse grid, so that many are in line or at the same
+// place.
+pub fn degenerate_mesh(seed: Int, extra_vertices: Int) -> Mesh {
+  var mesh = mesh_of(random_sphere(seed, extra_vertices))
+  for edit point in mesh.points { point = point.map(x => (x * 2.0).round() / 2.0) }
+  mesh
 }

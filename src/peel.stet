@@ -21,6 +21,13 @@ const version = 1
 // A surface that was rebuilt from its bits, so its faces are in the spiral's order.
 pub type Peel { pub readonly surface: Surface }
 
+// Returns the face that the spiral reached by crossing this edge, if it did cross it outward.
+pub fn Peel.face_entered_by(self, edge: u32) -> u32? {
+  twin = @surface.twins[edge]
+  is_gate = twin % 3 == 0 and twin > 0
+  if is_gate { twin / 3 } else { none }
+}
+
 pub table Damage  | message: Str {
   not_peel        | "this isn't a .peel file"
   unknown_version | "this version of the .peel format isn't known"
