@@ -1,0 +1,79 @@
+import vectors { vec2 }
+import ./helpers { area_of, degenerate_mesh, mesh_of, peeled, random_sphere, shared_area }
+import ./mesh { Mesh }
+import ./samples
+
+type Small = Int where 0 <= it <= 60
+
+// Checks every rule about seams, and returns them.
+fn checked_seams(mesh: Mesh, scale: F64) -> List<Seam> {
+  peel = peeled(mesh)
+  points = peel.surface.mesh.points.map(point => point * scale)
+  net = strips.unfold(peel, points, vec2(180, 260))
+  seams = plan(peel.surface, points, net)
+
+  var numbers = List<Int>()
+  for edge, twin in peel.surface.twins {
+    match (seams[edge].join, seams[twin].join) {
+      (:fold, :fold) => {
+        expect net.pieces.any(faces => faces.has(u32(edge / 3)) and faces.has(twin / 3))
+        expect (net.spots[edge] - net.spots[next(twin)]).length() <= hair
+      }
+      (:cut(number, tab), :cut(twin_number, twin_tab)) => {
+        expect number == twin_number and (tab is none or twin_tab is none)
+        if tab is some(spots) {
+          expect spots[0] == net.spots[edge] and spots[3] == net.spots[next(u32(edge))]
+          expect area_of(spots) > 1.0
+        }
+
+        numbers.push(number)
+      }
+      else => expect false
+    }
+  }
+
+  expect numbers.sorted() == List.filled_by(numbers.size, index => index / 2 + 1)
+  for faces in net.pieces {
+    polygons = polygons_of(faces, net, seams)
+    for index in faces.size..polygons.size {
+      for other in polygons[..index] { expect shared_area(polygons[index], other) < 0.1 }
+    }
+  }
+
+  seams
+}
+
+fn count_bends(seams: [Seam]) -> List<Int> {
+  Bend.all.map(bend => seams.count(seam => seam.bend == bend) / 2)
+}
+
+test "matching edges share a number that no others have, and tabs overlap nothing" (
+  seed: Int,
+  size: Small,
+) {
+  _ = checked_seams(mesh_of(random_sphere(seed, size)), 90.0)
+  _ = checked_seams(degenerate_mesh(seed, size), 90.0)
+}
+
+test "a tetrahedron has three folds and three tabs" {
+  seams = checked_seams(samples.make(:tetrahedron, 1), 20.0)
+  expect seams.count(seam => seam.join is :fold) == 2 * 3
+  expect seams.count(seam => seam.join is :cut(_, some(_))) == 3
+}
+
+test "ridges are mountains, hollows are valleys, and a square's diagonal is level" {
+  expect count_bends(checked_seams(samples.make(:cube, 1), 50.0)) == [12, 0, 6]
+  expect count_bends(checked_seams(samples.make(:star, 1), 30.0)) == [60, 30, 0]
+}
+
+test "a strip that meets itself around a flat vertex isn't cut there" {
+  seams = checked_seams(samples.make(:cube, 4), 30.0)
+  hinges = 12 * 16 - 1
+  expect seams.count(seam => seam.join is :fold) > 2 * hinges
+}
+
+test "most seams of a round shape get a tab" {
+  seams = checked_seams(samples.make(:pear, 4), 70.0)
+  pairs = seams.count(seam => seam.join is :cut(_, _)) / 2
+  expect seams.count(seam => seam.join is :cut(_, some(_))) > pairs * 9 / 10
+}
