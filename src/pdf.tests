@@ -1,0 +1,45 @@
+import vectors { vec2 }
+
+fn two_pages() -> Text {
+  var output = List<u8>()
+  write(
+    vec2(210, 297),
+    2,
+    (page, edit canvas) => {
+      canvas.fill([vec2(0, 0), vec2(10, 1e-9), vec2(-1e-9, 2.0 / 3.0)], [1, 0.5, 0])
+      canvas.stroke([vec2(1, 2), vec2(3, 4)], Pen { color: [0, 0, 0], width: 0.2, dashes: [2, 1] })
+      canvas.write("page {page}", vec2(5, 6), vec2(0, 3), [0, 0, 0])
+    },
+    piece => output.extend(piece),
+  )
+  output.into_text() else panic("it's all ASCII")
+}
+
+fn number_after(text: Str, word: Str) -> Int {
+  rest = text.cut_text(word).1 else panic("the word is there")
+  rest.words().first()?.to_int() else panic("a number follows it")
+}
+
+test "a page's commands, worked by hand" {
+  commands = """
+    2.83464567 0 0 2.83464567 0 0 cm 1 J 1 j
+    1 0.5 0 rg 0 0 m 10 0 l 0 0.667 l f
+    0 0 0 RG 0.2 w [2 1] 0 d 1 2 m 3 4 l S
+    0 0 0 rg BT /F 1 Tf 0 3 -3 0 5 6 Tm (page 1) Tj ET
+
+    """
+  expect two_pages()
+    .contains("7 0 obj\n<< /Length {commands.size} >>\nstream\n{commands}\nendstream")
+  expect two_pages().count("/MediaBox [0 0 595.276 841.89]") == 2
+}
+
+test "the index leads to every object" {
+  file = two_pages()
+  index = file[number_after(file, "startxref")..].lines()
+  expect index[..2] == ["xref", "0 8"] and index[10] == "trailer"
+  for object in 1..8 {
+    entry = index[2 + object]
+    expect entry.size + 1 == 20
+    expect file[(entry[..10].to_int() else 0)..].starts_with("{object} 0 obj\n")
+  }
+}
