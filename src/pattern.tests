@@ -1,0 +1,54 @@
+import vectors { vec3 }
+import ./helpers { degenerate_mesh, mesh_of, peeled, random_sphere, shared_area }
+import ./mesh { Mesh }
+import ./samples
+
+type Small = Int where 0 <= it <= 20
+
+fn expect_printable(pattern: Pattern) {
+  var polygons_on_page = List.filled(pattern.page_count, List<List<Spot>>())
+  for piece, placement in pattern.placements {
+    edit earlier = polygons_on_page[placement.page]
+    for polygon in seams.polygons_of(pattern.net.pieces[piece], pattern.net, pattern.seams) {
+      placed = polygon.map(spot => placement.apply(spot))
+      for spot in placed {
+        expect margin - flat.hair < spot.x < pattern.paper.width - margin + flat.hair
+        expect margin + footer_height - flat.hair
+          < spot.y
+          < pattern.paper.height - margin + flat.hair
+      }
+
+      expect earlier.all(other => shared_area(placed, other) < 0.2)
+      earlier.push(placed)
+    }
+  }
+
+  expect polygons_on_page.all(polygons => not polygons.is_empty())
+}
+
+test "nothing overlaps or leaves the page" (seed: Int, size: Small, paper: Paper, is_odd: Bool) {
+  mesh = if is_odd { degenerate_mesh(seed, size) } else { mesh_of(random_sphere(seed, size)) }
+  if mesh.points.any(point => point != mesh.points[0]) {
+    expect_printable(make(peeled(mesh), paper, none))
+  }
+}
+
+test "the same holds for the samples, from tiny to as large as will fit" {
+  shape = each(samples.Shape.all)
+  if shape == :torus { return }
+  peel = peeled(samples.make(shape, 2))
+  for size in [1, 60] { expect_printable(make(peel, :letter, size)) }
+
+  _ = make(peel, :a4, Int.max_value()) catch refusal {
+    :too_large(size_that_fits) = refusal else panic("the sample has a size")
+    expect_printable(make(peel, :a4, size_that_fits))
+    return
+  }
+
+  expect false
+}
+
+test "a mesh that's all at one place is refused" {
+  mesh = Mesh { ..samples.make(:tetrahedron, 1), points: List.filled(4, vec3(1, 2, 3)) }
+  expect make(peeled(mesh), :a4, none) fails :no_size
+}
