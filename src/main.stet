@@ -2,9 +2,12 @@
 import cli
 import io
 import system
+import ./drawing
 import ./obj
+import ./pattern
 import ./peel { Peel }
 import ./samples
+import ./scale
 import ./surface { Surface }
 
 // Packs a closed triangle mesh into about two bits a face, and unfolds it into a paper pattern.
@@ -12,6 +15,7 @@ type Command =
   | sample(shape: samples.Shape, Sample)  // write a sample shape as OBJ
   | encode(file: cli.FileOrDash, Encode)  // pack an OBJ file into a .peel file
   | decode(file: cli.FileOrDash, Decode)  // turn a .peel file back into OBJ
+  | unfold(file: cli.FileOrDash, Unfold)  // turn a .peel file into a PDF to print, cut and glue
 
 Command is cli.Cli
 
@@ -28,9 +32,19 @@ data Decode {
   out: cli.File?,  // where to write, in place of standard output
 }
 
+data Unfold {
+  out: cli.File,               // where to write
+  size: scale.Millimeters?,    // the model's greatest width, depth or height
+  paper: pattern.Paper = :a4,  // the paper to print on
+}
+
 Sample is cli.Cli { detail as "-d --detail N", out as "-o --out FILE" }
 Encode is cli.Cli { out as "-o --out FILE" }
 Decode is cli.Cli { out as "-o --out FILE" }
+
+Unfold is cli.Cli {
+  out as "-o --out FILE", size as "-s --size MM", paper as "-p --paper"
+}
 
 table Cause  | exit_code: u8 {
   refused    | 1
@@ -90,6 +104,27 @@ fn decode(path: Path?, out: Path?) {
   write_output(out, add => obj.write(decoded.surface.mesh, add))
 }
 
+fn unfold(path: Path?, options: Unfold) {
+  out = options.out.path()
+  decoded = read_peel(path, out)
+  made = pattern.make(decoded, options.paper, options.size) catch e {
+    fail failure(:refused, "{e}")
+  }
+
+  write_output(out, add => drawing.write(made, add))
+
+  pieces = made.net.pieces.size.with_noun("piece", "pieces")
+  io.print_error(
+    "{pieces} on {made.page_count.with_noun("page", "pages")}, for a model of {made.size} mm"
+  )
+  illegible = drawing.count_illegible(made)
+  if illegible > 0 {
+    io.print_error(
+      "warning: at this size, the number is too small to read on {illegible.with_noun("edge", "edges")}"
+    )
+  }
+}
+
 fn main() -> u8 {
   command = cli.read<Command>("peel") catch e { return cli.report(e) }
   {
@@ -97,6 +132,7 @@ fn main() -> u8 {
       :sample(shape, options) => sample(shape, options)
       :encode(file, options) => encode(file.path(), options.out.path())
       :decode(file, options) => decode(file.path(), options.out?.path())
+      :unfold(file, options) => unfold(file.path(), options)
     }
   } catch e {
     return io.report(e.cause.exit_code, "peel: {system.unquoted_line(e.message)}")

@@ -93,3 +93,19 @@ test "whatever fails, a saved file is the old one or the new one" with scenarios
     check_all_or_nothing("encode in.obj -o a.peel", reads: ["decode a.peel"])
   })
 }
+
+test "unfold writes a pattern, and says if it's too large or too small" with scenarios {
+  with_tool(() => {
+    _ = run_command("encode in.obj -o a.peel")
+    expect run_command("unfold a.peel -o a.pdf --size 40 --paper letter")
+      == CommandResult { stderr: "1 piece on 1 page, for a model of 40 mm\n" }
+    expect read_file("a.pdf")?.contains("/MediaBox [0 0 612 792]") == true
+
+    expect run_command("unfold a.peel -o a.pdf --size 3").stderr
+      .ends_with("warning: at this size, the number is too small to read on 6 edges\n")
+    expect run_command("unfold a.peel -o a.pdf --size 500")
+      == refusal("at that size a face is larger than the page, but at 125 mm all would fit")
+    expect run_command("unfold a.peel -o a.pdf --size 0").exit_code == 2
+    expect run_command("unfold in.obj -o a.pdf") == refusal("this isn't a .peel file")
+  })
+}

@@ -11,7 +11,7 @@ pub type Bend = mountain | valley | level
 pub type Tab = [Spot; 4]
 
 pub type Join =
-  | fold
+  | fold(twin: u32)              // The paper carries on into the face that has this edge.
   | cut(number: Int, tab: Tab?)  // The two edges that are glued together have the same number.
 
 pub data Seam { bend: Bend, join: Join }
@@ -22,7 +22,7 @@ const min_tab_depth = 1.0
 // Returns a seam for each edge. Gluing them in the order of their numbers follows the spiral.
 pub fn plan(surface: Surface, points: [Point], net: Net) -> List<Seam> {
   var seams = List.filled_by(surface.twins.size, edge => {
-    Seam { bend: bend_at(surface, points, u32(edge)), join: :fold }
+    Seam { bend: bend_at(surface, points, u32(edge)), join: :fold(surface.twins[edge]) }
   })
 
   var footprints = List<Footprint>(), piece_of: List<Int?> = List.filled(seams.size / 3, none)

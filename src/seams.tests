@@ -15,7 +15,8 @@ fn checked_seams(mesh: Mesh, scale: F64) -> List<Seam> {
   var numbers = List<Int>()
   for edge, twin in peel.surface.twins {
     match (seams[edge].join, seams[twin].join) {
-      (:fold, :fold) => {
+      (:fold(other), :fold(_)) => {
+        expect other == twin
         expect net.pieces.any(faces => faces.has(u32(edge / 3)) and faces.has(twin / 3))
         expect (net.spots[edge] - net.spots[next(twin)]).length() <= hair
       }
@@ -57,7 +58,7 @@ test "matching edges share a number that no others have, and tabs overlap nothin
 
 test "a tetrahedron has three folds and three tabs" {
   seams = checked_seams(samples.make(:tetrahedron, 1), 20.0)
-  expect seams.count(seam => seam.join is :fold) == 2 * 3
+  expect seams.count(seam => seam.join is :fold(_)) == 2 * 3
   expect seams.count(seam => seam.join is :cut(_, some(_))) == 3
 }
 
@@ -69,7 +70,7 @@ test "ridges are mountains, hollows are valleys, and a square's diagonal is leve
 test "a strip that meets itself around a flat vertex isn't cut there" {
   seams = checked_seams(samples.make(:cube, 4), 30.0)
   hinges = 12 * 16 - 1
-  expect seams.count(seam => seam.join is :fold) > 2 * hinges
+  expect seams.count(seam => seam.join is :fold(_)) > 2 * hinges
 }
 
 test "most seams of a round shape get a tab" {

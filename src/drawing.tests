@@ -1,0 +1,58 @@
+import ./helpers { area_of, degenerate_mesh, peeled, shared_area }
+import ./samples
+
+fn written(pattern: Pattern) -> Text {
+  var output = List<u8>()
+  write(pattern, piece => output.extend(piece))
+  output.into_text() else panic("it's all ASCII")
+}
+
+fn box_of(label: Lettering, number: Int) -> List<Spot> {
+  across = label.across * (pdf.digit_width * F64("{number}".size))
+  up = label.across.perpendicular() * pdf.digit_height
+  [label.start, label.start + across, label.start + across + up, label.start + up]
+}
+
+type Length = Int where 1 <= it <= 100
+
+test "a face's numbers are inside it, and clear of each other" (
+  base: Length,
+  lean: i8,
+  height: Length,
+  number: u16,
+) {
+  triangle: List<Spot> = [vec2(0, 0), vec2(F64(base), 0), vec2(F64(lean), F64(height))]
+  boxes = List.filled_by(3, side => {
+    box_of(edge_label(triangle, side, number) else panic("the face has an area"), number)
+  })
+
+  for side, box in boxes {
+    expect shared_area(box, triangle).is_near(area_of(box), 1e-9) and area_of(box) > 0.0
+    expect shared_area(box, boxes[(side + 1) % 3]) < 1e-9
+  }
+}
+
+test "a cube's pattern has each face, tab, number and fold once" {
+  cube = pattern.make(peeled(samples.make(:cube, 1)), :a4, 30)
+  file = written(cube)
+  pairs = cube.seams.count(seam => seam.join is :cut(_, _)) / 2
+  tabs = cube.seams.count(seam => seam.join is :cut(_, some(_)))
+  expect file.count("1 0.9 0.74 rg") == 12
+  expect file.count("0.88 0.88 0.88 rg") == tabs
+  expect file.count("0.6 0.25 0 RG") + file.count("0.9 0.78 0.6 RG") == 18 - pairs + tabs + 1
+  for number in 1..=pairs {
+    expect file.lines().count(line => line.starts_with("0 0 0 rg") and line.contains("({number})"))
+      == 2
+  }
+
+  expect file.contains("(Page 1 of 1, 30 mm model)") and count_illegible(cube) == 0
+}
+
+type Small = Int where 0 <= it <= 20
+
+test "faces with no area are drawn too" (seed: Int, size: Small) {
+  made = pattern.make(peeled(degenerate_mesh(seed, size)), :a4, none) catch :no_size { return }
+  file = written(made)
+  expect file.count("1 0.9 0.74 rg") == 4 + 2 * size
+  expect file.words().all(word => word.bytes.to_inf_or_nan() is none)
+}
