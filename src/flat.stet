@@ -92,10 +92,15 @@ pub fn Reach.including(self, spot: Spot) -> Reach {
   wider
 }
 
-// Whether some turn makes the piece no wider and no taller than `room`.
+// Whether the piece is no longer than `room` is tall, and some turn puts it inside. A longer strip
+// might fit from corner to corner, but it would then take a whole page.
 pub fn Reach.fits(self, room: Spot) -> Bool {
   for turn in 0..turn_count / 2 {
-    if @width(turn) <= room.x and @width(turn + turn_count / 4) <= room.y { return true }
+    if @width(turn) > room.y { return false }
+  }
+
+  for turn in 0..turn_count / 2 {
+    if @width(turn) <= room.x { return true }
   }
 
   false

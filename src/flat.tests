@@ -36,11 +36,11 @@ test "turning keeps a shape's area, and doesn't mirror it" {
   expect area_of(triangle([(1, 0), (4, 0), (1, 4)]).map(s => turned(s, turn))).is_near(6.0, 1e-9)
 }
 
-test "a piece fits if any turn of it does" {
+test "a piece fits if it can lie along the page" {
   room: Spot = vec2(100, 200)
   start = Reach.of(vec2(500, 500))
   expect start.including(vec2(699, 500)).fits(room)
-  expect start.including(vec2(715, 500)).fits(room)  // Only on a slant.
+  expect not start.including(vec2(715, 500)).fits(room)  // It would only fit on a slant.
   expect not start.including(vec2(725, 500)).fits(room)
   expect not start.including(vec2(650, 500)).including(vec2(575, 630)).fits(room)
 }

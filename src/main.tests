@@ -104,7 +104,7 @@ test "unfold writes a pattern, and says if it's too large or too small" with sce
     expect run_command("unfold a.peel -o a.pdf --size 3").stderr
       .ends_with("warning: at this size, the number is too small to read on 6 edges\n")
     expect run_command("unfold a.peel -o a.pdf --size 500")
-      == refusal("at that size a face is larger than the page, but at 125 mm all would fit")
+      == refusal("at that size a face is too large for the page, but at 126 mm all would fit")
     expect run_command("unfold a.peel -o a.pdf --size 0").exit_code == 2
     expect run_command("unfold in.obj -o a.pdf") == refusal("this isn't a .peel file")
   })

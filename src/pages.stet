@@ -1,5 +1,7 @@
 // Arranges pieces on pages. Each is dropped onto a page's skyline, as in Tetris, at whichever turn
 // and place wastes the least, so that curved strips come to rest inside one another.
+//
+// The page lies on its left side while that's done, since a strip may be as long as the page is.
 import vectors { vec2 }
 import ./flat { Spot, Turn, turn_count }
 
@@ -17,14 +19,14 @@ pub data Placement { page: Size, turn: Turn, offset: Spot }
 pub fn Placement.apply(self, spot: Spot) -> Spot { flat.turned(spot, @turn) + @offset }
 
 // Each page has the height that's been used in each of its columns.
-pub type Pages { area: Spot, skylines: List<List<F64>> }
+pub type Pages { width: F64, height: F64, skylines: List<List<F64>> }
 
-pub fn Pages.new(area: Spot) -> Pages { Pages { area, skylines: [] } }
+pub fn Pages.new(area: Spot) -> Pages { Pages { width: area.y, height: area.x, skylines: [] } }
 
 pub fn Pages.count(self) -> Size { @skylines.size }
 
 // A piece that's no larger than this, at some turn, is sure to fit on an empty page.
-pub fn largest_piece(area: Spot) -> Spot { area - vec2(column_width, flat.hair) }
+pub fn largest_piece(area: Spot) -> Spot { area - vec2(flat.hair, column_width) }
 
 // Places a piece, which is connected and is made of these polygons.
 pub fn Pages.add(edit self, polygons: [List<Spot>]) -> Placement {
@@ -33,7 +35,7 @@ pub fn Pages.add(edit self, polygons: [List<Spot>]) -> Placement {
     if @drop(profiles, page) is some(placement) { return placement }
   }
 
-  @skylines.push(List.filled(column_at(@area.x), 0.0))
+  @skylines.push(List.filled(column_at(@width), 0.0))
   @drop(profiles, @skylines.size - 1) else panic("a piece is no larger than largest_piece")
 }
 
@@ -41,7 +43,7 @@ data Landing { turn: Turn, column: Size, lift: F64, cost: F64 }
 
 fn Pages.drop(edit self, profiles: [Profile], page: Size) -> Placement? {
   edit skyline = @skylines[page]
-  best = try best_landing(profiles, skyline, @area.y)
+  best = try best_landing(profiles, skyline, @height)
   profile = profiles[best.turn]
   for index, top in profile.tops {
     column = best.column + index
@@ -50,13 +52,14 @@ fn Pages.drop(edit self, profiles: [Profile], page: Size) -> Placement? {
     }
   }
 
-  // The page is turned upside down, so that it fills from the top.
+  // A quarter turn stands the page up again.
   offset = vec2(F64(best.column) * column_width, best.lift) - profile.origin
-  Placement { page, turn: (best.turn + turn_count / 2) % turn_count, offset: @area - offset }
+  turn = (best.turn + turn_count / 4) % turn_count
+  Placement { page, turn, offset: vec2(offset.y, @width - offset.x) }
 }
 
 // How many square millimeters it's worth wasting to keep a piece's top one millimeter lower.
-const height_cost = 30.0
+const height_cost = 100.0
 
 fn best_landing(profiles: [Profile], skyline: [F64], ceiling: F64) -> Landing? {
   var best: Landing? = none

@@ -33,7 +33,7 @@ pub Refusal is Shown {
     match self {
       :no_size => "all of the mesh's vertices are at the same place"
       :too_large(size) =>
-        "at that size a face is larger than the page, but at {size} mm all would fit"
+        "at that size a face is too large for the page, but at {size} mm all would fit"
     }
   }
 }

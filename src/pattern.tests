@@ -52,3 +52,8 @@ test "a mesh that's all at one place is refused" {
   mesh = Mesh { ..samples.make(:tetrahedron, 1), points: List.filled(4, vec3(1, 2, 3)) }
   expect make(peeled(mesh), :a4, none) fails :no_size
 }
+
+test "strips lie side by side, so they don't take a page each" {
+  made = make(peeled(samples.make(:sphere, 8)), :a4, none)
+  expect made.net.pieces.size >= 3 * made.page_count
+}

@@ -21,7 +21,7 @@ fn checked_net(mesh: Mesh, scale: F64, room: Spot = page) -> Net {
   }
 
   for faces in net.pieces {
-    expect fits_some_way(faces.flat_map(face => copy net.triangle(face)), room)
+    expect fits_along_page(faces.flat_map(face => copy net.triangle(face)), room)
     for index, face in faces {
       expect area_of(net.triangle(face)) > -1e-9
       for earlier in faces[..index] {
@@ -40,15 +40,13 @@ fn checked_net(mesh: Mesh, scale: F64, room: Spot = page) -> Net {
   net
 }
 
-fn fits_some_way(spots: [Spot], room: Spot) -> Bool {
-  for turn in 0..flat.turn_count {
-    turned = spots.map(spot => flat.turned(spot, turn))
-    (left, right) = flat.shadow(turned, vec2(1, 0))
-    (bottom, top) = flat.shadow(turned, vec2(0, 1))
-    if right - left <= room.x + hair and top - bottom <= room.y + hair { return true }
-  }
+fn fits_along_page(spots: [Spot], room: Spot) -> Bool {
+  widths = List.filled_by(flat.turn_count, turn => {
+    (left, right) = flat.shadow(spots.map(spot => flat.turned(spot, turn)), vec2(1, 0))
+    right - left
+  })
 
-  false
+  widths.any(width => width <= room.x + 1e-9) and widths.all(width => width <= room.y + 1e-9)
 }
 
 test "each sample unfolds" {
@@ -79,7 +77,7 @@ fn expect_needed_breaks(mesh: Mesh, scale: F64, room: Spot) {
     triangle = [left, right, tip_beyond(left, right, corners_of(peel, points, faces[0]))]
     piece = net.pieces.first_where(other => other.has(edge / 3)) else panic("it's in some piece")
     expect piece.any(face => shared_area(net.triangle(face), triangle) > 1e-9)
-      or not fits_some_way(piece.flat_map(face => copy net.triangle(face)) + triangle, room)
+      or not fits_along_page(piece.flat_map(face => copy net.triangle(face)) + triangle, room)
   }
 }
 
