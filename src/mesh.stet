@@ -13,6 +13,11 @@ pub data Mesh {
   corners: List<u32> = [],  // The vertex at each corner, as an index into `points`.
 }
 
+// Whether each face has three corners, and each of those is a vertex that exists.
+pub spec fn Mesh.is_well_formed(self) -> Bool {
+  @corners.size % 3 == 0 and every vertex in @corners { vertex < @points.size }
+}
+
 pub fn Mesh.face_count(self) -> Size { @corners.size / 3 }
 
 pub fn Mesh.add_face(edit self, a: Int, b: Int, c: Int) {

@@ -19,11 +19,17 @@ BadLine is Shown {
 const byte_order_mark: [u8; 3] = [0xef, 0xbb, 0xbf]
 
 pub fn parse(input: [u8]) -> Mesh fails BadLine {
+  claim never panics
+  claim if succeeds { result.is_well_formed() }
+
   var mesh = Mesh {}, line_number = 0
 
   // A face may come before its vertices, so the highest one that's named is checked at the end.
   var highest_vertex = -1, highest_line = 0
   for line in (input.strip_prefix(byte_order_mark) else input).split('\n') {
+    invariant mesh.corners.size % 3 == 0
+    invariant every vertex in mesh.corners { vertex <= highest_vertex }
+
     line_number += 1
     var words = line[..line.find_or_end('#')].words()
     keyword = words.next() else continue
@@ -33,7 +39,10 @@ pub fn parse(input: [u8]) -> Mesh fails BadLine {
         mesh.points.push(parse_point(edit words))
       } else if keyword == "f" {
         if mesh.face_count() == max_faces { fail Problem.too_large }
-        for _ in 0..3 {
+        for corner in 0..3 {
+          invariant mesh.corners.size % 3 == corner % 3
+          invariant every vertex in mesh.corners { vertex <= highest_vertex }
+
           word = words.next() else fail Problem.not_triangle
           vertex = parse_corner(word, mesh.points.size)
           if vertex > highest_vertex { (highest_vertex, highest_line) = (vertex, line_number) }

@@ -66,6 +66,8 @@ pub fn decode(file: [u8]) -> Peel fails Damage {
 
 // Returns what's between the version and the checksum.
 fn checked_contents(file: [u8]) -> [u8] fails Damage {
+  claim never panics
+
   if not file.starts_with(magic) { fail :not_peel }
   (start, end) = (magic.size + 1, file.size - 4)
   if end < start { fail :bad_checksum }
@@ -75,6 +77,9 @@ fn checked_contents(file: [u8]) -> [u8] fails Damage {
 }
 
 fn read_mesh(edit input: cursor.Cursor) -> Mesh {
+  claim never panics
+  claim if succeeds { result.is_well_formed() }
+
   face_count = Int(input.le32())
   if not 2 <= face_count <= max_faces { fail spiral.BadSteps {} }
   corners = spiral.replay(unpack(input.bytes(connectivity_size(face_count)), face_count - 1))
@@ -103,6 +108,23 @@ const step_starting_with: [Step; 8] = [
   :left,
   :end,
 ]
+
+// The codes of any steps that close up into F faces add up to 2F - 1 bits.
+pub fn takes_two_bits_a_face(steps: [Step]) -> ProofOnly<Bool> {
+  require steps.size < max_faces
+  claim result
+
+  corners = spiral.replay(steps) catch _ { return proof_only(true) }
+  proof count_code_bits(steps)
+  proof_only(steps.sum(step => code_of(step).1) == 2 * (corners.size / 3) - 1)
+}
+
+proof fn count_code_bits(steps: [Step]) {
+  claim steps.sum(step => code_of(step).1)
+    == 3 * steps.size - 2 * steps.count(step => step == :create)
+
+  if steps.size > 0 { count_code_bits(steps[..steps.size - 1]) }
+}
 
 fn pack(steps: [Step]) -> List<u8> {
   var writer = bits.Writer.new()

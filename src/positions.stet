@@ -51,6 +51,9 @@ fn write_decimals(points: [Point], places: Places, edit output: List<u8>) -> Boo
 }
 
 pub fn read(edit input: Cursor, count: Size) -> List<Point> fails BadPositions | cursor.Error {
+  claim never panics
+  claim if succeeds { result.size == count }
+
   form = input.u8()
   if form == as_floats { return read_floats(edit input, count) }
   read_decimals(edit input, count, Places.of(form) else fail BadPositions {})

@@ -80,6 +80,14 @@ pub data BadSteps {}
 // the left loop is the part that's free to grow, and the right one stays untouched below it.
 pub fn replay(steps: [Step]) -> List<u32> fails BadSteps {
   require steps.size < max_faces
+  claim never panics
+  claim if succeeds { result.size == 3 * (steps.size + 1) }
+
+  // Steps that close up always obey Euler's formula, so the count of faces gives that of vertices.
+  claim if succeeds { steps.size == 2 * steps.count(step => step == :create) + 1 }
+  claim if succeeds {
+    every vertex in result { vertex < (steps.size + 1) / 2 + 2 }
+  }
 
   var left_sizes = left_loop_sizes(steps)
   var corners: List<u32> = [0, 1, 2]
@@ -88,6 +96,19 @@ pub fn replay(steps: [Step]) -> List<u32> fails BadSteps {
   var start = 0, stop = 3, vertex_count = 3
   var waiting_loops = List<(Int, Int)>()
   for index, step in steps {
+    invariant corners.size == 3 * (index + 1)
+    invariant vertex_count == 3 + steps[..index].count(each => each == :create)
+    invariant left_sizes.size == steps[index..].count(each => each == :split)
+    invariant 0 <= start and start + 3 <= stop <= vertex_count <= index + 3
+    invariant every (from, to) in waiting_loops { 0 <= from and from + 3 <= to <= vertex_count }
+    invariant every vertex in rim { vertex < vertex_count }
+    invariant every vertex in corners { vertex < vertex_count }
+
+    // A loop of n vertices takes n - 2 faces to fill, and two more for each vertex that's inside
+    // it.
+    invariant stop - start - 2 + waiting_loops.sum(((from, to)) => to - from - 2)
+      == 1 + 2 * (vertex_count - 3) - index
+
     (left, right) = (rim[stop - 1], rim[start])
     size = stop - start
     var tip = rim[stop - 2]
@@ -118,8 +139,10 @@ pub fn replay(steps: [Step]) -> List<u32> fails BadSteps {
         if size != 3 { fail BadSteps {} }
         if waiting_loops.pop() is some(waiting) {
           (start, stop) = waiting
-        } else if index < steps.size - 1 {
-          fail BadSteps {}
+        } else {
+          if index < steps.size - 1 { fail BadSteps {} }
+          corners.extend([left, right, tip])
+          return corners
         }
       }
     }
@@ -127,16 +150,25 @@ pub fn replay(steps: [Step]) -> List<u32> fails BadSteps {
     corners.extend([left, right, tip])
   }
 
-  corners
+  // The steps ran out with part of the rim still open.
+  fail BadSteps {}
 }
 
 // Returns how many vertices each split's left loop has, with the last split first. The steps don't
 // store that, but it follows from running them backward, since every loop ends as a triangle.
 fn left_loop_sizes(steps: [Step]) -> List<Int> fails BadSteps {
+  require steps.size < max_faces
+  claim never panics
+  claim if succeeds { result.size == steps.count(step => step == :split) }
+
   if steps.last() != :end { fail BadSteps {} }
 
   var left_sizes = List<Int>(), later_sizes = List<Int>(), size = 3
-  for step in reverse steps[..steps.size - 1] {
+  earlier = steps[..steps.size - 1]
+  for index, step in reverse earlier {
+    invariant left_sizes.size == earlier[index..].count(each => each == :split)
+    invariant size.abs() + later_sizes.sum(later => later.abs()) <= 3 * (steps.size - index)
+
     match step {
       :create => size -= 1
       :left | :right => size += 1
