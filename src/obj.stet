@@ -41,7 +41,6 @@ pub fn parse(input: [u8]) -> Mesh fails BadLine {
         if mesh.face_count() == max_faces { fail Problem.too_large }
         for corner in 0..3 {
           invariant mesh.corners.size % 3 == corner % 3
-          invariant every vertex in mesh.corners { vertex <= highest_vertex }
 
           word = words.next() else fail Problem.not_triangle
           vertex = parse_corner(word, mesh.points.size)

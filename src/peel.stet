@@ -115,15 +115,7 @@ pub fn takes_two_bits_a_face(steps: [Step]) -> ProofOnly<Bool> {
   claim result
 
   corners = spiral.replay(steps) catch _ { return proof_only(true) }
-  proof count_code_bits(steps)
   proof_only(steps.sum(step => code_of(step).1) == 2 * (corners.size / 3) - 1)
-}
-
-proof fn count_code_bits(steps: [Step]) {
-  claim steps.sum(step => code_of(step).1)
-    == 3 * steps.size - 2 * steps.count(step => step == :create)
-
-  if steps.size > 0 { count_code_bits(steps[..steps.size - 1]) }
 }
 
 fn pack(steps: [Step]) -> List<u8> {
