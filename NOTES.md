@@ -17,3 +17,21 @@
 5. Every face is in my pattern exactly once, with its true edge lengths, and never mirrored.
 6. Nothing in my pattern overlaps anything else, or leaves the page.
 7. Each cut edge's number is on just one other edge, which is the one that it's glued to.
+
+## Other rules that a user would notice
+- Only positions and faces are kept. Normals, textures, colors, groups and vertices that no face uses
+  are dropped, and -0 may come back as 0.
+- A mesh is also refused if it's empty, or has a face that isn't a triangle, a face that uses a vertex
+  twice, an edge with more than two faces, or neighbors that face opposite ways.
+- Faces with no area are accepted. The pattern has them as lines, with no numbers in them. A mesh
+  that's all at one place can be stored, but not unfolded.
+- A face's front is the side from which its corners go counterclockwise, and that side is printed.
+- A file's units are ignored. Without `--size`, the model is large enough for its edges to average
+  20 mm, and is at least 100 mm, unless its longest edge would then be wider than the page.
+- A `--size` at which a face won't fit on the page is refused, with a size that would fit. One at
+  which numbers are under 1.2 mm gets a warning.
+- Pages have a 10 mm margin, and pieces are at least 2 mm apart. A piece leaves room for 5 mm tabs on
+  every side, and counts as leaving the page once it's longer than the page, even if it would fit
+  from corner to corner.
+- Faces may touch in a piece, and an overlap of under 0.001 mm counts as touching.
+- An output file is replaced whole or not at all, and is refused if it's the named input.

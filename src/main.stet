@@ -12,7 +12,8 @@ import ./surface { Surface }
 
 // Packs a closed triangle mesh into about two bits a face, and unfolds it into a paper pattern.
 type Command =
-  | sample(shape: samples.Shape, Sample)  // write a sample shape as OBJ
+  // write a tetrahedron, cube, star, sphere, pear or torus as OBJ
+  | sample(shape: samples.Shape, Sample)
   | encode(file: cli.FileOrDash, Encode)  // pack an OBJ file into a .peel file
   | decode(file: cli.FileOrDash, Decode)  // turn a .peel file back into OBJ
   | unfold(file: cli.FileOrDash, Unfold)  // turn a .peel file into a PDF to print, cut and glue

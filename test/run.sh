@@ -21,5 +21,17 @@ expect_text() {
 expect_exit 0 "$PROGRAM" sample pear -o pear.obj
 test "$(grep -c '^f ' pear.obj)" = 500
 
+expect_exit 0 "$PROGRAM" encode pear.obj -o pear.peel
+expect_text err '2.00 bits a face'
+expect_exit 0 "$PROGRAM" unfold pear.peel -o pear.pdf
+expect_text err '18 pieces on 6 pages, for a model of 197 mm'
+
+"$PROGRAM" decode - < pear.peel | expect_exit 0 "$PROGRAM" encode - -o again.peel
+cmp pear.peel again.peel
+
+"$PROGRAM" sample torus | expect_exit 1 "$PROGRAM" encode - -o torus.peel
+expect_text err 'the mesh has 1 handle'
+test ! -e torus.peel
+
 expect_exit 0 "$PROGRAM" --help
 expect_text out usage
