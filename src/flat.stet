@@ -1,5 +1,4 @@
 // Geometry on the paper. Lengths are in millimeters, and y goes up.
-import arrays
 import math { tau }
 import vectors { Vec2, vec2 }
 
@@ -83,7 +82,7 @@ pub fn turned(spot: Spot, turn: Turn) -> Spot {
 pub type Reach { distances: [F64; turn_count] }
 
 pub fn Reach.of(first: Spot) -> Reach {
-  Reach { distances: arrays.filled_by(turn => first.dot(rightward[turn])) }
+  Reach { distances: [-F64.infinity(); turn_count] }.including(first)
 }
 
 pub fn Reach.including(self, spot: Spot) -> Reach {

@@ -1,4 +1,3 @@
-import arrays
 import ./helpers { Face, mesh_of, random_sphere, tetrahedron, triangles_of, turned }
 import ./mesh { Mesh }
 import ./samples
@@ -67,7 +66,9 @@ test "any list of up to seven steps is refused, or is the record of what it give
     for number in 0..5.pow(size) {
       steps = List.filled_by(size, digit => Step.all[number / 5.pow(digit) % 5])
       corners = replay(steps) catch _ { continue }
-      faces = List.filled_by(size + 1, f => arrays.map([0, 1, 2], k => Int(corners[3 * f + k])))
+      faces = List.filled_by(size + 1, face => {
+        [Int(corners[3 * face]), Int(corners[3 * face + 1]), Int(corners[3 * face + 2])]
+      })
 
       // Steps can also close up with an edge that's used twice, which only this check sees.
       surface = Surface.of(mesh_of(faces)) catch _ { continue }
