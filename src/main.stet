@@ -2,6 +2,7 @@
 import cli
 import io
 import system
+import ./decoder { Decoder }
 import ./drawing
 import ./obj
 import ./pattern
@@ -101,8 +102,9 @@ fn encode(path: Path?, out: Path) {
 }
 
 fn decode(path: Path?, out: Path?) {
-  decoded = read_peel(path, out)
-  write_output(out, add => obj.write(decoded.surface.mesh, add))
+  file = read_input(path, out)
+  decoder = Decoder.of(file) catch damage { fail failure(:refused, damage.message) }
+  write_output(out, add => decoder.write((take piece) => add(piece)))
 }
 
 fn unfold(path: Path?, options: Unfold) {

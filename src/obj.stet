@@ -1,5 +1,6 @@
 // Reads and writes Wavefront OBJ files. Only the `v` and `f` lines matter here.
 import vectors { vec3 }
+import ./decimal
 import ./mesh { Mesh, Point, max_faces, max_vertices }
 
 pub table Problem | message: Str {
@@ -85,18 +86,63 @@ fn parse_corner(word: [u8], vertices_so_far: Size) -> u32 {
     else fail Problem.no_such_vertex
 }
 
-// Passes the file to `add` a line at a time. Each number reads back exactly as it was.
+// Passes the file to `add` in pieces. Each number reads back exactly as it was.
 pub fn write<E>(mesh: Mesh, add: fn([u8]) fails E) {
-  var line = ""
-  for point in mesh.points {
-    line.clear()
-    line.add("v {point.x} {point.y} {point.z}\n")
-    add(line)
+  for points in mesh.points.chunks(lines_per_piece) { add(point_lines(points)) }
+  for corners in mesh.corners.chunks(3 * lines_per_piece) { add(face_lines(corners)) }
+}
+
+// This many lines come to about 300 KB, which stays in a core's cache.
+pub const lines_per_piece = 12_000
+
+pub fn point_lines(points: [Point]) -> List<u8> {
+  var lines = ""
+  for point in points { lines.add("v {point.x} {point.y} {point.z}\n") }
+  lines.into_bytes()
+}
+
+pub fn face_lines(corners: [u32]) -> List<u8> {
+  require corners.size % 3 == 0
+
+  longest_number = "{Int(corners.max() else 0) + 1}".size
+  var lines = List.filled(corners.size * (longest_number + 2) + decimal.max_size, u8(0))
+  var end: Size = 0
+  for corner in 0..corners.size by 3 {
+    lines[end] = 'f'
+    end += 1
+    for side in 0..3 {
+      lines[end] = ' '
+      end = decimal.store_whole(edit lines, end + 1, corners[corner + side] + 1)
+    }
+
+    lines[end] = '\n'
+    end += 1
   }
 
-  for face in mesh.corners.chunks(3) {
-    line.clear()
-    line.add("f {Int(face[0]) + 1} {Int(face[1]) + 1} {Int(face[2]) + 1}\n")
-    add(line)
+  lines.truncate(end)
+  lines
+}
+
+// Like `point_lines`, for coordinates that are each `scale` millionths times their digits. None of
+// the digits are further from 0 than `largest`.
+pub fn decimal_lines(digits: [Int], scale: Int, largest: Int) -> List<u8> {
+  require digits.size % 3 == 0
+
+  longest_number = "-{largest * scale / 1_000_000}.000001".size
+  var lines = List.filled(digits.size * (longest_number + 2) + decimal.max_size, u8(0))
+  var end: Size = 0
+  for first in 0..digits.size by 3 {
+    lines[end] = 'v'
+    end += 1
+    for axis in 0..3 {
+      lines[end] = ' '
+      end = decimal.store_millionths(edit lines, end + 1, digits[first + axis] * scale)
+    }
+
+    lines[end] = '\n'
+    end += 1
   }
+
+  lines.truncate(end)
+  lines
 }

@@ -65,7 +65,7 @@ pub fn decode(file: [u8]) -> Peel fails Damage {
 }
 
 // Returns what's between the version and the checksum.
-fn checked_contents(file: [u8]) -> [u8] fails Damage {
+pub fn checked_contents(file: [u8]) -> [u8] fails Damage {
   claim never panics
 
   if not file.starts_with(magic) { fail :not_peel }
@@ -118,7 +118,7 @@ pub fn takes_two_bits_a_face(steps: [Step]) -> ProofOnly<Bool> {
   proof_only(steps.sum(step => code_of(step).1) == 2 * (corners.size / 3) - 1)
 }
 
-fn pack(steps: [Step]) -> List<u8> {
+pub fn pack(steps: [Step]) -> List<u8> {
   var writer = bits.Writer.new()
   for step in steps {
     (code, width) = code_of(step)

@@ -10,12 +10,12 @@ import vectors { vec3 }
 import ./mesh { Point }
 
 const max_places = 15
-const as_floats = 255
+pub const as_floats = 255
 
 // A float holds every whole number up to this exactly.
-const max_digits = 1 << 53
+pub const max_digits = 1 << 53
 
-type Places = Int where 0 <= it <= max_places
+pub type Places = Int where 0 <= it <= max_places
 type Digits = Int where -max_digits <= it <= max_digits
 
 pub data BadPositions {}
