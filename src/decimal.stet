@@ -1,63 +1,88 @@
-// Writes numbers in decimal, a word at a time. Each function stores a number at `at` and returns
-// where it ends. It may overwrite up to `max_size` bytes from `at`, however short the number is.
-
-pub const max_size = 32
+// Writes numbers in decimal, a word at a time. A function that stores a number returns where it
+// ends, and may overwrite a few bytes after that.
 
 // A few characters, with the first in the lowest byte, and their count in the highest.
 fn packed(text: Str) -> u32 { u32(text.bytes.load_le64_padded()) | (u32(text.size) << 24) }
 
+inline fn size_of(characters: u32) -> Int { Int(characters >> 24) & 3 }
+
 // The numbers below 1,000, as they're written at the start, the middle and the end of a decimal.
 const leading: List<u32> = List.filled_by(1000, n => packed("{n}"))
-const middle: List<u32> = List.filled_by(1000, n => packed(n.zero_pad(3)))
+const middle: List<u32> = List.filled_by(1000, n => packed(n.zero_pad(3)) & 0xff_ffff)
 const trailing: List<u32> = List.filled_by(1000, n => packed(n.zero_pad(3).trim_end_chars("0")))
 
-inline fn store_packed(edit out: [u8], at: Size, characters: u32) -> Size {
-  out.store_le32(at, characters)
-  at + Int(characters >> 24)
+// A number's digits, with the first in the lowest byte, and zero bytes after the last.
+pub type Numeral = u64
+pub const max_numeral = 99_999_999
+
+pub inline fn numeral(number: Int) -> Numeral {
+  require 0 <= number <= max_numeral
+
+  (millions, thousands) = (u32(number) / 1_000_000, u32(number) / 1000)
+  digits = u64(middle[millions] >> 8)
+    | (u64(middle[thousands % 1000]) << 16)
+    | (u64(middle[u32(number) % 1000]) << 40)
+
+  // The last digit stays even if it's a zero.
+  digits >> (((digits ^ 0x0030_3030_3030_3030).trailing_zeros()) & 56)
 }
 
-pub inline fn store_whole(edit out: [u8], at: Size, number: u32) -> Size {
-  if number < 1000 { return store_packed(edit out, at, leading[number]) }
+// Returns the numerals of `count` numbers in a row.
+pub fn numerals(first: Size, count: Size) -> List<Numeral> {
+  require first + count <= max_numeral + 1
 
-  (thousands, millions) = (number / 1000, number / 1_000_000)
-  var end = at
-  if millions == 0 {
-    end = store_packed(edit out, end, leading[thousands])
-  } else {
-    if millions < 1000 {
-      end = store_packed(edit out, end, leading[millions])
-    } else {
-      end = store_packed(edit out, end, leading[millions / 1000])
-      end = store_packed(edit out, end, middle[millions % 1000])
+  var all = List<Numeral>()
+  all.reserve(count)
+  while all.size < count {
+    number = first + all.size
+    if number < 1000 {
+      all.push(numeral(number))
+      continue
     }
 
-    out.store_le32(end, middle[thousands % 1000])
-    end += 3
+    // Up to the next thousand, only the last three digits change.
+    start = numeral(number / 1000)
+    shift = start.bit_width().round_up(8)
+    for end in middle[number % 1000..].first_items(count - all.size) {
+      all.push(start | (u64(end) << shift))
+    }
   }
 
-  out.store_le32(end, middle[number % 1000])
-  end + 3
+  all
 }
 
-// A decimal of up to 15 digits is the shortest that reads back as its float.
-pub const max_millionths = 999_999_999_999_999
+pub inline fn store_numeral(edit out: [u8], at: Size, digits: Numeral) -> Size {
+  out.store_le64(at, digits)
+  at + ((digits.bit_width() + 7) >> 3)
+}
+
+// The whole part has to be a numeral. So short a decimal is the shortest that reads back as its
+// float.
+pub const max_millionths = 99_999_999_999_999
 pub type Millionths = Int where -max_millionths <= it <= max_millionths
 
 // Writes what `"{x}"` does for the nearest float, so with no zeros at the end.
 pub inline fn store_millionths(edit out: [u8], at: Size, number: Millionths) -> Size {
-  out[at] = '-'
   magnitude = u64(number.abs())
-  point = store_whole(edit out, at + Int(number < 0), u32(magnitude / 1_000_000))
+  point = store_signed(edit out, at, number < 0, Int(magnitude / 1_000_000))
   fraction = u32(magnitude % 1_000_000)
   (first, last) = (fraction / 1000, fraction % 1000)
   if last == 0 { return store_fraction(edit out, point, first) }
 
-  out.store_le32(point, (middle[first] <<% 8) | '.')
-  store_packed(edit out, point + 4, trailing[last])
+  out.store_le32(point, (middle[first] << 8) | '.')
+  out.store_le32(point + 4, trailing[last])
+  point + 4 + size_of(trailing[last])
+}
+
+inline fn store_signed(edit out: [u8], at: Size, is_negative: Bool, whole: Int) -> Size {
+  out[at] = '-'
+  start = at + Int(is_negative)
+  if whole >= 1000 { return store_numeral(edit out, start, numeral(whole)) }
+  out.store_le32(start, leading[whole])
+  start + size_of(leading[whole])
 }
 
 inline fn store_fraction(edit out: [u8], point: Size, thousandths: u32) -> Size {
-  characters = trailing[thousandths]
-  out.store_le32(point, (characters <<% 8) | '.')
-  point + Int(characters >> 24) + Int(thousandths > 0)
+  out.store_le32(point, (trailing[thousandths] <<% 8) | '.')
+  point + size_of(trailing[thousandths]) + Int(thousandths > 0)
 }

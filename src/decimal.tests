@@ -1,13 +1,13 @@
 fn stored(store: fn(edit [u8]) -> Size) -> List<u8> {
-  var out = List.filled(max_size, u8(0))
+  var out = List.filled(32, u8(0))
   end = store(edit out)
   copy out[..end]
 }
 
-test "whole numbers are written as usual" (number: u32) {
+test "whole numbers are written as usual" (drawn: u32) {
   for shift in 0..32 {
-    expect stored((edit out) => store_whole(edit out, 0, number >> shift))
-      == "{number >> shift}".bytes
+    number = (max_numeral - drawn % (max_numeral + 1)) >> shift
+    expect stored((edit out) => store_numeral(edit out, 0, numeral(number))) == "{number}".bytes
   }
 }
 
@@ -19,4 +19,9 @@ test "millionths are written as their float is" (number: Millionths) {
         == "{F64(each_number) / 1e6}".bytes
     }
   }
+}
+
+test "numerals in a row are those of each number" {
+  first = each(0, 998, 9_500, 99_999, 9_999_000, max_numeral - 2_499)
+  expect numerals(first, 2_500) == List.filled_by(2_500, index => numeral(first + index))
 }

@@ -1,29 +1,29 @@
 // Turns a .peel file into OBJ text on all cores, without ever holding the whole mesh.
 import parallel
-import ./mesh { max_faces }
+import ./decimal
 import ./obj
 import ./packed_positions { PackedPositions }
 import ./packed_steps { PackedSteps, Replay }
-import ./peel { Damage }
+import ./peel { Damage, Peel }
 
 // A file in which nothing is damaged.
-pub type Decoder { steps: PackedSteps, positions: PackedPositions, section: [u8], piece_size: Size }
+pub type Decoder { contents: Contents, piece_size: Size }
+
+type Contents = packed(PackedSteps, PackedPositions, section: [u8]) | unpacked(Peel)
 
 // `piece_size` is about how many lines one core writes at a time.
 pub fn Decoder.of(file: [u8], piece_size: Size = obj.lines_per_piece) -> Decoder fails Damage {
   require 0 < piece_size <= obj.lines_per_piece
 
-  if checked(peel.checked_contents(file), piece_size) is some(decoder) { return decoder }
-
-  // The plain decoder says what's wrong.
-  _ = peel.decode(file)
-  panic("the two decoders refuse the same files")
+  // The plain decoder names the damage, and reads files whose numbers are too long for this one.
+  contents = checked(peel.checked_contents(file), piece_size) else :unpacked(peel.decode(file))
+  Decoder { contents, piece_size }
 }
 
-fn checked(contents: [u8], piece_size: Size) -> Decoder? {
+fn checked(contents: [u8], piece_size: Size) -> Contents? {
   face_count = Int(try contents.le32(0))
   steps_end = 4 + peel.connectivity_size(face_count)
-  if not 2 <= face_count <= max_faces or steps_end > contents.size { return none }
+  if not 2 <= face_count < decimal.max_numeral - 3 or steps_end > contents.size { return none }
 
   section = contents[steps_end..]
 
@@ -32,31 +32,25 @@ fn checked(contents: [u8], piece_size: Size) -> Decoder? {
     () => PackedSteps.of(contents[4..steps_end], face_count),
     () => PackedPositions.of(section, face_count / 2 + 2, 6 * piece_size),
   )
-  Decoder { steps: try steps, positions: try positions, section, piece_size }
+  :packed(try steps, try positions, section)
 }
 
 const pieces_at_once = 6
 
 // Passes the text to `add` in pieces.
 pub fn Decoder.write<E>(self, add: fn(take List<u8>) fails E) {
-  block_count = @positions.block_count()
-  for first in 0..block_count by pieces_at_once {
-    count = min(pieces_at_once, block_count - first)
-    for piece in take parallel.filled_by(count, k => @positions.lines(@section, first + k)) {
-      add(piece)
-    }
-  }
+  match @contents {
+    :unpacked(decoded) => obj.write(decoded.surface.mesh, piece => add(copy piece))
+    :packed(steps, positions, section) => {
+      for first in 0..positions.block_count() by pieces_at_once {
+        count = min(pieces_at_once, positions.block_count() - first)
+        pieces = parallel.filled_by(count, k => positions.lines(section, first + k))
+        for piece in take pieces { add(piece) }
+      }
 
-  // One core replays the next faces while the others write these.
-  var replay = Replay.new()
-  var corners = replay.next_faces(@steps, pieces_at_once * @piece_size)
-  while not corners.is_empty() {
-    parts = corners.chunks(3 * @piece_size).list()
-    (pieces, following) = parallel.both_complete(
-      () => parallel.map(parts, part => obj.face_lines(part)),
-      () => replay.next_faces(@steps, pieces_at_once * @piece_size),
-    )
-    for piece in take pieces { add(piece) }
-    corners = following
+      add(copy packed_steps.first_line.bytes)
+      var replay = Replay.new()
+      for _ in 1..steps.face_count by @piece_size { add(replay.next_lines(steps, @piece_size)) }
+    }
   }
 }

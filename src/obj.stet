@@ -1,6 +1,6 @@
 // Reads and writes Wavefront OBJ files. Only the `v` and `f` lines matter here.
 import vectors { vec3 }
-import ./decimal
+import ./decimal { Millionths, Numeral }
 import ./mesh { Mesh, Point, max_faces, max_vertices }
 
 pub table Problem | message: Str {
@@ -102,47 +102,44 @@ pub fn point_lines(points: [Point]) -> List<u8> {
 }
 
 pub fn face_lines(corners: [u32]) -> List<u8> {
-  require corners.size % 3 == 0
-
-  longest_number = "{Int(corners.max() else 0) + 1}".size
-  var lines = List.filled(corners.size * (longest_number + 2) + decimal.max_size, u8(0))
-  var end: Size = 0
-  for corner in 0..corners.size by 3 {
-    lines[end] = 'f'
-    end += 1
-    for side in 0..3 {
-      lines[end] = ' '
-      end = decimal.store_whole(edit lines, end + 1, corners[corner + side] + 1)
-    }
-
-    lines[end] = '\n'
-    end += 1
+  var lines = ""
+  for face in corners.chunks(3) {
+    lines.add("f {Int(face[0]) + 1} {Int(face[1]) + 1} {Int(face[2]) + 1}\n")
   }
 
-  lines.truncate(end)
-  lines
+  lines.into_bytes()
 }
 
-// Like `point_lines`, for coordinates that are each `scale` millionths times their digits. None of
-// the digits are further from 0 than `largest`.
-pub fn decimal_lines(digits: [Int], scale: Int, largest: Int) -> List<u8> {
-  require digits.size % 3 == 0
+// These two write one line at the start of `line`, and return its size.
+pub const line_room = 64
 
-  longest_number = "-{largest * scale / 1_000_000}.000001".size
-  var lines = List.filled(digits.size * (longest_number + 2) + decimal.max_size, u8(0))
-  var end: Size = 0
-  for first in 0..digits.size by 3 {
-    lines[end] = 'v'
-    end += 1
-    for axis in 0..3 {
-      lines[end] = ' '
-      end = decimal.store_millionths(edit lines, end + 1, digits[first + axis] * scale)
-    }
+pub inline fn store_face_line(edit line: [u8], a: Numeral, b: Numeral, c: Numeral) -> Size {
+  require line.size == line_room
 
-    lines[end] = '\n'
-    end += 1
-  }
+  line.store_le16(0, u16('f') | (u16(' ') << 8))
+  first = decimal.store_numeral(edit line, 2, a)
+  line[first] = ' '
+  second = decimal.store_numeral(edit line, first + 1, b)
+  line[second] = ' '
+  third = decimal.store_numeral(edit line, second + 1, c)
+  line[third] = '\n'
+  third + 1
+}
 
-  lines.truncate(end)
-  lines
+pub inline fn store_point_line(
+  edit line: [u8],
+  x: Millionths,
+  y: Millionths,
+  z: Millionths,
+) -> Size {
+  require line.size == line_room
+
+  line.store_le16(0, u16('v') | (u16(' ') << 8))
+  first = decimal.store_millionths(edit line, 2, x)
+  line[first] = ' '
+  second = decimal.store_millionths(edit line, first + 1, y)
+  line[second] = ' '
+  third = decimal.store_millionths(edit line, second + 1, z)
+  line[third] = '\n'
+  third + 1
 }

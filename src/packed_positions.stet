@@ -20,7 +20,8 @@ type Block {
   largest: Int = 0,           // No coordinate's digits are further from 0 than this.
 }
 
-// Returns none unless the section is just `count` valid positions.
+// Returns none unless the section is just `count` valid positions. It also does if their digits
+// come near the format's limit.
 pub fn PackedPositions.of(section: [u8], count: Size, block_size: Size) -> PackedPositions? {
   require block_size > 0
 
@@ -45,12 +46,8 @@ pub fn PackedPositions.of(section: [u8], count: Size, block_size: Size) -> Packe
     travel = try found
     edit block = blocks[index]
     block.before = last
-    for axis in 0..3 {
-      block.largest = max(block.largest, last[axis] + travel.high[axis])
-      block.largest = max(block.largest, -(last[axis] + travel.low[axis]))
-      last[axis] += travel.net[axis]
-    }
-
+    block.largest = max(last[0].abs(), max(last[1].abs(), last[2].abs())) + travel.furthest
+    for axis in 0..3 { last[axis] += travel.net[axis] }
     if block.largest > max_digits { return none }
   }
 
@@ -85,58 +82,55 @@ simd fn cut(bytes: [u8], block_size: Size) -> List<Block> {
   blocks
 }
 
-// Where a block's vertices get to along each axis, from the vertex before them.
-data Travel { net: [Int; 3] = [0; 3], low: [Int; 3] = [0; 3], high: [Int; 3] = [0; 3] }
+// Where a block's vertices get to, from the vertex before them.
+data Travel { net: [Int; 3], furthest: Int }
 
-fn Travel.of(section: [u8], block: Block) -> Travel? {
-  changes = try changes_in(section, block)
-  var travel = Travel {}
-  for vertex in 0..block.vertex_count {
-    for axis in 0..3 {
-      travel.net[axis] = try travel.net[axis].checked_add(changes[3 * vertex + axis])
-      travel.low[axis] = min(travel.low[axis], travel.net[axis])
-      travel.high[axis] = max(travel.high[axis], travel.net[axis])
-    }
-  }
+simd fn Travel.of(section: [u8], block: Block) -> Travel? {
+  // The axes take turns at being `x`.
+  var x = 0, y = 0, z = 0, furthest = 0, count = 0
 
-  is_near = travel.low.all(x => x >= -2 * max_digits) and travel.high.all(x => x <= 2 * max_digits)
-  if is_near { travel } else { none }
+  // A sum that wraps is far past `max_digits`, or else the one before it was.
+  is_valid = each_change(section[block.start..block.end], change => {
+    (x, y, z) = (y, z, x +% change)
+    furthest |= z ^ (z >> 63)
+    count += 1
+  })
+
+  if not is_valid or count != 3 * block.vertex_count or furthest >= max_digits { return none }
+  Travel { net: [x, y, z], furthest: furthest + 1 }
 }
 
-// Returns none unless the block is three valid varints for each vertex.
-simd fn changes_in(section: [u8], block: Block) -> List<Int>? {
-  bytes = section[block.start..block.end]
-  var changes = List.filled(3 * block.vertex_count + 2, 0), count: Size = 0, start = 0
-
+// Passes each zigzag varint to `visit`. Returns false at one that isn't valid.
+inline fn each_change(bytes: [u8], visit: fn(Int)) -> Bool {
   // Finding the ends first means that reading a number needn't wait for the one before.
-  var window: Size = 0
+  var window: Size = 0, start = 0
   while window + 68 <= bytes.size {
     var ends = masks.bitmask_x64(lane => bytes[window + lane] < 128)
     while ends != 0 {
       end = window + masks.first_set_bit(ends) + 1
       ends = masks.clear_first_set_bit(ends)
-      size = end - start
-      if size <= 4 {
-        groups = u64(bytes.load_le32(start)) & ((u64(1) << (8 * size)) - 1)
-        pairs = (groups & 0x007f_007f) | ((groups & 0x7f00_7f00) >> 1)
-        changes[count] = leb128.from_zigzag((pairs & 0x3fff) | ((pairs & 0x3fff_0000) >> 2))
+      word = bytes.load_le32(start)
+      last_bytes = ~word & 0x8080_8080
+      if last_bytes != 0 {
+        groups = word & (last_bytes ^ (last_bytes - 1)) & 0x7f7f_7f7f
+        pairs = groups -% ((groups & 0x7f00_7f00) >> 1)
+        visit(leb128.from_zigzag(u64((pairs & 0x3fff) | ((pairs >> 16) << 14))))
       } else {
         var at = start
-        changes[count] = leb128.from_zigzag(try leb128.read(bytes, edit at))
+        visit(leb128.from_zigzag(leb128.read(bytes, edit at) else return false))
       }
 
-      (count, start) = (count + 1, end)
+      start = end
     }
 
     window += 64
   }
 
   while start < bytes.size {
-    changes[count] = leb128.from_zigzag(try leb128.read(bytes, edit start))
-    count += 1
+    visit(leb128.from_zigzag(leb128.read(bytes, edit start) else return false))
   }
 
-  if count == 3 * block.vertex_count { changes } else { none }
+  true
 }
 
 pub fn PackedPositions.block_count(self) -> Size { @blocks.size }
@@ -149,22 +143,38 @@ pub fn PackedPositions.lines(self, section: [u8], number: Size) -> List<u8> {
     return obj.point_lines(floats.chunks(3).map(xyz => vec3(xyz[0], xyz[1], xyz[2])))
   }
 
-  var digits = changes_in(section, block) else panic("the block has been checked")
-  digits.truncate(3 * block.vertex_count)
-  var last = block.before
-  for vertex in 0..block.vertex_count {
-    for axis in 0..3 {
-      last[axis] += digits[3 * vertex + axis]
-      digits[3 * vertex + axis] = last[axis]
-    }
-  }
-
+  digits = digits_in(section, block)
   if places <= 6 and block.largest <= max_millionths / 10.pow(6 - places) {
-    return obj.decimal_lines(digits, 10.pow(6 - places), block.largest)
+    return decimal_lines(digits, 10.pow(6 - places), block.largest)
   }
 
   unit = F64(10.pow(places))
   obj.point_lines(
     digits.chunks(3).map(xyz => vec3(F64(xyz[0]), F64(xyz[1]), F64(xyz[2])).map(x => x / unit))
   )
+}
+
+simd fn digits_in(section: [u8], block: Block) -> List<Int> {
+  var digits = List<Int>(), x = block.before[0], y = block.before[1], z = block.before[2]
+  digits.reserve(3 * block.vertex_count)
+  _ = each_change(section[block.start..block.end], change => {
+    (x, y, z) = (y, z, x + change)
+    digits.push(z)
+  })
+
+  digits
+}
+
+// Each coordinate is `scale` millionths times its digits, which are within `largest` of 0.
+simd fn decimal_lines(digits: [Int], scale: Int, largest: Int) -> List<u8> {
+  longest_line = 2 + 3 * "-{largest * scale / 1_000_000}.000001 ".size
+  var lines = List.filled(digits.size / 3 * longest_line + obj.line_room, u8(0)), end: Size = 0
+  for vertex in 0..digits.size / 3 {
+    xyz = digits[3 * vertex..3 * vertex + 3]
+    edit line = lines[end..end + obj.line_room]
+    end += obj.store_point_line(edit line, xyz[0] * scale, xyz[1] * scale, xyz[2] * scale)
+  }
+
+  lines.truncate(end)
+  lines
 }

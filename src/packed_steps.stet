@@ -1,12 +1,14 @@
 // Checks and replays the spiral straight from its bits, without making a list of steps or faces.
 // spiral.stet has the plain version, and explains the rim.
+import ./decimal { Numeral }
 import ./mesh { max_faces }
+import ./obj
 
 // The codes of the steps, other than create, which is a single 0.
-pub const split_code = 0b100
-pub const right_code = 0b101
-pub const left_code = 0b110
-pub const end_code = 0b111
+const split_code = 0b100
+const right_code = 0b101
+const left_code = 0b110
+const end_code = 0b111
 
 // Steps that are known to close up into a surface.
 pub type PackedSteps {
@@ -46,136 +48,159 @@ pub fn PackedSteps.of(packed: [u8], face_count: Size) -> PackedSteps? {
   var left_sizes = List<u32>(), splits = List<OpenSplit>(), growth = Growth {}
   var position: Size = 0, creates: Size = 0
   while position < bit_count {
-    bits = bits_at(bytes, position)
-    stride = strides[bits >> (64 - stride_bits)]
-    if stride.width > 0 {
-      growth.least = min(growth.least, growth.now + stride.least)
-      growth.now += stride.change
-      (position, creates) = (position + stride.width, 0)
-      continue
-    }
-
-    code = bits >> 61
-    if code < split_code {
-      growth.now += 1
-      (position, creates) = (position + 1, creates + 1)
-      continue
-    }
-
-    position += 3
-    if code == left_code {
-      if creates > 0 { return none }
-      growth.add(-1)
-    } else if code == split_code {
-      splits.push(OpenSplit {
-        number: left_sizes.size,
-        creates_before: creates,
-        right_loop: growth,
-      })
-
+    stride = strides[bits_at(bytes, position) >> (64 - stride_bits)]
+    position += stride.width
+    growth.least = min(growth.least, growth.now + stride.least)
+    growth.now += stride.change
+    if stride.last is :plain {
+      creates = 0
+    } else if stride.last is :split {
+      creates_before = stride.creates + if stride.width == stride.creates + 3 { creates } else { 0 }
+      splits.push(OpenSplit { number: left_sizes.size, creates_before, right_loop: growth })
       left_sizes.push(0)
-      growth = Growth {}
-    } else {
+      (growth, creates) = (Growth {}, 0)
+    } else if stride.last is :end {
       // The loop ends as a triangle, and was never smaller than one.
       if growth.least < growth.now { return none }
       size = 3 - growth.now
       split = splits.pop() else {
-        is_whole = size == 3 and position == bit_count and (bits <<% 3) == 0
+        is_whole = size == 3 and position == bit_count and bits_at(bytes, position) == 0
         return if is_whole { PackedSteps { bytes, left_sizes, face_count } } else { none }
       }
 
       if size <= split.creates_before + 1 { return none }
       left_sizes[split.number] = try u32.of(size)
-      growth = split.right_loop
+      (growth, creates) = (split.right_loop, 0)
       growth.add(1 - size)  // Both loops have the tip.
+    } else if stride.last is :create {
+      creates += 1
+    } else {
+      return none
     }
-
-    creates = 0
   }
 
   none
 }
 
-// Nearly all steps are creates and rights, so a table takes several at once. A stride is as many of
-// those as some bits begin with, up to the last right.
-data Stride { width: u8 = 0, change: i8 = 0, least: i8 = 0, unused: u8 = 0 }
+// A table takes several steps at once. A stride is as many as some bits begin with, up to the first
+// split or end. It leaves out the creates at its end, so that they're seen with the step after
+// them. If that leaves nothing, it's one create.
+data Stride {
+  width: u8,
+  change: i8,
+  least: i8,
+  creates: u8,  // How many come just before its last step.
+  last: Last,
+}
+
+// A plain step is a left or a right.
+type Last = plain | split | end | create | left_after_create
 
 const stride_bits = 12
 const strides: List<Stride> = List.filled_by(1 << stride_bits, bits => stride_of(bits))
 
 fn stride_of(bits: Int) -> Stride {
-  var stride = Stride {}, growth = Growth {}, width = 0
-  while width + 3 <= stride_bits {
+  var stride = Stride { width: 1, change: 1, least: 0, creates: 0, last: :create }
+  var growth = Growth {}, width = 0, creates: u8 = 0
+  while width + 3 <= stride_bits and stride.last is :create | :plain {
     code = (bits >> (stride_bits - width - 3)) & 7
-    if code > right_code or code == split_code { break }
-    growth.add(if code == right_code { -1 } else { 1 })
-    width += if code == right_code { 3 } else { 1 }
-    if code == right_code {
-      stride = Stride { width: u8(width), change: i8(growth.now), least: i8(growth.least) }
+    if code < split_code {
+      growth.add(1)
+      (width, creates) = (width + 1, creates + 1)
+      continue
     }
+
+    last: Last = match code {
+      packed_steps.split_code => :split
+      packed_steps.end_code => :end
+      packed_steps.left_code if creates > 0 => :left_after_create
+      else => :plain
+    }
+
+    if last is :plain { growth.add(-1) }
+    width += 3
+    stride = Stride {
+      width: u8(width),
+      change: i8(growth.now),
+      least: i8(growth.least),
+      creates,
+      last,
+    }
+
+    creates = 0
   }
 
   stride
 }
 
-// A replay that's under way. It keeps the rim, and nothing of the faces that it has returned.
+// A replay that's under way, which writes each face as a line of an OBJ file. The rim has each
+// vertex's number as text, so that it's only put into digits once.
 pub type Replay {
-  rim: List<u32> = [2, 1, 0],
+  rim: List<Numeral> = [decimal.numeral(3), decimal.numeral(2), decimal.numeral(1)],
   start: Size = 0,
   stop: Size = 3,
   waiting_loops: List<(Size, Size)> = [],
   position: Size = 0,
   splits_done: Size = 0,
-  vertex_count: u32 = 3,
-  faces_done: Size = 0,
+  vertex_count: Size = 3,
+  faces_done: Size = 1,
 }
 
+// Has a bit set for each code that's a create or a right.
+const creates_and_right: u64 = 0b1111 | (1 << right_code)
+
+pub const first_line = "f 1 2 3\n"
+
+// The first face isn't a step, so this starts after `first_line`.
 pub fn Replay.new() -> Replay { Replay {} }
 
-// Returns the corners of the next `count` faces, or of as many as are left.
-pub fn Replay.next_faces(edit self, steps: PackedSteps, count: Size) -> List<u32> {
-  var corners = List.filled(3 * min(count, steps.face_count - @faces_done), u32(0))
-  var first = 0
-  if @faces_done == 0 and corners.size > 0 {
-    corners[..3].copy_from([0, 1, 2])
-    first = 3
-  }
+// Returns the lines of the next `count` faces, or of as many as are left.
+pub simd fn Replay.next_lines(edit self, steps: PackedSteps, count: Size) -> List<u8> {
+  require steps.face_count < decimal.max_numeral - 3
 
-  @faces_done += corners.size / 3
-  @make_room(corners.size / 3)
+  faces = min(count, steps.face_count - @faces_done)
+  @faces_done += faces
+  @make_room(faces)
+  numerals = decimal.numerals(@vertex_count + 1, faces)
+  var lines = List.filled(faces * (3 * "{@vertex_count + faces}".size + 5) + obj.line_room, u8(0))
   edit rim = @rim[..]
   bytes = steps.bytes[..]
-  var start = @start, stop = @stop, position = @position, vertex_count = @vertex_count
-  for corner in first..corners.size by 3 {
+  var start = @start, stop = @stop, position = @position, created: Size = 0, end: Size = 0
+  for _ in 0..faces {
     code = bits_at(bytes, position) >> 61
     (left, right) = (rim[stop - 1], rim[start])
-    var tip = vertex_count
-    position += if code < split_code { 1 } else { 3 }
-    if code < split_code {
-      rim[stop] = tip
-      (stop, vertex_count) = (stop + 1, vertex_count + 1)
-    } else if code == right_code {
-      start += 1
-      tip = rim[start]
-    } else if code == left_code {
-      stop -= 1
-      tip = rim[stop - 1]
-    } else if code == split_code {
-      left_start = stop - steps.left_sizes[@splits_done]
-      @splits_done += 1
-      @waiting_loops.push((start, left_start + 1))
-      start = left_start
-      tip = rim[start]
+    var tip = rim[start + 1]
+    if ((creates_and_right >> code) & 1) == 1 {
+      // Which of these two it is can't be predicted, so they're done without a branch.
+      is_right = Int(code >> 2)
+      new = numerals[created]
+      rim[stop] = new
+      tip = new ^ ((new ^ tip) & u64.wrap(-is_right))
+      (start, stop, created) = (start + is_right, stop + 1 - is_right, created + 1 - is_right)
+      position += 1 + 2 * is_right
     } else {
-      tip = rim[start + 1]
-      if @waiting_loops.pop() is some(waiting) { (start, stop) = waiting }
+      position += 3
+      if code == left_code {
+        stop -= 1
+        tip = rim[stop - 1]
+      } else if code == split_code {
+        left_start = stop - steps.left_sizes[@splits_done]
+        @splits_done += 1
+        @waiting_loops.push((start, left_start + 1))
+        start = left_start
+        tip = rim[start]
+      } else if @waiting_loops.pop() is some(waiting) {
+        (start, stop) = waiting
+      }
     }
 
-    corners[corner..corner + 3].copy_from([left, right, tip])
+    end += obj.store_face_line(edit lines[end..end + obj.line_room], left, right, tip)
   }
 
-  (@start, @stop, @position, @vertex_count) = (start, stop, position, vertex_count)
-  corners
+  (@start, @stop, @position) = (start, stop, position)
+  @vertex_count += created
+  lines.truncate(end)
+  lines
 }
 
 // The loop crawls up the list as it goes. Once it has moved by its own length, it's moved back.
@@ -187,5 +212,5 @@ fn Replay.make_room(edit self, more: Size) {
     (@start, @stop) = (floor, floor + size)
   }
 
-  @rim.grow_to(@stop + more, 0)
+  @rim.grow_to(@stop + more + 1, 0)
 }

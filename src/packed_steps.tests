@@ -6,27 +6,27 @@ import ./samples
 import ./spiral { Step }
 import ./surface { Surface }
 
-fn plain_corners(steps: [Step]) -> List<u32>? {
+fn plain_lines(steps: [Step]) -> List<u8>? {
   corners = spiral.replay(steps) catch _ { return none }
   points = List.filled(steps.size + 3, vec3(0.0, 0.0, 0.0))
   _ = Surface.of(Mesh { points, corners }) catch _ { return none }
-  corners
+  obj.face_lines(corners)
 }
 
-fn fast_corners(steps: [Step], faces_at_once: Size) -> List<u32>? {
+fn fast_lines(steps: [Step], faces_at_once: Size) -> List<u8>? {
   packed = peel.pack(steps)
   if steps.is_empty() or packed.size != peel.connectivity_size(steps.size + 1) { return none }
   checked = try PackedSteps.of(packed, steps.size + 1)
-  var replay = Replay.new(), corners = List<u32>()
+  var replay = Replay.new(), lines = copy first_line.bytes
   for _ in 0..=steps.size / faces_at_once + 1 {
-    corners.append(replay.next_faces(checked, faces_at_once))
+    lines.append(replay.next_lines(checked, faces_at_once))
   }
 
-  corners
+  lines
 }
 
 fn expect_same(steps: [Step], faces_at_once: Size) {
-  expect fast_corners(steps, faces_at_once) == plain_corners(steps)
+  expect fast_lines(steps, faces_at_once) == plain_lines(steps)
 }
 
 test "any list of up to seven steps gives what the plain replay and surface check do" {
@@ -43,7 +43,7 @@ fn count_surfaces(steps: [Step], loops: [Int], creates: Int) -> Int {
   size = loops.last() else {
     if creates > 0 { return 0 }
     expect_same(steps, 3)
-    return Int(fast_corners(steps, 3) is not none)
+    return Int(fast_lines(steps, 3) is not none)
   }
 
   others = loops[..loops.size - 1]
@@ -90,7 +90,7 @@ test "a surface's steps give the same faces, and so do those steps with two swap
 test "the rim's list stays short" {
   steps = spiral.record(Surface.of(samples.make(:sphere, 20))).steps
   checked = PackedSteps.of(peel.pack(steps), 8000) else panic("it's a surface")
-  var replay = Replay.new(), corners = List<u32>()
-  for _ in 0..800 { corners.append(replay.next_faces(checked, 10)) }
-  expect corners == spiral.replay(steps) and replay.rim.size < 500
+  var replay = Replay.new(), lines = copy first_line.bytes
+  for _ in 0..800 { lines.append(replay.next_lines(checked, 10)) }
+  expect lines == plain_lines(steps) and replay.rim.size < 500
 }
