@@ -2,12 +2,18 @@
 import parallel
 import ./decimal
 import ./obj
+import ./output
 import ./packed_positions { PackedPositions }
 import ./packed_steps { PackedSteps, Replay }
 import ./peel { Damage, Peel }
 
 // A file in which nothing is damaged.
-pub type Decoder { contents: Contents, piece_size: Size }
+pub type Decoder {
+  contents: Contents,
+  piece_size: Size,
+  batches_done: Size = 0,
+  replay: Replay = Replay.new(),
+}
 
 type Contents = packed(PackedSteps, PackedPositions, section: [u8]) | unpacked(Peel)
 
@@ -37,20 +43,34 @@ fn checked(contents: [u8], piece_size: Size) -> Contents? {
 
 const pieces_at_once = 6
 
-// Passes the text to `add` in pieces.
-pub fn Decoder.write<E>(self, add: fn(take List<u8>) fails E) {
-  match @contents {
-    :unpacked(decoded) => obj.write(decoded.surface.mesh, piece => add(copy piece))
-    :packed(steps, positions, section) => {
-      for first in 0..positions.block_count() by pieces_at_once {
-        count = min(pieces_at_once, positions.block_count() - first)
-        pieces = parallel.filled_by(count, k => positions.lines(section, first + k))
-        for piece in take pieces { add(piece) }
-      }
+pub Decoder is output.Source {
+  fn next_batch(edit self) -> output.Batch? {
+    match @contents {
+      :unpacked(decoded) => {
+        // The lines of the vertices, and then those of the faces.
+        mesh = decoded.surface.mesh
+        count = pieces_at_once * @piece_size
+        first = @batches_done * count
+        @batches_done += 1
+        if first < mesh.points.size {
+          return [obj.point_lines(mesh.points[first..].first_items(count))]
+        }
 
-      add(copy packed_steps.first_line.bytes)
-      var replay = Replay.new()
-      for _ in 1..steps.face_count by @piece_size { add(replay.next_lines(steps, @piece_size)) }
+        corner = 3 * (first - mesh.points.size.round_up(count))
+        if corner >= mesh.corners.size { return none }
+        [obj.face_lines(mesh.corners[corner..].first_items(3 * count))]
+      }
+      :packed(steps, positions, section) => {
+        first = @batches_done * pieces_at_once
+        @batches_done += 1
+        count = min(pieces_at_once, positions.block_count() - first)
+        if count > 0 {
+          return parallel.filled_by(count, k => positions.lines(section, first + k))
+        }
+
+        if @replay.is_done(steps) { return none }
+        List.filled_by(pieces_at_once, _ => @replay.next_lines(steps, @piece_size))
+      }
     }
   }
 }

@@ -17,9 +17,9 @@ fn plain_outcome(file: [u8]) -> Outcome {
 }
 
 fn fast_outcome(file: [u8], piece_size: Size) -> Outcome {
-  decoder = Decoder.of(file, piece_size) catch damage { return :refused(damage) }
+  var decoder = Decoder.of(file, piece_size) catch damage { return :refused(damage) }
   var text = List<u8>()
-  decoder.write((take piece) => text.append(piece))
+  while decoder.next_batch() is some(batch) { text.append(batch.flatten()) }
   :text(text)
 }
 
@@ -51,4 +51,15 @@ test "so does a random sphere, and damage behind a good checksum has the same na
     damaged.put_le32(crc.crc32(0, damaged))
     expect fast_outcome(damaged, 5) == plain_outcome(damaged)
   }
+}
+
+test "digits at the format's limit are left to the plain decoder" {
+  var mesh = samples.make(:cube, 3)
+  for edit point in mesh.points {
+    point = point.map(x => (2.0 * x - 1.0) * F64(1 << 53)).map(x => x.round())
+  }
+
+  file = peel.encode(Surface.of(mesh))
+  expect Decoder.of(file).contents is :unpacked(_)
+  expect fast_outcome(file, each(1, 5, 100)) == plain_outcome(file)
 }

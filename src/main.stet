@@ -4,7 +4,9 @@ import io
 import system
 import ./decoder { Decoder }
 import ./drawing
+import ./input { Input }
 import ./obj
+import ./output
 import ./pattern
 import ./peel { Peel }
 import ./samples
@@ -65,7 +67,7 @@ fn read_input(path: Path?, out: Path?) -> List<u8> {
       fail failure(:cant_start, "the output would replace the input")
     }
 
-    io.reader_or_stdin(path).read_all()
+    Input.open(path).read_all()
   } catch io.Error(e) {
     fail failure(:cant_start, "{e}")
   }
@@ -103,8 +105,8 @@ fn encode(path: Path?, out: Path) {
 
 fn decode(path: Path?, out: Path?) {
   file = read_input(path, out)
-  decoder = Decoder.of(file) catch damage { fail failure(:refused, damage.message) }
-  write_output(out, add => decoder.write((take piece) => add(piece)))
+  var decoder = Decoder.of(file) catch damage { fail failure(:refused, damage.message) }
+  output.save_or_print(out, edit decoder) catch e { fail failure(:cant_write, "{e}") }
 }
 
 fn unfold(path: Path?, options: Unfold) {

@@ -94,6 +94,13 @@ test "whatever fails, a saved file is the old one or the new one" with scenarios
   })
 }
 
+test "the same goes for a decoded file" with scenarios {
+  with_tool(() => {
+    _ = run_command("encode - -o a.peel", input: run_command("sample cube").stdout)
+    check_all_or_nothing("decode a.peel -o in.obj", reads: ["encode in.obj -o /dev/stdout"])
+  })
+}
+
 test "unfold writes a pattern, and says if it's too large or too small" with scenarios {
   with_tool(() => {
     _ = run_command("encode in.obj -o a.peel")

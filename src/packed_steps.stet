@@ -32,7 +32,8 @@ inline fn Growth.add(edit self, change: Int) {
   @least = min(@least, @now)
 }
 
-data OpenSplit { number: Size, creates_before: Size, right_loop: Growth }
+// Most splits of a scan cut off a small right loop, and stay open until the walk is nearly over.
+data OpenSplit { number: u32, creates_before: u32, now: i32, least: i32 }
 
 // Returns none unless these are the steps of a surface with this many faces.
 //
@@ -46,9 +47,10 @@ pub fn PackedSteps.of(packed: [u8], face_count: Size) -> PackedSteps? {
   bytes.grow_by(padding, 0)
   bit_count = 2 * face_count - 1
   var left_sizes = List<u32>(), splits = List<OpenSplit>(), growth = Growth {}
-  var position: Size = 0, creates: Size = 0
+  var position: Size = 0, bits = bits_at(bytes, 0), creates: Size = 0
   while position < bit_count {
-    stride = strides[bits_at(bytes, position) >> (64 - stride_bits)]
+    stride = strides[bits >> (64 - stride_bits)]
+    bits = bits_at(bytes, position) <<% stride.width  // This load needn't wait for the table's.
     position += stride.width
     growth.least = min(growth.least, growth.now + stride.least)
     growth.now += stride.change
@@ -56,7 +58,13 @@ pub fn PackedSteps.of(packed: [u8], face_count: Size) -> PackedSteps? {
       creates = 0
     } else if stride.last is :split {
       creates_before = stride.creates + if stride.width == stride.creates + 3 { creates } else { 0 }
-      splits.push(OpenSplit { number: left_sizes.size, creates_before, right_loop: growth })
+      splits.push(OpenSplit {
+        number: u32(left_sizes.size),
+        creates_before: try u32.of(creates_before),
+        now: try i32.of(growth.now),
+        least: try i32.of(growth.least),
+      })
+
       left_sizes.push(0)
       (growth, creates) = (Growth {}, 0)
     } else if stride.last is :end {
@@ -64,13 +72,13 @@ pub fn PackedSteps.of(packed: [u8], face_count: Size) -> PackedSteps? {
       if growth.least < growth.now { return none }
       size = 3 - growth.now
       split = splits.pop() else {
-        is_whole = size == 3 and position == bit_count and bits_at(bytes, position) == 0
+        is_whole = size == 3 and position == bit_count and bits == 0
         return if is_whole { PackedSteps { bytes, left_sizes, face_count } } else { none }
       }
 
-      if size <= split.creates_before + 1 { return none }
+      if size <= Int(split.creates_before) + 1 { return none }
       left_sizes[split.number] = try u32.of(size)
-      (growth, creates) = (split.right_loop, 0)
+      (growth, creates) = (Growth { now: split.now, least: split.least }, 0)
       growth.add(1 - size)  // Both loops have the tip.
     } else if stride.last is :create {
       creates += 1
@@ -86,7 +94,7 @@ pub fn PackedSteps.of(packed: [u8], face_count: Size) -> PackedSteps? {
 // split or end. It leaves out the creates at its end, so that they're seen with the step after
 // them. If that leaves nothing, it's one create.
 data Stride {
-  width: u8,
+  width: u8 where it <= stride_bits,
   change: i8,
   least: i8,
   creates: u8,  // How many come just before its last step.
@@ -139,24 +147,30 @@ pub type Replay {
   rim: List<Numeral> = [decimal.numeral(3), decimal.numeral(2), decimal.numeral(1)],
   start: Size = 0,
   stop: Size = 3,
-  waiting_loops: List<(Size, Size)> = [],
+  waiting_loops: List<(u32, u32)> = [],
+  loops_moved: Size = 0,  // This many of the waiting loops have been through `make_room`.
   position: Size = 0,
   splits_done: Size = 0,
   vertex_count: Size = 3,
-  faces_done: Size = 1,
+  faces_done: Size = 0,
 }
 
 // Has a bit set for each code that's a create or a right.
 const creates_and_right: u64 = 0b1111 | (1 << right_code)
 
-pub const first_line = "f 1 2 3\n"
-
-// The first face isn't a step, so this starts after `first_line`.
 pub fn Replay.new() -> Replay { Replay {} }
 
-// Returns the lines of the next `count` faces, or of as many as are left.
+pub fn Replay.is_done(self, steps: PackedSteps) -> Bool { @faces_done == steps.face_count }
+
+// Returns the lines of up to `count` more faces.
 pub simd fn Replay.next_lines(edit self, steps: PackedSteps, count: Size) -> List<u8> {
   require steps.face_count < decimal.max_numeral - 3
+
+  // The first face isn't a step.
+  if @faces_done == 0 {
+    @faces_done = 1
+    return obj.face_lines([0, 1, 2])
+  }
 
   faces = min(count, steps.face_count - @faces_done)
   @faces_done += faces
@@ -166,8 +180,12 @@ pub simd fn Replay.next_lines(edit self, steps: PackedSteps, count: Size) -> Lis
   edit rim = @rim[..]
   bytes = steps.bytes[..]
   var start = @start, stop = @stop, position = @position, created: Size = 0, end: Size = 0
+  var bits = bits_at(bytes, position)
   for _ in 0..faces {
-    code = bits_at(bytes, position) >> 61
+    code = bits >> 61
+    width = 1 + 2 * Int(code >> 2)
+    bits = bits_at(bytes, position) <<% width
+    position += width
     (left, right) = (rim[stop - 1], rim[start])
     var tip = rim[start + 1]
     if ((creates_and_right >> code) & 1) == 1 {
@@ -177,20 +195,19 @@ pub simd fn Replay.next_lines(edit self, steps: PackedSteps, count: Size) -> Lis
       rim[stop] = new
       tip = new ^ ((new ^ tip) & u64.wrap(-is_right))
       (start, stop, created) = (start + is_right, stop + 1 - is_right, created + 1 - is_right)
-      position += 1 + 2 * is_right
     } else {
-      position += 3
       if code == left_code {
         stop -= 1
         tip = rim[stop - 1]
       } else if code == split_code {
         left_start = stop - steps.left_sizes[@splits_done]
         @splits_done += 1
-        @waiting_loops.push((start, left_start + 1))
+        @waiting_loops.push((u32(start), u32(left_start + 1)))
         start = left_start
         tip = rim[start]
       } else if @waiting_loops.pop() is some(waiting) {
-        (start, stop) = waiting
+        (start, stop) = (waiting.0, waiting.1)
+        @loops_moved = min(@loops_moved, @waiting_loops.size)
       }
     }
 
@@ -203,14 +220,19 @@ pub simd fn Replay.next_lines(edit self, steps: PackedSteps, count: Size) -> Lis
   lines
 }
 
-// The loop crawls up the list as it goes. Once it has moved by its own length, it's moved back.
+// Loops crawl up the list as they go. One that has moved by more than its length is moved back.
 fn Replay.make_room(edit self, more: Size) {
-  floor = if @waiting_loops.last() is some((_, stop)) { stop } else { 0 }
-  size = @stop - @start
-  if @start - floor > size {
-    @rim.copy_items(@start, floor, size)
-    (@start, @stop) = (floor, floor + size)
+  @waiting_loops.push((u32(@start), u32(@stop)))
+  for index in @loops_moved..@waiting_loops.size {
+    floor = if index > 0 { Int(@waiting_loops[index - 1].1) } else { 0 }
+    (start, stop) = @waiting_loops[index]
+    if start - floor > stop - start {
+      @rim.copy_items(start, floor, stop - start)
+      @waiting_loops[index] = (u32(floor), u32(floor + stop - start))
+    }
   }
 
+  (start, stop) = @waiting_loops.remove(@waiting_loops.size - 1)
+  (@start, @stop, @loops_moved) = (start, stop, @waiting_loops.size)
   @rim.grow_to(@stop + more + 1, 0)
 }

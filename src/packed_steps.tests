@@ -17,10 +17,8 @@ fn fast_lines(steps: [Step], faces_at_once: Size) -> List<u8>? {
   packed = peel.pack(steps)
   if steps.is_empty() or packed.size != peel.connectivity_size(steps.size + 1) { return none }
   checked = try PackedSteps.of(packed, steps.size + 1)
-  var replay = Replay.new(), lines = copy first_line.bytes
-  for _ in 0..=steps.size / faces_at_once + 1 {
-    lines.append(replay.next_lines(checked, faces_at_once))
-  }
+  var replay = Replay.new(), lines = List<u8>()
+  while not replay.is_done(checked) { lines.append(replay.next_lines(checked, faces_at_once)) }
 
   lines
 }
@@ -90,7 +88,7 @@ test "a surface's steps give the same faces, and so do those steps with two swap
 test "the rim's list stays short" {
   steps = spiral.record(Surface.of(samples.make(:sphere, 20))).steps
   checked = PackedSteps.of(peel.pack(steps), 8000) else panic("it's a surface")
-  var replay = Replay.new(), lines = copy first_line.bytes
-  for _ in 0..800 { lines.append(replay.next_lines(checked, 10)) }
+  var replay = Replay.new(), lines = List<u8>()
+  while not replay.is_done(checked) { lines.append(replay.next_lines(checked, 10)) }
   expect lines == plain_lines(steps) and replay.rim.size < 500
 }

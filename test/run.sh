@@ -29,6 +29,21 @@ expect_text err '18 pieces on 6 pages, for a model of 197 mm'
 "$PROGRAM" decode - < pear.peel | expect_exit 0 "$PROGRAM" encode - -o again.peel
 cmp pear.peel again.peel
 
+# An output needn't be a plain file.
+"$PROGRAM" decode pear.peel -o back.obj
+expect_exit 0 "$PROGRAM" decode pear.peel -o /dev/stdout
+cmp out back.obj
+expect_exit 0 "$PROGRAM" decode pear.peel -o /dev/null
+test ! -s err
+mkfifo pipe
+timeout 20 cmp pipe back.obj &
+expect_exit 0 "$PROGRAM" decode pear.peel -o pipe
+wait $!
+ln -s target.obj link.obj
+expect_exit 0 "$PROGRAM" decode pear.peel -o link.obj
+test -L link.obj
+cmp target.obj back.obj
+
 "$PROGRAM" sample torus | expect_exit 1 "$PROGRAM" encode - -o torus.peel
 expect_text err 'the mesh has 1 handle'
 test ! -e torus.peel
