@@ -108,3 +108,41 @@ pub fn degenerate_mesh(seed: Int, extra_vertices: Int) -> Mesh {
   for edit point in mesh.points { point = point.map(x => (x * 2.0).round() / 2.0) }
   mesh
 }
+
+pub fn renamed(faces: [Face], rename: fn(Int) -> Int) -> List<Face> {
+  faces.map(face => [rename(face[0]), rename(face[1]), rename(face[2])])
+}
+
+// The torus with the fewest vertices, which is seven.
+pub fn small_torus() -> List<Face> {
+  var faces = List<Face>()
+  for v in 0..7 {
+    faces.extend([[v, (v + 1) % 7, (v + 3) % 7], [v, (v + 3) % 7, (v + 2) % 7]])
+  }
+
+  faces
+}
+
+pub type Damage = remove(u8) | flip(u8) | repeat(u8) | merge(u8, u8) | tunnel(u8, u8)
+
+pub fn damaged(before: [Face], damage: Damage, vertex_count: Int) -> List<Face> {
+  var faces = copy before
+  match damage {
+    :remove(n) => _ = faces.remove(n % faces.size)
+    :flip(n) => faces[n % faces.size].swap(0, 1)
+    :repeat(n) => faces.push(faces[n % faces.size])
+    :merge(a, b) =>
+      faces = renamed(faces, v => if v == a % vertex_count { b % vertex_count } else { v })
+    :tunnel(m, n) => {
+      if faces.size < 2 { return faces }
+      a = faces.remove(m % faces.size)
+      b = faces.remove(n % faces.size)
+      for k in 0..3 {
+        (from, to) = (turned(a, k), turned(b, 2 - k))
+        faces.extend([[from[0], from[1], to[1]], [to[0], to[1], from[1]]])
+      }
+    }
+  }
+
+  faces
+}

@@ -4,6 +4,7 @@ import io
 import system
 import ./decoder { Decoder }
 import ./drawing
+import ./encoder
 import ./input { Input }
 import ./obj
 import ./output
@@ -11,7 +12,6 @@ import ./pattern
 import ./peel { Peel }
 import ./samples
 import ./scale
-import ./surface { Surface }
 
 // Packs a closed triangle mesh into about two bits a face, and unfolds it into a paper pattern.
 type Command =
@@ -91,11 +91,10 @@ fn sample(shape: samples.Shape, options: Sample) {
 fn encode(path: Path?, out: Path) {
   text = read_input(path, out)
   mesh = obj.parse(text) catch e { fail failure(:refused, "{e}") }
-  surface = Surface.of(mesh) catch e { fail failure(:refused, "{e}") }
-  file = peel.encode(surface)
+  faces = mesh.face_count()
+  file = encoder.encode(mesh) catch e { fail failure(:refused, "{e}") }
   write_output(out, add => add(file))
 
-  faces = surface.mesh.face_count()
   connectivity = peel.connectivity_size(faces)
   io.print_error(
     "{faces.with_commas()} faces in {file.size.with_commas()} bytes, of which connectivity takes "

@@ -5,10 +5,10 @@ import ./mesh { max_faces }
 import ./obj
 
 // The codes of the steps, other than create, which is a single 0.
-const split_code = 0b100
-const right_code = 0b101
-const left_code = 0b110
-const end_code = 0b111
+pub const split_code = 0b100
+pub const right_code = 0b101
+pub const left_code = 0b110
+pub const end_code = 0b111
 
 // Steps that are known to close up into a surface.
 pub type PackedSteps {

@@ -1,22 +1,10 @@
-import ./helpers { Face, mesh_of, random_sphere, tetrahedron, turned }
+import ./helpers {
+  Damage, Face, damaged, mesh_of, random_sphere, renamed, small_torus, tetrahedron, turned,
+}
 
 fn flaw_of(faces: [Face]) -> Flaw? {
   _ = Surface.of(mesh_of(faces)) catch flaw { return flaw }
   none
-}
-
-fn renamed(faces: [Face], rename: fn(Int) -> Int) -> List<Face> {
-  faces.map(face => [rename(face[0]), rename(face[1]), rename(face[2])])
-}
-
-// The torus with the fewest vertices, which is seven.
-fn small_torus() -> List<Face> {
-  var faces = List<Face>()
-  for v in 0..7 {
-    faces.extend([[v, (v + 1) % 7, (v + 3) % 7], [v, (v + 3) % 7, (v + 2) % 7]])
-  }
-
-  faces
 }
 
 test "every sphere is accepted, and each edge's twin runs the other way" (seed: Int, size: u8) {
@@ -81,7 +69,6 @@ fn hangs_together(faces: [Face]) -> Bool {
   left.is_empty()
 }
 
-type Damage = remove(u8) | flip(u8) | repeat(u8) | merge(u8, u8) | tunnel(u8, u8)
 type Small = Int where 0 <= it <= 30
 
 test "a damaged sphere is accepted just when it's still a sphere" (
@@ -91,23 +78,7 @@ test "a damaged sphere is accepted just when it's still a sphere" (
 ) {
   var faces = random_sphere(seed, size)
   for damage in damages.first_items(3) {
-    match damage {
-      :remove(n) => _ = faces.remove(n % faces.size)
-      :flip(n) => faces[n % faces.size].swap(0, 1)
-      :repeat(n) => faces.push(faces[n % faces.size])
-      :merge(a, b) =>
-        faces = renamed(faces, v => if v == a % (size + 4) { b % (size + 4) } else { v })
-      :tunnel(m, n) => {
-        if faces.size < 2 { continue }
-        a = faces.remove(m % faces.size)
-        b = faces.remove(n % faces.size)
-        for k in 0..3 {
-          (from, to) = (turned(a, k), turned(b, 2 - k))
-          faces.extend([[from[0], from[1], to[1]], [to[0], to[1], from[1]]])
-        }
-      }
-    }
-
+    faces = damaged(faces, damage, size + 4)
     expect (flaw_of(faces) is none) == is_sphere(faces)
   }
 }

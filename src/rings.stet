@@ -1,0 +1,299 @@
+// Puts each vertex's neighbors in order around it, which is all that the spiral needs to know.
+//
+// A large mesh's faces may be in any order, and memory is slow to visit at random. So the corners
+// are first dealt into buckets by their vertex, and a bucket's work then fits in a core's cache.
+import hint
+import masks
+
+// A wedge is one corner of a face. It holds the vertex's place in its bucket, the vertex before it
+// and the one after it.
+type Wedge = u64
+
+const vertex_bits = 25
+const bucket_bits = 13
+pub const vertex_limit = 1 << vertex_bits
+const bucket_size = 1 << bucket_bits
+const vertex_mask = vertex_limit - 1
+
+inline fn wedge(vertex: u32, before: u32, after: u32) -> Wedge {
+  (u64(vertex % bucket_size) << (2 * vertex_bits)) | (u64(before) << vertex_bits) | u64(after)
+}
+
+inline fn place_of(wedge: Wedge) -> Int { Int(wedge >> (2 * vertex_bits)) % bucket_size }
+inline fn before_in(wedge: Wedge) -> u32 { u32((wedge >> vertex_bits) & vertex_mask) }
+inline fn after_in(wedge: Wedge) -> u32 { u32(wedge & vertex_mask) }
+
+// A block of wedges takes as many bytes as a page of slots, so the pages reuse the blocks' memory.
+const block_size = 2048
+const page_size = 512
+
+// The corners of some faces, by bucket. Each core fills one of these.
+pub type Wedges {
+  open_blocks: List<List<Wedge>> = [],
+  full_blocks: List<List<List<Wedge>>> = [],
+  face_count: Size = 0,
+  vertex_count: Size = 0,  // One more than the highest vertex.
+}
+
+pub fn Wedges.new() -> Wedges { Wedges {} }
+
+// Returns false, and adds nothing, if a vertex isn't below `vertex_limit`.
+pub simd fn Wedges.add(edit self, corners: [u32]) -> Bool {
+  highest = corners.max() else return true
+  if highest >= vertex_limit { return false }
+  @vertex_count = max(@vertex_count, highest + 1)
+  @face_count += corners.size / 3
+  @open_blocks.grow_to(@vertex_count.ceil_div(bucket_size), [])
+  @full_blocks.grow_to(@open_blocks.size, [])
+
+  edit open = @open_blocks[..]
+  for face in 0..corners.size / 3 {
+    abc = corners[3 * face..3 * face + 3]
+    for side in 0..3 {
+      bucket = abc[side] / bucket_size
+      edit block = open[bucket]
+      block.push(wedge(abc[side], abc[(side + 2) % 3], abc[(side + 1) % 3]))
+      if block.size == block_size {
+        hint.cold_path()
+        @full_blocks[bucket].push(block.take())
+        block.reserve_exact(block_size)
+      }
+    }
+  }
+
+  true
+}
+
+// Most rings fit in a slot, which is half a cache line. Each of its numbers has a neighbor in its
+// low bits, and the ring's size above that. A longer ring's slot has a size of 0, and then says
+// where it is among its bucket's long rings, and how long it is.
+pub const slot_size = 8
+type Slot = [u32; slot_size]
+
+// A mesh in which the faces at each vertex form a single ring, and all face the same way. If a face
+// goes from a to v to b, then b comes after a in v's ring.
+pub type Rings {
+  pages: List<List<Slot>>,
+  long_rings: List<List<u32>>,
+  pub readonly face_count: Size,
+  pub readonly vertex_count: Size,  // One more than the highest vertex.
+  pub readonly used_vertex_count: Size,
+}
+
+type Bucket {
+  blocks: List<List<Wedge>> = [],
+  pages: List<List<Slot>> = [],
+  long_rings: List<u32> = [],
+  used_vertex_count: Size = 0,
+}
+
+data NotARing {}
+
+// Returns none if the mesh has a hole, a pinched point, or any other flaw that shows at a vertex.
+pub fn Rings.of(take parts: List<Wedges>) -> Rings? {
+  face_count = parts.sum(part => part.face_count)
+  vertex_count = parts.map(part => part.vertex_count).max() else 0
+  var buckets = List.filled(vertex_count.ceil_div(bucket_size), Bucket {})
+  for edit part in parts {
+    for number, edit block in part.open_blocks {
+      buckets[number].blocks.append(part.full_blocks[number].take())
+      buckets[number].blocks.push(block.take())
+    }
+  }
+
+  buckets.parallel_each((number, edit bucket) => {
+    bucket.make_rings(min(bucket_size, vertex_count - number * bucket_size))
+  }) catch _ {
+    return none
+  }
+
+  used_vertex_count = buckets.sum(bucket => bucket.used_vertex_count)
+  var pages = List<List<Slot>>(), long_rings = List<List<u32>>()
+  for edit bucket in buckets {
+    pages.append(bucket.pages.take())
+    long_rings.push(bucket.long_rings.take())
+  }
+
+  Rings { pages, long_rings, face_count, vertex_count, used_vertex_count }
+}
+
+// Rings are made for this many vertices at once, with one in each lane of a vector.
+const lanes = 16
+
+// A bucket's wedges, by vertex. Those that don't fit in a slot are in linked lists.
+type Fans {
+  counts: List<u32>,
+  // The first wedge of each lane, then the second, and so on.
+  groups: List<[Wedge; slot_size * lanes]>,
+  extras: List<(Wedge, u32)> = [],  // Each has the index of its vertex's previous one.
+  last_extras: List<u32>,
+}
+
+simd fn Fans.of(blocks: [List<Wedge>], vertex_count: Size) -> Fans {
+  size = vertex_count.round_up(lanes)
+  var counts = List.filled(size, u32(0)), last_extras = List.filled(size, u32(0))
+  var groups = List.filled(size / lanes, [u64(0); slot_size * lanes])
+  var extras = List<(Wedge, u32)>()
+  for number, block in blocks {
+    if blocks.get(number + 1) is some(following) { following.prefetch(0) }
+    for wedge in block {
+      place = place_of(wedge)
+      count = counts[place]
+      counts[place] = count + 1
+      if count < slot_size {
+        groups[place / lanes][Int(count) * lanes + place % lanes] = wedge
+      } else {
+        extras.push((wedge, last_extras[place]))
+        last_extras[place] = u32(extras.size - 1)
+      }
+    }
+  }
+
+  Fans { counts, groups, extras, last_extras }
+}
+
+simd fn Bucket.make_rings(edit self, vertex_count: Size) fails NotARing {
+  fans = Fans.of(@blocks.take(), vertex_count)
+  @used_vertex_count = fans.counts.count(count => count > 0)
+  var fan = List<Wedge>()
+  for first in 0..fans.counts.size by page_size {
+    var page = List.filled(min(page_size, fans.counts.size - first), [u32(0); slot_size])
+    for start in 0..page.size by lanes {
+      group = fans.groups[(first + start) / lanes]
+      counts = fans.counts[first + start..first + start + lanes]
+      if not fill_slots(group, counts, edit page[start..start + lanes]) { fail NotARing {} }
+
+      var long = u64(masks.bitmask_x16(lane => counts[lane] > slot_size))
+      while long != 0 {
+        lane = masks.first_set_bit(long)
+        long = masks.clear_first_set_bit(long)
+        fan.clear()
+        for row in 0..slot_size { fan.push(group[row * lanes + lane]) }
+        var extra = fans.last_extras[first + start + lane]
+        for _ in slot_size..counts[lane] {
+          fan.push(fans.extras[extra].0)
+          extra = fans.extras[extra].1
+        }
+
+        page[start + lane] = [0, u32(@long_rings.size), counts[lane], 0, 0, 0, 0, 0]
+        add_long_ring(fan, edit @long_rings)
+      }
+    }
+
+    @pages.push(page)
+  }
+}
+
+// Neither is a vertex, and a search for one never finds the other.
+const no_wedge = u32.max_value()
+const not_found = no_wedge - 1
+
+// Goes around each vertex from its first wedge. They form a ring just if that first gets back after
+// as many steps as there are wedges. A ring of one is a face that uses a vertex twice.
+inline fn fill_slots(group: [Wedge; slot_size * lanes], counts: [u32], edit slots: [Slot]) -> Bool {
+  require counts.size == lanes, slots.size == lanes
+
+  var befores = [[u32(0); lanes]; slot_size], afters = [[u32(0); lanes]; slot_size]
+  for row in 0..slot_size {
+    for lane in 0..lanes { befores[row][lane] = before_in(group[row * lanes + lane]) }
+    for lane in 0..lanes { afters[row][lane] = after_in(group[row * lanes + lane]) }
+    for lane in 0..lanes {
+      befores[row][lane] = if u32(row) < counts[lane] { befores[row][lane] } else { no_wedge }
+    }
+  }
+
+  var rings = [[u32(0); lanes]; slot_size], current = befores[0], periods = [u32(0); lanes]
+  for step in 0..slot_size {
+    for lane in 0..lanes {
+      rings[step][lane] = current[lane] | (counts[lane] <<% vertex_bits)
+    }
+
+    var following = [not_found; lanes]
+    for row in 0..slot_size {
+      for lane in 0..lanes {
+        following[lane] = if befores[row][lane] == current[lane] {
+          afters[row][lane]
+        } else {
+          following[lane]
+        }
+      }
+    }
+
+    current = following
+    for lane in 0..lanes {
+      is_back = (periods[lane] == 0) & (current[lane] == befores[0][lane])
+      periods[lane] = if is_back { u32(step + 1) } else { periods[lane] }
+    }
+  }
+
+  for lane in 0..lanes {
+    for step in 0..slot_size { slots[lane][step] = rings[step][lane] }
+  }
+
+  masks.bitmask_x16(lane => {
+    count = counts[lane]
+    (count == 1) | ((count > 1) & (count <= slot_size) & (periods[lane] != count))
+  }) == 0
+}
+
+inline fn add_long_ring(fan: [Wedge], edit long_rings: List<u32>) fails NotARing {
+  if fan.size > lanes {
+    afters = Map.of(fan, wedge => (before_in(wedge), after_in(wedge)))
+    return go_around(fan, before => afters.get(before), edit long_rings)
+  }
+
+  var befores = [no_wedge; lanes]
+  for lane, wedge in fan { befores[lane] = before_in(wedge) }
+  go_around(fan, before => {
+    found = masks.bitmask_x16(lane => befores[lane] == before)
+    if found != 0 { after_in(fan[found.trailing_zeros()]) } else { none }
+  }, edit long_rings)
+}
+
+inline fn go_around(fan: [Wedge], after: fn(u32) -> u32?, edit ring: List<u32>) fails NotARing {
+  first = before_in(fan[0])
+  var current = first
+  for step in 1..=fan.size {
+    ring.push(current)
+    current = after(current) else fail NotARing {}
+    if (current == first) != (step == fan.size) { fail NotARing {} }
+  }
+}
+
+inline fn Rings.slot(self, vertex: u32) -> read Slot {
+  @pages[vertex / page_size][vertex % page_size]
+}
+
+// A neighbor in a ring has other bits above it, which this takes off.
+pub inline fn neighbor(entry: u32) -> u32 { entry & vertex_mask }
+
+// Returns a vertex's ring and where a neighbor is in it, unless the ring is longer than a slot.
+pub inline fn Rings.short_ring(self, vertex: u32, wanted: u32) -> ([u32], Int)? {
+  slot = @slot(vertex)
+  size = slot[0] >> vertex_bits
+  if size == 0 { return none }
+
+  key = wanted | (size << vertex_bits)
+  var found: u32 = 0
+  for lane in 0..slot_size {
+    found |= if slot[lane] == key { u32(1) << lane } else { 0 }
+  }
+
+  (slot[..size], found.trailing_zeros())
+}
+
+pub inline fn Rings.long_ring(self, vertex: u32) -> [u32] {
+  slot = @slot(vertex)
+  @long_rings[vertex / bucket_size][slot[1]..slot[1] + slot[2]]
+}
+
+pub inline fn Rings.prefetch_slot(self, vertex: u32) {
+  @pages[vertex / page_size].prefetch(vertex % page_size)
+}
+
+// This reads the slot, so it's only quick once that has been fetched. It has no branch, and fetches
+// the first of the long rings if the vertex's ring is short.
+pub inline fn Rings.prefetch_long_ring(self, vertex: u32) {
+  slot = @slot(vertex)
+  @long_rings[vertex / bucket_size].prefetch(Int(slot[1]) * Int(slot[0] == 0))
+}
