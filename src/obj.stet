@@ -17,7 +17,7 @@ BadLine is Shown {
   fn text(self) -> Text { "line {@line_number}: {@problem.message}" }
 }
 
-const byte_order_mark: [u8; 3] = [0xef, 0xbb, 0xbf]
+pub const byte_order_mark: [u8; 3] = [0xef, 0xbb, 0xbf]
 
 pub fn parse(input: [u8]) -> Mesh fails BadLine {
   claim never panics
@@ -63,7 +63,7 @@ pub fn parse(input: [u8]) -> Mesh fails BadLine {
   mesh
 }
 
-fn parse_point(edit words: ByteWordParts) -> Point {
+pub fn parse_point(edit words: ByteWordParts) -> Point {
   x = parse_coordinate(words.next())
   y = parse_coordinate(words.next())
   z = parse_coordinate(words.next())
@@ -80,7 +80,7 @@ fn parse_coordinate(word: [u8]?) -> F64 {
 }
 
 // Reads `7`, `7/2` or `7/2/5` as the seventh vertex, and `-1` as the latest one.
-fn parse_corner(word: [u8], vertices_so_far: Size) -> u32 {
+pub fn parse_corner(word: [u8], vertices_so_far: Size) -> u32 {
   number = word[..word.find_or_end('/')].to_int() else fail Problem.bad_face
   u32.of(if number < 0 { vertices_so_far + number } else { number - 1 })
     else fail Problem.no_such_vertex
