@@ -21,3 +21,41 @@ pub fn Input.read_all(take self) -> List<u8> fails io.Error {
     :bytes(bytes) => bytes
   }
 }
+
+pub fn Input.size(self) -> Size {
+  match self {
+    :file(_, size) => size
+    :bytes(bytes) => bytes.size
+  }
+}
+
+fn Input.read_at(self, at: Size, edit into: [u8]) fails io.Error {
+  match self {
+    :file(file, _) => if file.read_at(at, edit into) < into.size { fail file.error(:busy) }
+    :bytes(bytes) => into.copy_from(bytes[at..at + into.size])
+  }
+}
+
+// Reads the whole lines that start in the `size` bytes from `at`. Returns where they are in
+// `buffer`.
+pub fn Input.read_lines(self, at: Size, size: Size, edit buffer: List<u8>) -> (Size, Size)
+    fails io.Error {
+  require at < @size(), size > 0
+
+  // The byte before says whether a line starts at `at`.
+  from = max(at - 1, 0)
+  own_end = min(at + size, @size()) - from
+  var filled = 0, wanted = own_end + 256
+  loop {
+    wanted = min(wanted, @size() - from)
+    buffer.grow_to(wanted, 0)
+    @read_at(from + filled, edit buffer[filled..wanted])
+    filled = wanted
+
+    start = if at == 0 { 0 } else { buffer[..own_end].find_or_end('\n') + 1 }
+    if start >= own_end { return (0, 0) }
+    if buffer[own_end - 1..filled].find('\n') is some(past) { return (start, own_end + past) }
+    if from + filled == @size() { return (start, filled) }
+    wanted *= 2
+  }
+}

@@ -1,10 +1,11 @@
 // The command line, and all of the reading and writing.
 import cli
+import cores
 import io
 import system
 import ./decoder { Decoder }
 import ./drawing
-import ./encoder
+import ./encoder { Encoder }
 import ./input { Input }
 import ./obj
 import ./output
@@ -12,6 +13,7 @@ import ./pattern
 import ./peel { Peel }
 import ./samples
 import ./scale
+import ./surface { Surface }
 
 // Packs a closed triangle mesh into about two bits a face, and unfolds it into a paper pattern.
 type Command =
@@ -60,21 +62,25 @@ data Failure { cause: Cause, message: Text }
 
 fn failure(cause: Cause, take message: Text) -> Failure { Failure { cause, message } }
 
-// Reads standard input if there's no path. Fails if writing to `out` would destroy the input.
-fn read_input(path: Path?, out: Path?) -> List<u8> {
+// Opens standard input if there's no path. Fails if writing to `out` would destroy the input.
+fn open_input(path: Path?, out: Path?) -> Input {
   {
     if path is some(source) and out is some(target) and io.is_same_file(source, target) {
       fail failure(:cant_start, "the output would replace the input")
     }
 
-    Input.open(path).read_all()
+    Input.open(path)
   } catch io.Error(e) {
     fail failure(:cant_start, "{e}")
   }
 }
 
+fn read_all(take input: Input) -> List<u8> {
+  input.read_all() catch e { fail failure(:cant_start, "{e}") }
+}
+
 fn read_peel(path: Path?, out: Path?) -> Peel {
-  file = read_input(path, out)
+  file = read_all(open_input(path, out))
   peel.decode(file) catch damage { fail failure(:refused, damage.message) }
 }
 
@@ -83,29 +89,45 @@ fn write_output(out: Path?, fill: fn(fn([u8]) fails io.Error) fails io.Error) {
   io.save_or_print(out, fill) catch e { fail failure(:cant_write, "{e}") }
 }
 
+fn write_batches<S: output.Source>(out: Path?, edit source: S) {
+  output.save_or_print(out, edit source) catch e { fail failure(:cant_write, "{e}") }
+}
+
 fn sample(shape: samples.Shape, options: Sample) {
   mesh = samples.make(shape, options.detail else shape.usual_detail)
   write_output(options.out?.path(), add => obj.write(mesh, add))
 }
 
 fn encode(path: Path?, out: Path) {
-  text = read_input(path, out)
-  mesh = obj.parse(text) catch e { fail failure(:refused, "{e}") }
-  faces = mesh.face_count()
-  file = encoder.encode(mesh) catch e { fail failure(:refused, "{e}") }
-  write_output(out, add => add(file))
+  input = open_input(path, out)
+  if input.size() > 16 << 20 { cores.use_huge_pages() }
+  prepared = Encoder.of(input) catch e { fail failure(:cant_start, "{e}") }
+  var encoder = take prepared else return encode_plainly(read_all(input), out)
+  write_batches(out, edit encoder)
+  report_size(encoder.face_count, encoder.size)
+}
 
+// This is much slower, but it says what's wrong with a mesh, and takes one of any size.
+fn encode_plainly(text: [u8], out: Path) {
+  mesh = obj.parse(text) catch e { fail failure(:refused, "{e}") }
+  surface = Surface.of(mesh) catch e { fail failure(:refused, "{e}") }
+  file = peel.encode(surface)
+  write_output(out, add => add(file))
+  report_size(surface.mesh.face_count(), file.size)
+}
+
+fn report_size(faces: Size, file_size: Size) {
   connectivity = peel.connectivity_size(faces)
   io.print_error(
-    "{faces.with_commas()} faces in {file.size.with_commas()} bytes, of which connectivity takes "
+    "{faces.with_commas()} faces in {file_size.with_commas()} bytes, of which connectivity takes "
       + "{connectivity.with_commas()} ({(F64(8 * connectivity) / F64(faces)).to_fixed(2)} bits a face)"
   )
 }
 
 fn decode(path: Path?, out: Path?) {
-  file = read_input(path, out)
+  file = read_all(open_input(path, out))
   var decoder = Decoder.of(file) catch damage { fail failure(:refused, damage.message) }
-  output.save_or_print(out, edit decoder) catch e { fail failure(:cant_write, "{e}") }
+  write_batches(out, edit decoder)
 }
 
 fn unfold(path: Path?, options: Unfold) {

@@ -10,7 +10,7 @@
 import crc
 import cursor
 import cursor/bits
-import ./mesh { Mesh, Point, max_faces }
+import ./mesh { Mesh, max_faces }
 import ./positions
 import ./spiral { Step }
 import ./surface { Surface }
@@ -39,19 +39,15 @@ pub table Damage  | message: Str {
 
 pub fn encode(surface: Surface) -> List<u8> {
   recorded = spiral.record(surface)
-  file_of(surface.mesh.face_count(), pack(recorded.steps), recorded.points)
+  var output = header(surface.mesh.face_count())
+  output.extend(pack(recorded.steps))
+  positions.write(recorded.points, edit output)
+  output.put_le32(crc.crc32(0, output))
+  output
 }
 
 pub fn header(face_count: Size) -> List<u8> {
   concat([magic, [u8(version)], u32(face_count).le_bytes()])
-}
-
-pub fn file_of(face_count: Size, steps: [u8], points: [Point]) -> List<u8> {
-  var output = header(face_count)
-  output.extend(steps)
-  positions.write(points, edit output)
-  output.put_le32(crc.crc32(0, output))
-  output
 }
 
 pub fn decode(file: [u8]) -> Peel fails Damage {

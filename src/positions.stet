@@ -9,14 +9,14 @@ import leb128
 import vectors { vec3 }
 import ./mesh { Point }
 
-const max_places = 15
+pub const max_places = 15
 pub const as_floats = 255
 
 // A float holds every whole number up to this exactly.
 pub const max_digits = 1 << 53
 
 pub type Places = Int where 0 <= it <= max_places
-type Digits = Int where -max_digits <= it <= max_digits
+pub type Digits = Int where -max_digits <= it <= max_digits
 
 pub data BadPositions {}
 
@@ -40,14 +40,19 @@ fn write_decimals(points: [Point], places: Places, edit output: List<u8>) -> Boo
   var last = [0; 3]
   for point in points {
     for axis, x in [point.x, point.y, point.z] {
-      digits = (x * unit).round().to_int(-max_digits, max_digits) else return false
-      if F64(digits) / unit != x { return false }
+      digits = digits_of(x, unit) else return false
       leb128.put_zigzag(edit output, digits - last[axis])
       last[axis] = digits
     }
   }
 
   true
+}
+
+// Returns the number without its point, if that would read back as it is.
+pub fn digits_of(x: F64, unit: F64) -> Digits? {
+  digits = try (x * unit).round().to_int(-max_digits, max_digits)
+  if F64(digits) / unit == x { digits } else { none }
 }
 
 pub fn read(edit input: Cursor, count: Size) -> List<Point> fails BadPositions | cursor.Error {

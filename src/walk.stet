@@ -9,8 +9,10 @@ import ./peel
 import ./rings { Rings, neighbor }
 
 pub data Walk {
-  steps: List<u8>,   // As they're packed in the file.
-  order: List<u32>,  // The vertices in the order that they were met.
+  face_count: Size,
+  vertex_count: Size,  // One more than the highest vertex.
+  steps: List<u8>,     // As they're packed in the file.
+  order: List<u32>,    // The vertices in the order that they were met.
 }
 
 // Returns none unless the mesh is in one part and has no handles. Euler's formula shows that it has
@@ -81,7 +83,8 @@ pub simd fn Walk.of(rings: Rings, first_face: [u32; 3]) -> Walk? {
   }
 
   if met_count != order.size { return none }
-  Walk { steps: codes.packed(rings.face_count), order }
+  steps = codes.packed(rings.face_count)
+  Walk { face_count: rings.face_count, vertex_count: rings.vertex_count, steps, order }
 }
 
 const look_ahead = 6

@@ -1,0 +1,139 @@
+// Packs the scanned vertices in the spiral's order, in blocks that any core can make. The bytes are
+// those of `positions.write`.
+import leb128
+import parallel
+import ./mesh { Point }
+import ./positions { Places, as_floats, max_places }
+import ./scanner { Short, Vertices, millionths_in }
+
+// The vertices stay in the parts that they were scanned in.
+pub type VertexTable {
+  parts: List<Vertices>,
+  pub readonly starts: List<Size>,  // The number of each part's first vertex, and then the total.
+  nearest_parts: List<u32>,         // The part that has every `signpost_gap`th vertex.
+  is_all_short: Bool,
+}
+
+const signpost_gap = 128
+
+pub fn VertexTable.of(take parts: List<Vertices>) -> VertexTable {
+  var starts: List<Size> = [0], nearest_parts = List<u32>()
+  for number, part in parts {
+    starts.push(starts[number] + part.count())
+    nearest_parts.grow_to(starts[number + 1].ceil_div(signpost_gap), u32(number))
+  }
+
+  is_all_short = parts.all(part => part.floats.is_empty())
+  VertexTable { parts, starts, nearest_parts, is_all_short }
+}
+
+pub fn VertexTable.count(self) -> Size { @starts[@parts.size] }
+
+// Returns a vertex's part, and its index there.
+inline fn VertexTable.find(self, vertex: u32) -> (Int, Int) {
+  var part = Int(@nearest_parts[vertex / signpost_gap])
+  while vertex >= @starts[part + 1] { part += 1 }
+  (part, vertex - @starts[part])
+}
+
+fn VertexTable.point(self, vertex: u32) -> Point {
+  (part, index) = @find(vertex)
+  @parts[part].point(index)
+}
+
+// This loop does nothing else, so that many of its loads can wait for memory at once.
+fn VertexTable.shorts(self, vertices: [u32]) -> List<[Short; 3]> {
+  vertices.map(vertex => {
+    (part, index) = @find(vertex)
+    @parts[part].shorts[index]
+  })
+}
+
+// The positions are floats if `places` is none.
+pub type PositionPacker { table: VertexTable, order: List<u32>, block_size: Size, places: Places? }
+
+pub fn PositionPacker.of(
+  take table: VertexTable,
+  take order: List<u32>,
+  block_size: Size,
+) -> PositionPacker {
+  require block_size > 0
+
+  blocks = order.chunks(block_size).list()
+  for places in 0..=max_places {
+    // Too few places nearly always show in the first few vertices.
+    if (places == 6 and table.is_all_short)
+        or (all_fit(table, order.first_items(16), places)
+          and parallel.find_where(blocks, block => not all_fit(table, block, places)) is none) {
+      return PositionPacker { table, order, block_size, places }
+    }
+  }
+
+  PositionPacker { table, order, block_size, places: none }
+}
+
+fn all_fit(table: VertexTable, vertices: [u32], places: Places) -> Bool {
+  unit = F64(10.pow(places))
+  vertices.map(vertex => table.point(vertex)).all(point => {
+    [point.x, point.y, point.z].all(x => positions.digits_of(x, unit) is not none)
+  })
+}
+
+pub fn PositionPacker.block_count(self) -> Size { @order.size.ceil_div(@block_size) }
+
+pub fn PositionPacker.form(self) -> u8 {
+  if @places is some(places) { u8(places) } else { as_floats }
+}
+
+pub fn PositionPacker.block(self, number: Size) -> List<u8> {
+  first = number * @block_size
+  var bytes = List<u8>()
+  places = @places else {
+    for point in @order.chunk_up_to(number, @block_size).map(vertex => @table.point(vertex)) {
+      bytes.put_le64s([point.x, point.y, point.z], x => x.bits())
+    }
+
+    return bytes
+  }
+
+  // A block after the first also needs the vertex before it.
+  skipped = Int(first > 0)
+  vertices = @order[first - skipped..].first_items(@block_size + skipped)
+  if places == 6 and @table.is_all_short { return packed_shorts(@table.shorts(vertices), skipped) }
+
+  unit = F64(10.pow(places))
+  var last = [0; 3]
+  for index, point in vertices.map(vertex => @table.point(vertex)) {
+    for axis, x in [point.x, point.y, point.z] {
+      digits = positions.digits_of(x, unit) else panic("every vertex fits these places")
+      if index >= skipped { leb128.put_zigzag(edit bytes, digits - last[axis]) }
+      last[axis] = digits
+    }
+  }
+
+  bytes
+}
+
+// A change between shorts takes at most five bytes. Its length can't be predicted, so there's no
+// branch on it.
+simd fn packed_shorts(shorts: [[Short; 3]], skipped: Size) -> List<u8> {
+  var bytes = List.filled(15 * shorts.size + 8, u8(0)), end: Size = 0
+  var last = if skipped > 0 { shorts[0] } else { [0, 0, 0] }
+  for short in shorts[skipped..] {
+    edit out = bytes[end..end + 23]
+    var size = 0
+    for axis in 0..3 {
+      number = leb128.zigzag(millionths_in(short[axis]) - millionths_in(last[axis]))
+      halves = (number & 0x3fff) | ((number & 0xfff_c000) << 2) | ((number & 0x7_f000_0000) << 4)
+      groups = halves + (halves & 0x3f80_3f80)
+      last_byte = ((groups | 1).bit_width() - 1) >> 3
+      out.store_le64(size, groups | (0x80_8080_8080 >> (40 - 8 * last_byte)))
+      size += last_byte + 1
+    }
+
+    (last, end) = (short, end + size)
+  }
+
+  bytes.truncate(end)
+  bytes
+}
