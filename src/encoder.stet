@@ -117,10 +117,15 @@ fn read_faces(chunks: Chunks, vertex_starts: [Size]?) -> Faces {
   Faces { wedges, first, scans }
 }
 
+const shortest_vertex_line = "v 0 0 0\n".size
+
 type Found { number: Int, scan: Scan, first_face: [u32; 3]? }
 
 fn read_share(chunks: Chunks, vertex_starts: [Size]?) -> (Wedges, List<Found>) {
-  var wedges = Wedges.new(), found = List<Found>(), buffer = List<u8>(), corners = List<u32>()
+  var wedges = Wedges.new(chunks.input.size() / shortest_vertex_line)
+  var found = List<Found>()
+  var buffer = List<u8>()
+  var corners = List<u32>()
   while Deal.next() is some(number) {
     scan =
       chunks.scan(number, vertex_starts.map(starts => starts[number]), edit buffer, edit corners)

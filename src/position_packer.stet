@@ -41,12 +41,24 @@ fn VertexTable.point(self, vertex: u32) -> Point {
   @parts[part].point(index)
 }
 
-// This loop does nothing else, so that many of its loads can wait for memory at once.
-fn VertexTable.shorts(self, vertices: [u32]) -> List<[Short; 3]> {
-  vertices.map(vertex => {
-    (part, index) = @find(vertex)
-    @parts[part].shorts[index]
-  })
+// Returns the vertices' coordinates, one after another. It asks for a few dozen before it reads
+// any, so that they wait for memory together.
+fn VertexTable.shorts(self, vertices: [u32]) -> List<Short> {
+  var shorts = List<Short>(), places = [(0, 0); 64]
+  shorts.reserve(3 * vertices.size)
+  for batch in vertices.chunks(places.size) {
+    for number, vertex in batch {
+      (part, index) = @find(vertex)
+      @parts[part].shorts.prefetch(3 * index + 1)
+      places[number] = (part, index)
+    }
+
+    for (part, index) in places[..batch.size] {
+      shorts.extend(@parts[part].shorts[3 * index..3 * index + 3])
+    }
+  }
+
+  shorts
 }
 
 // The positions are floats if `places` is none.
@@ -99,7 +111,14 @@ pub fn PositionPacker.block(self, number: Size) -> List<u8> {
   // A block after the first also needs the vertex before it.
   skipped = Int(first > 0)
   vertices = @order[first - skipped..].first_items(@block_size + skipped)
-  if places == 6 and @table.is_all_short { return packed_shorts(@table.shorts(vertices), skipped) }
+  if places == 6 and @table.is_all_short {
+    shorts = @table.shorts(vertices)
+    return if first > 0 {
+      packed_shorts(shorts)
+    } else {
+      packed_shorts(List.filled(3, i32(0)) + shorts)
+    }
+  }
 
   unit = F64(10.pow(places))
   var last = [0; 3]
@@ -114,26 +133,37 @@ pub fn PositionPacker.block(self, number: Size) -> List<u8> {
   bytes
 }
 
-// A change between shorts takes at most five bytes. Its length can't be predicted, so there's no
-// branch on it.
-simd fn packed_shorts(shorts: [[Short; 3]], skipped: Size) -> List<u8> {
-  var bytes = List.filled(15 * shorts.size + 8, u8(0)), end: Size = 0
-  var last = if skipped > 0 { shorts[0] } else { [0, 0, 0] }
-  for short in shorts[skipped..] {
-    edit out = bytes[end..end + 23]
-    var size = 0
-    for axis in 0..3 {
-      number = leb128.zigzag(millionths_in(short[axis]) - millionths_in(last[axis]))
-      halves = (number & 0x3fff) | ((number & 0xfff_c000) << 2) | ((number & 0x7_f000_0000) << 4)
-      groups = halves + (halves & 0x3f80_3f80)
-      last_byte = ((groups | 1).bit_width() - 1) >> 3
-      out.store_le64(size, groups | (0x80_8080_8080 >> (40 - 8 * last_byte)))
-      size += last_byte + 1
+// Packs each coordinate's change from the one that's three before it. A change takes at most five
+// bytes. Its size can't be predicted, so they're all spread out in vectors first.
+simd fn packed_shorts(shorts: [Short]) -> List<u8> {
+  var bytes = List.filled(5 * shorts.size + 8, u8(0)), end: Size = 0, varints = [u64(0); 256]
+  for first in 3..shorts.size by varints.size {
+    now = shorts[first..].first_items(varints.size)
+    before = shorts[first - 3..first - 3 + now.size]
+    for index in 0..now.size {
+      change = millionths_in(now[index]) - millionths_in(before[index])
+      varints[index] = varint_of(u64.wrap((change << 1) ^ (change >> 63)))
     }
 
-    (last, end) = (short, end + size)
+    for varint in varints[..now.size] {
+      bytes.store_le64(end, varint)
+      end += Int(varint >> 56)
+    }
   }
 
   bytes.truncate(end)
   bytes
+}
+
+// Returns the bytes of a number below 2^35, with their count in the highest byte.
+inline fn varint_of(number: u64) -> u64 {
+  halves = (number & 0x3fff) | ((number & 0xfff_c000) << 2) | ((number & 0x7_f000_0000) << 4)
+  groups = halves + (halves & 0x3f80_3f80)
+
+  // The top bit of each byte is set if any later byte isn't 0.
+  next = groups >> 8
+  nearby = next | (next >> 8)
+  more = ((nearby | (nearby >> 16)) + 0x7f7f_7f7f) & 0x8080_8080
+  pairs = (more >> 7) + (more >> 15)
+  groups | more | ((((pairs + (pairs >> 16)) & 7) + 1) << 56)
 }

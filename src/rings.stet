@@ -4,6 +4,7 @@
 // are first dealt into buckets by their vertex, and a bucket's work then fits in a core's cache.
 import hint
 import masks
+import parallel
 
 // A wedge is one corner of a face. It holds the vertex's place in its bucket, the vertex before it
 // and the one after it.
@@ -11,7 +12,7 @@ type Wedge = u64
 
 const vertex_bits = 25
 const bucket_bits = 13
-pub const vertex_limit = 1 << vertex_bits
+const vertex_limit = 1 << vertex_bits
 const bucket_size = 1 << bucket_bits
 const vertex_mask = vertex_limit - 1
 
@@ -23,45 +24,90 @@ inline fn place_of(wedge: Wedge) -> Int { Int(wedge >> (2 * vertex_bits)) % buck
 inline fn before_in(wedge: Wedge) -> u32 { u32((wedge >> vertex_bits) & vertex_mask) }
 inline fn after_in(wedge: Wedge) -> u32 { u32(wedge & vertex_mask) }
 
-// A block of wedges takes as many bytes as a page of slots, so the pages reuse the blocks' memory.
-const block_size = 2048
-const page_size = 512
+// A bucket's wedges are in blocks, which are cut from an arena that a range of buckets share.
+const block_size = 512
+const range_size = 64
+
+// Vertices have six wedges on average. Nine make an arena larger than 32 MB, so that the runtime
+// gives it back to the system as soon as its rings are made. A smaller one is kept for reuse.
+const usual_arena_size = 9 * bucket_size * range_size
 
 // The corners of some faces, by bucket. Each core fills one of these.
 pub type Wedges {
-  open_blocks: List<List<Wedge>> = [],
-  full_blocks: List<List<List<Wedge>>> = [],
+  arenas: List<List<Wedge>> = [],
+  arena_ends: List<Size> = [],  // How much of each has been cut into blocks.
+  blocks: List<List<Size>> = [],  // Where each bucket's blocks start.
+  ends: List<Size> = [],  // Where each bucket's next wedge goes, which is in its last block.
+  most_vertices: Size,
   face_count: Size = 0,
   vertex_count: Size = 0,  // One more than the highest vertex.
 }
 
-pub fn Wedges.new() -> Wedges { Wedges {} }
+// Makes room for a mesh of up to this many vertices. Room that's never used costs nothing.
+pub fn Wedges.new(most_vertices: Size) -> Wedges {
+  Wedges { most_vertices: min(most_vertices, vertex_limit) }
+}
 
-// Returns false, and adds nothing, if a vertex isn't below `vertex_limit`.
+// Returns false, and adds nothing, if a vertex's number is too high.
 pub simd fn Wedges.add(edit self, corners: [u32]) -> Bool {
   highest = corners.max() else return true
-  if highest >= vertex_limit { return false }
+  if highest >= @most_vertices { return false }
   @vertex_count = max(@vertex_count, highest + 1)
   @face_count += corners.size / 3
-  @open_blocks.grow_to(@vertex_count.ceil_div(bucket_size), [])
-  @full_blocks.grow_to(@open_blocks.size, [])
+  while @ends.size * bucket_size < @vertex_count { @add_bucket() }
 
-  edit open = @open_blocks[..]
   for face in 0..corners.size / 3 {
     abc = corners[3 * face..3 * face + 3]
     for side in 0..3 {
       bucket = abc[side] / bucket_size
-      edit block = open[bucket]
-      block.push(wedge(abc[side], abc[(side + 2) % 3], abc[(side + 1) % 3]))
-      if block.size == block_size {
+      end = @ends[bucket]
+      edit arena = @arenas[bucket / range_size]
+      arena[end] = wedge(abc[side], abc[(side + 2) % 3], abc[(side + 1) % 3])
+      arena.prefetch(end + 16)
+      @ends[bucket] = end + 1
+      if (end + 1) % block_size == 0 {
         hint.cold_path()
-        @full_blocks[bucket].push(block.take())
-        block.reserve_exact(block_size)
+        @add_block(bucket)
       }
     }
   }
 
   true
+}
+
+fn Wedges.add_bucket(edit self) {
+  if @ends.size % range_size == 0 {
+    @arenas.push(List.filled(min(usual_arena_size, 6 * @most_vertices), u64(0)))
+    @arena_ends.push(0)
+  }
+
+  @blocks.push([])
+  @ends.push(0)
+  @add_block(@ends.size - 1)
+}
+
+fn Wedges.add_block(edit self, bucket: Int) {
+  hint.no_inline()
+
+  edit end = @arena_ends[bucket / range_size]
+  @blocks[bucket].push(end)
+  @ends[bucket] = end
+  end += block_size
+  @arenas[bucket / range_size].grow_to(end, 0)
+}
+
+fn blocks_of(parts: [Wedges], bucket: Int) -> List<[Wedge]> {
+  var blocks = List<[Wedge]>()
+  for part in parts {
+    starts = part.blocks.get(bucket) else continue
+    for start in starts {
+      blocks.push(
+        part.arenas[bucket / range_size][start..min(start + block_size, part.ends[bucket])]
+      )
+    }
+  }
+
+  blocks
 }
 
 // Most rings fit in a slot, which is half a cache line. Each of its numbers has a neighbor in its
@@ -73,19 +119,14 @@ type Slot = [u32; slot_size]
 // A mesh in which the faces at each vertex form a single ring, and all face the same way. If a face
 // goes from a to v to b, then b comes after a in v's ring.
 pub type Rings {
-  pages: List<List<Slot>>,
+  slots: List<Slot>,
   long_rings: List<List<u32>>,
   pub readonly face_count: Size,
   pub readonly vertex_count: Size,  // One more than the highest vertex.
   pub readonly used_vertex_count: Size,
 }
 
-type Bucket {
-  blocks: List<List<Wedge>> = [],
-  pages: List<List<Slot>> = [],
-  long_rings: List<u32> = [],
-  used_vertex_count: Size = 0,
-}
+type Bucket { long_rings: List<u32> = [], used_vertex_count: Size = 0 }
 
 data NotARing {}
 
@@ -93,28 +134,29 @@ data NotARing {}
 pub fn Rings.of(take parts: List<Wedges>) -> Rings? {
   face_count = parts.sum(part => part.face_count)
   vertex_count = parts.map(part => part.vertex_count).max() else 0
-  var buckets = List.filled(vertex_count.ceil_div(bucket_size), Bucket {})
-  for edit part in parts {
-    for number, edit block in part.open_blocks {
-      buckets[number].blocks.append(part.full_blocks[number].take())
-      buckets[number].blocks.push(block.take())
+  var slots = List.filled(vertex_count.round_up(lanes), [u32(0); slot_size])
+  var long_rings = List<List<u32>>(), used_vertex_count = 0
+  for range in 0..slots.size.ceil_div(range_size * bucket_size) {
+    edit range_slots = slots.chunk_up_to(range, range_size * bucket_size)
+    var buckets = List.filled(range_slots.size.ceil_div(bucket_size), Bucket {})
+    parallel.each_index(buckets.size, number => {
+      blocks = blocks_of(parts, range * range_size + number)
+      buckets[number].make_rings(blocks, edit range_slots.chunk_up_to(number, bucket_size))
+    }) catch _ {
+      return none
+    }
+
+    for edit part in parts {
+      if range < part.arenas.size { _ = part.arenas[range].take() }
+    }
+
+    for edit bucket in buckets {
+      used_vertex_count += bucket.used_vertex_count
+      long_rings.push(bucket.long_rings.take())
     }
   }
 
-  buckets.parallel_each((number, edit bucket) => {
-    bucket.make_rings(min(bucket_size, vertex_count - number * bucket_size))
-  }) catch _ {
-    return none
-  }
-
-  used_vertex_count = buckets.sum(bucket => bucket.used_vertex_count)
-  var pages = List<List<Slot>>(), long_rings = List<List<u32>>()
-  for edit bucket in buckets {
-    pages.append(bucket.pages.take())
-    long_rings.push(bucket.long_rings.take())
-  }
-
-  Rings { pages, long_rings, face_count, vertex_count, used_vertex_count }
+  Rings { slots, long_rings, face_count, vertex_count, used_vertex_count }
 }
 
 // Rings are made for this many vertices at once, with one in each lane of a vector.
@@ -129,14 +171,15 @@ type Fans {
   last_extras: List<u32>,
 }
 
-simd fn Fans.of(blocks: [List<Wedge>], vertex_count: Size) -> Fans {
+simd fn Fans.of(blocks: [[Wedge]], vertex_count: Size) -> Fans {
   size = vertex_count.round_up(lanes)
   var counts = List.filled(size, u32(0)), last_extras = List.filled(size, u32(0))
   var groups = List.filled(size / lanes, [u64(0); slot_size * lanes])
   var extras = List<(Wedge, u32)>()
   for number, block in blocks {
-    if blocks.get(number + 1) is some(following) { following.prefetch(0) }
-    for wedge in block {
+    following = blocks[min(number + 1, blocks.size - 1)]
+    for index, wedge in block {
+      following.prefetch(index)
       place = place_of(wedge)
       count = counts[place]
       counts[place] = count + 1
@@ -152,35 +195,30 @@ simd fn Fans.of(blocks: [List<Wedge>], vertex_count: Size) -> Fans {
   Fans { counts, groups, extras, last_extras }
 }
 
-simd fn Bucket.make_rings(edit self, vertex_count: Size) fails NotARing {
-  fans = Fans.of(@blocks.take(), vertex_count)
+simd fn Bucket.make_rings(edit self, blocks: [[Wedge]], edit slots: [Slot]) fails NotARing {
+  fans = Fans.of(blocks, slots.size)
   @used_vertex_count = fans.counts.count(count => count > 0)
   var fan = List<Wedge>()
-  for first in 0..fans.counts.size by page_size {
-    var page = List.filled(min(page_size, fans.counts.size - first), [u32(0); slot_size])
-    for start in 0..page.size by lanes {
-      group = fans.groups[(first + start) / lanes]
-      counts = fans.counts[first + start..first + start + lanes]
-      if not fill_slots(group, counts, edit page[start..start + lanes]) { fail NotARing {} }
+  for first in 0..slots.size by lanes {
+    group = fans.groups[first / lanes]
+    counts = fans.counts[first..first + lanes]
+    if not fill_slots(group, counts, edit slots[first..first + lanes]) { fail NotARing {} }
 
-      var long = u64(masks.bitmask_x16(lane => counts[lane] > slot_size))
-      while long != 0 {
-        lane = masks.first_set_bit(long)
-        long = masks.clear_first_set_bit(long)
-        fan.clear()
-        for row in 0..slot_size { fan.push(group[row * lanes + lane]) }
-        var extra = fans.last_extras[first + start + lane]
-        for _ in slot_size..counts[lane] {
-          fan.push(fans.extras[extra].0)
-          extra = fans.extras[extra].1
-        }
-
-        page[start + lane] = [0, u32(@long_rings.size), counts[lane], 0, 0, 0, 0, 0]
-        add_long_ring(fan, edit @long_rings)
+    var long = u64(masks.bitmask_x16(lane => counts[lane] > slot_size))
+    while long != 0 {
+      lane = masks.first_set_bit(long)
+      long = masks.clear_first_set_bit(long)
+      fan.clear()
+      for row in 0..slot_size { fan.push(group[row * lanes + lane]) }
+      var extra = fans.last_extras[first + lane]
+      for _ in slot_size..counts[lane] {
+        fan.push(fans.extras[extra].0)
+        extra = fans.extras[extra].1
       }
-    }
 
-    @pages.push(page)
+      slots[first + lane] = [0, u32(@long_rings.size), counts[lane], 0, 0, 0, 0, 0]
+      add_long_ring(fan, edit @long_rings)
+    }
   }
 }
 
@@ -260,9 +298,7 @@ inline fn go_around(fan: [Wedge], after: fn(u32) -> u32?, edit ring: List<u32>) 
   }
 }
 
-inline fn Rings.slot(self, vertex: u32) -> read Slot {
-  @pages[vertex / page_size][vertex % page_size]
-}
+inline fn Rings.slot(self, vertex: u32) -> read Slot { @slots[vertex] }
 
 // A neighbor in a ring has other bits above it, which this takes off.
 pub inline fn neighbor(entry: u32) -> u32 { entry & vertex_mask }
@@ -287,9 +323,7 @@ pub inline fn Rings.long_ring(self, vertex: u32) -> [u32] {
   @long_rings[vertex / bucket_size][slot[1]..slot[1] + slot[2]]
 }
 
-pub inline fn Rings.prefetch_slot(self, vertex: u32) {
-  @pages[vertex / page_size].prefetch(vertex % page_size)
-}
+pub inline fn Rings.prefetch_slot(self, vertex: u32) { @slots[vertex].prefetch(0) }
 
 // This reads the slot, so it's only quick once that has been fetched. It has no branch, and fetches
 // the first of the long rings if the vertex's ring is short.

@@ -23,19 +23,19 @@ fn short_of(x: F64) -> Short? {
 
 // The first vertices are short, which halves their memory. From the first that can't be, they're
 // not.
-pub data Vertices { shorts: List<[Short; 3]> = [], floats: List<Point> = [] }
+pub data Vertices { shorts: List<Short> = [], floats: List<Point> = [] }
 
-pub fn Vertices.count(self) -> Size { @shorts.size + @floats.size }
+pub fn Vertices.count(self) -> Size { @shorts.size / 3 + @floats.size }
 
 pub fn Vertices.point(self, index: Int) -> Point {
-  short = @shorts.get(index) else return @floats[index - @shorts.size]
+  short = @shorts.slice(3 * index, 3 * index + 3) else return @floats[index - @shorts.size / 3]
   vec3(float_of(short[0]), float_of(short[1]), float_of(short[2]))
 }
 
 fn Vertices.add(edit self, point: Point) {
   if @floats.is_empty()
       and (short_of(point.x), short_of(point.y), short_of(point.z)) is (some(x), some(y), some(z)) {
-    @shorts.push([x, y, z])
+    @shorts.extend([x, y, z])
   } else {
     @floats.push(point)
   }
@@ -50,20 +50,23 @@ pub data Scan {
   is_missing_faces: Bool = false,
 }
 
-// The quick readers look this far ahead.
-const margin = 80
-
 // Adds the faces to `corners`. Returns none if a line is bad.
 pub simd fn scan(text: [u8], vertices_before: Size?, edit corners: List<u32>) -> Scan? {
-  var found = Scan {}, at: Size = 0, words = [u64(0); 3 * faces_at_once]
+  var found = Scan {}
+  var at: Size = 0
+  var words = Words { wholes: [0; 3 * run_size], digits: [0; 3 * run_size] }
   corners_before = corners.size
   while at < text.size {
     start = at
     if text[at] == 'f' {
-      at = try read_bare_faces(text, at, edit words, edit corners)
+      at = try read_face_run(text, at, edit words, edit corners)
       if at == start { at = read_face(text, at, edit corners) else start }
     } else if text[at..].starts_with("v ") {
-      at = read_vertex(text, at, edit found.vertices) else start
+      if found.vertices.floats.is_empty() {
+        at = read_vertex_run(text, at, edit words, edit found.vertices.shorts)
+      }
+
+      if at == start { at = read_vertex(text, at, edit found.vertices) else start }
     } else if text[at..].starts_with("vn") or text[at..].starts_with("vt") {
       at += text[at..].find_or_end('\n') + 1
     }
@@ -75,6 +78,7 @@ pub simd fn scan(text: [u8], vertices_before: Size?, edit corners: List<u32>) ->
     }
   }
 
+  found.vertices.shorts.shrink_to_fit()
   found.has_faces = found.is_missing_faces or corners.size > corners_before
   found
 }
@@ -98,50 +102,139 @@ fn read_any_line(line: [u8], vertices_before: Size?, edit found: Scan, edit corn
   if words.next() is not none { fail obj.Problem.not_triangle }
 }
 
-const faces_at_once = 128
+// Nearly all lines are in long runs of one of two forms. Each line's form is checked with a bit for
+// each of its bytes, and the words that have its digits are set aside. A second loop then adds up
+// those digits in vectors. In those words, only a digit has the bit 0x10.
+const run_size = 128
 
-// Reads as many lines like `f 7 8 9` as `words` has room for, and returns where it stopped. Their
-// digits are only gathered at first, so that a second loop can add them up in vectors.
-inline fn read_bare_faces(
+type Words { wholes: [u32; 3 * run_size], digits: [u64; 3 * run_size] }
+
+// These loops look at a line through a window, which starts a little before it.
+const lead = 8
+const window_size = 96
+
+inline fn is_digit(byte: u8) -> Bool { byte -% '0' <= 9 }
+
+inline fn ends_line(window: [u8], at: Int) -> Bool {
+  window[at] == '\n' or (window[at] == '\r' and window[at + 1] == '\n')
+}
+
+// Reads a run of lines like `f 7 8 9`, with up to eight digits each. Returns where it stopped, or
+// none if a number is 0.
+inline fn read_face_run(
   text: [u8],
   start: Size,
-  edit words: [u64; 3 * faces_at_once],
+  edit words: Words,
   edit corners: List<u32>,
 ) -> Size? {
   var at = start, count = 0
-  while count < faces_at_once and at + margin <= text.size {
-    line = text[at..at + margin]
-    others = u64(masks.bitmask_x32(lane => line[2 + lane] -% '0' > 9)) | (7 << 32)
-    after_first = masks.clear_first_set_bit(others)
-    first = others.trailing_zeros() & 63
-    second = after_first.trailing_zeros() & 63
-    third = masks.clear_first_set_bit(after_first).trailing_zeros() & 63
+  while count < 3 * run_size - 2 and lead <= at <= text.size - window_size {
+    window = text[at - lead..at - lead + window_size]
+    digits = masks.bitmask_x32(lane => is_digit(window[lead + 1 + lane]))
+    all_spaces = masks.bitmask_x32(lane => window[lead + 1 + lane] == ' ')
+    others = ~(digits | all_spaces)
+    spaces = all_spaces & (others -% 1) & ~others
+    end = others.trailing_zeros()
 
-    // Each of these is 8 less a number's size, and so is from 0 to 7 if that's from 1 to 8.
-    spare = [8 - first, first + 9 - second, second + 9 - third]
-    if u64.wrap(spare[0] | spare[1] | spare[2]) > 7 { break }
-    if not line.starts_with("f ") or line[2 + first] != ' ' or line[2 + second] != ' ' { break }
-    if line[2 + third] != '\n' {
-      if not line[2 + third..].starts_with("\r\n") { break }
-      at += 1
-    }
+    twos = digits & (digits >> 1)
+    fours = twos & (twos >> 2)
+    nines = fours & (fours >> 4) & (digits >> 8) & (others -% 1) & ~others
+    if (((spaces <<% 1) & ~digits) | nines) != 0 or spaces.count_ones() != 3 { break }
+    if not window[lead..].starts_with("f ") or not ends_line(window, lead + 1 + end) { break }
 
-    words[3 * count] = line.load_le64(2) <<% (8 * (spare[0] & 7))
-    words[3 * count + 1] = line.load_le64(3 + first) <<% (8 * (spare[1] & 7))
-    words[3 * count + 2] = line.load_le64(3 + second) <<% (8 * (spare[2] & 7))
-    (at, count) = (at + third + 3, count + 1)
+    inner = spaces & (spaces -% 1)
+    words.digits[count] = window.load_be64(1 + inner.trailing_zeros())
+    words.digits[count + 1] = window.load_be64(1 + (inner & (inner -% 1)).trailing_zeros())
+    words.digits[count + 2] = window.load_be64(1 + end)
+    count += 3
+
+    // Finding the line feed by itself lets the next line start sooner.
+    at += 2 + masks.bitmask_x32(lane => window[lead + 1 + lane] == '\n').trailing_zeros()
   }
 
-  corners.grow_by(3 * count, 0)
-  edit added = corners.last_items(3 * count)
+  corners.grow_by(count, 0)
   var least = u32.max_value()
-  for index, edit corner in added {
-    number = number_in(words[index])
+  for index, edit corner in corners.last_items(count) {
+    digits = first_digits(words.digits[index])
+    number = backward_number(u32(digits >> 32)) *% 10_000 +% backward_number(u32.wrap(digits))
     least = min(least, number)
     corner = number -% 1
   }
 
   if least > 0 { at } else { none }
+}
+
+// Reads a run of lines like `v 1.5 -0.000001 127.0`, with up to three digits and six places each.
+// Returns where it stopped.
+inline fn read_vertex_run(
+  text: [u8],
+  start: Size,
+  edit words: Words,
+  edit shorts: List<Short>,
+) -> Size {
+  var at = start, count = 0
+  while count < 3 * run_size - 2 and lead <= at <= text.size - window_size {
+    window = text[at - lead..at - lead + window_size]
+    all_digits = masks.bitmask_x64(lane => is_digit(window[lead + 1 + lane]))
+    all_spaces = masks.bitmask_x64(lane => window[lead + 1 + lane] == ' ')
+    all_signs = masks.bitmask_x64(lane => window[lead + 1 + lane] == '-')
+    all_points = masks.bitmask_x64(lane => window[lead + 1 + lane] == '.')
+    others = ~(all_digits | all_spaces | all_signs | all_points)
+    line = (others -% 1) & ~others
+    (digits, spaces) = (all_digits & line, all_spaces & line)
+    (signs, points) = (all_signs & line, all_points & line)
+    end = others.trailing_zeros()
+
+    // If spaces and points take turns, this has the bits from each space up to its point.
+    wholes = points -% spaces
+    twos = digits & (digits >> 1)
+    fours = twos & (twos >> 2)
+    mistakes = (wholes ^ (wholes <<% 1) ^ (points | spaces))
+      | (signs & ~(spaces <<% 1))
+      | ((spaces <<% 1) & ~(signs | digits))
+      | (((signs | points) <<% 1) & ~digits)
+      | (fours & (wholes | (fours >> 3)))
+    if mistakes != 0 or points.count_ones() != 3 or spaces.count_ones() != 3 { break }
+    if not window[lead..].starts_with("v ") or not ends_line(window, lead + 1 + end) { break }
+
+    var rest = points
+    for axis in 0..3 {
+      point = lead + 1 + rest.trailing_zeros()
+      words.wholes[count + axis] = window.load_be32(point - 4)
+      words.digits[count + axis] = window.load_le64(point + 1)
+      rest &= rest -% 1
+    }
+
+    count += 3
+    at += 2 + masks.bitmask_x64(lane => window[lead + 1 + lane] == '\n').trailing_zeros()
+  }
+
+  shorts.grow_by(count, 0)
+  for index, edit short in shorts.last_items(count) {
+    // Just before the whole part is a space, which is even, or a minus sign, which is odd.
+    whole = words.wholes[index]
+    stops = (~whole >> 4) & 0x0101_0101
+    sign = if (whole & stops & ~(stops -% 1)) != 0 { u32.max_value() } else { 0 }
+    places = first_digits(words.digits[index])
+    size = backward_number(whole & (stops -% 1) & ~stops) *% 1_000_000
+      +% number_in_half(u32.wrap(places)) *% 100
+      +% number_in_half(u32(places >> 32) <<% 16)
+    short = i32.wrap(size ^ sign)
+  }
+
+  at
+}
+
+// Clears all but the digits in a word's lowest bytes.
+inline fn first_digits(word: u64) -> u64 {
+  stops = (~word >> 4) & 0x0101_0101_0101_0101
+  word & (stops -% 1) & ~stops
+}
+
+// The number whose four digits these are, with the last in the lowest byte.
+inline fn backward_number(half: u32) -> u32 {
+  pairs = (((half & 0x0f0f_0f0f) *% (256 + 10)) >> 8) & 0x00ff_00ff
+  (pairs *% (65_536 + 100)) >> 16
 }
 
 // The number whose eight digits these are, with the first in the lowest byte. A zero byte counts
@@ -195,7 +288,7 @@ inline fn read_vertex(text: [u8], start: Size, edit vertices: Vertices) -> Size?
   while text.get(at) == ' ' { _ = try read_decimal(text, edit at) }
   end = try end_of_line(text, at)
   if (sizes[0] | sizes[1] | sizes[2]) <= i32.max_value() and vertices.floats.is_empty() {
-    vertices.shorts.push([
+    vertices.shorts.extend([
       i32(sizes[0] ^ signs[0]),
       i32(sizes[1] ^ signs[1]),
       i32(sizes[2] ^ signs[2]),

@@ -61,22 +61,34 @@ pub simd fn Walk.of(rings: Rings, first_face: [u32; 3]) -> Walk? {
       codes.put(edit position, split_code)
       if ring.size > longest_plain_search { last_places[right] = place }
       middle = start + 2 + try find_from_both_ends(rim[start + 2..max(start + 2, stop - 2)], tip)
-      waiting_loops.push((u32(start), u32(middle + 1)))
+
+      // The right loop is often a single face, which is cheaper to see now than when its turn
+      // comes.
+      is_one_face = (middle == start + 2)
+        & (neighbor(ring[if place + 1 == ring.size { 0 } else { place + 1 }]) == following)
+      waiting_loops.push(
+        (u32(start * Int(not is_one_face)), u32((middle + 1) * Int(not is_one_face)))
+      )
       start = middle
     } else if stop - start > 3 {
       codes.put(edit position, right_code)
       start += 1
     } else {
       codes.put(edit position, end_code)
+      while waiting_loops.last() is some((_, 0)) {
+        waiting_loops.pop()
+        codes.put(edit position, end_code)
+      }
+
       (start, stop) = waiting_loops.pop() else break
       left = rim[stop - 1]
 
       // Most of these loops are small, and have waited so long that they've left the cache.
-      if waiting_loops.get(waiting_loops.size - 2 * look_ahead) is some((later, _)) {
+      if waiting_loops.get(waiting_loops.size - 8 * look_ahead) is some((later, _)) {
         rim.prefetch(later)
       }
 
-      if waiting_loops.get(waiting_loops.size - look_ahead) is some((later, _)) {
+      if waiting_loops.get(waiting_loops.size - 4 * look_ahead) is some((later, _)) {
         for index in 0..3 { rings.prefetch_slot(rim[later + index]) }
       }
     }

@@ -12,7 +12,7 @@ fn plain_record(mesh: Mesh) -> (List<u8>, List<Point>)? {
 
 // Deals the faces to two cores' buckets.
 fn fast_record(mesh: Mesh) -> (List<u8>, List<Point>)? {
-  var parts = [Wedges.new()].repeat(2)
+  var parts = [Wedges.new(mesh.points.size)].repeat(2)
   for index, corners in mesh.corners.chunks(3 * 50).list() { expect parts[index % 2].add(corners) }
   first = try mesh.corners.slice(0, 3)
   walk = try Walk.of(try Rings.of(parts), [first[0], first[1], first[2]])
@@ -79,7 +79,8 @@ test "long rings give the same steps, and their flaws are found" (
   expect_same(mesh_of(damaged(faces, damage, around)))
 }
 
-test "a vertex that's too high for a wedge is turned away" {
-  var wedges = Wedges.new()
-  expect not wedges.add([0, 1, rings.vertex_limit]) and wedges.add([0, 1, rings.vertex_limit - 1])
+test "a vertex that's too high for a wedge, or for the mesh, is turned away" {
+  var wedges = Wedges.new(1 << 40), few = Wedges.new(50)
+  expect not wedges.add([0, 1, 1 << 25])
+  expect not few.add([0, 1, 50]) and few.add([0, 1, 49])
 }
