@@ -31,12 +31,14 @@ pub simd fn Walk.of(rings: Rings, first_face: [u32; 3]) -> Walk? {
   var codes = Codes.new(rings.face_count), waiting_loops = List<(u32, u32)>()
   var last_places = Map<u32, Int>()
   var start = 0, stop = 3, met_count = 3, position = 0, left = first_face[0]
+  var (ring, place) = locate(rings, rim[0], left, edit last_places)
   loop {
     (right, following) = (rim[start], rim[start + 1])
     rings.prefetch_long_ring(rim[min(start + look_ahead, stop - 1)])
-    var (ring, place) = rings.short_ring(right, left)
-      else find_in_long_ring(rings.long_ring(right), right, left, edit last_places)
     if place >= ring.size { return none }
+
+    // This is asked early, so that it's ready however the branches below turn out.
+    upcoming = rings.short_ring(following, right)
 
     loop {
       place = if place + 1 == ring.size { 0 } else { place + 1 }
@@ -73,6 +75,10 @@ pub simd fn Walk.of(rings: Rings, first_face: [u32; 3]) -> Walk? {
     } else if stop - start > 3 {
       codes.put(edit position, right_code)
       start += 1
+      if upcoming is some((next_ring, before)) and before < next_ring.size {
+        (ring, place) = (next_ring, if before + 1 == next_ring.size { 0 } else { before + 1 })
+        continue
+      }
     } else {
       codes.put(edit position, end_code)
       while waiting_loops.last() is some((_, 0)) {
@@ -92,11 +98,23 @@ pub simd fn Walk.of(rings: Rings, first_face: [u32; 3]) -> Walk? {
         for index in 0..3 { rings.prefetch_slot(rim[later + index]) }
       }
     }
+
+    (ring, place) = locate(rings, rim[start], rim[stop - 1], edit last_places)
   }
 
   if met_count != order.size { return none }
   steps = codes.packed(rings.face_count)
   Walk { face_count: rings.face_count, vertex_count: rings.vertex_count, steps, order }
+}
+
+inline fn locate(
+  rings: Rings,
+  vertex: u32,
+  wanted: u32,
+  edit last_places: Map<u32, Int>,
+) -> ([u32], Int) {
+  rings.short_ring(vertex, wanted)
+    else find_in_long_ring(rings.long_ring(vertex), vertex, wanted, edit last_places)
 }
 
 const look_ahead = 6
