@@ -4,6 +4,23 @@ import vectors { Vec2, vec2 }
 
 pub type Spot = Vec2<F64>
 
+pub data Edge { from: Spot, to: Spot }
+
+pub fn add_edges(polygon: [Spot], edit edges: List<Edge>) {
+  for index, from in polygon {
+    edges.push(Edge { from, to: polygon[if index + 1 == polygon.size { 0 } else { index + 1 }] })
+  }
+}
+
+// `min` and `max` take several instructions, to allow for a NaN and to put -0 before 0.
+pub inline fn lesser<T: Ordered + Plain>(a: T, b: T) -> T {
+  if a < b { a } else { b }
+}
+
+pub inline fn greater<T: Ordered + Plain>(a: T, b: T) -> T {
+  if a > b { a } else { b }
+}
+
 // A length that's far too small to print, and far larger than any rounding error.
 pub const hair = 0.001
 

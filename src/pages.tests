@@ -1,8 +1,15 @@
 import ./helpers { area_of, shared_area }
+import ./plain_pages { PlainPages }
 
 const area: Spot = vec2(190, 269)
 
 fn rectangle(size: Spot) -> List<Spot> { [vec2(0, 0), vec2(size.x, 0), size, vec2(0, size.y)] }
+
+fn Pages.add_polygons(edit self, polygons: [List<Spot>]) -> Placement {
+  var edges = List<Edge>()
+  for polygon in polygons { flat.add_edges(polygon, edit edges) }
+  @add(Shape.of(edges, edges, area))
+}
 
 type Length = Int where 1 <= it <= 120
 
@@ -18,7 +25,7 @@ test "pieces stay on their pages, a gap apart" (sizes: List<(Length, Length, Len
   var pages = Pages.new(area), placed = List<(Size, List<Spot>)>()
   for (a, b, c) in sizes.first_items(25) {
     piece = boomerang(a, b, c)
-    placement = pages.add(piece)
+    placement = pages.add_polygons(piece)
     expect placement.page < pages.count()
     polygons = piece.map(polygon => polygon.map(spot => placement.apply(spot)))
     for index, polygon in polygons {
@@ -41,11 +48,32 @@ test "the largest piece fits at any turn, and takes a page of its own" {
   turn = each(0..turn_count)
   piece = [rectangle(largest_piece(area)).map(spot => flat.turned(spot, turn))]
   var pages = Pages.new(area)
-  expect pages.add(piece).page == 0 and pages.add(piece).page == 1
+  expect pages.add_polygons(piece).page == 0 and pages.add_polygons(piece).page == 1
 }
 
 test "a small piece goes back to a page that has room" {
   var pages = Pages.new(area)
-  for _ in 0..2 { _ = pages.add([rectangle(vec2(180, 200))]) }
-  expect pages.add([rectangle(vec2(50, 50))]).page == 0
+  for _ in 0..2 { _ = pages.add_polygons([rectangle(vec2(180, 200))]) }
+  expect pages.add_polygons([rectangle(vec2(50, 50))]).page == 0
+}
+
+type Side = Int where 0 <= it <= 40
+
+// Whole sizes make many ties, and put corners just on the sides of columns.
+test "pieces land where the plain version puts them, however little outline they have" (
+  sizes: List<(Side, Side, Length?, u8)>,
+) {
+  small: Spot = vec2(90, 110)
+  var pages = Pages.new(small), plain = PlainPages.new(small)
+  for (a, b, c, kept) in sizes.first_items(12) {
+    piece = if c is some(height) {
+      boomerang(a + 1, b + 1, height / 2 + 1)
+    } else {
+      [rectangle(vec2(F64(2 * a), F64(b)))].list()
+    }
+
+    var edges = List<Edge>()
+    for polygon in piece { flat.add_edges(polygon, edit edges) }
+    expect pages.add(Shape.of(edges, edges.first_items(kept % 16), small)) == plain.add(piece)
+  }
 }

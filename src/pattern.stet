@@ -1,7 +1,8 @@
 // Works out a whole pattern: its scale, its pieces, their seams and the pages that they go on.
+import parallel
 import vectors { vec2 }
 import ./flat { Spot }
-import ./pages { Pages, Placement }
+import ./pages { Pages, Placement, Shape }
 import ./peel { Peel }
 import ./scale { Millimeters, Proportions }
 import ./seams { Seam }
@@ -38,6 +39,8 @@ pub Refusal is Shown {
   }
 }
 
+const pieces_at_once = 12
+
 // Chooses a size if none is asked for.
 pub fn make(peel: Peel, paper: Paper, asked_size: Millimeters?) -> Pattern fails Refusal {
   area_corner: Spot = vec2(margin, margin + footer_height)
@@ -55,10 +58,26 @@ pub fn make(peel: Peel, paper: Paper, asked_size: Millimeters?) -> Pattern fails
 
   planned = seams.plan(peel.surface, points, net)
   var sheets = Pages.new(area), placements = List<Placement>()
-  for faces in net.pieces {
-    placement = sheets.add(seams.polygons_of(faces, net, planned))
-    placements.push(Placement { ..placement, offset: placement.offset + area_corner })
-  }
+
+  // One core places the pieces, while the others get the next ones ready.
+  var batches = List.filled(2, List<Shape>())
+  _ = batches.pipeline(
+    net.pieces.size.ceil_div(pieces_at_once),
+    (number, edit shapes) => {
+      shapes = parallel.map(net.pieces.chunk_up_to(number, pieces_at_once), faces => {
+        (edges, outline) = seams.edges_of(faces, net, planned)
+        Shape.of(edges, outline, area)
+      })
+
+      true
+    },
+    (_, edit shapes) => {
+      for shape in shapes {
+        placement = sheets.add(shape)
+        placements.push(Placement { ..placement, offset: placement.offset + area_corner })
+      }
+    },
+  )
 
   Pattern { paper, size, net, seams: planned, placements, page_count: sheets.count() }
 }

@@ -1,6 +1,7 @@
 import vectors { vec3 }
 import ./helpers { degenerate_mesh, mesh_of, peeled, random_sphere, shared_area }
 import ./mesh { Mesh }
+import ./plain_pages { PlainPages }
 import ./samples
 
 type Small = Int where 0 <= it <= 20
@@ -56,4 +57,25 @@ test "a mesh that's all at one place is refused" {
 test "strips lie side by side, so they don't take a page each" {
   made = make(peeled(samples.make(:sphere, 8)), :a4, none)
   expect made.net.pieces.size >= 3 * made.page_count
+}
+
+fn expect_plain_placements(made: Pattern) {
+  corner: Spot = vec2(margin, margin + footer_height)
+  var plain = PlainPages.new(vec2(made.paper.width - margin, made.paper.height - margin) - corner)
+  for piece, faces in made.net.pieces {
+    placement = plain.add(seams.polygons_of(faces, made.net, made.seams))
+    expect made.placements[piece] == Placement { ..placement, offset: placement.offset + corner }
+  }
+}
+
+test "each sample's pieces land where the plain version puts them" {
+  shape = each(samples.Shape.all)
+  if shape == :torus { return }
+  (paper, detail) = each((Paper.a4, 3), (Paper.a3, 1))
+  expect_plain_placements(make(peeled(samples.make(shape, detail)), paper, none))
+}
+
+test "so do a crumpled mesh's" (seed: Int, size: Small, paper: Paper, is_odd: Bool) {
+  mesh = if is_odd { degenerate_mesh(seed, size) } else { mesh_of(random_sphere(seed, size)) }
+  expect_plain_placements(make(peeled(mesh), paper, none) catch :no_size { return })
 }

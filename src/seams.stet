@@ -1,5 +1,5 @@
 // Decides what happens at each edge of a net: it's folded, or it's cut and later glued.
-import ./flat { Footprint, Spot, hair }
+import ./flat { Edge, Footprint, Spot, hair }
 import ./mesh { Point, next, previous }
 import ./strips { Net }
 import ./surface { Surface }
@@ -119,4 +119,26 @@ pub fn polygons_of(faces: [u32], net: Net, seams: [Seam]) -> List<List<Spot>> {
   }
 
   polygons
+}
+
+// Returns all the edges of those polygons, and then just the ones that are cut along.
+pub fn edges_of(faces: [u32], net: Net, seams: [Seam]) -> (List<Edge>, List<Edge>) {
+  var edges = List<Edge>(), outline = List<Edge>()
+  edges.reserve(6 * faces.size)
+  outline.reserve(3 * faces.size)
+  for face in faces {
+    first = edges.size
+    flat.add_edges(net.triangle(face), edit edges)
+    for side, seam in seams[3 * face..3 * face + 3] {
+      :cut(_, tab) = seam.join else continue
+      if tab is some(spots) {
+        flat.add_edges(spots, edit edges)
+        outline.extend(edges[edges.size - 4..edges.size - 1])
+      } else {
+        outline.push(edges[first + side])
+      }
+    }
+  }
+
+  (edges, outline)
 }
