@@ -86,3 +86,11 @@ inline fn store_fraction(edit out: [u8], point: Size, thousandths: u32) -> Size 
   out.store_le32(point, (trailing[thousandths] <<% 8) | '.')
   point + size_of(trailing[thousandths]) + Int(thousandths > 0)
 }
+
+// Rounds to three places, and writes no zeros at the end. Returns none past two million or so.
+pub inline fn store_rounded(edit out: [u8], at: Size, number: F64) -> Size? {
+  // Adding just under a half, and then dropping the fraction, takes halves up and nothing less.
+  size = try (number.abs() * 1000.0 + 0.49999999999999994).to_int(0, i32.max_value())
+  point = store_signed(edit out, at, (number < 0.0) & (size > 0), Int(u32(size) / 1000))
+  store_fraction(edit out, point, u32(size) % 1000)
+}

@@ -25,3 +25,12 @@ test "numerals in a row are those of each number" {
   first = each(0, 998, 9_500, 99_999, 9_999_000, max_numeral - 2_499)
   expect numerals(first, 2_500) == List.filled_by(2_500, index => numeral(first + index))
 }
+
+test "rounded numbers are written as the library writes them" (thousandths: i32, other: F64) {
+  half = (F64(thousandths / 2) + 0.5) / 1000.0
+  for number in [other, half, half.nextafter(0.0), half.nextafter(1e9), -0.0004, half / 1e6] {
+    if not number.abs() < 2e6 { continue }
+    expect stored((edit out) => store_rounded(edit out, 0, number) else panic("it's small enough"))
+      == (number.round_to(3) + 0.0).without_exponent().bytes
+  }
+}

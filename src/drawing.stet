@@ -1,22 +1,29 @@
 // Draws a pattern's pages.
+import parallel
 import vectors { vec2 }
-import ./flat { Spot, hair }
+import ./flat { Spot, hair, lesser }
+import ./output
 import ./pages { Placement }
 import ./pattern { Pattern, margin }
-import ./pdf { Canvas, Color, Pen }
-import ./seams { Bend }
+import ./pdf { Canvas, Document, Paint, Pen }
+import ./seams { Bend, Tab }
 
-const face_color: Color = [1, 0.9, 0.74]
-const tab_color: Color = [0.88, 0.88, 0.88]
-const piece_number_color: Color = [0.85, 0.35, 0]
-const ink: Color = [0, 0, 0]
+const face_paint = Paint.of([1, 0.9, 0.74])
+const tab_paint = Paint.of([0.88, 0.88, 0.88])
+const piece_number_paint = Paint.of([0.85, 0.35, 0])
+const ink = Paint.of([0, 0, 0])
 
-const cut_pen = Pen { color: ink, width: 0.25 }
+const cut_pen = Pen.of([0, 0, 0], 0.25, [])
+const mountain_pen = Pen.of([0.6, 0.25, 0], 0.15, [2, 0.7, 0.1, 0.7])
+const valley_pen = Pen.of([0.1, 0.3, 0.75], 0.15, [1, 1])
+const level_pen = Pen.of([0.9, 0.78, 0.6], 0.1, [])
 
-table fold_pen(bend: Bend) -> Pen {
-  :mountain => Pen { color: [0.6, 0.25, 0], width: 0.15, dashes: [2, 0.7, 0.1, 0.7] }
-  :valley   => Pen { color: [0.1, 0.3, 0.75], width: 0.15, dashes: [1, 1] }
-  :level    => Pen { color: [0.9, 0.78, 0.6], width: 0.1 }
+fn fold_pen(bend: Bend) -> read Pen {
+  match bend {
+    :mountain => mountain_pen
+    :valley => valley_pen
+    :level => level_pen
+  }
 }
 
 // Font sizes, in millimeters.
@@ -24,53 +31,100 @@ const largest_font = 3.0
 const smallest_legible_font = 1.2
 const footer_font = 2.8
 
-pub fn write<E>(pattern: Pattern, add: fn([u8]) fails E) {
+// Gives out a pattern's PDF, drawing several pages at once.
+pub type Drawing {
+  pattern: read Pattern,
+  pieces_on_page: List<List<Int>>,
+  document: Document,
+  pages_done: Size = 0,
+}
+
+pub fn Drawing.of(pattern: read Pattern) -> Drawing {
   var pieces_on_page = List.filled(pattern.page_count, List<Int>())
   for piece, placement in pattern.placements { pieces_on_page[placement.page].push(piece) }
+  document = Document.new(vec2(pattern.paper.width, pattern.paper.height))
+  Drawing { pattern, pieces_on_page, document }
+}
 
-  size = vec2(pattern.paper.width, pattern.paper.height)
-  pdf.write(size, pattern.page_count, (page, edit canvas) => {
-    for piece in pieces_on_page[page] { draw_piece(pattern, piece, edit canvas) }
-    draw_footer(pattern, page, edit canvas)
-  }, add)
+const pages_at_once = 8
+const usual_bytes_per_face = 400
+
+pub Drawing is output.Source {
+  fn next_batch(edit self) -> output.Batch? {
+    (first, pattern, pieces_on_page) = (@pages_done, @pattern, @pieces_on_page)
+    count = min(pages_at_once, pattern.page_count - first)
+    if count == 0 { return none }
+
+    canvases =
+      parallel.filled_by(count, k => draw_page(pattern, first + k, pieces_on_page[first + k]))
+    var batch = List<List<u8>>()
+    if first == 0 { batch.push(@document.start(pattern.page_count)) }
+    for canvas in take canvases { batch.append(@document.page(canvas)) }
+    if first + count == pattern.page_count { batch.push(@document.end()) }
+    @pages_done += count
+    batch
+  }
+}
+
+fn draw_page(pattern: Pattern, page: Int, pieces: [Int]) -> Canvas {
+  faces = pieces.sum(piece => pattern.net.pieces[piece].size)
+  var canvas = Canvas.new(usual_bytes_per_face * (faces + 10))
+  for piece in pieces { draw_piece(pattern, piece, edit canvas) }
+  draw_footer(pattern, page, edit canvas)
+  canvas
 }
 
 fn draw_piece(pattern: Pattern, piece: Int, edit canvas: Canvas) {
   (faces, placement) = (pattern.net.pieces[piece], pattern.placements[piece])
+  triangles = faces.map(face => placed_triangle(pattern.net.triangle(face), placement))
 
   // All of the color goes down first, so that it covers no line.
-  for index, polygon in seams.polygons_of(faces, pattern.net, pattern.seams) {
-    canvas.fill(placed(polygon, placement), if index < faces.size { face_color } else { tab_color })
+  for triangle in triangles { canvas.fill(triangle, face_paint) }
+  for face in faces {
+    for seam in pattern.seams[3 * face..3 * face + 3] {
+      if seam.join is :cut(_, some(tab)) { canvas.fill(placed_tab(tab, placement), tab_paint) }
+    }
   }
 
-  for face in faces {
-    triangle = placed(pattern.net.triangle(face), placement)
+  for index, face in faces {
+    triangle = triangles[index]
+    circle = incircle(triangle)
     for side, seam in pattern.seams[3 * face..3 * face + 3] {
       line = [triangle[side], triangle[(side + 1) % 3]]
       match seam.join {
         // Both faces have the fold, and two sets of dashes would fill each other's gaps.
         :fold(twin) => if 3 * face + side < twin { canvas.stroke(line, fold_pen(seam.bend)) }
         :cut(number, tab) => {
-          if tab is some(outline) { canvas.stroke(placed(outline, placement), cut_pen) }
-          canvas.stroke(line, if tab is none { cut_pen } else { fold_pen(seam.bend) })
-          label = edge_label(triangle, side, number) else continue
-          canvas.write(digits(number), label.start, label.across, ink)
+          if tab is some(outline) {
+            canvas.stroke(placed_tab(outline, placement), cut_pen)
+            canvas.stroke(line, fold_pen(seam.bend))
+          } else {
+            canvas.stroke(line, cut_pen)
+          }
+
+          label = edge_label(triangle, circle, side, number) else continue
+          canvas.write_number(number, label.start, label.across, ink)
         }
       }
     }
   }
 
-  roomiest = faces.max_by(face => incircle(pattern.net.triangle(face)).radius)
+  roomiest = faces.find_max_by(face => incircle(pattern.net.triangle(face)).radius)
     else panic("a piece has a face")
-  draw_piece_number(piece + 1, placed(pattern.net.triangle(roomiest), placement), edit canvas)
+  draw_piece_number(piece + 1, triangles[roomiest], edit canvas)
 }
 
-fn placed(spots: [Spot], placement: Placement) -> List<Spot> {
-  spots.map(spot => placement.apply(spot))
+fn placed_triangle(spots: [Spot], placement: Placement) -> [Spot; 3] {
+  [placement.apply(spots[0]), placement.apply(spots[1]), placement.apply(spots[2])]
 }
 
-// allow(slow-guard): it checks only a few digits.
-fn digits(number: Int) -> pdf.Label { "{number}" }
+fn placed_tab(tab: Tab, placement: Placement) -> Tab {
+  var placed = tab
+  for edit spot in placed { spot = placement.apply(spot) }
+  placed
+}
+
+fn digit_count(number: Int) -> Int { u64(max(number, 1)).ilog10() + 1 }
 
 data Circle { center: Spot, radius: F64 }
 
@@ -93,19 +147,18 @@ data Lettering { start: Spot, across: Spot }
 
 // Stands a number on its edge, inside the wedge between that edge and the face's center, where it
 // can't touch another. Returns none if the face has no area to write in.
-fn edge_label(triangle: [Spot], side: Int, number: Int) -> Lettering? {
+fn edge_label(triangle: [Spot], circle: Circle, side: Int, number: Int) -> Lettering? {
   (from, to) = (triangle[side], triangle[(side + 1) % 3])
-  circle = incircle(triangle)
   if circle.radius < hair { return none }
 
   // These three are shares of the font's size.
   lift = 0.2
   top = lift + pdf.digit_height
-  width = pdf.digit_width * F64(digits(number).size)
+  width = pdf.digit_width * F64(digit_count(number))
 
   length = (to - from).length()
   size_in_wedge = length / (width + lift + length * top / circle.radius)
-  size = min(min(largest_font, size_in_wedge), (1.0 - middle_share) * circle.radius / top)
+  size = lesser(lesser(largest_font, size_in_wedge), (1.0 - middle_share) * circle.radius / top)
   across = (to - from) * (size / length)
   top_middle = from.mix(to, 0.5).mix(circle.center, top * size / circle.radius)
   start = top_middle - across * (width / 2.0) - across.perpendicular() * pdf.digit_height
@@ -114,22 +167,30 @@ fn edge_label(triangle: [Spot], side: Int, number: Int) -> Lettering? {
 
 // How many cut edges have a number that's missing, or too small to read.
 pub fn count_illegible(pattern: Pattern) -> Int {
-  var count = 0
-  for edge, seam in pattern.seams {
-    :cut(number, _) = seam.join else continue
-    label = edge_label(pattern.net.triangle(edge / 3), edge % 3, number)
-    count += Int(not (label is some(found) and found.across.length() >= smallest_legible_font))
-  }
+  counts = parallel.map(pattern.net.pieces, faces => {
+    var count = 0
+    for face in faces {
+      triangle = pattern.net.triangle(face)
+      circle = incircle(triangle)
+      for side, seam in pattern.seams[3 * face..3 * face + 3] {
+        :cut(number, _) = seam.join else continue
+        label = edge_label(triangle, circle, side, number)
+        count += Int(not (label is some(found) and found.across.length() >= smallest_legible_font))
+      }
+    }
 
-  count
+    count
+  })
+
+  counts.sum()
 }
 
 fn draw_piece_number(number: Int, triangle: [Spot], edit canvas: Canvas) {
   circle = incircle(triangle)
-  half_box = vec2(pdf.digit_width * F64(digits(number).size), pdf.digit_height) / 2.0
+  half_box = vec2(pdf.digit_width * F64(digit_count(number)), pdf.digit_height) / 2.0
   size = min(2.0 * largest_font, middle_share * circle.radius / half_box.length())
   if size < hair { return }
-  canvas.write(digits(number), circle.center - half_box * size, vec2(size, 0), piece_number_color)
+  canvas.write_number(number, circle.center - half_box * size, vec2(size, 0), piece_number_paint)
 }
 
 // Has the page's number, a key to the lines, and a ruler to check the printer's scale by.
@@ -140,7 +201,7 @@ fn draw_footer(pattern: Pattern, page: Int, edit canvas: Canvas) {
 
   var x = margin + 58.0
   y = margin + 2.0
-  key = [("cut", cut_pen), ("mountain", fold_pen(:mountain)), ("valley", fold_pen(:valley))]
+  key = [("cut", cut_pen), ("mountain", mountain_pen), ("valley", valley_pen)]
   for (name, pen) in key {
     canvas.stroke([vec2(x, y), vec2(x + 9.0, y)], pen)
     canvas.write(name, vec2(x + 10.0, y - 1.0), across, ink)

@@ -2,9 +2,9 @@ import ./helpers { area_of, degenerate_mesh, peeled, shared_area }
 import ./samples
 
 fn written(pattern: Pattern) -> Text {
-  var output = List<u8>()
-  write(pattern, piece => output.extend(piece))
-  output.into_text() else panic("it's all ASCII")
+  var drawing = Drawing.of(pattern), file = List<u8>()
+  while drawing.next_batch() is some(batch) { file.append(batch.flatten()) }
+  file.into_text() else panic("it's all ASCII")
 }
 
 fn box_of(label: Lettering, number: Int) -> List<Spot> {
@@ -23,7 +23,10 @@ test "a face's numbers are inside it, and clear of each other" (
 ) {
   triangle: List<Spot> = [vec2(0, 0), vec2(F64(base), 0), vec2(F64(lean), F64(height))]
   boxes = List.filled_by(3, side => {
-    box_of(edge_label(triangle, side, number) else panic("the face has an area"), number)
+    box_of(
+      edge_label(triangle, incircle(triangle), side, number) else panic("the face has an area"),
+      number,
+    )
   })
 
   for side, box in boxes {

@@ -137,7 +137,8 @@ fn unfold(path: Path?, options: Unfold) {
     fail failure(:refused, "{e}")
   }
 
-  write_output(out, add => drawing.write(made, add))
+  var drawn = drawing.Drawing.of(made)
+  write_batches(out, edit drawn)
 
   pieces = made.net.pieces.size.with_noun("piece", "pieces")
   io.print_error(

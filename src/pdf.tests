@@ -1,17 +1,16 @@
 import vectors { vec2 }
 
 fn two_pages() -> Text {
-  var output = List<u8>()
-  write(
-    vec2(210, 297),
-    2,
-    (page, edit canvas) => {
-      canvas.fill([vec2(0, 0), vec2(10, 1e-9), vec2(-1e-9, 2.0 / 3.0)], [1, 0.5, 0])
-      canvas.stroke([vec2(1, 2), vec2(3, 4)], Pen { color: [0, 0, 0], width: 0.2, dashes: [2, 1] })
-      canvas.write("page {page}", vec2(5, 6), vec2(0, 3), [0, 0, 0])
-    },
-    piece => output.extend(piece),
-  )
+  var document = Document.new(vec2(210, 297)), output = document.start(2)
+  for page in 0..2 {
+    var canvas = Canvas.new(0)
+    canvas.fill([vec2(0, 0), vec2(10, 1e-9), vec2(-1e-9, 2.0 / 3.0)], Paint.of([1, 0.5, 0]))
+    canvas.stroke([vec2(1, 2), vec2(3, 4)], Pen.of([0, 0, 0], 0.2, [2, 1]))
+    canvas.write("page {page}", vec2(5, 6), vec2(0, 3), Paint.of([0, 0, 0]))
+    output.append(document.page(canvas).flatten())
+  }
+
+  output.append(document.end())
   output.into_text() else panic("it's all ASCII")
 }
 
@@ -42,4 +41,12 @@ test "the index leads to every object" {
     expect entry.size + 1 == 20
     expect file[(entry[..10].to_int() else 0)..].starts_with("{object} 0 obj\n")
   }
+}
+
+test "numbers that are too long for the quick writers are still written" {
+  var canvas = Canvas.new(0)
+  canvas.write_number(123_456_789, vec2(1e22, -3e6), vec2(1, 0), Paint.of([0, 0, 0]))
+  expect canvas.bytes[..canvas.end].ends_with(
+    "1 0 0 1 10000000000000000000000 -3000000 Tm (123456789) Tj ET\n"
+  )
 }
