@@ -1,4 +1,5 @@
 // Geometry on the paper. Lengths are in millimeters, and y goes up.
+import masks
 import math { tau }
 import vectors { Vec2, vec2 }
 
@@ -45,40 +46,113 @@ fn has_parting_edge(a: [Spot], b: [Spot]) -> Bool {
 pub fn shadow(spots: [Spot], direction: Spot) -> (F64, F64) {
   var low = F64.infinity(), high = -F64.infinity()
   for spot in spots {
-    low = min(low, spot.dot(direction))
-    high = max(high, spot.dot(direction))
+    low = lesser(low, spot.dot(direction))
+    high = greater(high, spot.dot(direction))
   }
 
   (low, high)
 }
 
-// The paper that a piece has used so far, as convex polygons.
-pub type Footprint { polygons: List<List<Spot>>, boxes: List<(Spot, Spot)> }
+// A convex polygon. A triangle has its last corner twice.
+pub type Quad = [Spot; 4]
 
-pub fn Footprint.new() -> Footprint { Footprint { polygons: [], boxes: [] } }
+pub fn quad_of(triangle: [Spot]) -> Quad { [triangle[0], triangle[1], triangle[2], triangle[2]] }
 
-pub fn Footprint.add(edit self, polygon: [Spot]) {
-  @polygons.push(copy polygon)
-  @boxes.push(box_around(polygon))
+// The paper that a piece has used so far.
+pub type Footprint { quads: List<Quad> = [], boxes: List<Boxes> = [] }
+
+// The boxes around eight quads, a side at a time. Those that aren't in use are inside out.
+data Boxes {
+  lefts: [F64; 8] = [F64.infinity(); 8],
+  rights: [F64; 8] = [-F64.infinity(); 8],
+  bottoms: [F64; 8] = [F64.infinity(); 8],
+  tops: [F64; 8] = [-F64.infinity(); 8],
 }
 
-pub fn Footprint.is_clear_of(self, polygon: [Spot]) -> Bool {
-  (low, high) = box_around(polygon)
-  for index, (other_low, other_high) in @boxes {
-    is_near = (other_low.x < high.x)
-      & (low.x < other_high.x)
-      & (other_low.y < high.y)
-      & (low.y < other_high.y)
-    if is_near and overlaps(polygon, @polygons[index]) { return false }
+pub fn Footprint.new() -> Footprint { Footprint {} }
+
+pub fn Footprint.add(edit self, quad: Quad) {
+  (group, lane) = (@quads.size / 8, @quads.size % 8)
+  if lane == 0 { @boxes.push(Boxes {}) }
+  @quads.push(quad)
+  (low, high) = box_around(quad)
+  edit boxes = @boxes[group]
+  (boxes.lefts[lane], boxes.rights[lane]) = (low.x, high.x)
+  (boxes.bottoms[lane], boxes.tops[lane]) = (low.y, high.y)
+}
+
+pub simd fn Footprint.is_clear_of(self, quad: Quad) -> Bool {
+  (low, high) = box_around(quad)
+  sides = Sides.of(quad)
+  for group, boxes in @boxes {
+    var near: u64 = 0
+    for lane in 0..8 {
+      is_near = (boxes.lefts[lane] < high.x)
+        & (low.x < boxes.rights[lane])
+        & (boxes.bottoms[lane] < high.y)
+        & (low.y < boxes.tops[lane])
+      near |= if is_near { u64(1) << lane } else { 0 }
+    }
+
+    while near != 0 {
+      other = @quads[8 * group + masks.first_set_bit(near)]
+      near = masks.clear_first_set_bit(near)
+      if not sides.shut_out(other)
+          and not Sides.of(other).shut_out(quad)
+          and overlaps(quad, other) {
+        return false
+      }
+    }
   }
 
   true
 }
 
-fn box_around(spots: [Spot]) -> (Spot, Spot) {
-  (left, right) = shadow(spots, vec2(1, 0))
-  (bottom, top) = shadow(spots, vec2(0, 1))
-  (vec2(left, bottom), vec2(right, top))
+// A quick test of all four of a quad's edges at once. It's a little stricter than
+// `has_parting_edge`, so it never disagrees with that by a rounding error.
+data Sides { xs: [F64; 4], ys: [F64; 4], limits: [F64; 4] }
+
+inline fn Sides.of(quad: Quad) -> Sides {
+  var xs = [0.0; 4], ys = [0.0; 4], limits = [F64.infinity(); 4]
+  for side in 0..4 { xs[side] = quad[side].y - quad[(side + 1) % 4].y }
+  for side in 0..4 { ys[side] = quad[(side + 1) % 4].x - quad[side].x }
+  for spot in quad {
+    for side in 0..4 {
+      limits[side] = lesser(limits[side], spot.x * xs[side] + spot.y * ys[side])
+    }
+  }
+
+  for side in 0..4 {
+    length = greater(xs[side].abs(), ys[side].abs())
+    limits[side] = if length > hair { limits[side] + 0.9 * hair * length } else { -F64.infinity() }
+  }
+
+  Sides { xs, ys, limits }
+}
+
+inline fn Sides.shut_out(self, other: Quad) -> Bool {
+  var reaches = [-F64.infinity(); 4], outside: u32 = 0
+  for spot in other {
+    for side in 0..4 {
+      reaches[side] = greater(reaches[side], spot.x * @xs[side] + spot.y * @ys[side])
+    }
+  }
+
+  for side in 0..4 {
+    outside |= if reaches[side] < @limits[side] { u32(1) << side } else { 0 }
+  }
+
+  outside != 0
+}
+
+inline fn box_around(quad: Quad) -> (Spot, Spot) {
+  var low = quad[0], high = quad[0]
+  for spot in quad[1..] {
+    low = vec2(lesser(low.x, spot.x), lesser(low.y, spot.y))
+    high = vec2(greater(high.x, spot.x), greater(high.y, spot.y))
+  }
+
+  (low, high)
 }
 
 // A piece may be turned on its page by any multiple of 7.5 degrees.
@@ -99,29 +173,32 @@ pub fn turned(spot: Spot, turn: Turn) -> Spot {
 pub type Reach { distances: [F64; turn_count] }
 
 pub fn Reach.of(first: Spot) -> Reach {
-  Reach { distances: [-F64.infinity(); turn_count] }.including(first)
+  var reach = Reach { distances: [-F64.infinity(); turn_count] }
+  reach.include(first)
+  reach
 }
 
-pub fn Reach.including(self, spot: Spot) -> Reach {
-  var wider = self
-  for turn, edit distance in wider.distances { distance = max(distance, spot.dot(rightward[turn])) }
-  wider
+// `rightward`, as vectors want it.
+const rightward_xs: List<F64> = rightward.map(direction => direction.x)
+const rightward_ys: List<F64> = rightward.map(direction => direction.y)
+
+inline fn Reach.toward(self, turn: Turn, spot: Spot) -> F64 {
+  greater(spot.x * rightward_xs[turn] + spot.y * rightward_ys[turn], @distances[turn])
 }
 
-// Whether the piece is no longer than `room` is tall, and some turn puts it inside. A longer strip
-// might fit from corner to corner, but it would then take a whole page.
-pub fn Reach.fits(self, room: Spot) -> Bool {
+pub simd fn Reach.include(edit self, spot: Spot) {
+  for turn in 0..turn_count { @distances[turn] = @toward(turn, spot) }
+}
+
+// Whether the piece, with one more spot, is no longer than `room` is tall, and some turn puts it
+// inside. A longer strip might fit from corner to corner, but it would then take a whole page.
+pub simd fn Reach.fits_with(self, spot: Spot, room: Spot) -> Bool {
+  var too_long = 0, narrow_enough = 0
   for turn in 0..turn_count / 2 {
-    if @width(turn) > room.y { return false }
+    width = @toward(turn, spot) + @toward(turn + turn_count / 2, spot)
+    too_long += Int(width > room.y)
+    narrow_enough += Int(width <= room.x)
   }
 
-  for turn in 0..turn_count / 2 {
-    if @width(turn) <= room.x { return true }
-  }
-
-  false
-}
-
-fn Reach.width(self, turn: Turn) -> F64 {
-  @distances[turn] + @distances[(turn + turn_count / 2) % turn_count]
+  too_long == 0 and narrow_enough > 0
 }

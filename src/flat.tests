@@ -15,13 +15,33 @@ test "triangles overlap just when they share some area" (
 ) {
   a = triangle(first).map(spot => turned(spot, turn))
   var footprint = Footprint.new()
-  footprint.add(a)
+  footprint.add(quad_of(a))
   for other in others {
     b = triangle(other).map(spot => turned(spot, turn))
     if area_of(a) < 0.1 or area_of(b) < 0.1 { continue }
     expect overlaps(a, b) == (shared_area(a, b) > 1e-9)
-    expect footprint.is_clear_of(b) == not overlaps(a, b)
+    expect footprint.is_clear_of(quad_of(b)) == not overlaps(a, b)
   }
+}
+
+test "a footprint agrees with the plain test, even within a hair of touching" (
+  triangles: List<([(OnGrid, OnGrid); 3], i8, i8)>,
+  turn: Turn,
+) {
+  var footprint = Footprint.new(), laid = List<List<Spot>>()
+  for index, (corners, x, y) in triangles {
+    nudge: Spot = vec2(F64(x % 30), F64(y % 30)) * (hair / 20.0) + vec2(F64(index % 5 * 3), 0)
+    spots = triangle(corners).map(spot => turned(spot + nudge, turn))
+    expect footprint.is_clear_of(quad_of(spots))
+      == not laid.any(other => do_boxes_meet(spots, other) and overlaps(spots, other))
+    footprint.add(quad_of(spots))
+    laid.push(spots)
+  }
+}
+
+fn do_boxes_meet(a: [Spot], b: [Spot]) -> Bool {
+  axes: List<Spot> = [vec2(1, 0), vec2(0, 1)]
+  axes.all(axis => shadow(a, axis).0 < shadow(b, axis).1 and shadow(b, axis).0 < shadow(a, axis).1)
 }
 
 test "a triangle with no area overlaps what it crosses, and not what it lies beside" {
@@ -38,9 +58,10 @@ test "turning keeps a shape's area, and doesn't mirror it" {
 
 test "a piece fits if it can lie along the page" {
   room: Spot = vec2(100, 200)
-  start = Reach.of(vec2(500, 500))
-  expect start.including(vec2(699, 500)).fits(room)
-  expect not start.including(vec2(715, 500)).fits(room)  // It would only fit on a slant.
-  expect not start.including(vec2(725, 500)).fits(room)
-  expect not start.including(vec2(650, 500)).including(vec2(575, 630)).fits(room)
+  var start = Reach.of(vec2(500, 500))
+  expect start.fits_with(vec2(699, 500), room)
+  expect not start.fits_with(vec2(715, 500), room)  // It would only fit on a slant.
+  expect not start.fits_with(vec2(725, 500), room)
+  start.include(vec2(650, 500))
+  expect not start.fits_with(vec2(575, 630), room)
 }

@@ -29,7 +29,7 @@ pub fn plan(surface: Surface, points: [Point], net: Net) -> List<Seam> {
   var number = 0
   for piece, faces in net.pieces {
     footprints.push(Footprint.new())
-    for face in faces { footprints[piece].add(net.triangle(face)) }
+    for face in faces { footprints[piece].add(flat.quad_of(net.triangle(face))) }
     for face in faces {
       piece_of[face] = piece
       for edge in 3 * face..3 * face + 3 {

@@ -56,12 +56,9 @@ fn start_piece(peel: Peel, points: [Point], face: u32, room: Spot, edit spots: [
   left: Spot = vec2(0, 0)
   right = vec2((corners[1] - corners[0]).length(), 0)
   triangle = [left, right, tip_beyond(left, right, corners)]
-  var piece = Piece {
-    faces: [],
-    footprint: Footprint.new(),
-    reach: Reach.of(left).including(right),
-  }
+  var piece = Piece { faces: [], footprint: Footprint.new(), reach: Reach.of(left) }
 
+  piece.reach.include(right)
   if not piece.try_add(face, triangle, room) { fail FaceTooLarge {} }
   spots[3 * face..3 * face + 3].copy_from(triangle)
   piece
@@ -69,11 +66,11 @@ fn start_piece(peel: Peel, points: [Point], face: u32, room: Spot, edit spots: [
 
 // Returns false if the face would overlap the piece, or make it too large. Only its tip is new.
 fn Piece.try_add(edit self, face: u32, triangle: [Spot; 3], room: Spot) -> Bool {
-  reach = @reach.including(triangle[2])
-  if not reach.fits(room) or not @footprint.is_clear_of(triangle) { return false }
+  quad = flat.quad_of(triangle)
+  if not @reach.fits_with(triangle[2], room) or not @footprint.is_clear_of(quad) { return false }
   @faces.push(face)
-  @footprint.add(triangle)
-  @reach = reach
+  @footprint.add(quad)
+  @reach.include(triangle[2])
   true
 }
 
