@@ -37,6 +37,9 @@ pub type Drawing {
   pieces_on_page: List<List<Int>>,
   document: Document,
   pages_done: Size = 0,
+
+  // How many cut edges on those pages have a number that's missing, or too small to read.
+  pub readonly illegible: Int = 0,
 }
 
 pub fn Drawing.of(pattern: read Pattern) -> Drawing {
@@ -55,11 +58,18 @@ pub Drawing is output.Source {
     count = min(pages_at_once, pattern.page_count - first)
     if count == 0 { return none }
 
-    canvases =
-      parallel.filled_by(count, k => draw_page(pattern, first + k, pieces_on_page[first + k]))
+    drawn = parallel.filled_by(count, k => {
+      pieces = pieces_on_page[first + k]
+      (draw_page(pattern, first + k, pieces), pieces.sum(piece => count_illegible(pattern, piece)))
+    })
+
     var batch = List<List<u8>>()
     if first == 0 { batch.push(@document.start(pattern.page_count)) }
-    for canvas in take canvases { batch.append(@document.page(canvas)) }
+    for (canvas, illegible) in take drawn {
+      batch.append(@document.page(canvas))
+      @illegible += illegible
+    }
+
     if first + count == pattern.page_count { batch.push(@document.end()) }
     @pages_done += count
     batch
@@ -80,11 +90,15 @@ fn draw_piece(pattern: Pattern, piece: Int, edit canvas: Canvas) {
 
   // All of the color goes down first, so that it covers no line.
   for triangle in triangles { canvas.fill(triangle, face_paint) }
+  var tabs = List<Tab>(), tabs_done = 0
   for face in faces {
-    for seam in pattern.seams[3 * face..3 * face + 3] {
-      if seam.join is :cut(_, some(tab)) { canvas.fill(placed_tab(tab, placement), tab_paint) }
+    for edge in 3 * face..3 * face + 3 {
+      :cut(_, some(shape)) = pattern.seams[edge].join else continue
+      tabs.push(placed_tab(seams.tab_at(pattern.net, edge, shape), placement))
     }
   }
+
+  for tab in tabs { canvas.fill(tab, tab_paint) }
 
   for index, face in faces {
     triangle = triangles[index]
@@ -95,8 +109,9 @@ fn draw_piece(pattern: Pattern, piece: Int, edit canvas: Canvas) {
         // Both faces have the fold, and two sets of dashes would fill each other's gaps.
         :fold(twin) => if 3 * face + side < twin { canvas.stroke(line, fold_pen(seam.bend)) }
         :cut(number, tab) => {
-          if tab is some(outline) {
-            canvas.stroke(placed_tab(outline, placement), cut_pen)
+          if tab is not none {
+            canvas.stroke(tabs[tabs_done], cut_pen)
+            tabs_done += 1
             canvas.stroke(line, fold_pen(seam.bend))
           } else {
             canvas.stroke(line, cut_pen)
@@ -165,24 +180,19 @@ fn edge_label(triangle: [Spot], circle: Circle, side: Int, number: Int) -> Lette
   Lettering { start, across }
 }
 
-// How many cut edges have a number that's missing, or too small to read.
-pub fn count_illegible(pattern: Pattern) -> Int {
-  counts = parallel.map(pattern.net.pieces, faces => {
-    var count = 0
-    for face in faces {
-      triangle = pattern.net.triangle(face)
-      circle = incircle(triangle)
-      for side, seam in pattern.seams[3 * face..3 * face + 3] {
-        :cut(number, _) = seam.join else continue
-        label = edge_label(triangle, circle, side, number)
-        count += Int(not (label is some(found) and found.across.length() >= smallest_legible_font))
-      }
+fn count_illegible(pattern: Pattern, piece: Int) -> Int {
+  var count = 0
+  for face in pattern.net.pieces[piece] {
+    triangle = pattern.net.triangle(face)
+    circle = incircle(triangle)
+    for side, seam in pattern.seams[3 * face..3 * face + 3] {
+      :cut(number, _) = seam.join else continue
+      label = edge_label(triangle, circle, side, number)
+      count += Int(not (label is some(found) and found.across.length() >= smallest_legible_font))
     }
+  }
 
-    count
-  })
-
-  counts.sum()
+  count
 }
 
 fn draw_piece_number(number: Int, triangle: [Spot], edit canvas: Canvas) {

@@ -48,7 +48,8 @@ test "a cube's pattern has each face, tab, number and fold once" {
       == 2
   }
 
-  expect file.contains("(Page 1 of 1, 30 mm model)") and count_illegible(cube) == 0
+  expect file.contains("(Page 1 of 1, 30 mm model)")
+    and List.filled_by(cube.net.pieces.size, piece => count_illegible(cube, piece)).sum() == 0
 }
 
 type Small = Int where 0 <= it <= 20

@@ -69,7 +69,12 @@ data Boxes {
   tops: [F64; 8] = [-F64.infinity(); 8],
 }
 
-pub fn Footprint.new() -> Footprint { Footprint {} }
+pub fn Footprint.with_room(quad_count: Size) -> Footprint {
+  var footprint = Footprint {}
+  footprint.quads.reserve(quad_count)
+  footprint.boxes.reserve(quad_count.ceil_div(8))
+  footprint
+}
 
 pub fn Footprint.add(edit self, quad: Quad) {
   (group, lane) = (@quads.size / 8, @quads.size % 8)

@@ -14,7 +14,7 @@ test "triangles overlap just when they share some area" (
   turn: Turn,
 ) {
   a = triangle(first).map(spot => turned(spot, turn))
-  var footprint = Footprint.new()
+  var footprint = Footprint.with_room(0)
   footprint.add(quad_of(a))
   for other in others {
     b = triangle(other).map(spot => turned(spot, turn))
@@ -28,7 +28,7 @@ test "a footprint agrees with the plain test, even within a hair of touching" (
   triangles: List<([(OnGrid, OnGrid); 3], i8, i8)>,
   turn: Turn,
 ) {
-  var footprint = Footprint.new(), laid = List<List<Spot>>()
+  var footprint = Footprint.with_room(0), laid = List<List<Spot>>()
   for index, (corners, x, y) in triangles {
     nudge: Spot = vec2(F64(x % 30), F64(y % 30)) * (hair / 20.0) + vec2(F64(index % 5 * 3), 0)
     spots = triangle(corners).map(spot => turned(spot + nudge, turn))

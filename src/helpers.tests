@@ -3,6 +3,8 @@ import random
 import vectors { Vec2, vec3 }
 import ./mesh { Mesh }
 import ./peel { Peel }
+import ./seams { Seam }
+import ./strips { Net }
 import ./surface { Surface }
 
 pub type Face = [Int; 3]
@@ -145,4 +147,18 @@ pub fn damaged(before: [Face], damage: Damage, vertex_count: Int) -> List<Face> 
   }
 
   faces
+}
+
+// The polygons that make up a piece, which are its faces and then its tabs.
+pub fn polygons_of(faces: [u32], net: Net, planned: [Seam]) -> List<List<Vec2<F64>>> {
+  var polygons = faces.map(face => copy net.triangle(face))
+  for face in faces {
+    for edge in 3 * face..3 * face + 3 {
+      if planned[edge].join is :cut(_, some(shape)) {
+        polygons.push(seams.tab_at(net, edge, shape).list())
+      }
+    }
+  }
+
+  polygons
 }

@@ -144,7 +144,7 @@ fn unfold(path: Path?, options: Unfold) {
   io.print_error(
     "{pieces} on {made.page_count.with_noun("page", "pages")}, for a model of {made.size} mm"
   )
-  illegible = drawing.count_illegible(made)
+  illegible = drawn.illegible
   if illegible > 0 {
     io.print_error(
       "warning: at this size, the number is too small to read on {illegible.with_noun("edge", "edges")}"

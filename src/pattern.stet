@@ -52,11 +52,14 @@ pub fn make(peel: Peel, paper: Paper, asked_size: Millimeters?) -> Pattern fails
   proportions = Proportions.of(peel.surface.mesh) else fail :no_size
   size = asked_size else proportions.usual_size(room.x)
   points = proportions.at(size)
-  net = strips.unfold(peel, points, room) catch _ {
+  (net, bends) = parallel.both_complete(
+    () => strips.unfold(peel, points, room),
+    () => seams.bends_of(peel.surface, points),
+  ) catch _ {
     fail :too_large(proportions.size_within(room.x))
   }
 
-  planned = seams.plan(peel.surface, points, net)
+  planned = seams.plan(peel.surface, bends, net)
   var sheets = Pages.new(area), placements = List<Placement>()
 
   // One core places the pieces, while the others get the next ones ready.

@@ -1,5 +1,5 @@
 // Decides what happens at each edge of a net: it's folded, or it's cut and later glued.
-import ./flat { Edge, Footprint, Spot, hair }
+import ./flat { Edge, Footprint, Spot, hair, lesser }
 import ./mesh { Point, next, previous }
 import ./strips { Net }
 import ./surface { Surface }
@@ -10,9 +10,12 @@ pub type Bend = mountain | valley | level
 // A flap outside a cut edge, which is glued behind the matching one. It goes counterclockwise.
 pub type Tab = [Spot; 4]
 
+// A seam has only its tab's shape, which keeps it small. `tab_at` gives the corners.
+pub type TabShape = u8 where it < tab_shapes.size
+
 pub type Join =
-  | fold(twin: u32)              // The paper carries on into the face that has this edge.
-  | cut(number: Int, tab: Tab?)  // The two edges that are glued together have the same number.
+  | fold(twin: u32)                   // The paper carries on into the face that has this edge.
+  | cut(number: u32, tab: TabShape?)  // The two edges that are glued together have the same number.
 
 pub data Seam { bend: Bend, join: Join }
 
@@ -20,18 +23,18 @@ pub const max_tab_depth = 5.0
 const min_tab_depth = 1.0
 
 // Returns a seam for each edge. Gluing them in the order of their numbers follows the spiral.
-pub fn plan(surface: Surface, points: [Point], net: Net) -> List<Seam> {
-  var seams = List.filled_by(surface.twins.size, edge => {
-    Seam { bend: bend_at(surface, points, u32(edge)), join: :fold(surface.twins[edge]) }
+pub fn plan(surface: Surface, bends: [Bend], net: Net) -> List<Seam> {
+  var seams = List.filled_by(bends.size, edge => {
+    Seam { bend: bends[edge], join: :fold(surface.twins[edge]) }
   })
 
-  var footprints = List<Footprint>(), piece_of: List<Int?> = List.filled(seams.size / 3, none)
-  var number = 0
+  var footprints = List<Footprint>(), piece_of: List<u32?> = List.filled(seams.size / 3, none)
+  var number: u32 = 0
   for piece, faces in net.pieces {
-    footprints.push(Footprint.new())
+    footprints.push(Footprint.with_room(2 * faces.size))
     for face in faces { footprints[piece].add(flat.quad_of(net.triangle(face))) }
     for face in faces {
-      piece_of[face] = piece
+      piece_of[face] = u32(piece)
       for edge in 3 * face..3 * face + 3 {
         // A pair of edges is settled when the later of its faces is reached.
         twin = surface.twins[edge]
@@ -41,7 +44,7 @@ pub fn plan(surface: Surface, points: [Point], net: Net) -> List<Seam> {
         number += 1
         seams[edge].join = :cut(number, none)
         seams[twin].join = :cut(number, none)
-        sides = [(twin, twin_piece), (u32(edge), piece)]
+        sides = [(twin, Int(twin_piece)), (u32(edge), piece)]
         if add_tab(net, sides, edit footprints) is some((side, tab)) {
           seams[side].join = :cut(number, tab)
         }
@@ -61,13 +64,24 @@ fn lie_together(net: Net, edge: u32, twin: u32) -> Bool {
 // Less than this, in radians, isn't worth creasing.
 const least_bend = 0.002
 
+pub fn bends_of(surface: Surface, points: [Point]) -> List<Bend> {
+  List.filled_by(surface.twins.size, edge => bend_at(surface, points, u32(edge)))
+}
+
 fn bend_at(surface: Surface, points: [Point], edge: u32) -> Bend {
   corners = surface.mesh.corners
   from = points[corners[edge]]
   along = (points[corners[next(edge)]] - from).normalize_or_zero()
   normal = along.cross(points[corners[previous(edge)]] - from)
   other_normal = (points[corners[previous(surface.twins[edge])]] - from).cross(along)
-  angle = normal.cross(other_normal).dot(along).atan2(normal.dot(other_normal))
+  (sine, cosine) = (normal.cross(other_normal).dot(along), normal.dot(other_normal))
+
+  // Only an edge that's nearly level needs its angle.
+  if sine.abs() > 2.0 * least_bend * cosine.abs() {
+    return if sine > 0.0 { :mountain } else { :valley }
+  }
+
+  angle = sine.atan2(cosine)
   if angle.abs() < least_bend { :level } else if angle > 0.0 { :mountain } else { :valley }
 }
 
@@ -83,25 +97,13 @@ const tab_shapes: List<(F64, F64, F64)> = [
 
 // Puts the best tab that there's room for on one of two edges, each of which is given with its
 // piece. Returns none if there's no room, as in a narrow slit.
-fn add_tab(net: Net, sides: [(u32, Int)], edit footprints: [Footprint]) -> (u32, Tab)? {
-  for (share, from_slope, to_slope) in tab_shapes {
+fn add_tab(net: Net, sides: [(u32, Int)], edit footprints: [Footprint]) -> (u32, TabShape)? {
+  for shape in 0..tab_shapes.size {
     for (edge, piece) in sides {
-      (from, to) = (net.spots[edge], net.spots[next(edge)])
-      length = (to - from).length()
-      depth = share * min(max_tab_depth, length / 3.5)
-      if depth < min_tab_depth { continue }
-
-      along = (to - from) / length
-      out = along.perpendicular() * -depth
-      tab = [
-        from,
-        from + out + along * (from_slope * depth),
-        to + out - along * (to_slope * depth),
-        to,
-      ]
-      if footprints[piece].is_clear_of(tab) {
+      (tab, depth) = tab_and_depth(net, edge, u8(shape))
+      if depth >= min_tab_depth and footprints[piece].is_clear_of(tab) {
         footprints[piece].add(tab)
-        return (edge, tab)
+        return (edge, u8(shape))
       }
     }
   }
@@ -109,19 +111,22 @@ fn add_tab(net: Net, sides: [(u32, Int)], edit footprints: [Footprint]) -> (u32,
   none
 }
 
-// The polygons that make up a piece, which are its faces and then its tabs.
-pub fn polygons_of(faces: [u32], net: Net, seams: [Seam]) -> List<List<Spot>> {
-  var polygons = faces.map(face => copy net.triangle(face))
-  for face in faces {
-    for seam in seams[3 * face..3 * face + 3] {
-      if seam.join is :cut(_, some(tab)) { polygons.push(copy tab[..]) }
-    }
-  }
-
-  polygons
+pub fn tab_at(net: Net, edge: Int, shape: TabShape) -> Tab {
+  tab_and_depth(net, u32(edge), shape).0
 }
 
-// Returns all the edges of those polygons, and then just the ones that are cut along.
+fn tab_and_depth(net: Net, edge: u32, shape: TabShape) -> (Tab, F64) {
+  (share, from_slope, to_slope) = tab_shapes[shape]
+  (from, to) = (net.spots[edge], net.spots[next(edge)])
+  length = (to - from).length()
+  depth = share * lesser(max_tab_depth, length / 3.5)
+  along = (to - from) / length
+  out = along.perpendicular() * -depth
+  tab = [from, from + out + along * (from_slope * depth), to + out - along * (to_slope * depth), to]
+  (tab, depth)
+}
+
+// Returns all the edges of a piece's faces and tabs, and then just the ones that are cut along.
 pub fn edges_of(faces: [u32], net: Net, seams: [Seam]) -> (List<Edge>, List<Edge>) {
   var edges = List<Edge>(), outline = List<Edge>()
   edges.reserve(6 * faces.size)
@@ -131,8 +136,8 @@ pub fn edges_of(faces: [u32], net: Net, seams: [Seam]) -> (List<Edge>, List<Edge
     flat.add_edges(net.triangle(face), edit edges)
     for side, seam in seams[3 * face..3 * face + 3] {
       :cut(_, tab) = seam.join else continue
-      if tab is some(spots) {
-        flat.add_edges(spots, edit edges)
+      if tab is some(shape) {
+        flat.add_edges(tab_at(net, 3 * face + side, shape), edit edges)
         outline.extend(edges[edges.size - 4..edges.size - 1])
       } else {
         outline.push(edges[first + side])

@@ -1,5 +1,7 @@
-import vectors { vec2 }
-import ./helpers { area_of, degenerate_mesh, mesh_of, peeled, random_sphere, shared_area }
+import vectors { vec2, vec3 }
+import ./helpers {
+  area_of, degenerate_mesh, mesh_of, peeled, polygons_of, random_sphere, shared_area,
+}
 import ./mesh { Mesh }
 import ./samples
 
@@ -10,7 +12,7 @@ fn checked_seams(mesh: Mesh, scale: F64) -> List<Seam> {
   peel = peeled(mesh)
   points = peel.surface.mesh.points.map(point => point * scale)
   net = strips.unfold(peel, points, vec2(180, 260))
-  seams = plan(peel.surface, points, net)
+  seams = plan(peel.surface, bends_of(peel.surface, points), net)
 
   var numbers = List<Int>()
   for edge, twin in peel.surface.twins {
@@ -22,7 +24,8 @@ fn checked_seams(mesh: Mesh, scale: F64) -> List<Seam> {
       }
       (:cut(number, tab), :cut(twin_number, twin_tab)) => {
         expect number == twin_number and (tab is none or twin_tab is none)
-        if tab is some(spots) {
+        if tab is some(shape) {
+          spots = tab_at(net, edge, shape)
           expect spots[0] == net.spots[edge] and spots[3] == net.spots[next(u32(edge))]
           expect area_of(spots) > 1.0
         }
@@ -77,4 +80,19 @@ test "most seams of a round shape get a tab" {
   seams = checked_seams(samples.make(:pear, 4), 70.0)
   pairs = seams.count(seam => seam.join is :cut(_, _)) / 2
   expect seams.count(seam => seam.join is :cut(_, some(_))) > pairs * 9 / 10
+}
+
+test "an edge is level just up to the least bend, either way" {
+  angle = each(0.0, 0.0019, 0.0021, 0.0039, 0.0041, 1.5, 3.14) * each(1.0, -1.0)
+  var mesh = mesh_of([[0, 1, 2], [1, 0, 3], [2, 1, 3], [0, 2, 3]])
+  mesh.points = [vec3(0, 0, 0), vec3(1, 0, 0), vec3(0, 1, 0), vec3(0, -angle.cos(), -angle.sin())]
+  expected: Bend = if angle.abs() < 0.002 {
+    :level
+  } else if angle > 0.0 {
+    :mountain
+  } else {
+    :valley
+  }
+
+  expect bends_of(Surface.of(mesh), mesh.points)[0] == expected
 }

@@ -49,6 +49,8 @@ pub fn unfold(peel: Peel, points: [Point], room: Spot) -> Net fails FaceTooLarge
   net
 }
 
+const usual_face_count = 64
+
 type Piece { faces: List<u32>, footprint: Footprint, reach: Reach }
 
 fn start_piece(peel: Peel, points: [Point], face: u32, room: Spot, edit spots: [Spot]) -> Piece {
@@ -56,7 +58,11 @@ fn start_piece(peel: Peel, points: [Point], face: u32, room: Spot, edit spots: [
   left: Spot = vec2(0, 0)
   right = vec2((corners[1] - corners[0]).length(), 0)
   triangle = [left, right, tip_beyond(left, right, corners)]
-  var piece = Piece { faces: [], footprint: Footprint.new(), reach: Reach.of(left) }
+  var piece = Piece {
+    faces: [],
+    footprint: Footprint.with_room(usual_face_count),
+    reach: Reach.of(left),
+  }
 
   piece.reach.include(right)
   if not piece.try_add(face, triangle, room) { fail FaceTooLarge {} }
