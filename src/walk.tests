@@ -44,6 +44,19 @@ test "so does a mesh that fills several buckets, with gaps in its numbers" {
   expect_same(mesh_of(spread.chunks(3).map(face => [Int(face[0]), Int(face[1]), Int(face[2])])))
 }
 
+test "so does one whose numbers span several arenas, and skip one" {
+  mesh = samples.make(:pear, 3)
+  spread = mesh.corners.map(vertex => vertex * 7 + [u32(0), 524_000, 1_600_000][vertex % 3])
+  var parts = [Wedges.new(1_700_000)].repeat(2)
+  for index, corners in spread.chunks(3 * 50).list() { expect parts[index % 2].add(corners) }
+  rings = Rings.of(parts) else panic("a pear has rings")
+  walk = Walk.of(rings, [spread[0], spread[1], spread[2]]) else panic("a pear is a sphere")
+
+  // Each of the offsets is a multiple of 4,000.
+  points = walk.order.map(vertex => mesh.points[vertex % 4000 / 7])
+  expect plain_record(mesh) == (copy walk.steps, points)
+}
+
 test "flaws that only the walk or Euler's formula can find are refused" {
   moved = tetrahedron.map(face => [face[0] + 7, face[1] + 7, face[2] + 7])
   for faces in [small_torus(), small_torus() + moved, moved + small_torus(), tetrahedron + moved] {

@@ -1,5 +1,6 @@
 #!/usr/bin/env python3
 """Sends meshes of a million faces through the built program, and compares what comes back."""
+import filecmp
 import os
 import random
 import subprocess
@@ -42,6 +43,16 @@ def check_round_trip(name):
 run("sample", "pear", "--detail", "224", "-o", "pear.obj")
 check_round_trip("pear")
 assert os.path.getsize("pear.peel") < 4_000_000
+
+# Vertices that no face uses change nothing, even where they take the others' numbers past a million.
+unused = 700_000
+with open("padded.obj", "w") as file:
+    file.write("v 0.123456789 0 0\n" * unused)
+    for line in open("pear.obj"):
+        kind, *numbers = line.split()
+        file.write(line if kind == "v" else f"f {' '.join(str(int(n) + unused) for n in numbers)}\n")
+run("encode", "padded.obj", "-o", "padded.peel")
+assert filecmp.cmp("padded.peel", "pear.peel", shallow=False)
 
 # Two cones, base to base: half a million faces meet at each point, the faces are in no order, and
 # the coordinates need all of a float's digits.
