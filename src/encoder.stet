@@ -48,10 +48,11 @@ fn prepare(chunks: Chunks) -> Encoder {
   var parts = List<scanner.Vertices>()
   for scan in take early_scans { parts.push(take scan.vertices) }
   table = VertexTable.of(parts)
+  if table.count() > max_vertices { fail Declined {} }
 
   if not is_complete { walk = read_faces(chunks, table.starts).walk() }
   done = take walk else fail Declined {}
-  if not done.vertex_count <= table.count() <= max_vertices { fail Declined {} }
+  if done.vertex_count > table.count() { fail Declined {} }
 
   positions = PositionPacker.of(table, take done.order, chunks.size.ceil_div(16))
   start = concat([peel.header(done.face_count), done.steps, [positions.form()]])

@@ -6,7 +6,7 @@ import parallel
 import vectors { vec3 }
 import ./decimal { max_millionths }
 import ./obj
-import ./positions { Places, as_floats, max_digits }
+import ./positions { Digits, Places, as_floats, max_digits }
 
 // Positions that are known to be valid. They're floats if `places` is none.
 pub type PackedPositions { places: Places?, blocks: List<Block> }
@@ -16,14 +16,15 @@ type Block {
   start: Size,
   end: Size,
   vertex_count: Size,
-  before: [Int; 3] = [0; 3],  // The digits of the vertex before these.
-  largest: Int = 0,           // No coordinate's digits are further from 0 than this.
+  before: [Digits; 3] = [0; 3],  // The digits of the vertex before these.
+  largest: Int = 0,              // No coordinate's digits are further from 0 than this.
 }
 
 // Returns none unless the section is just `count` valid positions. It also does if their digits
 // come near the format's limit.
 pub fn PackedPositions.of(section: [u8], count: Size, block_size: Size) -> PackedPositions? {
   require block_size > 0
+  claim never panics
 
   form = try section.first()
   if form == as_floats {
@@ -38,17 +39,15 @@ pub fn PackedPositions.of(section: [u8], count: Size, block_size: Size) -> Packe
   }
 
   places = try Places.of(form)
-  var blocks = cut(section, block_size)
-  if blocks.sum(block => block.vertex_count) != count { return none }
-
-  var last = [0; 3]
+  var blocks = try cut(section, count, block_size)
+  var last: [Digits; 3] = [0; 3]
   for index, found in parallel.map(blocks, block => Travel.of(section, block)) {
     travel = try found
     edit block = blocks[index]
     block.before = last
     block.largest = max(last[0].abs(), max(last[1].abs(), last[2].abs())) + travel.furthest
-    for axis in 0..3 { last[axis] += travel.net[axis] }
     if block.largest > max_digits { return none }
+    for axis in 0..3 { last[axis] = try Digits.of(last[axis] + travel.net[axis]) }
   }
 
   PackedPositions { places, blocks }
@@ -58,10 +57,17 @@ fn are_finite(floats: [u8]) -> Bool {
   floats.chunks(8).all(float => F64.from_bits(float.load_le64_padded()).is_finite())
 }
 
-// Each number's last byte is below 128, so vertices can be counted without reading them.
-simd fn cut(bytes: [u8], block_size: Size) -> List<Block> {
-  var blocks = List<Block>(), start = 1
+// Returns none unless there are three numbers for each vertex. Each number's last byte is below
+// 128, so they can be counted without reading them.
+simd fn cut(bytes: [u8], vertex_count: Size, block_size: Size) -> List<Block>? {
+  claim if result is some(blocks) {
+    every block in blocks { block.start <= block.end <= bytes.size }
+  }
+
+  var blocks = List<Block>(), start = 1, left = vertex_count
   while start < bytes.size {
+    invariant every block in blocks { block.start <= block.end <= bytes.size }
+
     var end = min(start + block_size, bytes.size)
     var numbers = 0
     for part in bytes[start..end].chunks(4096) {
@@ -75,29 +81,30 @@ simd fn cut(bytes: [u8], block_size: Size) -> List<Block> {
       end += 1
     }
 
+    if numbers % 3 != 0 or numbers / 3 > left { return none }
     blocks.push(Block { start, end, vertex_count: numbers / 3 })
-    start = end
+    (start, left) = (end, left - numbers / 3)
   }
 
-  blocks
+  if left == 0 { blocks } else { none }
 }
 
 // Where a block's vertices get to, from the vertex before them.
-data Travel { net: [Int; 3], furthest: Int }
+data Travel { net: [Digits; 3], furthest: Size }
 
 simd fn Travel.of(section: [u8], block: Block) -> Travel? {
   // The axes take turns at being `x`.
-  var x = 0, y = 0, z = 0, furthest = 0, count = 0
+  var x = 0, y = 0, z = 0, furthest = 0
 
   // A sum that wraps is far past `max_digits`, or else the one before it was.
   is_valid = each_change(section[block.start..block.end], change => {
     (x, y, z) = (y, z, x +% change)
     furthest |= z ^ (z >> 63)
-    count += 1
   })
 
-  if not is_valid or count != 3 * block.vertex_count or furthest >= max_digits { return none }
-  Travel { net: [x, y, z], furthest: furthest + 1 }
+  if not is_valid or not 0 <= furthest < max_digits { return none }
+  net = [try Digits.of(x), try Digits.of(y), try Digits.of(z)]
+  Travel { net, furthest: furthest + 1 }
 }
 
 // Passes each zigzag varint to `visit`. Returns false at one that isn't valid.
@@ -105,7 +112,8 @@ inline fn each_change(bytes: [u8], visit: fn(Int)) -> Bool {
   // Finding the ends first means that reading a number needn't wait for the one before.
   var window: Size = 0, start = 0
   while window + 68 <= bytes.size {
-    var ends = masks.bitmask_x64(lane => bytes[window + lane] < 128)
+    part = bytes[window..window + 64]
+    var ends = masks.bitmask_x64(lane => part[lane] < 128)
     while ends != 0 {
       end = window + masks.first_set_bit(ends) + 1
       ends = masks.clear_first_set_bit(ends)
@@ -155,7 +163,8 @@ pub fn PackedPositions.lines(self, section: [u8], number: Size) -> List<u8> {
 }
 
 simd fn digits_in(section: [u8], block: Block) -> List<Int> {
-  var digits = List<Int>(), x = block.before[0], y = block.before[1], z = block.before[2]
+  var digits = List<Int>()
+  var x: Int = block.before[0], y: Int = block.before[1], z: Int = block.before[2]
   digits.reserve(3 * block.vertex_count)
   _ = each_change(section[block.start..block.end], change => {
     (x, y, z) = (y, z, x + change)

@@ -42,6 +42,7 @@ data OpenSplit { number: u32, creates_before: u32, now: i32, least: i32 }
 // enough to refuse a left after a create, and a split whose left loop is within those creates.
 pub fn PackedSteps.of(packed: [u8], face_count: Size) -> PackedSteps? {
   require 2 <= face_count <= max_faces, packed.size == (2 * face_count + 6) / 8
+  claim never panics
 
   var bytes = copy packed
   bytes.grow_by(padding, 0)
@@ -49,6 +50,10 @@ pub fn PackedSteps.of(packed: [u8], face_count: Size) -> PackedSteps? {
   var left_sizes = List<u32>(), splits = List<OpenSplit>(), growth = Growth {}
   var position: Size = 0, bits = bits_at(bytes, 0), creates: Size = 0
   while position < bit_count {
+    invariant growth.now.abs() <= (1 << 34) + 128 * position
+    invariant left_sizes.size <= position, creates <= position
+    invariant every split in splits { split.number < left_sizes.size }
+
     stride = strides[bits >> (64 - stride_bits)]
     bits = bits_at(bytes, position) <<% stride.width  // This load needn't wait for the table's.
     position += stride.width
@@ -94,10 +99,10 @@ pub fn PackedSteps.of(packed: [u8], face_count: Size) -> PackedSteps? {
 // split or end. It leaves out the creates at its end, so that they're seen with the step after
 // them. If that leaves nothing, it's one create.
 data Stride {
-  width: u8 where it <= stride_bits,
+  width: u8 where 1 <= it <= stride_bits,
   change: i8,
   least: i8,
-  creates: u8,  // How many come just before its last step.
+  creates: u8 where it <= stride_bits,  // How many come just before its last step.
   last: Last,
 }
 

@@ -2,7 +2,7 @@
 // time, and any other goes to the plain parser's functions.
 import masks
 import vectors { vec3 }
-import ./mesh { Point }
+import ./mesh { Point, max_vertices }
 import ./obj
 
 // A coordinate of up to six places, in millionths. A negative one is the complement of its size,
@@ -52,6 +52,9 @@ pub data Scan {
 
 // Adds the faces to `corners`. Returns none if a line is bad.
 pub simd fn scan(text: [u8], vertices_before: Size?, edit corners: List<u32>) -> Scan? {
+  require (vertices_before else 0) <= max_vertices
+  claim never panics
+
   var found = Scan {}
   var at: Size = 0
   var words = Words { wholes: [0; 3 * run_size], digits: [0; 3 * run_size] }
@@ -84,6 +87,8 @@ pub simd fn scan(text: [u8], vertices_before: Size?, edit corners: List<u32>) ->
 }
 
 fn read_any_line(line: [u8], vertices_before: Size?, edit found: Scan, edit corners: List<u32>) {
+  require (vertices_before else 0) <= max_vertices
+
   var words = line[..line.find_or_end('#')].words()
   keyword = words.next() else return
   if keyword == "v" { return found.vertices.add(obj.parse_point(edit words)) }
