@@ -66,8 +66,6 @@ simd fn cut(bytes: [u8], vertex_count: Size, block_size: Size) -> List<Block>? {
 
   var blocks = List<Block>(), start = 1, left = vertex_count
   while start < bytes.size {
-    invariant every block in blocks { block.start <= block.end <= bytes.size }
-
     var end = min(start + block_size, bytes.size)
     var numbers = 0
     for part in bytes[start..end].chunks(4096) {

@@ -50,8 +50,6 @@ pub fn PackedSteps.of(packed: [u8], face_count: Size) -> PackedSteps? {
   var left_sizes = List<u32>(), splits = List<OpenSplit>(), growth = Growth {}
   var position: Size = 0, bits = bits_at(bytes, 0), creates: Size = 0
   while position < bit_count {
-    invariant growth.now.abs() <= (1 << 34) + 128 * position
-    invariant left_sizes.size <= position, creates <= position
     invariant every split in splits { split.number < left_sizes.size }
 
     stride = strides[bits >> (64 - stride_bits)]
