@@ -2,7 +2,6 @@
 //
 // A large mesh's faces may be in any order, and memory is slow to visit at random. So the corners
 // are first dealt into buckets by their vertex, and a bucket's work then fits in a core's cache.
-import hint
 import masks
 import parallel
 
@@ -65,10 +64,7 @@ pub simd fn Wedges.add(edit self, corners: [u32]) -> Bool {
       arena[end] = wedge(abc[side], abc[(side + 2) % 3], abc[(side + 1) % 3])
       arena.prefetch(end + 16)
       @ends[bucket] = end + 1
-      if (end + 1) % block_size == 0 {
-        hint.cold_path()
-        @add_block(bucket)
-      }
+      if (end + 1) % block_size == 0 { @add_block(bucket) }
     }
   }
 
@@ -87,8 +83,6 @@ fn Wedges.add_bucket(edit self) {
 }
 
 fn Wedges.add_block(edit self, bucket: Int) {
-  hint.no_inline()
-
   edit end = @arena_ends[bucket / range_size]
   @blocks[bucket].push(end)
   @ends[bucket] = end
