@@ -1,4 +1,4 @@
-// The command line, and all of the reading and writing.
+// The command line, and its messages and exit codes.
 import cli
 import cores
 import io

@@ -67,13 +67,7 @@ simd fn cut(bytes: [u8], vertex_count: Size, block_size: Size) -> List<Block>? {
   var blocks = List<Block>(), start = 1, left = vertex_count
   while start < bytes.size {
     var end = min(start + block_size, bytes.size)
-    var numbers = 0
-    for part in bytes[start..end].chunks(4096) {
-      var count: u16 = 0
-      for byte in part { count +%= u16(byte < 128) }
-      numbers += count
-    }
-
+    var numbers = bytes[start..end].count(byte => byte < 128)
     while end < bytes.size and (numbers % 3 != 0 or bytes[end - 1] >= 128) {
       numbers += Int(bytes[end] < 128)
       end += 1
@@ -119,7 +113,7 @@ inline fn each_change(bytes: [u8], visit: fn(Int)) -> Bool {
       last_bytes = ~word & 0x8080_8080
       if last_bytes != 0 {
         groups = word & (last_bytes ^ (last_bytes - 1)) & 0x7f7f_7f7f
-        pairs = groups -% ((groups & 0x7f00_7f00) >> 1)
+        pairs = groups - ((groups & 0x7f00_7f00) >> 1)
         visit(leb128.from_zigzag(u64((pairs & 0x3fff) | ((pairs >> 16) << 14))))
       } else {
         var at = start

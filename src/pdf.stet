@@ -57,6 +57,7 @@ pub fn Canvas.write(edit self, label: Label, start: Spot, across: Spot, paint: P
 }
 
 pub fn Canvas.write_number(edit self, number: Size, start: Spot, across: Spot, paint: Paint) {
+  // allow(slow-guard): it checks only a few digits.
   if number > decimal.max_numeral { return @write("{number}", start, across, paint) }
   @start_text(start, across, paint)
   @end += decimal.store_numeral(edit @room(8), 0, decimal.numeral(number))

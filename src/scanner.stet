@@ -161,7 +161,7 @@ inline fn read_face_run(
   var least = u32.max_value()
   for index, edit corner in corners.last_items(count) {
     digits = first_digits(words.digits[index])
-    number = backward_number(u32(digits >> 32)) *% 10_000 +% backward_number(u32.wrap(digits))
+    number = backward_number(u32(digits >> 32)) * 10_000 + backward_number(u32.wrap(digits))
     least = min(least, number)
     corner = number -% 1
   }
@@ -245,7 +245,7 @@ inline fn backward_number(half: u32) -> u32 {
 // The number whose eight digits these are, with the first in the lowest byte. A zero byte counts
 // as 0.
 inline fn number_in(word: u64) -> u32 {
-  number_in_half(u32.wrap(word)) *% 10_000 +% number_in_half(u32(word >> 32))
+  number_in_half(u32.wrap(word)) * 10_000 + number_in_half(u32(word >> 32))
 }
 
 inline fn number_in_half(half: u32) -> u32 {

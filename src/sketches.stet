@@ -11,6 +11,7 @@ pub const height_cost = 100.0
 
 // Heights are whole numbers of these, which fit 16 bits on the largest paper.
 const units_per_millimeter = 64.0
+type Height = i16 where it >= 0
 
 // These are far more than the rounding errors across and up, as long as no edge is too steep.
 const side_margin = 0.002
@@ -18,7 +19,7 @@ const margin = 0.03
 const steepest = 50.0
 
 // The piece's true profile is at least this wide and tall, and covers at least this much.
-type Sketch { turn: Turn, height: F64, bottoms: List<i16>, sum_of_tops: F64, area: F64 }
+type Sketch { turn: Turn, height: F64, bottoms: List<Height>, sum_of_tops: F64, area: F64 }
 
 // The turns at which a piece may fit, from the lowest to the tallest.
 pub type Sketches { turns: List<Sketch> }
@@ -63,7 +64,7 @@ pub simd fn Sketches.of(
     boxes.bottoms[turn] = lefts[(turn + turn_count / 4) % turn_count]
     boxes.heights[turn] = -boxes.bottoms[turn] - lefts[(turn + 3 * turn_count / 4) % turn_count]
     width = F64(-lefts[turn] - lefts[(turn + turn_count / 2) % turn_count])
-    boxes.widths[turn] = i32(((width - side_margin) / column_width).to_int_clamped(0, 1 << 20) + 1)
+    boxes.widths[turn] = i32(whole_part(greater(width - side_margin, 0.0) / column_width) + 1)
     boxes.starts[turn] = i32(size)
     size += 2 * (Int(boxes.widths[turn]) + lanes)
   }
@@ -71,7 +72,7 @@ pub simd fn Sketches.of(
   var gaps = List.filled(size, F32(1000))
   for edge in outline {
     along = edge.to - edge.from
-    strokes = (along.length() / longest_stroke).to_int_clamped(0, 1 << 20) + 1
+    strokes = whole_part(along.length() / longest_stroke) + 1
     for stroke in 0..strokes {
       from = edge.from - zero + along * (F64(stroke) / F64(strokes))
       draw(from.to_f32(), (from + along / F64(strokes)).to_f32(), boxes, edit gaps)
@@ -105,7 +106,7 @@ data Boxes {
 
 // Narrows the gaps to a short edge. One that runs to the right has the piece above it.
 inline fn draw(from: Vec2<F32>, to: Vec2<F32>, boxes: Boxes, edit gaps: [F32]) {
-  var places = [i32(0); turn_count], counts = [F32(0); turn_count]
+  var rows = [0; turn_count], columns = [F32(0); turn_count], counts = [F32(0); turn_count]
   var firsts = [F32(0); turn_count], steps = [F32(0); turn_count], leasts = [F32(0); turn_count]
   for turn in 0..turn_count {
     (cosine, sine) = (cosines[turn], sines[turn])
@@ -128,12 +129,13 @@ inline fn draw(from: Vec2<F32>, to: Vec2<F32>, boxes: Boxes, edit gaps: [F32]) {
     steps[turn] = slope * column_width
     leasts[turn] = lesser(left_gap, right_gap)
     counts[turn] = if slope.abs() <= steepest { last - first + 1.0 } else { 0.0 }
-    row = boxes.starts[turn] +% if is_below { 0 } else { boxes.widths[turn] +% lanes }
-    places[turn] = row +% i32(first.to_int_clamped(0, 1 << 20))
+    rows[turn] = if is_below { 0 } else { Int(boxes.widths[turn]) + lanes }
+    columns[turn] = first
   }
 
   for turn in 0..turn_count {
-    edit row = gaps[places[turn]..Int(places[turn]) + lanes]
+    start = Int(boxes.starts[turn]) + rows[turn] + whole_part(F64(columns[turn]))
+    edit row = gaps[start..start + lanes]
     var narrowed = [F32(0); lanes]
     for lane in 0..lanes {
       gap = greater(firsts[turn] + steps[turn] * F32(lane), leasts[turn])
@@ -145,30 +147,29 @@ inline fn draw(from: Vec2<F32>, to: Vec2<F32>, boxes: Boxes, edit gaps: [F32]) {
 }
 
 // Rounds up. A column that no edge was drawn in has a gap of the piece's whole height.
-inline fn in_units(gaps: [F32], height: F32) -> List<i16> {
-  gaps.map(gap => {
-    i16(((lesser(gap, height) + margin) * units_per_millimeter + 1.0).to_int_clamped(0, 30_000))
-  })
+inline fn in_units(gaps: [F32], height: F32) -> List<Height> {
+  gaps.map(
+    gap => Height(whole_part(F64((lesser(gap, height) + margin) * units_per_millimeter + 1.0)))
+  )
 }
 
-inline fn total(heights: [i16]) -> Int {
-  var sum: i32 = 0
-  for height in heights { sum +%= height }
-  sum
+inline fn total(heights: [Height]) -> Int { heights.sum(height => Int(height)) }
+
+inline fn whole_part(x: F64) -> Int {
+  x.to_int(0, i16.max_value()) else panic("a piece is about the size of a page")
 }
 
 // A page's skyline, rounded down.
 pub type Horizon {
-  heights: List<i16>,  // These go on past the page's edge, so that any place can start a vector.
-  sums: List<F64>,     // Of the true heights before each column.
+  heights: List<Height>,  // These go on past the page's edge, so that any place can start a vector.
+  sums: List<F64>,        // Of the true heights before each column.
   lowest: F64,
 }
 
 const places_at_once = 32
 
 pub simd fn Horizon.of(skyline: [F64]) -> Horizon {
-  var heights =
-    skyline.map(height => i16((height * units_per_millimeter).to_int_clamped(0, 30_000)))
+  var heights = skyline.map(height => Height(whole_part(height * units_per_millimeter)))
   lowest = F64(heights.min() else 0) / units_per_millimeter
   heights.grow_by(places_at_once, i16.max_value())
   var sums = List.filled(skyline.size + 1, 0.0), sum = 0.0
@@ -200,7 +201,7 @@ pub simd fn Sketches.places(self, horizon: Horizon, ceiling: F64, slack: F64) ->
       if room < horizon.lowest { break }
 
       var lifts = [i16(0); places_at_once]
-      limit = i16((room * units_per_millimeter + 1.0).to_int_clamped(0, 30_000))
+      limit = i16(whole_part(room * units_per_millimeter + 1.0))
       var fitting = lift_onto(horizon.heights[first..], sketch.bottoms, limit, edit lifts)
       while fitting != 0 {
         lane = masks.first_set_bit(fitting)
@@ -228,8 +229,8 @@ pub simd fn Sketches.places(self, horizon: Horizon, ceiling: F64, slack: F64) ->
 // Finds how high a piece comes to rest at each of some columns in a row, and returns a bit for each
 // that's within the limit. It tries columns that are far apart first, since most places fail soon.
 inline fn lift_onto(
-  heights: [i16],
-  bottoms: [i16],
+  heights: [Height],
+  bottoms: [Height],
   limit: i16,
   edit result: [i16; places_at_once],
 ) -> u64 {
@@ -237,9 +238,7 @@ inline fn lift_onto(
   for offset in [0, 4, 2, 6, 1, 5, 3, 7] {
     for index in offset..bottoms.size by 8 {
       below = heights[index..index + places_at_once]
-      for lane in 0..places_at_once {
-        lifts[lane] = max(lifts[lane], below[lane] -% bottoms[index])
-      }
+      for lane in 0..places_at_once { lifts[lane] = max(lifts[lane], below[lane] - bottoms[index]) }
     }
 
     fitting = masks.bitmask_x32(lane => lifts[lane] <= limit)
