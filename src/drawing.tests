@@ -35,6 +35,10 @@ test "a face's numbers are inside it, and clear of each other" (
   }
 }
 
+fn has_tab(pattern: Pattern, number: u32) -> Bool {
+  pattern.seams.any(seam => seam.join is :cut(other, some(_)) and other == number)
+}
+
 test "a cube's pattern has each face, tab, number and fold once" {
   cube = pattern.make(peeled(samples.make(:cube, 1)), :a4, 30)
   file = written(cube)
@@ -42,7 +46,13 @@ test "a cube's pattern has each face, tab, number and fold once" {
   tabs = cube.seams.count(seam => seam.join is :cut(_, some(_)))
   expect file.count("1 0.9 0.74 rg") == 12
   expect file.count("0.88 0.88 0.88 rg") == tabs
-  expect file.count("0.6 0.25 0 RG") + file.count("0.9 0.78 0.6 RG") == 18 - pairs + tabs + 1
+
+  // A cube's 12 edges are mountains, and its 6 diagonals are level. Those that are cut have a fold
+  // only where there's a tab. The key has one mountain and one valley.
+  taped = cube.seams.filter(seam => seam.join is :cut(number, _) and not has_tab(cube, number))
+  expect file.count("0.6 0.25 0 RG") == 12 - taped.count(seam => seam.bend == :mountain) / 2 + 1
+  expect file.count("0.9 0.78 0.6 RG") == 6 - taped.count(seam => seam.bend == :level) / 2
+  expect file.count("0.1 0.3 0.75 RG") == 1
   for number in 1..=pairs {
     expect file.lines().count(line => line.starts_with("0 0 0 rg") and line.contains("({number})"))
       == 2

@@ -8,7 +8,22 @@ import subprocess
 
 PROGRAM = os.environ["PROGRAM"]
 FACE_COLOR, TAB_COLOR, INK = "1 0.9 0.74 rg", "0.88 0.88 0.88 rg", "0 0 0 rg"
+PENS = {
+    "0 0 0 RG 0.25 w [] 0 d": "cut",  # Black.
+    "0.6 0.25 0 RG 0.15 w [2 0.7 0.1 0.7] 0 d": "mountain",  # Brown, dash-dot.
+    "0.1 0.3 0.75 RG 0.15 w [1 1] 0 d": "valley",  # Blue, dashed.
+    "0.9 0.78 0.6 RG 0.1 w [] 0 d": "level",  # Pale.
+}
 ROUNDING = 0.002  # Millimeters. The PDF has three decimal places.
+LEAST_BEND = 0.002  # Radians.
+FOOTER = 17.99  # The key and the ruler are below this.
+
+# An edge of a face on the paper, with the number that stands on it, if any.
+Edge = collections.namedtuple("Edge", "page line number has_tab")
+
+# `lines` has each page's lines, with their pens.
+Paper = collections.namedtuple("Paper", "edges lines tabs")
+Mesh = collections.namedtuple("Mesh", "lengths twins bends")
 
 
 def run(*arguments):
@@ -27,9 +42,13 @@ def is_beyond_an_edge(polygon, other):
     return any(all(height_above(a, b, p) < 0.02 for p in other) for a, b in sides(polygon))
 
 
+def is_near(line, other):
+    return all(math.dist(p, q) < 0.004 for p, q in zip(line, other))
+
+
 def read_page(commands):
-    """Returns the faces, the tabs, the lines, and the edge numbers with their middles."""
-    faces, tabs, lines, labels = [], [], set(), []
+    """Returns the faces, the tabs, the lines with their pens, and the numbers with their middles."""
+    faces, tabs, lines, labels, key = [], [], [], [], []
     for command in commands.splitlines():
         path = [(float(x), float(y)) for x, y in re.findall(r"(\S+) (\S+) [ml] ", command)]
         if command.startswith(FACE_COLOR):
@@ -37,77 +56,140 @@ def read_page(commands):
         elif command.startswith(TAB_COLOR):
             tabs.append(path)
         elif command.endswith(" S"):
-            lines.update(zip(path, path[1:]))
+            pen = PENS[command[: command.index(" d ") + 2]]
+            if path[0][1] > FOOTER:
+                lines += [(line, pen) for line in zip(path, path[1:])]
         elif command.startswith(INK) and (text := re.search(r"Tf (.*) Tm \((\d+)\)", command)):
             a, b, c, d, x, y = map(float, text[1].split())
             half = 0.278 * len(text[2])
             labels.append((text[2], (x + a * half + c * 0.36, y + b * half + d * 0.36)))
+        elif name := re.search(r"Tm \(([a-z]+)\)", command):
+            key.append((name[1], pen))
+    assert key == [(name, name) for name in ("cut", "mountain", "valley")]
     return faces, tabs, lines, labels
 
 
-def paper_model(path):
-    """Returns the length of each edge, and the edge that it's folded or glued to."""
+def read_paper(path):
+    """Also checks that nothing is mirrored, overlaps anything else or leaves its page."""
     pdf = open(path).read()
     width, height = (float(n) * 25.4 / 72 for n in re.search(r"Box \[0 0 (.*?)\]", pdf)[1].split())
-    lengths, twins, edges_numbered = [], {}, collections.defaultdict(list)
-    for commands in re.findall(r"stream\n(.*?)\nendstream", pdf, re.S):
+    paper = Paper([], [], [])
+    for page, commands in enumerate(re.findall(r"stream\n(.*?)\nendstream", pdf, re.S)):
         faces, tabs, lines, labels = read_page(commands)
         polygons = faces + tabs
         for index, polygon in enumerate(polygons):
-            assert all(9.99 < x < width - 9.99 and 17.99 < y < height - 9.99 for x, y in polygon)
+            assert all(9.99 < x < width - 9.99 and FOOTER < y < height - 9.99 for x, y in polygon)
             assert height_above(*polygon[:3]) > 0, "a face is mirrored"
             for other in polygons[:index]:
                 assert is_beyond_an_edge(polygon, other) or is_beyond_an_edge(other, polygon)
 
-        edges = [side for face in faces for side in sides(face)]
-        assert all((a, b) in lines or is_near_any((b, a), lines) for a, b in edges)
-        first = len(lengths)
-        lengths += [math.dist(a, b) for a, b in edges]
-
-        folds = set(range(len(edges)))
+        edges, numbers = [side for face in faces for side in sides(face)], {}
         for number, middle in labels:
             heights = [height_above(a, b, middle) for a, b in edges]
             [face] = [f for f in range(0, len(edges), 3) if min(heights[f : f + 3]) > 0]
             edge = min(range(face, face + 3), key=heights.__getitem__)
-            edges_numbered[number].append(first + edge)
-            folds.remove(edge)
-        for edge in folds:
-            [twin] = [other for other in folds if is_near_any(edges[edge][::-1], [edges[other]])]
-            twins[first + edge] = first + twin
+            assert edge not in numbers
+            numbers[edge] = number
 
-    for a, b in edges_numbered.values():
+        bases = {(tab[0], tab[3]) for tab in tabs}
+        assert bases <= set(edges)
+        paper.edges.extend(Edge(page, e, numbers.get(at), e in bases) for at, e in enumerate(edges))
+        paper.lines.append(lines)
+        paper.tabs.append(tabs)
+    return paper
+
+
+def lie_together(edge, other):
+    return edge.page == other.page and is_near(edge.line, other.line[::-1])
+
+
+def glued(paper):
+    """Returns the edge that each is folded or glued to."""
+    twins, numbered, folds = {}, collections.defaultdict(list), collections.defaultdict(list)
+    for at, edge in enumerate(paper.edges):
+        (numbered[edge.number] if edge.number else folds[edge.page]).append(at)
+    for a, b in numbered.values():
         twins[a], twins[b] = b, a
-    return lengths, twins
+    for on_page in folds.values():
+        for at in on_page:
+            [twins[at]] = [b for b in on_page if lie_together(paper.edges[at], paper.edges[b])]
+    return twins
 
 
-def is_near_any(line, lines):
-    return any(math.dist(line[0], a) < 0.004 and math.dist(line[1], b) < 0.004 for a, b in lines)
+def bend(a, b, tip, other_tip):
+    """A mountain is where the other face drops behind the front of the face (a, b, tip)."""
+    u, v, w = ([x - y for x, y in zip(point, a)] for point in (b, tip, other_tip))
+    normal, other_normal = cross(u, v), cross(w, u)
+    angle = math.atan2(math.hypot(*cross(normal, other_normal)), dot(normal, other_normal))
+    return "level" if angle < LEAST_BEND else "mountain" if dot(normal, w) < 0 else "valley"
 
 
-def mesh_model(path, size):
-    """The same, for an OBJ file at the given size."""
+def cross(u, v):
+    return [u[k - 2] * v[k - 1] - u[k - 1] * v[k - 2] for k in range(3)]
+
+
+def dot(u, v):
+    return sum(x * y for x, y in zip(u, v))
+
+
+def following(edge):
+    return edge - edge % 3 + (edge + 1) % 3
+
+
+def read_mesh(path, size):
     rows = [line.split() for line in open(path)]
     points = [tuple(map(float, row[1:])) for row in rows if row[0] == "v"]
     edges = [side for row in rows if row[0] == "f" for side in sides([int(n) - 1 for n in row[1:]])]
     scale = size / max(max(axis) - min(axis) for axis in zip(*points))
     index_of = {edge: index for index, edge in enumerate(edges)}
-    lengths = [scale * math.dist(points[a], points[b]) for a, b in edges]
-    return lengths, [index_of[b, a] for a, b in edges]
+    twins = [index_of[b, a] for a, b in edges]
+    tips = [points[edges[following(at)][1]] for at in range(len(edges))]
+    return Mesh(
+        [scale * math.dist(points[a], points[b]) for a, b in edges],
+        twins,
+        [bend(points[a], points[b], tips[at], tips[twins[at]]) for at, (a, b) in enumerate(edges)],
+    )
 
 
-def matches_from(paper, mesh, start):
-    """Whether the models are the same, if the paper's first edge is the mesh's edge `start`."""
-    (paper_lengths, paper_twins), (mesh_lengths, mesh_twins) = paper, mesh
-    matched, todo = {}, [(0, start)]
-    while todo:
-        p, m = todo.pop()
-        if p not in matched:
-            matched[p] = m
-            todo += [(p - p % 3 + (p + 1) % 3, m - m % 3 + (m + 1) % 3)]
-            todo += [(paper_twins[p], mesh_twins[m])]
-        if matched[p] != m or abs(paper_lengths[p] - mesh_lengths[m]) > ROUNDING:
-            return False
-    return len(set(matched.values())) == len(paper_lengths) == len(mesh_lengths)
+def match_by_gluing(paper, mesh):
+    """Yields each way in which the glued paper is the mesh, as the mesh's edge for each of its own."""
+    twins = glued(paper)
+    for start in range(len(mesh.lengths)):
+        matched, todo = {}, [(0, start)]
+        while todo:
+            p, m = todo.pop()
+            if p not in matched:
+                matched[p] = m
+                todo += [(following(p), following(m)), (twins[p], mesh.twins[m])]
+            if matched[p] != m or abs(math.dist(*paper.edges[p].line) - mesh.lengths[m]) > ROUNDING:
+                break
+        else:
+            if len(set(matched.values())) == len(paper.edges) == len(mesh.lengths):
+                yield matched
+
+
+def wrong_lines(paper, mesh, matched):
+    """Returns the lines that the mesh calls for and the paper lacks, and those it doesn't call for."""
+    edge_of = {m: paper.edges[p] for p, m in matched.items()}
+    wanted = [[(side, "cut") for t in tabs for side in zip(t, t[1:])] for tabs in paper.tabs]
+    for m, edge in edge_of.items():
+        twin = edge_of[mesh.twins[m]]
+        if not edge.number:
+            assert not edge.has_tab
+            if m < mesh.twins[m]:
+                wanted[edge.page].append((edge.line, mesh.bends[m]))
+        else:
+            assert not (edge.has_tab and twin.has_tab)
+            wanted[edge.page].append((edge.line, mesh.bends[m] if edge.has_tab else "cut"))
+
+    wrong = []
+    for lines, drawn in zip(wanted, map(list, paper.lines)):
+        for line, pen in lines:
+            same = (d for d in drawn if d[1] == pen)
+            found = next((d for d in same if is_near(line, d[0]) or is_near(line[::-1], d[0])), None)
+            drawn.remove(found) if found else wrong.append((line, pen))
+        wrong += drawn
+    return wrong
 
 
 def twist(path):
@@ -122,6 +204,7 @@ def twist(path):
             file.write(line)
 
 
+pens_used = set()
 for shape, detail, is_twisted, options in [
     ("tetrahedron", 1, False, []),
     ("cube", 4, False, ["--paper", "letter"]),
@@ -136,6 +219,10 @@ for shape, detail, is_twisted, options in [
     print(f"{shape}: {summary}", end="")
     assert "warning" not in summary
 
-    paper = paper_model("out.pdf")
-    mesh = mesh_model("in.obj", int(re.search(r"(\d+) mm", summary)[1]))
-    assert any(matches_from(paper, mesh, start) for start in range(len(mesh[0])))
+    paper = read_paper("out.pdf")
+    mesh = read_mesh("in.obj", int(re.search(r"(\d+) mm", summary)[1]))
+    matched = next(match_by_gluing(paper, mesh))
+    assert not wrong_lines(paper, mesh, matched), wrong_lines(paper, mesh, matched)
+    pens_used |= {pen for lines in paper.lines for _, pen in lines}
+
+assert pens_used == set(PENS.values())
