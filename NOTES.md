@@ -8,6 +8,10 @@
   cover it, so it's refused.
 - **Holes, handles and pinched points** are judged by vertex numbers, and not by positions. Two
   vertices at the same place stay two vertices, and a surface that passes through itself is accepted.
+- **A face with no area** is accepted, and has no room for a number. So rule 7 has an exception: an
+  edge that's cut from such a face has a number that's on no other edge, and `unfold` warns of it.
+  Nor does that face have a direction, so a fold beside it may be drawn as any of the three kinds.
+  Should `unfold` refuse such a mesh, or number and fold the faces on either side of it as neighbors?
 
 ## Rules that must always hold
 1. I get back the triangles that I stored, in the same places and facing the same way.

@@ -3,6 +3,7 @@
 import collections
 import math
 import os
+import random
 import re
 import subprocess
 
@@ -23,7 +24,11 @@ Edge = collections.namedtuple("Edge", "page line number has_tab")
 
 # `lines` has each page's lines, with their pens.
 Paper = collections.namedtuple("Paper", "edges lines tabs")
-Mesh = collections.namedtuple("Mesh", "lengths twins bends")
+
+
+class Mesh(collections.namedtuple("Mesh", "lengths twins bends")):
+    def has_area(self, edge):
+        return has_area(self.lengths[edge - edge % 3 :][:3])
 
 
 def run(*arguments):
@@ -39,7 +44,17 @@ def height_above(a, b, p):
 
 
 def is_beyond_an_edge(polygon, other):
-    return any(all(height_above(a, b, p) < 0.02 for p in other) for a, b in sides(polygon))
+    edges = [(a, b) for a, b in sides(polygon) if a != b]
+    return any(all(height_above(a, b, p) < 0.02 for p in other) for a, b in edges)
+
+
+def has_area(lengths):
+    """The meshes here have no face that's merely thin."""
+    return sum(lengths) - 2 * max(lengths) > 3 * ROUNDING
+
+
+def lengths_of(polygon):
+    return [math.dist(a, b) for a, b in sides(polygon)]
 
 
 def is_near(line, other):
@@ -79,13 +94,14 @@ def read_paper(path):
         polygons = faces + tabs
         for index, polygon in enumerate(polygons):
             assert all(9.99 < x < width - 9.99 and FOOTER < y < height - 9.99 for x, y in polygon)
-            assert height_above(*polygon[:3]) > 0, "a face is mirrored"
+            if polygon in tabs or has_area(lengths_of(polygon)):
+                assert height_above(*polygon[:3]) > 0, "a face is mirrored"
             for other in polygons[:index]:
                 assert is_beyond_an_edge(polygon, other) or is_beyond_an_edge(other, polygon)
 
         edges, numbers = [side for face in faces for side in sides(face)], {}
         for number, middle in labels:
-            heights = [height_above(a, b, middle) for a, b in edges]
+            heights = [height_above(a, b, middle) if a != b else 0 for a, b in edges]
             [face] = [f for f in range(0, len(edges), 3) if min(heights[f : f + 3]) > 0]
             edge = min(range(face, face + 3), key=heights.__getitem__)
             assert edge not in numbers
@@ -168,28 +184,61 @@ def match_by_gluing(paper, mesh):
                 yield matched
 
 
-def wrong_lines(paper, mesh, matched):
-    """Returns the lines that the mesh calls for and the paper lacks, and those it doesn't call for."""
+def match_by_lengths(paper, mesh):
+    """The same, for a mesh whose faces all differ. One with no area has no numbers to glue it by."""
+    matched = {}
+    for p in range(0, len(paper.edges), 3):
+        lengths = [math.dist(*edge.line) for edge in paper.edges[p : p + 3]]
+        turns = ([m, following(m), following(following(m))] for m in range(len(mesh.lengths)))
+        fits = [t for t in turns if all(abs(mesh.lengths[m] - x) <= ROUNDING for m, x in zip(t, lengths))]
+        assert len({turn[0] // 3 for turn in fits}) == 1, f"no one face has the lengths {lengths}"
+        matched.update(zip(range(p, p + 3), fits[0]))
+    assert sorted(matched.values()) == list(range(len(mesh.lengths)))
+    return matched
+
+
+def check_numbers(paper, mesh, matched):
+    """Returns how many cut edges have no number, which only those of a face with no area may."""
     edge_of = {m: paper.edges[p] for p, m in matched.items()}
-    wanted = [[(side, "cut") for t in tabs for side in zip(t, t[1:])] for tabs in paper.tabs]
+    uses = collections.Counter(edge.number for edge in paper.edges)
+    missing = 0
     for m, edge in edge_of.items():
         twin = edge_of[mesh.twins[m]]
-        if not edge.number:
-            assert not edge.has_tab
-            if m < mesh.twins[m]:
-                wanted[edge.page].append((edge.line, mesh.bends[m]))
+        if lie_together(edge, twin):
+            assert not edge.number and not twin.number
+        elif not mesh.has_area(m):
+            assert not edge.number
+            missing += 1
+        elif mesh.has_area(mesh.twins[m]):
+            assert edge.number and edge.number == twin.number and uses[edge.number] == 2
         else:
-            assert not (edge.has_tab and twin.has_tab)
-            wanted[edge.page].append((edge.line, mesh.bends[m] if edge.has_tab else "cut"))
+            assert edge.number and uses[edge.number] == 1
+    return missing
 
-    wrong = []
+
+def check_lines(paper, mesh, matched):
+    """Each line that the mesh calls for is drawn once with its pen, and no other is drawn."""
+    edge_of = {m: paper.edges[p] for p, m in matched.items()}
+    wanted = [[(side, ["cut"]) for t in tabs for side in zip(t, t[1:])] for tabs in paper.tabs]
+    for m, edge in edge_of.items():
+        twin = edge_of[mesh.twins[m]]
+
+        # A face with no area has no direction to bend from.
+        has_angle = mesh.has_area(m) and mesh.has_area(mesh.twins[m])
+        fold = [mesh.bends[m]] if has_angle else ["mountain", "valley", "level"]
+        if not lie_together(edge, twin):
+            assert not (edge.has_tab and twin.has_tab)
+            wanted[edge.page].append((edge.line, fold if edge.has_tab else ["cut"]))
+        elif m < mesh.twins[m]:
+            wanted[edge.page].append((edge.line, fold))
+
     for lines, drawn in zip(wanted, map(list, paper.lines)):
-        for line, pen in lines:
-            same = (d for d in drawn if d[1] == pen)
+        for line, pens in sorted(lines, key=lambda each: len(each[1])):
+            same = (d for d in drawn if d[1] in pens)
             found = next((d for d in same if is_near(line, d[0]) or is_near(line[::-1], d[0])), None)
-            drawn.remove(found) if found else wrong.append((line, pen))
-        wrong += drawn
-    return wrong
+            assert found, f"{line} isn't drawn as {pens}"
+            drawn.remove(found)
+        assert not drawn, f"nothing calls for {drawn}"
 
 
 def twist(path):
@@ -204,6 +253,34 @@ def twist(path):
             file.write(line)
 
 
+def flatten_faces(path, rng):
+    """Makes every face differ, and then leaves some with no area, in each way that can happen."""
+    rows = [line.split() for line in open(path)]
+    points = [[float(x) + rng.uniform(-0.04, 0.04) for x in r[1:]] for r in rows if r[0] == "v"]
+    faces = [[int(n) - 1 for n in row[1:]] for row in rows if row[0] == "f"]
+    used = set()
+    for kind in ["point"] + 3 * ["line", "spike"]:
+        a, b, c = rng.choice([face for face in faces if not used & set(face)])
+        used |= {v for face in faces if {a, b, c} & set(face) for v in face}
+        if kind == "line":
+            share = rng.uniform(0.3, 0.7)
+            points[c] = [x + share * (y - x) for x, y in zip(points[a], points[b])]
+        else:
+            points[b] = points[a]
+            points[c] = points[a] if kind == "point" else points[c]
+    with open(path, "w") as file:
+        file.writelines(f"v {x!r} {y!r} {z!r}\n" for x, y, z in points)
+        file.writelines(f"f {a + 1} {b + 1} {c + 1}\n" for a, b, c in faces)
+
+
+def unfold(name, *options):
+    """Returns the paper and the mesh for in.obj, and what the program said."""
+    run("encode", "in.obj", "-o", "in.peel")
+    summary = run("unfold", "in.peel", "-o", "out.pdf", *options)
+    print(f"{name}: {summary}", end="")
+    return read_paper("out.pdf"), read_mesh("in.obj", int(re.search(r"(\d+) mm", summary)[1])), summary
+
+
 pens_used = set()
 for shape, detail, is_twisted, options in [
     ("tetrahedron", 1, False, []),
@@ -214,15 +291,22 @@ for shape, detail, is_twisted, options in [
     run("sample", shape, "--detail", str(detail), "-o", "in.obj")
     if is_twisted:
         twist("in.obj")
-    run("encode", "in.obj", "-o", "in.peel")
-    summary = run("unfold", "in.peel", "-o", "out.pdf", *options)
-    print(f"{shape}: {summary}", end="")
+    paper, mesh, summary = unfold(shape, *options)
     assert "warning" not in summary
 
-    paper = read_paper("out.pdf")
-    mesh = read_mesh("in.obj", int(re.search(r"(\d+) mm", summary)[1]))
     matched = next(match_by_gluing(paper, mesh))
-    assert not wrong_lines(paper, mesh, matched), wrong_lines(paper, mesh, matched)
+    assert check_numbers(paper, mesh, matched) == 0
+    check_lines(paper, mesh, matched)
     pens_used |= {pen for lines in paper.lines for _, pen in lines}
 
 assert pens_used == set(PENS.values())
+
+for seed in range(12):
+    run("sample", "sphere", "--detail", "4", "-o", "in.obj")
+    flatten_faces("in.obj", random.Random(seed))
+    paper, mesh, summary = unfold(f"faces with no area, {seed}", "--size", "200")
+    assert sum(not mesh.has_area(edge) for edge in range(0, len(mesh.lengths), 3)) == 4 + 3 + 3 * 2
+
+    matched = match_by_lengths(paper, mesh)
+    check_lines(paper, mesh, matched)
+    assert f"too small to read on {check_numbers(paper, mesh, matched)} edges" in summary
