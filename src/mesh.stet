@@ -13,9 +13,13 @@ pub data Mesh {
   corners: List<u32> = [],  // The vertex at each corner, as an index into `points`.
 }
 
-// Whether each face has three corners, and each of those is a vertex that exists.
+// Whether each face has three corners, each of those is a vertex that exists, and 32 bits can
+// number them all.
 pub spec fn Mesh.is_well_formed(self) -> Bool {
-  @corners.size % 3 == 0 and every vertex in @corners { vertex < @points.size }
+  @corners.size % 3 == 0
+    and @corners.size <= 3 * max_faces
+    and @points.size <= max_vertices
+    and every vertex in @corners { vertex < @points.size }
 }
 
 pub fn Mesh.face_count(self) -> Size { @corners.size / 3 }

@@ -29,6 +29,7 @@ pub fn parse(input: [u8]) -> Mesh fails BadLine {
   var highest_vertex = -1, highest_line = 0
   for line in (input.strip_prefix(byte_order_mark) else input).split('\n') {
     invariant mesh.corners.size % 3 == 0
+    invariant mesh.corners.size <= 3 * max_faces and mesh.points.size <= max_vertices
     invariant every vertex in mesh.corners { vertex <= highest_vertex }
 
     line_number += 1

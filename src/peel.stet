@@ -51,6 +51,8 @@ pub fn header(face_count: Size) -> List<u8> {
 }
 
 pub fn decode(file: [u8]) -> Peel fails Damage {
+  claim never panics
+
   var input = cursor.new(checked_contents(file))
   mesh = read_mesh(edit input) catch e {
     fail match e {

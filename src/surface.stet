@@ -1,5 +1,8 @@
 // Decides whether a mesh is one closed surface without handles, and finds each face's neighbors.
 import ./mesh { Mesh, next, previous }
+import ./sphere {
+  are_twins, end_of, has_no_double_edge, is_pinched_at, next_corner, previous_corner, tip_of,
+}
 
 // A mesh that could be inflated into a sphere. Only `Surface.of` makes one.
 pub type Surface {
@@ -7,6 +10,12 @@ pub type Surface {
 
   // For each edge, the one that runs the other way in the neighboring face.
   pub readonly twins: List<u32>,
+}
+  claim @mesh.is_well_formed() and are_paired(@mesh.corners, @twins)
+
+spec fn are_paired(corners: [u32], twins: [u32]) -> Bool {
+  twins.size == corners.size
+    and every edge in 0..twins.size { are_twins(corners, edge, twins[edge]) }
 }
 
 // Vertices and faces are counted from 0 here, and from 1 in the messages, as they are in OBJ.
@@ -40,6 +49,8 @@ fn edge_name(a: Int, b: Int) -> Text { "the edge from vertex {a + 1} to vertex {
 // Takes time in proportion to the size of the mesh, however many faces meet at one vertex.
 pub fn Surface.of(take mesh: Mesh) -> Surface fails Flaw {
   require mesh.corners.size % 3 == 0
+  proved require mesh.is_well_formed()
+  claim never panics
 
   if mesh.corners.is_empty() { fail :no_faces }
   for face in 0..mesh.face_count() {
@@ -52,8 +63,8 @@ pub fn Surface.of(take mesh: Mesh) -> Surface fails Flaw {
   if not is_connected(twins) { fail :separate_parts }
 
   // Euler's formula, V - E + F = 2 - 2 × handles, where E is 3F / 2.
-  handles = (2 + mesh.face_count() / 2 - fans.used_vertex_count()) / 2
-  if handles != 0 { fail :handles(handles) }
+  shortfall = mesh.face_count() + 4 - 2 * fans.used_vertex_count()
+  if shortfall != 0 { fail :handles(shortfall / 4) }
 
   Surface { mesh, twins }
 }
@@ -61,16 +72,118 @@ pub fn Surface.of(take mesh: Mesh) -> Surface fails Flaw {
 // The edges, sorted by the vertex that they leave. Those of v are at `starts[v]..starts[v + 1]`.
 type Fans { starts: List<u32>, edges: List<u32> }
 
+// Whether these are the edges that leave the vertex, each of them once.
+spec fn is_fan(corners: [u32], vertex: Int, fan: [u32]) -> Bool {
+  (every edge in fan { edge < corners.size and corners[edge] == vertex })
+    and (every edge in 0..corners.size {
+      if corners[edge] == vertex { fan.has(u32.wrap(edge)) }
+    })
+    and fan.all_distinct(edge => edge)
+}
+
+spec fn Fans.are_those_of(self, corners: [u32]) -> Bool {
+  corners.size % 3 == 0
+    and @edges.size == corners.size <= u32.max_value()
+    and 1 <= @starts.size <= 1 << 32
+    and (every vertex in corners { vertex < @starts.size - 1 })
+    and every vertex in 0..@starts.size - 1 {
+      @starts[vertex] <= @starts[vertex + 1] <= @edges.size
+        and is_fan(corners, vertex, @edges[@starts[vertex]..@starts[vertex + 1]])
+    }
+}
+
+// How many edges leave the vertices before this one.
+spec fn edges_before(corners: [u32], vertex: Int) -> Int {
+  claim 0 <= result <= corners.size
+
+  corners.count(each => each < vertex)
+}
+
+spec fn uses(corners: [u32], vertex: Int) -> Int { corners.count(each => each == vertex) }
+
+// Where an edge belongs among the sorted ones.
+spec fn place_of(corners: [u32], edge: Int) -> Int {
+  require 0 <= edge < corners.size
+
+  edges_before(corners, corners[edge]) + uses(corners[..edge], corners[edge])
+}
+
+proof fn fans_adjoin(corners: [u32], vertex: Int) {
+  claim edges_before(corners, vertex + 1) == edges_before(corners, vertex) + uses(corners, vertex)
+}
+
+proof fn fans_are_apart(corners: [u32], low: Int, high: Int) {
+  require low < high
+  claim edges_before(corners, low + 1) <= edges_before(corners, high)
+}
+
 fn Fans.of(mesh: Mesh) -> Fans {
+  proved require mesh.is_well_formed()
+  claim never panics
+  claim result.are_those_of(mesh.corners) and result.starts.size == mesh.points.size + 1
+
+  spec corners = mesh.corners[..]
+  prove every v in 0..mesh.points.size + 1 {
+    edges_before(corners, v + 1) == edges_before(corners, v) + uses(corners, v)
+  } by {
+    fans_adjoin(corners, v)
+  }
+
   var starts = List.filled(mesh.points.size + 1, u32(0))
-  for vertex in mesh.corners { starts[vertex] += 1 }
-  for vertex in 1..starts.size { starts[vertex] += starts[vertex - 1] }
+  for edge, vertex in mesh.corners {
+    invariant every v in 0..starts.size { starts[v] == uses(corners[..edge], v) }
+
+    starts[vertex] += 1
+  }
+
+  for vertex in 1..starts.size {
+    invariant every v in 0..vertex { starts[v] == edges_before(corners, v + 1) }
+    invariant every v in vertex..starts.size { starts[v] == uses(corners, v) }
+
+    starts[vertex] += starts[vertex - 1]
+  }
 
   // Each entry is now the end of its fan, and is moved back to the start as the fan is filled.
   var edges = List.filled(mesh.corners.size, u32(0))
   for edge, vertex in reverse mesh.corners {
+    invariant every v in 0..starts.size {
+      starts[v] == edges_before(corners, v) + uses(corners[..edge], v)
+    }
+
+    invariant every e in edge..corners.size {
+      starts[corners[e]] <= place_of(corners, e) < edges_before(corners, Int(corners[e]) + 1)
+        and edges[place_of(corners, e)] == e
+    }
+
+    invariant every v in 0..starts.size {
+      every place in Int(starts[v])..edges_before(corners, v + 1) {
+        edges[place] < corners.size
+          and corners[edges[place]] == v
+          and place_of(corners, edges[place]) == place
+      }
+    }
+
+    prove uses(corners[..edge + 1], vertex) <= uses(corners, vertex)
+    prove every v in 0..starts.size {
+      if v != vertex {
+        edges_before(corners, v + 1) <= edges_before(corners, vertex)
+          or edges_before(corners, Int(vertex) + 1) <= edges_before(corners, v)
+      }
+    } by {
+      if v < vertex {
+        fans_are_apart(corners, v, vertex)
+      } else {
+        fans_are_apart(corners, vertex, v)
+      }
+    }
+
     starts[vertex] -= 1
     edges[starts[vertex]] = u32(edge)
+  }
+
+  prove every v in 0..starts.size { starts[v] == edges_before(corners, v) }
+  prove every v in 0..starts.size - 1 {
+    starts[v] <= starts[v + 1] and is_fan(corners, v, edges[starts[v]..starts[v + 1]])
   }
 
   Fans { starts, edges }
@@ -88,6 +201,10 @@ const nowhere = u32.max_value()
 
 // Returns each edge's twin. Fails unless the faces at each vertex form a single ring.
 fn pair_edges(corners: [u32], fans: Fans) -> List<u32> fails Flaw {
+  proved require fans.are_those_of(corners)
+  claim never panics
+  claim if succeeds { are_paired(corners, result) }
+
   var twins = List.filled(corners.size, u32(0))
   var first_pinched: Int? = none
 
@@ -95,21 +212,50 @@ fn pair_edges(corners: [u32], fans: Fans) -> List<u32> fails Flaw {
   // earlier vertices left here is outside the current fan, so it never needs clearing.
   var place_of_edge_to = List.filled(fans.vertex_count(), nowhere)
   for vertex in 0..fans.vertex_count() {
+    invariant every place in place_of_edge_to { place == nowhere or place < fans.starts[vertex] }
+    invariant every edge in 0..corners.size {
+      if end_of(corners, edge) < vertex { are_twins(corners, edge, twins[edge]) }
+    }
+
     (start, end) = (fans.starts[vertex], fans.starts[vertex + 1])
+    spec fan = fans.edges[start..end]
+    prove is_fan(corners, vertex, fan)
+    prove every p in start..end { fans.edges[p] == fan[p - start] }
     for place in start..end {
+      invariant every to, p in place_of_edge_to {
+        p == nowhere or p < start or (p < place and end_of(corners, fans.edges[p]) == to)
+      }
+
+      invariant every p in start..place { place_of_edge_to[end_of(corners, fans.edges[p])] == p }
+
       to = corners[next(fans.edges[place])]
       if start <= place_of_edge_to[to] < end { fail edge_flaw(corners, vertex, to) }
       place_of_edge_to[to] = u32(place)
     }
 
-    for leaving in fans.edges[start..end] {
+    for index, leaving in fans.edges[start..end] {
+      invariant every edge in 0..corners.size {
+        if end_of(corners, edge) < vertex { are_twins(corners, edge, twins[edge]) }
+      }
+
+      invariant every k in 0..index {
+        are_twins(corners, previous_corner(fan[k]), twins[previous_corner(fan[k])])
+      }
+
       arriving = previous(leaving)
       place = place_of_edge_to[corners[arriving]]
       if not start <= place < end { fail edge_flaw(corners, corners[arriving], vertex) }
       twins[arriving] = fans.edges[place]
     }
 
-    if first_pinched is none and closes_early(twins, fans.edges[start..end]) {
+    prove every edge in 0..corners.size {
+      if end_of(corners, edge) == vertex { are_twins(corners, edge, twins[edge]) }
+    } by {
+      prove fan.has(u32(next_corner(edge)))
+    }
+
+    if first_pinched is none
+        and closes_early(proof_only(corners), proof_only(vertex), twins, fans.edges[start..end]) {
       first_pinched = vertex
     }
   }
@@ -120,10 +266,25 @@ fn pair_edges(corners: [u32], fans: Fans) -> List<u32> fails Flaw {
 }
 
 // Whether a walk around the fan's vertex, from face to face, gets back before it has seen them all.
-fn closes_early(twins: [u32], fan: [u32]) -> Bool {
+fn closes_early(
+  corners: ProofOnly<[u32]>,
+  vertex: ProofOnly<Int>,
+  twins: [u32],
+  fan: [u32],
+) -> Bool {
+  proved require twins.size == corners.size <= u32.max_value() and corners.size % 3 == 0
+  proved require is_fan(corners, vertex, fan)
+  proved require every edge in 0..corners.size {
+    if end_of(corners, edge) == vertex { are_twins(corners, edge, twins[edge]) }
+  }
+
+  claim never panics
+
   first = fan.first() else return false
   var edge = first
   for _ in 1..fan.size {
+    invariant edge < corners.size and corners[edge] == vertex
+
     edge = twins[previous(edge)]
     if edge == first { return true }
   }
@@ -143,9 +304,15 @@ fn edge_flaw(corners: [u32], from: Int, to: Int) -> Flaw {
 }
 
 fn is_connected(twins: [u32]) -> Bool {
+  proved require 0 < twins.size <= u32.max_value() and twins.size % 3 == 0
+  proved require every twin in twins { twin < twins.size }
+  claim never panics
+
   var is_reached = List.filled(twins.size / 3, false), queue: List<u32> = [0], done = 0
   is_reached[0] = true
   while queue.get(done) is some(face) {
+    invariant every each in queue { each < is_reached.size }
+
     done += 1
     for twin in twins[3 * face..3 * face + 3] {
       if not is_reached[twin / 3] {

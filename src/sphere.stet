@@ -1,0 +1,122 @@
+// What it means for a mesh to be one closed surface with no holes, handles or pinched points. Only
+// claims use this. Each function takes a mesh's corners, which mesh.stet describes.
+
+pub spec fn is_sphere(corners: [u32]) -> Bool {
+  corners.size > 0
+    and corners.size % 3 == 0
+    and has_no_repeated_vertex(corners)
+    and has_no_double_edge(corners)
+    and has_no_hole(corners)
+    and (every vertex in corners { not is_pinched_at(corners, vertex) })
+    and is_in_one_part(corners)
+    and has_no_handle(corners)
+}
+
+pub spec fn next_corner(corner: Int) -> Int {
+  if corner % 3 == 2 { corner - 2 } else { corner + 1 }
+}
+
+pub spec fn previous_corner(corner: Int) -> Int {
+  if corner % 3 == 0 { corner + 2 } else { corner - 1 }
+}
+
+// The vertex that an edge ends at. It starts at `corners[edge]`.
+pub spec fn end_of(corners: [u32], edge: Int) -> u32 { corners.get(next_corner(edge)) else 0 }
+
+// The vertex of an edge's face that isn't on that edge.
+pub spec fn tip_of(corners: [u32], edge: Int) -> u32 { corners.get(previous_corner(edge)) else 0 }
+
+// Whether this is an edge of the mesh, from one vertex to another.
+pub spec fn runs(corners: [u32], edge: Int, from: Int, to: Int) -> Bool {
+  0 <= edge < corners.size and corners[edge] == from and end_of(corners, edge) == to
+}
+
+pub spec fn are_twins(corners: [u32], edge: Int, twin: Int) -> Bool {
+  0 <= edge < corners.size and runs(corners, twin, end_of(corners, edge), corners[edge])
+}
+
+pub spec fn has_no_repeated_vertex(corners: [u32]) -> Bool {
+  every edge in 0..corners.size { corners[edge] != end_of(corners, edge) }
+}
+
+// A face that's flipped, or a third face at an edge, would run along it the same way as another.
+pub spec fn has_no_double_edge(corners: [u32]) -> Bool {
+  every edge in 0..corners.size {
+    every other in 0..corners.size {
+      if runs(corners, other, corners[edge], end_of(corners, edge)) { other == edge }
+    }
+  }
+}
+
+pub spec fn has_no_hole(corners: [u32]) -> Bool {
+  every edge in 0..corners.size {
+    any twin in 0..corners.size { are_twins(corners, edge, twin) }
+  }
+}
+
+// Some vertices, or some faces.
+pub spec data Part { members: List<Int> }
+
+// Whether no face at the vertex has one of its other two vertices in the part and one outside it.
+pub spec fn is_cut_off_at(corners: [u32], vertex: Int, part: Part) -> Bool {
+  every edge in 0..corners.size {
+    if corners[edge] == vertex {
+      part.members.has(end_of(corners, edge)) == part.members.has(tip_of(corners, edge))
+    }
+  }
+}
+
+// Whether the part has one of the vertex's neighbors, and lacks another.
+pub spec fn divides_neighbors(corners: [u32], vertex: Int, part: Part) -> Bool {
+  (any edge in 0..corners.size {
+    corners[edge] == vertex and part.members.has(end_of(corners, edge))
+  })
+    and any edge in 0..corners.size {
+      corners[edge] == vertex and not part.members.has(end_of(corners, edge))
+    }
+}
+
+// A vertex is pinched if its neighbors fall into two groups that none of its faces joins.
+pub spec fn is_pinched_at(corners: [u32], vertex: Int) -> Bool {
+  any part: Part {
+    is_cut_off_at(corners, vertex, part) and divides_neighbors(corners, vertex, part)
+  }
+}
+
+// Whether no face in the part shares an edge with one outside it.
+pub spec fn is_cut_off(corners: [u32], part: Part) -> Bool {
+  every edge in 0..corners.size {
+    every twin in 0..corners.size {
+      if are_twins(corners, edge, twin) and part.members.has(edge / 3) {
+        part.members.has(twin / 3)
+      }
+    }
+  }
+}
+
+pub spec fn is_in_one_part(corners: [u32]) -> Bool {
+  every part: Part {
+    if is_cut_off(corners, part) and part.members.has(0) {
+      every face in 0..corners.size / 3 { part.members.has(face) }
+    }
+  }
+}
+
+// How many of the vertices below `limit` some face uses.
+pub spec fn used_vertex_count(corners: [u32], limit: Int) -> Int {
+  if limit <= 0 { return 0 }
+  used_vertex_count(corners, limit - 1) + Int(any vertex in corners { vertex == limit - 1 })
+}
+
+// Euler's formula is V - E + F = 2 - 2 × handles, and E is 3F / 2.
+pub spec fn has_no_handle(corners: [u32]) -> Bool {
+  2 * used_vertex_count(corners, 1 << 32) == corners.size / 3 + 4
+}
+
+pub proof fn higher_vertices_are_unused(corners: [u32], count: Int, limit: Int) {
+  require 0 <= count <= limit, every vertex in corners { vertex < count }
+  decreases limit
+  claim used_vertex_count(corners, limit) == used_vertex_count(corners, count)
+
+  if count < limit { higher_vertices_are_unused(corners, count, limit - 1) }
+}
