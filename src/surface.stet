@@ -1,4 +1,6 @@
 // Decides whether a mesh is one closed surface without handles, and finds each face's neighbors.
+part proofs/surface
+
 import ./mesh { Mesh, next, previous }
 import ./sphere {
   are_twins, end_of, has_no_double_edge, is_pinched_at, next_corner, previous_corner, tip_of,
@@ -52,18 +54,28 @@ pub fn Surface.of(take mesh: Mesh) -> Surface fails Flaw {
   proved require mesh.is_well_formed()
   claim never panics
 
+  // A mesh with a hole, a handle or a pinched point is refused, and a sound one never is.
+  claim succeeds == sphere.is_sphere(mesh.corners)
+  claim if succeeds { identical(result.mesh, mesh) }
+
   if mesh.corners.is_empty() { fail :no_faces }
   for face in 0..mesh.face_count() {
+    invariant every edge in 0..3 * face { mesh.corners[edge] != end_of(mesh.corners, edge) }
+
     (a, b, c) = (mesh.corners[3 * face], mesh.corners[3 * face + 1], mesh.corners[3 * face + 2])
+    prove end_of(mesh.corners, 3 * face) == b
+      and end_of(mesh.corners, 3 * face + 1) == c
+      and end_of(mesh.corners, 3 * face + 2) == a
     if a == b or b == c or c == a { fail :repeated_vertex(face) }
   }
 
   fans = Fans.of(mesh)
   twins = pair_edges(mesh.corners, fans)
-  if not is_connected(twins) { fail :separate_parts }
+  if not is_connected(proof_only(mesh.corners), twins) { fail :separate_parts }
 
   // Euler's formula, V - E + F = 2 - 2 × handles, where E is 3F / 2.
-  shortfall = mesh.face_count() + 4 - 2 * fans.used_vertex_count()
+  shortfall = mesh.face_count() + 4 - 2 * fans.used_vertex_count(proof_only(mesh.corners))
+  proof sphere.higher_vertices_are_unused(mesh.corners, mesh.points.size, 1 << 32)
   if shortfall != 0 { fail :handles(shortfall / 4) }
 
   Surface { mesh, twins }
@@ -71,51 +83,6 @@ pub fn Surface.of(take mesh: Mesh) -> Surface fails Flaw {
 
 // The edges, sorted by the vertex that they leave. Those of v are at `starts[v]..starts[v + 1]`.
 type Fans { starts: List<u32>, edges: List<u32> }
-
-// Whether these are the edges that leave the vertex, each of them once.
-spec fn is_fan(corners: [u32], vertex: Int, fan: [u32]) -> Bool {
-  (every edge in fan { edge < corners.size and corners[edge] == vertex })
-    and (every edge in 0..corners.size {
-      if corners[edge] == vertex { fan.has(u32.wrap(edge)) }
-    })
-    and fan.all_distinct(edge => edge)
-}
-
-spec fn Fans.are_those_of(self, corners: [u32]) -> Bool {
-  corners.size % 3 == 0
-    and @edges.size == corners.size <= u32.max_value()
-    and 1 <= @starts.size <= 1 << 32
-    and (every vertex in corners { vertex < @starts.size - 1 })
-    and every vertex in 0..@starts.size - 1 {
-      @starts[vertex] <= @starts[vertex + 1] <= @edges.size
-        and is_fan(corners, vertex, @edges[@starts[vertex]..@starts[vertex + 1]])
-    }
-}
-
-// How many edges leave the vertices before this one.
-spec fn edges_before(corners: [u32], vertex: Int) -> Int {
-  claim 0 <= result <= corners.size
-
-  corners.count(each => each < vertex)
-}
-
-spec fn uses(corners: [u32], vertex: Int) -> Int { corners.count(each => each == vertex) }
-
-// Where an edge belongs among the sorted ones.
-spec fn place_of(corners: [u32], edge: Int) -> Int {
-  require 0 <= edge < corners.size
-
-  edges_before(corners, corners[edge]) + uses(corners[..edge], corners[edge])
-}
-
-proof fn fans_adjoin(corners: [u32], vertex: Int) {
-  claim edges_before(corners, vertex + 1) == edges_before(corners, vertex) + uses(corners, vertex)
-}
-
-proof fn fans_are_apart(corners: [u32], low: Int, high: Int) {
-  require low < high
-  claim edges_before(corners, low + 1) <= edges_before(corners, high)
-}
 
 fn Fans.of(mesh: Mesh) -> Fans {
   proved require mesh.is_well_formed()
@@ -191,9 +158,20 @@ fn Fans.of(mesh: Mesh) -> Fans {
 
 fn Fans.vertex_count(self) -> Int { @starts.size - 1 }
 
-fn Fans.used_vertex_count(self) -> Int {
+fn Fans.used_vertex_count(self, corners: ProofOnly<[u32]>) -> Int {
+  proved require @are_those_of(corners)
+  claim result == sphere.used_vertex_count(corners, @vertex_count()), 0 <= result <= @vertex_count()
+
   var count = 0
-  for vertex in 0..@vertex_count() { count += Int(@starts[vertex] < @starts[vertex + 1]) }
+  for vertex in 0..@vertex_count() {
+    invariant count == sphere.used_vertex_count(corners, vertex)
+
+    spec fan = @edges[@starts[vertex]..@starts[vertex + 1]]
+    prove is_fan(corners, vertex, fan)
+    prove if fan.size > 0 { corners[fan[0]] == vertex }
+    count += Int(@starts[vertex] < @starts[vertex + 1])
+  }
+
   count
 }
 
@@ -204,6 +182,10 @@ fn pair_edges(corners: [u32], fans: Fans) -> List<u32> fails Flaw {
   proved require fans.are_those_of(corners)
   claim never panics
   claim if succeeds { are_paired(corners, result) }
+  claim succeeds
+    == (has_no_double_edge(corners)
+      and sphere.has_no_hole(corners)
+      and every vertex in corners { not is_pinched_at(corners, vertex) })
 
   var twins = List.filled(corners.size, u32(0))
   var first_pinched: Int? = none
@@ -215,6 +197,22 @@ fn pair_edges(corners: [u32], fans: Fans) -> List<u32> fails Flaw {
     invariant every place in place_of_edge_to { place == nowhere or place < fans.starts[vertex] }
     invariant every edge in 0..corners.size {
       if end_of(corners, edge) < vertex { are_twins(corners, edge, twins[edge]) }
+    }
+
+    invariant every edge in 0..corners.size {
+      every other in 0..corners.size {
+        if corners[edge] < vertex
+            and sphere.runs(corners, other, corners[edge], end_of(corners, edge)) {
+          other == edge
+        }
+      }
+    }
+
+    invariant if has_no_double_edge(corners) {
+      match first_pinched {
+        some(found) => is_pinched_at(corners, found)
+        none => every earlier in 0..vertex { not is_pinched_at(corners, earlier) }
+      }
     }
 
     (start, end) = (fans.starts[vertex], fans.starts[vertex + 1])
@@ -229,8 +227,27 @@ fn pair_edges(corners: [u32], fans: Fans) -> List<u32> fails Flaw {
       invariant every p in start..place { place_of_edge_to[end_of(corners, fans.edges[p])] == p }
 
       to = corners[next(fans.edges[place])]
-      if start <= place_of_edge_to[to] < end { fail edge_flaw(corners, vertex, to) }
+      if start <= place_of_edge_to[to] < end {
+        prove sphere.runs(corners, fan[place - start], vertex, to)
+          and sphere.runs(corners, fan[place_of_edge_to[to] - start], vertex, to)
+        prove not has_no_double_edge(corners)
+        fail edge_flaw(corners, vertex, to)
+      }
+
       place_of_edge_to[to] = u32(place)
+    }
+
+    prove every k in 0..fan.size { place_of_edge_to[end_of(corners, fan[k])] == start + k } by {
+      prove fan[k] == fans.edges[start + k]
+    }
+
+    prove every edge in 0..corners.size {
+      if corners[edge] == vertex {
+        start <= place_of_edge_to[end_of(corners, edge)] < end
+          and fans.edges[place_of_edge_to[end_of(corners, edge)]] == edge
+      }
+    } by {
+      prove fan.has(u32(edge))
     }
 
     for index, leaving in fans.edges[start..end] {
@@ -244,7 +261,12 @@ fn pair_edges(corners: [u32], fans: Fans) -> List<u32> fails Flaw {
 
       arriving = previous(leaving)
       place = place_of_edge_to[corners[arriving]]
-      if not start <= place < end { fail edge_flaw(corners, corners[arriving], vertex) }
+      if not start <= place < end {
+        prove every twin in 0..corners.size { not are_twins(corners, arriving, twin) }
+        prove not sphere.has_no_hole(corners)
+        fail edge_flaw(corners, corners[arriving], vertex)
+      }
+
       twins[arriving] = fans.edges[place]
     }
 
@@ -259,6 +281,9 @@ fn pair_edges(corners: [u32], fans: Fans) -> List<u32> fails Flaw {
       first_pinched = vertex
     }
   }
+
+  prove has_no_double_edge(corners) and are_paired(corners, twins)
+  prove sphere.has_no_hole(corners)
 
   // A crowded edge can look like a pinch from one of its ends, so edges are reported first.
   if first_pinched is some(vertex) { fail :pinched(vertex) }
@@ -279,16 +304,28 @@ fn closes_early(
   }
 
   claim never panics
+  claim if has_no_double_edge(corners) { result == is_pinched_at(corners, vertex) }
 
   first = fan.first() else return false
   var edge = first
-  for _ in 1..fan.size {
-    invariant edge < corners.size and corners[edge] == vertex
+  spec var path: List<Int> = [Int(first)]
+  for step in 1..fan.size {
+    invariant path.size == step and path[0] == first and path[step - 1] == edge
+    invariant goes_around(corners, vertex, path)
+    invariant every k in 1..step { path[k] != first }
 
+    spec following = Int(twins[previous(edge)])
+    prove are_twins(corners, previous_corner(edge), following)
     edge = twins[previous(edge)]
-    if edge == first { return true }
+    if edge == first {
+      proof if has_no_double_edge(corners) { short_ring_is_a_pinch(corners, vertex, fan, path) }
+      return true
+    }
+
+    spec path = path + [following]
   }
 
+  proof if has_no_double_edge(corners) { whole_ring_is_no_pinch(corners, vertex, fan, path) }
   false
 }
 
@@ -303,24 +340,50 @@ fn edge_flaw(corners: [u32], from: Int, to: Int) -> Flaw {
   }
 }
 
-fn is_connected(twins: [u32]) -> Bool {
+fn is_connected(corners: ProofOnly<[u32]>, twins: [u32]) -> Bool {
   proved require 0 < twins.size <= u32.max_value() and twins.size % 3 == 0
-  proved require every twin in twins { twin < twins.size }
+  proved require are_paired(corners, twins) and has_no_double_edge(corners)
   claim never panics
+  claim result == sphere.is_in_one_part(corners)
 
+  prove every twin in twins { twin < twins.size }
   var is_reached = List.filled(twins.size / 3, false), queue: List<u32> = [0], done = 0
   is_reached[0] = true
   while queue.get(done) is some(face) {
-    invariant every each in queue { each < is_reached.size }
+    invariant 0 <= done <= queue.size and is_search(corners, is_reached, queue)
+    invariant every k in 0..done {
+      is_reached[twins[3 * queue[k]] / 3]
+        and is_reached[twins[3 * queue[k] + 1] / 3]
+        and is_reached[twins[3 * queue[k] + 2] / 3]
+    }
 
     done += 1
-    for twin in twins[3 * face..3 * face + 3] {
+    for side, twin in twins[3 * face..3 * face + 3] {
+      invariant done <= queue.size
+        and queue[done - 1] == face
+        and is_search(corners, is_reached, queue)
+      invariant every k in 0..done - 1 {
+        is_reached[twins[3 * queue[k]] / 3]
+          and is_reached[twins[3 * queue[k] + 1] / 3]
+          and is_reached[twins[3 * queue[k] + 2] / 3]
+      }
+
+      invariant every edge in 3 * face..3 * face + side { is_reached[twins[edge] / 3] }
+
       if not is_reached[twin / 3] {
+        proof search_goes_on(corners, is_reached, queue, 3 * face + side, twin)
         is_reached[twin / 3] = true
         queue.push(twin / 3)
       }
     }
   }
 
+  prove every edge in 0..twins.size {
+    if is_reached[edge / 3] { is_reached[twins[edge] / 3] }
+  } by {
+    prove queue.has(u32(edge / 3))
+  }
+
+  proof search_decides(corners, twins, is_reached, queue)
   done == is_reached.size
 }
