@@ -41,6 +41,8 @@ fn Input.read_at(self, at: Size, edit into: [u8]) fails io.Error {
 pub fn Input.read_lines(self, at: Size, size: Size, edit buffer: List<u8>) -> (Size, Size)
     fails io.Error {
   require at < @size(), size > 0
+  claim never panics
+  claim if succeeds { result.0 <= result.1 <= buffer.size }
 
   // The byte before says whether a line starts at `at`.
   from = max(at - 1, 0)
