@@ -14,6 +14,7 @@ pub type Decoder {
   batches_done: Size = 0,
   replay: Replay = Replay.new(),
 }
+  claim if @contents is :packed(_, positions, section) { positions.section == section }
 
 type Contents = packed(PackedSteps, PackedPositions, section: [u8]) | unpacked(Peel)
 
@@ -27,6 +28,8 @@ pub fn Decoder.of(file: [u8], piece_size: Size = obj.lines_per_piece) -> Decoder
 }
 
 fn checked(contents: [u8], piece_size: Size) -> Contents? {
+  claim if result is some(:packed(_, positions, section)) { positions.section == section }
+
   face_count = Int(try contents.le32(0))
   steps_end = 4 + peel.connectivity_size(face_count)
   if not 2 <= face_count < decimal.max_numeral - 3 or steps_end > contents.size { return none }

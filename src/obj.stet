@@ -113,6 +113,7 @@ pub fn face_lines(corners: [u32]) -> List<u8> {
 
 // These two write one line at the start of `line`, and return its size.
 pub const line_room = 64
+pub const longest_point_line = "v -99999999.999999 -99999999.999999 -99999999.999999\n".size
 
 pub inline fn store_face_line(edit line: [u8], a: Numeral, b: Numeral, c: Numeral) -> Size {
   require line.size == line_room
@@ -134,6 +135,8 @@ pub inline fn store_point_line(
   z: Millionths,
 ) -> Size {
   require line.size == line_room
+  claim never panics
+  claim result <= longest_point_line
 
   line.store_le16(0, u16('v') | (u16(' ') << 8))
   first = decimal.store_millionths(edit line, 2, x)

@@ -18,6 +18,8 @@ pub const max_digits = 1 << 53
 pub type Places = Int where 0 <= it <= max_places
 pub type Digits = Int where -max_digits <= it <= max_digits
 
+pub const powers_of_ten: List<Int> = List.filled_by(max_places + 1, places => 10.pow(places))
+
 pub data BadPositions {}
 
 pub fn write(points: [Point], edit output: List<u8>) {
