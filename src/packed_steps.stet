@@ -1,8 +1,13 @@
 // Checks and replays the spiral straight from its bits, without making a list of steps or faces.
 // spiral.stet has the plain version, and explains the rim.
+part proofs/packed_steps
+
+import cursor/bits { bit_at, shift_matches, word_matches }
 import ./decimal { Numeral }
+import ./loops { filling, keeps_rule, left_sizes_from, step_at, step_with_code }
 import ./mesh { max_faces }
 import ./obj
+import ./spiral { Step }
 
 // The codes of the steps, other than create, which is a single 0.
 pub const split_code = 0b100
@@ -12,16 +17,27 @@ pub const end_code = 0b111
 
 // Steps that are known to close up into a surface.
 pub type PackedSteps {
-  bytes: List<u8>,        // These have `padding` after them.
-  left_sizes: List<u32>,  // How many vertices each split's left loop has.
+  pub readonly bytes: List<u8>,  // These have `padding` after them.
+  left_sizes: List<u32>,         // How many vertices each split's left loop has.
   pub readonly face_count: Size,
 }
+  claim loops.close_up(@bytes, @face_count) and @bytes.size == (2 * @face_count + 6) / 8 + padding
+  claim @left_sizes.size == left_sizes_from(@bytes, 0).size
+  claim every number, size in @left_sizes { size == left_sizes_from(@bytes, 0)[number] }
 
 const padding = 8
 
 // At least the first 57 bits of the result are the ones at this position.
 inline fn bits_at(bytes: [u8], position: Size) -> u64 {
-  bytes.load_be64(position >> 3) <<% (position & 7)
+  claim word_matches(result, bytes, position, 57)
+
+  word = bytes.load_be64(position >> 3)
+  prove word_matches(word, bytes, 8 * (position >> 3), 64) by {
+    word_has_bytes(bytes, position >> 3)
+  }
+
+  proof shift_matches(word, bytes, 8 * (position >> 3), 64, position & 7)
+  word <<% (position & 7)
 }
 
 // A loop's size isn't known until it ends as a triangle, so these count from the size it began at.
@@ -44,15 +60,35 @@ pub fn PackedSteps.of(packed: [u8], face_count: Size) -> PackedSteps? {
   require 2 <= face_count <= max_faces, packed.size == (2 * face_count + 6) / 8
   claim never panics
 
+  // The steps take 2F - 1 bits, and the rest of the last byte is zeros.
+  claim if result is some(steps) {
+    steps.face_count == face_count
+      and steps.bytes.starts_with(packed)
+      and filling(steps.bytes, 0).end == 2 * face_count - 1
+      and every at in 2 * face_count - 1..8 * steps.bytes.size { bit_at(steps.bytes, at) == 0 }
+  }
+
   var bytes = copy packed
   bytes.grow_by(padding, 0)
   bit_count = 2 * face_count - 1
   var left_sizes = List<u32>(), splits = List<OpenSplit>(), growth = Growth {}
   var position: Size = 0, bits = bits_at(bytes, 0), creates: Size = 0
+  spec var open: List<Place> = []
   while position < bit_count {
-    invariant every split in splits { split.number < left_sizes.size }
+    spec place = Place { bytes, at: position, creates }
 
-    stride = strides[bits >> (64 - stride_bits)]
+    invariant every split in splits { split.number < left_sizes.size }
+    invariant word_matches(bits, bytes, position, 45) and (creates == 0 or place.step() is :create)
+    invariant leads_to(loop_start(bytes, open), place, growth.now, growth.least)
+    invariant are_open(bytes, splits, open) and are_known(bytes, left_sizes, splits)
+    invariant has_splits_before(bytes, position, left_sizes.size)
+
+    stride = strides.by_bits[bits >> (64 - stride_bits)]
+    proof word_is_at(bits, place)
+    prove is_at(Int(bits >> (64 - stride_bits)), place)
+    prove stride == stride_of(Int(bits >> (64 - stride_bits)))
+    prove stride.is_right_at(place)
+    proof shift_matches(bits_at(bytes, position), bytes, position, 57, stride.width)
     bits = bits_at(bytes, position) <<% stride.width  // This load needn't wait for the table's.
     position += stride.width
     growth.least = min(growth.least, growth.now + stride.least)
@@ -61,6 +97,15 @@ pub fn PackedSteps.of(packed: [u8], face_count: Size) -> PackedSteps? {
       creates = 0
     } else if stride.last is :split {
       creates_before = stride.creates + if stride.width == stride.creates + 3 { creates } else { 0 }
+      spec last_step = Place { bytes, at: position - 3, creates: creates_before }
+      prove leads_to(loop_start(bytes, open), last_step, growth.now, growth.least)
+      proof passes_step(bytes, position - 3, left_sizes.size)
+      spec earlier = open
+      spec open = open + [last_step]
+      prove every k in 0..open.size {
+        loop_start(bytes, open[..k]) == loop_start(bytes, earlier[..k])
+      }
+
       splits.push(OpenSplit {
         number: u32(left_sizes.size),
         creates_before: try u32.of(creates_before),
@@ -69,21 +114,49 @@ pub fn PackedSteps.of(packed: [u8], face_count: Size) -> PackedSteps? {
       })
 
       left_sizes.push(0)
+      prove splits[splits.size - 1].number == left_sizes.size - 1
       (growth, creates) = (Growth {}, 0)
     } else if stride.last is :end {
       // The loop ends as a triangle, and was never smaller than one.
       if growth.least < growth.now { return none }
       size = 3 - growth.now
+      spec start = loop_start(bytes, open)
+      spec last_step = Place {
+        bytes,
+        at: position - 3,
+        creates: stride.creates + if stride.width == stride.creates + 3 { creates } else { 0 },
+      }
+
+      prove leads_to(start, last_step, growth.now, growth.least)
+      prove last_step.keeps_rule() and last_step.size() == 3 and last_step.end() == position
+      prove start.keeps_rule() and start.size() == size and start.end() == position
+      proof passes_step(bytes, position - 3, left_sizes.size)
       split = splits.pop() else {
         is_whole = size == 3 and position == bit_count and bits == 0
+        proof if is_whole {
+          prove every at in position..8 * bytes.size { bit_at(bytes, at) == 0 } by {
+            cases at < position + 45
+          }
+
+          zeros_have_no_split(bytes, position)
+        }
+
         return if is_whole { PackedSteps { bytes, left_sizes, face_count } } else { none }
       }
 
       if size <= Int(split.creates_before) + 1 { return none }
+      spec earlier = open
+      spec open = open[..open.size - 1]
+      prove every k in 0..open.size + 1 {
+        loop_start(bytes, open[..k]) == loop_start(bytes, earlier[..k])
+      }
+
+      proof split_closes(loop_start(bytes, open), split, earlier[open.size])
       left_sizes[split.number] = try u32.of(size)
       (growth, creates) = (Growth { now: split.now, least: split.least }, 0)
       growth.add(1 - size)  // Both loops have the tip.
     } else if stride.last is :create {
+      proof create_runs_on(place, place, 0, 0)
       creates += 1
     } else {
       return none
@@ -108,14 +181,64 @@ data Stride {
 type Last = plain | split | end | create | left_after_create
 
 const stride_bits = 12
-const strides: List<Stride> = List.filled_by(1 << stride_bits, bits => stride_of(bits))
+const strides = Strides.new()
+
+type Strides { by_bits: List<Stride> } where by_bits.size == 1 << stride_bits
+  claim every bits, stride in @by_bits { stride == stride_of(bits) }
+
+fn Strides.new() -> Strides {
+  Strides { by_bits: List.filled_by(1 << stride_bits, bits => stride_of(bits)) }
+}
+
+// The three bits that come after the first `width` of a stride's worth.
+fn code_in(bits: Int, width: Int) -> Int {
+  require 0 <= width <= stride_bits - 3
+
+  (bits >> (stride_bits - width - 3)) & 7
+}
 
 fn stride_of(bits: Int) -> Stride {
+  claim every place: Place {
+    if is_at(bits, place) { result.is_right_at(place) }
+  }
+
   var stride = Stride { width: 1, change: 1, least: 0, creates: 0, last: :create }
   var growth = Growth {}, width = 0, creates: u8 = 0
   while width + 3 <= stride_bits and stride.last is :create | :plain {
-    code = (bits >> (stride_bits - width - 3)) & 7
+    invariant creates <= width <= stride_bits and (stride.last is :create) == (creates == width)
+    invariant growth.least <= 0 and -width <= growth.least <= growth.now <= width
+    invariant if stride.last is :create {
+      stride.width == 1 and stride.change == 1 and stride.least == 0
+    }
+
+    invariant if stride.last is :create {
+      every k in 0..min(width, 2) { code_in(bits, k) < split_code }
+    }
+
+    invariant every place: Place {
+      if is_at(bits, place) and stride.last is :create | :plain {
+        runs_to(place, place.after(width, creates), growth.now, growth.least)
+      }
+    }
+
+    invariant every place: Place {
+      if is_at(bits, place) and stride.last is not :create { stride.is_right_at(place) }
+    }
+
+    code = code_in(bits, width)
+    prove every place: Place {
+      if is_at(bits, place) { place.after(width, creates).step() == step_with_code(code) }
+    }
+
     if code < split_code {
+      prove every place: Place {
+        if is_at(bits, place) {
+          runs_to(place, place.after(width + 1, creates + 1), growth.now + 1, growth.least)
+        }
+      } by {
+        create_runs_on(place, place.after(width, creates), growth.now, growth.least)
+      }
+
       growth.add(1)
       (width, creates) = (width + 1, creates + 1)
       continue
@@ -126,6 +249,14 @@ fn stride_of(bits: Int) -> Stride {
       packed_steps.end_code => :end
       packed_steps.left_code if creates > 0 => :left_after_create
       else => :plain
+    }
+
+    prove every place: Place {
+      if is_at(bits, place) and last is :plain {
+        runs_to(place, place.after(width + 3, 0), growth.now - 1, min(growth.least, growth.now - 1))
+      }
+    } by {
+      plain_step_runs_on(place, place.after(width, creates), growth.now, growth.least)
     }
 
     if last is :plain { growth.add(-1) }
