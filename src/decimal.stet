@@ -1,5 +1,6 @@
 // Writes numbers in decimal, a word at a time. A function that stores a number returns where it
 // ends, and may overwrite a few bytes after that.
+part proofs/decimal
 
 // A few characters, with the first in the lowest byte, and their count in the highest.
 fn packed(text: Str) -> u32 { u32(text.bytes.load_le64_padded()) | (u32(text.size) << 24) }
@@ -15,8 +16,17 @@ const trailing: List<u32> = List.filled_by(1000, n => packed(n.zero_pad(3).trim_
 pub type Numeral = u64
 pub const max_numeral = 99_999_999
 
+inline fn size_of_numeral(digits: Numeral) -> Size { (digits.bit_width() + 7) >> 3 }
+
+// Whether these are the digits that `"{number}"` has.
+pub spec fn spells(digits: Numeral, number: Int) -> Bool {
+  opaque
+  digits.le_bytes()[..size_of_numeral(digits)] == signed_decimal(number)
+}
+
 pub inline fn numeral(number: Int) -> Numeral {
   require 0 <= number <= max_numeral
+  claim has_digits(result, number), spells(result, number)
 
   (millions, thousands) = (u32(number) / 1_000_000, u32(number) / 1000)
   digits = u64(middle[millions] >> 8)
@@ -24,16 +34,29 @@ pub inline fn numeral(number: Int) -> Numeral {
     | (u64(middle[u32(number) % 1000]) << 40)
 
   // The last digit stays even if it's a zero.
-  digits >> (((digits ^ 0x0030_3030_3030_3030).trailing_zeros()) & 56)
+  short = digits >> (((digits ^ 0x0030_3030_3030_3030).trailing_zeros()) & 56)
+  proof {
+    groups_have_digits(number, digits)
+    zeros_lead(number)
+    zeros_are_counted(digits, digit_count(number))
+    zeros_are_dropped(digits, digit_count(number))
+    digits_spell(short, number)
+  }
+
+  short
 }
 
 // Returns the numerals of `count` numbers in a row.
 pub fn numerals(first: Size, count: Size) -> List<Numeral> {
   require first + count <= max_numeral + 1
+  claim never panics
+  claim result.size == count and every index, digits in result { spells(digits, first + index) }
 
   var all = List<Numeral>()
   all.reserve(count)
   while all.size < count {
+    invariant all.size <= count and every index, digits in all { spells(digits, first + index) }
+
     number = first + all.size
     if number < 1000 {
       all.push(numeral(number))
@@ -43,7 +66,14 @@ pub fn numerals(first: Size, count: Size) -> List<Numeral> {
     // Up to the next thousand, only the last three digits change.
     start = numeral(number / 1000)
     shift = start.bit_width().round_up(8)
-    for end in middle[number % 1000..].first_items(count - all.size) {
+    proof last_three_follow(start, number)
+    for done, end in middle[number % 1000..].first_items(count - all.size) {
+      invariant first + all.size == number + done
+        and every index, digits in all { spells(digits, first + index) }
+
+      prove (number + done) / 1000 == number / 1000
+        and (number + done) % 1000 == number % 1000 + done
+      proof last_three_follow(start, number + done)
       all.push(start | (u64(end) << shift))
     }
   }
@@ -52,8 +82,14 @@ pub fn numerals(first: Size, count: Size) -> List<Numeral> {
 }
 
 pub inline fn store_numeral(edit out: [u8], at: Size, digits: Numeral) -> Size {
+  claim at <= result <= at + 8 <= out.size and out[..at] == (old out)[..at]
+  claim every number: Int {
+    if spells(digits, number) { out[at..result] == signed_decimal(number) }
+  }
+
   out.store_le64(at, digits)
-  at + ((digits.bit_width() + 7) >> 3)
+  prove out[at..at + 8] == digits.le_bytes()
+  at + size_of_numeral(digits)
 }
 
 // The whole part has to be a numeral. So short a decimal is the shortest that reads back as its

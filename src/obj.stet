@@ -1,6 +1,6 @@
 // Reads and writes Wavefront OBJ files. Only the `v` and `f` lines matter here.
 import vectors { vec3 }
-import ./decimal { Millionths, Numeral }
+import ./decimal { Millionths, Numeral, spells }
 import ./mesh { Mesh, Point, max_faces, max_vertices }
 
 pub table Problem | message: Str {
@@ -102,10 +102,35 @@ pub fn point_lines(points: [Point]) -> List<u8> {
   lines.into_bytes()
 }
 
+pub spec fn face_line(a: u32, b: u32, c: u32) -> [u8] {
+  "f "
+    + signed_decimal(Int(a) + 1)
+    + " "
+    + signed_decimal(Int(b) + 1)
+    + " "
+    + signed_decimal(Int(c) + 1)
+    + "\n"
+}
+
+// The lines of the faces in `first..end`.
+pub spec fn face_text(corners: [u32], first: Int, end: Int) -> [u8] {
+  require 0 <= first, 3 * end <= corners.size
+
+  if end <= first { return [] }
+  face_text(corners, first, end - 1)
+    + face_line(corners[3 * end - 3], corners[3 * end - 2], corners[3 * end - 1])
+}
+
 pub fn face_lines(corners: [u32]) -> List<u8> {
+  claim never panics
+  claim result == face_text(corners, 0, corners.size / 3)
+
   var lines = ""
-  for face in corners.chunks(3) {
-    lines.add("f {Int(face[0]) + 1} {Int(face[1]) + 1} {Int(face[2]) + 1}\n")
+  for face in 0..corners.size / 3 {
+    invariant lines == face_text(corners, 0, face)
+
+    (a, b, c) = (corners[3 * face], corners[3 * face + 1], corners[3 * face + 2])
+    lines.add("f {Int(a) + 1} {Int(b) + 1} {Int(c) + 1}\n")
   }
 
   lines.into_bytes()
@@ -113,10 +138,18 @@ pub fn face_lines(corners: [u32]) -> List<u8> {
 
 // These two write one line at the start of `line`, and return its size.
 pub const line_room = 64
+pub const longest_face_line = "f 99999999 99999999 99999999\n".size
 pub const longest_point_line = "v -99999999.999999 -99999999.999999 -99999999.999999\n".size
 
 pub inline fn store_face_line(edit line: [u8], a: Numeral, b: Numeral, c: Numeral) -> Size {
   require line.size == line_room
+  claim never panics
+  claim result <= longest_face_line
+  claim every face: [u32; 3] {
+    if spells(a, Int(face[0]) + 1) and spells(b, Int(face[1]) + 1) and spells(c, Int(face[2]) + 1) {
+      line[..result] == face_line(face[0], face[1], face[2])
+    }
+  }
 
   line.store_le16(0, u16('f') | (u16(' ') << 8))
   first = decimal.store_numeral(edit line, 2, a)
@@ -125,6 +158,8 @@ pub inline fn store_face_line(edit line: [u8], a: Numeral, b: Numeral, c: Numera
   line[second] = ' '
   third = decimal.store_numeral(edit line, second + 1, c)
   line[third] = '\n'
+  prove line[..third + 1]
+    == "f " + line[2..first] + " " + line[first + 1..second] + " " + line[second + 1..third] + "\n"
   third + 1
 }
 
