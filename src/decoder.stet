@@ -11,16 +11,29 @@ import ./peel { Damage, Peel }
 pub type Decoder {
   contents: Contents,
   piece_size: Size,
-  batches_done: Size = 0,
+  done: Size = 0,  // How many blocks of positions it has written, or lines if it's unpacked.
   replay: Replay = Replay.new(),
 }
-  claim if @contents is :packed(_, positions, section) { positions.section == section }
+  claim 0 < @piece_size <= obj.lines_per_piece and @contents.is_whole()
+  claim if @contents is :packed(steps, _, _) { @replay.is_of(steps) }
 
 type Contents = packed(PackedSteps, PackedPositions, section: [u8]) | unpacked(Peel)
+
+// Whether there's a position for each of the F / 2 + 2 vertices.
+spec fn Contents.is_whole(self) -> Bool {
+  if self is :packed(steps, positions, section) {
+    positions.section == section
+      and positions.vertex_count() == steps.face_count / 2 + 2
+      and steps.face_count < decimal.max_numeral - 3
+  } else {
+    true
+  }
+}
 
 // `piece_size` is about how many lines one core writes at a time.
 pub fn Decoder.of(file: [u8], piece_size: Size = obj.lines_per_piece) -> Decoder fails Damage {
   require 0 < piece_size <= obj.lines_per_piece
+  claim never panics
 
   // The plain decoder names the damage, and reads files whose numbers are too long for this one.
   contents = checked(peel.checked_contents(file), piece_size) else :unpacked(peel.decode(file))
@@ -28,7 +41,9 @@ pub fn Decoder.of(file: [u8], piece_size: Size = obj.lines_per_piece) -> Decoder
 }
 
 fn checked(contents: [u8], piece_size: Size) -> Contents? {
-  claim if result is some(:packed(_, positions, section)) { positions.section == section }
+  proved require 0 < piece_size <= obj.lines_per_piece
+  claim never panics
+  claim if result is some(found) { found.is_whole() }
 
   face_count = Int(try contents.le32(0))
   steps_end = 4 + peel.connectivity_size(face_count)
@@ -48,31 +63,39 @@ const pieces_at_once = 6
 
 pub Decoder is output.Source {
   fn next_batch(edit self) -> output.Batch? {
+    claim never panics
+
     match @contents {
       :unpacked(decoded) => {
         // The lines of the vertices, and then those of the faces.
         mesh = decoded.surface.mesh
         count = pieces_at_once * @piece_size
-        first = @batches_done * count
-        @batches_done += 1
-        if first < mesh.points.size {
-          return [obj.point_lines(mesh.points[first..].first_items(count))]
+        if @done < mesh.points.size {
+          points = mesh.points[@done..].first_items(count)
+          @done += points.size
+          return [obj.point_lines(points)]
         }
 
-        corner = 3 * (first - mesh.points.size.round_up(count))
+        corner = 3 * (@done - mesh.points.size)
         if corner >= mesh.corners.size { return none }
-        [obj.face_lines(mesh.corners[corner..].first_items(3 * count))]
+        corners = mesh.corners[corner..].first_items(3 * count)
+        @done += corners.size / 3
+        [obj.face_lines(corners)]
       }
       :packed(steps, positions, section) => {
-        first = @batches_done * pieces_at_once
-        @batches_done += 1
+        first = @done
         count = min(pieces_at_once, positions.block_count() - first)
         if count > 0 {
+          @done += count
           return parallel.filled_by(count, k => positions.lines(section, first + k))
         }
 
         if @replay.is_done(steps) { return none }
-        List.filled_by(pieces_at_once, _ => @replay.next_lines(steps, @piece_size))
+        List.filled_by(pieces_at_once, _ => {
+          invariant @replay.is_of(steps)
+
+          @replay.next_lines(steps, @piece_size)
+        })
       }
     }
   }

@@ -3,6 +3,7 @@
 // The steps from any bit onward fill one loop of the rim, and end when that loop closes. So they
 // say how large it was.
 import cursor/bits { bit_at }
+import ./mesh { max_faces }
 import ./spiral { Step }
 
 // The codes are 0, 100, 101, 110 and 111.
@@ -118,4 +119,171 @@ pub spec fn step_with_code(code: Int) -> Step {
     7 => :end
     else => :create
   }
+}
+
+// A loop of the rim, with all that's needed to fill it.
+pub spec data Loop {
+  bytes: List<u8>,
+  at: Int,         // The bit that its steps start at.
+  creates: Int,    // How many come just before those.
+  rim: List<u32>,  // The gate's right vertex is first, and its left vertex is last.
+  face: Int,       // The number of its first face.
+  fresh: Int,      // The number of the next new vertex.
+}
+
+pub spec fn first_loop(bytes: [u8]) -> Loop {
+  Loop { bytes, at: 0, creates: 0, rim: [2, 1, 0], face: 1, fresh: 3 }
+}
+
+// The corners of all the faces that some steps describe.
+pub spec fn corners_of(bytes: [u8]) -> List<u32> {
+  opaque
+  [0, 1, 2] + if first_loop(bytes).is_sound() { first_loop(bytes).corners() } else { [] }
+}
+
+pub spec fn Loop.step(self) -> Step { step_at(@bytes, @at) }
+pub spec fn Loop.filling(self) -> Filling { filling(@bytes, @at) }
+pub spec fn Loop.face_end(self) -> Int { @face + @filling().faces }
+pub spec fn Loop.fresh_end(self) -> Int { @fresh + @filling().creates }
+
+// Whether its steps keep the rule and are for a loop of its size, and no vertex is on it twice.
+pub spec fn Loop.is_sound(self) -> Bool {
+  keeps_rule(@bytes, @at, @creates)
+    and @rim.size == @filling().size
+    and 0 <= @creates <= @rim.size - 3
+    and @at >= 0
+    and @face >= 0
+    and @fresh_end() <= u32.max_value()
+    and (every vertex in @rim { vertex < @fresh })
+    and @rim.all_distinct(vertex => vertex)
+}
+
+// Where the tip is on the rim, if the step is a split.
+pub spec fn Loop.middle(self) -> Int { @rim.size - filling(@bytes, @at + 3).size }
+
+pub spec fn Loop.left(self) -> u32 { @rim.last() else 0 }
+pub spec fn Loop.right(self) -> u32 { @rim.first() else 0 }
+
+pub spec fn Loop.tip(self) -> u32 {
+  match @step() {
+    :create => u32.wrap(@fresh)
+    :left => @rim.get(@rim.size - 2) else 0
+    :right | :end => @rim.get(1) else 0
+    :split => @rim.get(@middle()) else 0
+  }
+}
+
+// The loop that's left after the first face, or a split's left loop. An end leaves none.
+pub spec fn Loop.next(self) -> Loop {
+  later = Loop { ..self, at: @at + width_of(@step()), creates: 0, face: @face + 1 }
+  match @step() {
+    :create => Loop { ..later, creates: @creates + 1, rim: @rim + [@tip()], fresh: @fresh + 1 }
+    :left => Loop { ..later, rim: @rim[..max(@rim.size - 1, 0)] }
+    :right => Loop { ..later, rim: @rim[min(1, @rim.size)..] }
+    :split | :end => Loop { ..later, rim: @rim[@middle().clamp(0, @rim.size)..] }
+  }
+}
+
+// A split's right loop.
+pub spec fn Loop.other(self) -> Loop {
+  left = filling(@bytes, @at + 3)
+  Loop {
+    bytes: @bytes,
+    at: left.end,
+    creates: 0,
+    rim: @rim[..(@middle() + 1).clamp(0, @rim.size)],
+    face: @face + 1 + left.faces,
+    fresh: @fresh + left.creates,
+  }
+}
+
+// The corners of the faces that fill it.
+pub spec fn Loop.corners(self) -> List<u32> {
+  require @is_sound()
+  decreases @filling().faces
+  claim result.size == 3 * @filling().faces
+
+  proof step_is_sound(self)
+
+  face = [@left(), @right(), @tip()]
+  match @step() {
+    :end => face
+    :split => face + @next().corners() + @other().corners()
+    else => face + @next().corners()
+  }
+}
+
+// Whether it's sound, and a mesh has its faces in their places.
+pub spec fn Loop.is_in(self, corners: [u32]) -> Bool {
+  opaque
+  @is_sound()
+    and 3 * @face_end() <= corners.size
+    and corners[3 * @face..3 * @face_end()] == @corners()
+}
+
+pub proof fn step_is_sound(whole: Loop) {
+  require whole.is_sound()
+
+  spec (step, next, other) = (whole.step(), whole.next(), whole.other())
+  spec final = if step is :split { other } else { next }
+  claim whole.at < 8 * whole.bytes.size
+  claim if step is :end { whole.rim.size == 3 and whole.filling().faces == 1 }
+  claim if step is :left { whole.creates == 0 }
+  claim if step is :left | :right { whole.rim.size > 3 }
+  claim if step is :split {
+    2 <= whole.middle() <= whole.rim.size - max(3, whole.creates + 2)
+  }
+
+  claim if step is :split {
+    other.is_sound() and other.face == next.face_end() and other.fresh == next.fresh_end()
+  }
+
+  claim if step is not :end {
+    next.is_sound()
+      and final.face_end() == whole.face_end()
+      and final.fresh_end() == whole.fresh_end()
+      and final.filling().end == whole.filling().end
+  }
+
+  unfold keeps_rule(whole.bytes, whole.at, whole.creates)
+  unfold filling(whole.bytes, whole.at)
+  cases step
+}
+
+pub proof fn step_is_in(whole: Loop, corners: [u32]) {
+  require whole.is_in(corners)
+  claim whole.is_sound() and 3 * whole.face_end() <= corners.size
+  claim corners[3 * whole.face] == whole.left()
+  claim corners[3 * whole.face + 1] == whole.right()
+  claim corners[3 * whole.face + 2] == whole.tip()
+  claim if whole.step() is not :end { whole.next().is_in(corners) }
+  claim if whole.step() is :split { whole.other().is_in(corners) }
+
+  unfold whole.is_in(corners)
+  step_is_sound(whole)
+  unfold whole.corners()
+  own = whole.corners()
+  prove own[0] == whole.left() and own[1] == whole.right() and own[2] == whole.tip()
+  if whole.step() is not :end {
+    next = whole.next()
+    prove own[3..3 + next.corners().size] == next.corners()
+    unfold next.is_in(corners)
+    if whole.step() is :split {
+      prove own[3 + next.corners().size..] == whole.other().corners()
+      unfold whole.other().is_in(corners)
+    }
+  }
+}
+
+pub proof fn first_loop_is_in(bytes: [u8], face_count: Int) {
+  require close_up(bytes, face_count), face_count <= max_faces
+
+  spec corners = corners_of(bytes)
+  claim corners.size == 3 * face_count and corners[..3] == [0, 1, 2]
+  claim first_loop(bytes).is_in(corners)
+  claim face_count % 2 == 0 and first_loop(bytes).fresh_end() == face_count / 2 + 2
+
+  prove first_loop(bytes).is_sound()
+  unfold corners_of(bytes)
+  unfold first_loop(bytes).is_in(corners)
 }

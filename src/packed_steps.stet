@@ -1,10 +1,10 @@
 // Checks and replays the spiral straight from its bits, without making a list of steps or faces.
 // spiral.stet has the plain version, and explains the rim.
-part proofs/packed_steps
+part proofs/packed_steps, proofs/replay
 
 import cursor/bits { bit_at, shift_matches, word_matches }
-import ./decimal { Numeral }
-import ./loops { filling, keeps_rule, left_sizes_from, step_at, step_with_code }
+import ./decimal { Numeral, spells }
+import ./loops { Loop, filling, keeps_rule, left_sizes_from, step_at, step_with_code }
 import ./mesh { max_faces }
 import ./obj
 import ./spiral { Step }
@@ -22,13 +22,18 @@ pub type PackedSteps {
   pub readonly face_count: Size,
 }
   claim loops.close_up(@bytes, @face_count) and @bytes.size == (2 * @face_count + 6) / 8 + padding
+  claim @face_count <= max_faces
   claim @left_sizes.size == left_sizes_from(@bytes, 0).size
   claim every number, size in @left_sizes { size == left_sizes_from(@bytes, 0)[number] }
+
+pub spec fn PackedSteps.corners(self) -> List<u32> { loops.corners_of(@bytes) }
 
 const padding = 8
 
 // At least the first 57 bits of the result are the ones at this position.
 inline fn bits_at(bytes: [u8], position: Size) -> u64 {
+  proved require position / 8 + 8 <= bytes.size
+  claim never panics
   claim word_matches(result, bytes, position, 57)
 
   word = bytes.load_be64(position >> 3)
@@ -286,82 +291,206 @@ pub type Replay {
   position: Size = 0,
   splits_done: Size = 0,
   vertex_count: Size = 3,
-  faces_done: Size = 0,
+  pub readonly faces_done: Size = 0,
+  open: ProofOnly<List<Loop>> = proof_only([]),  // The waiting loops, and then the current one.
+}
+
+// Whether it has replayed some of these steps, and no others.
+pub spec fn Replay.is_of(self, steps: PackedSteps) -> Bool {
+  if @faces_done == 0 { return @is_new() }
+  finish(steps, @open, @position, @faces_done, @vertex_count)
+    and has_splits_before(steps.bytes, @position, @splits_done)
+    and @stop <= @vertex_count <= @faces_done + 2
+    and @loops_moved <= @waiting_loops.size
+    and (@open.size == 0 or hold_all(@rim, @waiting_loops, @start, @stop, @open))
+}
+
+pub spec fn Replay.is_new(self) -> Bool {
+  holds(@rim, @start, @stop, [2, 1, 0])
+    and (@start, @position, @splits_done, @vertex_count, @faces_done, @loops_moved)
+      == (0, 0, 0, 3, 0, 0)
+    and @waiting_loops.is_empty()
 }
 
 // Has a bit set for each code that's a create or a right.
 const creates_and_right: u64 = 0b1111 | (1 << right_code)
 
-pub fn Replay.new() -> Replay { Replay {} }
+pub fn Replay.new() -> Replay {
+  claim result.is_new()
+
+  Replay {}
+}
 
 pub fn Replay.is_done(self, steps: PackedSteps) -> Bool { @faces_done == steps.face_count }
 
 // Returns the lines of up to `count` more faces.
 pub simd fn Replay.next_lines(edit self, steps: PackedSteps, count: Size) -> List<u8> {
   require steps.face_count < decimal.max_numeral - 3
+  proved require @is_of(steps)
+  claim never panics
+  claim @is_of(steps)
+
+  // It writes the next faces that the steps describe, and at least one unless it's done.
+  claim old @faces_done <= @faces_done <= steps.face_count
+    and steps.corners().size == 3 * steps.face_count
+  claim @faces_done > old @faces_done or count == 0 or @is_done(steps)
+  claim result == obj.face_text(steps.corners(), old @faces_done, @faces_done)
+
+  spec corners = steps.corners()
+  proof loops.first_loop_is_in(steps.bytes, steps.face_count)
 
   // The first face isn't a step.
   if @faces_done == 0 {
     @faces_done = 1
+    @open = proof_only([loops.first_loop(steps.bytes)])
+    prove finish(steps, @open, 0, 1, 3)
     return obj.face_lines([0, 1, 2])
   }
 
+  proof finish_is_ahead(steps, @open, @position, @faces_done, @vertex_count)
   faces = min(count, steps.face_count - @faces_done)
-  @faces_done += faces
+  if faces == 0 { return [] }
   @make_room(faces)
+  prove @position < 2 * steps.face_count
+    and steps.bytes.size == (2 * steps.face_count + 6) / 8 + padding
   numerals = decimal.numerals(@vertex_count + 1, faces)
-  var lines = List.filled(faces * (3 * "{@vertex_count + faces}".size + 5) + obj.line_room, u8(0))
+  var lines = List.filled(faces * obj.longest_face_line + obj.line_room, u8(0))
   edit rim = @rim[..]
   bytes = steps.bytes[..]
   var start = @start, stop = @stop, position = @position, created: Size = 0, end: Size = 0
   var bits = bits_at(bytes, position)
-  for _ in 0..faces {
+  spec var open: List<Loop> = @open
+  for done in 0..faces {
+    invariant finish(steps, open, position, @faces_done + done, @vertex_count + created)
+    invariant has_splits_before(bytes, position, @splits_done)
+      and word_matches(bits, bytes, position, 54)
+    invariant open.size == 0 or hold_all(rim, @waiting_loops, start, stop, open)
+    invariant 0 <= start <= stop <= @vertex_count + created and stop + faces - done < rim.size
+    invariant created <= done and @loops_moved <= @waiting_loops.size
+    invariant end <= done * obj.longest_face_line
+    invariant lines[..end] == obj.face_text(corners, @faces_done, @faces_done + done)
+
+    spec face = @faces_done + done
+    proof finish_is_ahead(steps, open, position, face, @vertex_count + created)
+    spec top = open[open.size - 1]
+    proof {
+      loops.step_is_in(top, corners)
+      loops.step_is_sound(top)
+      loops.step_in_word(bits, bytes, position)
+      passes_step(bytes, position, @splits_done)
+      finish_steps_on(steps, open, position, face, @vertex_count + created)
+      shift_matches(bits_at(bytes, position), bytes, position, 57, loops.width_of(top.step()))
+    }
+
+    spec open = after_step(open)
     code = bits >> 61
     width = 1 + 2 * Int(code >> 2)
     bits = bits_at(bytes, position) <<% width
+    prove width == loops.width_of(top.step())
     position += width
     (left, right) = (rim[stop - 1], rim[start])
     var tip = rim[start + 1]
+    prove spells(left, Int(top.left()) + 1) and spells(right, Int(top.right()) + 1)
+    prove (((creates_and_right >> code) & 1) == 1) == (top.step() is :create | :right) by {
+      cases code
+    }
+
     if ((creates_and_right >> code) & 1) == 1 {
       // Which of these two it is can't be predicted, so they're done without a branch.
       is_right = Int(code >> 2)
       new = numerals[created]
       rim[stop] = new
+      prove new ^ ((new ^ tip) & u64.wrap(-is_right))
+        == if is_right == 1 { tip } else { new } by bits
       tip = new ^ ((new ^ tip) & u64.wrap(-is_right))
       (start, stop, created) = (start + is_right, stop + 1 - is_right, created + 1 - is_right)
+      prove hold_all(rim, @waiting_loops, start, stop, open) by { cases is_right == 1 }
     } else {
       if code == left_code {
         stop -= 1
         tip = rim[stop - 1]
+        prove hold_all(rim, @waiting_loops, start, stop, open)
       } else if code == split_code {
         left_start = stop - steps.left_sizes[@splits_done]
+        prove left_start == start + top.middle()
         @splits_done += 1
         @waiting_loops.push((u32(start), u32(left_start + 1)))
         start = left_start
         tip = rim[start]
+        prove hold_all(rim, @waiting_loops, start, stop, open)
       } else if @waiting_loops.pop() is some(waiting) {
         (start, stop) = (waiting.0, waiting.1)
         @loops_moved = min(@loops_moved, @waiting_loops.size)
+        prove hold_all(rim, @waiting_loops, start, stop, open)
       }
     }
 
-    end += obj.store_face_line(edit lines[end..end + obj.line_room], left, right, tip)
+    prove spells(tip, Int(top.tip()) + 1)
+    end = add_face_line(
+      edit lines,
+      end,
+      left,
+      right,
+      tip,
+      proof_only([top.left(), top.right(), top.tip()]),
+    )
   }
 
-  (@start, @stop, @position) = (start, stop, position)
+  (@start, @stop, @position, @open) = (start, stop, position, proof_only(open))
+  @faces_done += faces
   @vertex_count += created
   lines.truncate(end)
   lines
 }
 
+// Returns where the lines now end.
+inline fn add_face_line(
+  edit lines: [u8],
+  end: Size,
+  a: Numeral,
+  b: Numeral,
+  c: Numeral,
+  face: ProofOnly<[u32; 3]>,
+) -> Size {
+  proved require end + obj.line_room <= lines.size
+  proved require spells(a, Int(face[0]) + 1)
+    and spells(b, Int(face[1]) + 1)
+    and spells(c, Int(face[2]) + 1)
+  claim end <= result <= end + obj.longest_face_line
+  claim lines[..result] == (old lines)[..end] + obj.face_line(face[0], face[1], face[2])
+
+  end + obj.store_face_line(edit lines[end..end + obj.line_room], a, b, c)
+}
+
 // Loops crawl up the list as they go. One that has moved by more than its length is moved back.
 fn Replay.make_room(edit self, more: Size) {
+  proved require hold_all(@rim, @waiting_loops, @start, @stop, @open)
+  proved require @stop <= u32.max_value()
+    and more <= max_faces
+    and @loops_moved <= @waiting_loops.size
+  claim never panics
+  claim hold_all(@rim, @waiting_loops, @start, @stop, @open)
+  claim @stop <= old @stop and @stop + more < @rim.size and @loops_moved <= @waiting_loops.size
+
   @waiting_loops.push((u32(@start), u32(@stop)))
   for index in @loops_moved..@waiting_loops.size {
+    invariant @waiting_loops.size == @open.size and hold(@rim, @waiting_loops, @open, @stop)
+
     floor = if index > 0 { Int(@waiting_loops[index - 1].1) } else { 0 }
     (start, stop) = @waiting_loops[index]
     if start - floor > stop - start {
+      spec earlier = @rim
+      prove every k in 0..index { @waiting_loops[k].1 <= floor }
       @rim.copy_items(start, floor, stop - start)
+      prove every at in 0..@rim.size {
+        @rim[at]
+          == if floor <= at < floor + stop - start {
+            earlier[at - floor + start]
+          } else {
+            earlier[at]
+          }
+      }
+
       @waiting_loops[index] = (u32(floor), u32(floor + stop - start))
     }
   }
