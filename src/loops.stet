@@ -2,8 +2,11 @@
 //
 // The steps from any bit onward fill one loop of the rim, and end when that loop closes. So they
 // say how large it was.
+part proofs/loops
+
 import cursor/bits { bit_at }
 import ./mesh { max_faces }
+import ./sphere { Part, are_twins, end_of, is_cut_off_at, runs, tip_of }
 import ./spiral { Step }
 
 // The codes are 0, 100, 101, 110 and 111.
@@ -286,4 +289,65 @@ pub proof fn first_loop_is_in(bytes: [u8], face_count: Int) {
   prove first_loop(bytes).is_sound()
   unfold corners_of(bytes)
   unfold first_loop(bytes).is_in(corners)
+}
+
+// Steps that keep the rule describe a sphere, so `Surface.of` would accept their faces.
+pub proof fn rule_makes_sphere(bytes: [u8], face_count: Int) {
+  require close_up(bytes, face_count), face_count <= max_faces
+
+  spec corners = corners_of(bytes)
+  claim corners.size == 3 * face_count and every vertex in corners { vertex < face_count / 2 + 2 }
+  claim sphere.is_sphere(corners)
+
+  first = first_loop(bytes)
+  first_loop_is_in(bytes, face_count)
+  prove corners[0] == 0 and corners[1] == 1 and corners[2] == 2
+  prove is_whole(bytes, corners)
+  prove every edge in 0..corners.size {
+    corners[edge] < face_count / 2 + 2 and corners[edge] != end_of(corners, edge)
+  } by {
+    if edge >= 3 { edge_is_inside(first, corners, edge) }
+  }
+
+  prove every later in 0..corners.size {
+    every edge in 0..later {
+      not runs(corners, later, corners[edge], end_of(corners, edge))
+    }
+  } by {
+    whole_has_no_double_edge(bytes, corners, edge, later)
+  }
+
+  prove sphere.has_no_double_edge(corners)
+  prove every edge in 0..corners.size {
+    any twin in 0..corners.size { are_twins(corners, edge, twin) }
+  } by {
+    whole_has_no_hole(bytes, corners, edge)
+  }
+
+  prove every part: Part {
+    every later in 0..corners.size {
+      every edge in 0..later {
+        if corners[edge] == corners[later] and is_cut_off_at(corners, corners[edge], part) {
+          part.members.has(end_of(corners, edge)) == part.members.has(end_of(corners, later))
+        }
+      }
+    }
+  } by {
+    whole_has_no_pinch(bytes, corners, part, edge, later)
+  }
+
+  prove every vertex in corners { not sphere.is_pinched_at(corners, vertex) }
+  first_face(first, corners)
+  prove are_twins(corners, 2, 3)
+  prove every part: Part {
+    every face in 1..face_count {
+      if sphere.is_cut_off(corners, part) and part.members.has(0) { part.members.has(face) }
+    }
+  } by {
+    faces_are_joined(first, corners, part, face)
+  }
+
+  prove sphere.is_in_one_part(corners)
+  whole_uses_vertices(bytes, corners, face_count / 2 + 2)
+  sphere.higher_vertices_are_unused(corners, face_count / 2 + 2, 1 << 32)
 }

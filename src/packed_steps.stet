@@ -7,6 +7,7 @@ import ./decimal { Numeral, spells }
 import ./loops { Loop, filling, keeps_rule, left_sizes_from, step_at, step_with_code }
 import ./mesh { max_faces }
 import ./obj
+import ./sphere
 import ./spiral { Step }
 
 // The codes of the steps, other than create, which is a single 0.
@@ -64,6 +65,12 @@ data OpenSplit { number: u32, creates_before: u32, now: i32, least: i32 }
 pub fn PackedSteps.of(packed: [u8], face_count: Size) -> PackedSteps? {
   require 2 <= face_count <= max_faces, packed.size == (2 * face_count + 6) / 8
   claim never panics
+
+  // Their faces would pass the check of a surface, and have only the vertices that the file has.
+  claim if result is some(steps) {
+    sphere.is_sphere(steps.corners())
+      and every vertex in steps.corners() { vertex < face_count / 2 + 2 }
+  }
 
   // The steps take 2F - 1 bits, and the rest of the last byte is zeros.
   claim if result is some(steps) {
@@ -144,6 +151,7 @@ pub fn PackedSteps.of(packed: [u8], face_count: Size) -> PackedSteps? {
           }
 
           zeros_have_no_split(bytes, position)
+          loops.rule_makes_sphere(bytes, face_count)
         }
 
         return if is_whole { PackedSteps { bytes, left_sizes, face_count } } else { none }
