@@ -2,8 +2,12 @@
 //
 // A large mesh's faces may be in any order, and memory is slow to visit at random. So the corners
 // are first dealt into buckets by their vertex, and a bucket's work then fits in a core's cache.
+part proofs/wedges
+
 import masks
 import parallel
+import ./mesh { max_faces }
+import ./sphere { has_face }
 
 // A wedge is one corner of a face. It holds the vertex's place in its bucket, the vertex before it
 // and the one after it.
@@ -33,56 +37,106 @@ const usual_arena_size = 9 * bucket_size * range_size
 
 // The corners of some faces, by bucket. Each core fills one of these.
 pub type Wedges {
+  buckets: Buckets = Buckets {},
+  most_vertices: Size where it <= vertex_limit,
+  face_count: Size = 0,
+  vertex_count: Size = 0,  // One more than the highest vertex.
+  pub readonly corners: ProofOnly<List<u32>> = proof_only([]),
+}
+  claim @buckets.hold(@corners, -1)
+    and @corners.size == 3 * @face_count
+    and @face_count <= max_faces
+  claim @vertex_count <= @most_vertices and every vertex in @corners { vertex < @vertex_count }
+
+type Buckets {
   arenas: List<List<Wedge>> = [],
   arena_ends: List<Size> = [],  // How much of each has been cut into blocks.
   blocks: List<List<Size>> = [],  // Where each bucket's blocks start.
   ends: List<Size> = [],  // Where each bucket's next wedge goes, which is in its last block.
-  most_vertices: Size,
-  face_count: Size = 0,
-  vertex_count: Size = 0,  // One more than the highest vertex.
 }
 
 // Makes room for a mesh of up to this many vertices. Room that's never used costs nothing.
 pub fn Wedges.new(most_vertices: Size) -> Wedges {
+  claim result.corners.is_empty()
+
   Wedges { most_vertices: min(most_vertices, vertex_limit) }
 }
 
-// Returns false, and adds nothing, if a vertex's number is too high.
+// Returns false, and adds nothing, if a vertex's number is too high or there are too many faces.
 pub simd fn Wedges.add(edit self, corners: [u32]) -> Bool {
+  proved require corners.size % 3 == 0
+  claim never panics
+  claim @corners == if result { old @corners + corners } else { old @corners }
+
   highest = corners.max() else return true
-  if highest >= @most_vertices { return false }
+  if highest >= @most_vertices or @face_count + corners.size / 3 > max_faces { return false }
   @vertex_count = max(@vertex_count, highest + 1)
   @face_count += corners.size / 3
-  while @ends.size * bucket_size < @vertex_count { @add_bucket() }
+  proof more_faces_are_held(@buckets, @corners, corners)
+  proof sphere.faces_add_up(@corners, corners)
+  @corners = proof_only(@corners + corners)
+  while @buckets.ends.size * bucket_size < @vertex_count {
+    invariant @buckets.hold(@corners, -1)
+
+    @buckets.add_bucket(@corners, min(usual_arena_size, 6 * @most_vertices))
+  }
 
   for face in 0..corners.size / 3 {
+    invariant @buckets.hold(@corners, -1) and @buckets.ends.size * bucket_size >= @vertex_count
+
     abc = corners[3 * face..3 * face + 3]
     for side in 0..3 {
-      bucket = abc[side] / bucket_size
-      end = @ends[bucket]
-      edit arena = @arenas[bucket / range_size]
-      arena[end] = wedge(abc[side], abc[(side + 2) % 3], abc[(side + 1) % 3])
-      arena.prefetch(end + 16)
-      @ends[bucket] = end + 1
-      if (end + 1) % block_size == 0 { @add_block(bucket) }
+      invariant @buckets.hold(@corners, -1) and @buckets.ends.size * bucket_size >= @vertex_count
+
+      (vertex, before, after) = (abc[side], abc[(side + 2) % 3], abc[(side + 1) % 3])
+      proof sphere.edge_is_in_face(corners, 3 * face + (side + 2) % 3)
+      prove has_face(corners, before, vertex, after) by { cases side }
+      prove has_face(@corners, before, vertex, after)
+      proof wedge_has_its_parts(vertex, before, after)
+      @buckets.add(@corners, vertex / bucket_size, wedge(vertex, before, after))
     }
   }
 
   true
 }
 
-fn Wedges.add_bucket(edit self) {
+inline fn Buckets.add(edit self, corners: ProofOnly<List<u32>>, bucket: Int, wedge: Wedge) {
+  proved require @hold(corners, -1)
+    and 0 <= bucket < @ends.size
+    and is_corner(corners, bucket, wedge)
+  claim never panics
+  claim @hold(corners, -1) and @ends.size == old @ends.size
+
+  end = @ends[bucket]
+  edit arena = @arenas[bucket / range_size]
+  arena[end] = wedge
+  arena.prefetch(end + 16)
+  @ends[bucket] = end + 1
+  prove every other in 0..@ends.size { @has_corners(corners, other) } by { cases other == bucket }
+  prove @hold(corners, if (end + 1) % block_size == 0 { bucket } else { -1 })
+  if (end + 1) % block_size == 0 { @add_block(corners, bucket) }
+}
+
+fn Buckets.add_bucket(edit self, corners: ProofOnly<List<u32>>, arena_size: Size) {
+  proved require @hold(corners, -1)
+  claim never panics
+  claim @hold(corners, -1)
+
   if @ends.size % range_size == 0 {
-    @arenas.push(List.filled(min(usual_arena_size, 6 * @most_vertices), u64(0)))
+    @arenas.push(List.filled(arena_size, u64(0)))
     @arena_ends.push(0)
   }
 
   @blocks.push([])
   @ends.push(0)
-  @add_block(@ends.size - 1)
+  @add_block(corners, @ends.size - 1)
 }
 
-fn Wedges.add_block(edit self, bucket: Int) {
+fn Buckets.add_block(edit self, corners: ProofOnly<List<u32>>, bucket: Int) {
+  proved require 0 <= bucket < @ends.size and @hold(corners, bucket)
+  claim never panics
+  claim @hold(corners, -1) and @ends.size == old @ends.size
+
   edit end = @arena_ends[bucket / range_size]
   @blocks[bucket].push(end)
   @ends[bucket] = end
@@ -90,7 +144,7 @@ fn Wedges.add_block(edit self, bucket: Int) {
   @arenas[bucket / range_size].grow_to(end, 0)
 }
 
-fn blocks_of(parts: [Wedges], bucket: Int) -> List<[Wedge]> {
+fn blocks_of(parts: [Buckets], bucket: Int) -> List<[Wedge]> {
   var blocks = List<[Wedge]>()
   for part in parts {
     starts = part.blocks.get(bucket) else continue
@@ -125,9 +179,11 @@ type Bucket { long_rings: List<u32> = [], used_vertex_count: Size = 0 }
 data NotARing {}
 
 // Returns none if the mesh has a hole, a pinched point, or any other flaw that shows at a vertex.
-pub fn Rings.of(take parts: List<Wedges>) -> Rings? {
-  face_count = parts.sum(part => part.face_count)
-  vertex_count = parts.map(part => part.vertex_count).max() else 0
+pub fn Rings.of(take wedges: List<Wedges>) -> Rings? {
+  face_count = wedges.sum(part => part.face_count)
+  vertex_count = wedges.map(part => part.vertex_count).max() else 0
+  var parts = List<Buckets>()
+  for part in take wedges { parts.push(take part.buckets) }
   var slots = List.filled(vertex_count.round_up(lanes), [u32(0); slot_size])
   var long_rings = List<List<u32>>(), used_vertex_count = 0
   for range in 0..slots.size.ceil_div(range_size * bucket_size) {

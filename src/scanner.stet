@@ -54,12 +54,15 @@ pub data Scan {
 pub simd fn scan(text: [u8], vertices_before: Size?, edit corners: List<u32>) -> Scan? {
   require (vertices_before else 0) <= max_vertices
   claim never panics
+  claim if result is not none and old corners.size % 3 == 0 { corners.size % 3 == 0 }
 
   var found = Scan {}
   var at: Size = 0
   var words = Words { wholes: [0; 3 * run_size], digits: [0; 3 * run_size] }
   corners_before = corners.size
   while at < text.size {
+    invariant corners_before % 3 != 0 or corners.size % 3 == 0
+
     start = at
     if text[at] == 'f' {
       at = try read_face_run(text, at, edit words, edit corners)
@@ -88,13 +91,16 @@ pub simd fn scan(text: [u8], vertices_before: Size?, edit corners: List<u32>) ->
 
 fn read_any_line(line: [u8], vertices_before: Size?, edit found: Scan, edit corners: List<u32>) {
   require (vertices_before else 0) <= max_vertices
+  claim if succeeds and old corners.size % 3 == 0 { corners.size % 3 == 0 }
 
   var words = line[..line.find_or_end('#')].words()
   keyword = words.next() else return
   if keyword == "v" { return found.vertices.add(obj.parse_point(edit words)) }
   if keyword != "f" { return }
 
-  for _ in 0..3 {
+  for corner in 0..3 {
+    invariant corners.size == old corners.size + corner
+
     word = words.next() else fail obj.Problem.not_triangle
     if vertices_before is none and word.starts_with("-") {
       found.is_missing_faces = true
@@ -134,6 +140,8 @@ inline fn read_face_run(
 ) -> Size? {
   var at = start, count = 0
   while count < 3 * run_size - 2 and lead <= at <= text.size - window_size {
+    invariant count % 3 == 0
+
     window = text[at - lead..at - lead + window_size]
     digits = masks.bitmask_x32(lane => is_digit(window[lead + 1 + lane]))
     all_spaces = masks.bitmask_x32(lane => window[lead + 1 + lane] == ' ')

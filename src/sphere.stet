@@ -105,7 +105,7 @@ pub spec fn is_in_one_part(corners: [u32]) -> Bool {
 // How many of the vertices below `limit` some face uses.
 pub spec fn used_vertex_count(corners: [u32], limit: Int) -> Int {
   if limit <= 0 { return 0 }
-  used_vertex_count(corners, limit - 1) + Int(any vertex in corners { vertex == limit - 1 })
+  used_vertex_count(corners, limit - 1) + Int(has_vertex(corners, limit - 1))
 }
 
 // Euler's formula is V - E + F = 2 - 2 × handles, and E is 3F / 2.
@@ -119,4 +119,53 @@ pub proof fn higher_vertices_are_unused(corners: [u32], count: Int, limit: Int) 
   claim used_vertex_count(corners, limit) == used_vertex_count(corners, count)
 
   if count < limit { higher_vertices_are_unused(corners, count, limit - 1) }
+}
+
+// Whether a face goes through these vertices in this order, starting from any of its corners.
+pub spec fn has_face(corners: [u32], a: Int, b: Int, c: Int) -> Bool {
+  opaque
+
+  claim if result {
+    has_vertex(corners, a) and has_vertex(corners, b) and has_vertex(corners, c)
+  }
+
+  corners.size % 3 == 0
+    and any edge in 0..corners.size { runs(corners, edge, a, b) and tip_of(corners, edge) == c }
+}
+
+pub spec fn has_vertex(corners: [u32], vertex: Int) -> Bool {
+  any each in corners { each == vertex }
+}
+
+pub spec fn has_faces_of(corners: [u32], some_corners: [u32]) -> Bool {
+  every a: u32 {
+    every b: u32 {
+      every c: u32 {
+        if has_face(some_corners, a, b, c) { has_face(corners, a, b, c) }
+      }
+    }
+  }
+}
+
+pub proof fn faces_add_up(first: [u32], second: [u32]) {
+  require first.size % 3 == 0, second.size % 3 == 0
+  claim has_faces_of(first + second, first), has_faces_of(first + second, second)
+
+  both = first + second
+  prove every edge in 0..first.size {
+    has_face(both, first[edge], end_of(first, edge), tip_of(first, edge))
+  } by {
+    edge_is_in_face(both, edge)
+  }
+
+  prove every edge in 0..second.size {
+    has_face(both, second[edge], end_of(second, edge), tip_of(second, edge))
+  } by {
+    edge_is_in_face(both, first.size + edge)
+  }
+}
+
+pub proof fn edge_is_in_face(corners: [u32], edge: Int) {
+  require corners.size % 3 == 0, 0 <= edge < corners.size
+  claim has_face(corners, corners[edge], end_of(corners, edge), tip_of(corners, edge))
 }
