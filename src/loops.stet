@@ -91,6 +91,9 @@ pub spec fn close_up(bytes: [u8], face_count: Int) -> Bool {
     and filling(bytes, 0).faces == face_count - 1
 }
 
+// A file's steps with zeros after them, as the decoder keeps them.
+pub spec fn padded(packed: [u8]) -> List<u8> { packed + repeated_byte(0, 8) }
+
 // The size of the left loop of each split from this bit on.
 pub spec fn left_sizes_from(bytes: [u8], at: Int) -> List<Int> {
   decreases max(8 * bytes.size - at, 0)

@@ -75,7 +75,7 @@ pub fn PackedSteps.of(packed: [u8], face_count: Size) -> PackedSteps? {
   // The steps take 2F - 1 bits, and the rest of the last byte is zeros.
   claim if result is some(steps) {
     steps.face_count == face_count
-      and steps.bytes.starts_with(packed)
+      and steps.bytes == loops.padded(packed)
       and filling(steps.bytes, 0).end == 2 * face_count - 1
       and every at in 2 * face_count - 1..8 * steps.bytes.size { bit_at(steps.bytes, at) == 0 }
   }

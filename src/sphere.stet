@@ -169,3 +169,11 @@ pub proof fn edge_is_in_face(corners: [u32], edge: Int) {
   require corners.size % 3 == 0, 0 <= edge < corners.size
   claim has_face(corners, corners[edge], end_of(corners, edge), tip_of(corners, edge))
 }
+
+// Whether a mesh has this face of another, once each vertex v of that one is renamed `names[v]`.
+pub spec fn renumbered_face_is_in(other: [u32], names: [u32], face: Int, corners: [u32]) -> Bool {
+  0 <= face < other.size / 3
+    and (names.get(other[3 * face]), names.get(other[3 * face + 1]), names.get(other[3 * face + 2]))
+      is (some(a), some(b), some(c))
+    and has_face(corners, a, b, c)
+}
