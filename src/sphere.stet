@@ -1,5 +1,6 @@
 // What it means for a mesh to be one closed surface with no holes, handles or pinched points. Only
 // claims use this. Each function takes a mesh's corners, which mesh.stet describes.
+part proofs/renumbering
 
 pub spec fn is_sphere(corners: [u32]) -> Bool {
   corners.size > 0
@@ -176,4 +177,72 @@ pub spec fn renumbered_face_is_in(other: [u32], names: [u32], face: Int, corners
     and (names.get(other[3 * face]), names.get(other[3 * face + 1]), names.get(other[3 * face + 2]))
       is (some(a), some(b), some(c))
     and has_face(corners, a, b, c)
+}
+
+// Whether two meshes have the same faces, facing the same way, once each vertex v of the first is
+// renamed `names[v]`.
+pub spec fn have_same_faces(from: [u32], names: [u32], to: [u32]) -> Bool {
+  from.size == to.size
+    and (every vertex in from { vertex < names.size })
+    and (every vertex in to { has_vertex(names, vertex) })
+    and every a in 0..names.size {
+      every b in 0..names.size {
+        every c in 0..names.size {
+          has_face(from, a, b, c) == has_face(to, names[a], names[b], names[c])
+        }
+      }
+    }
+}
+
+// A sphere has no face twice. So a mesh of the same size that has each of them has no others.
+pub proof fn renumbered_sphere(from: [u32], names: [u32], to: [u32]) {
+  require is_sphere(from), from.size == to.size, every vertex in from { vertex < names.size }
+  require names.all_distinct(name => name),
+    2 * names.size == from.size / 3 + 4,
+    names.size <= 1 << 32
+  require every face in 0..from.size / 3 { renumbered_face_is_in(from, names, face, to) }
+  claim have_same_faces(from, names, to), is_sphere(to)
+
+  renaming = Renaming { from, names, to }
+  prove every edge in 0..from.size { renaming.takes(edge, renaming.image(edge)) } by {
+    edge_has_image(renaming, edge)
+  }
+
+  into_is_onto(renaming)
+  edges_stay_paired(renaming)
+  vertices_stay(renaming)
+  prove every part: Part {
+    every edge in 0..to.size {
+      every other in 0..to.size {
+        if to[edge] == to[other]
+            and is_cut_off_at(to, to[edge], part)
+            and part.members.has(end_of(to, edge)) {
+          part.members.has(end_of(to, other))
+        }
+      }
+    }
+  } by {
+    pinch_goes_back(renaming, part, edge, other)
+  }
+
+  prove every vertex in to { not is_pinched_at(to, vertex) }
+  prove every part: Part {
+    every face in 0..to.size / 3 {
+      if is_cut_off(to, part) and part.members.has(0) { part.members.has(face) }
+    }
+  } by {
+    part_goes_back(renaming, part, 0)
+    part_goes_back(renaming, part, face)
+  }
+
+  prove is_in_one_part(to)
+  prove every a in 0..names.size {
+    every b in 0..names.size {
+      every c in 0..names.size {
+        has_face(from, a, b, c) == has_face(to, names[a], names[b], names[c])
+      }
+    }
+  } by {
+    face_stays(renaming, a, b, c)
+  }
 }

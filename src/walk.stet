@@ -22,7 +22,8 @@ pub data Walk {
   order: List<u32>,    // The vertices in the order that they were met.
 }
 
-// Whether its steps take 2F - 1 bits, keep the decoder's rule, and replay as faces of this mesh.
+// Whether the mesh is a sphere, and these steps take 2F - 1 bits, keep the decoder's rule, and
+// replay as just its faces.
 pub spec fn Walk.records(self, corners: [u32]) -> Bool {
   bytes = loops.padded(@steps)
   corners.size == 3 * @face_count
@@ -35,9 +36,8 @@ pub spec fn Walk.records(self, corners: [u32]) -> Bool {
     and loops.close_up(bytes, @face_count)
     and filling(bytes, 0).end == 2 * @face_count - 1
     and (every at in 2 * @face_count - 1..8 * bytes.size { bit_at(bytes, at) == 0 })
-    and every face in 0..@face_count {
-      renumbered_face_is_in(loops.corners_of(bytes), @order, face, corners)
-    }
+    and sphere.have_same_faces(loops.corners_of(bytes), @order, corners)
+    and sphere.is_sphere(corners)
 }
 
 // Returns none unless the mesh is in one part and has no handles. Euler's formula shows that it has
@@ -186,6 +186,8 @@ pub simd fn Walk.of(rings: Rings, first_face: [u32; 3]) -> Walk? {
   }
 
   proof walk_is_finished(now, bytes, rings.face_count)
+  proof loops.rule_makes_sphere(bytes, rings.face_count)
+  proof sphere.renumbered_sphere(loops.corners_of(bytes), order, rings.corners)
   Walk { face_count: rings.face_count, vertex_count: rings.vertex_count, steps, order }
 }
 
