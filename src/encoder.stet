@@ -26,6 +26,19 @@ pub type Encoder {
   positions: PositionPacker,
   blocks_done: Size = 0,
   checksum: u32 = 0,
+  corners: ProofOnly<List<u32>>,  // Those of the faces that were scanned.
+}
+  claim @blocks_done <= @positions.block_count()
+
+// Whether each scanned face has three vertices that were scanned too, and the file begins with
+// steps that record those faces.
+spec fn Encoder.is_exact(self) -> Bool {
+  steps_end = 9 + (2 * @face_count + 6) / 8
+  @corners.size == 3 * @face_count
+    and @positions.table.has_all(@corners)
+    and @start.size == steps_end + 1
+    and @start.le32(5) == u32.of(@face_count)
+    and walk.records(@start[9..steps_end], @positions.order, @corners)
 }
 
 // The plain encoder has to say what's wrong, or else the mesh has too many vertices for rings.
@@ -34,33 +47,43 @@ data Declined {}
 // Returns none if the input is for the plain encoder.
 pub fn Encoder.of(input: Input, chunk_size: Size = usual_chunk_size) -> Encoder? fails io.Error {
   require chunk_size > 0
+  claim never panics
+  claim if succeeds and result is some(encoder) { encoder.is_exact() }
 
   prepare(Chunks { input, size: chunk_size }) catch Declined(_) { none }
 }
 
 fn prepare(chunks: Chunks) -> Encoder {
+  claim never panics
+  claim if succeeds { result.is_exact() }
+
   var faces = read_faces(chunks, none)
   var scans = faces.scans.take()
-  var (walk, early_scans) = walk_while_scanning(faces, chunks, chunks.count() - scans.size)
+  unread = Size.of(chunks.count() - scans.size) else fail Declined {}
+  var (walk, early_scans) = walk_while_scanning(faces, chunks, unread)
   is_complete =
     early_scans.all(scan => not scan.has_faces) and scans.all(scan => not scan.is_missing_faces)
   early_scans.append(scans)
   var parts = List<scanner.Vertices>()
   for scan in take early_scans { parts.push(take scan.vertices) }
-  table = VertexTable.of(parts)
-  if table.count() > max_vertices { fail Declined {} }
+  table = VertexTable.of(parts) else fail Declined {}
 
   if not is_complete { walk = read_faces(chunks, table.starts).walk() }
   done = take walk else fail Declined {}
   if done.vertex_count > table.count() { fail Declined {} }
 
-  positions = PositionPacker.of(table, take done.order, chunks.size.ceil_div(16))
-  start = concat([peel.header(done.face_count), done.steps, [positions.form()]])
-  Encoder { face_count: done.face_count, start, positions }
+  (face_count, corners) = (done.face_count, done.corners)
+  var start = peel.header(face_count)
+  start.extend(done.steps)
+  spec steps = done.steps
+  positions = PositionPacker.of(table, done.into_order(), chunks.size.ceil_div(16))
+  start.push(positions.form())
+  prove start[9..start.size - 1] == steps
+  Encoder { face_count, start, positions, corners }
 }
 
 // A chunk has the lines that start in its part of the input.
-type Chunks { input: read Input, size: Size }
+type Chunks { input: read Input, size: Size where it > 0 }
 
 fn Chunks.count(self) -> Size { @input.size().ceil_div(@size) }
 
@@ -71,6 +94,10 @@ fn Chunks.scan(
   edit buffer: List<u8>,
   edit corners: List<u32>,
 ) -> Scan {
+  proved require 0 <= number < @count() and (vertices_before else 0) <= max_vertices
+  claim never panics
+  claim if succeeds { corners.size % 3 == 0 }
+
   (start, end) = @input.read_lines(number * @size, @size, edit buffer)
   lines = buffer[start..end]
   text = if number == 0 { lines.strip_prefix(obj.byte_order_mark) else lines } else { lines }
@@ -97,9 +124,16 @@ locked port Deal = Dealer { next, stop }
 // More cores would mostly add half-empty blocks of wedges.
 const most_readers = 8
 
+spec fn are_in_range(vertex_starts: [Size]?) -> Bool {
+  every start in vertex_starts else [] { start <= max_vertices }
+}
+
 // Reads every chunk if it's told how many vertices come before each. Otherwise it stops at one that
 // has vertices and no faces.
 fn read_faces(chunks: Chunks, vertex_starts: [Size]?) -> Faces {
+  proved require are_in_range(vertex_starts)
+  claim never panics
+
   readers = min(min(cores.count(), most_readers), chunks.count())
   shares = with Deal = Dealer { left: chunks.count() } {
     cores.map(List.filled(readers, 0), _ => read_share(chunks, vertex_starts))
@@ -123,13 +157,23 @@ const shortest_vertex_line = "v 0 0 0\n".size
 type Found { number: Int, scan: Scan, first_face: [u32; 3]? }
 
 fn read_share(chunks: Chunks, vertex_starts: [Size]?) -> (Wedges, List<Found>) {
+  proved require are_in_range(vertex_starts)
+  claim never panics
+
   var wedges = Wedges.new(chunks.input.size() / shortest_vertex_line)
   var found = List<Found>()
   var buffer = List<u8>()
   var corners = List<u32>()
   while Deal.next() is some(number) {
-    scan =
-      chunks.scan(number, vertex_starts.map(starts => starts[number]), edit buffer, edit corners)
+    // Another core's numbers are out of a proof's sight, so they're checked.
+    if not 0 <= number < chunks.count() { fail Declined {} }
+    vertices_before: Size? = if vertex_starts is some(starts) {
+      starts.get(number) else fail Declined {}
+    } else {
+      none
+    }
+
+    scan = chunks.scan(number, vertices_before, edit buffer, edit corners)
     if not wedges.add(corners) { fail Declined {} }
     if vertex_starts is none and not scan.has_faces and scan.vertices.count() > 0 { Deal.stop() }
     first_face: [u32; 3]? = if corners[..] is [a, b, c, ..] { [a, b, c] } else { none }
@@ -139,12 +183,20 @@ fn read_share(chunks: Chunks, vertex_starts: [Size]?) -> (Wedges, List<Found>) {
   (wedges, found)
 }
 
-fn Faces.walk(take self) -> Walk? { Walk.of(try Rings.of(take @wedges), try @first) }
+fn Faces.walk(take self) -> Walk? {
+  claim never panics
+  claim if result is some(done) { done.corners == rings.corners_in(@wedges) }
+
+  Walk.of(try Rings.of(take @wedges), try @first)
+}
 
 type Job = walked(Walk?) | scanned(Scan)
 
 // Scans the first `count` chunks for their vertices, while one core walks.
 fn walk_while_scanning(take faces: Faces, chunks: Chunks, count: Size) -> (Walk?, List<Scan>) {
+  proved require count <= chunks.count()
+  claim never panics
+
   first = faces.first
   rings = Rings.of(take faces.wedges)
   jobs = cores.map(List.filled_by(count + 1, index => index - 1), number => {
@@ -173,6 +225,8 @@ const blocks_at_once = 12
 
 pub Encoder is output.Source {
   fn next_batch(edit self) -> output.Batch? {
+    claim if old @blocks_done == 0 and result is some(batch) { batch.first() == old @start }
+
     (first, positions) = (@blocks_done, @positions)
     if first == positions.block_count() { return none }
 

@@ -47,6 +47,10 @@ pub fn encode(surface: Surface) -> List<u8> {
 }
 
 pub fn header(face_count: Size) -> List<u8> {
+  proved require face_count <= max_faces
+  claim never panics
+  claim result.size == 9 and result.le32(5) == u32.of(face_count)
+
   concat([magic, [u8(version)], u32(face_count).le_bytes()])
 }
 

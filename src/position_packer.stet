@@ -2,8 +2,8 @@
 // those of `positions.write`.
 import leb128
 import parallel
-import ./mesh { Point }
-import ./positions { Places, as_floats, max_places }
+import ./mesh { Point, max_vertices }
+import ./positions { Places, as_floats, max_places, powers_of_ten }
 import ./scanner { Short, Vertices, millionths_in }
 
 // The vertices stay in the parts that they were scanned in.
@@ -13,14 +13,38 @@ pub type VertexTable {
   nearest_parts: List<u32>,         // The part that has every `signpost_gap`th vertex.
   is_all_short: Bool,
 }
+  claim are_starts(@parts, @starts) and are_signposts(@starts, @nearest_parts)
+  claim not @is_all_short or every part in @parts { part.floats.is_empty() }
+
+spec fn are_starts(parts: [Vertices], starts: [Size]) -> Bool {
+  starts.size == parts.size + 1
+    and starts[0] == 0
+    and (every start in starts { start <= max_vertices })
+    and every number, part in parts { starts[number + 1] == starts[number] + part.count() }
+}
+
+spec fn are_signposts(starts: [Size], nearest_parts: [u32]) -> Bool {
+  starts.last() is some(total)
+    and nearest_parts.size == total.ceil_div(signpost_gap)
+    and every index, part in nearest_parts {
+      part < starts.size - 1 and starts[part] <= index * signpost_gap
+    }
+}
 
 const signpost_gap = 128
 
-pub fn VertexTable.of(take parts: List<Vertices>) -> VertexTable {
+// Returns none if there are too many to number with 32 bits.
+pub fn VertexTable.of(take parts: List<Vertices>) -> VertexTable? {
+  claim never panics
+
   var starts: List<Size> = [0], nearest_parts = List<u32>()
   for number, part in parts {
-    starts.push(starts[number] + part.count())
-    nearest_parts.grow_to(starts[number + 1].ceil_div(signpost_gap), u32(number))
+    invariant are_starts(parts[..number], starts) and are_signposts(starts, nearest_parts)
+
+    end = starts[number] + part.count()
+    if end > max_vertices { return none }
+    starts.push(end)
+    nearest_parts.grow_to(end.ceil_div(signpost_gap), try u32.of(number))
   }
 
   is_all_short = parts.all(part => part.floats.is_empty())
@@ -29,14 +53,30 @@ pub fn VertexTable.of(take parts: List<Vertices>) -> VertexTable {
 
 pub fn VertexTable.count(self) -> Size { @starts[@parts.size] }
 
+pub spec fn VertexTable.has_all(self, vertices: [u32]) -> Bool {
+  every vertex in vertices { vertex < @count() }
+}
+
 // Returns a vertex's part, and its index there.
 inline fn VertexTable.find(self, vertex: u32) -> (Int, Int) {
+  proved require vertex < @count()
+  claim never panics
+  claim 0 <= result.0 < @parts.size and 0 <= result.1 < @parts[result.0].count()
+
   var part = Int(@nearest_parts[vertex / signpost_gap])
-  while vertex >= @starts[part + 1] { part += 1 }
+  while vertex >= @starts[part + 1] {
+    invariant 0 <= part < @parts.size and @starts[part] <= vertex
+
+    part += 1
+  }
+
   (part, vertex - @starts[part])
 }
 
 fn VertexTable.point(self, vertex: u32) -> Point {
+  proved require vertex < @count()
+  claim never panics
+
   (part, index) = @find(vertex)
   @parts[part].point(index)
 }
@@ -44,10 +84,17 @@ fn VertexTable.point(self, vertex: u32) -> Point {
 // Returns the vertices' coordinates, one after another. It asks for a few dozen before it reads
 // any, so that they wait for memory together.
 fn VertexTable.shorts(self, vertices: [u32]) -> List<Short> {
+  proved require @has_all(vertices) and @is_all_short
+  claim never panics
+
   var shorts = List<Short>(), places = [(0, 0); 64]
   shorts.reserve(3 * vertices.size)
   for batch in vertices.chunks(places.size) {
     for number, vertex in batch {
+      invariant every (part, index) in places[..number] {
+        0 <= part < @parts.size and 0 <= index < @parts[part].shorts.size / 3
+      }
+
       (part, index) = @find(vertex)
       @parts[part].shorts.prefetch(3 * index + 1)
       places[number] = (part, index)
@@ -62,7 +109,20 @@ fn VertexTable.shorts(self, vertices: [u32]) -> List<Short> {
 }
 
 // The positions are floats if `places` is none.
-pub type PositionPacker { table: VertexTable, order: List<u32>, block_size: Size, places: Places? }
+pub type PositionPacker {
+  pub readonly table: VertexTable,
+  pub readonly order: List<u32>,
+  block_size: Size,
+  places: Places?,
+}
+  claim @table.has_all(@order) and @block_size > 0
+  claim if @places is some(places) {
+    (places == 6 and @table.is_all_short) or @table.fits(@order, places)
+  }
+
+spec fn VertexTable.fits(self, vertices: [u32], places: Places) -> Bool {
+  every vertex in vertices { vertex < @count() and fits(@point(vertex), places) }
+}
 
 pub fn PositionPacker.of(
   take table: VertexTable,
@@ -70,13 +130,16 @@ pub fn PositionPacker.of(
   block_size: Size,
 ) -> PositionPacker {
   require block_size > 0
+  proved require table.has_all(order)
+  claim never panics
+  claim identical(result.table, table) and result.order == order
 
   blocks = order.chunks(block_size).list()
   for places in 0..=max_places {
     // Too few places nearly always show in the first few vertices.
     if (places == 6 and table.is_all_short)
         or (all_fit(table, order.first_items(16), places)
-          and parallel.find_where(blocks, block => not all_fit(table, block, places)) is none) {
+          and parallel.map(blocks, block => all_fit(table, block, places)).all(fit => fit)) {
       return PositionPacker { table, order, block_size, places }
     }
   }
@@ -85,10 +148,24 @@ pub fn PositionPacker.of(
 }
 
 fn all_fit(table: VertexTable, vertices: [u32], places: Places) -> Bool {
-  unit = F64(10.pow(places))
-  vertices.map(vertex => table.point(vertex)).all(point => {
-    [point.x, point.y, point.z].all(x => positions.digits_of(x, unit) is not none)
-  })
+  proved require table.has_all(vertices)
+  claim never panics
+  claim if result { table.fits(vertices, places) }
+
+  for first in 0..vertices.size by 256 {
+    invariant table.fits(vertices.first_items(first), places)
+
+    points = vertices[first..].first_items(256).map(vertex => table.point(vertex))
+    if not points.all(point => fits(point, places)) { return false }
+  }
+
+  true
+}
+
+inline fn fits(point: Point, places: Places) -> Bool {
+  [point.x, point.y, point.z].all(
+    x => positions.digits_of(x, F64(powers_of_ten[places])) is not none
+  )
 }
 
 pub fn PositionPacker.block_count(self) -> Size { @order.size.ceil_div(@block_size) }
@@ -98,6 +175,9 @@ pub fn PositionPacker.form(self) -> u8 {
 }
 
 pub fn PositionPacker.block(self, number: Size) -> List<u8> {
+  proved require number < @block_count()
+  claim never panics
+
   first = number * @block_size
   var bytes = List<u8>()
   places = @places else {
@@ -120,7 +200,7 @@ pub fn PositionPacker.block(self, number: Size) -> List<u8> {
     }
   }
 
-  unit = F64(10.pow(places))
+  unit = F64(powers_of_ten[places])
   var last = [0; 3]
   for index, point in vertices.map(vertex => @table.point(vertex)) {
     for axis, x in [point.x, point.y, point.z] {
@@ -136,16 +216,24 @@ pub fn PositionPacker.block(self, number: Size) -> List<u8> {
 // Packs each coordinate's change from the one that's three before it. A change takes at most five
 // bytes. Its size can't be predicted, so they're all spread out in vectors first.
 simd fn packed_shorts(shorts: [Short]) -> List<u8> {
+  claim never panics
+
   var bytes = List.filled(5 * shorts.size + 8, u8(0)), end: Size = 0, varints = [u64(0); 256]
   for first in 3..shorts.size by varints.size {
+    invariant end <= 5 * min(first, shorts.size)
+
     now = shorts[first..].first_items(varints.size)
     before = shorts[first - 3..first - 3 + now.size]
     for index in 0..now.size {
+      invariant every varint in varints { varint >> 56 <= 5 }
+
       change = millionths_in(now[index]) - millionths_in(before[index])
       varints[index] = varint_of(u64.wrap((change << 1) ^ (change >> 63)))
     }
 
-    for varint in varints[..now.size] {
+    for index, varint in varints[..now.size] {
+      invariant end <= 5 * (first + index)
+
       bytes.store_le64(end, varint)
       end += Int(varint >> 56)
     }
@@ -157,6 +245,8 @@ simd fn packed_shorts(shorts: [Short]) -> List<u8> {
 
 // Returns the bytes of a number below 2^35, with their count in the highest byte.
 inline fn varint_of(number: u64) -> u64 {
+  claim result >> 56 <= 5 by bits
+
   halves = (number & 0x3fff) | ((number & 0xfff_c000) << 2) | ((number & 0x7_f000_0000) << 4)
   groups = halves + (halves & 0x3f80_3f80)
 

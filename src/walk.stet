@@ -15,29 +15,34 @@ import ./rings { Rings, is_ring, neighbor, vertex_limit }
 import ./sphere { has_face, renumbered_face_is_in }
 import ./spiral { Step }
 
-pub data Walk {
-  face_count: Size,
-  vertex_count: Size,  // One more than the highest vertex.
-  steps: List<u8>,     // As they're packed in the file.
-  order: List<u32>,    // The vertices in the order that they were met.
+pub type Walk {
+  pub readonly face_count: Size,
+  pub readonly vertex_count: Size,             // One more than the highest vertex.
+  pub readonly steps: List<u8>,                // As they're packed in the file.
+  pub readonly order: List<u32>,               // The vertices in the order that they were met.
+  pub readonly corners: ProofOnly<List<u32>>,  // The mesh's.
 }
+  claim records(@steps, @order, @corners)
+    and @corners.size == 3 * @face_count
+    and @face_count <= max_faces
+  claim (every vertex in @corners { vertex < @vertex_count })
+    and every vertex in @order { vertex < @vertex_count }
+
+pub fn Walk.into_order(take self) -> List<u32> { take @order }
 
 // Whether the mesh is a sphere, and these steps take 2F - 1 bits, keep the decoder's rule, and
 // replay as just its faces.
-pub spec fn Walk.records(self, corners: [u32]) -> Bool {
-  bytes = loops.padded(@steps)
-  corners.size == 3 * @face_count
-    and @face_count <= max_faces
-    and (every vertex in corners { vertex < @vertex_count })
-    and (every vertex in @order { vertex < @vertex_count })
-    and @order.size == @face_count / 2 + 2
-    and @order.all_distinct(vertex => vertex)
-    and @steps.size == (2 * @face_count + 6) / 8
-    and loops.close_up(bytes, @face_count)
-    and filling(bytes, 0).end == 2 * @face_count - 1
-    and (every at in 2 * @face_count - 1..8 * bytes.size { bit_at(bytes, at) == 0 })
-    and sphere.have_same_faces(loops.corners_of(bytes), @order, corners)
-    and sphere.is_sphere(corners)
+pub spec fn records(steps: [u8], order: [u32], corners: [u32]) -> Bool {
+  (bytes, face_count) = (loops.padded(steps), corners.size / 3)
+  sphere.is_sphere(corners)
+    and face_count <= max_faces
+    and steps.size == (2 * face_count + 6) / 8
+    and loops.close_up(bytes, face_count)
+    and filling(bytes, 0).end == 2 * face_count - 1
+    and (every at in 2 * face_count - 1..8 * bytes.size { bit_at(bytes, at) == 0 })
+    and order.size == face_count / 2 + 2
+    and order.all_distinct(vertex => vertex)
+    and sphere.have_same_faces(loops.corners_of(bytes), order, corners)
 }
 
 // Returns none unless the mesh is in one part and has no handles. Euler's formula shows that it has
@@ -46,7 +51,7 @@ pub spec fn Walk.records(self, corners: [u32]) -> Bool {
 // It relies on each ring by itself, and checks whatever depends on their agreeing with each other.
 pub simd fn Walk.of(rings: Rings, first_face: [u32; 3]) -> Walk? {
   claim never panics
-  claim if result is some(walk) { walk.records(rings.corners) }
+  claim if result is some(walk) { walk.corners == rings.corners }
 
   if rings.face_count != 2 * rings.used_vertex_count - 4 or not starts_well(rings, first_face) {
     return none
@@ -188,7 +193,13 @@ pub simd fn Walk.of(rings: Rings, first_face: [u32; 3]) -> Walk? {
   proof walk_is_finished(now, bytes, rings.face_count)
   proof loops.rule_makes_sphere(bytes, rings.face_count)
   proof sphere.renumbered_sphere(loops.corners_of(bytes), order, rings.corners)
-  Walk { face_count: rings.face_count, vertex_count: rings.vertex_count, steps, order }
+  Walk {
+    face_count: rings.face_count,
+    vertex_count: rings.vertex_count,
+    steps,
+    order,
+    corners: rings.corners,
+  }
 }
 
 // Whether this is a face of the mesh, with three vertices.
