@@ -91,6 +91,12 @@ pub spec fn close_up(bytes: [u8], face_count: Int) -> Bool {
     and filling(bytes, 0).faces == face_count - 1
 }
 
+// Whether the steps take just this many bits, and only zeros come after them.
+pub spec fn ends_at(bytes: [u8], bit_count: Int) -> Bool {
+  filling(bytes, 0).end == bit_count
+    and every at in bit_count..8 * bytes.size { bit_at(bytes, at) == 0 }
+}
+
 // A file's steps with zeros after them, as the decoder keeps them.
 pub spec fn padded(packed: [u8]) -> List<u8> { packed + repeated_byte(0, 8) }
 

@@ -36,6 +36,9 @@ inline fn bits_at(bytes: [u8], position: Size) -> u64 {
   proved require position / 8 + 8 <= bytes.size
   claim never panics
   claim word_matches(result, bytes, position, 57)
+  claim every width in 0..stride_bits + 1 {
+    if loops.ends_at(bytes, position + width) { result <<% width == 0 }
+  }
 
   word = bytes.load_be64(position >> 3)
   prove word_matches(word, bytes, 8 * (position >> 3), 64) by {
@@ -43,6 +46,13 @@ inline fn bits_at(bytes: [u8], position: Size) -> u64 {
   }
 
   proof shift_matches(word, bytes, 8 * (position >> 3), 64, position & 7)
+  prove every width in 0..stride_bits + 1 {
+    if loops.ends_at(bytes, position + width) { (word <<% (position & 7)) <<% width == 0 }
+  } by {
+    zeros_are_shifted(word, bytes, 8 * (position >> 3), (position & 7) + width)
+    shifts_add_up(word, position & 7, width)
+  }
+
   word <<% (position & 7)
 }
 
@@ -76,15 +86,19 @@ pub fn PackedSteps.of(packed: [u8], face_count: Size) -> PackedSteps? {
   claim if result is some(steps) {
     steps.face_count == face_count
       and steps.bytes == loops.padded(packed)
-      and filling(steps.bytes, 0).end == 2 * face_count - 1
-      and every at in 2 * face_count - 1..8 * steps.bytes.size { bit_at(steps.bytes, at) == 0 }
+      and loops.ends_at(steps.bytes, 2 * face_count - 1)
   }
+
+  // It accepts all such steps that keep the rule, up to half a billion of them.
+  claim if are_acceptable(loops.padded(packed), face_count) { result is not none }
 
   var bytes = copy packed
   bytes.grow_by(padding, 0)
   bit_count = 2 * face_count - 1
   var left_sizes = List<u32>(), splits = List<OpenSplit>(), growth = Growth {}
   var position: Size = 0, bits = bits_at(bytes, 0), creates: Size = 0
+  prove bytes == loops.padded(packed)
+  spec is_acceptable = are_acceptable(bytes, face_count)
   spec var open: List<Place> = []
   while position < bit_count {
     spec place = Place { bytes, at: position, creates }
@@ -94,7 +108,14 @@ pub fn PackedSteps.of(packed: [u8], face_count: Size) -> PackedSteps? {
     invariant leads_to(loop_start(bytes, open), place, growth.now, growth.least)
     invariant are_open(bytes, splits, open) and are_known(bytes, left_sizes, splits)
     invariant has_splits_before(bytes, position, left_sizes.size)
+    invariant creates <= position and if is_acceptable { all_keep_rule(bytes, open, bit_count) }
 
+    prove open[..open.size] == open
+    prove if is_acceptable {
+      place.keeps_rule() and loop_start(bytes, open).keeps_rule() and place.end() <= bit_count
+    }
+
+    prove loop_start(bytes, open).at >= 0
     stride = strides.by_bits[bits >> (64 - stride_bits)]
     proof word_is_at(bits, place)
     prove is_at(Int(bits >> (64 - stride_bits)), place)
@@ -113,6 +134,11 @@ pub fn PackedSteps.of(packed: [u8], face_count: Size) -> PackedSteps? {
       prove leads_to(loop_start(bytes, open), last_step, growth.now, growth.least)
       proof passes_step(bytes, position - 3, left_sizes.size)
       spec earlier = open
+      proof split_keeps_rule(last_step)
+      prove if is_acceptable {
+        last_step.keeps_rule() and -bit_count <= growth.least <= growth.now <= bit_count
+      }
+
       spec open = open + [last_step]
       prove every k in 0..open.size {
         loop_start(bytes, open[..k]) == loop_start(bytes, earlier[..k])
@@ -129,8 +155,6 @@ pub fn PackedSteps.of(packed: [u8], face_count: Size) -> PackedSteps? {
       prove splits[splits.size - 1].number == left_sizes.size - 1
       (growth, creates) = (Growth {}, 0)
     } else if stride.last is :end {
-      // The loop ends as a triangle, and was never smaller than one.
-      if growth.least < growth.now { return none }
       size = 3 - growth.now
       spec start = loop_start(bytes, open)
       spec last_step = Place {
@@ -141,6 +165,9 @@ pub fn PackedSteps.of(packed: [u8], face_count: Size) -> PackedSteps? {
 
       prove leads_to(start, last_step, growth.now, growth.least)
       prove last_step.keeps_rule() and last_step.size() == 3 and last_step.end() == position
+
+      // The loop ends as a triangle, and was never smaller than one.
+      if growth.least < growth.now { return none }
       prove start.keeps_rule() and start.size() == size and start.end() == position
       proof passes_step(bytes, position - 3, left_sizes.size)
       split = splits.pop() else {
@@ -155,6 +182,11 @@ pub fn PackedSteps.of(packed: [u8], face_count: Size) -> PackedSteps? {
         }
 
         return if is_whole { PackedSteps { bytes, left_sizes, face_count } } else { none }
+      }
+
+      proof split_keeps_rule(open[open.size - 1])
+      prove if is_acceptable {
+        loop_start(bytes, open[..open.size - 1]).keeps_rule() and open[open.size - 1].keeps_rule()
       }
 
       if size <= Int(split.creates_before) + 1 { return none }
@@ -176,6 +208,9 @@ pub fn PackedSteps.of(packed: [u8], face_count: Size) -> PackedSteps? {
     }
   }
 
+  prove open[..open.size] == open
+  prove if is_acceptable { loop_start(bytes, open).end() <= bit_count }
+  prove not is_acceptable
   none
 }
 

@@ -190,6 +190,7 @@ pub type Rings {
   pub readonly corners: ProofOnly<List<u32>>,
 }
   claim @corners.size == 3 * @face_count and @face_count <= max_faces
+  claim @used_vertex_count <= vertex_limit
   claim @vertex_count <= vertex_limit and every vertex in @corners { vertex < @vertex_count }
   claim @vertex_count <= @slots.size <= @long_rings.size * bucket_size
   claim every vertex, slot in @slots {

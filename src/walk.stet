@@ -9,7 +9,7 @@ part proofs/walk
 import cursor/bits { bit_at }
 import ./loops { Loop, filling, keeps_rule, step_at }
 import ./mesh { max_faces }
-import ./packed_steps { end_code, left_code, right_code, split_code }
+import ./packed_steps { PackedSteps, end_code, left_code, right_code, split_code }
 import ./peel
 import ./rings { Rings, is_ring, neighbor, vertex_limit }
 import ./sphere { has_face, renumbered_face_is_in }
@@ -24,7 +24,7 @@ pub type Walk {
 }
   claim records(@steps, @order, @corners)
     and @corners.size == 3 * @face_count
-    and @face_count <= max_faces
+    and @face_count <= 2 * vertex_limit
   claim (every vertex in @corners { vertex < @vertex_count })
     and every vertex in @order { vertex < @vertex_count }
 
@@ -38,11 +38,17 @@ pub spec fn records(steps: [u8], order: [u32], corners: [u32]) -> Bool {
     and face_count <= max_faces
     and steps.size == (2 * face_count + 6) / 8
     and loops.close_up(bytes, face_count)
-    and filling(bytes, 0).end == 2 * face_count - 1
-    and (every at in 2 * face_count - 1..8 * bytes.size { bit_at(bytes, at) == 0 })
+    and loops.ends_at(bytes, 2 * face_count - 1)
     and order.size == face_count / 2 + 2
     and order.all_distinct(vertex => vertex)
     and sphere.have_same_faces(loops.corners_of(bytes), order, corners)
+}
+
+// The round trip of the faces. `decode` accepts any steps that `encode` writes, and replays them as
+// the mesh's faces, with each vertex numbered by its place in the order.
+pub proof fn decoding_undoes(walk: Walk) {
+  claim PackedSteps.of(walk.steps, walk.face_count) is some(steps)
+    and sphere.have_same_faces(steps.corners(), walk.order, walk.corners)
 }
 
 // Returns none unless the mesh is in one part and has no handles. Euler's formula shows that it has

@@ -14,13 +14,13 @@ spec fn Place.moved(self, width: Int, creates: Int) -> Place {
 }
 
 // Whether the steps from one place to the other are on the same loop, change its size by this much,
-// and keep the rule if it's large enough.
+// and keep the rule just if it's large enough.
 spec fn leads_to(from: Place, to: Place, change: Int, least: Int) -> Bool {
   least <= 0
     and least <= change
     and from.size() + change == to.size()
     and from.end() == to.end()
-    and if from.size() + least >= 3 and to.keeps_rule() { from.keeps_rule() }
+    and from.keeps_rule() == (from.size() + least >= 3 and to.keeps_rule())
 }
 
 // The same, with no split on the way.
@@ -51,7 +51,7 @@ spec fn Stride.is_right_at(self, place: Place) -> Bool {
       and @least == 0
       and place.step() is :create
       and step_at(place.bytes, place.at + 1) is :create
-    :left_after_create => true
+    :left_after_create => not place.keeps_rule()
   }
 }
 
@@ -102,7 +102,7 @@ spec fn are_open(bytes: [u8], splits: [OpenSplit], open: [Place]) -> Bool {
 
 spec fn is_open(start: Place, split: OpenSplit, place: Place) -> Bool {
   place.bytes == start.bytes
-    and place.at < 8 * place.bytes.size
+    and 0 <= place.at < 8 * place.bytes.size
     and place.step() is :split
     and place.creates == split.creates_before
     and leads_to(start, place, split.now, split.least)
@@ -173,4 +173,54 @@ proof fn word_has_bytes(bytes: [u8], at: Int) {
   prove every i in 0..64 { Int(has_bit(word, 63 - i)) == bit_at(bytes, 8 * at + i) } by {
     prove (8 * at + i) / 8 == at + i / 8 and (8 * at + i) % 8 == i % 8
   }
+}
+
+// Whether these steps ought to be accepted, and are few enough for an `OpenSplit`.
+spec fn are_acceptable(bytes: [u8], face_count: Int) -> Bool {
+  face_count <= 1 << 29
+    and loops.close_up(bytes, face_count)
+    and loops.ends_at(bytes, 2 * face_count - 1)
+}
+
+// Whether each loop that's under way keeps the rule, and ends by this bit.
+spec fn all_keep_rule(bytes: [u8], open: [Place], limit: Int) -> Bool {
+  every depth in 0..open.size + 1 {
+    loop_start(bytes, open[..depth]).keeps_rule()
+      and loop_start(bytes, open[..depth]).end() <= limit
+  }
+}
+
+proof fn split_keeps_rule(place: Place) {
+  require place.step() is :split
+
+  spec left = place.moved(3, 0)
+  claim if place.keeps_rule() {
+    left.keeps_rule() and left.size() > place.creates + 1 and left.end() < place.end()
+  }
+
+  unfold keeps_rule(place.bytes, place.at, place.creates)
+  unfold filling(place.bytes, place.at)
+}
+
+proof fn zeros_are_shifted(word: u64, bytes: [u8], at: Int, shift: Int) {
+  require word_matches(word, bytes, at, 64),
+    0 <= shift < 64,
+    every later in at + shift..at + 64 { bit_at(bytes, later) == 0 }
+  claim word <<% shift == 0
+
+  prove every k in 0..64 { k >= 64 - shift or not has_bit(word, k) } by {
+    prove Int(has_bit(word, 63 - (63 - k))) == bit_at(bytes, at + (63 - k))
+  }
+
+  no_bits_are_left(word, shift)
+}
+
+proof fn no_bits_are_left(word: u64, shift: Int) {
+  require 0 <= shift < 64, every k in 0..64 { k >= 64 - shift or not has_bit(word, k) }
+  claim word <<% shift == 0 by bits
+}
+
+proof fn shifts_add_up(word: u64, first: Int, second: Int) {
+  require 0 <= first < 8, 0 <= second <= stride_bits
+  claim (word <<% first) <<% second == word <<% (first + second) by bits
 }
