@@ -10,7 +10,9 @@
 import crc
 import cursor
 import cursor/bits
+import ./loops
 import ./mesh { Mesh, max_faces }
+import ./packed_steps { PackedSteps }
 import ./positions
 import ./spiral { Step }
 import ./surface { Surface }
@@ -38,12 +40,26 @@ pub table Damage  | message: Str {
 }
 
 pub fn encode(surface: Surface) -> List<u8> {
+  spec face_count = surface.mesh.face_count()
+  claim result.slice(9, 9 + connectivity_size(face_count)) is some(steps)
+    and loops.ends_at(loops.padded(steps), 2 * face_count - 1)
+
   recorded = spiral.record(surface)
+  steps = checked_steps(pack(recorded.steps), surface.mesh.face_count())
   var output = header(surface.mesh.face_count())
-  output.extend(pack(recorded.steps))
+  output.extend(steps)
   positions.write(recorded.points, edit output)
   output.put_le32(crc.crc32(0, output))
   output
+}
+
+// `spiral.record` isn't proved, so what it gives is checked on every call.
+fn checked_steps(take packed: List<u8>, face_count: Size) -> List<u8> {
+  claim result.size == connectivity_size(face_count)
+    and loops.ends_at(loops.padded(result), 2 * face_count - 1)
+
+  if PackedSteps.of(packed, face_count) is none { panic("a surface's steps close up") }
+  packed
 }
 
 pub fn header(face_count: Size) -> List<u8> {
@@ -117,13 +133,18 @@ const step_starting_with: [Step; 8] = [
   :end,
 ]
 
+spec fn bit_count(steps: [Step]) -> Int { steps.sum(step => loops.width_of(step)) }
+
 // The codes of any steps that close up into F faces add up to 2F - 1 bits.
 pub fn takes_two_bits_a_face(steps: [Step]) -> ProofOnly<Bool> {
   require steps.size < max_faces
   claim result
 
   corners = spiral.replay(steps) catch _ { return proof_only(true) }
-  proof_only(steps.sum(step => code_of(step).1) == 2 * (corners.size / 3) - 1)
+  proof_only(
+    steps.sum(step => code_of(step).1) == 2 * (corners.size / 3) - 1
+      and bit_count(steps) == 2 * (corners.size / 3) - 1
+  )
 }
 
 pub fn pack(steps: [Step]) -> List<u8> {
@@ -136,9 +157,19 @@ pub fn pack(steps: [Step]) -> List<u8> {
   writer.finish()
 }
 
+spec fn are_in(packed: [u8], steps: [Step]) -> Bool {
+  every index, step in steps { step == loops.step_at(packed, bit_count(steps[..index])) }
+}
+
 fn unpack(packed: [u8], count: Size) -> List<Step> fails spiral.BadSteps {
+  // These are the steps that the bits have, one after another.
+  claim if succeeds { result.size == count and are_in(packed, result) }
+
   var steps = List<Step>(), reader = bits.reader(packed)
-  for _ in 0..count {
+  for done in 0..count {
+    invariant steps.size == done and reader.position == bit_count(steps) and are_in(packed, steps)
+
+    proof loops.step_in_word(reader.peek(), packed, reader.position)
     step = step_starting_with[reader.peek() >> 61]
     reader.skip(code_of(step).1) catch _ { fail spiral.BadSteps {} }
     steps.push(step)

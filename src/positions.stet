@@ -23,8 +23,12 @@ pub const powers_of_ten: List<Int> = List.filled_by(max_places + 1, places => 10
 pub data BadPositions {}
 
 pub fn write(points: [Point], edit output: List<u8>) {
+  claim (old output).is_prefix_of(output)
+
   start = output.size
   for places in 0..=max_places {
+    invariant output == old output
+
     if write_decimals(points, places, edit output) { return }
     output.truncate(start)
   }
@@ -37,6 +41,8 @@ pub fn write(points: [Point], edit output: List<u8>) {
 
 // Gives up, and returns false, at the first coordinate that wouldn't read back as it is.
 fn write_decimals(points: [Point], places: Places, edit output: List<u8>) -> Bool {
+  claim (old output).is_prefix_of(output)
+
   output.push(u8(places))
   unit = F64(10.pow(places))
   var last = [0; 3]
