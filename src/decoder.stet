@@ -6,6 +6,7 @@ import ./output
 import ./packed_positions { PackedPositions }
 import ./packed_steps { PackedSteps, Replay }
 import ./peel { Damage, Peel }
+import ./sphere
 
 // A file in which nothing is damaged.
 pub type Decoder {
@@ -19,14 +20,15 @@ pub type Decoder {
 
 type Contents = packed(PackedSteps, PackedPositions, section: [u8]) | unpacked(Peel)
 
-// Whether there's a position for each of the F / 2 + 2 vertices.
+// Whether the faces form a sphere, and there's a position for each of their vertices.
 spec fn Contents.is_whole(self) -> Bool {
-  if self is :packed(steps, positions, section) {
-    positions.section == section
-      and positions.vertex_count() == steps.face_count / 2 + 2
+  match self {
+    :packed(steps, positions, section) => positions.section == section
       and steps.face_count < decimal.max_numeral - 3
-  } else {
-    true
+      and sphere.is_sphere(steps.corners())
+      and every vertex in steps.corners() { vertex < positions.vertex_count() }
+    :unpacked(decoded) =>
+      decoded.surface.mesh.is_well_formed() and sphere.is_sphere(decoded.surface.mesh.corners)
   }
 }
 
@@ -64,6 +66,11 @@ const pieces_at_once = 6
 pub Decoder is output.Source {
   fn next_batch(edit self) -> output.Batch? {
     claim never panics
+
+    // It doesn't stop before the last vertex and the last face.
+    claim if result is none and @contents is :packed(steps, positions, _) {
+      @done >= positions.block_count() and @replay.is_done(steps)
+    }
 
     match @contents {
       :unpacked(decoded) => {

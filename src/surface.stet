@@ -14,6 +14,7 @@ pub type Surface {
   pub readonly twins: List<u32>,
 }
   claim @mesh.is_well_formed() and are_paired(@mesh.corners, @twins)
+  claim sphere.is_sphere(@mesh.corners)
 
 spec fn are_paired(corners: [u32], twins: [u32]) -> Bool {
   twins.size == corners.size

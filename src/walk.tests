@@ -1,4 +1,6 @@
-import ./helpers { Damage, Face, damaged, mesh_of, random_sphere, small_torus, tetrahedron }
+import ./helpers {
+  Damage, Face, damaged, mesh_of, random_sphere, renamed, small_torus, tetrahedron,
+}
 import ./mesh { Mesh, Point }
 import ./rings { Wedges }
 import ./samples
@@ -90,6 +92,16 @@ test "long rings give the same steps, and their flaws are found" (
   faces.swap(0, first % faces.size)
   expect_same(mesh_of(faces))
   expect_same(mesh_of(damaged(faces, damage, around)))
+}
+
+test "a first face that isn't one of the mesh's is refused, even at a vertex that no face uses" {
+  var wedges = Wedges.new(9)
+  expect wedges.add(mesh_of(renamed(tetrahedron, vertex => 2 * vertex)).corners)
+  rings = Rings.of([wedges]) else panic("a tetrahedron has rings")
+  expect Walk.of(rings, [0, 2, 4]) is not none
+  for face in [[u32(0), 4, 2], [0, 2, 2], [0, 1, 2], [1, 3, 5], [0, 2, 7], [0, 100, 2]] {
+    expect Walk.of(rings, face) is none
+  }
 }
 
 test "a vertex that's too high for a wedge, or for the mesh, is turned away" {
