@@ -37,7 +37,6 @@ pub inline fn numeral(number: Int) -> Numeral {
   short = digits >> (((digits ^ 0x0030_3030_3030_3030).trailing_zeros()) & 56)
   proof {
     groups_have_digits(number, digits)
-    zeros_lead(number)
     zeros_are_counted(digits, digit_count(number))
     zeros_are_dropped(digits, digit_count(number))
     digits_spell(short, number)
@@ -55,8 +54,6 @@ pub fn numerals(first: Size, count: Size) -> List<Numeral> {
   var all = List<Numeral>()
   all.reserve(count)
   while all.size < count {
-    invariant all.size <= count and every index, digits in all { spells(digits, first + index) }
-
     number = first + all.size
     if number < 1000 {
       all.push(numeral(number))
@@ -66,7 +63,6 @@ pub fn numerals(first: Size, count: Size) -> List<Numeral> {
     // Up to the next thousand, only the last three digits change.
     start = numeral(number / 1000)
     shift = start.bit_width().round_up(8)
-    proof last_three_follow(start, number)
     for done, end in middle[number % 1000..].first_items(count - all.size) {
       invariant first + all.size == number + done
         and every index, digits in all { spells(digits, first + index) }
@@ -88,7 +84,6 @@ pub inline fn store_numeral(edit out: [u8], at: Size, digits: Numeral) -> Size {
   }
 
   out.store_le64(at, digits)
-  prove out[at..at + 8] == digits.le_bytes()
   at + size_of_numeral(digits)
 }
 

@@ -98,11 +98,7 @@ pub Decoder is output.Source {
         }
 
         if @replay.is_done(steps) { return none }
-        List.filled_by(pieces_at_once, _ => {
-          invariant @replay.is_of(steps)
-
-          @replay.next_lines(steps, @piece_size)
-        })
+        List.filled_by(pieces_at_once, _ => @replay.next_lines(steps, @piece_size))
       }
     }
   }

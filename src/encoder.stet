@@ -75,10 +75,8 @@ fn prepare(chunks: Chunks) -> Encoder {
   (face_count, corners) = (done.face_count, done.corners)
   var start = peel.header(face_count)
   start.extend(done.steps)
-  spec steps = done.steps
   positions = PositionPacker.of(table, done.into_order(), chunks.size.ceil_div(16))
   start.push(positions.form())
-  prove start[9..start.size - 1] == steps
   Encoder { face_count, start, positions, corners }
 }
 

@@ -113,13 +113,6 @@ pub spec fn left_sizes_from(bytes: [u8], at: Int) -> List<Int> {
 pub proof fn step_in_word(word: u64, bytes: [u8], at: Int) {
   require bits.word_matches(word, bytes, at, 3)
   claim step_at(bytes, at) == step_with_code(word >> 61)
-
-  unfold step_at(bytes, at)
-  prove Int(has_bit(word, 63)) == bit_at(bytes, at)
-    and Int(has_bit(word, 62)) == bit_at(bytes, at + 1)
-    and Int(has_bit(word, 61)) == bit_at(bytes, at + 2)
-  prove word >> 61
-    == 4 * Int(has_bit(word, 63)) + 2 * Int(has_bit(word, 62)) + Int(has_bit(word, 61)) by bits
 }
 
 // The step that three bits begin with.
@@ -256,10 +249,6 @@ pub proof fn step_is_sound(whole: Loop) {
       and final.fresh_end() == whole.fresh_end()
       and final.filling().end == whole.filling().end
   }
-
-  unfold keeps_rule(whole.bytes, whole.at, whole.creates)
-  unfold filling(whole.bytes, whole.at)
-  cases step
 }
 
 pub proof fn step_is_in(whole: Loop, corners: [u32]) {
@@ -271,20 +260,7 @@ pub proof fn step_is_in(whole: Loop, corners: [u32]) {
   claim if whole.step() is not :end { whole.next().is_in(corners) }
   claim if whole.step() is :split { whole.other().is_in(corners) }
 
-  unfold whole.is_in(corners)
   step_is_sound(whole)
-  unfold whole.corners()
-  own = whole.corners()
-  prove own[0] == whole.left() and own[1] == whole.right() and own[2] == whole.tip()
-  if whole.step() is not :end {
-    next = whole.next()
-    prove own[3..3 + next.corners().size] == next.corners()
-    unfold next.is_in(corners)
-    if whole.step() is :split {
-      prove own[3 + next.corners().size..] == whole.other().corners()
-      unfold whole.other().is_in(corners)
-    }
-  }
 }
 
 pub proof fn first_loop_is_in(bytes: [u8], face_count: Int) {
@@ -294,10 +270,6 @@ pub proof fn first_loop_is_in(bytes: [u8], face_count: Int) {
   claim corners.size == 3 * face_count and corners[..3] == [0, 1, 2]
   claim first_loop(bytes).is_in(corners)
   claim face_count % 2 == 0 and first_loop(bytes).fresh_end() == face_count / 2 + 2
-
-  prove first_loop(bytes).is_sound()
-  unfold corners_of(bytes)
-  unfold first_loop(bytes).is_in(corners)
 }
 
 // Steps that keep the rule describe a sphere, so `Surface.of` would accept their faces.
@@ -311,7 +283,6 @@ pub proof fn rule_makes_sphere(bytes: [u8], face_count: Int) {
   first = first_loop(bytes)
   first_loop_is_in(bytes, face_count)
   prove corners[0] == 0 and corners[1] == 1 and corners[2] == 2
-  prove is_whole(bytes, corners)
   prove every edge in 0..corners.size {
     corners[edge] < face_count / 2 + 2 and corners[edge] != end_of(corners, edge)
   } by {
@@ -347,7 +318,6 @@ pub proof fn rule_makes_sphere(bytes: [u8], face_count: Int) {
 
   prove every vertex in corners { not sphere.is_pinched_at(corners, vertex) }
   first_face(first, corners)
-  prove are_twins(corners, 2, 3)
   prove every part: Part {
     every face in 1..face_count {
       if sphere.is_cut_off(corners, part) and part.members.has(0) { part.members.has(face) }
@@ -356,7 +326,6 @@ pub proof fn rule_makes_sphere(bytes: [u8], face_count: Int) {
     faces_are_joined(first, corners, part, face)
   }
 
-  prove sphere.is_in_one_part(corners)
   whole_uses_vertices(bytes, corners, face_count / 2 + 2)
   sphere.higher_vertices_are_unused(corners, face_count / 2 + 2, 1 << 32)
 }

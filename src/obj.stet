@@ -28,7 +28,6 @@ pub fn parse(input: [u8]) -> Mesh fails BadLine {
   // A face may come before its vertices, so the highest one that's named is checked at the end.
   var highest_vertex = -1, highest_line = 0
   for line in (input.strip_prefix(byte_order_mark) else input).split('\n') {
-    invariant mesh.corners.size % 3 == 0
     invariant mesh.corners.size <= 3 * max_faces and mesh.points.size <= max_vertices
     invariant every vertex in mesh.corners { vertex <= highest_vertex }
 
@@ -127,8 +126,6 @@ pub fn face_lines(corners: [u32]) -> List<u8> {
 
   var lines = ""
   for face in 0..corners.size / 3 {
-    invariant lines == face_text(corners, 0, face)
-
     (a, b, c) = (corners[3 * face], corners[3 * face + 1], corners[3 * face + 2])
     lines.add("f {Int(a) + 1} {Int(b) + 1} {Int(c) + 1}\n")
   }
@@ -158,8 +155,6 @@ pub inline fn store_face_line(edit line: [u8], a: Numeral, b: Numeral, c: Numera
   line[second] = ' '
   third = decimal.store_numeral(edit line, second + 1, c)
   line[third] = '\n'
-  prove line[..third + 1]
-    == "f " + line[2..first] + " " + line[first + 1..second] + " " + line[second + 1..third] + "\n"
   third + 1
 }
 

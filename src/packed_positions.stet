@@ -87,7 +87,6 @@ simd fn cut(bytes: [u8], vertex_count: Size, block_size: Size) -> List<Block>? {
 
   var blocks = List<Block>(), start = 1, left = vertex_count
   while start < bytes.size {
-    invariant every block in blocks { block.is_cut_from(bytes) }
     invariant blocks.sum(block => block.vertex_count) + left == vertex_count
 
     var end = min(start + block_size, bytes.size)
@@ -123,7 +122,6 @@ simd fn Travel.of(section: [u8], block: Block) -> Travel? {
 
   // A sum that wraps is far past `max_digits`, or else the one before it was.
   is_valid = each_change(bytes, (index, change) => {
-    invariant done == index and furthest >= 0
     invariant if furthest < max_digits {
       x == offset_at(bytes, index - 3)
         and y == offset_at(bytes, index - 2)
@@ -134,7 +132,6 @@ simd fn Travel.of(section: [u8], block: Block) -> Travel? {
     }
 
     prove change == change_at(bytes, index) and 0 <= index < number_count(bytes)
-    prove offset_at(bytes, index) == offset_at(bytes, index - 3) + change
     proof wrapping_shows(x, change, furthest)
     (x, y, z) = (y, z, x +% change)
     furthest |= z ^ (z >> 63)
@@ -298,8 +295,6 @@ simd fn decimal_lines(digits: [Int], scale: Int) -> List<u8> {
   var lines = List.filled(digits.size / 3 * obj.longest_point_line + obj.line_room, u8(0))
   var end: Size = 0
   for vertex in 0..digits.size / 3 {
-    invariant end <= vertex * obj.longest_point_line
-
     xyz = digits[3 * vertex..3 * vertex + 3]
     edit line = lines[end..end + obj.line_room]
     end += obj.store_point_line(edit line, xyz[0] * scale, xyz[1] * scale, xyz[2] * scale)

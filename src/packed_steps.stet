@@ -50,7 +50,6 @@ inline fn bits_at(bytes: [u8], position: Size) -> u64 {
     if loops.ends_at(bytes, position + width) { (word <<% (position & 7)) <<% width == 0 }
   } by {
     zeros_are_shifted(word, bytes, 8 * (position >> 3), (position & 7) + width)
-    shifts_add_up(word, position & 7, width)
   }
 
   word <<% (position & 7)
@@ -110,16 +109,13 @@ pub fn PackedSteps.of(packed: [u8], face_count: Size) -> PackedSteps? {
     invariant has_splits_before(bytes, position, left_sizes.size)
     invariant creates <= position and if is_acceptable { all_keep_rule(bytes, open, bit_count) }
 
-    prove open[..open.size] == open
     prove if is_acceptable {
       place.keeps_rule() and loop_start(bytes, open).keeps_rule() and place.end() <= bit_count
     }
 
-    prove loop_start(bytes, open).at >= 0
     stride = strides.by_bits[bits >> (64 - stride_bits)]
     proof word_is_at(bits, place)
     prove is_at(Int(bits >> (64 - stride_bits)), place)
-    prove stride == stride_of(Int(bits >> (64 - stride_bits)))
     prove stride.is_right_at(place)
     proof shift_matches(bits_at(bytes, position), bytes, position, 57, stride.width)
     bits = bits_at(bytes, position) <<% stride.width  // This load needn't wait for the table's.
@@ -133,16 +129,9 @@ pub fn PackedSteps.of(packed: [u8], face_count: Size) -> PackedSteps? {
       spec last_step = Place { bytes, at: position - 3, creates: creates_before }
       prove leads_to(loop_start(bytes, open), last_step, growth.now, growth.least)
       proof passes_step(bytes, position - 3, left_sizes.size)
-      spec earlier = open
       proof split_keeps_rule(last_step)
-      prove if is_acceptable {
-        last_step.keeps_rule() and -bit_count <= growth.least <= growth.now <= bit_count
-      }
 
       spec open = open + [last_step]
-      prove every k in 0..open.size {
-        loop_start(bytes, open[..k]) == loop_start(bytes, earlier[..k])
-      }
 
       splits.push(OpenSplit {
         number: u32(left_sizes.size),
@@ -152,7 +141,6 @@ pub fn PackedSteps.of(packed: [u8], face_count: Size) -> PackedSteps? {
       })
 
       left_sizes.push(0)
-      prove splits[splits.size - 1].number == left_sizes.size - 1
       (growth, creates) = (Growth {}, 0)
     } else if stride.last is :end {
       size = 3 - growth.now
@@ -163,7 +151,6 @@ pub fn PackedSteps.of(packed: [u8], face_count: Size) -> PackedSteps? {
         creates: stride.creates + if stride.width == stride.creates + 3 { creates } else { 0 },
       }
 
-      prove leads_to(start, last_step, growth.now, growth.least)
       prove last_step.keeps_rule() and last_step.size() == 3 and last_step.end() == position
 
       // The loop ends as a triangle, and was never smaller than one.
@@ -173,10 +160,6 @@ pub fn PackedSteps.of(packed: [u8], face_count: Size) -> PackedSteps? {
       split = splits.pop() else {
         is_whole = size == 3 and position == bit_count and bits == 0
         proof if is_whole {
-          prove every at in position..8 * bytes.size { bit_at(bytes, at) == 0 } by {
-            cases at < position + 45
-          }
-
           zeros_have_no_split(bytes, position)
           loops.rule_makes_sphere(bytes, face_count)
         }
@@ -192,25 +175,18 @@ pub fn PackedSteps.of(packed: [u8], face_count: Size) -> PackedSteps? {
       if size <= Int(split.creates_before) + 1 { return none }
       spec earlier = open
       spec open = open[..open.size - 1]
-      prove every k in 0..open.size + 1 {
-        loop_start(bytes, open[..k]) == loop_start(bytes, earlier[..k])
-      }
 
       proof split_closes(loop_start(bytes, open), split, earlier[open.size])
       left_sizes[split.number] = try u32.of(size)
       (growth, creates) = (Growth { now: split.now, least: split.least }, 0)
       growth.add(1 - size)  // Both loops have the tip.
     } else if stride.last is :create {
-      proof create_runs_on(place, place, 0, 0)
       creates += 1
     } else {
       return none
     }
   }
 
-  prove open[..open.size] == open
-  prove if is_acceptable { loop_start(bytes, open).end() <= bit_count }
-  prove not is_acceptable
   none
 }
 
@@ -253,8 +229,6 @@ fn stride_of(bits: Int) -> Stride {
   var stride = Stride { width: 1, change: 1, least: 0, creates: 0, last: :create }
   var growth = Growth {}, width = 0, creates: u8 = 0
   while width + 3 <= stride_bits and stride.last is :create | :plain {
-    invariant creates <= width <= stride_bits and (stride.last is :create) == (creates == width)
-    invariant growth.least <= 0 and -width <= growth.least <= growth.now <= width
     invariant if stride.last is :create {
       stride.width == 1 and stride.change == 1 and stride.least == 0
     }
@@ -279,14 +253,6 @@ fn stride_of(bits: Int) -> Stride {
     }
 
     if code < split_code {
-      prove every place: Place {
-        if is_at(bits, place) {
-          runs_to(place, place.after(width + 1, creates + 1), growth.now + 1, growth.least)
-        }
-      } by {
-        create_runs_on(place, place.after(width, creates), growth.now, growth.least)
-      }
-
       growth.add(1)
       (width, creates) = (width + 1, creates + 1)
       continue
@@ -522,18 +488,7 @@ fn Replay.make_room(edit self, more: Size) {
     floor = if index > 0 { Int(@waiting_loops[index - 1].1) } else { 0 }
     (start, stop) = @waiting_loops[index]
     if start - floor > stop - start {
-      spec earlier = @rim
-      prove every k in 0..index { @waiting_loops[k].1 <= floor }
       @rim.copy_items(start, floor, stop - start)
-      prove every at in 0..@rim.size {
-        @rim[at]
-          == if floor <= at < floor + stop - start {
-            earlier[at - floor + start]
-          } else {
-            earlier[at]
-          }
-      }
-
       @waiting_loops[index] = (u32(floor), u32(floor + stop - start))
     }
   }

@@ -39,8 +39,6 @@ pub fn VertexTable.of(take parts: List<Vertices>) -> VertexTable? {
 
   var starts: List<Size> = [0], nearest_parts = List<u32>()
   for number, part in parts {
-    invariant are_starts(parts[..number], starts) and are_signposts(starts, nearest_parts)
-
     end = starts[number] + part.count()
     if end > max_vertices { return none }
     starts.push(end)
@@ -64,11 +62,7 @@ inline fn VertexTable.find(self, vertex: u32) -> (Int, Int) {
   claim 0 <= result.0 < @parts.size and 0 <= result.1 < @parts[result.0].count()
 
   var part = Int(@nearest_parts[vertex / signpost_gap])
-  while vertex >= @starts[part + 1] {
-    invariant 0 <= part < @parts.size and @starts[part] <= vertex
-
-    part += 1
-  }
+  while vertex >= @starts[part + 1] { part += 1 }
 
   (part, vertex - @starts[part])
 }
@@ -153,8 +147,6 @@ fn all_fit(table: VertexTable, vertices: [u32], places: Places) -> Bool {
   claim if result { table.fits(vertices, places) }
 
   for first in 0..vertices.size by 256 {
-    invariant table.fits(vertices.first_items(first), places)
-
     points = vertices[first..].first_items(256).map(vertex => table.point(vertex))
     if not points.all(point => fits(point, places)) { return false }
   }
@@ -220,13 +212,9 @@ simd fn packed_shorts(shorts: [Short]) -> List<u8> {
 
   var bytes = List.filled(5 * shorts.size + 8, u8(0)), end: Size = 0, varints = [u64(0); 256]
   for first in 3..shorts.size by varints.size {
-    invariant end <= 5 * min(first, shorts.size)
-
     now = shorts[first..].first_items(varints.size)
     before = shorts[first - 3..first - 3 + now.size]
     for index in 0..now.size {
-      invariant every varint in varints { varint >> 56 <= 5 }
-
       change = millionths_in(now[index]) - millionths_in(before[index])
       varints[index] = varint_of(u64.wrap((change << 1) ^ (change >> 63)))
     }

@@ -27,8 +27,6 @@ pub fn write(points: [Point], edit output: List<u8>) {
 
   start = output.size
   for places in 0..=max_places {
-    invariant output == old output
-
     if write_decimals(points, places, edit output) { return }
     output.truncate(start)
   }

@@ -76,22 +76,14 @@ pub simd fn Wedges.add(edit self, corners: [u32]) -> Bool {
   proof sphere.faces_add_up(@corners, corners)
   @corners = proof_only(@corners + corners)
   while @buckets.ends.size * bucket_size < @vertex_count {
-    invariant @buckets.hold(@corners, -1)
-
     @buckets.add_bucket(@corners, min(usual_arena_size, 6 * @most_vertices))
   }
 
   for face in 0..corners.size / 3 {
-    invariant @buckets.hold(@corners, -1) and @buckets.ends.size * bucket_size >= @vertex_count
-
     abc = corners[3 * face..3 * face + 3]
     for side in 0..3 {
-      invariant @buckets.hold(@corners, -1) and @buckets.ends.size * bucket_size >= @vertex_count
-
       (vertex, before, after) = (abc[side], abc[(side + 2) % 3], abc[(side + 1) % 3])
       proof sphere.edge_is_in_face(corners, 3 * face + (side + 2) % 3)
-      prove has_face(corners, before, vertex, after) by { cases side }
-      prove has_face(@corners, before, vertex, after)
       proof wedge_has_its_parts(vertex, before, after)
       @buckets.add(@corners, vertex / bucket_size, wedge(vertex, before, after))
     }
@@ -112,8 +104,6 @@ inline fn Buckets.add(edit self, corners: ProofOnly<List<u32>>, bucket: Int, wed
   arena[end] = wedge
   arena.prefetch(end + 16)
   @ends[bucket] = end + 1
-  prove every other in 0..@ends.size { @has_corners(corners, other) } by { cases other == bucket }
-  prove @hold(corners, if (end + 1) % block_size == 0 { bucket } else { -1 })
   if (end + 1) % block_size == 0 { @add_block(corners, bucket) }
 }
 
@@ -158,12 +148,7 @@ fn blocks_of(parts: [Buckets], corners: ProofOnly<List<u32>>, bucket: Int) -> Li
     }
 
     starts = part.blocks.get(bucket) else continue
-    prove part.has_corners(corners, bucket)
     for start in starts {
-      invariant every block in blocks {
-        every wedge in block { is_corner(corners, bucket, wedge) }
-      }
-
       blocks.push(
         part.arenas[bucket / range_size][start..min(start + block_size, part.ends[bucket])]
       )
@@ -238,8 +223,6 @@ pub fn Rings.of(take wedges: List<Wedges>) -> Rings? {
       and keep_corners(parts, so_far, 0)
     invariant 0 <= vertex_count <= vertex_limit and every vertex in so_far { vertex < vertex_count }
 
-    prove given[..index + 1][..index] == given[..index]
-    prove corners_in(given[..index + 1]) == so_far + part.corners
     proof sphere.faces_add_up(so_far, part.corners)
     prove keep_corners(parts, so_far + part.corners, 0)
       and keep_corners([part.buckets], so_far + part.corners, 0)
@@ -253,45 +236,25 @@ pub fn Rings.of(take wedges: List<Wedges>) -> Rings? {
   var slots = List.filled(vertex_count.round_up(lanes), [u32(0); slot_size])
   var long_rings = List<List<u32>>(), used_vertex_count = 0
   for range in 0..slots.size.ceil_div(range_size * bucket_size) {
-    invariant keep_corners(parts, corners, range * range_size)
     invariant long_rings.size == min(range * range_size, slots.size.ceil_div(bucket_size))
     invariant 0 <= used_vertex_count <= long_rings.size * bucket_size
-    invariant every vertex in 0..min(range * range_size * bucket_size, slots.size) {
-      is_slot(corners, vertex, slots[vertex], long_rings[vertex / bucket_size])
-    }
 
     var buckets =
       fill_range(parts, corners, range, edit slots.chunk_up_to(range, range_size * bucket_size))
     if buckets.any(bucket => bucket.is_flawed) { return none }
 
     for index in 0..parts.size {
-      invariant keep_corners(parts, corners, (range + 1) * range_size)
-
       edit part = parts[index]
       if range < part.arenas.size { _ = part.arenas[range].take() }
     }
 
     spec (filled, earlier) = (buckets, long_rings)
     for number, bucket in take buckets {
-      invariant 0 <= used_vertex_count <= long_rings.size * bucket_size
       invariant long_rings.size == earlier.size + number and long_rings[..earlier.size] == earlier
       invariant every k in 0..number { long_rings[earlier.size + k] == filled[k].long_rings }
 
       used_vertex_count += bucket.used_vertex_count
       long_rings.push(take bucket.long_rings)
-    }
-
-    spec first = range * range_size * bucket_size
-    prove every vertex in first..min(first + range_size * bucket_size, slots.size) {
-      is_slot(corners, vertex, slots[vertex], long_rings[vertex / bucket_size])
-    } by {
-      prove long_rings[vertex / bucket_size] == filled[(vertex - first) / bucket_size].long_rings
-      prove is_slot(
-        corners,
-        vertex,
-        slots.chunk_up_to(range, range_size * bucket_size)[vertex - first],
-        filled[(vertex - first) / bucket_size].long_rings,
-      )
     }
   }
 
@@ -316,8 +279,6 @@ fn fill_range(
 
   var buckets = List.filled(slots.size.ceil_div(bucket_size), Bucket {})
   parallel.each_index(buckets.size, number => {
-    invariant are_slots(site, slots, buckets, min(number * bucket_size, slots.size))
-
     buckets[number] = Bucket.of(
       parts,
       corners,
@@ -375,17 +336,14 @@ simd fn Fans.of(site: ProofOnly<Site>, blocks: [[Wedge]], size: Size) -> Fans fa
   var extras = List<(Wedge, u32)>(), total = 0
   for number, block in blocks {
     invariant are_grouped(site, counts, groups) and are_chained(site, counts, extras, last_extras)
-    invariant extras.size <= total <= u32.max_value() and every count in counts { count <= total }
 
     if total + block.size > u32.max_value() { fail NotARing {} }
     following = blocks[min(number + 1, blocks.size - 1)]
     for index, wedge in block {
-      invariant are_grouped(site, counts, groups) and are_chained(site, counts, extras, last_extras)
       invariant extras.size <= total + index and every count in counts { count <= total + index }
 
       following.prefetch(index)
       place = place_of(wedge)
-      prove place < size and site.has(place, wedge)
       count = counts[place]
       if count < slot_size {
         groups[place / lanes][Int(count) * lanes + place % lanes] = wedge
@@ -432,14 +390,11 @@ inline fn Fans.gather(self, site: ProofOnly<Site>, place: Int, edit fan: List<We
 
   fan.clear()
   for row in 0..slot_size {
-    invariant fan.size == row and every wedge in fan { site.has(place, wedge) }
-
     fan.push(@groups[place / lanes][row * lanes + place % lanes])
   }
 
   var extra = @last_extras[place]
   for done in slot_size..Int(@counts[place]) {
-    invariant fan.size == done and every wedge in fan { site.has(place, wedge) }
     invariant is_chain(site, @extras, place, extra, Int(@counts[place]) - done)
 
     fan.push(@extras[extra].0)
@@ -474,11 +429,6 @@ simd fn make_rings(site: ProofOnly<Site>, blocks: [[Wedge]], edit slots: [Slot])
         or is_slot(site.corners, site.first + place, slots[place], long_rings)
     } by {
       lane = Lane { group, count: counts[place - first], index: place - first }
-      prove place / lanes == number and place % lanes == lane.index
-      prove lane.fills(slots[first..first + lanes][place - first])
-      prove every row in 0..min(Int(lane.count), slot_size) {
-        site.has(place, group[row * lanes + lane.index])
-      }
 
       lane_is_slot(lane, site.corners, site.first + place, slots[place], long_rings)
     }
@@ -497,17 +447,9 @@ simd fn make_rings(site: ProofOnly<Site>, blocks: [[Wedge]], edit slots: [Slot])
       lane = masks.first_set_bit(long)
       fans.gather(site, first + lane, edit fan)
       if long_rings.size + fan.size > u32.max_value() { fail NotARing {} }
-      spec earlier = long_rings
       slot: Slot = [0, u32(long_rings.size), counts[lane], 0, 0, 0, 0, 0]
       add_long_ring(site, proof_only(first + lane), fan, edit long_rings)
-      prove every place in 0..first + lanes {
-        has_bit(long, place - first)
-          or is_slot(site.corners, site.first + place, slots[place], long_rings)
-      } by {
-        slot_stays(site.corners, site.first + place, slots[place], earlier, long_rings)
-      }
 
-      prove is_slot(site.corners, site.first + first + lane, slot, long_rings)
       slots[first + lane] = slot
       long = masks.clear_first_set_bit(long)
     }
@@ -565,10 +507,6 @@ inline fn fill_slots(group: Group, counts: [u32], edit slots: [Slot]) -> Bool {
 
     current = following
     for lane in 0..lanes {
-      invariant every each in 0..lanes {
-        lane_of(group, counts, each).neighbor(periods[each]) == befores[0][each]
-      }
-
       is_back = (periods[lane] == 0) & (current[lane] == befores[0][lane])
       periods[lane] = if is_back { u32(step + 1) } else { periods[lane] }
     }
@@ -602,13 +540,6 @@ inline fn split_wedges(group: Group, counts: [u32]) -> (Rows, Rows) {
 
   var befores = [[u32(0); lanes]; slot_size], afters = [[u32(0); lanes]; slot_size]
   for row in 0..slot_size {
-    invariant every done in 0..row {
-      every lane in 0..lanes {
-        befores[done][lane] == lane_of(group, counts, lane).before(done)
-          and afters[done][lane] == lane_of(group, counts, lane).after(done)
-      }
-    }
-
     for lane in 0..lanes { befores[row][lane] = before_in(group[row * lanes + lane]) }
     for lane in 0..lanes { afters[row][lane] = after_in(group[row * lanes + lane]) }
     for lane in 0..lanes {
@@ -635,21 +566,12 @@ inline fn add_long_ring(
 
   if fan.size > lanes {
     afters = Map.of(fan, wedge => (before_in(wedge), after_in(wedge)))
-    prove every before, after in afters {
-      after < vertex_limit and has_face(site.corners, before, site.first + place, after)
-    }
 
     return go_around(site, place, fan, before => afters.get(before), edit rings)
   }
 
   var befores = [no_wedge; lanes]
-  for lane, wedge in fan {
-    invariant every each in 0..lanes {
-      befores[each] == if each < lane { before_in(fan[each]) } else { no_wedge }
-    }
-
-    befores[lane] = before_in(wedge)
-  }
+  for lane, wedge in fan { befores[lane] = before_in(wedge) }
 
   go_around(site, place, fan, before => {
     found = masks.bitmask_x16(lane => befores[lane] == before)

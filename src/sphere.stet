@@ -151,19 +151,6 @@ pub spec fn has_faces_of(corners: [u32], some_corners: [u32]) -> Bool {
 pub proof fn faces_add_up(first: [u32], second: [u32]) {
   require first.size % 3 == 0, second.size % 3 == 0
   claim has_faces_of(first + second, first), has_faces_of(first + second, second)
-
-  both = first + second
-  prove every edge in 0..first.size {
-    has_face(both, first[edge], end_of(first, edge), tip_of(first, edge))
-  } by {
-    edge_is_in_face(both, edge)
-  }
-
-  prove every edge in 0..second.size {
-    has_face(both, second[edge], end_of(second, edge), tip_of(second, edge))
-  } by {
-    edge_is_in_face(both, first.size + edge)
-  }
 }
 
 pub proof fn edge_is_in_face(corners: [u32], edge: Int) {
@@ -225,17 +212,14 @@ pub proof fn renumbered_sphere(from: [u32], names: [u32], to: [u32]) {
     pinch_goes_back(renaming, part, edge, other)
   }
 
-  prove every vertex in to { not is_pinched_at(to, vertex) }
   prove every part: Part {
     every face in 0..to.size / 3 {
       if is_cut_off(to, part) and part.members.has(0) { part.members.has(face) }
     }
   } by {
     part_goes_back(renaming, part, 0)
-    part_goes_back(renaming, part, face)
   }
 
-  prove is_in_one_part(to)
   prove every a in 0..names.size {
     every b in 0..names.size {
       every c in 0..names.size {

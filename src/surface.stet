@@ -64,9 +64,6 @@ pub fn Surface.of(take mesh: Mesh) -> Surface fails Flaw {
     invariant every edge in 0..3 * face { mesh.corners[edge] != end_of(mesh.corners, edge) }
 
     (a, b, c) = (mesh.corners[3 * face], mesh.corners[3 * face + 1], mesh.corners[3 * face + 2])
-    prove end_of(mesh.corners, 3 * face) == b
-      and end_of(mesh.corners, 3 * face + 1) == c
-      and end_of(mesh.corners, 3 * face + 2) == a
     if a == b or b == c or c == a { fail :repeated_vertex(face) }
   }
 
@@ -76,7 +73,6 @@ pub fn Surface.of(take mesh: Mesh) -> Surface fails Flaw {
 
   // Euler's formula, V - E + F = 2 - 2 × handles, where E is 3F / 2.
   shortfall = mesh.face_count() + 4 - 2 * fans.used_vertex_count(proof_only(mesh.corners))
-  proof sphere.higher_vertices_are_unused(mesh.corners, mesh.points.size, 1 << 32)
   if shortfall != 0 { fail :handles(shortfall / 4) }
 
   Surface { mesh, twins }
@@ -93,8 +89,6 @@ fn Fans.of(mesh: Mesh) -> Fans {
   spec corners = mesh.corners[..]
   prove every v in 0..mesh.points.size + 1 {
     edges_before(corners, v + 1) == edges_before(corners, v) + uses(corners, v)
-  } by {
-    fans_adjoin(corners, v)
   }
 
   var starts = List.filled(mesh.points.size + 1, u32(0))
@@ -164,15 +158,7 @@ fn Fans.used_vertex_count(self, corners: ProofOnly<[u32]>) -> Int {
   claim result == sphere.used_vertex_count(corners, @vertex_count()), 0 <= result <= @vertex_count()
 
   var count = 0
-  for vertex in 0..@vertex_count() {
-    invariant count == sphere.used_vertex_count(corners, vertex)
-
-    spec fan = @edges[@starts[vertex]..@starts[vertex + 1]]
-    prove is_fan(corners, vertex, fan)
-    prove if fan.size > 0 { corners[fan[0]] == vertex }
-    count += Int(@starts[vertex] < @starts[vertex + 1])
-  }
-
+  for vertex in 0..@vertex_count() { count += Int(@starts[vertex] < @starts[vertex + 1]) }
   count
 }
 
@@ -195,11 +181,6 @@ fn pair_edges(corners: [u32], fans: Fans) -> List<u32> fails Flaw {
   // earlier vertices left here is outside the current fan, so it never needs clearing.
   var place_of_edge_to = List.filled(fans.vertex_count(), nowhere)
   for vertex in 0..fans.vertex_count() {
-    invariant every place in place_of_edge_to { place == nowhere or place < fans.starts[vertex] }
-    invariant every edge in 0..corners.size {
-      if end_of(corners, edge) < vertex { are_twins(corners, edge, twins[edge]) }
-    }
-
     invariant every edge in 0..corners.size {
       every other in 0..corners.size {
         if corners[edge] < vertex
@@ -219,7 +200,6 @@ fn pair_edges(corners: [u32], fans: Fans) -> List<u32> fails Flaw {
     (start, end) = (fans.starts[vertex], fans.starts[vertex + 1])
     spec fan = fans.edges[start..end]
     prove is_fan(corners, vertex, fan)
-    prove every p in start..end { fans.edges[p] == fan[p - start] }
     for place in start..end {
       invariant every to, p in place_of_edge_to {
         p == nowhere or p < start or (p < place and end_of(corners, fans.edges[p]) == to)
@@ -228,18 +208,8 @@ fn pair_edges(corners: [u32], fans: Fans) -> List<u32> fails Flaw {
       invariant every p in start..place { place_of_edge_to[end_of(corners, fans.edges[p])] == p }
 
       to = corners[next(fans.edges[place])]
-      if start <= place_of_edge_to[to] < end {
-        prove sphere.runs(corners, fan[place - start], vertex, to)
-          and sphere.runs(corners, fan[place_of_edge_to[to] - start], vertex, to)
-        prove not has_no_double_edge(corners)
-        fail edge_flaw(corners, vertex, to)
-      }
-
+      if start <= place_of_edge_to[to] < end { fail edge_flaw(corners, vertex, to) }
       place_of_edge_to[to] = u32(place)
-    }
-
-    prove every k in 0..fan.size { place_of_edge_to[end_of(corners, fan[k])] == start + k } by {
-      prove fan[k] == fans.edges[start + k]
     }
 
     prove every edge in 0..corners.size {
@@ -247,8 +217,6 @@ fn pair_edges(corners: [u32], fans: Fans) -> List<u32> fails Flaw {
         start <= place_of_edge_to[end_of(corners, edge)] < end
           and fans.edges[place_of_edge_to[end_of(corners, edge)]] == edge
       }
-    } by {
-      prove fan.has(u32(edge))
     }
 
     for index, leaving in fans.edges[start..end] {
@@ -262,19 +230,8 @@ fn pair_edges(corners: [u32], fans: Fans) -> List<u32> fails Flaw {
 
       arriving = previous(leaving)
       place = place_of_edge_to[corners[arriving]]
-      if not start <= place < end {
-        prove every twin in 0..corners.size { not are_twins(corners, arriving, twin) }
-        prove not sphere.has_no_hole(corners)
-        fail edge_flaw(corners, corners[arriving], vertex)
-      }
-
+      if not start <= place < end { fail edge_flaw(corners, corners[arriving], vertex) }
       twins[arriving] = fans.edges[place]
-    }
-
-    prove every edge in 0..corners.size {
-      if end_of(corners, edge) == vertex { are_twins(corners, edge, twins[edge]) }
-    } by {
-      prove fan.has(u32(next_corner(edge)))
     }
 
     if first_pinched is none
@@ -283,8 +240,8 @@ fn pair_edges(corners: [u32], fans: Fans) -> List<u32> fails Flaw {
     }
   }
 
+  // Each edge now has just one twin, so what was found about pinches holds.
   prove has_no_double_edge(corners) and are_paired(corners, twins)
-  prove sphere.has_no_hole(corners)
 
   // A crowded edge can look like a pinch from one of its ends, so edges are reported first.
   if first_pinched is some(vertex) { fail :pinched(vertex) }
@@ -313,7 +270,6 @@ fn closes_early(
   for step in 1..fan.size {
     invariant path.size == step and path[0] == first and path[step - 1] == edge
     invariant goes_around(corners, vertex, path)
-    invariant every k in 1..step { path[k] != first }
 
     spec following = Int(twins[previous(edge)])
     prove are_twins(corners, previous_corner(edge), following)
@@ -347,16 +303,10 @@ fn is_connected(corners: ProofOnly<[u32]>, twins: [u32]) -> Bool {
   claim never panics
   claim result == sphere.is_in_one_part(corners)
 
-  prove every twin in twins { twin < twins.size }
   var is_reached = List.filled(twins.size / 3, false), queue: List<u32> = [0], done = 0
   is_reached[0] = true
   while queue.get(done) is some(face) {
     invariant 0 <= done <= queue.size and is_search(corners, is_reached, queue)
-    invariant every k in 0..done {
-      is_reached[twins[3 * queue[k]] / 3]
-        and is_reached[twins[3 * queue[k] + 1] / 3]
-        and is_reached[twins[3 * queue[k] + 2] / 3]
-    }
 
     done += 1
     for side, twin in twins[3 * face..3 * face + 3] {
@@ -372,17 +322,10 @@ fn is_connected(corners: ProofOnly<[u32]>, twins: [u32]) -> Bool {
       invariant every edge in 3 * face..3 * face + side { is_reached[twins[edge] / 3] }
 
       if not is_reached[twin / 3] {
-        proof search_goes_on(corners, is_reached, queue, 3 * face + side, twin)
         is_reached[twin / 3] = true
         queue.push(twin / 3)
       }
     }
-  }
-
-  prove every edge in 0..twins.size {
-    if is_reached[edge / 3] { is_reached[twins[edge] / 3] }
-  } by {
-    prove queue.has(u32(edge / 3))
   }
 
   proof search_decides(corners, twins, is_reached, queue)

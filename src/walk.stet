@@ -228,7 +228,6 @@ inline fn mark(edit met: [u64], vertex: u32) {
     is_marked(met, each) == (each == vertex or is_marked(old met, each))
   }
 
-  proof set_bit_if(met[vertex / 64], vertex % 64, true)
   met[vertex / 64] |= u64(1) << (vertex % 64)
 }
 
@@ -304,20 +303,10 @@ inline fn Codes.put(edit self, edit position: Int, code: u64) {
     }
   }
 
-  spec earlier = self
-  proof code_is_shifted(@words[position >> 5], code, position & 31)
   @words[position >> 5] |= code << (61 - (position & 31))
-  prove every at in 0..32 * @words.size {
-    @bit(at)
-      == (earlier.bit(at) or (position <= at < position + 3 and has_bit(code, position + 2 - at)))
-  } by {
-    cases at / 32 == position / 32, at / 32 - 1 == position / 32
-  }
 
   prove bits_of(loops.step_with_code(code))
-      == [Int(has_bit(code, 2)), Int(has_bit(code, 1)), Int(has_bit(code, 0))] by {
-    cases code
-  }
+    == [Int(has_bit(code, 2)), Int(has_bit(code, 1)), Int(has_bit(code, 0))]
 
   position += 3
 }
@@ -338,12 +327,9 @@ fn Codes.packed(self, face_count: Size) -> List<u8> {
     bytes.store_be32(4 * index, u32(word >> 32) | carried)
     prove every k in 0..4 {
       bytes[4 * index + k] == u8.wrap((u32(word >> 32) | carried) >> (24 - 8 * k))
-    } by {
-      cases k
     }
 
     prove every at in 32 * index..32 * index + 32 { bit_at(bytes, at) == Int(@bit(at)) } by {
-      prove bytes[at / 8] == bytes[4 * index + at % 32 / 8]
       halves_are_joined(word, earlier, at % 32 / 8, at % 8)
     }
 

@@ -38,12 +38,7 @@ proof fn text_is_padded(number: Int) {
   decreases number
   claim signed_decimal(number) == padded(number)[8 - digit_count(number)..]
 
-  if number >= 10 {
-    text_is_padded(number / 10)
-    prove signed_decimal(number) == signed_decimal(number / 10) + [digit(number)]
-    prove digit_count(number) == digit_count(number / 10) + 1
-    prove padded(number)[..7] == padded(number / 10)[1..]
-  }
+  if number >= 10 { text_is_padded(number / 10) }
 }
 
 proof fn middle_has_digits(number: Int) {
@@ -69,17 +64,14 @@ proof fn digits_spell(word: u64, number: Int) {
 
   text_is_padded(number)
   count = digit_count(number)
-  prove byte_of(word, count - 1) >= 48 and every index in count..8 { byte_of(word, index) == 0 }
   size_shows(word, count)
-  prove every index in 0..8 { word.le_bytes()[index] == byte_of(word, index) } by { cases index }
-  unfold spells(word, number)
 }
 
 proof fn size_shows(word: u64, count: Int) {
   require 1 <= count <= 8,
     byte_of(word, count - 1) >= 48,
     every index in count..8 { byte_of(word, index) == 0 }
-  claim size_of_numeral(word) == count by { cases count }
+  claim size_of_numeral(word) == count
 }
 
 proof fn groups_have_digits(number: Int, word: u64) {
@@ -123,18 +115,6 @@ proof fn zeros_are_dropped(word: u64, count: Int) {
   claim every index in 0..8 {
     byte_of(word >> (64 - 8 * count), index)
       == if index < count { byte_of(word, 8 - count + index) } else { 0 }
-  } by {
-    cases count, index
-  }
-}
-
-proof fn zeros_lead(number: Int) {
-  require 0 <= number <= max_numeral
-
-  spec count = digit_count(number)
-  claim every index in 0..8 - count { padded(number)[index] == 48 } by { cases index }
-  claim padded(number)[7] != 0 and (count == 1 or padded(number)[8 - count] != 48) by {
-    cases count
   }
 }
 
@@ -148,8 +128,6 @@ proof fn last_three_follow(start: u64, number: Int) {
   digits_spell(start, number / 1000)
   middle_has_digits(number % 1000)
   groups_are_padded(number)
-  prove digit_count(number) == count + 3
-  prove padded(number)[..5] == padded(number / 1000)[3..]
   word = start | (u64(middle[number % 1000]) <<% (8 * count))
   bytes_join(
     start,
@@ -160,7 +138,6 @@ proof fn last_three_follow(start: u64, number: Int) {
     word,
   )
   prove has_digits(word, number)
-  digits_spell(word, number)
 }
 
 proof fn bytes_join(start: u64, count: Int, a: u8, b: u8, c: u8, word: u64) {

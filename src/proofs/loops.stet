@@ -44,8 +44,6 @@ proof fn first_face(whole: Loop, corners: [u32]) {
   claim whole.has(left) and whole.has(right) and whole.has(tip)
 
   step_is_in(whole, corners)
-  step_is_sound(whole)
-  cases whole.step()
 }
 
 proof fn later_edge(whole: Loop, corners: [u32], edge: Int) {
@@ -76,11 +74,9 @@ proof fn vertex_passes_on(whole: Loop, vertex: u32) {
   } by {
     if whole.next_has(index) { prove whole.next().rim[index - whole.dropped()] == vertex }
     if whole.other_has(index) { prove whole.other().rim[index] == vertex }
-    cases whole.step()
   }
 
   step_is_sound(whole)
-  cases whole.step()
 }
 
 proof fn edge_is_inside(whole: Loop, corners: [u32], edge: Int) {
@@ -90,7 +86,6 @@ proof fn edge_is_inside(whole: Loop, corners: [u32], edge: Int) {
   claim whole.has(corners[edge]) and whole.has(end_of(corners, edge))
 
   step_is_in(whole, corners)
-  first_face(whole, corners)
   if edge >= 3 * whole.face + 3 {
     later_edge(whole, corners, edge)
     edge_is_inside(whole.owner(edge), corners, edge)
@@ -116,21 +111,13 @@ proof fn taken_edge_is_avoided(whole: Loop, corners: [u32], edge: Int, from: Int
   decreases whole.filling().faces
   claim if whole.is_taken(from, to) { not runs(corners, edge, whole.rim[from], whole.rim[to]) }
 
-  step_is_in(whole, corners)
   step_is_sound(whole)
-  if edge < 3 * whole.face + 3 {
-    first_face(whole, corners)
-    cases whole.step()
-  } else if runs(corners, edge, whole.rim[from], whole.rim[to]) {
+  if edge >= 3 * whole.face + 3 and runs(corners, edge, whole.rim[from], whole.rim[to]) {
     owner = whole.owner(edge)
     later_edge(whole, corners, edge)
     edge_is_inside(owner, corners, edge)
-    vertex_passes_on(whole, whole.rim[from])
     vertex_passes_on(whole, whole.rim[to])
     dropped = if owner.face == whole.face + 1 { whole.dropped() } else { 0 }
-    prove 0 <= from - dropped < owner.rim.size and 0 <= to - dropped < owner.rim.size
-    prove owner.rim[from - dropped] == whole.rim[from] and owner.rim[to - dropped] == whole.rim[to]
-    prove if whole.is_taken(from, to) { owner.is_taken(from - dropped, to - dropped) }
     taken_edge_is_avoided(owner, corners, edge, from - dropped, to - dropped)
   }
 }
@@ -143,7 +130,6 @@ proof fn first_face_is_not_repeated(whole: Loop, corners: [u32], edge: Int) {
 
   step_is_in(whole, corners)
   step_is_sound(whole)
-  later_edge(whole, corners, edge)
   owner = whole.owner(edge)
   last = owner.rim.size - 1
   taken_edge_is_avoided(owner, corners, edge, 0, last)
@@ -154,7 +140,6 @@ proof fn first_face_is_not_repeated(whole: Loop, corners: [u32], edge: Int) {
     edge_is_inside(owner, corners, edge)
     vertex_passes_on(whole, whole.rim[0])
     vertex_passes_on(whole, whole.rim[whole.rim.size - 1])
-    cases whole.step()
   }
 }
 
@@ -168,19 +153,14 @@ proof fn edges_differ(whole: Loop, corners: [u32], edge: Int, later: Int) {
 
   step_is_in(whole, corners)
   if edge < 3 * whole.face + 3 {
-    first_face(whole, corners)
     if later >= 3 * whole.face + 3 { first_face_is_not_repeated(whole, corners, later) }
   } else {
-    later_edge(whole, corners, edge)
     later_edge(whole, corners, later)
     if whole.owner(edge).face == whole.owner(later).face {
-      step_is_sound(whole)
       edges_differ(whole.owner(edge), corners, edge, later)
     } else {
       edge_is_inside(whole.owner(edge), corners, edge)
       edge_is_inside(whole.owner(later), corners, later)
-      vertex_passes_on(whole, corners[edge])
-      vertex_passes_on(whole, end_of(corners, edge))
     }
   }
 }
@@ -191,14 +171,11 @@ proof fn rim_is_covered(whole: Loop, corners: [u32], index: Int) {
   claim has_edge(corners, whole.rim[index], whole.following(index))
 
   step_is_in(whole, corners)
-  step_is_sound(whole)
-  first_face(whole, corners)
   if whole.next_has(index) {
     rim_is_covered(whole.next(), corners, index - whole.dropped())
   }
 
   if whole.other_has(index) { rim_is_covered(whole.other(), corners, index) }
-  cases whole.step()
 }
 
 // Whether there's a face outside each edge of the rim.
@@ -216,7 +193,6 @@ proof fn backing_passes_on(whole: Loop, corners: [u32]) {
   first_face(whole, corners)
   prove has_edge(corners, whole.right(), whole.tip())
     and has_edge(corners, whole.tip(), whole.left())
-  cases whole.step()
 }
 
 proof fn edge_has_twin(whole: Loop, corners: [u32], edge: Int) {
@@ -227,19 +203,13 @@ proof fn edge_has_twin(whole: Loop, corners: [u32], edge: Int) {
   step_is_in(whole, corners)
   step_is_sound(whole)
   if edge >= 3 * whole.face + 3 {
-    later_edge(whole, corners, edge)
     backing_passes_on(whole, corners)
     edge_has_twin(whole.owner(edge), corners, edge)
   } else {
-    first_face(whole, corners)
     (next, last) = (whole.next(), whole.rim.size - 1)
-    prove has_edge(corners, whole.following(0), whole.rim[0])
-    prove has_edge(corners, whole.following(last - 1), whole.rim[last - 1])
-    prove has_edge(corners, whole.following(last), whole.rim[last])
     if whole.step() is not :end { rim_is_covered(next, corners, next.rim.size - 1) }
     if whole.step() is :create { rim_is_covered(next, corners, last) }
     if whole.step() is :split { rim_is_covered(whole.other(), corners, whole.middle()) }
-    cases whole.step()
   }
 }
 
@@ -252,14 +222,11 @@ proof fn sides_are_joined(whole: Loop, corners: [u32], part: Part, index: Int) {
   claim part.members.has(whole.following(index)) == part.members.has(whole.preceding(index))
 
   step_is_in(whole, corners)
-  step_is_sound(whole)
-  first_face(whole, corners)
   if whole.next_has(index) {
     sides_are_joined(whole.next(), corners, part, index - whole.dropped())
   }
 
   if whole.other_has(index) { sides_are_joined(whole.other(), corners, part, index) }
-  cases whole.step()
 }
 
 proof fn fan_is_joined(whole: Loop, corners: [u32], part: Part, index: Int, edge: Int) {
@@ -286,10 +253,7 @@ proof fn fan_is_joined(whole: Loop, corners: [u32], part: Part, index: Int, edge
     dropped = if owner.face == whole.face + 1 { whole.dropped() } else { 0 }
     prove 0 <= index - dropped < owner.rim.size and owner.rim[index - dropped] == whole.rim[index]
     fan_is_joined(owner, corners, part, index - dropped, edge)
-    sides_are_joined(owner, corners, part, index - dropped)
   }
-
-  cases whole.step()
 }
 
 proof fn inner_vertex_is_not_pinched(
@@ -310,16 +274,11 @@ proof fn inner_vertex_is_not_pinched(
   claim part.members.has(end_of(corners, edge)) == part.members.has(end_of(corners, later))
 
   step_is_in(whole, corners)
-  step_is_sound(whole)
-  first_face(whole, corners)
   later_edge(whole, corners, later)
-  if edge >= 3 * whole.face + 3 { later_edge(whole, corners, edge) }
   if whole.step() is :create and corners[edge] == whole.fresh {
     (next, last) = (whole.next(), whole.rim.size)
     fan_is_joined(next, corners, part, last, later)
-    if edge >= 3 * whole.face + 3 { fan_is_joined(next, corners, part, last, edge) }
   } else {
-    prove edge >= 3 * whole.face + 3
     edge_is_inside(whole.owner(edge), corners, edge)
     edge_is_inside(whole.owner(later), corners, later)
     prove whole.owner(edge) == whole.owner(later) and corners[edge] >= whole.owner(edge).fresh
@@ -339,13 +298,9 @@ proof fn faces_are_joined(whole: Loop, corners: [u32], part: Part, face: Int) {
     owner = whole.owner(3 * face)
     step_is_in(whole, corners)
     step_is_sound(whole)
-    later_edge(whole, corners, 3 * face)
-    first_face(whole, corners)
     first_face(owner, corners)
     prove are_twins(corners, 3 * whole.face + 1, 3 * owner.face)
-        or are_twins(corners, 3 * whole.face + 2, 3 * owner.face) by {
-      cases whole.step()
-    }
+      or are_twins(corners, 3 * whole.face + 2, 3 * owner.face)
 
     faces_are_joined(owner, corners, part, face)
   }
@@ -357,7 +312,6 @@ proof fn new_vertex_is_used(whole: Loop, corners: [u32], vertex: Int) {
   claim any each in corners { each == vertex }
 
   step_is_in(whole, corners)
-  step_is_sound(whole)
   if whole.step() is :split and vertex >= whole.other().fresh {
     new_vertex_is_used(whole.other(), corners, vertex)
   } else if vertex >= whole.next().fresh {
@@ -383,7 +337,6 @@ proof fn whole_has_no_double_edge(bytes: [u8], corners: [u32], edge: Int, later:
     edges_differ(first, corners, edge, later)
   } else if later >= 3 {
     taken_edge_is_avoided(first, corners, later, 2 - edge, (4 - edge) % 3)
-    cases edge
   }
 }
 
@@ -393,11 +346,9 @@ proof fn whole_has_no_hole(bytes: [u8], corners: [u32], edge: Int) {
 
   first = first_loop(bytes)
   if edge >= 3 {
-    prove has_edge(corners, 0, 1) and has_edge(corners, 1, 2) and has_edge(corners, 2, 0)
     edge_has_twin(first, corners, edge)
   } else {
     rim_is_covered(first, corners, (4 - edge) % 3)
-    prove has_edge(corners, end_of(corners, edge), corners[edge]) by { cases edge }
   }
 }
 
@@ -410,10 +361,7 @@ proof fn whole_has_no_pinch(bytes: [u8], corners: [u32], part: Part, edge: Int, 
   if vertex >= 3 {
     inner_vertex_is_not_pinched(first, corners, part, edge, later)
   } else {
-    prove first.rim[2 - vertex] == vertex by { cases vertex }
-    sides_are_joined(first, corners, part, 2 - vertex)
     fan_is_joined(first, corners, part, 2 - vertex, later)
-    if edge >= 3 { fan_is_joined(first, corners, part, 2 - vertex, edge) } else { cases edge }
   }
 }
 
@@ -423,9 +371,5 @@ proof fn whole_uses_vertices(bytes: [u8], corners: [u32], count: Int) {
   claim sphere.used_vertex_count(corners, count) == count
 
   if count > 0 { whole_uses_vertices(bytes, corners, count - 1) }
-  if count > 3 {
-    new_vertex_is_used(first_loop(bytes), corners, count - 1)
-  } else if count > 0 {
-    prove corners[count - 1] == count - 1
-  }
+  if count > 3 { new_vertex_is_used(first_loop(bytes), corners, count - 1) }
 }

@@ -78,15 +78,7 @@ proof fn reads_one_more(bytes: [u8], index: Int, start: Int) {
       and every at in start..end - 1 { bytes[at] >= 128 }
   }
 
-  if end > start {
-    number_ends_once(bytes[start..], 0)
-    prove every at in start..end - 1 { bytes[at] >= 128 } by {
-      prove bytes[start..][at - start] >= 128
-    }
-
-    prove number_count(bytes[start..end - 1]) == 0
-    prove number_count(bytes[..end]) == index + 1
-  }
+  if end > start { number_ends_once(bytes[start..], 0) }
 }
 
 proof fn word_has_number(bytes: [u8], start: Int) {
@@ -98,13 +90,8 @@ proof fn word_has_number(bytes: [u8], start: Int) {
 
   (a, b, c, d) = (bytes[start], bytes[start + 1], bytes[start + 2], bytes[start + 3])
   word = bytes.load_le32(start)
-  prove word == u32(a) | (u32(b) << 8) | (u32(c) << 16) | (u32(d) << 24)
   groups_of_word(a, b, c, d, word)
-  unfold leb128.end(bytes[start..], 0) 4
-  unfold leb128.value(bytes[start..], 1) 2
-  unfold leb128.value(bytes[start..], 2) 3
   unfold leb128.value(bytes[start..], 3) 4
-  unfold leb128.value(bytes[start..], 4) 5
 }
 
 proof fn groups_of_word(a: u8, b: u8, c: u8, d: u8, word: u32) {

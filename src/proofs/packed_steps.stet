@@ -60,13 +60,6 @@ spec fn Place.after(self, width: Int, creates: Int) -> Place {
   @moved(width, creates + if width == creates { @creates } else { 0 })
 }
 
-proof fn create_runs_on(from: Place, to: Place, change: Int, least: Int) {
-  require from.bytes == to.bytes, to.at < 8 * to.bytes.size
-  claim if to.step() is :create and runs_to(from, to, change, least) {
-    runs_to(from, to.moved(1, to.creates + 1), change + 1, least)
-  }
-}
-
 proof fn plain_step_runs_on(from: Place, to: Place, change: Int, least: Int) {
   require from.bytes == to.bytes, to.at < 8 * to.bytes.size
   claim if (to.step() is :right or (to.step() is :left and to.creates == 0))
@@ -83,9 +76,6 @@ proof fn word_is_at(word: u64, place: Place) {
   } by {
     shift_matches(word, place.bytes, place.at, stride_bits, width)
     loops.step_in_word(word <<% width, place.bytes, place.at + width)
-    prove Int((word <<% width) >> 61) == code_in(Int(word >> (64 - stride_bits)), width) by {
-      cases width
-    }
   }
 }
 
@@ -131,8 +121,6 @@ proof fn passes_step(bytes: [u8], at: Int, count: Int) {
   claim if step is :split {
     left_sizes_from(bytes, 0).get(count) == filling(bytes, at + 3).size
   }
-
-  unfold left_sizes_from(bytes, at)
 }
 
 proof fn split_closes(start: Place, split: OpenSplit, place: Place) {
@@ -146,7 +134,6 @@ proof fn split_closes(start: Place, split: OpenSplit, place: Place) {
   claim leads_to(start, Place { ..left, at: left.end() }, change, min(Int(split.least), change))
 
   unfold keeps_rule(place.bytes, place.at, place.creates)
-  unfold filling(place.bytes, place.at)
 }
 
 proof fn zeros_have_no_split(bytes: [u8], at: Int) {
@@ -154,25 +141,12 @@ proof fn zeros_have_no_split(bytes: [u8], at: Int) {
   decreases max(8 * bytes.size - at, 0)
   claim left_sizes_from(bytes, at) == []
 
-  if at < 8 * bytes.size {
-    unfold step_at(bytes, at)
-    zeros_have_no_split(bytes, at + 1)
-  }
+  if at < 8 * bytes.size { zeros_have_no_split(bytes, at + 1) }
 }
 
 proof fn word_has_bytes(bytes: [u8], at: Int) {
   require 0 <= at <= bytes.size - 8, bytes.size <= 1 << 48
   claim word_matches(bytes.load_be64(at), bytes, 8 * at, 64)
-
-  word = bytes.load_be64(at)
-  prove every k in 0..8 { u8.wrap(word >> (56 - 8 * k)) == bytes[at + k] } by { cases k }
-  prove every i in 0..64 {
-    Int(has_bit(word, 63 - i)) == Int(u8.wrap(word >> (56 - 8 * (i / 8))) >> (7 - i % 8)) % 2
-  } by bits
-
-  prove every i in 0..64 { Int(has_bit(word, 63 - i)) == bit_at(bytes, 8 * at + i) } by {
-    prove (8 * at + i) / 8 == at + i / 8 and (8 * at + i) % 8 == i % 8
-  }
 }
 
 // Whether these steps ought to be accepted, and are few enough for an `OpenSplit`.
@@ -197,9 +171,6 @@ proof fn split_keeps_rule(place: Place) {
   claim if place.keeps_rule() {
     left.keeps_rule() and left.size() > place.creates + 1 and left.end() < place.end()
   }
-
-  unfold keeps_rule(place.bytes, place.at, place.creates)
-  unfold filling(place.bytes, place.at)
 }
 
 proof fn zeros_are_shifted(word: u64, bytes: [u8], at: Int, shift: Int) {
@@ -208,19 +179,5 @@ proof fn zeros_are_shifted(word: u64, bytes: [u8], at: Int, shift: Int) {
     every later in at + shift..at + 64 { bit_at(bytes, later) == 0 }
   claim word <<% shift == 0
 
-  prove every k in 0..64 { k >= 64 - shift or not has_bit(word, k) } by {
-    prove Int(has_bit(word, 63 - (63 - k))) == bit_at(bytes, at + (63 - k))
-  }
-
-  no_bits_are_left(word, shift)
-}
-
-proof fn no_bits_are_left(word: u64, shift: Int) {
-  require 0 <= shift < 64, every k in 0..64 { k >= 64 - shift or not has_bit(word, k) }
-  claim word <<% shift == 0 by bits
-}
-
-proof fn shifts_add_up(word: u64, first: Int, second: Int) {
-  require 0 <= first < 8, 0 <= second <= stride_bits
-  claim (word <<% first) <<% second == word <<% (first + second) by bits
+  prove every k in 0..64 { k >= 64 - shift or not has_bit(word, k) }
 }

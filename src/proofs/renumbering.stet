@@ -43,21 +43,6 @@ spec fn Renaming.source(self, image: Int) -> Int {
   range_list(0, @from.size).find_where(edge => @image(edge) == image) else 0
 }
 
-proof fn face_turns(corners: [u32], a: Int, b: Int, c: Int) {
-  require has_face(corners, a, b, c)
-  claim has_face(corners, b, c, a) and has_face(corners, c, a, b)
-
-  unfold has_face(corners, a, b, c)
-  prove every edge in 0..corners.size {
-    if runs(corners, edge, a, b) and tip_of(corners, edge) == c {
-      has_face(corners, b, c, a) and has_face(corners, c, a, b)
-    }
-  } by {
-    edge_is_in_face(corners, next_corner(edge))
-    edge_is_in_face(corners, previous_corner(edge))
-  }
-}
-
 proof fn edge_has_image(renaming: Renaming, edge: Int) {
   spec from = renaming.from
 
@@ -66,22 +51,6 @@ proof fn edge_has_image(renaming: Renaming, edge: Int) {
     renumbered_face_is_in(from, renaming.names, edge / 3, renaming.to)
 
   claim renaming.takes(edge, renaming.image(edge))
-
-  first = edge / 3 * 3
-  face_turns(
-    renaming.to,
-    renaming.name(from[first]),
-    renaming.name(from[first + 1]),
-    renaming.name(from[first + 2]),
-  )
-  (a, b, c) = (
-    renaming.name(from[edge]),
-    renaming.name(end_of(from, edge)),
-    renaming.name(tip_of(from, edge)),
-  )
-  prove has_face(renaming.to, a, b, c) by { cases edge % 3 }
-  unfold has_face(renaming.to, a, b, c)
-  prove any image in 0..renaming.to.size { renaming.takes(edge, image) }
 }
 
 // An edge is known by its ends, under either numbering.
@@ -92,7 +61,6 @@ proof fn ends_decide(renaming: Renaming, edge: Int, other: Int, image: Int, othe
   }
 
   from = renaming.from
-  prove end_of(from, edge) < renaming.names.size and end_of(from, other) < renaming.names.size
   prove if runs(renaming.to, other_image, renaming.to[image], end_of(renaming.to, image)) {
     runs(from, other, from[edge], end_of(from, edge))
   }
@@ -103,16 +71,8 @@ proof fn into_is_onto(renaming: Renaming) {
   claim renaming.is_onto()
 
   size = renaming.from.size
-  prove every other in 0..size {
-    every edge in 0..other { renaming.image(edge) != renaming.image(other) }
-  } by {
-    ends_decide(renaming, edge, other, renaming.image(edge), renaming.image(other))
-  }
 
   pigeonhole_in_range(range_list(0, size), edge => renaming.image(edge), 0, size)
-  prove every image in 0..size {
-    any edge in 0..size { renaming.image(edge) == image }
-  }
 }
 
 proof fn edges_stay_paired(renaming: Renaming) {
@@ -122,12 +82,6 @@ proof fn edges_stay_paired(renaming: Renaming) {
   claim has_no_repeated_vertex(to), has_no_double_edge(to), has_no_hole(to)
 
   from = renaming.from
-  prove every edge in 0..to.size { to[edge] != end_of(to, edge) } by {
-    source = renaming.source(edge)
-    prove renaming.takes(source, edge)
-      and from[source] != end_of(from, source)
-      and end_of(from, source) < renaming.names.size
-  }
 
   prove every edge in 0..to.size {
     every other in 0..to.size {
@@ -171,9 +125,6 @@ proof fn pinch_goes_back(renaming: Renaming, part: Part, edge: Int, other: Int) 
   (source, other_source) = (renaming.source(edge), renaming.source(other))
   prove renaming.takes(source, edge) and renaming.takes(other_source, other)
   prove from[source] == from[other_source]
-  prove every each in 0..from.size {
-    end_of(from, each) < renaming.names.size and tip_of(from, each) < renaming.names.size
-  }
 
   prove every each in 0..from.size {
     if from[each] == from[source] {
@@ -192,7 +143,6 @@ proof fn face_stays_together(renaming: Renaming, edge: Int) {
   claim renaming.image(next_corner(edge)) / 3 == renaming.image(edge) / 3
 
   (image, following) = (renaming.image(edge), renaming.image(next_corner(edge)))
-  prove renaming.takes(edge, image) and renaming.takes(next_corner(edge), following)
   prove runs(
     renaming.to,
     next_corner(image),
@@ -232,8 +182,6 @@ proof fn part_goes_back(renaming: Renaming, part: Part, face: Int) {
     back.members.has(edge / 3) == (part.members.has(renaming.image(edge) / 3) == has_first)
   } by {
     face_stays_together(renaming, edge / 3 * 3)
-    face_stays_together(renaming, edge / 3 * 3 + 1)
-    prove renaming.image(edge) / 3 == renaming.image(edge / 3 * 3) / 3 by { cases edge % 3 }
   }
 
   prove every edge in 0..from.size {
@@ -260,15 +208,6 @@ proof fn full_count_uses_all(corners: [u32], limit: Int) {
   if limit > 0 { full_count_uses_all(corners, limit - 1) }
 }
 
-proof fn name_counts_once(names: [u32], limit: Int) {
-  require names.all_distinct(name => name)
-  decreases names.size
-  claim names.count(name => name <= limit)
-    == names.count(name => name <= limit - 1) + Int(has_vertex(names, limit))
-
-  if names.size > 0 { name_counts_once(names[..names.size - 1], limit) }
-}
-
 proof fn names_are_counted(corners: [u32], names: [u32], limit: Int) {
   require names.all_distinct(name => name), limit >= 0
   require every vertex in corners { has_vertex(names, vertex) }
@@ -276,10 +215,7 @@ proof fn names_are_counted(corners: [u32], names: [u32], limit: Int) {
   decreases limit
   claim used_vertex_count(corners, limit) == names.count(name => name <= limit - 1)
 
-  if limit > 0 {
-    names_are_counted(corners, names, limit - 1)
-    name_counts_once(names, limit - 1)
-  }
+  if limit > 0 { names_are_counted(corners, names, limit - 1) }
 }
 
 proof fn vertices_stay(renaming: Renaming) {
@@ -291,16 +227,6 @@ proof fn vertices_stay(renaming: Renaming) {
 
   higher_vertices_are_unused(from, names.size, 1 << 32)
   full_count_uses_all(from, names.size)
-  prove every edge, vertex in to { has_vertex(names, vertex) } by {
-    prove vertex == names[from[renaming.source(edge)]]
-  }
-
-  prove every vertex, name in names { has_vertex(to, name) } by {
-    prove has_vertex(from, vertex)
-    prove every edge, each in from {
-      if each == vertex { to[renaming.image(edge)] == name }
-    }
-  }
 
   names_are_counted(to, names, 1 << 32)
 }
@@ -312,25 +238,10 @@ proof fn face_stays(renaming: Renaming, a: Int, b: Int, c: Int) {
 
   claim has_face(from, a, b, c) == has_face(to, names[a], names[b], names[c])
 
-  unfold has_face(from, a, b, c)
   unfold has_face(to, names[a], names[b], names[c])
   prove every edge in 0..from.size {
     if runs(from, edge, a, b) and tip_of(from, edge) == c {
       has_face(to, names[a], names[b], names[c])
     }
-  } by {
-    edge_is_in_face(to, renaming.image(edge))
-  }
-
-  prove every edge in 0..to.size {
-    if runs(to, edge, names[a], names[b]) and tip_of(to, edge) == names[c] {
-      has_face(from, a, b, c)
-    }
-  } by {
-    source = renaming.source(edge)
-    prove renaming.takes(source, edge)
-      and end_of(from, source) < names.size
-      and tip_of(from, source) < names.size
-    edge_is_in_face(from, source)
   }
 }

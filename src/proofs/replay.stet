@@ -55,16 +55,8 @@ proof fn finish_steps_on(steps: PackedSteps, open: [Loop], at: Int, face: Int, f
   )
 
   top = open[open.size - 1]
-  rest = open[..open.size - 1]
   loops.step_is_in(top, steps.corners())
   loops.step_is_sound(top)
-  if step is :split {
-    other = top.other()
-    prove (rest + [other])[..rest.size] == rest and after_step(open)[..open.size] == rest + [other]
-    prove finish(steps, rest + [other], other.at, other.face, other.fresh)
-  } else {
-    prove after_step(open)[..rest.size] == rest
-  }
 }
 
 // Whether this part of the list has the numerals of a loop's vertices.

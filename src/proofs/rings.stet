@@ -25,15 +25,6 @@ spec fn is_slot(corners: [u32], vertex: Int, slot: Slot, long_rings: [u32]) -> B
     and is_ring(corners, vertex, long_rings[slot[1]..end])
 }
 
-proof fn slot_stays(corners: [u32], vertex: Int, slot: Slot, long_rings: [u32], longer: [u32]) {
-  require is_slot(corners, vertex, slot, long_rings), long_rings.is_prefix_of(longer)
-  claim is_slot(corners, vertex, slot, longer)
-
-  if slot[0] >> vertex_bits == 0 {
-    prove long_rings[slot[1]..Int(slot[1]) + slot[2]] == longer[slot[1]..Int(slot[1]) + slot[2]]
-  }
-}
-
 // Whether the list that starts at this index has so many wedges of one vertex.
 spec fn is_chain(site: Site, extras: [(Wedge, u32)], place: Int, index: Int, count: Int) -> Bool {
   decreases max(count, 0)
@@ -124,19 +115,6 @@ spec fn Lane.is_of(self, corners: [u32], vertex: Int) -> Bool {
   }
 }
 
-proof fn lane_crosses_face(lane: Lane, corners: [u32], vertex: Int, current: u32, rows: Int) {
-  require lane.is_of(corners, vertex), current != no_wedge
-  decreases max(rows, 0)
-
-  spec found = lane.following(current, rows)
-  claim found == not_found
-    or (current < vertex_limit
-      and found < vertex_limit
-      and has_face(corners, current, vertex, found))
-
-  if rows > 0 { lane_crosses_face(lane, corners, vertex, current, rows - 1) }
-}
-
 proof fn lane_goes_around(lane: Lane, corners: [u32], vertex: Int, steps: Int) {
   require lane.is_of(corners, vertex), lane.count > 0, steps >= 0
   decreases steps
@@ -146,10 +124,7 @@ proof fn lane_goes_around(lane: Lane, corners: [u32], vertex: Int, steps: Int) {
         and has_face(corners, lane.neighbor(step), vertex, lane.neighbor(step + 1))
     })
 
-  if steps > 0 {
-    lane_goes_around(lane, corners, vertex, steps - 1)
-    lane_crosses_face(lane, corners, vertex, lane.neighbor(steps - 1), slot_size)
-  }
+  if steps > 0 { lane_goes_around(lane, corners, vertex, steps - 1) }
 }
 
 // Whether `fill_slots` has done with a lane. One with a longer ring is left for later.
@@ -166,8 +141,6 @@ proof fn lane_is_slot(lane: Lane, corners: [u32], vertex: Int, slot: Slot, long_
     lane_goes_around(lane, corners, vertex, lane.count)
     prove every step in 0..Int(lane.count) {
       neighbor(slot[step]) == lane.neighbor(step) and slot[step] >> vertex_bits == lane.count
-    } by {
-      entry_has_its_parts(lane.neighbor(step), lane.count)
     }
   }
 }

@@ -37,10 +37,6 @@ spec fn place_of(corners: [u32], edge: Int) -> Int {
   edges_before(corners, corners[edge]) + uses(corners[..edge], corners[edge])
 }
 
-proof fn fans_adjoin(corners: [u32], vertex: Int) {
-  claim edges_before(corners, vertex + 1) == edges_before(corners, vertex) + uses(corners, vertex)
-}
-
 proof fn fans_are_apart(corners: [u32], low: Int, high: Int) {
   require low < high
   claim edges_before(corners, low + 1) <= edges_before(corners, high)
@@ -56,9 +52,6 @@ proof fn tips_differ(corners: [u32], a: Int, b: Int) {
   require corners.size % 3 == 0, has_no_double_edge(corners)
   require 0 <= a < corners.size, 0 <= b < corners.size, corners[a] == corners[b]
   claim if tip_of(corners, a) == tip_of(corners, b) { a == b }
-
-  prove sphere.runs(corners, previous_corner(a), tip_of(corners, a), corners[a])
-  prove sphere.runs(corners, previous_corner(b), tip_of(corners, b), corners[b])
 }
 
 proof fn short_ring_is_a_pinch(corners: [u32], vertex: Int, fan: [u32], path: [Int]) {
@@ -70,12 +63,6 @@ proof fn short_ring_is_a_pinch(corners: [u32], vertex: Int, fan: [u32], path: [I
   part = sphere.Part { members: path.map(edge => Int(end_of(corners, edge))) }
   prove every edge in 0..corners.size {
     if corners[edge] == vertex { part.members.has(end_of(corners, edge)) == path.has(edge) }
-  } by {
-    if part.members.find(end_of(corners, edge)) is some(k) {
-      prove sphere.runs(corners, path[k], corners[edge], end_of(corners, edge))
-    }
-
-    if path.find(edge) is some(k) { prove part.members[k] == end_of(corners, edge) }
   }
 
   prove every edge in 0..corners.size {
@@ -91,10 +78,6 @@ proof fn short_ring_is_a_pinch(corners: [u32], vertex: Int, fan: [u32], path: [I
   }
 
   if fan.all(edge => path.has(edge)) { pigeonhole(fan, edge => Int(edge), path) }
-  prove any edge in fan { not path.has(edge) }
-  prove part.members.has(end_of(corners, path[0]))
-  prove sphere.is_cut_off_at(corners, vertex, part)
-    and sphere.divides_neighbors(corners, vertex, part)
 }
 
 proof fn path_has_no_repeat(corners: [u32], vertex: Int, path: [Int], i: Int, j: Int) {
@@ -135,11 +118,6 @@ proof fn whole_ring_is_no_pinch(corners: [u32], vertex: Int, fan: [u32], path: [
   }
 
   pigeonhole(path, edge => u32.wrap(edge), fan)
-  prove every edge in 0..corners.size {
-    if corners[edge] == vertex { path.has(edge) }
-  } by {
-    prove fan.has(u32(edge))
-  }
 
   prove every part: sphere.Part {
     if sphere.is_cut_off_at(corners, vertex, part) {
@@ -171,16 +149,6 @@ spec fn is_search(corners: [u32], is_reached: [Bool], queue: [u32]) -> Bool {
     }
 }
 
-proof fn search_goes_on(corners: [u32], is_reached: [Bool], queue: [u32], edge: Int, twin: u32) {
-  require corners.size % 3 == 0,
-    is_search(corners, is_reached, queue),
-    are_twins(corners, edge, twin)
-  require is_reached[edge / 3], not is_reached[twin / 3]
-  claim is_search(corners, is_reached.with_item_at(twin / 3, true), queue + [twin / 3])
-
-  prove queue.has(u32(edge / 3))
-}
-
 proof fn search_decides(corners: [u32], twins: [u32], is_reached: [Bool], queue: [u32]) {
   require corners.size % 3 == 0,
     are_paired(corners, twins),
@@ -193,10 +161,6 @@ proof fn search_decides(corners: [u32], twins: [u32], is_reached: [Bool], queue:
   claim (queue.size == is_reached.size) == sphere.is_in_one_part(corners)
 
   part = sphere.Part { members: queue.map(face => Int(face)) }
-  prove every face in 0..is_reached.size { part.members.has(face) == is_reached[face] } by {
-    if queue.find(u32(face)) is some(k) { prove part.members[k] == face }
-  }
 
   prove sphere.is_cut_off(corners, part)
-  prove (queue.size == is_reached.size) == is_reached.all(each => each)
 }

@@ -136,38 +136,6 @@ proof fn starts_on_track(corners: [u32], face: [u32; 3]) {
 proof fn outcome_steps_back(now: Progress, step: Step, tip: u32, middle: Int, outcome: Outcome) {
   require now.allows(step, tip, middle), now.after(step, tip, middle).may_end_as(outcome)
   claim now.may_end_as(outcome)
-
-  (later, at, fresh) = (now.after(step, tip, middle), now.bits.size, now.order.size)
-  rest = now.open[..now.open.size - 1]
-  prove every earlier, bit in now.bits { bit_at(outcome.bytes, earlier) == bit } by {
-    prove later.bits[earlier] == bit
-  }
-
-  prove every k, bit in bits_of(step) { bit_at(outcome.bytes, at + k) == bit } by {
-    prove later.bits[at + k] == bit
-  }
-
-  prove step_at(outcome.bytes, at) == step by {
-    prove bit_at(outcome.bytes, at) == bits_of(step)[0]
-    if step is not :create {
-      prove bit_at(outcome.bytes, at + 1) == bits_of(step)[1]
-        and bit_at(outcome.bytes, at + 2) == bits_of(step)[2]
-    }
-
-    unfold step_at(outcome.bytes, at)
-  }
-
-  prove later.open[..rest.size] == rest
-  if step is :create { prove outcome.order[fresh] == later.order[fresh] }
-  if step is :split {
-    inner = filling(outcome.bytes, at + 3)
-    prove later.open[..rest.size + 1][..rest.size] == rest
-    prove outcome.fills_all(inner.end, 0, fresh + inner.creates, later.open[..rest.size + 1])
-  }
-
-  unfold filling(outcome.bytes, at)
-  prove outcome.fills(at, now.creates, fresh, now.rim()) by { cases step }
-  cases step
 }
 
 proof fn stays_on_track(now: Progress, step: Step, tip: u32, middle: Int) {
@@ -176,16 +144,11 @@ proof fn stays_on_track(now: Progress, step: Step, tip: u32, middle: Int) {
   spec later = now.after(step, tip, middle)
   claim later.is_on_track()
 
-  unfold now.is_on_track()
-  unfold later.is_on_track()
   prove every outcome: Outcome {
     if later.may_end_as(outcome) { now.may_end_as(outcome) }
   } by {
     outcome_steps_back(now, step, tip, middle, outcome)
   }
-
-  prove now.open == now.open[..now.open.size - 1] + [now.rim()]
-  cases step
 }
 
 // Takes a step.
@@ -252,14 +215,6 @@ spec fn Codes.are(self, bits: [Int]) -> Bool {
   every at in 0..32 * @words.size { Int(@bit(at)) == (bits.get(at) else 0) }
 }
 
-proof fn code_is_shifted(word: u64, code: u64, offset: Int) {
-  require code < 8, 0 <= offset < 32
-  claim every k in 0..64 {
-    has_bit(word | (code <<% (61 - offset)), k)
-      == (has_bit(word, k) or (61 - offset <= k < 64 - offset and has_bit(code, k - 61 + offset)))
-  } by bits
-}
-
 proof fn halves_are_joined(word: u64, earlier: u64, byte: Int, bit: Int) {
   require 0 <= byte < 4, 0 <= bit < 8
   claim Int(u8.wrap((u32.wrap(word >> 32) | u32.wrap(earlier)) >> (24 - 8 * byte)) >> (7 - bit)) % 2
@@ -281,10 +236,8 @@ proof fn faces_are_real(outcome: Outcome, whole: Loop, rim: [u32], decoded: [u32
 
   loops.step_is_in(whole, decoded)
   loops.step_is_sound(whole)
-  unfold outcome.fills(whole.at, whole.creates, whole.fresh, rim)
-  if face == whole.face {
-    cases whole.step()
-  } else if whole.step() is :split and face >= whole.other().face {
+  if face == whole.face { return }
+  if whole.step() is :split and face >= whole.other().face {
     faces_are_real(outcome, whole.other(), rim[..whole.middle() + 1], decoded, face)
   } else if whole.step() is :split {
     faces_are_real(outcome, whole.next(), rim[whole.middle()..], decoded, face)
@@ -313,15 +266,8 @@ proof fn walk_is_finished(done: Progress, bytes: [u8], face_count: Int) {
   outcome = Outcome { corners: done.corners, bytes, order: done.order }
   prove done.may_end_as(outcome)
   unfold done.is_on_track()
-  prove outcome.fills_all(0, 0, 3, [done.first_rim])
-  prove outcome.fills(0, 0, 3, done.first_rim)
-      and 3 + filling(bytes, 0).creates == done.order.size by {
-    unfold outcome.fills_all(0, 0, 3, [done.first_rim]) 2
-  }
 
-  loops.first_loop_is_in(bytes, face_count)
   decoded = loops.corners_of(bytes)
-  prove decoded[0] == 0 and decoded[1] == 1 and decoded[2] == 2
   prove every face in 1..face_count {
     renumbered_face_is_in(decoded, done.order, face, done.corners)
   } by {

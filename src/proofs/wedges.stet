@@ -75,6 +75,4 @@ proof fn wedge_has_its_parts(vertex: u32, before: u32, after: u32) {
 proof fn more_faces_are_held(buckets: Buckets, corners: [u32], more: [u32]) {
   require buckets.hold(corners, -1), corners.size % 3 == 0, more.size % 3 == 0
   claim buckets.hold(corners + more, -1)
-
-  sphere.faces_add_up(corners, more)
 }
