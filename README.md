@@ -44,23 +44,45 @@ There's a fast encoder and decoder (src/encoder.stet, src/decoder.stet), and a p
 the file for `unfold`, and takes over for rare input, such as a mesh of over 33 million vertices.
 
 ## What's proved
-- No input can crash the code that reads an OBJ file's lines, or the code that checks a .peel file's
-  checksum, steps and positions. That goes for both the fast code and the plain.
-- Nor can it crash the plain decoder as it replays the steps and reads the positions. Every face that
-  this or the plain OBJ reader returns has three vertices that exist.
-- The codes of any steps that the plain decoder accepts add up to 2F - 1 bits for F faces.
+A *sphere* here is a mesh in one part, with no hole, handle or pinched point, whose faces all face the
+same way. src/sphere.stet defines that, and src/loops.stet says what a file's steps mean. The longer
+proofs are in src/proofs/.
+
+- **No input crashes the reading.** That covers all that the fast encoder does between opening the file
+  and writing, and making its blocks of positions. It covers all that `decode` does between reading the
+  file and writing each piece, and `unfold` until it has a checked surface. For the plain encoder, it
+  covers reading the lines and checking the surface. Running out of memory isn't counted.
+- **Only spheres are accepted,** by `encode`, `decode` and `unfold`, and each face has three vertices
+  that exist. The check that refuses a mesh for its shape never refuses a sphere.
+- **The faces come back.** The fast decoder accepts any steps that the fast encoder writes, and they
+  replay as just the faces that were scanned, facing the same way, with the vertices renumbered. The
+  `f` lines that it writes have exactly those numbers. This stops at the vertices' numbers, and says
+  nothing of their positions.
+- **The steps take 2F - 1 bits for F faces,** in the bytes that the fast encoder writes, and in those
+  that either decoder accepts.
+- **`decode`'s rule on the steps is enough.** It doesn't rebuild the surface to check it, but any
+  steps that keep its rule describe a sphere. A file that breaks the rule goes to the plain decoder.
+
+## What's checked on every call
+- A .peel file's checksum.
+- The fast encoder checks as it walks that each step keeps the decoder's rule. If one doesn't, or
+  anything else is in doubt, it leaves the mesh to the plain encoder. So the proofs would hold if it
+  took no mesh at all, and it's only tested that it takes every sound one of an ordinary size.
+- The plain encoder checks that its steps describe a sphere in 2F - 1 bits, and panics if they don't.
 
 ## What's only tested
-- **The rest of the fast encoder and decoder,** including that they don't crash: cutting a file into
-  chunks, checking the mesh and walking it, and writing the output. On generated meshes, sound and
-  damaged, they have to write the plain pair's bytes, and refuse just what it refuses.
-- **The round trip,** on random triangulations, against a plain Edgebreaker, on every list of up to
-  seven steps, and on two meshes of a million faces. So is that the encoder writes two bits a face.
-- **Which meshes are refused,** against a plain definition of a sphere.
-- **The pattern:** that each face is there once with its true lengths, that nothing overlaps or leaves
-  the page, and that the numbers match. test/glue.py reads the PDF, folds and glues it, and compares
-  the result with the mesh. Each piece has to land where a plain search of the page puts it.
-
-Each time that a .peel file is read, its checksum is checked, and so is that it describes a surface.
-`unfold` checks the rebuilt surface. `decode` checks a rule on the steps alone, which is tested
-against that check, and against Tutte's count of triangulations.
+- **Reading an OBJ file rightly:** that each of its faces and vertices is scanned once, with the right
+  numbers, however the file is cut into chunks.
+- **That the positions come back exactly,** each with its own vertex.
+- **Putting the parts of an output together** and writing them, including that this doesn't crash.
+- **The plain pair's round trip,** and so that `unfold` gets the same faces as `decode`. It's tested on
+  random triangulations, against a plain Edgebreaker, and on every list of up to seven steps. On
+  generated meshes, sound and damaged, the fast pair has to write the plain pair's bytes and refuse
+  just what it refuses. Two meshes of a million faces go through the built program.
+- **That a damaged file fails its checksum,** and that each refusal names the right flaw.
+- **The pattern,** including that making it doesn't crash: that each face is there once with its true
+  lengths, that nothing overlaps or leaves the page, that the numbers match, and that each line is
+  drawn as the cut, mountain, valley or level line that the mesh calls for. test/glue.py reads the PDF,
+  folds and glues it, and compares the result with the mesh. It also checks meshes that have faces
+  with no area, apart from the exceptions at the top of NOTES.md. Each piece has to land where a plain
+  search of the page puts it.
