@@ -16,6 +16,18 @@ const trailing: List<u32> = List.filled_by(1000, n => packed(n.zero_pad(3).trim_
 pub type Numeral = u64
 pub const max_numeral = 99_999_999
 
+// How many digits a numeral has.
+fn digit_count(number: Int) -> Size {
+  1
+    + Int(number >= 10)
+    + Int(number >= 100)
+    + Int(number >= 1000)
+    + Int(number >= 10_000)
+    + Int(number >= 100_000)
+    + Int(number >= 1_000_000)
+    + Int(number >= 10_000_000)
+}
+
 inline fn size_of_numeral(digits: Numeral) -> Size { (digits.bit_width() + 7) >> 3 }
 
 // Whether these are the digits that `"{number}"` has.
@@ -92,8 +104,15 @@ pub inline fn store_numeral(edit out: [u8], at: Size, digits: Numeral) -> Size {
 pub const max_millionths = 99_999_999_999_999
 pub type Millionths = Int where -max_millionths <= it <= max_millionths
 
+// The most bytes that a number takes, if it's within `largest` of 0.
+pub fn longest_millionths(largest: Millionths) -> Size {
+  digit_count(largest.abs() / 1_000_000) + "-.000001".size
+}
+
 // Writes what `"{x}"` does for the nearest float, so with no zeros at the end.
 pub inline fn store_millionths(edit out: [u8], at: Size, number: Millionths) -> Size {
+  claim at <= result <= at + longest_millionths(number)
+
   magnitude = u64(number.abs())
   point = store_signed(edit out, at, number < 0, Int(magnitude / 1_000_000))
   fraction = u32(magnitude % 1_000_000)
@@ -106,6 +125,9 @@ pub inline fn store_millionths(edit out: [u8], at: Size, number: Millionths) -> 
 }
 
 inline fn store_signed(edit out: [u8], at: Size, is_negative: Bool, whole: Int) -> Size {
+  claim at < result <= at + 1 + digit_count(whole)
+
+  proof if 1000 <= whole <= max_numeral { digits_spell(numeral(whole), whole) }
   out[at] = '-'
   start = at + Int(is_negative)
   if whole >= 1000 { return store_numeral(edit out, start, numeral(whole)) }

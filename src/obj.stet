@@ -1,6 +1,6 @@
 // Reads and writes Wavefront OBJ files. Only the `v` and `f` lines matter here.
 import vectors { vec3 }
-import ./decimal { Millionths, Numeral, spells }
+import ./decimal { Millionths, Numeral, longest_millionths, spells }
 import ./mesh { Mesh, Point, max_faces, max_vertices }
 
 pub table Problem | message: Str {
@@ -136,7 +136,6 @@ pub fn face_lines(corners: [u32]) -> List<u8> {
 // These two write one line at the start of `line`, and return its size.
 pub const line_room = 64
 pub const longest_face_line = "f 99999999 99999999 99999999\n".size
-pub const longest_point_line = "v -99999999.999999 -99999999.999999 -99999999.999999\n".size
 
 pub inline fn store_face_line(edit line: [u8], a: Numeral, b: Numeral, c: Numeral) -> Size {
   require line.size == line_room
@@ -166,7 +165,8 @@ pub inline fn store_point_line(
 ) -> Size {
   require line.size == line_room
   claim never panics
-  claim result <= longest_point_line
+  claim result
+    <= 2 + longest_millionths(x) + 1 + longest_millionths(y) + 1 + longest_millionths(z) + 1
 
   line.store_le16(0, u16('v') | (u16(' ') << 8))
   first = decimal.store_millionths(edit line, 2, x)

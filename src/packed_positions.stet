@@ -6,7 +6,7 @@ import leb128
 import masks
 import parallel
 import vectors { vec3 }
-import ./decimal { max_millionths }
+import ./decimal { Millionths, max_millionths }
 import ./obj
 import ./positions { Digits, Places, as_floats, max_digits, powers_of_ten }
 
@@ -232,7 +232,7 @@ pub fn PackedPositions.lines(self, section: [u8], number: Size) -> List<u8> {
   // It writes each of the block's vertices.
   claim obj.point_lines.calls.size + decimal_lines.calls.size == 1
   claim before obj.point_lines(points) { points.size == @blocks[number].vertex_count }
-  claim before decimal_lines(digits, _) { digits.size == 3 * @blocks[number].vertex_count }
+  claim before decimal_lines(digits, _, _) { digits.size == 3 * @blocks[number].vertex_count }
 
   block = @blocks[number]
   places = @places else {
@@ -247,7 +247,8 @@ pub fn PackedPositions.lines(self, section: [u8], number: Size) -> List<u8> {
 
   digits = digits_in(section, block)
   if places <= 6 and block.largest <= max_millionths / powers_of_ten[6 - places] {
-    return decimal_lines(digits, powers_of_ten[6 - places])
+    scale = powers_of_ten[6 - places]
+    return decimal_lines(digits, scale, block.largest * scale)
   }
 
   unit = F64(powers_of_ten[places])
@@ -287,14 +288,16 @@ simd fn digits_in(section: [u8], block: Block) -> List<Int> {
   digits
 }
 
-// Each coordinate is `scale` millionths times its digits.
-simd fn decimal_lines(digits: [Int], scale: Int) -> List<u8> {
-  proved require every each in digits { -max_millionths <= each * scale <= max_millionths }
+// Each coordinate is `scale` millionths times its digits, and is within `largest` of 0.
+simd fn decimal_lines(digits: [Int], scale: Int, largest: Millionths) -> List<u8> {
+  proved require every each in digits { -largest <= each * scale <= largest }
   claim never panics
 
-  var lines = List.filled(digits.size / 3 * obj.longest_point_line + obj.line_room, u8(0))
-  var end: Size = 0
+  longest_line = 2 + 3 * (decimal.longest_millionths(largest) + 1)
+  var lines = List.filled(digits.size / 3 * longest_line + obj.line_room, u8(0)), end: Size = 0
   for vertex in 0..digits.size / 3 {
+    invariant end <= vertex * longest_line
+
     xyz = digits[3 * vertex..3 * vertex + 3]
     edit line = lines[end..end + obj.line_room]
     end += obj.store_point_line(edit line, xyz[0] * scale, xyz[1] * scale, xyz[2] * scale)

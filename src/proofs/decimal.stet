@@ -22,17 +22,6 @@ spec fn padded(number: Int) -> List<u8> {
   ]
 }
 
-spec fn digit_count(number: Int) -> Int {
-  1
-    + Int(number >= 10)
-    + Int(number >= 100)
-    + Int(number >= 1000)
-    + Int(number >= 10_000)
-    + Int(number >= 100_000)
-    + Int(number >= 1_000_000)
-    + Int(number >= 10_000_000)
-}
-
 proof fn text_is_padded(number: Int) {
   require 0 <= number <= max_numeral
   decreases number
