@@ -1,4 +1,5 @@
 // These tests run the real main on a simulated machine.
+import sim
 import server/scenarios { CommandResult, check_all_or_nothing, read_file, run_command, write_file }
 
 const tetrahedron = """
@@ -84,6 +85,33 @@ test "a missing input exits with 2, and so does one that would be overwritten" w
     expect run_command("encode in.obj -o ./in.obj")
       == CommandResult { exit_code: 2, stderr: "peel: the output would replace the input\n" }
     expect read_file("in.obj") == tetrahedron
+  })
+}
+
+// The tetrahedron at some scale, with a long comment among its vertices.
+fn padded(scale: Int, comment_size: Size) -> Text {
+  "v {scale} {scale} {scale}\nv {scale} -{scale} -{scale}\n#{"-".repeat(comment_size)}\n"
+    + "v -{scale} {scale} -{scale}\nv -{scale} -{scale} {scale}\n"
+    + tetrahedron[tetrahedron.find_or_end('f')..]
+}
+
+test "a mesh that's saved again while it's read isn't mixed with the old one" with scenarios {
+  with_tool(() => {
+    versions = [padded(1, 1 << 20), padded(2, 1 << 20)]
+    outputs = versions.map(version => {
+      _ = run_command("encode - -o whole", input: version)
+      scenarios.read_file_bytes("whole")
+    })
+
+    write_file("in", versions[0])
+    (ran, _) = sim.pause_at_file_operation(
+      each(1..=20),
+      1m,
+      () => run_command("encode in -o out"),
+      _ => write_file("in", versions[1]),
+    )
+
+    if ran.exit_code == 0 { expect outputs.has(scenarios.read_file_bytes("out")) }
   })
 }
 
