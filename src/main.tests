@@ -1,6 +1,9 @@
 // These tests run the real main on a simulated machine.
+import io
 import sim
-import server/scenarios { CommandResult, check_all_or_nothing, read_file, run_command, write_file }
+import server/scenarios {
+  CommandResult, check_all_or_nothing, read_file, read_file_bytes, run_command, write_file,
+}
 
 const tetrahedron = """
   v 1 1 1
@@ -95,23 +98,54 @@ fn padded(scale: Int, comment_size: Size) -> Text {
     + tetrahedron[tetrahedron.find_or_end('f')..]
 }
 
+type Change = written_over | renamed_over
+
+// Changes the input just before one of the command's file operations, trying each of them.
+fn expect_one_version(command: Str, before: [u8], after: [u8]) {
+  outputs = [before, after].map(version => {
+    expect run_command("{command} - -o whole", input: version).exit_code == 0
+    read_file_bytes("whole")
+  })
+
+  write_file("in", before)
+  (change, operation) = (each(Change.all), each(1..=most_file_operations))
+  (ran, changed) = sim.pause_at_file_operation(
+    operation,
+    1m,
+    () => run_command("{command} in -o out"),
+    _ => match change {
+      :written_over => write_file("in", after)
+      :renamed_over => scenarios.main_host()
+        .run_function(() => io.save("in", after) catch _ { panic("the disk works") })
+    },
+  )
+
+  if operation == most_file_operations { expect changed is none }
+  if change == :written_over and ran.exit_code != 0 {
+    expect ran == CommandResult { exit_code: 2, stderr: "peel: {io.error("in", :changed)}\n" }
+    expect read_file_bytes("out") is none
+  } else {
+    expect ran.exit_code == 0 and outputs.has(read_file_bytes("out"))
+  }
+}
+
+const most_file_operations = 40
+
 test "a mesh that's saved again while it's read isn't mixed with the old one" with scenarios {
+  // A small file is read at once, and a large one in chunks.
+  (size, growth) = (each(100, 1 << 20), each(0, -9, 9))
+  with_tool(() => expect_one_version("encode", padded(1, size), padded(2, size + growth)))
+}
+
+test "nor is a .peel file" with scenarios {
   with_tool(() => {
-    versions = [padded(1, 1 << 20), padded(2, 1 << 20)]
-    outputs = versions.map(version => {
-      _ = run_command("encode - -o whole", input: version)
-      scenarios.read_file_bytes("whole")
+    files = ["pear --detail 8", "sphere --detail 9"].map(shape => {
+      _ = run_command("encode - -o a.peel", input: run_command("sample {shape}").stdout)
+      read_file_bytes("a.peel") else panic("it was encoded")
     })
 
-    write_file("in", versions[0])
-    (ran, _) = sim.pause_at_file_operation(
-      each(1..=20),
-      1m,
-      () => run_command("encode in -o out"),
-      _ => write_file("in", versions[1]),
-    )
-
-    if ran.exit_code == 0 { expect outputs.has(scenarios.read_file_bytes("out")) }
+    first = each(0, 1)
+    expect_one_version("decode", files[first], files[1 - first])
   })
 }
 
