@@ -1,37 +1,40 @@
 // An input that can be read at any offset. A large file stays on the disk until it's needed.
 import io
 
-pub type Input = file(io.File, size: Size) | bytes(List<u8>)
+pub type Input = file(io.File, size: Size, when_opened: io.Stat) | bytes(List<u8>)
 
 const large_file = 1 << 20
 
 // Opens standard input if there's no path.
 pub fn Input.open(path: Path?) -> Input fails io.Error {
-  reader = io.reader_or_stdin(path)
-  if path is some(name) and reader.size() is some(size) and size >= large_file {
-    return :file(io.open(name), size)
-  }
-
-  :bytes(reader.read_all())
+  opened: io.File? = if path is some(name) { io.open(name) } else { io.open_stdin() }
+  file = take opened else return :bytes(io.read_stdin())
+  stat = file.stat()
+  if stat.kind == :file and stat.size >= large_file { return :file(file, stat.size, stat) }
+  :bytes(file.read_all())
 }
 
 pub fn Input.read_all(take self) -> List<u8> fails io.Error {
   match take self {
-    :file(file, size) => file.read_exact(0, size) else fail file.error(:busy)
+    :file(file, _, _) => file.read_all()
     :bytes(bytes) => bytes
   }
 }
 
 pub fn Input.size(self) -> Size {
   match self {
-    :file(_, size) => size
+    :file(_, size, _) => size
     :bytes(bytes) => bytes.size
   }
 }
 
+// Fails if the file has changed since it was opened, so that all reads are of one version.
 fn Input.read_at(self, at: Size, edit into: [u8]) fails io.Error {
   match self {
-    :file(file, _) => if file.read_at(at, edit into) < into.size { fail file.error(:busy) }
+    :file(file, _, when_opened) => {
+      count = file.read_at(at, edit into)
+      if count < into.size or file.stat() != when_opened { fail file.error(:changed) }
+    }
     :bytes(bytes) => into.copy_from(bytes[at..at + into.size])
   }
 }
