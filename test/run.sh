@@ -44,6 +44,10 @@ expect_exit 0 "$PROGRAM" decode pear.peel -o link.obj
 test -L link.obj
 cmp target.obj back.obj
 
+cp pear.obj in
+expect_exit 2 "$PROGRAM" encode - -o in < in
+cmp in pear.obj
+
 "$PROGRAM" sample torus | expect_exit 1 "$PROGRAM" encode - -o torus.peel
 expect_text err 'the mesh has 1 handle'
 test ! -e torus.peel
