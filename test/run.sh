@@ -44,9 +44,21 @@ expect_exit 0 "$PROGRAM" decode pear.peel -o link.obj
 test -L link.obj
 cmp target.obj back.obj
 
-cp pear.obj in
-expect_exit 2 "$PROGRAM" encode - -o in < in
-cmp in pear.obj
+# No command replaces its input, however that or the output is reached.
+touch in
+ln -s in soft
+ln in hard
+for command in encode decode unfold; do
+  if [ $command = encode ]; then original=pear.obj; else original=pear.peel; fi
+  cp $original in
+  for source in in soft hard /dev/stdin -; do
+    for target in in soft hard; do
+      expect_exit 2 "$PROGRAM" $command $source -o $target < in
+      expect_text err 'the output would replace the input'
+      cmp $target $original
+    done
+  done
+done
 
 "$PROGRAM" sample torus | expect_exit 1 "$PROGRAM" encode - -o torus.peel
 expect_text err 'the mesh has 1 handle'
