@@ -38,6 +38,7 @@
   every side, and counts as leaving the page once it's longer than the page, even if it would fit
   from corner to corner.
 - Faces may touch in a piece, and an overlap of under 0.001 mm counts as touching.
-- An output file is replaced whole or not at all, and is refused if it's the named input.
+- An output file is replaced whole or not at all, and is refused if it's the input file, whether that's
+  named or given by `<`.
 - An input file that's saved again during a run is read as either the old one or the new one, or else
   the run stops with exit code 2. A change is noticed by the file's size and time.

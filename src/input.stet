@@ -5,9 +5,13 @@ pub type Input = file(io.File, size: Size, when_opened: io.Stat) | bytes(List<u8
 
 const large_file = 1 << 20
 
-// Opens standard input if there's no path.
-pub fn Input.open(path: Path?) -> Input fails io.Error {
-  opened: io.File? = if path is some(name) { io.open(name) } else { io.open_stdin() }
+// Opens standard input if there's no path. Returns none if that has to be read in order.
+pub fn open_file(path: Path?) -> io.File? fails io.Error {
+  if path is some(name) { io.open(name) } else { io.open_stdin() }
+}
+
+// Reads standard input if there's no file.
+pub fn Input.of(take opened: io.File?) -> Input fails io.Error {
   file = take opened else return :bytes(io.read_stdin())
   stat = file.stat()
   if stat.kind == :file and stat.size >= large_file { return :file(file, stat.size, stat) }

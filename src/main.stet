@@ -6,7 +6,7 @@ import system
 import ./decoder { Decoder }
 import ./drawing
 import ./encoder { Encoder }
-import ./input { Input }
+import ./input { Input, open_file }
 import ./obj
 import ./output
 import ./pattern
@@ -65,15 +65,20 @@ fn failure(cause: Cause, take message: Text) -> Failure { Failure { cause, messa
 // Opens standard input if there's no path. Fails if writing to `out` would destroy the input.
 fn open_input(path: Path?, out: Path?) -> Input {
   {
-    if path is some(source) and out is some(target) and io.is_same_file(source, target) {
+    file = open_file(path)
+    if file is some(source)
+        and stat_output(out) is some(target)
+        and source.stat().is_same_file(target) {
       fail failure(:cant_start, "the output would replace the input")
     }
 
-    Input.open(path)
+    Input.of(file)
   } catch io.Error(e) {
     fail failure(:cant_start, "{e}")
   }
 }
+
+fn stat_output(out: Path?) -> io.Stat? { io.stat(try out) }
 
 fn read_all(take input: Input) -> List<u8> {
   input.read_all() catch e { fail failure(:cant_start, "{e}") }
