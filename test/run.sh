@@ -60,6 +60,14 @@ for command in encode decode unfold; do
   done
 done
 
+# Whatever keeps the output from being written, the exit code is 3.
+ln -s loop loop
+for target in missing/out pear.obj/out . /dev/full loop; do
+  for command in 'sample cube' 'encode pear.obj' 'decode pear.peel' 'unfold pear.peel'; do
+    expect_exit 3 "$PROGRAM" $command -o $target
+  done
+done
+
 "$PROGRAM" sample torus | expect_exit 1 "$PROGRAM" encode - -o torus.peel
 expect_text err 'the mesh has 1 handle'
 test ! -e torus.peel
