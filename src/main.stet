@@ -78,7 +78,9 @@ fn open_input(path: Path?, out: Path?) -> Input {
   }
 }
 
-fn stat_output(out: Path?) -> io.Stat? { io.stat(try out) }
+fn stat_output(out: Path?) -> io.Stat? {
+  io.stat(try out) catch e { fail failure(:cant_write, "{e}") }
+}
 
 fn read_all(take input: Input) -> List<u8> {
   input.read_all() catch e { fail failure(:cant_start, "{e}") }
