@@ -1,3 +1,4 @@
+import vectors { vec3 }
 import ./helpers { area_of, degenerate_mesh, mesh_of, peeled, random_sphere, shared_area }
 import ./mesh { Mesh, next }
 import ./samples
@@ -63,6 +64,12 @@ test "so does one whose faces have no area, or whose edges have no length" (
   size: Small,
 ) {
   _ = checked_net(degenerate_mesh(seed, size), 90.0)
+}
+
+test "a face beside an edge that's too short to square has its true lengths" {
+  var mesh = mesh_of([[0, 1, 3], [0, 2, 1], [1, 2, 3], [2, 0, 3]])
+  mesh.points = [vec3(0, 0, 0), vec3(2e-164, 0, 0), vec3(0, 1, 0), vec3(0, 0, 1)]
+  _ = checked_net(mesh, 100.0)
 }
 
 // Lays each piece's first face beside the face that the spiral came from, to see why it isn't
