@@ -72,6 +72,15 @@ test "a face beside an edge that's too short to square has its true lengths" {
   _ = checked_net(mesh, 100.0)
 }
 
+test "a mesh unfolds however thin it's squeezed, down to the smallest float" {
+  share = F64(0.1).powi(each(0..=324))
+  for seed in 0..4 {
+    var mesh = degenerate_mesh(seed, 12)
+    for edit point in mesh.points { point = vec3(point.x * share, point.y * share, point.z) }
+    _ = checked_net(mesh, 90.0)
+  }
+}
+
 // Lays each piece's first face beside the face that the spiral came from, to see why it isn't
 // there.
 fn expect_needed_breaks(mesh: Mesh, scale: F64, room: Spot) {
