@@ -85,11 +85,15 @@ fn corners_of(peel: Peel, points: [Point], face: Int) -> [Point; 3] {
   [points[vertices[0]], points[vertices[1]], points[vertices[2]]]
 }
 
+// A shorter gate counts as a point. Far below this, its square is too small to give its direction.
+const shortest_gate = 1e-10
+
 // Returns where a face's third corner lies, if its first two lie at `left` and `right`. It uses
 // products and not the three lengths, which would lose half of the digits on a thin face.
 fn tip_beyond(left: Spot, right: Spot, corners: [Point; 3]) -> Spot {
-  to_tip = corners[2] - corners[0]
-  (some(gate), some(along)) = ((corners[1] - corners[0]).normalize(), (right - left).normalize())
-    else return left + vec2(0, to_tip.length())
+  (to_right, to_tip) = (corners[1] - corners[0], corners[2] - corners[0])
+  if to_right.length() < shortest_gate { return left + vec2(0, to_tip.length()) }
+
+  (gate, along) = (to_right / to_right.length(), (right - left) / (right - left).length())
   left + along * gate.dot(to_tip) + along.perpendicular() * gate.cross(to_tip).length()
 }
