@@ -96,3 +96,9 @@ test "an edge is level just up to the least bend, either way" {
 
   expect bends_of(Surface.of(mesh), mesh.points)[0] == expected
 }
+
+test "a triangle that's printed on both sides is folded with the print outside" {
+  var mesh = mesh_of([[0, 1, 2], [0, 2, 1]])
+  mesh.points = [vec3(0, 0, 0), vec3(1, 2, 3), vec3(3, 1, 1)]
+  expect count_bends(checked_seams(mesh, 40.0 / 3.0)) == [3, 0, 0]
+}
