@@ -1,3 +1,5 @@
+import math { tau }
+import random
 import vectors { vec2, vec3 }
 import ./helpers {
   area_of, degenerate_mesh, mesh_of, peeled, polygons_of, random_sphere, shared_area,
@@ -101,4 +103,30 @@ test "a triangle that's printed on both sides is folded with the print outside" 
   var mesh = mesh_of([[0, 1, 2], [0, 2, 1]])
   mesh.points = [vec3(0, 0, 0), vec3(1, 2, 3), vec3(3, 1, 1)]
   expect count_bends(checked_seams(mesh, 40.0 / 3.0)) == [3, 0, 0]
+}
+
+// Turns a mesh at random, and rounds it to six places, as a modelling program would.
+fn tilted(mesh: Mesh, seed: Int) -> Mesh {
+  var rng = random.new(seed), points = copy mesh.points
+  for _ in 0..3 {
+    angle = tau * rng.float()
+    (sine, cosine) = (angle.sin(), angle.cos())
+    for edit p in points {
+      p = vec3(p.z, p.x * cosine - p.y * sine, p.x * sine + p.y * cosine)
+    }
+  }
+
+  Mesh { ..mesh, points: points.map(point => point.map(x => x.round_to(6))) }
+}
+
+fn bends_in(mesh: Mesh) -> List<Bend> {
+  bends_of(Surface.of(mesh), mesh.points.map(point => point * 100.0))
+}
+
+test "a convex shape has no valley, however flat it's pressed and however it's turned" (seed: Int) {
+  var mesh = samples.make(each(:tetrahedron, :sphere), 1)
+  share = each(1.0, 1e-2, 1e-4, 1e-6, 0.0)
+  for edit point in mesh.points { point.z *= share }
+  bends = bends_in(tilted(mesh, seed))
+  expect bends.has(:mountain) and not bends.has(:valley)
 }
