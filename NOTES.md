@@ -12,6 +12,9 @@
   edge that's cut from such a face has a number that's on no other edge, and `unfold` warns of it.
   Nor does that face have a direction, so a fold beside it may be drawn as any of the three kinds.
   Should `unfold` refuse such a mesh, or number and fold the faces on either side of it as neighbors?
+- **Two neighboring faces that lie flat together,** to within 0.001 radians, could be a fin or a slit.
+  They're taken as a fin, and folded as a mountain, so that the print shows. A slit of no width would
+  need a valley.
 
 ## Rules that must always hold
 1. I get back the triangles that I stored, in the same places and facing the same way.

@@ -1,4 +1,5 @@
 // Decides what happens at each edge of a net: it's folded, or it's cut and later glued.
+import math { pi }
 import ./flat { Edge, Footprint, Spot, hair, lesser }
 import ./mesh { Point, next, previous }
 import ./strips { Net }
@@ -64,6 +65,10 @@ fn lie_together(net: Net, edge: u32, twin: u32) -> Bool {
 // Less than this, in radians, isn't worth creasing.
 const least_bend = 0.002
 
+// Past this, two faces lie flat together, and only rounding says which is in front. They're taken
+// to be back to back, as in a fin, so that the print shows.
+const deepest_valley = pi - 0.001
+
 pub fn bends_of(surface: Surface, points: [Point]) -> List<Bend> {
   List.filled_by(surface.twins.size, edge => bend_at(surface, points, u32(edge)))
 }
@@ -76,13 +81,19 @@ fn bend_at(surface: Surface, points: [Point], edge: u32) -> Bend {
   other_normal = (points[corners[previous(surface.twins[edge])]] - from).cross(along)
   (sine, cosine) = (normal.cross(other_normal).dot(along), normal.dot(other_normal))
 
-  // Only an edge that's nearly level needs its angle.
+  // Only an edge that's nearly level, or nearly doubled back, needs its angle.
   if sine.abs() > 2.0 * least_bend * cosine.abs() {
     return if sine > 0.0 { :mountain } else { :valley }
   }
 
   angle = sine.atan2(cosine)
-  if angle.abs() < least_bend { :level } else if angle > 0.0 { :mountain } else { :valley }
+  if angle.abs() < least_bend {
+    :level
+  } else if -deepest_valley < angle < 0.0 {
+    :valley
+  } else {
+    :mountain
+  }
 }
 
 // Each shape is a share of the full depth, and how far each end slopes in for each unit of depth.
