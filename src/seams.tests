@@ -130,3 +130,9 @@ test "a convex shape has no valley, however flat it's pressed and however it's t
   bends = bends_in(tilted(mesh, seed))
   expect bends.has(:mountain) and not bends.has(:valley)
 }
+
+test "a ridge is still a mountain if a face with no area lies along it" {
+  var mesh = mesh_of([[0, 1, 4], [0, 4, 2], [4, 1, 2], [0, 3, 1], [1, 3, 2], [2, 3, 0]])
+  mesh.points = [vec3(1, 1, 1), vec3(1, -1, -1), vec3(-1, 1, -1), vec3(-1, -1, 1), vec3(1, 0, 0)]
+  expect bends_in(mesh)[..3] == [:mountain, :mountain, :mountain]
+}
