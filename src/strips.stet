@@ -94,6 +94,6 @@ fn tip_beyond(left: Spot, right: Spot, corners: [Point; 3]) -> Spot {
   (to_right, to_tip) = (corners[1] - corners[0], corners[2] - corners[0])
   if to_right.length() < shortest_gate { return left + vec2(0, to_tip.length()) }
 
-  (gate, along) = (to_right / to_right.length(), (right - left) / (right - left).length())
+  (gate, along) = (to_right.normalize_or_zero(), (right - left).normalize_or_zero())
   left + along * gate.dot(to_tip) + along.perpendicular() * gate.cross(to_tip).length()
 }
