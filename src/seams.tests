@@ -136,3 +136,49 @@ test "a ridge is still a mountain if a face with no area lies along it" {
   mesh.points = [vec3(1, 1, 1), vec3(1, -1, -1), vec3(-1, 1, -1), vec3(-1, -1, 1), vec3(1, 0, 0)]
   expect bends_in(mesh)[..3] == [:mountain, :mountain, :mountain]
 }
+
+data Sliver { edge: u8, tenths: Int where 0 <= it <= 10 }
+
+test "faces with no area change no fold, wherever they're put" (seed: Int, slivers: [Sliver; 12]) {
+  var mesh = samples.make(each(:tetrahedron, :cube, :star), 1), expected = bends_in(mesh)
+
+  // Each cuts a face in two, at a point on one of its edges, and closes the gap with a third face.
+  for sliver in slivers {
+    edge = u32(sliver.edge % mesh.corners.size)
+    (a, b, c) = (mesh.corners[edge], mesh.corners[next(edge)], mesh.corners[previous(edge)])
+    point = mesh.points[a].mix(mesh.points[b], F64(sliver.tenths) / 10.0)
+
+    // Rounding really does tilt a face that's merely thin, so its folds couldn't be foretold.
+    areas = [a, b].map(end => (mesh.points[end] - point).cross(mesh.points[c] - point).length())
+    if areas.any(area => 1e-12 < area < 0.02) { continue }
+
+    middle = mesh.points.size
+    mesh.points.push(point)
+    mesh.corners[next(edge)] = u32(middle)
+    mesh.add_face(middle, b, c)
+    mesh.add_face(a, b, middle)
+
+    // The new edge across the face is level, unless it lies along an old one.
+    (first, second, third) = (expected[edge], expected[next(edge)], expected[previous(edge)])
+    across: Bend = if lies_along(mesh, middle, a, c) {
+      third
+    } else if lies_along(mesh, middle, b, c) {
+      second
+    } else {
+      :level
+    }
+
+    expected[next(edge)] = across
+    expected.extend([first, second, across, first, first, first])
+  }
+
+  for edge, bend in bends_in(tilted(mesh, seed)) {
+    length = (mesh.points[mesh.corners[edge]] - mesh.points[mesh.corners[next(u32(edge))]]).length()
+    if 100.0 * length > 2.0 * hair { expect bend == expected[edge] }
+  }
+}
+
+fn lies_along(mesh: Mesh, vertex: Int, from: Int, to: Int) -> Bool {
+  edge = mesh.points[to] - mesh.points[from]
+  edge.length() > 1e-9 and edge.cross(mesh.points[vertex] - mesh.points[from]).length() < 1e-12
+}

@@ -160,11 +160,26 @@ def read_mesh(path, size):
     index_of = {edge: index for index, edge in enumerate(edges)}
     twins = [index_of[b, a] for a, b in edges]
     tips = [points[edges[following(at)][1]] for at in range(len(edges))]
-    return Mesh(
-        [scale * math.dist(points[a], points[b]) for a, b in edges],
-        twins,
-        [bend(points[a], points[b], tips[at], tips[twins[at]]) for at, (a, b) in enumerate(edges)],
-    )
+    mesh = Mesh([scale * math.dist(points[a], points[b]) for a, b in edges], twins, [])
+    lines = [(points[a], points[b]) for a, b in edges]
+
+    def tip_beside(edge):
+        """Where a face has no area, one that has lies along the same line, running the same way."""
+        if mesh.has_area(edge):
+            return tips[edge]
+        [found] = [at for at, line in enumerate(lines) if mesh.has_area(at) and covers(line, lines[edge])]
+        return tips[found]
+
+    for at, (a, b) in enumerate(lines):
+        mesh.bends.append("level" if a == b else bend(a, b, tip_beside(at), tip_beside(twins[at])))
+    return mesh
+
+
+def covers(line, other):
+    """Whether a line runs through the middle of another, in the same direction."""
+    middle = [(x + y) / 2 for x, y in zip(*other)]
+    u, v = ([y - x for x, y in zip(*each)] for each in (line, other))
+    return dot(u, v) > 0 and sum(math.dist(end, middle) for end in line) < math.dist(*line) + 1e-12
 
 
 def match_by_gluing(paper, mesh):
@@ -219,24 +234,20 @@ def check_numbers(paper, mesh, matched):
 def check_lines(paper, mesh, matched):
     """Each line that the mesh calls for is drawn once with its pen, and no other is drawn."""
     edge_of = {m: paper.edges[p] for p, m in matched.items()}
-    wanted = [[(side, ["cut"]) for t in tabs for side in zip(t, t[1:])] for tabs in paper.tabs]
+    wanted = [[(side, "cut") for t in tabs for side in zip(t, t[1:])] for tabs in paper.tabs]
     for m, edge in edge_of.items():
         twin = edge_of[mesh.twins[m]]
-
-        # A face with no area has no direction to bend from.
-        has_angle = mesh.has_area(m) and mesh.has_area(mesh.twins[m])
-        fold = [mesh.bends[m]] if has_angle else ["mountain", "valley", "level"]
         if not lie_together(edge, twin):
             assert not (edge.has_tab and twin.has_tab)
-            wanted[edge.page].append((edge.line, fold if edge.has_tab else ["cut"]))
+            wanted[edge.page].append((edge.line, mesh.bends[m] if edge.has_tab else "cut"))
         elif m < mesh.twins[m]:
-            wanted[edge.page].append((edge.line, fold))
+            wanted[edge.page].append((edge.line, mesh.bends[m]))
 
     for lines, drawn in zip(wanted, map(list, paper.lines)):
-        for line, pens in sorted(lines, key=lambda each: len(each[1])):
-            same = (d for d in drawn if d[1] in pens)
+        for line, pen in lines:
+            same = (d for d in drawn if d[1] == pen)
             found = next((d for d in same if is_near(line, d[0]) or is_near(line[::-1], d[0])), None)
-            assert found, f"{line} isn't drawn as {pens}"
+            assert found, f"{line} isn't drawn as {pen}"
             drawn.remove(found)
         assert not drawn, f"nothing calls for {drawn}"
 
