@@ -9,9 +9,9 @@
 - **Holes, handles and pinched points** are judged by vertex numbers, and not by positions. Two
   vertices at the same place stay two vertices, and a surface that passes through itself is accepted.
 - **A face with no area** is accepted, and has no room for a number. So rule 7 has an exception: an
-  edge that's cut from such a face has a number that's on no other edge, and `unfold` warns of it.
-  Nor does that face have a direction, so a fold beside it may be drawn as any of the three kinds.
-  Should `unfold` refuse such a mesh, or number and fold the faces on either side of it as neighbors?
+  edge that's cut from such a face has a number that's on no other edge. `unfold` warns that a number
+  is too small at this size, though no size would help. Should it refuse such a mesh, or number the
+  faces on either side as neighbors? One edge could then have several numbers.
 - **Two neighboring faces that lie flat together,** to within 0.001 radians, could be a fin or a slit.
   They're taken as a fin, and folded as a mountain, so that the print shows. A slit of no width would
   need a valley.
@@ -32,6 +32,9 @@
   twice, an edge with more than two faces, or neighbors that face opposite ways.
 - Faces with no area are accepted. The pattern has them as lines, with no numbers in them. A mesh
   that's all at one place can be stored, but not unfolded.
+- A fold beside a face that's under 0.05 mm wide is the one between the wider faces on either side of
+  it, taken at the edge's middle. It's drawn as level if the edge is under 0.001 mm long, or if 1,000
+  such faces lie side by side there.
 - A face's front is the side from which its corners go counterclockwise, and that side is printed.
 - A file's units are ignored. Without `--size`, the model is large enough for its edges to average
   20 mm, and is at least 100 mm, unless its longest edge would then be wider than the page.

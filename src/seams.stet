@@ -74,11 +74,14 @@ pub fn bends_of(surface: Surface, points: [Point]) -> List<Bend> {
 }
 
 fn bend_at(surface: Surface, points: [Point], edge: u32) -> Bend {
-  corners = surface.mesh.corners
-  from = points[corners[edge]]
-  along = (points[corners[next(edge)]] - from).normalize_or_zero()
-  normal = along.cross(points[corners[previous(edge)]] - from)
-  other_normal = (points[corners[previous(surface.twins[edge])]] - from).cross(along)
+  (from, to) = (points[surface.mesh.corners[edge]], points[surface.mesh.corners[next(edge)]])
+  length = (to - from).length()
+  if length <= hair { return :level }
+
+  (middle, along) = (from.mix(to, 0.5), (to - from) / length)
+  normal = normal_beside(surface, points, edge, middle, along) else return :level
+  other_normal =
+    normal_beside(surface, points, surface.twins[edge], middle, along) else return :level
   (sine, cosine) = (normal.cross(other_normal).dot(along), normal.dot(other_normal))
 
   // Only an edge that's nearly level, or nearly doubled back, needs its angle.
@@ -94,6 +97,49 @@ fn bend_at(surface: Surface, points: [Point], edge: u32) -> Bend {
   } else {
     :mountain
   }
+}
+
+// Paper that's narrower than this is hidden by the lines on it, so its two edges are one fold.
+const narrowest_face = 0.05
+
+// Without this, a mesh that's collapsed onto one line would take time by the square of its faces.
+const most_slivers = 1000
+
+// Returns the way that the surface faces on an edge's own side. A sliver's direction is mostly
+// rounding, so this walks on over slivers, from the edge's middle and at right angles to it.
+// Returns none if that doesn't lead away from the edge.
+fn normal_beside(
+  surface: Surface,
+  points: [Point],
+  start: u32,
+  middle: Point,
+  along: Point,
+) -> Point? {
+  corners = surface.mesh.corners
+  var edge = start
+  for _ in 0..most_slivers {
+    (from, to) = (points[corners[edge]] - middle, points[corners[next(edge)]] - middle)
+    tip = points[corners[previous(edge)]] - middle
+    normal = (to - from).cross(tip - from)
+    longest = max((to - from).length(), max((tip - to).length(), (from - tip).length()))
+    if normal.length() > narrowest_face * longest { return normal }
+
+    // The walk leaves between the tip and the corner that's on the other side of its path.
+    (exit, corner) = if (tip.dot(along) < 0.0) == (from.dot(along) < 0.0) {
+      (next(edge), to)
+    } else {
+      (previous(edge), from)
+    }
+
+    // Slivers that add up to some width are the surface itself, as on a finely divided cone.
+    reached = corner.mix(tip, corner.dot(along) / (corner - tip).dot(along))
+    if reached.length() > narrowest_face { return normal }
+
+    edge = surface.twins[exit]
+    if edge == start { break }
+  }
+
+  none
 }
 
 // Each shape is a share of the full depth, and how far each end slopes in for each unit of depth.
