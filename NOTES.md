@@ -15,6 +15,8 @@
 - **Two neighboring faces that lie flat together,** to within 0.001 radians, could be a fin or a slit.
   They're taken as a fin, and folded as a mountain, so that the print shows. A slit of no width would
   need a valley.
+- **A mesh that's inside out** is unfolded as it is, with no warning, so its print ends up inside.
+  Should `unfold` turn it, or warn?
 
 ## Rules that must always hold
 1. I get back the triangles that I stored, in the same places and facing the same way.
@@ -30,6 +32,7 @@
   are dropped, and -0 may come back as 0.
 - A mesh is also refused if it's empty, or has a face that isn't a triangle, a face that uses a vertex
   twice, an edge with more than two faces, or neighbors that face opposite ways.
+- An OBJ line ends with LF or CR LF, and can't be continued with a backslash.
 - Faces with no area are accepted. The pattern has them as lines, with no numbers in them. A mesh
   that's all at one place can be stored, but not unfolded.
 - A fold beside a face that's under 0.05 mm wide is the one between the wider faces on either side of

@@ -20,7 +20,8 @@ It exits with 1 if the input is refused, 2 for a wrong command line or a file th
 and 3 if the output can't be written.
 
 ## Making the model
-1. Print at 100%, and check the 50 mm ruler at the foot of the page. The printed side is the outside.
+1. Print at 100%, and check the 50 mm ruler at the foot of the page. The printed side is the outside,
+   as long as the mesh's faces point outward.
 2. Cut along the black lines. Fold the brown dash-dot lines as mountains, and the blue dashed ones as
    valleys. The pale lines aren't folded.
 3. Glue each edge to the one with the same number, starting from 1, with the gray tab behind. Read a
@@ -48,20 +49,17 @@ A *sphere* here is a mesh in one part, with no hole, handle or pinched point, wh
 same way. src/sphere.stet defines that, and src/loops.stet says what a file's steps mean. The longer
 proofs are in src/proofs/.
 
-- **No input crashes the reading.** That covers all that the fast encoder does between opening the file
-  and writing, and making its blocks of positions. It covers all that `decode` does between reading the
-  file and writing each piece, and `unfold` until it has a checked surface. For the plain encoder, it
-  covers reading the lines and checking the surface. Running out of memory isn't counted.
+- **No input crashes the reading:** scanning an OBJ file, checking its shape, or unpacking a .peel
+  file. Nor can the fast encoder crash while it packs the mesh, or `decode` while it makes its lines.
+  Opening the input and running out of memory aren't covered.
 - **Only spheres are accepted,** by `encode`, `decode` and `unfold`, and each face has three vertices
-  that exist. The check that refuses a mesh for its shape never refuses a sphere.
-- **The faces come back.** The fast decoder accepts any steps that the fast encoder writes, and they
-  replay as just the faces that were scanned, facing the same way, with the vertices renumbered. The
-  `f` lines that it writes have exactly those numbers. This stops at the vertices' numbers, and says
-  nothing of their positions.
+  that exist. `decode` checks just a rule on the steps, but any steps that keep it describe a sphere.
+- **`encode` never refuses a sphere for its shape.**
+- **The fast pair loses no face.** The fast encoder's steps replay as just the faces that were scanned,
+  facing the same way, with the vertices renumbered. The fast decoder's `f` lines have exactly those
+  numbers. This says nothing of the vertices' positions.
 - **The steps take 2F - 1 bits for F faces,** in the bytes that the fast encoder writes, and in those
   that either decoder accepts.
-- **`decode`'s rule on the steps is enough.** It doesn't rebuild the surface to check it, but any
-  steps that keep its rule describe a sphere. A file that breaks the rule goes to the plain decoder.
 
 ## What's checked on every call
 - A .peel file's checksum.
@@ -74,7 +72,9 @@ proofs are in src/proofs/.
 - **Reading an OBJ file rightly:** that each of its faces and vertices is scanned once, with the right
   numbers, however the file is cut into chunks.
 - **That the positions come back exactly,** each with its own vertex.
-- **Putting the parts of an output together** and writing them, including that this doesn't crash.
+- **Putting the parts of an output together** and writing them, including that this doesn't crash. So
+  it's only tested that `decode` accepts the whole file that `encode` wrote, and finds its steps there.
+- **That an input is never replaced by the output,** or mixed with a version that's saved during a run.
 - **The plain pair's round trip,** and so that `unfold` gets the same faces as `decode`. It's tested on
   random triangulations, against a plain Edgebreaker, and on every list of up to seven steps. On
   generated meshes, sound and damaged, the fast pair has to write the plain pair's bytes and refuse
@@ -84,5 +84,5 @@ proofs are in src/proofs/.
   lengths, that nothing overlaps or leaves the page, that the numbers match, and that each line is
   drawn as the cut, mountain, valley or level line that the mesh calls for. test/glue.py reads the PDF,
   folds and glues it, and compares the result with the mesh. It also checks meshes that have faces
-  with no area, apart from the exceptions at the top of NOTES.md. Each piece has to land where a plain
+  with no area, apart from the exception at the top of NOTES.md. Each piece has to land where a plain
   search of the page puts it.
