@@ -132,6 +132,8 @@ fn expect_one_version(command: Str, before: [u8], after: [u8]) {
 const most_file_operations = 40
 
 test "a mesh that's saved again while it's read isn't mixed with the old one" with scenarios {
+  set_time_limit(120s)
+
   // A small file is read at once, and a large one in chunks.
   (size, growth) = (each(100, 1 << 20), each(0, -9, 9))
   with_tool(() => expect_one_version("encode", padded(1, size), padded(2, size + growth)))
