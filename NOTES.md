@@ -1,20 +1,10 @@
 # Notes
 
 ## Open questions about the spec
-- **"Vertex positions are kept separately."** This is taken to mean a section of their own in the
-  same file, so that the two halves can't be mixed up. They are kept exactly, since the decoded mesh
-  has to have "the same triangles".
-- **A mesh in several separate parts** is neither allowed nor refused by the spec. One spiral can't
-  cover it, so it's refused.
-- **Holes, handles and pinched points** are judged by vertex numbers, and not by positions. Two
-  vertices at the same place stay two vertices, and a surface that passes through itself is accepted.
 - **A face with no area** is accepted, and has no room for a number. So rule 7 has an exception: an
   edge that's cut from such a face has a number that's on no other edge. `unfold` warns that a number
   is too small at this size, though no size would help. Should it refuse such a mesh, or number the
   faces on either side as neighbors? One edge could then have several numbers.
-- **Two neighboring faces that lie flat together,** to within 0.001 radians, could be a fin or a slit.
-  They're taken as a fin, and folded as a mountain, so that the print shows. A slit of no width would
-  need a valley.
 - **A mesh that's inside out** is unfolded as it is, with no warning, so its print ends up inside.
   Should `unfold` turn it, or warn?
 
@@ -28,6 +18,10 @@
 7. Each cut edge's number is on just one other edge, which is the one that it's glued to.
 
 ## Other rules that a user would notice
+- Positions are kept exactly, in a section of their own in the same file.
+- A mesh in several separate parts is refused.
+- Holes, handles and pinched points are judged by vertex numbers, and not by positions. Two vertices
+  at the same place stay two vertices, and a surface that passes through itself is accepted.
 - Only positions and faces are kept. Normals, textures, colors, groups and vertices that no face uses
   are dropped, and -0 may come back as 0.
 - A mesh is also refused if it's empty, or has a face that isn't a triangle, a face that uses a vertex
@@ -38,6 +32,8 @@
 - A fold beside a face that's under 0.05 mm wide is the one between the wider faces on either side of
   it, taken at the edge's middle. It's drawn as level if the edge is under 0.001 mm long, or if 1,000
   such faces lie side by side there.
+- Two neighboring faces that lie flat together, to within 0.001 radians, are a fin, and are folded as
+  a mountain.
 - A face's front is the side from which its corners go counterclockwise, and that side is printed.
 - A file's units are ignored. Without `--size`, the model is large enough for its edges to average
   20 mm, and is at least 100 mm, unless its longest edge would then be wider than the page.

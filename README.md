@@ -23,7 +23,8 @@ and 3 if the output can't be written.
 1. Print at 100%, and check the 50 mm ruler at the foot of the page. The printed side is the outside,
    as long as the mesh's faces point outward.
 2. Cut along the black lines. Fold the brown dash-dot lines as mountains, and the blue dashed ones as
-   valleys. The pale lines aren't folded.
+   valleys. The pale lines aren't folded. Faces that lie flat together are taken to be a fin, so a
+   slit of no width is marked as a mountain too, though it has to be folded as a valley.
 3. Glue each edge to the one with the same number, starting from 1, with the gray tab behind. Read a
    number with its edge below it. If neither edge had room for a tab, tape them from behind. The
    orange numbers give the order of the pieces.
