@@ -6,6 +6,7 @@ import os
 import random
 import re
 import subprocess
+from pathlib import Path
 
 PROGRAM = os.environ["PROGRAM"]
 FACE_COLOR, TAB_COLOR, INK = "1 0.9 0.74 rg", "0.88 0.88 0.88 rg", "0 0 0 rg"
@@ -291,6 +292,11 @@ def unfold(name, *options):
     print(f"{name}: {summary}", end="")
     return read_paper("out.pdf"), read_mesh("in.obj", int(re.search(r"(\d+) mm", summary)[1])), summary
 
+
+TURNED = "v 0 0 0\nv 3 0 0\nv 0 2 0\nv 0 0 1\nf 1 2 3\nf 1 4 2\nf 2 4 3\nf 3 4 1\n"
+Path("in.obj").write_text(TURNED)
+paper, _, _ = unfold("an inside-out tetrahedron", "--size", "60")
+assert {pen for _, pen in paper.lines[0]} == {"cut", "mountain"}, "the print ends up inside"
 
 pens_used = set()
 for shape, detail, is_twisted, options in [
