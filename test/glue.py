@@ -265,6 +265,10 @@ def twist(path):
             file.write(line)
 
 
+def inside_out(obj):
+    return re.sub(r"f (\d+) (\d+)", r"f \2 \1", obj)
+
+
 def flatten_faces(path, rng):
     """Makes every face differ, and then leaves some with no area, in each way that can happen."""
     rows = [line.split() for line in open(path)]
@@ -285,9 +289,10 @@ def flatten_faces(path, rng):
         file.writelines(f"f {a + 1} {b + 1} {c + 1}\n" for a, b, c in faces)
 
 
-def unfold(name, *options):
-    """Returns the paper and the mesh for in.obj, and what the program said."""
-    run("encode", "in.obj", "-o", "in.peel")
+def unfold(name, *options, given=lambda obj: obj):
+    """Returns the paper, the mesh of in.obj, and what the program said when it was `given` that."""
+    Path("given.obj").write_text(given(Path("in.obj").read_text()))
+    run("encode", "given.obj", "-o", "in.peel")
     summary = run("unfold", "in.peel", "-o", "out.pdf", *options)
     print(f"{name}: {summary}", end="")
     return read_paper("out.pdf"), read_mesh("in.obj", int(re.search(r"(\d+) mm", summary)[1])), summary
@@ -317,6 +322,16 @@ for shape, detail, is_twisted, options in [
     pens_used |= {pen for lines in paper.lines for _, pen in lines}
 
 assert pens_used == set(PENS.values())
+
+# However a mesh's faces point, the model is that shape with its print outside, and not its mirror image.
+for shape, detail in [("tetrahedron", 2), ("cube", 2), ("star", 1), ("sphere", 2), ("pear", 3)]:
+    run("sample", shape, "--detail", str(detail), "-o", "in.obj")
+    twist("in.obj")
+    paper, mesh, _ = unfold(f"an inside-out {shape}", given=inside_out)
+    matched = next(match_by_gluing(paper, mesh), None)
+    assert matched, "with its print outside, the paper isn't the mesh"
+    assert check_numbers(paper, mesh, matched) == 0
+    check_lines(paper, mesh, matched)
 
 for seed in range(12):
     run("sample", "sphere", "--detail", "4", "-o", "in.obj")
