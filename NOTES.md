@@ -5,8 +5,6 @@
   edge that's cut from such a face has a number that's on no other edge. `unfold` warns that a number
   is too small at this size, though no size would help. Should it refuse such a mesh, or number the
   faces on either side as neighbors? One edge could then have several numbers.
-- **A mesh that's inside out** is unfolded as it is, with no warning, so its print ends up inside.
-  Should `unfold` turn it, or warn?
 
 ## Rules that must always hold
 1. I get back the triangles that I stored, in the same places and facing the same way.
@@ -16,6 +14,7 @@
 5. Every face is in my pattern exactly once, with its true edge lengths, and never mirrored.
 6. Nothing in my pattern overlaps anything else, or leaves the page.
 7. Each cut edge's number is on just one other edge, which is the one that it's glued to.
+8. My finished model has its print outside, and is never the mirror image of my mesh.
 
 ## Other rules that a user would notice
 - Positions are kept exactly, in a section of their own in the same file.
@@ -35,6 +34,9 @@
 - Two neighboring faces that lie flat together, to within 0.001 radians, are a fin, and are folded as
   a mountain.
 - A face's front is the side from which its corners go counterclockwise, and that side is printed.
+- A mesh is inside out if its signed volume is negative by more than a millionth of the cube of its
+  size. `unfold` then turns every face, and says so in a note after the summary. No other mesh is
+  turned, and `encode` and `decode` turn nothing.
 - A file's units are ignored. Without `--size`, the model is large enough for its edges to average
   20 mm, and is at least 100 mm, unless its longest edge would then be wider than the page.
 - A `--size` at which a face won't fit on the page is refused, with a size that would fit. One at

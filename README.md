@@ -20,8 +20,8 @@ It exits with 1 if the input is refused, 2 for a wrong command line or a file th
 and 3 if the output can't be written.
 
 ## Making the model
-1. Print at 100%, and check the 50 mm ruler at the foot of the page. The printed side is the outside,
-   as long as the mesh's faces point outward.
+1. Print at 100%, and check the 50 mm ruler at the foot of the page. The printed side is the outside.
+   If the mesh is inside out, `unfold` turns its faces to point outward, and says so.
 2. Cut along the black lines. Fold the brown dash-dot lines as mountains, and the blue dashed ones as
    valleys. The pale lines aren't folded. Faces that lie flat together are taken to be a fin, so a
    slit of no width is marked as a mountain too, though it has to be folded as a valley.
@@ -61,6 +61,8 @@ proofs are in src/proofs/.
   numbers. This says nothing of the vertices' positions.
 - **The steps take 2F - 1 bits for F faces,** in the bytes that the fast encoder writes, and in those
   that either decoder accepts.
+- **Turning an inside-out mesh doesn't mirror it.** Each face keeps its three vertices, in the opposite
+  order, and no vertex moves. Telling that a mesh is inside out, and unfolding it, are only tested.
 
 ## What's checked on every call
 - A .peel file's checksum.

@@ -151,6 +151,10 @@ fn unfold(path: Path?, options: Unfold) {
   io.print_error(
     "{pieces} on {made.page_count.with_noun("page", "pages")}, for a model of {made.size} mm"
   )
+  if made.was_inside_out {
+    io.print_error("note: the mesh is inside out, so its faces were turned to point outward")
+  }
+
   illegible = drawn.illegible
   if illegible > 0 {
     io.print_error(

@@ -180,3 +180,26 @@ test "unfold writes a pattern, and says if it's too large or too small" with sce
     expect run_command("unfold in.obj -o a.pdf") == refusal("this isn't a .peel file")
   })
 }
+
+const inward_faces = "f 1 2 3\nf 1 4 2\nf 2 4 3\nf 3 4 1\n"
+const turned_note = "note: the mesh is inside out, so its faces were turned to point outward\n"
+
+test "unfold turns an inside-out mesh and says so, and decode doesn't" with scenarios {
+  vertices = each(
+    "v 0 0 0\nv 3 0 0\nv 0 2 0\nv 0 0 1\n",
+    "v 1000000 1000000 1000000\nv 1000000.003 1000000 1000000\n"
+      + "v 1000000 1000000.002 1000000\nv 1000000 1000000 1000000.001\n",
+  )
+
+  with_tool(() => {
+    expect run_command("encode - -o a.peel", input: vertices + inward_faces).exit_code == 0
+    expect run_command("decode a.peel")
+      == CommandResult { stdout: vertices + "f 1 2 3\nf 1 3 4\nf 4 3 2\nf 4 2 1\n" }
+    expect run_command("unfold a.peel -o a.pdf --size 60")
+      == CommandResult { stderr: "1 piece on 1 page, for a model of 60 mm\n" + turned_note }
+
+    // The note comes before any warning.
+    expect run_command("unfold a.peel -o a.pdf --size 3").stderr
+      .contains("mm\n{turned_note}warning")
+  })
+}

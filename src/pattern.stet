@@ -21,6 +21,7 @@ const footer_height = 8.0
 pub data Pattern {
   paper: Paper,
   size: Millimeters,
+  was_inside_out: Bool,  // If so, this is the pattern of the mesh with its faces turned.
   net: Net,
   seams: List<Seam>,            // One for each edge.
   placements: List<Placement>,  // One for each piece, measured from the corner of the paper.
@@ -42,7 +43,7 @@ pub Refusal is Shown {
 const pieces_at_once = 12
 
 // Chooses a size if none is asked for.
-pub fn make(peel: Peel, paper: Paper, asked_size: Millimeters?) -> Pattern fails Refusal {
+pub fn make(take peel: Peel, paper: Paper, asked_size: Millimeters?) -> Pattern fails Refusal {
   area_corner: Spot = vec2(margin, margin + footer_height)
   area = vec2(paper.width - margin, paper.height - margin) - area_corner
 
@@ -50,6 +51,9 @@ pub fn make(peel: Peel, paper: Paper, asked_size: Millimeters?) -> Pattern fails
   room = pages.largest_piece(area) - vec2(2.0, 2.0) * seams.max_tab_depth
 
   proportions = Proportions.of(peel.surface.mesh) else fail :no_size
+  was_inside_out = proportions.is_inside_out()
+  if was_inside_out { peel = peel.turned() }
+
   size = asked_size else proportions.usual_size(room.x)
   points = proportions.at(size)
   (net, bends) = parallel.both_complete(
@@ -82,5 +86,13 @@ pub fn make(peel: Peel, paper: Paper, asked_size: Millimeters?) -> Pattern fails
     },
   )
 
-  Pattern { paper, size, net, seams: planned, placements, page_count: sheets.count() }
+  Pattern {
+    paper,
+    size,
+    was_inside_out,
+    net,
+    seams: planned,
+    placements,
+    page_count: sheets.count(),
+  }
 }

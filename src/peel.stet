@@ -30,6 +30,29 @@ pub fn Peel.face_entered_by(self, edge: u32) -> u32? {
   if is_gate { twin / 3 } else { none }
 }
 
+// The same shape and spiral, with every face pointing the other way.
+pub fn Peel.turned(self) -> Peel {
+  spec before = @surface.mesh
+  spec after = result.surface.mesh
+
+  // No vertex moves, so this is never the mirror image.
+  claim identical(after.points, before.points) and after.corners.size == before.corners.size
+  claim every face in 0..before.face_count() {
+    after.corners[3 * face] == before.corners[3 * face + 1]
+      and after.corners[3 * face + 1] == before.corners[3 * face]
+      and after.corners[3 * face + 2] == before.corners[3 * face + 2]
+  }
+
+  // Swapping the first two corners keeps each gate as its face's first edge.
+  corners = @surface.mesh.corners
+  swapped = List.filled_by(corners.size, corner => corners[corner + [1, -1, 0][corner % 3]])
+  surface = Surface.of(Mesh { points: copy @surface.mesh.points, corners: swapped }) catch _ {
+    panic("a sphere is one from either side")
+  }
+
+  Peel { surface }
+}
+
 pub table Damage  | message: Str {
   not_peel        | "this isn't a .peel file"
   unknown_version | "this version of the .peel format isn't known"

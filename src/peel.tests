@@ -33,6 +33,16 @@ test "decoding gives back the same triangles, which encode to the same file" (se
   expect encode(decoded) == file
 }
 
+test "a turned peel's faces are each entered from the same face as before" (seed: Int, size: u8) {
+  before = decode(encode(Surface.of(mesh_of(random_sphere(seed, size)))))
+  after = before.turned()
+  for face in 0..before.surface.mesh.face_count() {
+    edges = [3 * face, 3 * face + 1, 3 * face + 2]
+    expect edges.filter_map(edge => after.face_entered_by(u32(edge))).sorted()
+      == edges.filter_map(edge => before.face_entered_by(u32(edge))).sorted()
+  }
+}
+
 test "the steps take one bit less than two a face" (seed: Int, size: u8) {
   faces = random_sphere(seed, size)
   steps = spiral.record(Surface.of(mesh_of(faces))).steps

@@ -8,7 +8,7 @@ const smallest_usual_size = 100.0
 const comfortable_edge = 20.0
 
 // A mesh's points, moved and scaled so that its size is 1. A file's own units are unknown.
-pub type Proportions { points: List<Point>, mean_edge: F64, longest_edge: F64 }
+pub type Proportions { points: List<Point>, mean_edge: F64, longest_edge: F64, volume: F64 }
 
 // Returns none if all of the points are at the same place.
 pub fn Proportions.of(mesh: Mesh) -> Proportions? {
@@ -28,8 +28,18 @@ pub fn Proportions.of(mesh: Mesh) -> Proportions? {
     longest_edge = max(longest_edge, length)
   }
 
-  Proportions { points, mean_edge: total / F64(mesh.corners.size), longest_edge }
+  var volume = 0.0
+  for face in mesh.corners.chunks(3) {
+    volume += points[face[0]].dot(points[face[1]].cross(points[face[2]])) / 6.0
+  }
+
+  Proportions { points, mean_edge: total / F64(mesh.corners.size), longest_edge, volume }
 }
+
+// A flat, two-sided shape has a volume of either sign, by rounding.
+const least_volume = 1e-6
+
+pub fn Proportions.is_inside_out(self) -> Bool { @volume < -least_volume }
 
 pub fn Proportions.at(self, size: Millimeters) -> List<Point> {
   @points.map(point => point * F64(size))

@@ -20,3 +20,15 @@ test "the usual size grows with the detail, and shrinks to fit the paper" {
   expect proportions(samples.make(:cube, 10)).usual_size(180.0) == 175
   expect proportions(samples.make(:cube, 1)).usual_size(101.0) == 70
 }
+
+test "a mesh is inside out if its volume is below minus a millionth, wherever and however large" {
+  millionths = each(-1e5, -1.01, -0.99, 0.0, 0.99, 1.01, 1e5)
+  (unit, offset) = (each(1e-200, 1.0, 1e200), each(0.0, -1e6))
+  points: List<Point> = [vec3(0, 0, 0), vec3(1, 0, 0), vec3(0, 1, 0), vec3(0, 0, 6e-6 * millionths)]
+  mesh = Mesh {
+    points: points.map(point => point.map(x => (x + offset) * unit)),
+    corners: [0, 2, 1, 0, 1, 3, 1, 2, 3, 2, 0, 3],
+  }
+
+  expect proportions(mesh).is_inside_out() == (millionths < -1.0)
+}

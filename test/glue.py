@@ -314,7 +314,7 @@ for shape, detail, is_twisted, options in [
     if is_twisted:
         twist("in.obj")
     paper, mesh, summary = unfold(shape, *options)
-    assert "warning" not in summary
+    assert "warning" not in summary and "note" not in summary
 
     matched = next(match_by_gluing(paper, mesh))
     assert check_numbers(paper, mesh, matched) == 0
@@ -327,7 +327,8 @@ assert pens_used == set(PENS.values())
 for shape, detail in [("tetrahedron", 2), ("cube", 2), ("star", 1), ("sphere", 2), ("pear", 3)]:
     run("sample", shape, "--detail", str(detail), "-o", "in.obj")
     twist("in.obj")
-    paper, mesh, _ = unfold(f"an inside-out {shape}", given=inside_out)
+    paper, mesh, summary = unfold(f"an inside-out {shape}", given=inside_out)
+    assert summary.splitlines()[1].startswith("note: the mesh is inside out")
     matched = next(match_by_gluing(paper, mesh), None)
     assert matched, "with its print outside, the paper isn't the mesh"
     assert check_numbers(paper, mesh, matched) == 0
