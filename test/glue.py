@@ -303,6 +303,13 @@ Path("in.obj").write_text(TURNED)
 paper, _, _ = unfold("an inside-out tetrahedron", "--size", "60")
 assert {pen for _, pen in paper.lines[0]} == {"cut", "mountain"}, "the print ends up inside"
 
+RIDGE = "v 0 0 0\nv 2 0 0\nv 0 2 0\nv 0 0 2\nv 1 0 0\nf 1 3 2\nf 1 5 4\nf 5 2 4\nf 1 2 5\nf 2 3 4\nf 3 1 4\n"
+Path("in.obj").write_text(RIDGE)
+paper, _, summary = unfold("a ridge with a face of no area along it", "--size", "50")
+uses = collections.Counter(edge.number for edge in paper.edges if edge.number)
+assert set(uses.values()) == {2}, f"a number has no mate: {uses}"
+assert "warning" not in summary
+
 pens_used = set()
 for shape, detail, is_twisted, options in [
     ("tetrahedron", 1, False, []),
