@@ -1,6 +1,7 @@
 #!/usr/bin/env python3
 """Builds each model as a modeller would, from nothing but the PDF, and compares it with the mesh."""
 import collections
+import itertools
 import math
 import os
 import random
@@ -20,16 +21,20 @@ ROUNDING = 0.002  # Millimeters. The PDF has three decimal places.
 LEAST_BEND = 0.002  # Radians.
 FOOTER = 17.99  # The key and the ruler are below this.
 
-# An edge of a face on the paper, with the number that stands on it, if any.
-Edge = collections.namedtuple("Edge", "page line number has_tab")
+NARROW = 0.05  # A narrower face is a sliver, and a shorter stretch needs no number.
+
+# An edge of a face on the paper, with the numbers that stand on it.
+Edge = collections.namedtuple("Edge", "page line labels")
+Label = collections.namedtuple("Label", "number middle size")
 
 # `lines` has each page's lines, with their pens.
 Paper = collections.namedtuple("Paper", "edges lines tabs")
 
+Mesh = collections.namedtuple("Mesh", "lengths twins slivers stretches")
 
-class Mesh(collections.namedtuple("Mesh", "lengths twins bends")):
-    def has_area(self, edge):
-        return has_area(self.lengths[edge - edge % 3 :][:3])
+# Where two faces that aren't slivers meet, at most `gap` apart. Each of the two sides is an edge of
+# the mesh, and how far along it the stretch starts and ends.
+Stretch = collections.namedtuple("Stretch", "sides gap bend")
 
 
 def run(*arguments):
@@ -50,7 +55,7 @@ def is_beyond_an_edge(polygon, other):
 
 
 def has_area(lengths):
-    """The meshes here have no face that's merely thin."""
+    """Whether the PDF is exact enough to show which way a face goes around."""
     return sum(lengths) - 2 * max(lengths) > 3 * ROUNDING
 
 
@@ -58,8 +63,20 @@ def lengths_of(polygon):
     return [math.dist(a, b) for a, b in sides(polygon)]
 
 
-def is_near(line, other):
-    return all(math.dist(p, q) < 0.004 for p, q in zip(line, other))
+def is_near(line, other, slack=0):
+    return all(math.dist(p, q) < 0.004 + slack for p, q in zip(line, other))
+
+
+def minus(p, q):
+    return [x - y for x, y in zip(p, q)]
+
+
+def distance_along(line, point):
+    return dot(minus(point, line[0]), minus(line[1], line[0])) / math.dist(*line)
+
+
+def point_along(line, distance):
+    return [x + (y - x) * distance / math.dist(*line) for x, y in zip(*line)]
 
 
 def read_page(commands):
@@ -78,7 +95,8 @@ def read_page(commands):
         elif command.startswith(INK) and (text := re.search(r"Tf (.*) Tm \((\d+)\)", command)):
             a, b, c, d, x, y = map(float, text[1].split())
             half = 0.278 * len(text[2])
-            labels.append((text[2], (x + a * half + c * 0.36, y + b * half + d * 0.36)))
+            middle = (x + a * half + c * 0.36, y + b * half + d * 0.36)
+            labels.append(Label(text[2], middle, math.hypot(a, b)))
         elif name := re.search(r"Tm \(([a-z]+)\)", command):
             key.append((name[1], pen))
     assert key == [(name, name) for name in ("cut", "mountain", "valley")]
@@ -100,31 +118,28 @@ def read_paper(path):
             for other in polygons[:index]:
                 assert is_beyond_an_edge(polygon, other) or is_beyond_an_edge(other, polygon)
 
-        edges, numbers = [side for face in faces for side in sides(face)], {}
-        for number, middle in labels:
-            heights = [height_above(a, b, middle) if a != b else 0 for a, b in edges]
-            [face] = [f for f in range(0, len(edges), 3) if min(heights[f : f + 3]) > 0]
-            edge = min(range(face, face + 3), key=heights.__getitem__)
-            assert edge not in numbers
-            numbers[edge] = number
+        edges = [Edge(page, side, []) for face in faces for side in sides(face)]
+        for label in labels:
+            heights = [height_above(a, b, label.middle) if a != b else 0 for _, (a, b), _ in edges]
+            around = [range(f, f + 3) for f in range(0, len(edges), 3) if min(heights[f : f + 3]) > 0]
+            assert len(around) == 1, f"{label} isn't inside one face"
+            edges[min(around[0], key=heights.__getitem__)].labels.append(label)
 
-        bases = {(tab[0], tab[3]) for tab in tabs}
-        assert bases <= set(edges)
-        paper.edges.extend(Edge(page, e, numbers.get(at), e in bases) for at, e in enumerate(edges))
+        paper.edges.extend(edges)
         paper.lines.append(lines)
         paper.tabs.append(tabs)
     return paper
 
 
-def lie_together(edge, other):
-    return edge.page == other.page and is_near(edge.line, other.line[::-1])
+def lie_together(edge, other, slack=0):
+    return edge.page == other.page and is_near(edge.line, other.line[::-1], slack)
 
 
 def glued(paper):
     """Returns the edge that each is folded or glued to."""
     twins, numbered, folds = {}, collections.defaultdict(list), collections.defaultdict(list)
     for at, edge in enumerate(paper.edges):
-        (numbered[edge.number] if edge.number else folds[edge.page]).append(at)
+        (numbered[edge.labels[0].number] if edge.labels else folds[edge.page]).append(at)
     for a, b in numbered.values():
         twins[a], twins[b] = b, a
     for on_page in folds.values():
@@ -153,34 +168,56 @@ def following(edge):
     return edge - edge % 3 + (edge + 1) % 3
 
 
-def read_mesh(path, size):
+def read_obj(path):
     rows = [line.split() for line in open(path)]
     points = [tuple(map(float, row[1:])) for row in rows if row[0] == "v"]
-    edges = [side for row in rows if row[0] == "f" for side in sides([int(n) - 1 for n in row[1:]])]
-    scale = size / max(max(axis) - min(axis) for axis in zip(*points))
+    return points, [[int(n) - 1 for n in row[1:]] for row in rows if row[0] == "f"]
+
+
+def write_obj(path, points, faces):
+    with open(path, "w") as file:
+        file.writelines(f"v {x!r} {y!r} {z!r}\n" for x, y, z in points)
+        file.writelines(f"f {a + 1} {b + 1} {c + 1}\n" for a, b, c in faces)
+
+
+def size_of(points):
+    return max(max(axis) - min(axis) for axis in zip(*points))
+
+
+def is_sliver(a, b, c):
+    return math.hypot(*cross(minus(b, a), minus(c, a))) <= NARROW * max(lengths_of([a, b, c]))
+
+
+def read_mesh(path, size):
+    points, faces = read_obj(path)
+    scale = size / size_of(points)
+    points = [[scale * x for x in point] for point in points]
+    edges = [side for face in faces for side in sides(face)]
     index_of = {edge: index for index, edge in enumerate(edges)}
     twins = [index_of[b, a] for a, b in edges]
-    tips = [points[edges[following(at)][1]] for at in range(len(edges))]
-    mesh = Mesh([scale * math.dist(points[a], points[b]) for a, b in edges], twins, [])
     lines = [(points[a], points[b]) for a, b in edges]
+    slivers = {at for at, face in enumerate(faces) if is_sliver(*(points[v] for v in face))}
 
-    def tip_beside(edge):
-        """Where a face has no area, one that has lies along the same line, running the same way."""
-        if mesh.has_area(edge):
-            return tips[edge]
-        [found] = [at for at, line in enumerate(lines) if mesh.has_area(at) and covers(line, lines[edge])]
-        return tips[found]
-
-    for at, (a, b) in enumerate(lines):
-        mesh.bends.append("level" if a == b else bend(a, b, tip_beside(at), tip_beside(twins[at])))
-    return mesh
+    # Which faces meet across slivers is found from where they are, and not by way of the slivers.
+    wide = [at for at in range(len(edges)) if at // 3 not in slivers]
+    pairs = [(at, twins[at]) for at in wide if at < twins[at] and twins[at] // 3 not in slivers]
+    pairs += itertools.combinations([at for at in wide if twins[at] // 3 in slivers], 2)
+    stretches = [stretch for pair in pairs if (stretch := shared_stretch(lines, *pair))]
+    return Mesh([math.dist(*line) for line in lines], twins, slivers, stretches)
 
 
-def covers(line, other):
-    """Whether a line runs through the middle of another, in the same direction."""
-    middle = [(x + y) / 2 for x, y in zip(*other)]
-    u, v = ([y - x for x, y in zip(*each)] for each in (line, other))
-    return dot(u, v) > 0 and sum(math.dist(end, middle) for end in line) < math.dist(*line) + 1e-12
+def shared_stretch(lines, edge, other):
+    """Returns where two edges run side by side in opposite directions, if they do."""
+    start = max(distance_along(lines[edge], lines[other][1]), 0)
+    end = min(distance_along(lines[edge], lines[other][0]), math.dist(*lines[edge]))
+    a, b = (point_along(lines[edge], distance) for distance in (start, end))
+    other_start, other_end = (distance_along(lines[other], point) for point in (b, a))
+    other_b, other_a = (point_along(lines[other], distance) for distance in (other_start, other_end))
+    gap = max(math.dist(a, other_a), math.dist(b, other_b))
+    if end - start > 0.001 and gap < NARROW:
+        tip, other_tip = (lines[following(at)][1] for at in (edge, other))
+        fold = bend(a, b, tip, minus(other_tip, minus(other_a, a)))
+        return Stretch([(edge, start, end), (other, other_start, other_end)], gap, fold)
 
 
 def match_by_gluing(paper, mesh):
@@ -201,56 +238,78 @@ def match_by_gluing(paper, mesh):
 
 
 def match_by_lengths(paper, mesh):
-    """The same, for a mesh whose faces all differ. One with no area has no numbers to glue it by."""
-    matched = {}
+    """The same, for a mesh whose wider faces all differ. A sliver has no numbers to glue it by."""
+    matched, unused = {}, set(range(len(mesh.lengths)))
     for p in range(0, len(paper.edges), 3):
         lengths = [math.dist(*edge.line) for edge in paper.edges[p : p + 3]]
-        turns = ([m, following(m), following(following(m))] for m in range(len(mesh.lengths)))
+        turns = ([m, following(m), following(following(m))] for m in sorted(unused))
         fits = [t for t in turns if all(abs(mesh.lengths[m] - x) <= ROUNDING for m, x in zip(t, lengths))]
-        assert len({turn[0] // 3 for turn in fits}) == 1, f"no one face has the lengths {lengths}"
+        faces = {turn[0] // 3 for turn in fits}
+        assert len(faces) == 1 or faces and faces <= mesh.slivers, f"no one face has the lengths {lengths}"
         matched.update(zip(range(p, p + 3), fits[0]))
-    assert sorted(matched.values()) == list(range(len(mesh.lengths)))
+        unused -= set(fits[0])
+    assert not unused
     return matched
 
 
-def check_numbers(paper, mesh, matched):
-    """Returns how many cut edges have no number, which only those of a face with no area may."""
-    edge_of = {m: paper.edges[p] for p, m in matched.items()}
-    uses = collections.Counter(edge.number for edge in paper.edges)
-    missing = 0
-    for m, edge in edge_of.items():
-        twin = edge_of[mesh.twins[m]]
-        if lie_together(edge, twin):
-            assert not edge.number and not twin.number
-        elif not mesh.has_area(m):
-            assert not edge.number
-            missing += 1
-        elif mesh.has_area(mesh.twins[m]):
-            assert edge.number and edge.number == twin.number and uses[edge.number] == 2
-        else:
-            assert edge.number and uses[edge.number] == 1
-    return missing
+def side_on_paper(edge, start, end):
+    line = (point_along(edge.line, start), point_along(edge.line, end))
+    beside = [label for label in edge.labels if start < distance_along(edge.line, label.middle) < end]
+    return Edge(edge.page, line, beside)
 
 
-def check_lines(paper, mesh, matched):
-    """Each line that the mesh calls for is drawn once with its pen, and no other is drawn."""
+def check_stretches(paper, mesh, matched, slack=0):
+    """Each stretch is one fold, or else a seam with its own number, and nothing else is drawn.
+
+    `slack` is how wide the slivers may be in all. Where they end is only known to within that.
+    """
     edge_of = {m: paper.edges[p] for p, m in matched.items()}
+    uses = collections.Counter(label.number for edge in paper.edges for label in edge.labels)
+    assert uses == {str(n + 1): 2 for n in range(len(uses))}, "a number isn't printed exactly twice"
+
     wanted = [[(side, "cut") for t in tabs for side in zip(t, t[1:])] for tabs in paper.tabs]
-    for m, edge in edge_of.items():
-        twin = edge_of[mesh.twins[m]]
-        if not lie_together(edge, twin):
-            assert not (edge.has_tab and twin.has_tab)
-            wanted[edge.page].append((edge.line, mesh.bends[m] if edge.has_tab else "cut"))
-        elif m < mesh.twins[m]:
-            wanted[edge.page].append((edge.line, mesh.bends[m]))
+    loose_tabs = list(map(list, paper.tabs))
+    for stretch in mesh.stretches:
+        one, other = (side_on_paper(edge_of[m], start, end) for m, start, end in stretch.sides)
+        numbers = [[label.number for label in side.labels] for side in (one, other)]
+        assert numbers[0] == numbers[1], f"{numbers[0]} is glued to {numbers[1]}"
+        is_seam = not lie_together(one, other, stretch.gap if numbers[0] else slack)
+        assert len(numbers[0]) == (is_seam and math.dist(*one.line) >= NARROW)
+        if numbers[0]:
+            del uses[numbers[0][0]]
+        if not is_seam:
+            wanted[one.page].append((one.line, stretch.bend))
+            continue
 
-    for lines, drawn in zip(wanted, map(list, paper.lines)):
-        for line, pen in lines:
+        pens = []
+        for side in (one, other):
+            tab = next((t for t in loose_tabs[side.page] if is_near((t[0], t[3]), side.line, slack)), None)
+            if tab:
+                loose_tabs[side.page].remove(tab)
+            pens.append(stretch.bend if tab else "cut")
+            wanted[side.page].append((side.line, pens[-1]))
+        assert "cut" in pens, "a seam has two tabs"
+
+    assert not uses, f"{uses} are on no seam"
+    assert not any(loose_tabs), "a tab stands on no seam"
+    for lines, drawn in zip(wanted, paper.lines):
+        check_lines(lines, list(drawn), slack)
+
+
+def check_lines(wanted, drawn, slack):
+    """Each line that the mesh calls for is drawn once with its pen, and no other is drawn."""
+    for line, pen in wanted:
+        if math.dist(*line) >= slack:
             same = (d for d in drawn if d[1] == pen)
-            found = next((d for d in same if is_near(line, d[0]) or is_near(line[::-1], d[0])), None)
+            found = next((d for d in same if any(is_near(line[::s], d[0], slack) for s in (1, -1))), None)
             assert found, f"{line} isn't drawn as {pen}"
             drawn.remove(found)
-        assert not drawn, f"nothing calls for {drawn}"
+    assert all(math.dist(*line) < slack for line, _ in drawn), f"nothing calls for {drawn}"
+
+
+def check_warning(paper, summary):
+    small = sum(label.size < 1.2 for edge in paper.edges for label in edge.labels)
+    assert re.findall(r"warning.* on (\d+) edge", summary) == ([str(small)] if small else [])
 
 
 def twist(path):
@@ -265,15 +324,21 @@ def twist(path):
             file.write(line)
 
 
+def as_it_is(obj):
+    return obj
+
+
 def inside_out(obj):
     return re.sub(r"f (\d+) (\d+)", r"f \2 \1", obj)
 
 
-def flatten_faces(path, rng):
-    """Makes every face differ, and then leaves some with no area, in each way that can happen."""
-    rows = [line.split() for line in open(path)]
-    points = [[float(x) + rng.uniform(-0.04, 0.04) for x in r[1:]] for r in rows if r[0] == "v"]
-    faces = [[int(n) - 1 for n in row[1:]] for row in rows if row[0] == "f"]
+def roughen(points, rng):
+    """Makes every face differ."""
+    return [[x + rng.uniform(-0.04, 0.04) for x in point] for point in points]
+
+
+def flatten_faces(points, faces, rng):
+    """Leaves some faces with no area, in each way that can happen."""
     used = set()
     for kind in ["point"] + 3 * ["line", "spike"]:
         a, b, c = rng.choice([face for face in faces if not used & set(face)])
@@ -284,12 +349,37 @@ def flatten_faces(path, rng):
         else:
             points[b] = points[a]
             points[c] = points[a] if kind == "point" else points[c]
-    with open(path, "w") as file:
-        file.writelines(f"v {x!r} {y!r} {z!r}\n" for x, y, z in points)
-        file.writelines(f"f {a + 1} {b + 1} {c + 1}\n" for a, b, c in faces)
 
 
-def unfold(name, *options, given=lambda obj: obj):
+def add_slivers(points, faces, ends, rng, count, width):
+    """Puts slivers along an edge: end to end, side by side, and inside each other.
+
+    Each new vertex is `width` off the edge's line, where the model is 100 across.
+    """
+    unit = size_of(points) / 100
+    line = [points[v] for v in ends]
+    on_line = set(ends)
+
+    # Some vertices are level with an earlier one, or too near it to leave room for a number.
+    places = [math.dist(*line) * (tenth + rng.random() / 2) / 10 for tenth in rng.sample(range(1, 9), count)]
+    places += [place + rng.choice([0, 0.02 * unit]) for place in places[1:2]]
+    for place in places:
+        off = cross(minus(*line), [rng.gauss(0, 1) for _ in range(3)])
+        new = len(points)
+        points.append([x + width * unit * y / math.hypot(*off) for x, y in zip(point_along(line, place), off)])
+        choices = []
+        for at, face in enumerate(faces):
+            for a, b, c in (face[k:] + face[:k] for k in range(3)):
+                if {a, b} <= on_line:
+                    low, high = sorted(distance_along(line, points[v]) for v in (a, b))
+                    if low + unit < place < high - unit or c in on_line:
+                        choices.append((at, a, b, c))
+        at, a, b, c = rng.choice(choices)
+        faces[at : at + 1] = [[a, new, c], [new, b, c], [a, b, new]]
+        on_line.add(new)
+
+
+def unfold(name, *options, given=as_it_is):
     """Returns the paper, the mesh of in.obj, and what the program said when it was `given` that."""
     Path("given.obj").write_text(given(Path("in.obj").read_text()))
     run("encode", "given.obj", "-o", "in.peel")
@@ -306,7 +396,7 @@ assert {pen for _, pen in paper.lines[0]} == {"cut", "mountain"}, "the print end
 RIDGE = "v 0 0 0\nv 2 0 0\nv 0 2 0\nv 0 0 2\nv 1 0 0\nf 1 3 2\nf 1 5 4\nf 5 2 4\nf 1 2 5\nf 2 3 4\nf 3 1 4\n"
 Path("in.obj").write_text(RIDGE)
 paper, _, summary = unfold("a ridge with a face of no area along it", "--size", "50")
-uses = collections.Counter(edge.number for edge in paper.edges if edge.number)
+uses = collections.Counter(label.number for edge in paper.edges for label in edge.labels)
 assert set(uses.values()) == {2}, f"a number has no mate: {uses}"
 assert "warning" not in summary
 
@@ -323,9 +413,7 @@ for shape, detail, is_twisted, options in [
     paper, mesh, summary = unfold(shape, *options)
     assert "warning" not in summary and "note" not in summary
 
-    matched = next(match_by_gluing(paper, mesh))
-    assert check_numbers(paper, mesh, matched) == 0
-    check_lines(paper, mesh, matched)
+    check_stretches(paper, mesh, next(match_by_gluing(paper, mesh)))
     pens_used |= {pen for lines in paper.lines for _, pen in lines}
 
 assert pens_used == set(PENS.values())
@@ -338,15 +426,31 @@ for shape, detail in [("tetrahedron", 2), ("cube", 2), ("star", 1), ("sphere", 2
     assert summary.splitlines()[1].startswith("note: the mesh is inside out")
     matched = next(match_by_gluing(paper, mesh), None)
     assert matched, "with its print outside, the paper isn't the mesh"
-    assert check_numbers(paper, mesh, matched) == 0
-    check_lines(paper, mesh, matched)
+    check_stretches(paper, mesh, matched)
 
+run("sample", "sphere", "--detail", "4", "-o", "sphere.obj")
 for seed in range(12):
-    run("sample", "sphere", "--detail", "4", "-o", "in.obj")
-    flatten_faces("in.obj", random.Random(seed))
+    rng = random.Random(seed)
+    points, faces = read_obj("sphere.obj")
+    points = roughen(points, rng)
+    flatten_faces(points, faces, rng)
+    write_obj("in.obj", points, faces)
     paper, mesh, summary = unfold(f"faces with no area, {seed}", "--size", "200")
-    assert sum(not mesh.has_area(edge) for edge in range(0, len(mesh.lengths), 3)) == 4 + 3 + 3 * 2
+    assert len(mesh.slivers) == 4 + 3 + 3 * 2
+    check_stretches(paper, mesh, match_by_lengths(paper, mesh))
+    check_warning(paper, summary)
 
-    matched = match_by_lengths(paper, mesh)
-    check_lines(paper, mesh, matched)
-    assert f"too small to read on {check_numbers(paper, mesh, matched)} edges" in summary
+# The slivers that lie along one edge never add up to 0.05 mm. A third of the meshes are inside out too.
+for seed, (count, width) in itertools.product(range(30), [(5, 0), (3, 0.004), (1, 0.045)]):
+    rng = random.Random(seed)
+    run("sample", ["sphere", "star"][seed % 2], "--detail", "1", "-o", "in.obj")
+    points, faces = read_obj("in.obj")
+    points = roughen(points, rng)
+    for ends in rng.sample([(a, b) for face in faces for a, b in sides(face) if a < b], 5):
+        add_slivers(points, faces, ends, rng, count, width)
+    write_obj("in.obj", points, faces)
+    given = inside_out if seed % 3 == 0 else as_it_is
+    paper, mesh, summary = unfold(f"slivers of {width} mm, {seed}", "--size", "100", given=given)
+    assert len(mesh.slivers) >= 5 * count
+    check_stretches(paper, mesh, match_by_lengths(paper, mesh), NARROW if width else 0)
+    check_warning(paper, summary)
