@@ -111,6 +111,22 @@ pub fn degenerate_mesh(seed: Int, extra_vertices: Int) -> Mesh {
   mesh
 }
 
+// A tetrahedron of 50 mm. Along its first edge is a fan of slivers, which is `width` wide in all.
+pub fn ridge_with_fan(count: Int, width: F64) -> Mesh {
+  var mesh = Mesh { points: [vec3(0, 0, 0), vec3(0, 50, 0), vec3(0, 0, 50), vec3(50, 0, 0)] }
+  mesh.add_face(3, 0, 1)
+  for last in 3..3 + count {
+    mesh.points.push(vec3(50, 0, width * F64(last - 2) / F64(count)))
+    mesh.add_face(0, last, last + 1)
+    mesh.add_face(last + 1, last, 1)
+  }
+
+  mesh.add_face(0, 3 + count, 2)
+  mesh.add_face(3 + count, 1, 2)
+  mesh.add_face(0, 2, 1)
+  mesh
+}
+
 pub fn renamed(faces: [Face], rename: fn(Int) -> Int) -> List<Face> {
   faces.map(face => [rename(face[0]), rename(face[1]), rename(face[2])])
 }

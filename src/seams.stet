@@ -2,6 +2,7 @@
 import math { pi }
 import ./flat { Edge, Footprint, Spot, hair, lesser }
 import ./mesh { Point, next, previous }
+import ./slivers { is_sliver, most_slivers, narrowest_face }
 import ./strips { Net }
 import ./surface { Surface }
 
@@ -99,12 +100,6 @@ fn bend_at(surface: Surface, points: [Point], edge: u32) -> Bend {
   }
 }
 
-// Paper that's narrower than this is hidden by the lines on it, so its two edges are one fold.
-const narrowest_face = 0.05
-
-// Without this, a mesh that's collapsed onto one line would take time by the square of its faces.
-const most_slivers = 1000
-
 // Returns the way that the surface faces on an edge's own side. A sliver's direction is mostly
 // rounding, so this walks on over slivers, from the edge's middle and at right angles to it.
 // Returns none if that doesn't lead away from the edge.
@@ -121,8 +116,7 @@ fn normal_beside(
     (from, to) = (points[corners[edge]] - middle, points[corners[next(edge)]] - middle)
     tip = points[corners[previous(edge)]] - middle
     normal = (to - from).cross(tip - from)
-    longest = max((to - from).length(), max((tip - to).length(), (from - tip).length()))
-    if normal.length() > narrowest_face * longest { return normal }
+    if not is_sliver(from, to, tip) { return normal }
 
     // The walk leaves between the tip and the corner that's on the other side of its path.
     (exit, corner) = if (tip.dot(along) < 0.0) == (from.dot(along) < 0.0) {
