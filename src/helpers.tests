@@ -1,4 +1,5 @@
 // Meshes for the tests of several modules.
+import math { tau }
 import random
 import vectors { Vec2, vec3 }
 import ./mesh { Mesh }
@@ -124,6 +125,20 @@ pub fn ridge_with_fan(count: Int, width: F64) -> Mesh {
   mesh.add_face(0, 3 + count, 2)
   mesh.add_face(3 + count, 1, 2)
   mesh.add_face(0, 2, 1)
+  mesh
+}
+
+// A cone that's 50 mm tall, whose rim has `count` edges of about `width`.
+pub fn cone(count: Int, width: F64) -> Mesh {
+  var mesh = Mesh { points: [vec3(0, 0, 0), vec3(0, 0, 50)] }
+  for step in 0..count {
+    angle = tau * F64(step) / F64(count)
+    mesh.points.push(vec3(angle.cos(), angle.sin(), 0) * (F64(count) * width / tau))
+    (here, ahead) = (2 + step, 2 + (step + 1) % count)
+    mesh.add_face(here, ahead, 1)
+    mesh.add_face(ahead, here, 0)
+  }
+
   mesh
 }
 

@@ -1,0 +1,175 @@
+// Finds where faces meet. That's along whole edges, unless there are slivers in between.
+//
+// Faces then meet across the slivers, which have no stretches of their own. But slivers that are
+// too wide in all, or too many, are a *crowd*, and each meets its neighbors like any other face.
+import ./flat { hair, greater, lesser }
+import ./mesh { Point, next }
+import ./slivers { Band, Slivers, Span, narrowest_face }
+import ./surface { Surface }
+
+// One side of where two faces meet.
+pub data Stretch {
+  span: Span,
+  mate: u32,           // The other side, which runs the other way.
+  needs_number: Bool,  // If it's cut.
+  gap: F64,            // How wide the slivers between the two sides are, at most.
+}
+
+// Those of face f are at `starts[f]..starts[f + 1]`, in the order of its edges.
+pub data Stretches { all: List<Stretch>, starts: List<u32> }
+
+// `points` are the mesh's vertices in millimeters.
+pub fn Stretches.of(surface: Surface, points: [Point]) -> Stretches {
+  var search = Search {
+    surface,
+    points,
+    slivers: Slivers.of(surface, points),
+    is_crossed: List.filled(surface.mesh.face_count(), false),
+  }
+
+  var beside_slivers = List<u32>()
+  search.meetings.reserve(surface.twins.size / 2)
+  for edge in 0..u32(surface.twins.size) {
+    twin = surface.twins[edge]
+    if search.slivers.has_edge(edge) or search.slivers.has_edge(twin) {
+      if not search.slivers.has_edge(edge) { search.cross_slivers(edge) }
+      if edge < twin { beside_slivers.push(edge) }
+    } else if edge < twin {
+      search.join_twins(Span { edge })
+    }
+  }
+
+  search.join_crowds(beside_slivers)
+  in_order(search.meetings, surface.mesh.face_count())
+}
+
+data Meeting { sides: [Span; 2], needs_number: Bool = true, gap: F64 = 0.0 }
+
+type Search {
+  surface: read Surface,
+  points: [Point],
+  slivers: Slivers,
+  meetings: List<Meeting> = [],
+  crossed: Map<u32, List<Span>> = Map(),  // What faces meet across, on the first of each two twins.
+  is_crossed: List<Bool>,                 // For each face, whether any of it is outside a crowd.
+}
+
+fn Search.length_of(self, span: Span) -> F64 {
+  corners = @surface.mesh.corners
+  (@points[corners[next(span.edge)]] - @points[corners[span.edge]]).length() * (span.to - span.from)
+}
+
+fn Search.join_twins(edit self, span: Span) {
+  @meetings.push(Meeting { sides: [span, span.twin(@surface)] })
+}
+
+// Joins a wider face's edge to the later ones that it meets across slivers.
+fn Search.cross_slivers(edit self, edge: u32) {
+  var bands = @slivers.follow(Span { edge }, _ => {})
+  bands.retain(band => edge < @surface.twins[band.end.edge])
+  for band in @merged(bands) {
+    _ = @slivers.follow(band.start, span => {
+      twin = span.twin(@surface)
+      first = if span.edge < twin.edge { span } else { twin }
+      @crossed.get_or_insert(first.edge, []).push(first)
+      (@is_crossed[span.edge / 3], @is_crossed[twin.edge / 3]) = (true, true)
+    })
+
+    length = lesser(@length_of(band.start), @length_of(band.end))
+    if length <= hair { continue }
+    sides = [band.start, band.end.twin(@surface)]
+    @meetings.push(Meeting { sides, needs_number: length >= narrowest_face, gap: band.width() })
+  }
+}
+
+// A vertex among the slivers splits a band, even if both parts go on to the same edge.
+fn Search.merged(self, bands: [Band]) -> List<Band> {
+  var merged = List<Band>()
+  for band in bands.sorted_by(band => (band.end.edge, band.start.from)) {
+    if edit merged.last() is some(last)
+        and last.end.edge == band.end.edge
+        and @is_just_before(last.start, band.start)
+        and @is_just_before(last.end, band.end) {
+      (last.start.to, last.end.to) = (band.start.to, band.end.to)
+      last.to_width = greater(last.to_width, band.width())
+    } else {
+      merged.push(band)
+    }
+  }
+
+  merged
+}
+
+fn Search.is_just_before(self, first: Span, second: Span) -> Bool {
+  @length_of(Span { edge: first.edge, from: first.to, to: second.from }).abs() <= hair
+}
+
+// Joins what's left of these edges to their twins, where it's in a crowd.
+fn Search.join_crowds(edit self, edges: [u32]) {
+  var short_edges = List<Span>()
+  for edge in edges {
+    for span in @uncrossed(edge) {
+      if @length_of(span) < narrowest_face {
+        short_edges.push(span)
+      } else if @is_in_spike(span) {
+        (@is_crossed[edge / 3], @is_crossed[@surface.twins[edge] / 3]) = (true, true)
+      } else {
+        @join_twins(span)
+      }
+    }
+  }
+
+  // Paths over the end of a sliver run every which way, so a short edge goes by its two faces.
+  for span in short_edges {
+    if not @is_crossed[span.edge / 3] and not @is_crossed[@surface.twins[span.edge] / 3] {
+      @join_twins(span)
+    }
+  }
+}
+
+// Returns the parts of an edge that no faces meet across.
+fn Search.uncrossed(self, edge: u32) -> List<Span> {
+  var spans = List<Span>(), from = 0.0
+  if @crossed.get(edge) is some(crossed) {
+    for span in crossed.sorted_by(span => span.from) {
+      spans.push(Span { edge, from, to: span.from })
+      from = greater(from, span.to)
+    }
+  }
+
+  spans.push(Span { edge, from })
+  spans.filter(span => @length_of(span) > hair)
+}
+
+// One is near each end of a span, at no round share, where there's often a vertex.
+const probes = [0.0314, 0.9727]
+
+// Whether slivers close up around a span with no wider face among them, as a spike of no width
+// does.
+fn Search.is_in_spike(self, span: Span) -> Bool {
+  probes.all(share => {
+    point = Span { ..span, from: span.at(share), to: span.at(share) }
+    @slivers.follow(point, _ => {}).any(band => band.count > 0 and band.end.edge == span.edge)
+  })
+}
+
+fn in_order(meetings: [Meeting], face_count: Size) -> Stretches {
+  var places = List.filled(3 * face_count + 1, u32(0))
+  for meeting in meetings {
+    for side in meeting.sides { places[side.edge + 1] += 1 }
+  }
+
+  for edge in 1..places.size { places[edge] += places[edge - 1] }
+  starts = List.filled_by(face_count + 1, face => places[3 * face])
+
+  blank = Stretch { span: Span { edge: 0 }, mate: 0, needs_number: false, gap: 0.0 }
+  var all = List.filled(2 * meetings.size, blank)
+  for Meeting { sides, needs_number, gap } in meetings {
+    (one, other) = (places[sides[0].edge], places[sides[1].edge])
+    all[one] = Stretch { span: sides[0], mate: other, needs_number, gap }
+    all[other] = Stretch { span: sides[1], mate: one, needs_number, gap }
+    for side in sides { places[side.edge] += 1 }
+  }
+
+  Stretches { all, starts }
+}
