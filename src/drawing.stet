@@ -1,12 +1,13 @@
 // Draws a pattern's pages.
 import parallel
 import vectors { vec2 }
-import ./flat { Spot, hair, lesser }
+import ./flat { Spot, greater, hair, lesser }
 import ./output
 import ./pages { Placement }
 import ./pattern { Pattern, margin }
 import ./pdf { Canvas, Document, Paint, Pen }
 import ./seams { Bend, Tab }
+import ./slivers { Span }
 
 const face_paint = Paint.of([1, 0.9, 0.74])
 const tab_paint = Paint.of([0.88, 0.88, 0.88])
@@ -117,7 +118,7 @@ fn draw_piece(pattern: Pattern, piece: Int, edit canvas: Canvas) {
             canvas.stroke(line, cut_pen)
           }
 
-          label = edge_label(triangle, circle, side, number) else continue
+          label = edge_label(triangle, circle, Span { edge: u32(side) }, number) else continue
           canvas.write_number(number, label.start, label.across, ink)
         }
       }
@@ -160,22 +161,36 @@ const middle_share = 0.4
 // The length of `across` is the font's size.
 data Lettering { start: Spot, across: Spot }
 
-// Stands a number on its edge, inside the wedge between that edge and the face's center, where it
-// can't touch another. Returns none if the face has no area to write in.
-fn edge_label(triangle: [Spot], circle: Circle, side: Int, number: Int) -> Lettering? {
-  (from, to) = (triangle[side], triangle[(side + 1) % 3])
+// Stands a number on part of an edge, inside the wedge between that edge and the face's center,
+// where it can't touch another. Returns none if the face has no area to write in.
+fn edge_label(triangle: [Spot], circle: Circle, span: Span, number: Int) -> Lettering? {
+  (from, to) = (triangle[span.edge % 3], triangle[(span.edge + 1) % 3])
   if circle.radius < hair { return none }
 
-  // These three are shares of the font's size.
+  // These five are shares of the font's size. The last two are how far the wedge's sides slope in.
   lift = 0.2
   top = lift + pdf.digit_height
   width = pdf.digit_width * F64(digit_count(number))
-
   length = (to - from).length()
-  size_in_wedge = length / (width + lift + length * top / circle.radius)
-  size = lesser(lesser(largest_font, size_in_wedge), (1.0 - middle_share) * circle.radius / top)
+  from_slope = (circle.center - from).dot(to - from) / length * top / circle.radius
+  to_slope = length * top / circle.radius - from_slope
+
+  // Each end of the number is held back by the wedge or by the span, whichever is nearer.
+  (before, after) = (span.from * length, (1.0 - span.to) * length)
+  var size = lesser(largest_font, (1.0 - middle_share) * circle.radius / top)
+  for (room, slopes) in [
+    (length, length * top / circle.radius),
+    (length - before, to_slope),
+    (length - after, from_slope),
+    (length - before - after, 0.0),
+  ] {
+    size = lesser(size, room / (width + lift + slopes))
+  }
+
+  shift = greater(before - from_slope * size, 0.0) - greater(after - to_slope * size, 0.0)
   across = (to - from) * (size / length)
-  top_middle = from.mix(to, 0.5).mix(circle.center, top * size / circle.radius)
+  wedge_middle = from.mix(to, 0.5).mix(circle.center, top * size / circle.radius)
+  top_middle = wedge_middle + (to - from) * (shift / length / 2.0)
   start = top_middle - across * (width / 2.0) - across.perpendicular() * pdf.digit_height
   Lettering { start, across }
 }
@@ -187,7 +202,7 @@ fn count_illegible(pattern: Pattern, piece: Int) -> Int {
     circle = incircle(triangle)
     for side, seam in pattern.seams[3 * face..3 * face + 3] {
       :cut(number, _) = seam.join else continue
-      label = edge_label(triangle, circle, side, number)
+      label = edge_label(triangle, circle, Span { edge: u32(side) }, number)
       count += Int(not (label is some(found) and found.across.length() >= smallest_legible_font))
     }
   }

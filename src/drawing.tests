@@ -15,23 +15,32 @@ fn box_of(label: Lettering, number: Int) -> List<Spot> {
 
 type Length = Int where 1 <= it <= 100
 
-test "a face's numbers are inside it, and clear of each other" (
+type Percent = Int where 0 <= it <= 100
+
+test "a face's numbers are inside it, each beside its part of an edge, and clear of each other" (
   base: Length,
   lean: i8,
   height: Length,
   number: u16,
+  cuts: [List<Percent>; 3],
 ) {
   triangle: List<Spot> = [vec2(0, 0), vec2(F64(base), 0), vec2(F64(lean), F64(height))]
-  boxes = List.filled_by(3, side => {
-    box_of(
-      edge_label(triangle, incircle(triangle), side, number) else panic("the face has an area"),
-      number,
-    )
-  })
+  var boxes = List<List<Spot>>()
+  for side, percents in cuts {
+    ends = Set.of(percents.first_items(3) + [0, 100]).keys().sorted().map(n => F64(n) / 100.0)
+    (corner, edge) = (triangle[side], triangle[(side + 1) % 3] - triangle[side])
+    for at in 1..ends.size {
+      span = Span { edge: u32(side), from: ends[at - 1], to: ends[at] }
+      box = box_of(
+        edge_label(triangle, incircle(triangle), span, number) else panic("the face has an area"),
+        number,
+      )
 
-  for side, box in boxes {
-    expect shared_area(box, triangle).is_near(area_of(box), 1e-9) and area_of(box) > 0.0
-    expect shared_area(box, boxes[(side + 1) % 3]) < 1e-9
+      expect shared_area(box, triangle).is_near(area_of(box), 1e-9) and area_of(box) > 0.0
+      expect box.all(spot => span.from < (spot - corner).dot(edge) / edge.dot(edge) < span.to)
+      expect boxes.all(other => shared_area(box, other) < 1e-9)
+      boxes.push(box)
+    }
   }
 }
 
