@@ -1,10 +1,9 @@
 # Notes
 
 ## Open questions about the spec
-- **A face with no area** is accepted, and has no room for a number. So rule 7 has an exception: an
-  edge that's cut from such a face has a number that's on no other edge. `unfold` warns that a number
-  is too small at this size, though no size would help. Should it refuse such a mesh, or number the
-  faces on either side as neighbors? One edge could then have several numbers.
+- **A crowd of slivers with no area,** which takes 1,000 side by side, is treated as it always was. So
+  its seams have no numbers, a tab can stand on no paper, and the warning blames the size. Is that
+  still wanted there?
 
 ## Rules that must always hold
 1. I get back the triangles that I stored, in the same places and facing the same way.
@@ -13,7 +12,7 @@
 4. A damaged file is refused. It never crashes the tool, or turns into some other shape.
 5. Every face is in my pattern exactly once, with its true edge lengths, and never mirrored.
 6. Nothing in my pattern overlaps anything else, or leaves the page.
-7. Each cut edge's number is on just one other edge, which is the one that it's glued to.
+7. Every number on an edge is printed exactly twice, on the two stretches that I glue together.
 8. My finished model has its print outside, and is never the mirror image of my mesh.
 
 ## Other rules that a user would notice
@@ -26,11 +25,19 @@
 - A mesh is also refused if it's empty, or has a face that isn't a triangle, a face that uses a vertex
   twice, an edge with more than two faces, or neighbors that face opposite ways.
 - An OBJ line ends with LF or CR LF, and can't be continued with a backslash.
-- Faces with no area are accepted. The pattern has them as lines, with no numbers in them. A mesh
-  that's all at one place can be stored, but not unfolded.
-- A fold beside a face that's under 0.05 mm wide is the one between the wider faces on either side of
-  it, taken at the edge's middle. It's drawn as level if the edge is under 0.001 mm long, or if 1,000
-  such faces lie side by side there.
+- Faces with no area are accepted. A mesh that's all at one place can be stored, but not unfolded.
+- A face under 0.05 mm wide is a *sliver*. It's in the pattern with its true lengths, but has no line,
+  number or tab. A piece of nothing else is counted, but has no orange number.
+- Two wider faces that meet across slivers are neighbors along the *stretch* that they share. If the
+  paper carries on there, it's one fold, drawn once. Otherwise it's a seam with its own number, and a
+  tab on one side if there's room. So an edge may have several numbers.
+- A stretch under 0.05 mm long has no number, and isn't warned of.
+- Slivers side by side are a *crowd* if they add up to 0.05 mm anywhere along a stretch, or if there
+  are 1,000. They're then cut, folded and given tabs like other faces, even along their short edges.
+  A seam there is numbered on both sides, or on neither if one of its faces has no area to write in.
+- A fold in a crowd is taken at its middle, from the first faces on either side that are wider or
+  that reach 0.05 mm from it. It's drawn as level if 1,000 slivers come first.
+- An edge under 0.001 mm long has no line or number.
 - Two neighboring faces that lie flat together, to within 0.001 radians, are a fin, and are folded as
   a mountain.
 - A face's front is the side from which its corners go counterclockwise, and that side is printed.
@@ -40,7 +47,7 @@
 - A file's units are ignored. Without `--size`, the model is large enough for its edges to average
   20 mm, and is at least 100 mm, unless its longest edge would then be wider than the page.
 - A `--size` at which a face won't fit on the page is refused, with a size that would fit. One at
-  which numbers are under 1.2 mm gets a warning.
+  which numbers are missing or under 1.2 mm gets a warning, which counts the sides of those seams.
 - Pages have a 10 mm margin, and pieces are at least 2 mm apart. A piece leaves room for 5 mm tabs on
   every side, and counts as leaving the page once it's longer than the page, even if it would fit
   from corner to corner.

@@ -29,6 +29,9 @@ and 3 if the output can't be written.
    number with its edge below it. If neither edge had room for a tab, tape them from behind. The
    orange numbers give the order of the pieces.
 
+Faces under 0.05 mm wide, which exported models often have, need no cutting or gluing. The faces on
+either side are joined to each other, so one edge may have several numbers, each beside its own stretch.
+
 ## Speed
 These are from four cores, with six decimals in each coordinate. An irregular mesh also has its faces
 and vertices in no order. `slow/load.py FOLDER ./peel` measures them, and compares several builds.
@@ -86,6 +89,8 @@ proofs are in src/proofs/.
 - **The pattern,** including that making it doesn't crash: that each face is there once with its true
   lengths, that nothing overlaps or leaves the page, that the numbers match, and that each line is
   drawn as the cut, mountain, valley or level line that the mesh calls for. test/glue.py reads the PDF,
-  folds and glues it, and compares the result with the mesh. It also checks meshes that have faces
-  with no area, apart from the exception at the top of NOTES.md. Each piece has to land where a plain
+  folds and glues it, and compares the result with the mesh. It does that for inside-out meshes too. On
+  meshes with slivers, also where they adjoin, it checks that each stretch is one fold, or a seam whose
+  number is printed just there, once on each side. Where slivers add up to 0.05 mm, the tests check
+  that mates lie together and that each number is printed twice, but not the lines. Each piece has to land where a plain
   search of the page puts it.

@@ -1,13 +1,14 @@
 // Draws a pattern's pages.
 import parallel
 import vectors { vec2 }
-import ./flat { Spot, greater, hair, lesser }
+import ./flat { Circle, Edge, Spot, greater, hair, incircle, lesser }
 import ./output
 import ./pages { Placement }
 import ./pattern { Pattern, margin }
 import ./pdf { Canvas, Document, Paint, Pen }
 import ./seams { Bend, Tab }
 import ./slivers { Span }
+import ./stretches { Stretches }
 
 const face_paint = Paint.of([1, 0.9, 0.74])
 const tab_paint = Paint.of([0.88, 0.88, 0.88])
@@ -39,7 +40,7 @@ pub type Drawing {
   document: Document,
   pages_done: Size = 0,
 
-  // How many cut edges on those pages have a number that's missing, or too small to read.
+  // How many sides of seams on those pages have a number that's missing, or too small to read.
   pub readonly illegible: Int = 0,
 }
 
@@ -87,15 +88,16 @@ fn draw_page(pattern: Pattern, page: Int, pieces: [Int]) -> Canvas {
 
 fn draw_piece(pattern: Pattern, piece: Int, edit canvas: Canvas) {
   (faces, placement) = (pattern.net.pieces[piece], pattern.placements[piece])
+  Stretches { all: stretches, starts } = pattern.stretches
   triangles = faces.map(face => placed_triangle(pattern.net.triangle(face), placement))
 
   // All of the color goes down first, so that it covers no line.
   for triangle in triangles { canvas.fill(triangle, face_paint) }
   var tabs = List<Tab>(), tabs_done = 0
   for face in faces {
-    for edge in 3 * face..3 * face + 3 {
-      :cut(_, some(shape)) = pattern.seams[edge].join else continue
-      tabs.push(placed_tab(seams.tab_at(pattern.net, edge, shape), placement))
+    for at in starts[face]..starts[face + 1] {
+      :cut(_, some(shape)) = pattern.seams[at].join else continue
+      tabs.push(placed_tab(seams.tab_at(pattern.net, stretches[at].span, shape), placement))
     }
   }
 
@@ -104,11 +106,13 @@ fn draw_piece(pattern: Pattern, piece: Int, edit canvas: Canvas) {
   for index, face in faces {
     triangle = triangles[index]
     circle = incircle(triangle)
-    for side, seam in pattern.seams[3 * face..3 * face + 3] {
-      line = [triangle[side], triangle[(side + 1) % 3]]
+    for at in starts[face]..starts[face + 1] {
+      (stretch, seam) = (stretches[at], pattern.seams[at])
+      Edge { from, to } = stretch.span.on(triangle)
+      line = [from, to]
       match seam.join {
         // Both faces have the fold, and two sets of dashes would fill each other's gaps.
-        :fold(twin) => if 3 * face + side < twin { canvas.stroke(line, fold_pen(seam.bend)) }
+        :fold => if at < stretch.mate { canvas.stroke(line, fold_pen(seam.bend)) }
         :cut(number, tab) => {
           if tab is not none {
             canvas.stroke(tabs[tabs_done], cut_pen)
@@ -118,16 +122,23 @@ fn draw_piece(pattern: Pattern, piece: Int, edit canvas: Canvas) {
             canvas.stroke(line, cut_pen)
           }
 
-          label = edge_label(triangle, circle, Span { edge: u32(side) }, number) else continue
-          canvas.write_number(number, label.start, label.across, ink)
+          if number is some(printed) {
+            label = edge_label(triangle, circle, stretch.span, printed)
+            canvas.write_number(printed, label.start, label.across, ink)
+          }
         }
       }
     }
   }
 
-  roomiest = faces.find_max_by(face => incircle(pattern.net.triangle(face)).radius)
-    else panic("a piece has a face")
-  draw_piece_number(piece + 1, triangles[roomiest], edit canvas)
+  // A face with no stretches is a sliver, and a piece of nothing else isn't cut out.
+  visible = faces.filter(face => starts[face] < starts[face + 1])
+  roomiest = visible.max_by(face => incircle(pattern.net.triangle(face)).radius) else return
+  draw_piece_number(
+    piece + 1,
+    placed_triangle(pattern.net.triangle(roomiest), placement),
+    edit canvas,
+  )
 }
 
 fn placed_triangle(spots: [Spot], placement: Placement) -> [Spot; 3] {
@@ -142,19 +153,6 @@ fn placed_tab(tab: Tab, placement: Placement) -> Tab {
 
 fn digit_count(number: Int) -> Int { u64(max(number, 1)).ilog10() + 1 }
 
-data Circle { center: Spot, radius: F64 }
-
-fn incircle(triangle: [Spot]) -> Circle {
-  (a, b, c) = (triangle[0], triangle[1], triangle[2])
-  (facing_a, facing_b, facing_c) = ((c - b).length(), (a - c).length(), (b - a).length())
-  perimeter = facing_a + facing_b + facing_c
-  if perimeter == 0.0 { return Circle { center: a, radius: 0.0 } }
-  Circle {
-    center: a + ((b - a) * facing_b + (c - a) * facing_c) / perimeter,
-    radius: (b - a).cross(c - a).abs() / perimeter,
-  }
-}
-
 // Edge numbers stay out of this share of a face's incircle, which is kept for the piece's number.
 const middle_share = 0.4
 
@@ -162,10 +160,9 @@ const middle_share = 0.4
 data Lettering { start: Spot, across: Spot }
 
 // Stands a number on part of an edge, inside the wedge between that edge and the face's center,
-// where it can't touch another. Returns none if the face has no area to write in.
-fn edge_label(triangle: [Spot], circle: Circle, span: Span, number: Int) -> Lettering? {
+// where it can't touch another. The face has to have some area.
+fn edge_label(triangle: [Spot], circle: Circle, span: Span, number: Int) -> Lettering {
   (from, to) = (triangle[span.edge % 3], triangle[(span.edge + 1) % 3])
-  if circle.radius < hair { return none }
 
   // These five are shares of the font's size. The last two are how far the wedge's sides slope in.
   lift = 0.2
@@ -196,14 +193,17 @@ fn edge_label(triangle: [Spot], circle: Circle, span: Span, number: Int) -> Lett
 }
 
 fn count_illegible(pattern: Pattern, piece: Int) -> Int {
+  Stretches { all: stretches, starts } = pattern.stretches
   var count = 0
   for face in pattern.net.pieces[piece] {
     triangle = pattern.net.triangle(face)
     circle = incircle(triangle)
-    for side, seam in pattern.seams[3 * face..3 * face + 3] {
-      :cut(number, _) = seam.join else continue
-      label = edge_label(triangle, circle, Span { edge: u32(side) }, number)
-      count += Int(not (label is some(found) and found.across.length() >= smallest_legible_font))
+    for at in starts[face]..starts[face + 1] {
+      :cut(number, _) = pattern.seams[at].join else continue
+      is_legible = number is some(printed)
+        and edge_label(triangle, circle, stretches[at].span, printed).across.length()
+          >= smallest_legible_font
+      count += Int(stretches[at].needs_number and not is_legible)
     }
   }
 

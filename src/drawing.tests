@@ -1,4 +1,7 @@
-import ./helpers { area_of, degenerate_mesh, peeled, shared_area }
+import random
+import vectors { vec3 }
+import ./helpers { area_of, cone, degenerate_mesh, peeled, ridge_with_fan, shared_area }
+import ./mesh { Mesh }
 import ./samples
 
 fn written(pattern: Pattern) -> Text {
@@ -31,11 +34,7 @@ test "a face's numbers are inside it, each beside its part of an edge, and clear
     (corner, edge) = (triangle[side], triangle[(side + 1) % 3] - triangle[side])
     for at in 1..ends.size {
       span = Span { edge: u32(side), from: ends[at - 1], to: ends[at] }
-      box = box_of(
-        edge_label(triangle, incircle(triangle), span, number) else panic("the face has an area"),
-        number,
-      )
-
+      box = box_of(edge_label(triangle, incircle(triangle), span, number), number)
       expect shared_area(box, triangle).is_near(area_of(box), 1e-9) and area_of(box) > 0.0
       expect box.all(spot => span.from < (spot - corner).dot(edge) / edge.dot(edge) < span.to)
       expect boxes.all(other => shared_area(box, other) < 1e-9)
@@ -44,7 +43,7 @@ test "a face's numbers are inside it, each beside its part of an edge, and clear
   }
 }
 
-fn has_tab(pattern: Pattern, number: u32) -> Bool {
+fn has_tab(pattern: Pattern, number: u32?) -> Bool {
   pattern.seams.any(seam => seam.join is :cut(other, some(_)) and other == number)
 }
 
@@ -78,4 +77,47 @@ test "faces with no area are drawn too" (seed: Int, size: Small) {
   file = written(made)
   expect file.count("1 0.9 0.74 rg") == 4 + 2 * size
   expect file.words().all(word => word.bytes.to_inf_or_nan() is none)
+}
+
+// Checks that the numbers are each printed twice, and returns how many sides of seams have none.
+fn count_unnumbered(mesh: Mesh, size: Int) -> Int {
+  made = pattern.make(peeled(mesh), :a3, size) catch :no_size { return 0 }
+  numbers = written(made)
+    .lines()
+    .filter(line => line.starts_with("0 0 0 rg"))
+    .filter_map(line => line.cut('(').1?.trim_suffix(") Tj ET").to_int())
+  expect numbers.sorted() == List.filled_by(numbers.size.round_up(2), index => index / 2 + 1)
+
+  unnumbered = made.seams.count(seam => seam.join is :cut(_, _)) - numbers.size
+  expect unnumbered == made.seams.count(seam => seam.join is :cut(none, _))
+  unnumbered
+}
+
+test "every number is printed twice, however thin the faces are" (seed: Int, size: Small) {
+  var mesh = degenerate_mesh(seed, size), rng = random.new(seed)
+  expect count_unnumbered(mesh, 100) == 0
+
+  reach = F64(0.3).powi(5 + rng.below(7))
+  for edit point in mesh.points { point += vec3(rng.float(), rng.float(), rng.float()) * reach }
+  _ = count_unnumbered(mesh, 100)
+}
+
+test "the same holds for a mesh that's squeezed, down to the smallest float" {
+  share = F64(0.1).powi(each(0..=324))
+  var mesh = degenerate_mesh(1, 12)
+  for edit point in mesh.points { point = vec3(point.x * share, point.y * share, point.z) }
+  _ = count_unnumbered(mesh, 100)
+}
+
+fn illegible_in(mesh: Mesh, size: Int) -> Int {
+  made = pattern.make(peeled(mesh), :a3, size)
+  List.filled_by(made.net.pieces.size, piece => count_illegible(made, piece)).sum()
+}
+
+test "in a crowd of slivers, a seam has a number on both sides or on neither, and is warned of" {
+  expect count_unnumbered(cone(200, 0.03), 50) == 0 and illegible_in(cone(200, 0.03), 50) > 0
+
+  crowd = ridge_with_fan(1000, 0.0)
+  expect 0 < count_unnumbered(crowd, 50) == illegible_in(crowd, 50)
+  expect illegible_in(ridge_with_fan(999, 0.0), 50) == 0
 }

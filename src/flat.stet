@@ -53,6 +53,19 @@ pub fn shadow(spots: [Spot], direction: Spot) -> (F64, F64) {
   (low, high)
 }
 
+pub data Circle { center: Spot, radius: F64 }
+
+pub fn incircle(triangle: [Spot]) -> Circle {
+  (a, b, c) = (triangle[0], triangle[1], triangle[2])
+  (facing_a, facing_b, facing_c) = ((c - b).length(), (a - c).length(), (b - a).length())
+  perimeter = facing_a + facing_b + facing_c
+  if perimeter == 0.0 { return Circle { center: a, radius: 0.0 } }
+  Circle {
+    center: a + ((b - a) * facing_b + (c - a) * facing_c) / perimeter,
+    radius: (b - a).cross(c - a).abs() / perimeter,
+  }
+}
+
 // A convex polygon. A triangle has its last corner twice.
 pub type Quad = [Spot; 4]
 

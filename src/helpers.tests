@@ -5,6 +5,7 @@ import vectors { Vec2, vec3 }
 import ./mesh { Mesh }
 import ./peel { Peel }
 import ./seams { Seam }
+import ./stretches { Stretches }
 import ./strips { Net }
 import ./surface { Surface }
 
@@ -181,12 +182,17 @@ pub fn damaged(before: [Face], damage: Damage, vertex_count: Int) -> List<Face> 
 }
 
 // The polygons that make up a piece, which are its faces and then its tabs.
-pub fn polygons_of(faces: [u32], net: Net, planned: [Seam]) -> List<List<Vec2<F64>>> {
+pub fn polygons_of(
+  faces: [u32],
+  net: Net,
+  stretches: Stretches,
+  planned: [Seam],
+) -> List<List<Vec2<F64>>> {
   var polygons = faces.map(face => copy net.triangle(face))
   for face in faces {
-    for edge in 3 * face..3 * face + 3 {
-      if planned[edge].join is :cut(_, some(shape)) {
-        polygons.push(seams.tab_at(net, edge, shape).list())
+    for at in stretches.starts[face]..stretches.starts[face + 1] {
+      if planned[at].join is :cut(_, some(shape)) {
+        polygons.push(seams.tab_at(net, stretches.all[at].span, shape).list())
       }
     }
   }

@@ -203,3 +203,13 @@ test "unfold turns an inside-out mesh and says so, and decode doesn't" with scen
       .contains("mm\n{turned_note}warning")
   })
 }
+
+test "a face with no area leaves no number without a mate, and gets no warning" with scenarios {
+  ridge = "v 0 0 0\nv 2 0 0\nv 0 2 0\nv 0 0 2\nv 1 0 0\n"
+    + "f 1 3 2\nf 1 5 4\nf 5 2 4\nf 1 2 5\nf 2 3 4\nf 3 1 4\n"
+  with_tool(() => {
+    expect run_command("encode - -o a.peel", input: ridge).exit_code == 0
+    expect run_command("unfold a.peel -o a.pdf --size 50")
+      == CommandResult { stderr: "1 piece on 1 page, for a model of 50 mm\n" }
+  })
+}

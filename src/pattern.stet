@@ -6,6 +6,7 @@ import ./pages { Pages, Placement, Shape }
 import ./peel { Peel }
 import ./scale { Millimeters, Proportions }
 import ./seams { Seam }
+import ./stretches { Stretches }
 import ./strips { Net }
 
 pub table Paper | width: F64 | height: F64 {
@@ -23,7 +24,8 @@ pub data Pattern {
   size: Millimeters,
   was_inside_out: Bool,  // If so, this is the pattern of the mesh with its faces turned.
   net: Net,
-  seams: List<Seam>,            // One for each edge.
+  stretches: Stretches,
+  seams: List<Seam>,            // One for each stretch.
   placements: List<Placement>,  // One for each piece, measured from the corner of the paper.
   page_count: Size,
 }
@@ -56,14 +58,18 @@ pub fn make(take peel: Peel, paper: Paper, asked_size: Millimeters?) -> Pattern 
 
   size = asked_size else proportions.usual_size(room.x)
   points = proportions.at(size)
-  (net, bends) = parallel.both_complete(
+  (net, (stretches, bends)) = parallel.both_complete(
     () => strips.unfold(peel, points, room),
-    () => seams.bends_of(peel.surface, points),
+    () => {
+      found = Stretches.of(peel.surface, points)
+      found_bends = seams.bends_of(peel.surface, points, found.all)
+      (found, found_bends)
+    },
   ) catch _ {
     fail :too_large(proportions.size_within(room.x))
   }
 
-  planned = seams.plan(peel.surface, bends, net)
+  planned = seams.plan(stretches, bends, net)
   var sheets = Pages.new(area), placements = List<Placement>()
 
   // One core places the pieces, while the others get the next ones ready.
@@ -72,7 +78,7 @@ pub fn make(take peel: Peel, paper: Paper, asked_size: Millimeters?) -> Pattern 
     net.pieces.size.ceil_div(pieces_at_once),
     (number, edit shapes) => {
       shapes = parallel.map(net.pieces.chunk_up_to(number, pieces_at_once), faces => {
-        (edges, outline) = seams.edges_of(faces, net, planned)
+        (edges, outline) = seams.edges_of(faces, net, stretches, planned)
         Shape.of(edges, outline, area)
       })
 
@@ -91,6 +97,7 @@ pub fn make(take peel: Peel, paper: Paper, asked_size: Millimeters?) -> Pattern 
     size,
     was_inside_out,
     net,
+    stretches,
     seams: planned,
     placements,
     page_count: sheets.count(),

@@ -10,7 +10,12 @@ fn expect_printable(pattern: Pattern) {
   var polygons_on_page = List.filled(pattern.page_count, List<List<Spot>>())
   for piece, placement in pattern.placements {
     edit earlier = polygons_on_page[placement.page]
-    for polygon in polygons_of(pattern.net.pieces[piece], pattern.net, pattern.seams) {
+    for polygon in polygons_of(
+      pattern.net.pieces[piece],
+      pattern.net,
+      pattern.stretches,
+      pattern.seams,
+    ) {
       placed = polygon.map(spot => placement.apply(spot))
       for spot in placed {
         expect margin - flat.hair < spot.x < pattern.paper.width - margin + flat.hair
@@ -63,7 +68,7 @@ fn expect_plain_placements(made: Pattern) {
   corner: Spot = vec2(margin, margin + footer_height)
   var plain = PlainPages.new(vec2(made.paper.width - margin, made.paper.height - margin) - corner)
   for piece, faces in made.net.pieces {
-    placement = plain.add(polygons_of(faces, made.net, made.seams))
+    placement = plain.add(polygons_of(faces, made.net, made.stretches, made.seams))
     expect made.placements[piece] == Placement { ..placement, offset: placement.offset + corner }
   }
 }

@@ -1,8 +1,9 @@
-// Decides what happens at each edge of a net: it's folded, or it's cut and later glued.
+// Decides what happens at each stretch of a net: it's folded, or it's cut and later glued.
 import math { pi }
 import ./flat { Edge, Footprint, Spot, hair, lesser }
 import ./mesh { Point, next, previous }
-import ./slivers { is_sliver, most_slivers, narrowest_face }
+import ./slivers { Span, is_sliver, most_slivers, narrowest_face }
+import ./stretches { Stretch, Stretches }
 import ./strips { Net }
 import ./surface { Surface }
 
@@ -16,39 +17,43 @@ pub type Tab = [Spot; 4]
 pub type TabShape = u8 where it < tab_shapes.size
 
 pub type Join =
-  | fold(twin: u32)                   // The paper carries on into the face that has this edge.
-  | cut(number: u32, tab: TabShape?)  // The two edges that are glued together have the same number.
+  | fold                               // The paper carries on into the face that has its mate.
+  | cut(number: u32?, tab: TabShape?)  // It's glued to its mate, which has the same number or none.
 
 pub data Seam { bend: Bend, join: Join }
 
 pub const max_tab_depth = 5.0
 const min_tab_depth = 1.0
 
-// Returns a seam for each edge. Gluing them in the order of their numbers follows the spiral.
-pub fn plan(surface: Surface, bends: [Bend], net: Net) -> List<Seam> {
-  var seams = List.filled_by(bends.size, edge => {
-    Seam { bend: bends[edge], join: :fold(surface.twins[edge]) }
-  })
-
-  var footprints = List<Footprint>(), piece_of: List<u32?> = List.filled(seams.size / 3, none)
-  var number: u32 = 0
+// Returns a seam for each stretch. Gluing them in the order of their numbers follows the spiral.
+pub fn plan(stretches: Stretches, bends: [Bend], net: Net) -> List<Seam> {
+  var seams = bends.map(bend => Seam { bend, join: :fold })
+  var footprints = List<Footprint>(), piece_of: List<u32?> = List.filled(net.spots.size / 3, none)
+  var last_number: u32 = 0
   for piece, faces in net.pieces {
     footprints.push(Footprint.with_room(2 * faces.size))
     for face in faces { footprints[piece].add(flat.quad_of(net.triangle(face))) }
     for face in faces {
       piece_of[face] = u32(piece)
-      for edge in 3 * face..3 * face + 3 {
-        // A pair of edges is settled when the later of its faces is reached.
-        twin = surface.twins[edge]
-        twin_piece = piece_of[twin / 3] else continue
-        if twin_piece == piece and lie_together(net, u32(edge), twin) { continue }
+      for index in stretches.starts[face]..stretches.starts[face + 1] {
+        // A pair is settled when its later side is reached. A face can meet itself across slivers.
+        stretch = stretches.all[index]
+        mate = stretches.all[stretch.mate].span
+        mate_piece = piece_of[mate.edge / 3] else continue
+        if mate.edge / 3 == face and stretch.mate > index { continue }
+        if mate_piece == piece and lie_together(net, stretch, mate) { continue }
 
-        number += 1
-        seams[edge].join = :cut(number, none)
-        seams[twin].join = :cut(number, none)
-        sides = [(twin, Int(twin_piece)), (u32(edge), piece)]
+        var number: u32? = none
+        if stretch.needs_number and has_area(net, face) and has_area(net, mate.edge / 3) {
+          last_number += 1
+          number = last_number
+        }
+
+        pair = [stretch.mate, index]
+        for side in pair { seams[side].join = :cut(number, none) }
+        sides = [(mate, Int(mate_piece)), (stretch.span, piece)]
         if add_tab(net, sides, edit footprints) is some((side, tab)) {
-          seams[side].join = :cut(number, tab)
+          seams[pair[side]].join = :cut(number, tab)
         }
       }
     }
@@ -57,10 +62,16 @@ pub fn plan(surface: Surface, bends: [Bend], net: Net) -> List<Seam> {
   seams
 }
 
-// This is true at each hinge, and also where a strip goes around a flat vertex and meets itself.
-fn lie_together(net: Net, edge: u32, twin: u32) -> Bool {
-  (net.spots[edge] - net.spots[next(twin)]).length() <= hair
-    and (net.spots[twin] - net.spots[next(edge)]).length() <= hair
+// Whether there's anything to write a number in, however small.
+fn has_area(net: Net, face: Int) -> Bool { flat.incircle(net.triangle(face)).radius >= hair }
+
+inline fn line_of(net: Net, span: Span) -> Edge { span.on(net.triangle(span.edge / 3)) }
+
+// This is true at each hinge, across hinged slivers, and also where a strip goes around a flat
+// vertex and meets itself.
+fn lie_together(net: Net, stretch: Stretch, mate: Span) -> Bool {
+  (line, other, reach) = (line_of(net, stretch.span), line_of(net, mate), stretch.gap + hair)
+  (line.from - other.to).length() <= reach and (other.from - line.to).length() <= reach
 }
 
 // Less than this, in radians, isn't worth creasing.
@@ -70,19 +81,17 @@ const least_bend = 0.002
 // to be back to back, as in a fin, so that the print shows.
 const deepest_valley = pi - 0.001
 
-pub fn bends_of(surface: Surface, points: [Point]) -> List<Bend> {
-  List.filled_by(surface.twins.size, edge => bend_at(surface, points, u32(edge)))
+// Returns a bend for each stretch.
+pub fn bends_of(surface: Surface, points: [Point], stretches: [Stretch]) -> List<Bend> {
+  stretches.map(stretch => bend_at(surface, points, stretch.span, stretches[stretch.mate].span))
 }
 
-fn bend_at(surface: Surface, points: [Point], edge: u32) -> Bend {
-  (from, to) = (points[surface.mesh.corners[edge]], points[surface.mesh.corners[next(edge)]])
-  length = (to - from).length()
-  if length <= hair { return :level }
-
-  (middle, along) = (from.mix(to, 0.5), (to - from) / length)
-  normal = normal_beside(surface, points, edge, middle, along) else return :level
-  other_normal =
-    normal_beside(surface, points, surface.twins[edge], middle, along) else return :level
+fn bend_at(surface: Surface, points: [Point], span: Span, mate: Span) -> Bend {
+  corners = surface.mesh.corners
+  (from, to) = (points[corners[span.edge]], points[corners[next(span.edge)]])
+  (middle, along) = (from.mix(to, span.at(0.5)), (to - from) / (to - from).length())
+  normal = normal_beside(surface, points, span.edge, middle, along) else return :level
+  other_normal = normal_beside(surface, points, mate.edge, middle, along) else return :level
   (sine, cosine) = (normal.cross(other_normal).dot(along), normal.dot(other_normal))
 
   // Only an edge that's nearly level, or nearly doubled back, needs its angle.
@@ -101,7 +110,7 @@ fn bend_at(surface: Surface, points: [Point], edge: u32) -> Bend {
 }
 
 // Returns the way that the surface faces on an edge's own side. A sliver's direction is mostly
-// rounding, so this walks on over slivers, from the edge's middle and at right angles to it.
+// rounding, so this walks on over slivers, from `middle` and at right angles to the edge.
 // Returns none if that doesn't lead away from the edge.
 fn normal_beside(
   surface: Surface,
@@ -146,15 +155,15 @@ const tab_shapes: List<(F64, F64, F64)> = [
   (0.4, 7.0, 0.5),
 ]
 
-// Puts the best tab that there's room for on one of two edges, each of which is given with its
-// piece. Returns none if there's no room, as in a narrow slit.
-fn add_tab(net: Net, sides: [(u32, Int)], edit footprints: [Footprint]) -> (u32, TabShape)? {
+// Puts the best tab that there's room for on one of two spans, each of which is given with its
+// piece, and says which. Returns none if there's no room, as in a narrow slit.
+fn add_tab(net: Net, sides: [(Span, Int)], edit footprints: [Footprint]) -> (Int, TabShape)? {
   for shape in 0..tab_shapes.size {
-    for (edge, piece) in sides {
-      (tab, depth) = tab_and_depth(net, edge, u8(shape))
+    for side, (span, piece) in sides {
+      (tab, depth) = tab_and_depth(net, span, u8(shape))
       if depth >= min_tab_depth and footprints[piece].is_clear_of(tab) {
         footprints[piece].add(tab)
-        return (edge, u8(shape))
+        return (side, u8(shape))
       }
     }
   }
@@ -162,13 +171,11 @@ fn add_tab(net: Net, sides: [(u32, Int)], edit footprints: [Footprint]) -> (u32,
   none
 }
 
-pub fn tab_at(net: Net, edge: Int, shape: TabShape) -> Tab {
-  tab_and_depth(net, u32(edge), shape).0
-}
+pub fn tab_at(net: Net, span: Span, shape: TabShape) -> Tab { tab_and_depth(net, span, shape).0 }
 
-fn tab_and_depth(net: Net, edge: u32, shape: TabShape) -> (Tab, F64) {
+fn tab_and_depth(net: Net, span: Span, shape: TabShape) -> (Tab, F64) {
   (share, from_slope, to_slope) = tab_shapes[shape]
-  (from, to) = (net.spots[edge], net.spots[next(edge)])
+  Edge { from, to } = line_of(net, span)
   length = (to - from).length()
   depth = share * lesser(max_tab_depth, length / 3.5)
   along = (to - from) / length
@@ -178,20 +185,25 @@ fn tab_and_depth(net: Net, edge: u32, shape: TabShape) -> (Tab, F64) {
 }
 
 // Returns all the edges of a piece's faces and tabs, and then just the ones that are cut along.
-pub fn edges_of(faces: [u32], net: Net, seams: [Seam]) -> (List<Edge>, List<Edge>) {
+pub fn edges_of(
+  faces: [u32],
+  net: Net,
+  stretches: Stretches,
+  seams: [Seam],
+) -> (List<Edge>, List<Edge>) {
   var edges = List<Edge>(), outline = List<Edge>()
   edges.reserve(6 * faces.size)
   outline.reserve(3 * faces.size)
   for face in faces {
-    first = edges.size
     flat.add_edges(net.triangle(face), edit edges)
-    for side, seam in seams[3 * face..3 * face + 3] {
-      :cut(_, tab) = seam.join else continue
+    for index in stretches.starts[face]..stretches.starts[face + 1] {
+      :cut(_, tab) = seams[index].join else continue
+      span = stretches.all[index].span
       if tab is some(shape) {
-        flat.add_edges(tab_at(net, 3 * face + side, shape), edit edges)
+        flat.add_edges(tab_at(net, span, shape), edit edges)
         outline.extend(edges[edges.size - 4..edges.size - 1])
       } else {
-        outline.push(edges[first + side])
+        outline.push(line_of(net, span))
       }
     }
   }

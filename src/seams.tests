@@ -14,21 +14,23 @@ fn checked_seams(mesh: Mesh, scale: F64) -> List<Seam> {
   peel = peeled(mesh)
   points = peel.surface.mesh.points.map(point => point * scale)
   net = strips.unfold(peel, points, vec2(180, 260))
-  seams = plan(peel.surface, bends_of(peel.surface, points), net)
+  stretches = Stretches.of(peel.surface, points)
+  seams = plan(stretches, bends_of(peel.surface, points, stretches.all), net)
 
   var numbers = List<Int>()
-  for edge, twin in peel.surface.twins {
-    match (seams[edge].join, seams[twin].join) {
-      (:fold(other), :fold(_)) => {
-        expect other == twin
-        expect net.pieces.any(faces => faces.has(u32(edge / 3)) and faces.has(twin / 3))
-        expect (net.spots[edge] - net.spots[next(twin)]).length() <= hair
+  for index, stretch in stretches.all {
+    (span, mate) = (stretch.span, stretches.all[stretch.mate].span)
+    line = line_of(net, span)
+    match (seams[index].join, seams[stretch.mate].join) {
+      (:fold, :fold) => {
+        expect net.pieces.any(faces => faces.has(span.edge / 3) and faces.has(mate.edge / 3))
+        expect (line.from - line_of(net, mate).to).length() <= hair
       }
-      (:cut(number, tab), :cut(twin_number, twin_tab)) => {
-        expect number == twin_number and (tab is none or twin_tab is none)
+      (:cut(some(number), tab), :cut(some(mate_number), mate_tab)) => {
+        expect number == mate_number and (tab is none or mate_tab is none)
         if tab is some(shape) {
-          spots = tab_at(net, edge, shape)
-          expect spots[0] == net.spots[edge] and spots[3] == net.spots[next(u32(edge))]
+          spots = tab_at(net, span, shape)
+          expect spots[0] == line.from and spots[3] == line.to
           expect area_of(spots) > 1.0
         }
 
@@ -40,7 +42,7 @@ fn checked_seams(mesh: Mesh, scale: F64) -> List<Seam> {
 
   expect numbers.sorted() == List.filled_by(numbers.size, index => index / 2 + 1)
   for faces in net.pieces {
-    polygons = polygons_of(faces, net, seams)
+    polygons = polygons_of(faces, net, stretches, seams)
     for index in faces.size..polygons.size {
       for other in polygons[..index] { expect shared_area(polygons[index], other) < 0.1 }
     }
@@ -63,7 +65,7 @@ test "matching edges share a number that no others have, and tabs overlap nothin
 
 test "a tetrahedron has three folds and three tabs" {
   seams = checked_seams(samples.make(:tetrahedron, 1), 20.0)
-  expect seams.count(seam => seam.join is :fold(_)) == 2 * 3
+  expect seams.count(seam => seam.join is :fold) == 2 * 3
   expect seams.count(seam => seam.join is :cut(_, some(_))) == 3
 }
 
@@ -75,7 +77,7 @@ test "ridges are mountains, hollows are valleys, and a square's diagonal is leve
 test "a strip that meets itself around a flat vertex isn't cut there" {
   seams = checked_seams(samples.make(:cube, 4), 30.0)
   hinges = 12 * 16 - 1
-  expect seams.count(seam => seam.join is :fold(_)) > 2 * hinges
+  expect seams.count(seam => seam.join is :fold) > 2 * hinges
 }
 
 test "most seams of a round shape get a tab" {
@@ -96,7 +98,7 @@ test "an edge is level just up to the least bend, either way" {
     :valley
   }
 
-  expect bends_of(Surface.of(mesh), mesh.points)[0] == expected
+  expect bends_in(mesh)[0] == expected
 }
 
 test "a triangle that's printed on both sides is folded with the print outside" {
@@ -119,9 +121,14 @@ fn tilted(mesh: Mesh, seed: Int) -> Mesh {
   Mesh { ..mesh, points: points.map(point => point.map(x => x.round_to(6))) }
 }
 
-fn bends_in(mesh: Mesh) -> List<Bend> {
-  bends_of(Surface.of(mesh), mesh.points.map(point => point * 100.0))
+fn spans_and_bends(mesh: Mesh) -> List<(Span, Bend)> {
+  (surface, points) = (Surface.of(mesh), mesh.points.map(point => point * 100.0))
+  stretches = Stretches.of(surface, points).all
+  bends = bends_of(surface, points, stretches)
+  List.filled_by(bends.size, index => (stretches[index].span, bends[index]))
 }
+
+fn bends_in(mesh: Mesh) -> List<Bend> { spans_and_bends(mesh).map(((_, bend)) => bend) }
 
 test "a convex shape has no valley, however flat it's pressed and however it's turned" (seed: Int) {
   var mesh = samples.make(each(:tetrahedron, :sphere), 1)
@@ -134,7 +141,10 @@ test "a convex shape has no valley, however flat it's pressed and however it's t
 test "a ridge is still a mountain if a face with no area lies along it" {
   var mesh = mesh_of([[0, 1, 4], [0, 4, 2], [4, 1, 2], [0, 3, 1], [1, 3, 2], [2, 3, 0]])
   mesh.points = [vec3(1, 1, 1), vec3(1, -1, -1), vec3(-1, 1, -1), vec3(-1, -1, 1), vec3(1, 0, 0)]
-  expect bends_in(mesh)[..3] == [:mountain, :mountain, :mountain]
+
+  // Each half of the ridge has two sides.
+  along_ridge = spans_and_bends(mesh).filter(((span, _)) => span.edge is 3 | 6 | 11)
+  expect along_ridge.map(((_, bend)) => bend) == [:mountain, :mountain, :mountain, :mountain]
 }
 
 data Sliver { edge: u8, tenths: Int where 0 <= it <= 10 }
@@ -172,10 +182,7 @@ test "faces with no area change no fold, wherever they're put" (seed: Int, slive
     expected.extend([first, second, across, first, first, first])
   }
 
-  for edge, bend in bends_in(tilted(mesh, seed)) {
-    length = (mesh.points[mesh.corners[edge]] - mesh.points[mesh.corners[next(u32(edge))]]).length()
-    if 100.0 * length > 2.0 * hair { expect bend == expected[edge] }
-  }
+  for (span, bend) in spans_and_bends(tilted(mesh, seed)) { expect bend == expected[span.edge] }
 }
 
 fn lies_along(mesh: Mesh, vertex: Int, from: Int, to: Int) -> Bool {

@@ -3,7 +3,7 @@
 // A sliver is crossed at right angles to its longest edge, its *base*. That matches each point on
 // the base with one on another edge, so a path over slivers is the same in either direction.
 import arrays
-import ./flat { greater, lesser }
+import ./flat { Edge, Spot, greater, lesser }
 import ./mesh { Point, next, previous }
 import ./surface { Surface }
 
@@ -27,6 +27,12 @@ pub fn Span.twin(self, surface: Surface) -> Span {
 }
 
 pub fn Span.at(self, share: F64) -> F64 { @from + (@to - @from) * share }
+
+// Where it lies on its face. A whole edge has exactly the face's corners.
+pub inline fn Span.on(self, triangle: [Spot]) -> Edge {
+  (from, to) = (triangle[@edge % 3], triangle[next(@edge) % 3])
+  Edge { from: from.mix(to, @from), to: to.mix(from, 1.0 - @to) }
+}
 
 // The paths that leave a face by `start`, cross `count` slivers, and leave the last one by `end`.
 // The two spans run the same way, and the widths are how far apart their ends are.

@@ -273,7 +273,11 @@ def check_stretches(paper, mesh, matched, slack=0):
         one, other = (side_on_paper(edge_of[m], start, end) for m, start, end in stretch.sides)
         numbers = [[label.number for label in side.labels] for side in (one, other)]
         assert numbers[0] == numbers[1], f"{numbers[0]} is glued to {numbers[1]}"
-        is_seam = not lie_together(one, other, stretch.gap if numbers[0] else slack)
+        is_seam = not lie_together(one, other, slack)
+        if slack and numbers[0]:
+            # Thin slivers leave vertices that are all but flat, and a slit there is cut, however fine.
+            apart = max(map(math.dist, one.line, other.line[::-1]))
+            is_seam = one.page != other.page or apart > stretch.gap + math.hypot(0.001, 0.001)
         assert len(numbers[0]) == (is_seam and math.dist(*one.line) >= NARROW)
         if numbers[0]:
             del uses[numbers[0][0]]
