@@ -31,6 +31,8 @@
 - Two wider faces that meet across slivers are neighbors along the *stretch* that they share. If the
   paper carries on there, it's one fold, drawn once. Otherwise it's a seam with its own number, and a
   tab on one side if there's room. So an edge may have several numbers.
+- If slivers that are joined to the faces are all that's in a tab's way, it stands just beyond them,
+  under 0.05 mm from its stretch.
 - A stretch under 0.05 mm long has no number, and isn't warned of.
 - Slivers side by side are a *crowd* if they add up to 0.05 mm anywhere along a stretch, or if there
   are 1,000. They're then cut, folded and given tabs like other faces, even along their short edges.

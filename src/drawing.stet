@@ -97,7 +97,7 @@ fn draw_piece(pattern: Pattern, piece: Int, edit canvas: Canvas) {
   for face in faces {
     for at in starts[face]..starts[face + 1] {
       :cut(_, some(shape)) = pattern.seams[at].join else continue
-      tabs.push(placed_tab(seams.tab_at(pattern.net, stretches[at].span, shape), placement))
+      tabs.push(placed_tab(seams.tab_at(pattern.net, stretches[at], shape), placement))
     }
   }
 

@@ -192,7 +192,7 @@ pub fn polygons_of(
   for face in faces {
     for at in stretches.starts[face]..stretches.starts[face + 1] {
       if planned[at].join is :cut(_, some(shape)) {
-        polygons.push(seams.tab_at(net, stretches.all[at].span, shape).list())
+        polygons.push(seams.tab_at(net, stretches.all[at], shape).list())
       }
     }
   }

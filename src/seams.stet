@@ -14,7 +14,8 @@ pub type Bend = mountain | valley | level
 pub type Tab = [Spot; 4]
 
 // A seam has only its tab's shape, which keeps it small. `tab_at` gives the corners.
-pub type TabShape = u8 where it < tab_shapes.size
+// It *stands off* if it starts just beyond any slivers that are joined to its face.
+pub data TabShape { outline: u8 where it < tab_outlines.size, stands_off: Bool }
 
 pub type Join =
   | fold                               // The paper carries on into the face that has its mate.
@@ -38,20 +39,21 @@ pub fn plan(stretches: Stretches, bends: [Bend], net: Net) -> List<Seam> {
       for index in stretches.starts[face]..stretches.starts[face + 1] {
         // A pair is settled when its later side is reached. A face can meet itself across slivers.
         stretch = stretches.all[index]
-        mate = stretches.all[stretch.mate].span
-        mate_piece = piece_of[mate.edge / 3] else continue
-        if mate.edge / 3 == face and stretch.mate > index { continue }
-        if mate_piece == piece and lie_together(net, stretch, mate) { continue }
+        mate = stretches.all[stretch.mate]
+        mate_face = mate.span.edge / 3
+        mate_piece = piece_of[mate_face] else continue
+        if mate_face == face and stretch.mate > index { continue }
+        if mate_piece == piece and lie_together(net, stretch, mate.span) { continue }
 
         var number: u32? = none
-        if stretch.needs_number and has_area(net, face) and has_area(net, mate.edge / 3) {
+        if stretch.needs_number and has_area(net, face) and has_area(net, mate_face) {
           last_number += 1
           number = last_number
         }
 
         pair = [stretch.mate, index]
         for side in pair { seams[side].join = :cut(number, none) }
-        sides = [(mate, Int(mate_piece)), (stretch.span, piece)]
+        sides = [(mate, Int(mate_piece)), (stretch, piece)]
         if add_tab(net, sides, edit footprints) is some((side, tab)) {
           seams[pair[side]].join = :cut(number, tab)
         }
@@ -145,8 +147,8 @@ fn normal_beside(
   none
 }
 
-// Each shape is a share of the full depth, and how far each end slopes in for each unit of depth.
-const tab_shapes: List<(F64, F64, F64)> = [
+// Each is a share of the full depth, and how far each end slopes in for each unit of depth.
+const tab_outlines: List<(F64, F64, F64)> = [
   (1.0, 1.0, 1.0),
   (0.7, 1.0, 3.0),
   (0.7, 3.0, 1.0),
@@ -155,15 +157,19 @@ const tab_shapes: List<(F64, F64, F64)> = [
   (0.4, 7.0, 0.5),
 ]
 
-// Puts the best tab that there's room for on one of two spans, each of which is given with its
+// Puts the best tab that there's room for on one of two stretches, each of which is given with its
 // piece, and says which. Returns none if there's no room, as in a narrow slit.
-fn add_tab(net: Net, sides: [(Span, Int)], edit footprints: [Footprint]) -> (Int, TabShape)? {
-  for shape in 0..tab_shapes.size {
-    for side, (span, piece) in sides {
-      (tab, depth) = tab_and_depth(net, span, u8(shape))
-      if depth >= min_tab_depth and footprints[piece].is_clear_of(tab) {
-        footprints[piece].add(tab)
-        return (side, u8(shape))
+fn add_tab(net: Net, sides: [(Stretch, Int)], edit footprints: [Footprint]) -> (Int, TabShape)? {
+  for stands_off in [false, true] {
+    if stands_off and sides[0].0.gap == 0.0 { break }
+    for outline in 0..tab_outlines.size {
+      shape = TabShape { outline: u8(outline), stands_off }
+      for side, (stretch, piece) in sides {
+        (tab, depth) = tab_and_depth(net, stretch, shape)
+        if depth >= min_tab_depth and footprints[piece].is_clear_of(tab) {
+          footprints[piece].add(tab)
+          return (side, shape)
+        }
       }
     }
   }
@@ -171,14 +177,19 @@ fn add_tab(net: Net, sides: [(Span, Int)], edit footprints: [Footprint]) -> (Int
   none
 }
 
-pub fn tab_at(net: Net, span: Span, shape: TabShape) -> Tab { tab_and_depth(net, span, shape).0 }
+pub fn tab_at(net: Net, stretch: Stretch, shape: TabShape) -> Tab {
+  tab_and_depth(net, stretch, shape).0
+}
 
-fn tab_and_depth(net: Net, span: Span, shape: TabShape) -> (Tab, F64) {
-  (share, from_slope, to_slope) = tab_shapes[shape]
-  Edge { from, to } = line_of(net, span)
-  length = (to - from).length()
-  depth = share * lesser(max_tab_depth, length / 3.5)
-  along = (to - from) / length
+fn tab_and_depth(net: Net, stretch: Stretch, shape: TabShape) -> (Tab, F64) {
+  (share, from_slope, to_slope) = tab_outlines[shape.outline]
+  line = line_of(net, stretch.span)
+  length = (line.to - line.from).length()
+  along = (line.to - line.from) / length
+  offset = if shape.stands_off { stretch.gap } else { 0.0 }
+  (from, to) =
+    (line.from - along.perpendicular() * offset, line.to - along.perpendicular() * offset)
+  depth = share * lesser(max_tab_depth - offset, length / 3.5)
   out = along.perpendicular() * -depth
   tab = [from, from + out + along * (from_slope * depth), to + out - along * (to_slope * depth), to]
   (tab, depth)
@@ -198,12 +209,12 @@ pub fn edges_of(
     flat.add_edges(net.triangle(face), edit edges)
     for index in stretches.starts[face]..stretches.starts[face + 1] {
       :cut(_, tab) = seams[index].join else continue
-      span = stretches.all[index].span
+      stretch = stretches.all[index]
       if tab is some(shape) {
-        flat.add_edges(tab_at(net, span, shape), edit edges)
+        flat.add_edges(tab_at(net, stretch, shape), edit edges)
         outline.extend(edges[edges.size - 4..edges.size - 1])
       } else {
-        outline.push(line_of(net, span))
+        outline.push(line_of(net, stretch.span))
       }
     }
   }

@@ -2,7 +2,8 @@ import math { tau }
 import random
 import vectors { vec2, vec3 }
 import ./helpers {
-  area_of, degenerate_mesh, mesh_of, peeled, polygons_of, random_sphere, shared_area,
+  area_of, degenerate_mesh, mesh_of, peeled, polygons_of, random_sphere, ridge_with_fan,
+  shared_area,
 }
 import ./mesh { Mesh }
 import ./samples
@@ -24,18 +25,20 @@ fn checked_seams(mesh: Mesh, scale: F64) -> List<Seam> {
     match (seams[index].join, seams[stretch.mate].join) {
       (:fold, :fold) => {
         expect net.pieces.any(faces => faces.has(span.edge / 3) and faces.has(mate.edge / 3))
-        expect (line.from - line_of(net, mate).to).length() <= hair
+        expect (line.from - line_of(net, mate).to).length() <= stretch.gap + hair
       }
       (:cut(some(number), tab), :cut(some(mate_number), mate_tab)) => {
         expect number == mate_number and (tab is none or mate_tab is none)
         if tab is some(shape) {
-          spots = tab_at(net, span, shape)
-          expect spots[0] == line.from and spots[3] == line.to
+          spots = tab_at(net, stretch, shape)
+          expect (spots[0] - line.from).length() <= 1.001 * stretch.gap
+          expect (spots[3] - line.to).length() <= 1.001 * stretch.gap
           expect area_of(spots) > 1.0
         }
 
         numbers.push(number)
       }
+      (:cut(none, none), :cut(none, none)) => expect (line.to - line.from).length() < 0.05
       else => expect false
     }
   }
@@ -67,6 +70,17 @@ test "a tetrahedron has three folds and three tabs" {
   seams = checked_seams(samples.make(:tetrahedron, 1), 20.0)
   expect seams.count(seam => seam.join is :fold) == 2 * 3
   expect seams.count(seam => seam.join is :cut(_, some(_))) == 3
+}
+
+test "each seam still has a tab if slivers are left on both of its sides" {
+  var mesh = ridge_with_fan(4, 0.04)
+
+  // The first face decides which edges are cut.
+  first = each(0..mesh.face_count())
+  for corner in 0..3 { mesh.corners.swap(corner, 3 * first + corner) }
+  seams = checked_seams(mesh, 1.0)
+  expect 2 * seams.count(seam => seam.join is :cut(_, some(_)))
+    == seams.count(seam => seam.join is :cut(some(_), _))
 }
 
 test "ridges are mountains, hollows are valleys, and a square's diagonal is level" {

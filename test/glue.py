@@ -304,8 +304,9 @@ def check_lines(wanted, drawn, slack):
     """Each line that the mesh calls for is drawn once with its pen, and no other is drawn."""
     for line, pen in wanted:
         if math.dist(*line) >= slack:
-            same = (d for d in drawn if d[1] == pen)
-            found = next((d for d in same if any(is_near(line[::s], d[0], slack) for s in (1, -1))), None)
+            # The two sides of a fine slit are both within the slack, so an exact match comes first.
+            ways = itertools.product([0, slack], [line, line[::-1]], drawn)
+            found = next((d for by, way, d in ways if d[1] == pen and is_near(way, d[0], by)), None)
             assert found, f"{line} isn't drawn as {pen}"
             drawn.remove(found)
     assert all(math.dist(*line) < slack for line, _ in drawn), f"nothing calls for {drawn}"
