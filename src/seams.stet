@@ -1,5 +1,6 @@
 // Decides what happens at each stretch of a net: it's folded, or it's cut and later glued.
 import math { pi }
+import parallel
 import ./flat { Edge, Footprint, Spot, hair, lesser }
 import ./mesh { Point, next, previous }
 import ./slivers { Span, is_sliver, most_slivers, narrowest_face }
@@ -85,7 +86,10 @@ const deepest_valley = pi - 0.001
 
 // Returns a bend for each stretch.
 pub fn bends_of(surface: Surface, points: [Point], stretches: [Stretch]) -> List<Bend> {
-  stretches.map(stretch => bend_at(surface, points, stretch.span, stretches[stretch.mate].span))
+  parallel.map(
+    stretches,
+    stretch => bend_at(surface, points, stretch.span, stretches[stretch.mate].span),
+  )
 }
 
 fn bend_at(surface: Surface, points: [Point], span: Span, mate: Span) -> Bend {

@@ -3,6 +3,7 @@
 // A sliver is crossed at right angles to its longest edge, its *base*. That matches each point on
 // the base with one on another edge, so a path over slivers is the same in either direction.
 import arrays
+import parallel
 import ./flat { Edge, Spot, greater, lesser }
 import ./mesh { Point, next, previous }
 import ./surface { Surface }
@@ -102,7 +103,7 @@ pub type Slivers { surface: read Surface, faces: List<Sliver?> }
 
 // `points` are the mesh's vertices in millimeters.
 pub fn Slivers.of(surface: read Surface, points: [Point]) -> Slivers {
-  faces = List.filled_by(surface.mesh.face_count(), face => sliver_at(surface, points, face))
+  faces = parallel.filled_by(surface.mesh.face_count(), face => sliver_at(surface, points, face))
   Slivers { surface, faces }
 }
 
