@@ -1,9 +1,9 @@
 # Notes
 
 ## Open questions about the spec
-- **A crowd of slivers with no area,** which takes 1,000 side by side, is treated as it always was. So
-  its seams have no numbers, a tab can stand on no paper, and the warning blames the size. Is that
-  still wanted there?
+- **A short edge in a crowd of slivers,** such as on the rim of a finely divided cone, comes under two
+  rules: a stretch under 0.05 mm needs no number, and a crowd is treated like other faces. The second
+  is taken to win, so the edge is numbered and counts in the warning. Should the first?
 
 ## Rules that must always hold
 1. I get back the triangles that I stored, in the same places and facing the same way.

@@ -29,8 +29,9 @@ and 3 if the output can't be written.
    number with its edge below it. If neither edge had room for a tab, tape them from behind. The
    orange numbers give the order of the pieces.
 
-Faces under 0.05 mm wide, which exported models often have, need no cutting or gluing. The faces on
-either side are joined to each other, so one edge may have several numbers, each beside its own stretch.
+Faces under 0.05 mm wide, called slivers, need no cutting or gluing unless they add up to that width.
+The faces on either side are joined to each other, so one edge may have several numbers, each beside
+its own stretch.
 
 ## Speed
 These are from four cores, with six decimals in each coordinate. An irregular mesh also has its faces
@@ -92,5 +93,5 @@ proofs are in src/proofs/.
   folds and glues it, and compares the result with the mesh. It does that for inside-out meshes too. On
   meshes with slivers, also where they adjoin, it checks that each stretch is one fold, or a seam whose
   number is printed just there, once on each side. Where slivers add up to 0.05 mm, the tests check
-  that mates lie together and that each number is printed twice, but not the lines. Each piece has to land where a plain
-  search of the page puts it.
+  that matching edges meet in the mesh and that each number is printed twice, but not the lines. Each
+  piece has to land where a plain search of the page puts it.
