@@ -2,7 +2,6 @@
 //
 // A sliver is crossed at right angles to its longest edge, its *base*. That matches each point on
 // the base with one on another edge, so a path over slivers is the same in either direction.
-import arrays
 import parallel
 import ./flat { Edge, Spot, greater, lesser }
 import ./mesh { Point, next, previous }
@@ -60,7 +59,7 @@ fn sliver_at(surface: Surface, points: [Point], face: Int) -> Sliver? {
   corners = [points[vertices[0]], points[vertices[1]], points[vertices[2]]]
   if not is_sliver(corners[0], corners[1], corners[2]) { return none }
 
-  lengths = arrays.map([0, 1, 2], side => (corners[(side + 1) % 3] - corners[side]).length())
+  lengths = List.filled_by(3, side => (corners[(side + 1) % 3] - corners[side]).length())
   side = lengths.find_max_by(length => length) else panic("a face has edges")
   (base, end) = (u32(3 * face + side), corners[(side + 1) % 3])
   (back, to_tip) = (corners[side] - end, corners[(side + 2) % 3] - end)
