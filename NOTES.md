@@ -1,9 +1,12 @@
 # Notes
 
 ## Open questions about the spec
-- **A short edge in a crowd of slivers,** such as on the rim of a finely divided cone, comes under two
-  rules: a stretch under 0.05 mm needs no number, and a crowd is treated like other faces. The second
-  is taken to win, so the edge is numbered and counts in the warning. Should the first?
+- **Is a triangle's area taken as it's seen along the normal?** A warped polygon can have a triangle
+  that's seen edge on. It's taken to be worse than one that's seen to have area, and better than one
+  with none at all. So a quad gives up its shorter diagonal to avoid one. Should it?
+- **A backslash straight after a third corner with a slash,** as in `f 1/1 2/2 3/3\`, used to be passed
+  over. Rule 11 is taken to win: if the file is a sound mesh of triangles when it's read that way, it
+  still is read that way, unless `--weld` is given. In any other file the line continues.
 
 ## Rules that must always hold
 1. I get back the triangles that I stored, in the same places and facing the same way.
@@ -14,17 +17,48 @@
 6. Nothing in my pattern overlaps anything else, or leaves the page.
 7. Every number on an edge is printed exactly twice, on the two stretches that I glue together.
 8. My finished model has its print outside, and is never the mirror image of my mesh.
+9. The stored model is the one that I exported. No vertex is added or moved, and unless I'm warned, a
+   flat polygon's triangles cover exactly that polygon, facing the same way.
+10. Splitting polygons never gets a sound mesh refused, or a flawed one accepted.
+11. Without `--weld`, a file that was accepted before polygons and STL were gives the same bytes and
+    messages, just as fast.
 
 ## Other rules that a user would notice
 - Positions are kept exactly, in a section of their own in the same file.
 - A mesh in several separate parts is refused.
-- Holes, handles and pinched points are judged by vertex numbers, and not by positions. Two vertices
-  at the same place stay two vertices, and a surface that passes through itself is accepted.
+- Holes, handles and pinched points are judged by vertex numbers, after any welding, and not by
+  positions. Unless they're welded, two vertices at the same place stay two vertices. A surface that
+  passes through itself is accepted.
 - Only positions and faces are kept. Normals, textures, colors, groups and vertices that no face uses
   are dropped, and -0 may come back as 0.
-- A mesh is also refused if it's empty, or has a face that isn't a triangle, a face that uses a vertex
-  twice, an edge with more than two faces, or neighbors that face opposite ways.
-- An OBJ line ends with LF or CR LF, and can't be continued with a backslash.
+- A mesh is also refused if it's empty, or has a face that's written with under three corners, a face
+  that uses a vertex twice, an edge with more than two faces, or neighbors that face opposite ways.
+- An OBJ line ends with LF or CR LF. An `f` line that ends in a backslash, outside a comment, continues
+  on the next. Messages give the line that the face starts on.
+- A polygon of n corners becomes n - 2 triangles on those corners. A split is *clean* if, seen along
+  the polygon's average normal, its triangles cover just the polygon, and none is turned over.
+- A diagonal is never an edge of the mesh, or an earlier polygon's diagonal. Of the clean splits that
+  remain, one in which every triangle has area is preferred. Then a quad takes its shorter diagonal, or
+  on a tie the one from its first corner. If none remains, any sound split is used, with a warning.
+- An outline that crosses itself has no clean split, but one that only touches itself may. A polygon
+  with no average normal is split cleanly only if none of its triangles has any area.
+- In splitting, a difference that's only the rounding of a 64-bit float counts as none, up to about a
+  billionth of the polygon's size. So corners that are in line as decimals make no area.
+- Faces keep their order, so the peel starts at the first that's kept, on its first edge.
+- A file is an STL if it reads as one. Otherwise it's an OBJ, unless it has no readable OBJ faces and
+  either starts with `solid` or `facet` or has a control character in its first 84 bytes.
+- An STL is always welded. A facet's front goes by the order of its corners, and its normal isn't read.
+  Coordinates are kept exactly, as the 32-bit values if it's binary.
+- An STL is refused, with the word `STL`, if it's cut short or malformed, has anything after its end or
+  has a coordinate that isn't finite. Text may be in either case, and several solids make one mesh.
+- Welding makes one vertex of all those at exactly the same place, where 0 equals -0, before any
+  splitting. Consecutive corners that are then one vertex count once, even if they already were one. A
+  face that's left with under three has *collapsed*, and is dropped.
+- If an OBJ is refused, and `--weld` would get it accepted, the message ends with `; try --weld`.
+- A refusal never blames a diagonal. It names an OBJ's vertices, faces and lines by the file's numbers,
+  a welded vertex by the lowest of its numbers, and an STL's vertices by their coordinates.
+- `encode`'s summary counts triangles. After it come a note of collapsed faces, a note of split polygons
+  and a warning of those that weren't split cleanly, each only if there are any.
 - Faces with no area are accepted. A mesh that's all at one place can be stored, but not unfolded.
 - A face under 0.05 mm wide is a *sliver*. It's in the pattern with its true lengths, but has no line,
   number or tab. A piece of nothing else is counted, but has no orange number.
@@ -37,6 +71,7 @@
 - Slivers side by side are a *crowd* if they add up to 0.05 mm anywhere along a stretch, or if there
   are 1,000. They're then cut, folded and given tabs like other faces, even along their short edges.
   A seam there is numbered on both sides, or on neither if one of its faces has no area to write in.
+  So an edge under 0.05 mm long in a crowd is numbered, and counts in the warning.
 - A fold in a crowd is taken at its middle, from the first faces on either side that are wider or
   that reach 0.05 mm from it. It's drawn as level if 1,000 slivers come first.
 - An edge under 0.001 mm long has no line or number.
