@@ -1,0 +1,127 @@
+// Splits one polygon into triangles on its own corners, which are numbered from 0.
+//
+// If no triangle is turned over, each spot is covered as many times as the outline goes round it.
+// So such a split is clean, unless the outline goes round something twice.
+import ./mesh { Point }
+import ./outline { Grade, Outline, Triangle }
+
+// The first triangle starts with the polygon's first edge.
+pub data Split { triangles: List<Triangle>, is_clean: Bool }
+
+// `is_free` says whether two corners may be joined. Of two diagonals that cross, one has to be
+// free. That's so on a sphere, where they would otherwise cross outside the polygon too.
+pub fn Split.of(corners: [Point], is_free: fn(Int, Int) -> Bool) -> Split {
+  require corners.size >= 4
+
+  shape = Outline.of(corners)
+  if corners.size == 4 { return split_quad(shape, is_free(0, 2), is_free(1, 3)) }
+
+  var rest = Remainder.of(corners.size)
+  rest.cut_clean_ears(shape, is_free)
+  is_clean = rest.is_empty() and match shape.contact() {
+    :apart => true
+    :touching => not shape.has_overlap(rest.ears)
+    :crossing => false
+  }
+
+  rest.cut_ears(is_free, _ => true)
+  if not rest.is_empty() { panic("of two diagonals that cross, one is free") }
+  Split { triangles: from_first_edge(take rest.ears), is_clean }
+}
+
+fn split_quad(shape: Outline, is_first_free: Bool, is_second_free: Bool) -> Split {
+  require is_first_free or is_second_free
+
+  first: [Triangle; 2] = [[0, 1, 2], [0, 2, 3]]
+  second: [Triangle; 2] = [[0, 1, 3], [1, 2, 3]]
+  (first_grade, second_grade) = (worst_grade(shape, first), worst_grade(shape, second))
+  takes_first = if is_first_free != is_second_free {
+    is_first_free
+  } else if first_grade != second_grade {
+    first_grade.is_at_least(second_grade)
+  } else {
+    not shape.is_shorter(shape.distance(1, 3), shape.distance(0, 2))
+  }
+
+  (triangles, grade) = if takes_first { (first, first_grade) } else { (second, second_grade) }
+  Split { triangles: triangles.list(), is_clean: grade != :turned_over }
+}
+
+fn worst_grade(shape: Outline, triangles: [Triangle]) -> Grade {
+  var worst = Grade.facing
+  for [a, b, c] in triangles {
+    grade = shape.grade(a, b, c)
+    if worst.is_at_least(grade) { worst = grade }
+  }
+
+  worst
+}
+
+fn from_first_edge(take triangles: List<Triangle>) -> List<Triangle> {
+  at = triangles.find_where(each => each.has(0) and each.has(1))
+    else panic("each edge has a triangle")
+  triangles.swap(0, at)
+  triangles[0].sort()
+  triangles
+}
+
+// What's left of a polygon as *ears* are cut off, which are triangles on three corners in a row.
+type Remainder {
+  before: List<Int>,
+  after: List<Int>,
+  is_cut: List<Bool>,
+  ears: List<Triangle> = [],
+}
+
+fn Remainder.of(size: Size) -> Remainder {
+  Remainder {
+    before: List.filled_by(size, corner => (corner + size - 1) % size),
+    after: List.filled_by(size, corner => (corner + 1) % size),
+    is_cut: List.filled(size, false),
+  }
+}
+
+fn Remainder.is_empty(self) -> Bool { @ears.size == @after.size - 2 }
+
+fn Remainder.ear_at(self, corner: Int) -> Triangle { [@before[corner], corner, @after[corner]] }
+
+// Cuts off ears until none will do. One that won't is only tried again when it loses a neighbor.
+fn Remainder.cut_ears(edit self, is_free: fn(Int, Int) -> Bool, will_do: fn(Triangle) -> Bool) {
+  var waiting = Deque<Triangle>()
+  for corner in 0..@after.size { waiting.push_back(@ear_at(corner)) }
+  while not @is_empty() and waiting.pop_front() is some(ear) {
+    [a, b, c] = ear
+    if @is_cut[b] or ear != @ear_at(b) { continue }
+    is_last = @after[c] == a
+    if not (is_last or is_free(a, c)) or not will_do(ear) { continue }
+
+    @ears.push(ear)
+    (@after[a], @is_cut[b], @before[c]) = (c, true, a)
+    waiting.push_back(@ear_at(a))
+    waiting.push_back(@ear_at(c))
+  }
+}
+
+// This leaves nothing if the outline never meets itself and every diagonal is free.
+fn Remainder.cut_clean_ears(edit self, shape: Outline, is_free: fn(Int, Int) -> Bool) {
+  // If the outline reaches into an ear, it has a corner there that isn't convex.
+  spots = shape.spots
+  dents = List
+    .filled_by(shape.size(), corner => corner)
+    .filter(corner => shape.side(@before[corner], corner, @after[corner]) <= 0)
+    .sorted_by(corner => spots[corner].x)
+
+  @cut_ears(is_free, ear => {
+    [a, b, c] = ear
+    if shape.side(a, b, c) <= 0 { return false }
+    bounds = shape.bounds(ear)
+    for dent in dents[dents.partition_point(corner => spots[corner].x < bounds.low.x)..] {
+      if spots[dent].x > bounds.high.x { break }
+      is_inside =
+        shape.side(c, a, dent) >= 0 and shape.side(a, b, dent) >= 0 and shape.side(b, c, dent) >= 0
+      if is_inside and ear.all(corner => spots[corner] != spots[dent]) { return false }
+    }
+
+    true
+  })
+}
