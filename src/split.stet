@@ -4,6 +4,7 @@
 // So such a split is clean, unless the outline goes round something twice.
 import ./mesh { Point }
 import ./outline { Grade, Outline, Triangle }
+import ./split_search
 
 // The first triangle starts with the polygon's first edge.
 pub data Split { triangles: List<Triangle>, is_clean: Bool }
@@ -18,15 +19,33 @@ pub fn Split.of(corners: [Point], is_free: fn(Int, Int) -> Bool) -> Split {
 
   var rest = Remainder.of(corners.size)
   rest.cut_clean_ears(shape, is_free)
-  is_clean = rest.is_empty() and match shape.contact() {
-    :apart => true
-    :touching => not shape.has_overlap(rest.ears)
-    :crossing => false
+  contact = shape.contact()
+  if contact != :crossing {
+    found: List<Triangle>? = if rest.is_empty() { rest.ears } else { best_split(shape, is_free) }
+    if take found is some(triangles) {
+      is_clean = contact == :apart or not shape.has_overlap(triangles)
+      return Split { triangles: from_first_edge(triangles), is_clean }
+    }
   }
 
   rest.cut_ears(is_free, _ => true)
   if not rest.is_empty() { panic("of two diagonals that cross, one is free") }
-  Split { triangles: from_first_edge(take rest.ears), is_clean }
+  Split { triangles: from_first_edge(take rest.ears), is_clean: false }
+}
+
+// Of the splits with nothing turned over, finds one whose worst triangle is best.
+fn best_split(shape: Outline, is_free: fn(Int, Int) -> Bool) -> List<Triangle>? {
+  var best: List<Triangle>? = none, to_beat = Grade.turned_over
+  while to_beat != :facing {
+    better = split_search.find(shape.size(), is_free, (a, b, c) => {
+      not to_beat.is_at_least(shape.grade(a, b, c))
+    }) else break
+
+    to_beat = worst_grade(shape, better)
+    best = better
+  }
+
+  best
 }
 
 fn split_quad(shape: Outline, is_first_free: Bool, is_second_free: Bool) -> Split {

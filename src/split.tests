@@ -1,4 +1,6 @@
-import vectors { vec3 }
+import random
+import vectors { vec2, vec3 }
+import ./helpers { shared_area, turned }
 
 fn level(spots: [(Int, Int)]) -> List<Point> { spots.map(((x, y)) => vec3(F64(x), F64(y), 0.0)) }
 
@@ -75,4 +77,87 @@ test "an outline that crosses itself or goes round twice is split, but not clean
   )
   made = freely(level(spots))
   expect not made.is_clean and made.triangles.size == spots.size - 2
+}
+
+// Every way to split the corners from `from` to `to`.
+fn all_splits(from: Int, to: Int) -> List<List<Triangle>> {
+  if from + 1 == to { return [[]] }
+  var splits = List<List<Triangle>>()
+  for tip in from + 1..to {
+    for left in all_splits(from, tip) {
+      for right in all_splits(tip, to) { splits.push(left + right + [[from, tip, to]]) }
+    }
+  }
+
+  splits
+}
+
+// Whether no two edges meet, apart from neighbors at their shared corner.
+fn is_simple(spots: [(Int, Int)]) -> Bool {
+  for a in 0..spots.size {
+    for c in 0..spots.size {
+      (b, d) = ((a + 1) % spots.size, (c + 1) % spots.size)
+      is_between = min(spots[a], spots[b]) <= spots[c] <= max(spots[a], spots[b])
+      if c != a and c != b and is_between and area_of(spots, [a, b, c]) == 0 { return false }
+      if area_of(spots, [a, b, c]) * area_of(spots, [a, b, d]) < 0
+          and area_of(spots, [c, d, a]) * area_of(spots, [c, d, b]) < 0 {
+        return false
+      }
+    }
+  }
+
+  true
+}
+
+// Corners on a small grid, so that many are in line. They go counterclockwise on the whole.
+fn any_outline(edit rng: random.Rng, may_meet_itself: Bool) -> List<(Int, Int)> {
+  var spots: List<(Int, Int)> = [(1, 1), (3, 1), (2, 3)]
+  size = 4 + rng.below(5)
+  while spots.size < size {
+    at = rng.below(spots.size + 1)
+    spots.insert(at, (rng.below(5), rng.below(5)))
+    if not may_meet_itself and not is_simple(spots) { _ = spots.remove(at) }
+  }
+
+  if List.filled_by(size - 1, a => area_of(spots, [0, a, a + 1])).sum() < 0 { spots.reverse() }
+  spots
+}
+
+fn sides_of(triangles: [Triangle]) -> List<(Int, Int)> {
+  triangles.flat_map(([a, b, c]) => [(a, b), (b, c), (a, c)].list())
+}
+
+fn least_sign(spots: [(Int, Int)], triangles: [Triangle]) -> Int {
+  triangles.map(triangle => area_of(spots, triangle).sign()).min() else panic("there are some")
+}
+
+test "a flat polygon gets as good a split as any with free diagonals" (
+  seed: Int,
+  may_meet_itself: Bool,
+  tilt: (i8, i8),
+) {
+  var rng = random.new(seed)
+  for _ in 0..20 {
+    spots = any_outline(edit rng, may_meet_itself)
+    splits = all_splits(0, spots.size - 1)
+    taken = sides_of(splits[rng.below(splits.size)])
+      .filter(_ => rng.below(3) == 0)
+      .filter(((a, b)) => 1 < b - a < spots.size - 1)
+    allowed = splits.filter(each => not sides_of(each).any(side => taken.has(side)))
+    corners = spots.map(((x, y)) => vec3(F64(y), F64(x), F64(x * tilt.0 + y * tilt.1)) / 10.0)
+
+    made = Split.of(corners, (a, b) => not taken.has((min(a, b), max(a, b))))
+    triangles = made.triangles.map(each => turned(each, each.find_min_by(a => a) else 0)).sorted()
+    expect allowed.any(each => each.sorted() == triangles)
+
+    best = allowed.map(each => least_sign(spots, each)).max() else panic("one is allowed")
+    if is_simple(spots) { expect made.is_clean == (best >= 0) }
+    if not made.is_clean { continue }
+    expect least_sign(spots, triangles) == best and best >= 0
+
+    flat = triangles.map(each => each.map(a => vec2(F64(spots[a].0), F64(spots[a].1))))
+    for at, one in flat {
+      expect flat[..at].all(other => shared_area(one, other) < 1e-9)
+    }
+  }
 }
