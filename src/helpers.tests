@@ -2,7 +2,8 @@
 import math { tau }
 import random
 import vectors { Vec2, vec3 }
-import ./mesh { Mesh }
+import ./mesh { Mesh, Point }
+import ./model { Model }
 import ./peel { Peel }
 import ./seams { Seam }
 import ./stretches { Stretches }
@@ -199,3 +200,36 @@ pub fn polygons_of(
 
   polygons
 }
+
+// Gives the faces the line numbers 101, 102 and so on.
+pub fn model_of(points: [Point], polygons: [List<Int>]) -> Model {
+  var made = Model { points: copy points }
+  for index, polygon in polygons {
+    made.corners.extend(polygon.map(vertex => u32(vertex)))
+    made.end_face(made.corners.size - polygon.size, 101 + index)
+  }
+
+  made
+}
+
+// Joins some faces across an edge, where that's all they share and no other face is there.
+pub fn joined(faces: [Face], seed: Int) -> List<List<Int>> {
+  var rng = random.new(seed), polygons = faces.map(face => face.list())
+  for _ in 0..rng.below(2 * faces.size + 1) {
+    index = rng.below(polygons.size)
+    one = starting_at(polygons[index], rng.below(polygons[index].size))
+    if faces.count(face => face.has(one[0]) and face.has(one[1])) != 2 { continue }
+    for other_index in 0..polygons.size {
+      other = starting_at(polygons[other_index], polygons[other_index].find(one[1]) else continue)
+      both = one[1..] + other[1..]
+      if other[1] != one[0] or Set.of(both).size < both.size { continue }
+      polygons[index] = both
+      _ = polygons.remove(other_index)
+      break
+    }
+  }
+
+  polygons
+}
+
+fn starting_at(polygon: [Int], first: Int) -> List<Int> { polygon[first..] + polygon[..first] }

@@ -31,6 +31,7 @@ pub type Flaw =
   | pinched(vertex: Int)
   | separate_parts
   | handles(count: Int)
+  | too_large
 
 pub Flaw is Shown {
   fn text(self) -> Text {
@@ -43,6 +44,7 @@ pub Flaw is Shown {
       :pinched(vertex) => "the mesh is pinched at vertex {vertex + 1}"
       :separate_parts => "the mesh is in several separate parts"
       :handles(count) => "the mesh has {count.with_noun("handle", "handles")}"
+      :too_large => "the mesh is too large to number with 32 bits"
     }
   }
 }
