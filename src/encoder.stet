@@ -41,7 +41,8 @@ spec fn Encoder.is_exact(self) -> Bool {
     and walk.records(@start[9..steps_end], @positions.order, @corners)
 }
 
-// The plain encoder has to say what's wrong, or else the mesh has too many vertices for rings.
+// The plain encoder has to say what's wrong, or else the file isn't an OBJ of triangles, or has too
+// many vertices for rings.
 data Declined {}
 
 // Returns none if the input is for the plain encoder.

@@ -2,10 +2,10 @@ import random
 import ./helpers { Damage, damaged, mesh_of, random_sphere }
 import ./mesh { Mesh }
 import ./samples
-import ./surface { Surface }
+import ./triangles { Triangles }
 
 fn plain_file(text: [u8]) -> List<u8>? {
-  peel.encode(Surface.of(obj.parse(text))) catch _ { none }
+  peel.encode(Triangles.of(obj.parse(text)).surface) catch _ { none }
 }
 
 fn fast_file(text: [u8], chunk_size: Size) -> List<u8>? {

@@ -13,7 +13,7 @@ import ./pattern
 import ./peel { Peel }
 import ./samples
 import ./scale
-import ./surface { Surface }
+import ./triangles { Triangles }
 
 // Packs a closed triangle mesh into about two bits a face, and unfolds it into a paper pattern.
 type Command =
@@ -114,13 +114,21 @@ fn encode(path: Path?, out: Path) {
   report_size(encoder.face_count, encoder.size)
 }
 
-// This is much slower, but it says what's wrong with a mesh, and takes one of any size.
+// This is much slower, but it says what's wrong with a mesh, and takes polygons and any size.
 fn encode_plainly(text: [u8], out: Path) {
-  mesh = obj.parse(text) catch e { fail failure(:refused, "{e}") }
-  surface = Surface.of(mesh) catch e { fail failure(:refused, "{e}") }
-  file = peel.encode(surface)
+  model = obj.parse(text) catch e { fail failure(:refused, "{e}") }
+  made = Triangles.of(model) catch e { fail failure(:refused, "{e}") }
+  file = peel.encode(made.surface)
   write_output(out, add => add(file))
-  report_size(surface.mesh.face_count(), file.size)
+  report_size(made.surface.mesh.face_count(), file.size)
+  if made.polygon_count > 0 {
+    io.print_error("note: split {made.polygon_count.with_noun("polygon", "polygons")}")
+  }
+
+  if made.unclean_lines.first() is some(line) {
+    unclean = made.unclean_lines.size.with_noun("polygon", "polygons")
+    io.print_error("warning: couldn't split {unclean} cleanly, starting at line {line}")
+  }
 }
 
 fn report_size(faces: Size, file_size: Size) {

@@ -70,7 +70,12 @@ test "input that's refused exits with 1, and leaves the output alone" with scena
         "the mesh has a hole, beside the edge from vertex 2 to vertex 1",
       ),
       (tetrahedron + "v 5 5 5\nv 6 5 5\nf 4 5 6\nf 4 6 5\n", "the mesh is pinched at vertex 4"),
-      (tetrahedron + "f 1 2 3 4\n", "line 9: this face isn't a triangle"),
+      (tetrahedron + "f 1 2\n", "line 9: this face isn't a triangle"),
+      (
+        tetrahedron + "f 1 2 3 4\n",
+        "more than two faces meet at the edge from vertex 1 to vertex 2",
+      ),
+      (tetrahedron + "f 1 2 3 4\nf 1 2 3 1\n", "face 6 uses the same vertex twice"),
     ] {
       expect run_command("encode - -o out", input: input) == refusal(message)
     }
@@ -211,5 +216,36 @@ test "a face with no area leaves no number without a mate, and gets no warning" 
     expect run_command("encode - -o a.peel", input: ridge).exit_code == 0
     expect run_command("unfold a.peel -o a.pdf --size 50")
       == CommandResult { stderr: "1 piece on 1 page, for a model of 50 mm\n" }
+  })
+}
+
+// Encodes the input as a.peel. Returns the number of faces in the summary, and the lines after it.
+fn notes_on(input: [u8], options: Str = "") -> (Int?, Text) {
+  ran = run_command("encode - -o a.peel {options}", input: input)
+  expect ran.exit_code == 0 and ran.stdout == ""
+  (ran.stderr.cut(' ').0.to_int(), ran.stderr.cut('\n').1 else "no summary")
+}
+
+test "a dart is split by its longer diagonal, which is the one inside it" with scenarios {
+  dart = "v -1 0 0\nv 0 1 0\nv 1 0 0\nv 0 6 0\nv 0 3 2\n"
+    + "f 1 2 5\nf 2 3 5\nf 3 4 5\nf 4 1 5\nf 1 4 3 2\n"
+  with_tool(() => {
+    expect notes_on(dart) == (6, "note: split 1 polygon\n")
+    expect run_command("decode a.peel").stdout
+      == "v -1 0 0\nv 0 1 0\nv 0 3 2\nv 0 6 0\nv 1 0 0\n"
+        + "f 1 2 3\nf 1 3 4\nf 4 3 5\nf 5 3 2\nf 5 2 4\nf 4 2 1\n"
+  })
+}
+
+const crossed_prism = "v 0 0 0\nv 4 4 0\nv 4 0 0\nv 0 1 0\nv 0 0 1\nv 4 4 1\nv 4 0 1\nv 0 1 1\n"
+  + "f 1 2 6 5\nf 2 3 7 6\nf 3 4 8 7\nf 4 3 2 1\nf 4 1 5 8\nf 5 6 7 8\n"
+
+test "polygons that cross themselves are split too, with a warning" with scenarios {
+  with_tool(() => {
+    expect notes_on(crossed_prism)
+      == (
+        12,
+        "note: split 6 polygons\nwarning: couldn't split 2 polygons cleanly, starting at line 12\n",
+      )
   })
 }

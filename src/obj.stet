@@ -1,7 +1,8 @@
 // Reads and writes Wavefront OBJ files. Only the `v` and `f` lines matter here.
 import vectors { vec3 }
 import ./decimal { Millionths, Numeral, longest_millionths, spells }
-import ./mesh { Mesh, Point, max_faces, max_vertices }
+import ./mesh { Mesh, Point, max_vertices }
+import ./model { Model }
 
 pub table Problem | message: Str {
   bad_vertex      | "a vertex needs three finite numbers"
@@ -19,48 +20,47 @@ BadLine is Shown {
 
 pub const byte_order_mark: [u8; 3] = [0xef, 0xbb, 0xbf]
 
-pub fn parse(input: [u8]) -> Mesh fails BadLine {
+pub fn parse(input: [u8]) -> Model fails BadLine {
   claim never panics
   claim if succeeds { result.is_well_formed() }
 
-  var mesh = Mesh {}, line_number = 0
+  var model = Model {}, line_number = 0
 
   // A face may come before its vertices, so the highest one that's named is checked at the end.
   var highest_vertex = -1, highest_line = 0
   for line in (input.strip_prefix(byte_order_mark) else input).split('\n') {
-    invariant mesh.corners.size <= 3 * max_faces and mesh.points.size <= max_vertices
-    invariant every vertex in mesh.corners { vertex <= highest_vertex }
+    invariant model.points.size <= max_vertices
+    invariant every face in model.faces { face.end <= model.corners.size }
+    invariant every vertex in model.corners { vertex <= highest_vertex }
 
     line_number += 1
     var words = line[..line.find_or_end('#')].words()
     keyword = words.next() else continue
     {
       if keyword == "v" {
-        if mesh.points.size == max_vertices { fail Problem.too_large }
-        mesh.points.push(parse_point(edit words))
+        if model.points.size == max_vertices { fail Problem.too_large }
+        model.points.push(parse_point(edit words))
       } else if keyword == "f" {
-        if mesh.face_count() == max_faces { fail Problem.too_large }
-        for corner in 0..3 {
-          invariant mesh.corners.size % 3 == corner % 3
-
-          word = words.next() else fail Problem.not_triangle
-          vertex = parse_corner(word, mesh.points.size)
+        start = model.corners.size
+        while words.next() is some(word) {
+          vertex = parse_corner(word, model.points.size)
           if vertex > highest_vertex { (highest_vertex, highest_line) = (vertex, line_number) }
-          mesh.corners.push(vertex)
+          model.corners.push(vertex)
         }
 
-        if words.next() is not none { fail Problem.not_triangle }
+        if model.corners.size < start + 3 { fail Problem.not_triangle }
+        model.end_face(start, line_number)
       }
     } catch problem {
       fail BadLine { line_number, problem }
     }
   }
 
-  if highest_vertex >= mesh.points.size {
+  if highest_vertex >= model.points.size {
     fail BadLine { line_number: highest_line, problem: :no_such_vertex }
   }
 
-  mesh
+  model
 }
 
 pub fn parse_point(edit words: ByteWordParts) -> Point {

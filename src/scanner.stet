@@ -50,7 +50,7 @@ pub data Scan {
   is_missing_faces: Bool = false,
 }
 
-// Adds the faces to `corners`. Returns none if a line is bad.
+// Adds the faces to `corners`. Returns none if a line is bad, or has a polygon.
 pub simd fn scan(text: [u8], vertices_before: Size?, edit corners: List<u32>) -> Scan? {
   require (vertices_before else 0) <= max_vertices
   claim never panics

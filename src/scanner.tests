@@ -22,6 +22,12 @@ fn expect_same(text: [u8]) {
     return
   }
 
+  // Polygons are left to the plain parser.
+  if expected.faces.any(face => face.is_polygon()) {
+    expect found is none
+    return
+  }
+
   vertices = (found else panic("the plain parser accepts it")).vertices
   points = List.filled_by(vertices.count(), index => vertices.point(index))
   expect exactly(points, corners) == exactly(expected.points, expected.corners)
