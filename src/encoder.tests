@@ -1,11 +1,11 @@
 import random
+import ./exported
 import ./helpers { Damage, damaged, mesh_of, random_sphere }
 import ./mesh { Mesh }
 import ./samples
-import ./triangles { Triangles }
 
 fn plain_file(text: [u8]) -> List<u8>? {
-  peel.encode(Triangles.of(obj.parse(text)).surface) catch _ { none }
+  peel.encode(exported.load(text).surface) catch _ { none }
 }
 
 fn fast_file(text: [u8], chunk_size: Size) -> List<u8>? {
@@ -92,4 +92,10 @@ test "an empty file, a bad line anywhere and a vertex that isn't there are decli
   text =
     each([], concat(["v 1\n", good]), good + "f 1\n".bytes, copy good[good.find_or_end('\n')..])
   expect plain_file(text) is none and fast_file(text, 100) is none
+}
+
+test "both pass over a backslash after a slash, if the triangles are sound without it" {
+  text = "v 0 0 0\nv 1 0 0\nv 0 1 0\nv -1 1 0\nf 1/1 2/2 3/3\\\n4\nf 3/3 2/2 1/1\\\n4\n"
+  expect plain_file(text)?.le32(5) == 2
+  expect_same(text, 100)
 }

@@ -6,6 +6,7 @@ import system
 import ./decoder { Decoder }
 import ./drawing
 import ./encoder { Encoder }
+import ./exported
 import ./input { Input, open_file }
 import ./obj
 import ./output
@@ -13,7 +14,6 @@ import ./pattern
 import ./peel { Peel }
 import ./samples
 import ./scale
-import ./triangles { Triangles }
 
 // Packs a closed triangle mesh into about two bits a face, and unfolds it into a paper pattern.
 type Command =
@@ -116,8 +116,7 @@ fn encode(path: Path?, out: Path) {
 
 // This is much slower, but it says what's wrong with a mesh, and takes polygons and any size.
 fn encode_plainly(text: [u8], out: Path) {
-  model = obj.parse(text) catch e { fail failure(:refused, "{e}") }
-  made = Triangles.of(model) catch e { fail failure(:refused, "{e}") }
+  made = exported.load(text) catch e { fail failure(:refused, e.message) }
   file = peel.encode(made.surface)
   write_output(out, add => add(file))
   report_size(made.surface.mesh.face_count(), file.size)

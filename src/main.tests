@@ -228,7 +228,7 @@ fn notes_on(input: [u8], options: Str = "") -> (Int?, Text) {
 
 test "a dart is split by its longer diagonal, which is the one inside it" with scenarios {
   dart = "v -1 0 0\nv 0 1 0\nv 1 0 0\nv 0 6 0\nv 0 3 2\n"
-    + "f 1 2 5\nf 2 3 5\nf 3 4 5\nf 4 1 5\nf 1 4 3 2\n"
+    + "f 1 2 5\nf 2 3 5\nf 3 4 5\nf 4 1 5\nf 1 4 \\\n 3 2\n"
   with_tool(() => {
     expect notes_on(dart) == (6, "note: split 1 polygon\n")
     expect run_command("decode a.peel").stdout

@@ -20,29 +20,32 @@ BadLine is Shown {
 
 pub const byte_order_mark: [u8; 3] = [0xef, 0xbb, 0xbf]
 
-pub fn parse(input: [u8]) -> Model fails BadLine {
+// With `joins_lines`, an `f` line that ends in a backslash continues on the next.
+pub fn parse(input: [u8], joins_lines: Bool = true) -> Model fails BadLine {
   claim never panics
   claim if succeeds { result.is_well_formed() }
 
-  var model = Model {}, line_number = 0
+  var model = Model {}
+  var lines = Lines { rest: input.strip_prefix(byte_order_mark) else input, joins_lines }
 
   // A face may come before its vertices, so the highest one that's named is checked at the end.
   var highest_vertex = -1, highest_line = 0
-  for line in (input.strip_prefix(byte_order_mark) else input).split('\n') {
+  while not lines.rest.is_empty() {
     invariant model.points.size <= max_vertices
     invariant every face in model.faces { face.end <= model.corners.size }
     invariant every vertex in model.corners { vertex <= highest_vertex }
 
-    line_number += 1
-    var words = line[..line.find_or_end('#')].words()
-    keyword = words.next() else continue
+    var line = lines.read()
+    line_number = lines.count
+    keyword = line.words.next() else continue
     {
       if keyword == "v" {
         if model.points.size == max_vertices { fail Problem.too_large }
-        model.points.push(parse_point(edit words))
+        if line.continues { fail Problem.bad_vertex }
+        model.points.push(parse_point(edit line.words))
       } else if keyword == "f" {
         start = model.corners.size
-        while words.next() is some(word) {
+        while lines.next_word(edit line) is some(word) {
           vertex = parse_corner(word, model.points.size)
           if vertex > highest_vertex { (highest_vertex, highest_line) = (vertex, line_number) }
           model.corners.push(vertex)
@@ -61,6 +64,30 @@ pub fn parse(input: [u8]) -> Model fails BadLine {
   }
 
   model
+}
+
+type Lines { rest: [u8], joins_lines: Bool, count: Int = 0 }
+type Line { words: ByteWordParts, continues: Bool }
+
+fn Lines.read(edit self) -> Line {
+  (text, after) = @rest.cut('\n')
+  @rest = after else @rest[..0]
+  @count += 1
+  (code, comment) = text.cut('#')
+  if @joins_lines and comment is none and code.trim_end().strip_suffix("\\") is some(before) {
+    return Line { words: before.words(), continues: true }
+  }
+
+  Line { words: code.words(), continues: false }
+}
+
+// Moves `line` on to the next one, if it's used up and continues there.
+fn Lines.next_word(edit self, edit line: Line) -> [u8]? {
+  loop {
+    if line.words.next() is some(word) { return word }
+    if not line.continues or @rest.is_empty() { return none }
+    line = @read()
+  }
 }
 
 pub fn parse_point(edit words: ByteWordParts) -> Point {

@@ -33,6 +33,13 @@ test "a face may have more than three corners" {
   expect model.faces.map(face => (face.start, face.end, face.line_number)) == [(0, 3, 4), (3, 7, 6)]
 }
 
+test "an f line that ends in a backslash continues on the next" {
+  face = each("f 1 \\\n 2 \\\n3", "f 1/1\\\r\n2\\\r\n3", "f\\\n\\ \n1 2 3", "f 1 2 \\\n3 \\\n")
+  model = parse(three_points + face + "\nf 3 2 1 # not \\\ng nor \\\nf 1 2 3 \\")
+  expect model.corners == [0, 1, 2, 2, 1, 0, 0, 1, 2]
+  expect model.faces.map(each => each.line_number) == [4, 7, 9]
+}
+
 test "a bad line is named" {
   (line, problem) = each(
     ("v 1 2", Problem.bad_vertex),
@@ -41,6 +48,9 @@ test "a bad line is named" {
     ("v 1 2 nan", Problem.bad_vertex),
     ("v 1 2 1e999", Problem.bad_vertex),
     ("f 1 2", Problem.not_triangle),
+    ("v 1 2 3 \\", Problem.bad_vertex),
+    ("f 1 2 \\\n", Problem.not_triangle),
+    ("f 1 2 \\\n x", Problem.bad_face),
     ("f", Problem.not_triangle),
     ("f 1 2 3 x", Problem.bad_face),
     ("f 1 2 3 4", Problem.no_such_vertex),

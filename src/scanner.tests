@@ -13,7 +13,7 @@ fn expect_same(text: [u8]) {
 
   // The plain parser also checks that the vertices exist, and the scanner leaves that to its
   // caller.
-  expected = obj.parse(text) catch e {
+  expected = obj.parse(text, joins_lines: false) catch e {
     expect found is none or e.problem is :no_such_vertex
     if found is some(scanned) {
       expect corners.any(vertex => vertex >= scanned.vertices.count())
