@@ -5,7 +5,7 @@ import ./mesh { Mesh }
 import ./samples
 
 fn plain_file(text: [u8]) -> List<u8>? {
-  peel.encode(exported.load(text).surface) catch _ { none }
+  peel.encode(exported.load(text).triangles.surface) catch _ { none }
 }
 
 fn fast_file(text: [u8], chunk_size: Size) -> List<u8>? {

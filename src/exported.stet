@@ -1,13 +1,36 @@
 // Takes a model as it was exported, or says why it's refused.
+import ./model { Model }
 import ./obj
 import ./triangles { Triangles }
+import ./weld { welded }
 
 pub data Refusal { message: Text }
 
-pub fn load(input: [u8]) -> Triangles fails Refusal {
-  if as_plain_triangles(input) is some(made) { return made }
+pub data Loaded { triangles: Triangles, collapsed_count: Size = 0 }
+
+pub fn load(input: [u8], should_weld: Bool = false) -> Loaded fails Refusal {
+  if not should_weld and as_plain_triangles(input) is some(triangles) {
+    return Loaded { triangles }
+  }
+
   model = obj.parse(input) catch e { fail Refusal { message: "{e}" } }
-  Triangles.of(model) catch flaw { fail Refusal { message: "{flaw}" } }
+  if should_weld {
+    return load_welded(model) catch flaw { fail Refusal { message: "{flaw}" } }
+  }
+
+  triangles = Triangles.of(model) catch flaw {
+    _ = welded(model).judge() catch _ { fail Refusal { message: "{flaw}" } }
+    fail Refusal { message: "{flaw}; try --weld" }
+  }
+
+  Loaded { triangles }
+}
+
+fn load_welded(model: Model) -> Loaded {
+  proved require model.is_well_formed()
+
+  after = welded(model)
+  Loaded { triangles: Triangles.of(after), collapsed_count: model.faces.size - after.faces.size }
 }
 
 // A sound mesh with a triangle on each `f` line is taken as that, as the fast encoder takes it. So

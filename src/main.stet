@@ -32,6 +32,7 @@ data Sample {
 
 data Encode {
   out: cli.File,  // where to write
+  weld: Bool,     // make one vertex of all those at exactly the same place
 }
 
 data Decode {
@@ -105,21 +106,27 @@ fn sample(shape: samples.Shape, options: Sample) {
   write_output(options.out?.path(), add => obj.write(mesh, add))
 }
 
-fn encode(path: Path?, out: Path) {
+fn encode(path: Path?, out: Path, should_weld: Bool) {
   input = open_input(path, out)
   if input.size() > 16 << 20 { cores.use_huge_pages() }
+  if should_weld { return encode_plainly(read_all(input), out, should_weld) }
   prepared = Encoder.of(input) catch e { fail failure(:cant_start, "{e}") }
-  var encoder = take prepared else return encode_plainly(read_all(input), out)
+  var encoder = take prepared else return encode_plainly(read_all(input), out, should_weld)
   write_batches(out, edit encoder)
   report_size(encoder.face_count, encoder.size)
 }
 
 // This is much slower, but it says what's wrong with a mesh, and takes polygons and any size.
-fn encode_plainly(text: [u8], out: Path) {
-  made = exported.load(text) catch e { fail failure(:refused, e.message) }
+fn encode_plainly(text: [u8], out: Path, should_weld: Bool) {
+  loaded = exported.load(text, should_weld) catch e { fail failure(:refused, e.message) }
+  made = loaded.triangles
   file = peel.encode(made.surface)
   write_output(out, add => add(file))
   report_size(made.surface.mesh.face_count(), file.size)
+  if loaded.collapsed_count > 0 {
+    io.print_error("note: dropped {loaded.collapsed_count.with_noun("collapsed face")}")
+  }
+
   if made.polygon_count > 0 {
     io.print_error("note: split {made.polygon_count.with_noun("polygon", "polygons")}")
   }
@@ -175,7 +182,7 @@ fn main() -> u8 {
   {
     match command {
       :sample(shape, options) => sample(shape, options)
-      :encode(file, options) => encode(file.path(), options.out.path())
+      :encode(file, options) => encode(file.path(), options.out.path(), options.weld)
       :decode(file, options) => decode(file.path(), options.out?.path())
       :unfold(file, options) => unfold(file.path(), options)
     }

@@ -249,3 +249,45 @@ test "polygons that cross themselves are split too, with a warning" with scenari
       )
   })
 }
+
+const seam = "v 1 0 0\nv 0 0 3\nv -1 0 0\nv 0 -2 -2\nv 0 2 -2\nv 1 0 0\nv 0 0 3\nv -1 0 0\n"
+  + "f 1 4 5\nf 4 3 5\nf 2 3 4 1\nf 8 7 6 5\n"
+
+test "a split seam is refused with a hint, and welded before any splitting" with scenarios {
+  with_tool(() => {
+    expect run_command("encode - -o a.peel", input: seam)
+      == refusal("the mesh has a hole, beside the edge from vertex 5 to vertex 1; try --weld")
+    expect notes_on(seam, "--weld") == (6, "note: split 2 polygons\n")
+    expect run_command("decode a.peel").stdout
+      == "v 1 0 0\nv 0 -2 -2\nv 0 2 -2\nv 0 0 3\nv -1 0 0\n"
+        + "f 1 2 3\nf 1 3 4\nf 4 3 5\nf 5 3 2\nf 5 2 1\nf 5 1 4\n"
+  })
+}
+
+test "there's a hint just if welding would help, and a refusal has the file's numbers"
+    with scenarios {
+  with_tool(() => {
+    expect run_command("encode - -o a.peel", input: tetrahedron + "f 1 2 2\n")
+      == refusal("face 5 uses the same vertex twice; try --weld")
+
+    pinched = "v 9 9 9\nv 9 9 9\nv 0 0 0\nv 1 0 0\nv 0 1 0\nf 3 4 5\nf 5 4 3\n"
+      + "v 0 1 0\nv 5 5 5\nv 6 5 5\nf 6 7 8\nf 8 7 6\n"
+    expect run_command("encode - -o a.peel", input: pinched)
+      == refusal("the mesh is in several separate parts")
+    expect run_command("encode - -o a.peel --weld", input: pinched)
+      == refusal("the mesh is pinched at vertex 5")
+    expect run_command("encode - -o a.peel --weld", input: "f 1 6 2\n" + seam + "f 1 2 6 3\n")
+      == refusal("face 6 uses the same vertex twice")
+  })
+}
+
+test "collapsed faces are noted first, and don't count as polygons" with scenarios {
+  with_tool(() => {
+    expect notes_on(tetrahedron, "--weld") == (4, "")
+    expect notes_on("f 1 1 2 2\n" + tetrahedron.replace("f 1 2 3", "f 1 2 3 1"), "--weld")
+      == (4, "note: dropped 1 collapsed face\n")
+    expect notes_on(crossed_prism + "f 1 1 1\nf 1 2 1\n", "--weld").1
+      == "note: dropped 2 collapsed faces\nnote: split 6 polygons\n"
+        + "warning: couldn't split 2 polygons cleanly, starting at line 12\n"
+  })
+}
