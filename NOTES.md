@@ -45,8 +45,9 @@
 - In splitting, a difference that's only the rounding of a 64-bit float counts as none, up to about a
   billionth of the polygon's size. So corners that are in line as decimals make no area.
 - Faces keep their order, so the peel starts at the first that's kept, on its first edge.
-- A file is an STL if it reads as one. Otherwise it's an OBJ, unless it has no readable OBJ faces and
-  either starts with `solid` or `facet` or has a control character in its first 84 bytes.
+- A file is an STL if it's the size that a binary one's count calls for. So is one that has no OBJ
+  vertex, and either starts with `solid` or `facet` or has a control character in its first 84 bytes.
+  Any other is an OBJ.
 - An STL is always welded. A facet's front goes by the order of its corners, and its normal isn't read.
   Coordinates are kept exactly, as the 32-bit values if it's binary.
 - An STL is refused, with the word `STL`, if it's cut short or malformed, has anything after its end or

@@ -1,6 +1,8 @@
 // Takes a model as it was exported, or says why it's refused.
+import ./mesh { Point }
 import ./model { Model }
 import ./obj
+import ./stl
 import ./triangles { Triangles }
 import ./weld { welded }
 
@@ -13,6 +15,25 @@ pub fn load(input: [u8], should_weld: Bool = false) -> Loaded fails Refusal {
     return Loaded { triangles }
   }
 
+  if is_stl(input) { load_stl(input) } else { load_obj(input, should_weld) }
+}
+
+fn is_stl(input: [u8]) -> Bool {
+  claim never panics
+
+  stl.has_binary_size(input) or (stl.starts_like_one(input) and not obj.has_vertex(input))
+}
+
+fn load_stl(input: [u8]) -> Loaded fails Refusal {
+  model = stl.parse(input) catch e { fail Refusal { message: "{e}" } }
+  load_welded(model) catch flaw {
+    fail Refusal { message: flaw.message(vertex => coordinates(model.points[vertex])) }
+  }
+}
+
+fn coordinates(point: Point) -> Text { "({point.x}, {point.y}, {point.z})" }
+
+fn load_obj(input: [u8], should_weld: Bool) -> Loaded fails Refusal {
   model = obj.parse(input) catch e { fail Refusal { message: "{e}" } }
   if should_weld {
     return load_welded(model) catch flaw { fail Refusal { message: "{flaw}" } }

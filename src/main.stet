@@ -19,7 +19,7 @@ import ./scale
 type Command =
   // write a tetrahedron, cube, star, sphere, pear or torus as OBJ
   | sample(shape: samples.Shape, Sample)
-  | encode(file: cli.FileOrDash, Encode)  // pack an OBJ file into a .peel file
+  | encode(file: cli.FileOrDash, Encode)  // pack an OBJ or STL file into a .peel file
   | decode(file: cli.FileOrDash, Decode)  // turn a .peel file back into OBJ
   | unfold(file: cli.FileOrDash, Unfold)  // turn a .peel file into a PDF to print, cut and glue
 
@@ -116,9 +116,9 @@ fn encode(path: Path?, out: Path, should_weld: Bool) {
   report_size(encoder.face_count, encoder.size)
 }
 
-// This is much slower, but it says what's wrong with a mesh, and takes polygons and any size.
-fn encode_plainly(text: [u8], out: Path, should_weld: Bool) {
-  loaded = exported.load(text, should_weld) catch e { fail failure(:refused, e.message) }
+// This is much slower, but it says what's wrong with a mesh, and takes any kind and size of file.
+fn encode_plainly(input: [u8], out: Path, should_weld: Bool) {
+  loaded = exported.load(input, should_weld) catch e { fail failure(:refused, e.message) }
   made = loaded.triangles
   file = peel.encode(made.surface)
   write_output(out, add => add(file))

@@ -291,3 +291,81 @@ test "collapsed faces are noted first, and don't count as polygons" with scenari
         + "warning: couldn't split 2 polygons cleanly, starting at line 12\n"
   })
 }
+
+fn text_stl(facets: [[Str; 3]]) -> Text {
+  var text = "solid wedge\n"
+  for facet in facets {
+    text.add("  facet normal 0 0 1\n    outer loop\n")
+    for corner in facet { text.add("      vertex {corner}\n") }
+    text.add("    endloop\n  endfacet\n")
+  }
+
+  text + "endsolid wedge\n"
+}
+
+const wedge: [[Str; 3]; 5] = [
+  ["3 0 0", "0 0 0.1", "3.0 0 0"],
+  ["0 0 0", "0 2.5 0", "3 0 0"],
+  ["-0.0 0 0", "3.000000e+00 0 0", "0 0 1.0e-01"],
+  ["3 0 0", "0 2.5 0", "0 0 0.1"],
+  ["0 2.5 0", "0 0 0", "0 0 0.1"],
+]
+
+const peeled_tetrahedron = "f 1 2 3\nf 1 3 4\nf 4 3 2\nf 4 2 1\n"
+
+test "a text STL is welded, and peeled from its first facet that's kept" with scenarios {
+  with_tool(() => {
+    expect notes_on(text_stl(wedge), each("", "--weld")) == (4, "note: dropped 1 collapsed face\n")
+    expect run_command("decode a.peel").stdout
+      == "v 0 0 0\nv 0 2.5 0\nv 3 0 0\nv 0 0 0.1\n" + peeled_tetrahedron
+  })
+}
+
+test "a binary STL may begin with `solid`, and is refused if it's cut short" with scenarios {
+  points: [[F32; 3]; 4] = [[0, 0, 0], [0, 3, 0], [8, 0, 0], [0, 0, 2]]
+  var file = copy "solid binary".pad_end(80).bytes
+  file.put_le32(4)
+  for facet in [[0, 1, 2], [0, 2, 3], [2, 1, 3], [1, 0, 3]] {
+    file.grow_by(12, 0)
+    for vertex in facet {
+      for x in points[vertex] { file.put_le32(x.bits()) }
+    }
+
+    file.grow_by(2, 0)
+  }
+
+  with_tool(() => {
+    write_file("binary.stl", file)
+    expect run_command("encode binary.stl -o a.peel").stderr.contains("connectivity")
+    expect run_command("decode a.peel").stdout
+      == "v 0 0 0\nv 0 3 0\nv 8 0 0\nv 0 0 2\n" + peeled_tetrahedron
+    expect notes_on(file) == (4, "")
+    expect run_command("encode - -o a.peel", input: file[..file.size - 50])
+      == refusal("the STL file is cut short")
+  })
+}
+
+test "an STL's refusal names a line or coordinates, and never suggests welding" with scenarios {
+  with_tool(() => {
+    for (input, message) in [
+      (
+        text_stl(wedge[2..]),
+        "the mesh has a hole, beside the edge from vertex (0, 2.5, 0) to vertex (0, 0, 0)",
+      ),
+      (text_stl(wedge[..1]), "the mesh has no faces"),
+      (text_stl(wedge).replace("3.0 ", "nan "), "line 6: the STL file needs a finite number here"),
+    ] {
+      expect run_command("encode - -o a.peel", input: input) == refusal(message)
+    }
+  })
+}
+
+test "an OBJ that starts as an STL would is still an OBJ" with scenarios {
+  start = each("solid part\n", "# \u{0}\n")
+  with_tool(() => {
+    expect notes_on(start + tetrahedron) == (4, "")
+    expect notes_on(start + seam, "--weld") == (6, "note: split 2 polygons\n")
+    expect run_command("encode - -o a.peel", input: start + "v 1\n" + tetrahedron)
+      == refusal("line 2: a vertex needs three finite numbers")
+  })
+}

@@ -66,6 +66,11 @@ pub fn parse(input: [u8], joins_lines: Bool = true) -> Model fails BadLine {
   model
 }
 
+// Whether any line is a vertex, which tells an OBJ file from others that start as it does.
+pub fn has_vertex(input: [u8]) -> Bool {
+  input.split('\n').any(line => (parse(line).points.size > 0) catch _ { false })
+}
+
 type Lines { rest: [u8], joins_lines: Bool, count: Int = 0 }
 type Line { words: ByteWordParts, continues: Bool }
 

@@ -34,22 +34,24 @@ pub type Flaw =
   | too_large
 
 pub Flaw is Shown {
-  fn text(self) -> Text {
-    match self {
-      :no_faces => "the mesh has no faces"
-      :repeated_vertex(face) => "face {face + 1} uses the same vertex twice"
-      :hole(a, b) => "the mesh has a hole, beside {edge_name(a, b)}"
-      :flipped_face(a, b) => "the two faces at {edge_name(a, b)} face opposite ways"
-      :crowded_edge(a, b) => "more than two faces meet at {edge_name(a, b)}"
-      :pinched(vertex) => "the mesh is pinched at vertex {vertex + 1}"
-      :separate_parts => "the mesh is in several separate parts"
-      :handles(count) => "the mesh has {count.with_noun("handle", "handles")}"
-      :too_large => "the mesh is too large to number with 32 bits"
-    }
+  fn text(self) -> Text { @message(vertex => "{vertex + 1}") }
+}
+
+pub fn Flaw.message(self, name: fn(Int) -> Text) -> Text {
+  match self {
+    :no_faces => "the mesh has no faces"
+    :repeated_vertex(face) => "face {face + 1} uses the same vertex twice"
+    :hole(a, b) => "the mesh has a hole, beside {edge_name(name(a), name(b))}"
+    :flipped_face(a, b) => "the two faces at {edge_name(name(a), name(b))} face opposite ways"
+    :crowded_edge(a, b) => "more than two faces meet at {edge_name(name(a), name(b))}"
+    :pinched(vertex) => "the mesh is pinched at vertex {name(vertex)}"
+    :separate_parts => "the mesh is in several separate parts"
+    :handles(count) => "the mesh has {count.with_noun("handle", "handles")}"
+    :too_large => "the mesh is too large to number with 32 bits"
   }
 }
 
-fn edge_name(a: Int, b: Int) -> Text { "the edge from vertex {a + 1} to vertex {b + 1}" }
+fn edge_name(from: Str, to: Str) -> Text { "the edge from vertex {from} to vertex {to}" }
 
 // Takes time in proportion to the size of the mesh, however many faces meet at one vertex.
 pub fn Surface.of(take mesh: Mesh) -> Surface fails Flaw {
