@@ -138,6 +138,18 @@ pub fn Outline.bounds(self, corners: [Int]) -> Bounds {
   Bounds { low: low - vec2(@blur, @blur), high: high + vec2(@blur, @blur) }
 }
 
+// If this is true, the triangle a, b, c is turned over for every corner b in the bounds.
+pub inline fn Outline.is_all_turned_over(self, a: Int, bounds: Bounds, c: Int) -> Bool {
+  ac = @spots[c] - @spots[a]
+  best = vec2(
+    if ac.y > 0.0 { bounds.high.x } else { bounds.low.x },
+    if ac.x > 0.0 { bounds.low.y } else { bounds.high.y },
+  )
+
+  // No spot's coordinate is over 2, so this is twice the most that `side` doubts.
+  (best - @spots[a]).cross(ac) < -32.0 * @blur
+}
+
 // Tries `test` on the indexes of each two bounds that meet, until it returns true.
 fn any_pair_near(all: [Bounds], test: fn(Int, Int) -> Bool) -> Bool {
   sorted = List.filled_by(all.size, index => (all[index], index)).sorted_by(each => each.0.low.x)

@@ -45,3 +45,18 @@ test "triangles that only touch don't overlap, but those of an outline that goes
   expect not twice.has_overlap([[0, 1, 2], [0, 2, 3], [0, 3, 4]])
   expect twice.has_overlap([[0, 1, 2], [4, 5, 6]]) and twice.has_overlap([[0, 1, 2], [4, 5, 7]])
 }
+
+test "bounds are ruled out only if each corner in them makes a triangle that's turned over" (
+  spots: [(i8, i8); 5],
+) {
+  outline = level(spots.map(((x, y)) => (F64(x) / 10.0, F64(y) / 10.0)))
+  if outline.is_all_turned_over(0, outline.bounds([1, 2, 3]), 4) {
+    expect [1, 2, 3].all(corner => outline.grade(0, corner, 4) == :turned_over)
+  }
+}
+
+test "and they are, if they're clear of the line" {
+  outline = notched(1.0)
+  expect outline.is_all_turned_over(2, outline.bounds([0, 1]), 5)
+  expect not outline.is_all_turned_over(5, outline.bounds([0, 1]), 2)
+}

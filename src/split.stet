@@ -35,11 +35,16 @@ pub fn Split.of(corners: [Point], is_free: fn(Int, Int) -> Bool) -> Split {
 
 // Of the splits with nothing turned over, finds one whose worst triangle is best.
 fn best_split(shape: Outline, is_free: fn(Int, Int) -> Bool) -> List<Triangle>? {
+  corners = List.filled_by(shape.size(), corner => corner)
+  blocks = corners.chunks(split_search.block_size).map(block => shape.bounds(block))
   var best: List<Triangle>? = none, to_beat = Grade.turned_over
   while to_beat != :facing {
-    better = split_search.find(shape.size(), is_free, (a, b, c) => {
-      not to_beat.is_at_least(shape.grade(a, b, c))
-    }) else break
+    better = split_search.find(
+      shape.size(),
+      is_free,
+      (a, block, c) => shape.is_all_turned_over(a, blocks[block], c),
+      (a, b, c) => not to_beat.is_at_least(shape.grade(a, b, c)),
+    ) else break
 
     to_beat = worst_grade(shape, better)
     best = better
