@@ -17,7 +17,9 @@ pub fn Split.of(corners: [Point], is_free: fn(Int, Int) -> Bool) -> Split {
   shape = Outline.of(corners)
   if corners.size == 4 { return split_quad(shape, is_free(0, 2), is_free(1, 3)) }
 
+  // An edge with no length has a triangle with no area in any split, so that's no loss.
   var rest = Remainder.of(corners.size)
+  rest.cut_ears(is_free, ([a, b, c]) => corners[a] == corners[b] or corners[b] == corners[c])
   rest.cut_clean_ears(shape, is_free)
   contact = shape.contact()
   if contact != :crossing {

@@ -161,3 +161,12 @@ test "a flat polygon gets as good a split as any with free diagonals" (
     }
   }
 }
+
+test "corners that are repeated in place cost a triangle each, and the rest have area" (seed: Int) {
+  var rng = random.new(seed)
+  distinct = any_outline(edit rng, may_meet_itself: false)
+  spots = distinct.flat_map(spot => List.filled(1 + rng.below(3), spot))
+  made = freely(level(spots))
+  expect made.is_clean and least_sign(spots, made.triangles) >= 0
+  expect made.triangles.count(each => area_of(spots, each) > 0) == distinct.size - 2
+}
