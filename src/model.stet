@@ -1,5 +1,6 @@
 // A model as it's exported, whose faces may have any number of corners from three.
 import ./mesh { Mesh, Point, max_faces, max_vertices }
+import ./sphere
 import ./surface { Flaw, Surface }
 
 pub data Model {
@@ -24,6 +25,18 @@ pub spec fn Model.is_well_formed(self) -> Bool {
     and every vertex in @corners { vertex < @points.size }
 }
 
+pub spec fn Model.has_only_triangles(self) -> Bool {
+  every face in @faces { not face.is_polygon() }
+}
+
+// The vertices of the first `count` faces, one face after another.
+pub spec fn Model.rims(self, count: Int) -> [u32] {
+  require @is_well_formed(), count <= @faces.size
+
+  if count <= 0 { return [] }
+  @rims(count - 1) + @corners[@faces[count - 1].start..@faces[count - 1].end]
+}
+
 // Makes a face of the corners from `start` on.
 pub fn Model.end_face(edit self, start: Size, line_number: Int) {
   require start + 3 <= @corners.size
@@ -37,25 +50,53 @@ pub fn Model.end_face(edit self, start: Size, line_number: Int) {
 pub fn Model.judge(self) -> Surface fails Flaw {
   proved require @is_well_formed()
   claim never panics
+  claim if @has_only_triangles() and @faces.size <= max_faces {
+    succeeds == sphere.is_sphere(@rims(@faces.size))
+  }
+
+  claim if succeeds and @has_only_triangles() {
+    identical(result.mesh.points, @points) and result.mesh.corners == @rims(@faces.size)
+  }
+
+  wheels = @with_hubs() else fail :too_large
+  Surface.of(wheels) catch flaw {
+    // A vertex that's used twice would otherwise be blamed on a spoke, or on the wrong face.
+    fail if @first_face_with_repeat() is some(number) { :repeated_vertex(number) } else { flaw }
+  }
+}
+
+fn Model.first_face_with_repeat(self) -> Size? {
+  proved require @is_well_formed()
+  claim never panics
 
   var last_face_at = List.filled(@points.size, -1)
   for index, face in @faces {
     for vertex in @corners[face.start..face.end] {
-      if last_face_at[vertex] == index { fail :repeated_vertex(face.number) }
+      if last_face_at[vertex] == index { return face.number }
       last_face_at[vertex] = index
     }
   }
 
-  Surface.of(@with_hubs() else fail :too_large)
+  none
 }
 
 fn Model.with_hubs(self) -> Mesh? {
   proved require @is_well_formed()
   claim never panics
   claim if result is some(made) { made.is_well_formed() }
+  claim if @has_only_triangles() and @faces.size <= max_faces { result is not none }
+  claim if result is some(made) and @has_only_triangles() {
+    identical(made.points, @points) and made.corners == @rims(@faces.size)
+  }
 
   var made = Mesh { points: copy @points }
-  for face in @faces {
+  for done, face in @faces {
+    invariant if @has_only_triangles() {
+      identical(made.points, @points)
+        and made.corners == @rims(done)
+        and made.corners.size == 3 * done
+    }
+
     rim = @corners[face.start..face.end]
     if not face.is_polygon() {
       made.corners.extend(rim)

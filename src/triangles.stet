@@ -1,6 +1,7 @@
 // Turns a sound model into a surface of triangles.
 import ./mesh { Mesh, max_faces }
 import ./model { Model }
+import ./sphere
 import ./split { Split }
 import ./surface { Flaw, Surface }
 
@@ -15,6 +16,15 @@ pub fn Triangles.of(model: Model) -> Triangles fails Flaw {
 
   // No vertex is added or moved.
   claim if succeeds { identical(result.surface.mesh.points, model.points) }
+
+  // A model of triangles is accepted just if it's sound, and keeps its faces as they are.
+  claim if model.has_only_triangles() and model.faces.size <= max_faces {
+    succeeds == sphere.is_sphere(model.rims(model.faces.size))
+  }
+
+  claim if succeeds and model.has_only_triangles() {
+    result.surface.mesh.corners == model.rims(model.faces.size)
+  }
 
   polygon_count = model.faces.count(face => face.is_polygon())
   if polygon_count == 0 { return Triangles { surface: model.judge() } }
@@ -31,6 +41,9 @@ pub fn Triangles.of(model: Model) -> Triangles fails Flaw {
 
 // Returns the corners of all the triangles, and the lines of the polygons that have no clean split.
 fn split_polygons(model: Model) -> (List<u32>, List<Int>) {
+  proved require model.is_well_formed()
+  claim result.0.size % 3 == 0 and every vertex in result.0 { vertex < model.points.size }
+
   var edges = Set<u64>()
   for face in model.faces {
     rim = model.corners[face.start..face.end]
