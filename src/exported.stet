@@ -1,8 +1,9 @@
 // Takes a model as it was exported, or says why it's refused.
-import ./mesh { Point }
+import ./mesh { Mesh, Point, max_faces }
 import ./model { Model }
 import ./obj
 import ./stl
+import ./surface { Surface }
 import ./triangles { Triangles }
 import ./weld { welded }
 
@@ -57,7 +58,9 @@ fn load_welded(model: Model) -> Loaded {
 // A sound mesh with a triangle on each `f` line is taken as that, as the fast encoder takes it. So
 // in such a file, the backslash in `f 1/1 2/2 3/3\` is passed over like all that follows a slash.
 fn as_plain_triangles(input: [u8]) -> Triangles? {
-  model = obj.parse(input, joins_lines: false) catch _ { return none }
-  if model.faces.any(face => face.is_polygon()) { return none }
-  Triangles.of(model) catch _ { none }
+  claim never panics
+
+  Model { points, corners, faces } = obj.parse(input, joins_lines: false) catch _ { return none }
+  if corners.size != 3 * faces.size or faces.size > max_faces { return none }
+  Triangles { surface: Surface.of(Mesh { points, corners }) catch _ { return none } }
 }
