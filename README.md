@@ -11,13 +11,27 @@ Build it with `stet build -o peel`, and then try:
     ./peel unfold pear.peel -o pear.pdf     # 18 pieces on 6 pages, for a model of 197 mm
     ./peel unfold pear.peel -o small.pdf --size 150 --paper letter
     ./peel sample pear --detail 224 | ./peel encode - -o million.peel
+    ./peel encode part.stl -o part.peel     # text or binary
+    ./peel encode seams.obj --weld -o seams.peel
 
-Meshes are Wavefront OBJ files of triangles. The .peel format is described at the top of
-src/peel.stet. It keeps positions exactly, in a section of their own. A million faces come to
-251 KB of connectivity and 3 MB of positions.
+`encode` reads Wavefront OBJ and STL files, and `decode` writes an OBJ of triangles. The .peel format
+is described at the top of src/peel.stet. It keeps positions exactly, in a section of their own. A
+million faces come to 251 KB of connectivity and 3 MB of positions.
 
 It exits with 1 if the input is refused, 2 for a wrong command line or a file that can't be read,
 and 3 if the output can't be written.
+
+## Taking a model as it's exported
+- **Polygons** are split into triangles on their own corners, even if they're concave or warped. If
+  one can't be covered exactly, as when its outline crosses itself, it's split anyway, with a warning.
+- **An STL** is told by its contents, and is always welded. A facet's front goes by the order of its
+  corners, and its stored normal is ignored.
+- **`--weld`** makes one vertex of all those at exactly the same place, which closes an OBJ's texture
+  seams. Faces that collapse are dropped. **There's no tolerance:** 0 equals -0, but vertices that
+  differ in their last digit stay apart, and still leave a hole. If welding would get a refused file
+  accepted, the message ends with `; try --weld`.
+
+NOTES.md has the exact rules.
 
 ## Making the model
 1. Print at 100%, and check the 50 mm ruler at the foot of the page. The printed side is the outside.
@@ -45,21 +59,30 @@ and vertices in no order. `slow/load.py FOLDER ./peel` measures them, and compar
 | Decode four million | 125 ms | 150 ms | under 40 MB |
 | Unfold 5,000 faces | 15 ms | 15 ms | 8 MB |
 
+A million triangles from quads, from STL or with `--weld` take 0.5 to 1.5 s, and up to 550 MB. A
+concave polygon of 10,000 corners usually takes under a second. It takes several if it has a spike of
+no width or the diagonals that it needs are taken, and over 20 if it goes twice round the same outline.
+
 There's a fast encoder and decoder (src/encoder.stet, src/decoder.stet), and a plain pair
 (src/peel.stet) that gives the same bytes. The plain pair says what's wrong with a refused file, reads
-the file for `unfold`, and takes over for rare input, such as a mesh of over 33 million vertices.
+the file for `unfold`, and takes over for polygons, STL and `--weld`, and for rare input, such as a
+mesh of over 33 million vertices.
 
 ## What's proved
 A *sphere* here is a mesh in one part, with no hole, handle or pinched point, whose faces all face the
 same way. src/sphere.stet defines that, and src/loops.stet says what a file's steps mean. The longer
 proofs are in src/proofs/.
 
-- **No input crashes the reading:** scanning an OBJ file, checking its shape, or unpacking a .peel
-  file. Nor can the fast encoder crash while it packs the mesh, or `decode` while it makes its lines.
-  Opening the input and running out of memory aren't covered.
+- **No input crashes the reading:** scanning an OBJ or STL file, welding it, checking its shape, or
+  unpacking a .peel file. Nor can the fast encoder crash while it packs the mesh, or `decode` while it
+  makes its lines. Opening the input, splitting polygons, wording a refusal and running out of memory
+  aren't covered.
 - **Only spheres are accepted,** by `encode`, `decode` and `unfold`, and each face has three vertices
   that exist. `decode` checks just a rule on the steps, but any steps that keep it describe a sphere.
-- **`encode` never refuses a sphere for its shape.**
+- **`encode` never refuses a sphere of triangles for its shape.** For polygons, that's only tested.
+- **Welding and splitting add no vertex, and move none.** Welding finds two vertices to be one just if
+  their coordinates have the same bits, once 0 is added to each. That this makes 0 equal -0, and that
+  each face then gets the right vertices, are only tested.
 - **The fast pair loses no face.** The fast encoder's steps replay as just the faces that were scanned,
   facing the same way, with the vertices renumbered. The fast decoder's `f` lines have exactly those
   numbers. This says nothing of the vertices' positions.
@@ -73,11 +96,19 @@ proofs are in src/proofs/.
 - The fast encoder checks as it walks that each step keeps the decoder's rule. If one doesn't, or
   anything else is in doubt, it leaves the mesh to the plain encoder. So the proofs would hold if it
   took no mesh at all, and it's only tested that it takes every sound one of an ordinary size.
+- A model is judged before its polygons are split, so no diagonal has a say in that. The triangles are
+  then checked to be a sphere too, and it panics if they aren't.
 - The plain encoder checks that its steps describe a sphere in 2F - 1 bits, and panics if they don't.
 
 ## What's only tested
 - **Reading an OBJ file rightly:** that each of its faces and vertices is scanned once, with the right
   numbers, however the file is cut into chunks.
+- **Reading an STL file rightly,** telling it from an OBJ, and refusing one that's damaged.
+- **Splitting polygons,** including that it doesn't crash. A small flat polygon's split is compared
+  with every split that it has. Joining a mesh's triangles into polygons mustn't change whether it's
+  accepted. test/exports.py sends polygons of 10,000 corners through the built program, and a million
+  triangles as quads, with split seams and as both kinds of STL.
+- **Dropping collapsed faces,** the notes and the warning, and when `--weld` is suggested.
 - **That the positions come back exactly,** each with its own vertex.
 - **Putting the parts of an output together** and writing them, including that this doesn't crash. So
   it's only tested that `decode` accepts the whole file that `encode` wrote, and finds its steps there.
