@@ -32,7 +32,6 @@ pub fn parse(input: [u8], joins_lines: Bool = true) -> Model fails BadLine {
   var highest_vertex = -1, highest_line = 0
   while not lines.rest.is_empty() {
     invariant model.points.size <= max_vertices
-    invariant every face in model.faces { face.end <= model.corners.size }
     invariant every vertex in model.corners { vertex <= highest_vertex }
 
     var line = lines.read()

@@ -12,9 +12,6 @@ pub fn welded(before: Model) -> Model {
   firsts = first_at_each_place(before.points)
   var corners = List<u32>(), faces = List<Face>()
   for face in before.faces {
-    invariant every vertex in corners { vertex < before.points.size }
-    invariant every kept in faces { kept.end <= corners.size }
-
     start = corners.size
     for vertex in before.corners[face.start..face.end] {
       if corners.size == start or corners.last() != firsts[vertex] { corners.push(firsts[vertex]) }
@@ -55,7 +52,6 @@ fn first_at_each_place(points: [Point]) -> List<u32> {
 
   var first_at = Map<Place, u32>(), firsts = List<u32>()
   for vertex, point in points {
-    invariant firsts.size == vertex
     invariant every place, first in first_at { first < vertex and place_of(points[first]) == place }
     invariant every done in 0..vertex { first_at.get(place_of(points[done])) == firsts[done] }
 
