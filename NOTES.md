@@ -1,27 +1,28 @@
 # Notes
 
 ## Open questions about the spec
-- **Is a triangle's area taken as it's seen along the normal?** A warped polygon can have a triangle
-  that's seen edge on. It's taken to be worse than one that's seen to have area, and better than one
-  with none at all. So a quad gives up its shorter diagonal to avoid one. Should it?
-- **A backslash straight after a third corner with a slash,** as in `f 1/1 2/2 3/3\`, used to be passed
-  over. Rule 11 is taken to win: if the file is a sound mesh of triangles when it's read that way, it
-  still is read that way, unless `--weld` is given. In any other file the line continues.
+- **May `--inside` trim a tab that's wider than the face it's glued to?** Each seam has to keep its
+  tab, and no tab may show. But at a fin's corner of under 45°, a tab can reach past the fin's edge,
+  as it does without the flag. The tab is kept as it is, and README.md says to snip that corner off.
 
 ## Rules that must always hold
 1. I get back the triangles that I stored, in the same places and facing the same way.
 2. A mesh with a hole, a handle or a pinched point is refused, and a sound one never is.
 3. The connectivity takes about two bits a face, and a million faces take seconds either way.
 4. A damaged file is refused. It never crashes the tool, or turns into some other shape.
-5. Every face is in my pattern exactly once, with its true edge lengths, and never mirrored.
+5. Every face is in my pattern exactly once, with its true edge lengths, and never mirrored as it's seen
+   from the side of the paper that ends up outside.
 6. Nothing in my pattern overlaps anything else, or leaves the page.
 7. Every number on an edge is printed exactly twice, on the two stretches that I glue together.
-8. My finished model has its print outside, and is never the mirror image of my mesh.
+8. My finished model is never the mirror image of my mesh. Its print is outside, unless I ask for
+   `--inside`. Then, if I follow the lines and numbers, no print or tab shows.
 9. The stored model is the one that I exported. No vertex is added or moved, and unless I'm warned, a
    flat polygon's triangles cover exactly that polygon, facing the same way.
 10. Splitting polygons never gets a sound mesh refused, or a flawed one accepted.
 11. Without `--weld`, a file that was accepted before polygons and STL were gives the same bytes and
     messages, just as fast.
+12. Without `--inside`, every file and message is as it was before that flag, apart from the help, and
+    just as fast.
 
 ## Other rules that a user would notice
 - Positions are kept exactly, in a section of their own in the same file.
@@ -35,11 +36,15 @@
   that uses a vertex twice, an edge with more than two faces, or neighbors that face opposite ways.
 - An OBJ line ends with LF or CR LF. An `f` line that ends in a backslash, outside a comment, continues
   on the next. Messages give the line that the face starts on.
+- A backslash straight after a third corner with a slash, as in `f 1/1 2/2 3/3\`, is passed over if the
+  file is then a sound mesh of triangles, unless `--weld` is given. In any other file the line continues.
 - A polygon of n corners becomes n - 2 triangles on those corners. A split is *clean* if, seen along
   the polygon's average normal, its triangles cover just the polygon, and none is turned over.
 - A diagonal is never an edge of the mesh, or an earlier polygon's diagonal. Of the clean splits that
   remain, one in which every triangle has area is preferred. Then a quad takes its shorter diagonal, or
   on a tie the one from its first corner. If none remains, any sound split is used, with a warning.
+- A warped polygon's triangle that's seen edge on is worse than one that's seen to have area, and better
+  than one with none at all. So a quad gives up its shorter diagonal to avoid one.
 - An outline that crosses itself has no clean split, but one that only touches itself may. A polygon
   with no average normal is split cleanly only if none of its triangles has any area.
 - In splitting, a difference that's only the rounding of a 64-bit float counts as none, up to about a
@@ -77,11 +82,18 @@
   that reach 0.05 mm from it. It's drawn as level if 1,000 slivers come first.
 - An edge under 0.001 mm long has no line or number.
 - Two neighboring faces that lie flat together, to within 0.001 radians, are a fin, and are folded as
-  a mountain.
-- A face's front is the side from which its corners go counterclockwise, and that side is printed.
+  a mountain, or as a valley with `--inside`.
+- A face's front is the side from which its corners go counterclockwise. That side is printed, or with
+  `--inside` the back is.
+- With `--inside`, each page's pieces are those without it, mirrored from left to right, so the cuts,
+  tabs, numbers and pages are the same. Numbers still read normally, with their edges below them.
+- Folds are marked as they're seen from the printed side, also at a tab. So `--inside` swaps mountains
+  and valleys, and leaves the pale lines and the key alone.
+- With `--inside`, the foot of each page says `print inside`. `note: the printed side goes inside the
+  model` comes after the summary and any other note, and before any warning. Only `unfold` takes the flag.
 - A mesh is inside out if its signed volume is negative by more than a millionth of the cube of its
-  size. `unfold` then turns every face, and says so in a note after the summary. No other mesh is
-  turned, and `encode` and `decode` turn nothing.
+  size. `unfold` then turns every face, and says so in a note after the summary, with `--inside` too.
+  No other mesh is turned, and `encode` and `decode` turn nothing.
 - A file's units are ignored. Without `--size`, the model is large enough for its edges to average
   20 mm, and is at least 100 mm, unless its longest edge would then be wider than the page.
 - A `--size` at which a face won't fit on the page is refused, with a size that would fit. One at
