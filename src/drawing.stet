@@ -1,4 +1,7 @@
 // Draws a pattern's pages.
+//
+// A pattern is laid out as it's seen from outside the model. To put the print inside, each page is
+// drawn as it would look from behind, so the cuts, tabs, numbers and pages can't differ.
 import parallel
 import vectors { vec2 }
 import ./flat { Circle, Edge, Spot, greater, hair, incircle, lesser }
@@ -6,7 +9,7 @@ import ./output
 import ./pages { Placement }
 import ./pattern { Pattern, margin }
 import ./pdf { Canvas, Document, Paint, Pen }
-import ./seams { Bend, Tab }
+import ./seams { Bend, Side, Tab }
 import ./slivers { Span }
 import ./stretches { Stretches }
 
@@ -36,6 +39,7 @@ const footer_font = 2.8
 // Gives out a pattern's PDF, drawing several pages at once.
 pub type Drawing {
   pattern: read Pattern,
+  printed_side: Side,
   pieces_on_page: List<List<Int>>,
   document: Document,
   pages_done: Size = 0,
@@ -44,11 +48,11 @@ pub type Drawing {
   pub readonly illegible: Int = 0,
 }
 
-pub fn Drawing.of(pattern: read Pattern) -> Drawing {
+pub fn Drawing.of(pattern: read Pattern, printed_side: Side) -> Drawing {
   var pieces_on_page = List.filled(pattern.page_count, List<Int>())
   for piece, placement in pattern.placements { pieces_on_page[placement.page].push(piece) }
   document = Document.new(vec2(pattern.paper.width, pattern.paper.height))
-  Drawing { pattern, pieces_on_page, document }
+  Drawing { pattern, printed_side, pieces_on_page, document }
 }
 
 const pages_at_once = 8
@@ -56,13 +60,14 @@ const usual_bytes_per_face = 400
 
 pub Drawing is output.Source {
   fn next_batch(edit self) -> output.Batch? {
-    (first, pattern, pieces_on_page) = (@pages_done, @pattern, @pieces_on_page)
+    (first, pattern, side, pieces_on_page) = (@pages_done, @pattern, @printed_side, @pieces_on_page)
     count = min(pages_at_once, pattern.page_count - first)
     if count == 0 { return none }
 
     drawn = parallel.filled_by(count, k => {
       pieces = pieces_on_page[first + k]
-      (draw_page(pattern, first + k, pieces), pieces.sum(piece => count_illegible(pattern, piece)))
+      canvas = draw_page(pattern, side, first + k, pieces)
+      (canvas, pieces.sum(piece => count_illegible(pattern, piece)))
     })
 
     var batch = List<List<u8>>()
@@ -78,18 +83,19 @@ pub Drawing is output.Source {
   }
 }
 
-fn draw_page(pattern: Pattern, page: Int, pieces: [Int]) -> Canvas {
+fn draw_page(pattern: Pattern, side: Side, page: Int, pieces: [Int]) -> Canvas {
   faces = pieces.sum(piece => pattern.net.pieces[piece].size)
   var canvas = Canvas.new(usual_bytes_per_face * (faces + 10))
-  for piece in pieces { draw_piece(pattern, piece, edit canvas) }
-  draw_footer(pattern, page, edit canvas)
+  for piece in pieces { draw_piece(pattern, side, piece, edit canvas) }
+  draw_footer(pattern, side, page, edit canvas)
   canvas
 }
 
-fn draw_piece(pattern: Pattern, piece: Int, edit canvas: Canvas) {
-  (faces, placement) = (pattern.net.pieces[piece], pattern.placements[piece])
+fn draw_piece(pattern: Pattern, side: Side, piece: Int, edit canvas: Canvas) {
+  faces = pattern.net.pieces[piece]
+  view = View { placement: pattern.placements[piece], side, page_width: pattern.paper.width }
   Stretches { all: stretches, starts } = pattern.stretches
-  triangles = faces.map(face => placed_triangle(pattern.net.triangle(face), placement))
+  triangles = faces.map(face => view.triangle(pattern.net.triangle(face)))
 
   // All of the color goes down first, so that it covers no line.
   for triangle in triangles { canvas.fill(triangle, face_paint) }
@@ -97,7 +103,7 @@ fn draw_piece(pattern: Pattern, piece: Int, edit canvas: Canvas) {
   for face in faces {
     for at in starts[face]..starts[face + 1] {
       :cut(_, some(shape)) = pattern.seams[at].join else continue
-      tabs.push(placed_tab(seams.tab_at(pattern.net, stretches[at], shape), placement))
+      tabs.push(view.tab(seams.tab_at(pattern.net, stretches[at], shape)))
     }
   }
 
@@ -109,21 +115,21 @@ fn draw_piece(pattern: Pattern, piece: Int, edit canvas: Canvas) {
     for at in starts[face]..starts[face + 1] {
       (stretch, seam) = (stretches[at], pattern.seams[at])
       Edge { from, to } = stretch.span.on(triangle)
-      line = [from, to]
+      (line, bend) = ([from, to], seam.bend.seen_from(side))
       match seam.join {
         // Both faces have the fold, and two sets of dashes would fill each other's gaps.
-        :fold => if at < stretch.mate { canvas.stroke(line, fold_pen(seam.bend)) }
+        :fold => if at < stretch.mate { canvas.stroke(line, fold_pen(bend)) }
         :cut(number, tab) => {
           if tab is not none {
             canvas.stroke(tabs[tabs_done], cut_pen)
             tabs_done += 1
-            canvas.stroke(line, fold_pen(seam.bend))
+            canvas.stroke(line, fold_pen(bend))
           } else {
             canvas.stroke(line, cut_pen)
           }
 
           if number is some(printed) {
-            label = edge_label(triangle, circle, stretch.span, printed)
+            label = edge_label(triangle, circle, side, stretch.span, printed)
             canvas.write_number(printed, label.start, label.across, ink)
           }
         }
@@ -134,20 +140,25 @@ fn draw_piece(pattern: Pattern, piece: Int, edit canvas: Canvas) {
   // A face with no stretches is a sliver, and a piece of nothing else isn't cut out.
   visible = faces.filter(face => starts[face] < starts[face + 1])
   roomiest = visible.max_by(face => incircle(pattern.net.triangle(face)).radius) else return
-  draw_piece_number(
-    piece + 1,
-    placed_triangle(pattern.net.triangle(roomiest), placement),
-    edit canvas,
-  )
+  draw_piece_number(piece + 1, view.triangle(pattern.net.triangle(roomiest)), edit canvas)
 }
 
-fn placed_triangle(spots: [Spot], placement: Placement) -> [Spot; 3] {
-  [placement.apply(spots[0]), placement.apply(spots[1]), placement.apply(spots[2])]
+// Takes a piece to where it's printed. From inside, its faces and tabs go clockwise.
+data View { placement: Placement, side: Side, page_width: F64 }
+
+// The left and right margins are the same, so a mirrored piece is still within them.
+fn View.spot(self, spot: Spot) -> Spot {
+  placed = @placement.apply(spot)
+  if @side == :inside { vec2(@page_width - placed.x, placed.y) } else { placed }
 }
 
-fn placed_tab(tab: Tab, placement: Placement) -> Tab {
+fn View.triangle(self, spots: [Spot]) -> [Spot; 3] {
+  [@spot(spots[0]), @spot(spots[1]), @spot(spots[2])]
+}
+
+fn View.tab(self, tab: Tab) -> Tab {
   var placed = tab
-  for edit spot in placed { spot = placement.apply(spot) }
+  for edit spot in placed { spot = @spot(spot) }
   placed
 }
 
@@ -161,8 +172,15 @@ data Lettering { start: Spot, across: Spot }
 
 // Stands a number on part of an edge, inside the wedge between that edge and the face's center,
 // where it can't touch another. The face has to have some area.
-fn edge_label(triangle: [Spot], circle: Circle, span: Span, number: Int) -> Lettering {
-  (from, to) = (triangle[span.edge % 3], triangle[(span.edge + 1) % 3])
+fn edge_label(triangle: [Spot], circle: Circle, side: Side, span: Span, number: Int) -> Lettering {
+  var from = triangle[span.edge % 3], to = triangle[(span.edge + 1) % 3]
+  var share_before = span.from, share_after = 1.0 - span.to
+
+  // From inside, the face is on the edge's right, so the number runs against the edge.
+  if side == :inside {
+    swap(edit from, edit to)
+    swap(edit share_before, edit share_after)
+  }
 
   // These five are shares of the font's size. The last two are how far the wedge's sides slope in.
   lift = 0.2
@@ -173,7 +191,7 @@ fn edge_label(triangle: [Spot], circle: Circle, span: Span, number: Int) -> Lett
   to_slope = length * top / circle.radius - from_slope
 
   // Each end of the number is held back by the wedge or by the span, whichever is nearer.
-  (before, after) = (span.from * length, (1.0 - span.to) * length)
+  (before, after) = (share_before * length, share_after * length)
   var size = lesser(largest_font, (1.0 - middle_share) * circle.radius / top)
   for (room, slopes) in [
     (length, length * top / circle.radius),
@@ -192,6 +210,7 @@ fn edge_label(triangle: [Spot], circle: Circle, span: Span, number: Int) -> Lett
   Lettering { start, across }
 }
 
+// A number is as large from either side.
 fn count_illegible(pattern: Pattern, piece: Int) -> Int {
   Stretches { all: stretches, starts } = pattern.stretches
   var count = 0
@@ -201,7 +220,7 @@ fn count_illegible(pattern: Pattern, piece: Int) -> Int {
     for at in starts[face]..starts[face + 1] {
       :cut(number, _) = pattern.seams[at].join else continue
       is_legible = number is some(printed)
-        and edge_label(triangle, circle, stretches[at].span, printed).across.length()
+        and edge_label(triangle, circle, :outside, stretches[at].span, printed).across.length()
           >= smallest_legible_font
       count += Int(stretches[at].needs_number and not is_legible)
     }
@@ -219,10 +238,15 @@ fn draw_piece_number(number: Int, triangle: [Spot], edit canvas: Canvas) {
 }
 
 // Has the page's number, a key to the lines, and a ruler to check the printer's scale by.
-fn draw_footer(pattern: Pattern, page: Int, edit canvas: Canvas) {
+fn draw_footer(pattern: Pattern, side: Side, page: Int, edit canvas: Canvas) {
   across = vec2(footer_font, 0)
   title = "Page {page + 1} of {pattern.page_count}, {pattern.size} mm model"
   canvas.write(title, vec2(margin, margin + 1.0), across, ink)
+
+  // This has a line of its own, since a long title leaves no room beside it.
+  if side == :inside {
+    canvas.write("print inside", vec2(margin, margin + 4.5), across, ink)
+  }
 
   var x = margin + 58.0
   y = margin + 2.0

@@ -158,7 +158,7 @@ fn unfold(path: Path?, options: Unfold) {
     fail failure(:refused, "{e}")
   }
 
-  var drawn = drawing.Drawing.of(made)
+  var drawn = drawing.Drawing.of(made, :outside)
   write_batches(out, edit drawn)
 
   pieces = made.net.pieces.size.with_noun("piece", "pieces")

@@ -11,6 +11,21 @@ import ./surface { Surface }
 // The way that the surface bends at an edge, as seen from its front.
 pub type Bend = mountain | valley | level
 
+// A side of the model's surface. The faces' fronts are outside.
+pub type Side = outside | inside
+
+pub fn Bend.seen_from(self, side: Side) -> Bend {
+  // No fold is lost or added, and each goes the other way just if it's seen from inside.
+  claim (result == :level) == (self == :level)
+  claim if self != :level { (result != self) == (side == :inside) }
+
+  match (side, self) {
+    (:inside, :mountain) => :valley
+    (:inside, :valley) => :mountain
+    else => self
+  }
+}
+
 // A flap outside a cut edge, which is glued behind the matching one. It goes counterclockwise.
 pub type Tab = [Spot; 4]
 
