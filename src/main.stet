@@ -43,6 +43,7 @@ data Unfold {
   out: cli.File,               // where to write
   size: scale.Millimeters?,    // the model's greatest width, depth or height
   paper: pattern.Paper = :a4,  // the paper to print on
+  inside: Bool,                // hide the print inside the finished model
 }
 
 Sample is cli.Cli { detail as "-d --detail N", out as "-o --out FILE" }
@@ -158,7 +159,7 @@ fn unfold(path: Path?, options: Unfold) {
     fail failure(:refused, "{e}")
   }
 
-  var drawn = drawing.Drawing.of(made, :outside)
+  var drawn = drawing.Drawing.of(made, if options.inside { :inside } else { :outside })
   write_batches(out, edit drawn)
 
   pieces = made.net.pieces.size.with_noun("piece", "pieces")
@@ -167,6 +168,10 @@ fn unfold(path: Path?, options: Unfold) {
   )
   if made.was_inside_out {
     io.print_error("note: the mesh is inside out, so its faces were turned to point outward")
+  }
+
+  if options.inside {
+    io.print_error("note: the printed side goes inside the model")
   }
 
   illegible = drawn.illegible

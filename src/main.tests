@@ -219,6 +219,58 @@ test "a face with no area leaves no number without a mate, and gets no warning" 
   })
 }
 
+const inside_note = "note: the printed side goes inside the model\n"
+
+const roof = "v -1 -1 0\nv 1 -1 0\nv 1 1 0\nv -1 1 0\nv 0 0 2\n"
+  + "f 1 2 5\nf 2 3 5\nf 3 4 5\nf 4 1 5\nf 4 3 2 1\n"
+
+// Each of these is convex, so all of its folds are ridges.
+test "--inside marks ridges and fins as valleys, and adds its note before any warning"
+    with scenarios {
+  inward = "v 1 1 1\nv 1 -1 -1\nv -1 1 -1\nv -1 -1 1\nf 1 3 2\nf 1 2 4\nf 1 4 3\nf 2 3 4\n"
+  fin = "v -1 0 0\nv 1 0 0\nv 0 3 0\nf 1 2 3\nf 1 3 2\n"
+  warning = "warning: at this size, the number is too small to read on 6 edges\n"
+  (mesh, options, before, after) = each(
+    (roof, "", "2 pieces on 2 pages, for a model of 100 mm\n", ""),
+    (inward, "--size 40", "1 piece on 1 page, for a model of 40 mm\n{turned_note}", ""),
+    (inward, "--size 3", "1 piece on 1 page, for a model of 3 mm\n{turned_note}", warning),
+    (fin, "--size 60 --paper a3", "1 piece on 1 page, for a model of 60 mm\n", ""),
+  )
+
+  with_tool(() => {
+    expect run_command("encode - -o a.peel", input: mesh).stderr.contains("faces")
+    expect run_command("unfold a.peel -o out.pdf {options}")
+      == CommandResult { stderr: before + after }
+    expect run_command("unfold a.peel -o in.pdf {options} --inside")
+      == CommandResult { stderr: before + inside_note + after }
+
+    // Each page's key has one line of each kind.
+    (mountain, valley) = ("0.6 0.25 0 RG", "0.1 0.3 0.75 RG")
+    (some(outside), some(inside)) =
+      (read_file("out.pdf"), read_file("in.pdf")) else panic("both were written")
+    pages = outside.count("(Page ")
+    expect inside.count(mountain) == pages < inside.count(valley) == outside.count(mountain)
+    expect inside.count("(print inside)") == pages and not outside.contains("inside")
+  })
+}
+
+test "--inside changes no refusal, and only unfold takes it" with scenarios {
+  with_tool(() => {
+    _ = run_command("encode - -o a.peel", input: roof)
+    too_large = "unfold a.peel --paper letter --size 2000 -o a.pdf"
+    expect run_command("{too_large} --inside")
+      == run_command(too_large)
+      == refusal("at that size a face is too large for the page, but at 130 mm all would fit")
+    expect read_file("a.pdf") is none
+
+    for command in ["sample cube", "encode in.obj -o b.peel", "decode a.peel"] {
+      expect run_command("{command} --inside") is CommandResult { exit_code: 2, stdout: "", .. }
+    }
+
+    expect run_command("unfold --help").stdout.contains("--inside")
+  })
+}
+
 // Encodes the input as a.peel. Returns the number of faces in the summary, and the lines after it.
 fn notes_on(input: [u8], options: Str = "") -> (Int?, Text) {
   ran = run_command("encode - -o a.peel {options}", input: input)
