@@ -20,12 +20,13 @@ PENS = {
 ROUNDING = 0.002  # Millimeters. The PDF has three decimal places.
 LEAST_BEND = 0.002  # Radians.
 FOOTER = 17.99  # The key and the ruler are below this.
+INSIDE_NOTE = "note: the printed side goes inside the model\n"
 
 NARROW = 0.05  # A narrower face is a sliver, and a shorter stretch needs no number.
 
 # An edge of a face on the paper, with the numbers that stand on it.
 Edge = collections.namedtuple("Edge", "page line labels")
-Label = collections.namedtuple("Label", "number middle size")
+Label = collections.namedtuple("Label", "number middle size across")
 
 # `lines` has each page's lines, with their pens.
 Paper = collections.namedtuple("Paper", "edges lines tabs")
@@ -79,11 +80,13 @@ def point_along(line, distance):
     return [x + (y - x) * distance / math.dist(*line) for x, y in zip(*line)]
 
 
-def read_page(commands):
+def read_page(commands, is_inside):
     """Returns the faces, the tabs, the lines with their pens, and the numbers with their middles."""
     faces, tabs, lines, labels, key = [], [], [], [], []
     for command in commands.splitlines():
         path = [(float(x), float(y)) for x, y in re.findall(r"(\S+) (\S+) [ml] ", command)]
+        if is_inside:
+            path.reverse()  # Corners are written in the order that's counterclockwise from outside.
         if command.startswith(FACE_COLOR):
             faces.append(path)
         elif command.startswith(TAB_COLOR):
@@ -96,20 +99,22 @@ def read_page(commands):
             a, b, c, d, x, y = map(float, text[1].split())
             half = 0.278 * len(text[2])
             middle = (x + a * half + c * 0.36, y + b * half + d * 0.36)
-            labels.append(Label(text[2], middle, math.hypot(a, b)))
+            assert (c, d) == (-b, a), "a number is in mirror writing"
+            labels.append(Label(text[2], middle, math.hypot(a, b), (a, b)))
         elif name := re.search(r"Tm \(([a-z]+)\)", command):
             key.append((name[1], pen))
     assert key == [(name, name) for name in ("cut", "mountain", "valley")]
+    assert commands.count("(print inside)") == is_inside
     return faces, tabs, lines, labels
 
 
-def read_paper(path):
+def read_paper(path, is_inside):
     """Also checks that nothing is mirrored, overlaps anything else or leaves its page."""
     pdf = open(path).read()
     width, height = (float(n) * 25.4 / 72 for n in re.search(r"Box \[0 0 (.*?)\]", pdf)[1].split())
     paper = Paper([], [], [])
     for page, commands in enumerate(re.findall(r"stream\n(.*?)\nendstream", pdf, re.S)):
-        faces, tabs, lines, labels = read_page(commands)
+        faces, tabs, lines, labels = read_page(commands, is_inside)
         polygons = faces + tabs
         for index, polygon in enumerate(polygons):
             assert all(9.99 < x < width - 9.99 and FOOTER < y < height - 9.99 for x, y in polygon)
@@ -123,7 +128,9 @@ def read_paper(path):
             heights = [height_above(a, b, label.middle) if a != b else 0 for _, (a, b), _ in edges]
             around = [range(f, f + 3) for f in range(0, len(edges), 3) if min(heights[f : f + 3]) > 0]
             assert len(around) == 1, f"{label} isn't inside one face"
-            edges[min(around[0], key=heights.__getitem__)].labels.append(label)
+            edge = edges[min(around[0], key=heights.__getitem__)]
+            assert dot(label.across, minus(*edge.line)) < 0, f"{label} isn't read with its edge below it"
+            edge.labels.append(label)
 
         paper.edges.extend(edges)
         paper.lines.append(lines)
@@ -188,8 +195,11 @@ def is_sliver(a, b, c):
     return math.hypot(*cross(minus(b, a), minus(c, a))) <= NARROW * max(lengths_of([a, b, c]))
 
 
-def read_mesh(path, size):
+def read_mesh(path, size, is_inside):
+    """Returns the mesh with its faces' fronts on the side that should be printed."""
     points, faces = read_obj(path)
+    if is_inside:
+        faces = [face[::-1] for face in faces]
     scale = size / size_of(points)
     points = [[scale * x for x in point] for point in points]
     edges = [side for face in faces for side in sides(face)]
@@ -384,13 +394,23 @@ def add_slivers(points, faces, ends, rng, count, width):
         on_line.add(new)
 
 
+def sides_to_print(seed):
+    """Trying every mesh both ways would take over a minute."""
+    return [[], ["--inside"]] if seed < 4 else [[]]
+
+
+def size_in(summary):
+    return int(re.search(r"(\d+) mm", summary)[1])
+
+
 def unfold(name, *options, given=as_it_is):
     """Returns the paper, the mesh of in.obj, and what the program said when it was `given` that."""
     Path("given.obj").write_text(given(Path("in.obj").read_text()))
     run("encode", "given.obj", "-o", "in.peel")
     summary = run("unfold", "in.peel", "-o", "out.pdf", *options)
     print(f"{name}: {summary}", end="")
-    return read_paper("out.pdf"), read_mesh("in.obj", int(re.search(r"(\d+) mm", summary)[1])), summary
+    is_inside = "--inside" in options
+    return read_paper("out.pdf", is_inside), read_mesh("in.obj", size_in(summary), is_inside), summary
 
 
 TURNED = "v 0 0 0\nv 3 0 0\nv 0 2 0\nv 0 0 1\nf 1 2 3\nf 1 4 2\nf 2 4 3\nf 3 4 1\n"
@@ -433,6 +453,30 @@ for shape, detail in [("tetrahedron", 2), ("cube", 2), ("star", 1), ("sphere", 2
     assert matched, "with its print outside, the paper isn't the mesh"
     check_stretches(paper, mesh, matched)
 
+# With --inside, it's that shape with its print inside, and again not its mirror image.
+pens_used = set()
+for (shape, detail, options), given in itertools.product(
+    [
+        ("tetrahedron", 2, []),
+        ("cube", 2, ["--paper", "letter"]),
+        ("star", 2, ["--paper", "a3", "--size", "200"]),
+        ("pear", 3, []),
+    ],
+    [as_it_is, inside_out],
+):
+    run("sample", shape, "--detail", str(detail), "-o", "in.obj")
+    twist("in.obj")
+    paper, mesh, summary = unfold(f"a {shape} with its print inside", "--inside", *options, given=given)
+    assert summary == run("unfold", "in.peel", "-o", "outside.pdf", *options) + INSIDE_NOTE
+    matched = next(match_by_gluing(paper, mesh), None)
+    assert matched, "with its print inside, the paper isn't the mesh"
+    check_stretches(paper, mesh, matched)
+    outward = read_mesh("in.obj", size_in(summary), is_inside=False)
+    assert not any(match_by_gluing(paper, outward)), "this shape can't tell inside from outside"
+    pens_used |= {pen for lines in paper.lines for _, pen in lines}
+
+assert pens_used == set(PENS.values())
+
 run("sample", "sphere", "--detail", "4", "-o", "sphere.obj")
 for seed in range(12):
     rng = random.Random(seed)
@@ -440,10 +484,11 @@ for seed in range(12):
     points = roughen(points, rng)
     flatten_faces(points, faces, rng)
     write_obj("in.obj", points, faces)
-    paper, mesh, summary = unfold(f"faces with no area, {seed}", "--size", "200")
-    assert len(mesh.slivers) == 4 + 3 + 3 * 2
-    check_stretches(paper, mesh, match_by_lengths(paper, mesh))
-    check_warning(paper, summary)
+    for side in sides_to_print(seed):
+        paper, mesh, summary = unfold(f"faces with no area, {seed}", "--size", "200", *side)
+        assert len(mesh.slivers) == 4 + 3 + 3 * 2
+        check_stretches(paper, mesh, match_by_lengths(paper, mesh))
+        check_warning(paper, summary)
 
 # The slivers that lie along one edge never add up to 0.05 mm. A third of the meshes are inside out too.
 for seed, (count, width) in itertools.product(range(30), [(5, 0), (3, 0.004), (1, 0.045)]):
@@ -455,7 +500,8 @@ for seed, (count, width) in itertools.product(range(30), [(5, 0), (3, 0.004), (1
         add_slivers(points, faces, ends, rng, count, width)
     write_obj("in.obj", points, faces)
     given = inside_out if seed % 3 == 0 else as_it_is
-    paper, mesh, summary = unfold(f"slivers of {width} mm, {seed}", "--size", "100", given=given)
-    assert len(mesh.slivers) >= 5 * count
-    check_stretches(paper, mesh, match_by_lengths(paper, mesh), NARROW if width else 0)
-    check_warning(paper, summary)
+    for side in sides_to_print(seed):
+        paper, mesh, summary = unfold(f"slivers of {width} mm, {seed}", "--size", "100", *side, given=given)
+        assert len(mesh.slivers) >= 5 * count
+        check_stretches(paper, mesh, match_by_lengths(paper, mesh), NARROW if width else 0)
+        check_warning(paper, summary)
