@@ -10,6 +10,7 @@ Build it with `stet build -o peel`, and then try:
     ./peel decode pear.peel -o back.obj     # the same triangles, with the vertices renumbered
     ./peel unfold pear.peel -o pear.pdf     # 18 pieces on 6 pages, for a model of 197 mm
     ./peel unfold pear.peel -o small.pdf --size 150 --paper letter
+    ./peel unfold pear.peel -o blank.pdf --inside   # the print ends up hidden
     ./peel sample pear --detail 224 | ./peel encode - -o million.peel
     ./peel encode part.stl -o part.peel     # text or binary
     ./peel encode seams.obj --weld -o seams.peel
@@ -34,8 +35,9 @@ and 3 if the output can't be written.
 NOTES.md has the exact rules.
 
 ## Making the model
-1. Print at 100%, and check the 50 mm ruler at the foot of the page. The printed side is the outside.
-   If the mesh is inside out, `unfold` turns its faces to point outward, and says so.
+1. Print at 100%, and check the 50 mm ruler at the foot of the page. The printed side is the outside,
+   unless you gave `--inside`. If the mesh is inside out, `unfold` turns its faces to point outward, and
+   says so.
 2. Cut along the black lines. Fold the brown dash-dot lines as mountains, and the blue dashed ones as
    valleys. The pale lines aren't folded. Faces that lie flat together are taken to be a fin, so a
    slit of no width is marked as a mountain too, though it has to be folded as a valley.
@@ -46,6 +48,21 @@ NOTES.md has the exact rules.
 Faces under 0.05 mm wide, called slivers, need no cutting or gluing unless they add up to that width.
 The faces on either side are joined to each other, so one edge may have several numbers, each beside
 its own stretch.
+
+### With the print inside
+`unfold --inside` makes a model that shows the blank side of the paper. It has the same pieces, pages,
+numbers and tabs, but each piece is mirrored, so don't mix the two sets of sheets. These say
+`print inside` at the foot.
+
+1. Cut and fold with the print facing you, by the same key: a mountain's crease points toward you, and
+   a valley's away. The model's ridges and fins are now valleys, and its hollows are mountains, so the
+   paper closes around its print. Fold each tab by its own line too. A slit of no width is marked as a
+   valley, like a fin, though it has to be folded as a mountain.
+2. **Put the glue on the blank side of the tab,** and not on the gray side. Press it onto the printed
+   side of the face that has the same number, so that it ends up inside the model. Tape a seam that has
+   no tab on the printed side too.
+3. If a tab's corner would reach past that face, as it can at the sharp tip of a fin, snip it off first.
+4. The numbers end up out of sight, and a tab may cover one, so find each pair before you glue it.
 
 ## Speed
 These are from four cores, with six decimals in each coordinate. An irregular mesh also has its faces
@@ -90,6 +107,8 @@ proofs are in src/proofs/.
   that either decoder accepts.
 - **Turning an inside-out mesh doesn't mirror it.** Each face keeps its three vertices, in the opposite
   order, and no vertex moves. Telling that a mesh is inside out, and unfolding it, are only tested.
+- **Seen from inside, a mountain is a valley, a valley is a mountain, and a level edge is level.**
+  Finding each edge's bend, and drawing it with the right line, are only tested.
 
 ## What's checked on every call
 - A .peel file's checksum.
@@ -126,3 +145,7 @@ proofs are in src/proofs/.
   number is printed just there, once on each side. Where slivers add up to 0.05 mm, the tests check
   that matching edges meet in the mesh and that each number is printed twice, but not the lines. Each
   piece has to land where a plain search of the page puts it.
+- **That `--inside` hides the print.** Each page has to be the mirror image of the one without the flag,
+  with mountains and valleys swapped and its numbers still readable. test/glue.py also folds and glues
+  such patterns, and has to get the mesh with its print inside, and not its mirror image. Whether a
+  tab fits within the face that it's glued to isn't checked.
