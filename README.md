@@ -87,8 +87,9 @@ mesh of over 33 million vertices.
 
 ## What's proved
 A *sphere* here is a mesh in one part, with no hole, handle or pinched point, whose faces all face the
-same way. src/sphere.stet defines that, and src/loops.stet says what a file's steps mean. The longer
-proofs are in src/proofs/.
+same way. That goes by how the faces are joined, so a sphere may still touch or pass through itself.
+The *steps* are the bits in a .peel file that say how the faces are joined. src/sphere.stet and
+src/loops.stet define the two, and the longer proofs are in src/proofs/.
 
 - **No input crashes the reading:** scanning an OBJ or STL file, welding it, checking its shape, or
   unpacking a .peel file. Nor can the fast encoder crash while it packs the mesh, or `decode` while it
@@ -96,19 +97,20 @@ proofs are in src/proofs/.
   aren't covered.
 - **Only spheres are accepted,** by `encode`, `decode` and `unfold`, and each face has three vertices
   that exist. `decode` checks just a rule on the steps, but any steps that keep it describe a sphere.
-- **`encode` never refuses a sphere of triangles for its shape.** For polygons, that's only tested.
-- **Welding and splitting add no vertex, and move none.** Welding finds two vertices to be one just if
-  their coordinates have the same bits, once 0 is added to each. That this makes 0 equal -0, and that
-  each face then gets the right vertices, are only tested.
+- **`encode` never refuses a sphere of triangles for its shape.** For polygons, that's only tested. An
+  STL, or a mesh with `--weld`, is judged after welding, which can pinch a sphere that touches itself.
+- **Welding and splitting add no vertex, and move none.** That welding joins just the vertices at the
+  same place, and that each face then gets the right vertices, are only tested.
 - **The fast pair loses no face.** The fast encoder's steps replay as just the faces that were scanned,
   facing the same way, with the vertices renumbered. The fast decoder's `f` lines have exactly those
-  numbers. This says nothing of the vertices' positions.
+  numbers. This says nothing of the vertices' positions. Nor does it cover polygons, STL, `--weld` or
+  the faces that `unfold` reads, since those take the plain encoder or decoder.
 - **The steps take 2F - 1 bits for F faces,** in the bytes that the fast encoder writes, and in those
   that either decoder accepts.
 - **Turning an inside-out mesh doesn't mirror it.** Each face keeps its three vertices, in the opposite
   order, and no vertex moves. Telling that a mesh is inside out, and unfolding it, are only tested.
-- **Seen from inside, a mountain is a valley, a valley is a mountain, and a level edge is level.**
-  Finding each edge's bend, and drawing it with the right line, are only tested.
+- **Seen from inside, mountains and valleys swap, and a level edge stays level.** Finding which way
+  each edge bends, drawing its line, and so that `--inside` hides the print, are only tested.
 
 ## What's checked on every call
 - A .peel file's checksum.
