@@ -65,3 +65,53 @@ triangles. Then turn it a quarter, so that (x, y) becomes (-y, x).
 - 1,500 damaged .peel files with mended checksums. None crashed, and `decode` and `unfold` agreed.
 - A million faces as a pear, a double cone and a thin tube. Pipes, links, a full disk, an output that's
   the input, and `--inside` with other options and commands.
+
+## 2027-01-07, at cc12ee1
+
+This looked where the review above didn't. The code is the same, so that review's bugs still stand.
+
+### Bugs
+
+**1. `decode` damages its own input if standard output is sent there.** It's minor, as it takes a slip
+at the shell, and the model's OBJ text is then in the file.
+
+    peel sample pear | peel encode - -o q.peel
+    peel decode q.peel >> q.peel
+
+- *Right:* exit code 2, "the output would replace the input", and q.peel left alone. NOTES.md says that
+  an output file is refused if it's the input file. The same command with `-o /dev/stdout` is refused.
+- *Got:* exit code 0 and no message. `decode` and `unfold` then refuse q.peel as "damaged or cut short".
+  `decode - < q.peel >> q.peel` does the same, and `decode q.peel 1<> q.peel` overwrites the file.
+
+### Known gaps, for the owner to decide
+- **Rounding in the file can turn a fin into a valley, with no warning.** Take 16 corners spaced evenly
+  round the unit circle from (1, 0), with z = x/3 + y/7, written with four decimals. Make a flat,
+  two-sided disc of them: `f 1 2 … 16` and `f 16 … 2 1`. Three of the rim's 16 folds are valleys, or
+  mountains with `--inside`, and the other 13 are right. A radius of 0.01 with six decimals does the
+  same. The rounding is more than the 0.001 radians that NOTES.md allows a fin.
+- **A plain cylinder with a polygon at each end gets numbers that can't be read.** With 32 sides, radius
+  1 and height 2, 40 of its 144 numbers are too small, down to 0.3 mm, because the ends are split into
+  thin triangles along the rim. There's a warning, but it stays at each size tried, up to 250 mm, and
+  260 mm doesn't fit on A4. If the file has each end as a fan from its center, the smallest is 2.9 mm.
+- **A polygon that's bridged to an inner outline is refused, though the shape is a sphere.** A square
+  with a pyramid standing in its middle may be written as `f 1 2 3 4 1 5 8 7 6 5`. That gets "face 1
+  uses the same vertex twice", as NOTES.md says. With four quads in its place, the mesh is accepted.
+- **An OBJ that's saved as UTF-16 gets "the STL file is cut short".** So does a .peel file that's given
+  to `encode`. That follows the rule for telling an STL, but points the user at the wrong thing.
+
+### What was tried, and found right
+- 20,000 small meshes of polygons, sound and damaged, with and without `--weld`, against a separate
+  judge: the verdict, the counts, the hint, and that the flaw that's named is really there.
+- 400 round trips of 32,000 faces, in files with faces before or among the vertices, negative numbers,
+  unused vertices, CR LF and very long lines.
+- 9,000 patterns of squashed, spiky or collapsed meshes. None crashed, each number was printed twice, and
+  each PDF's index was right. Where it was checked, no edge of a face over 0.06 mm wide lacked its line.
+- About 6,000 prisms and shapes of cubes, most of them tilted and with extra corners along their edges,
+  with the folds traced back to the shape. No ridge or hollow had the wrong line. About 150 couldn't be
+  traced. A few flat sides got a stray fold beside a very thin face, from rounding at six decimals.
+- Six shapes at every `--size` under 700 on each paper, for the margins. 400 shapes of cubes, for overlaps
+  and the 2 mm gap, and for the same bytes as before `--inside`. Two pages were drawn roughly, and seen.
+- 60 million faces, 34 million vertices, a file of 4.4 GB, a million faces of nested triangles, and nine
+  outlines of 10,000 corners, also tilted, spiked or two-sided. Each took under 10 s.
+- One core, closed streams, standard input that's partly read, and two runs with the same output. A run
+  that's interrupted keeps the old output, and leaves a hidden part file until the next one succeeds.
