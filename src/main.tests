@@ -254,6 +254,24 @@ test "--inside marks ridges and fins as valleys, and adds its note before any wa
   })
 }
 
+const thin_wedge = "v 0 0 0\nv 100 0 0\nv 0 10 0.02\nv 100 10 0.02\nv 0 10 -0.02\nv 100 10 -0.02\n"
+  + "f 1 2 4 3\nf 2 1 5 6\nf 3 4 6 5\nf 1 3 5\nf 2 6 4\n"
+
+test "a thin wedge has no valley, or with --inside no mountain" with scenarios {
+  thin_tetrahedron = "v 0 0 0\nv 100 0 0\nv 50 0 0.04\nv 50 10 0\n" + inward_faces
+  mesh = each(thin_wedge, thin_tetrahedron)
+  (options, wrong_pen) = each(("", "0.1 0.3 0.75 RG"), ("--inside", "0.6 0.25 0 RG"))
+  with_tool(() => {
+    expect run_command("encode - -o a.peel", input: mesh).stderr.contains("faces")
+    ran = run_command("unfold a.peel -o a.pdf --size 100 {options}")
+    expect ran.exit_code == 0 and ran.stdout == "" and ran.stderr.contains("model")
+
+    // Each page's key has one line of each kind.
+    file = read_file("a.pdf") else panic("it was written")
+    expect file.count(wrong_pen) == file.count("(Page ")
+  })
+}
+
 test "--inside changes no refusal, and only unfold takes it" with scenarios {
   with_tool(() => {
     _ = run_command("encode - -o a.peel", input: roof)
