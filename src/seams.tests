@@ -121,8 +121,7 @@ test "a triangle that's printed on both sides is folded with the print outside" 
   expect count_bends(checked_seams(mesh, 40.0 / 3.0)) == [3, 0, 0]
 }
 
-// Turns a mesh at random, and rounds it to six places, as a modelling program would.
-fn tilted(mesh: Mesh, seed: Int) -> Mesh {
+fn turned_at_random(mesh: Mesh, seed: Int) -> Mesh {
   var rng = random.new(seed), points = copy mesh.points
   for _ in 0..3 {
     angle = tau * rng.float()
@@ -132,6 +131,12 @@ fn tilted(mesh: Mesh, seed: Int) -> Mesh {
     }
   }
 
+  Mesh { ..mesh, points }
+}
+
+// Also rounds it to six places, as a modelling program would.
+fn tilted(mesh: Mesh, seed: Int) -> Mesh {
+  points = turned_at_random(mesh, seed).points
   Mesh { ..mesh, points: points.map(point => point.map(x => x.round_to(6))) }
 }
 
@@ -150,6 +155,72 @@ test "a convex shape has no valley, however flat it's pressed and however it's t
   for edit point in mesh.points { point.z *= share }
   bends = bends_in(tilted(mesh, seed))
   expect bends.has(:mountain) and not bends.has(:valley)
+}
+
+// The convex hull of points of which no four are in one plane.
+fn hull_of(points: [Point]) -> Mesh {
+  var mesh = Mesh { points: copy points }
+  for a in 0..points.size {
+    for b in a + 1..points.size {
+      for c in a + 1..points.size {
+        normal = (points[b] - points[a]).cross(points[c] - points[a])
+        others = List.filled_by(points.size, d => d).filter(d => d != a and d != b and d != c)
+        if others.all(d => normal.dot(points[d] - points[a]) < 0.0) { mesh.add_face(a, b, c) }
+      }
+    }
+  }
+
+  peeled(mesh).surface.mesh
+}
+
+test "nor has any hull that's thin enough to have slivers or crowds for sides" (seed: Int) {
+  var rng = random.new(seed)
+  for _ in 0..30 {
+    (width, thickness) = (F64(0.0005).pow(rng.float()), 0.002 * F64(0.01).pow(rng.float()))
+    var points = List<Point>()
+    for _ in 0..4 + rng.below(4) {
+      // Two corners that are almost one above the other make a blunt edge.
+      (x, y) = (rng.float(), width * rng.float())
+      for _ in 0..=rng.below(2) {
+        points.push(vec3(x + 1e-4 * rng.float(), y + 1e-4 * rng.float(), thickness * rng.float()))
+      }
+    }
+
+    expect not bends_in(turned_at_random(hull_of(points), seed)).has(:valley)
+  }
+}
+
+// A blade that's 100 mm long and 0.04 mm thick at its back. Its top is `top_width` wide, and slopes
+// to `least_thickness` there. Its bottom is flat.
+fn blade(top_width: F64, least_thickness: F64, bottom_width: F64) -> Mesh {
+  section = [(0.0, 0.0), (bottom_width, 0.0), (top_width, least_thickness), (0.0, 0.04)]
+  var mesh = mesh_of([[0, 2, 6], [2, 4, 6], [1, 7, 3], [3, 7, 5]])
+  mesh.points = section.flat_map(
+    ((y, z)) => [vec3(1, y / 100.0, z / 100.0), vec3(0, y / 100.0, z / 100.0)].list()
+  )
+  for corner in 0..8 by 2 {
+    mesh.add_face(corner, corner + 1, (corner + 3) % 8)
+    mesh.add_face(corner, (corner + 3) % 8, (corner + 2) % 8)
+  }
+
+  mesh
+}
+
+test "a blunt edge is a mountain, and a slot's end a valley, even if its sides close in" (
+  seed: Int,
+) {
+  (top_width, least_thickness) = (each(0.1, 1.0, 9.0), each(0.001, 0.02, 0.06))
+  (is_slot, bottom_width) = (each(false, true), each(10.0, 90.0))
+  var mesh = blade(top_width, least_thickness, bottom_width)
+  if is_slot { mesh = peeled(mesh).turned().surface.mesh }
+
+  along_back = spans_and_bends(tilted(mesh, seed)).filter(((span, _)) => {
+    (from, to) = (mesh.points[mesh.corners[span.edge]], mesh.points[mesh.corners[next(span.edge)]])
+    from.y == 0.0 and to.y == 0.0 and from.x != to.x
+  })
+
+  expect along_back.size >= 2
+  expect along_back.all(((_, bend)) => bend == if is_slot { :valley } else { :mountain })
 }
 
 test "a ridge is still a mountain if a face with no area lies along it" {
