@@ -83,6 +83,8 @@
 - An edge under 0.001 mm long has no line or number.
 - Two neighboring faces that lie flat together, to within 0.001 radians, are a fin, and are folded as
   a mountain, or as a valley with `--inside`.
+- A fold across slivers goes the way that the surface turns, even past half a turn. So a convex mesh has
+  no valley, however thin it is, and the end of a slot that narrows toward its mouth is a valley.
 - A face's front is the side from which its corners go counterclockwise. That side is printed, or with
   `--inside` the back is.
 - With `--inside`, each page's pieces are those without it, mirrored from left to right, so the cuts,

@@ -1,5 +1,5 @@
 // Decides what happens at each stretch of a net: it's folded, or it's cut and later glued.
-import math { pi }
+import math { pi, tau }
 import parallel
 import ./flat { Edge, Footprint, Spot, hair, lesser }
 import ./mesh { Point, next, previous }
@@ -95,9 +95,9 @@ fn lie_together(net: Net, stretch: Stretch, mate: Span) -> Bool {
 // Less than this, in radians, isn't worth creasing.
 const least_bend = 0.002
 
-// Past this, two faces lie flat together, and only rounding says which is in front. They're taken
-// to be back to back, as in a fin, so that the print shows.
-const deepest_valley = pi - 0.001
+// Within this of half a turn, two faces lie flat together, and only rounding may say which is in
+// front. They're taken to be back to back, as in a fin, so that the print shows.
+const fin_angle = 0.001
 
 // Returns a bend for each stretch.
 pub fn bends_of(surface: Surface, points: [Point], stretches: [Stretch]) -> List<Bend> {
@@ -111,42 +111,61 @@ fn bend_at(surface: Surface, points: [Point], span: Span, mate: Span) -> Bend {
   corners = surface.mesh.corners
   (from, to) = (points[corners[span.edge]], points[corners[next(span.edge)]])
   (middle, along) = (from.mix(to, span.at(0.5)), (to - from) / (to - from).length())
-  normal = normal_beside(surface, points, span.edge, middle, along) else return :level
-  other_normal = normal_beside(surface, points, mate.edge, middle, along) else return :level
-  (sine, cosine) = (normal.cross(other_normal).dot(along), normal.dot(other_normal))
-
-  // Only an edge that's nearly level, or nearly doubled back, needs its angle.
-  if sine.abs() > 2.0 * least_bend * cosine.abs() {
-    return if sine > 0.0 { :mountain } else { :valley }
-  }
-
-  angle = sine.atan2(cosine)
+  one = flank_beside(surface, points, span, middle, along) else return :level
+  other = flank_beside(surface, points, mate, middle, along) else return :level
+  angle = turn_between(one, other, along)
   if angle.abs() < least_bend {
     :level
-  } else if -deepest_valley < angle < 0.0 {
+  } else if angle < 0.0 and (angle + pi).abs() > fin_angle {
     :valley
   } else {
     :mountain
   }
 }
 
-// Returns the way that the surface faces on an edge's own side. A sliver's direction is mostly
-// rounding, so this walks on over slivers, from `middle` and at right angles to the edge.
-// Returns none if that doesn't lead away from the edge.
-fn normal_beside(
+// The face that gives the surface its direction on one side of a fold. `start` is where it's
+// nearest the fold's middle, and both that and its center are measured from there.
+data Flank { normal: Point, start: Point, center: Point }
+
+fn Flank.height_of(self, point: Point) -> F64 { @normal.dot(point - @start) / @normal.length() }
+
+// In millimeters, this is more than a float's rounding adds to a height.
+const rounding = 1e-9
+
+// Returns how far the surface turns, in radians, which is negative in a hollow.
+fn turn_between(one: Flank, other: Flank, along: Point) -> F64 {
+  angle = one.normal.cross(other.normal).dot(along).atan2(one.normal.dot(other.normal))
+  if angle.abs() < least_bend { return angle }
+
+  // Across slivers it can go past half a turn, as at the back of a thin wedge, and the normals then
+  // give the opposite way. If so, each face starts on the wrong side of the other for that angle.
+  // But unless one stays there, they just pass through each other beside the fold.
+  way = angle.sign()
+  starts = [one.height_of(other.start), other.height_of(one.start)]
+  centers = [one.height_of(other.center), other.height_of(one.center)]
+  is_past_half =
+    starts.all(height => height * way > -rounding) and centers.any(height => height * way > 0.0)
+  if is_past_half { angle - way * tau } else { angle }
+}
+
+// Returns the flank on a span's own side. A sliver's direction is mostly rounding, so this walks
+// on over slivers, from `middle` and at right angles to the edge. Returns none if that doesn't lead
+// away from the edge.
+fn flank_beside(
   surface: Surface,
   points: [Point],
-  start: u32,
+  span: Span,
   middle: Point,
   along: Point,
-) -> Point? {
+) -> Flank? {
   corners = surface.mesh.corners
-  var edge = start
+  var edge = span.edge
+  var start = points[corners[edge]].mix(points[corners[next(edge)]], span.at(0.5)) - middle
   for _ in 0..most_slivers {
     (from, to) = (points[corners[edge]] - middle, points[corners[next(edge)]] - middle)
     tip = points[corners[previous(edge)]] - middle
-    normal = (to - from).cross(tip - from)
-    if not is_sliver(from, to, tip) { return normal }
+    flank = Flank { normal: (to - from).cross(tip - from), start, center: (from + to + tip) / 3.0 }
+    if not is_sliver(from, to, tip) { return flank }
 
     // The walk leaves between the tip and the corner that's on the other side of its path.
     (exit, corner) = if (tip.dot(along) < 0.0) == (from.dot(along) < 0.0) {
@@ -156,11 +175,11 @@ fn normal_beside(
     }
 
     // Slivers that add up to some width are the surface itself, as on a finely divided cone.
-    reached = corner.mix(tip, corner.dot(along) / (corner - tip).dot(along))
-    if reached.length() > narrowest_face { return normal }
+    start = corner.mix(tip, corner.dot(along) / (corner - tip).dot(along))
+    if start.length() > narrowest_face { return flank }
 
     edge = surface.twins[exit]
-    if edge == start { break }
+    if edge == span.edge { break }
   }
 
   none
