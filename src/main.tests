@@ -272,6 +272,26 @@ test "a thin wedge has no valley, or with --inside no mountain" with scenarios {
   })
 }
 
+test "a pattern with nothing to cut is refused, and the output is left alone" with scenarios {
+  line = "v 0 0 0\nv 1 0 0\nv 2 0 0\nv 3 0 0\nf 1 2 3\nf 1 4 2\nf 2 4 3\nf 1 3 4\n"
+  hair = "v 0 0 0\nv 100 0 0\nv 50 0.01 0\nf 1 2 3\nf 1 3 2\n"
+  point = "v 1 2 3\nv 1 2 3\nv 1 2 3\nf 1 2 3\nf 1 3 2\n"
+  too_thin = "the model is too thin to cut out at this size"
+  (mesh, options, message) = each(
+    (line, "--size 60", too_thin),
+    (line, "", too_thin),
+    (hair, "--size 100 --inside", too_thin),
+    (point, "", "all of the mesh's vertices are at the same place"),
+  )
+
+  with_tool(() => {
+    write_file("a.pdf", "as it was")
+    expect run_command("encode - -o a.peel", input: mesh).stderr.contains("faces")
+    expect run_command("unfold a.peel -o a.pdf {options}") == refusal(message)
+    expect read_file("a.pdf") == "as it was"
+  })
+}
+
 test "--inside changes no refusal, and only unfold takes it" with scenarios {
   with_tool(() => {
     _ = run_command("encode - -o a.peel", input: roof)
