@@ -157,8 +157,24 @@ fn pages_of(file: Str) -> List<(List<Mark>, List<Mark>)> {
   })
 }
 
+const solid_black = "0 0 0 RG 0.25 w []"
 const brown_dash_dot = "0.6 0.25 0 RG 0.15 w [2 0.7 0.1 0.7]"
 const blue_dashes = "0.1 0.3 0.75 RG 0.15 w [1 1]"
+
+test "a pattern has a line to cut, and a mesh with a face that can be seen has a pattern" (
+  seed: Int,
+  size: Small,
+) {
+  var mesh = mesh_of(random_sphere(seed, size))
+  (width, thickness) = (each(1.0, 1e-2, 1e-3, 1e-4, 0.0), each(1e-4, 0.0))
+  for edit point in mesh.points { point = vec3(point.x, point.y * width, point.z * thickness) }
+  made = pattern.make(peeled(mesh), :a4, 100) catch _ {
+    expect width < 1e-2
+    return
+  }
+
+  expect pages_of(written(made)).any(((marks, _)) => marks.any(mark => mark.style == solid_black))
+}
 
 fn expect_seen_from_behind(mark: Mark, front: Mark, page_width: F64) {
   expect mark.text == front.text and mark.spots.size == front.spots.size
