@@ -66,6 +66,8 @@
 - `encode`'s summary counts triangles. After it come a note of collapsed faces, a note of split polygons
   and a warning of those that weren't split cleanly, each only if there are any.
 - Faces with no area are accepted. A mesh that's all at one place can be stored, but not unfolded.
+- Nor can one whose pattern would have no cut line, which gets `the model is too thin to cut out at this
+  size`. A face that's too large for the page is reported first.
 - A face under 0.05 mm wide is a *sliver*. It's in the pattern with its true lengths, but has no line,
   number or tab. A piece of nothing else is counted, but has no orange number.
 - Two wider faces that meet across slivers are neighbors along the *stretch* that they share. If the

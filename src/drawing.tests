@@ -1,7 +1,8 @@
 import random
 import vectors { vec3 }
 import ./helpers {
-  area_of, cone, degenerate_mesh, mesh_of, peeled, random_sphere, ridge_with_fan, shared_area,
+  area_of, cone, degenerate_mesh, mesh_of, pattern_of, peeled, random_sphere, ridge_with_fan,
+  shared_area,
 }
 import ./mesh { Mesh }
 import ./pattern { Paper }
@@ -79,7 +80,7 @@ test "a cube's pattern has each face, tab, number and fold once" {
 type Small = Int where 0 <= it <= 20
 
 test "faces with no area are drawn too" (seed: Int, size: Small) {
-  made = pattern.make(peeled(degenerate_mesh(seed, size)), :a4, none) catch :no_size { return }
+  made = pattern_of(degenerate_mesh(seed, size), :a4, none) else return
   file = written(made)
   expect file.count("1 0.9 0.74 rg") == 4 + 2 * size
   expect file.words().all(word => word.bytes.to_inf_or_nan() is none)
@@ -87,7 +88,7 @@ test "faces with no area are drawn too" (seed: Int, size: Small) {
 
 // Checks that the numbers are each printed twice, and returns how many sides of seams have none.
 fn count_unnumbered(mesh: Mesh, size: Int) -> Int {
-  made = pattern.make(peeled(mesh), :a3, size) catch :no_size { return 0 }
+  made = pattern_of(mesh, :a3, size) else return 0
   numbers = written(made)
     .lines()
     .filter(line => line.starts_with("0 0 0 rg"))
@@ -168,11 +169,7 @@ test "a pattern has a line to cut, and a mesh with a face that can be seen has a
   var mesh = mesh_of(random_sphere(seed, size))
   (width, thickness) = (each(1.0, 1e-2, 1e-3, 1e-4, 0.0), each(1e-4, 0.0))
   for edit point in mesh.points { point = vec3(point.x, point.y * width, point.z * thickness) }
-  made = pattern.make(peeled(mesh), :a4, 100) catch _ {
-    expect width < 1e-2
-    return
-  }
-
+  made = pattern_of(mesh, :a4, 100) else return
   expect pages_of(written(made)).any(((marks, _)) => marks.any(mark => mark.style == solid_black))
 }
 
@@ -217,7 +214,7 @@ test "with the print inside, a page is mirrored and its folds swapped, and its f
   is_odd: Bool,
 ) {
   mesh = if is_odd { degenerate_mesh(seed, size) } else { mesh_of(random_sphere(seed, size)) }
-  expect_mirrored_inside(pattern.make(peeled(mesh), paper, none) catch :no_size { return })
+  expect_mirrored_inside(pattern_of(mesh, paper, none) else return)
 }
 
 test "the same holds for slivers and crowds" {

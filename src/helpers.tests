@@ -4,11 +4,14 @@ import random
 import vectors { Vec2, vec3 }
 import ./mesh { Mesh, Point }
 import ./model { Model }
+import ./pattern { Paper, Pattern }
 import ./peel { Peel }
+import ./scale { Proportions }
 import ./seams { Seam }
 import ./stretches { Stretches }
 import ./strips { Net }
 import ./surface { Surface }
+import ./slivers
 
 pub type Face = [Int; 3]
 
@@ -105,6 +108,18 @@ pub fn area_of(polygon: [Vec2<F64>]) -> F64 {
 }
 
 pub fn peeled(mesh: Mesh) -> Peel { peel.decode(peel.encode(Surface.of(mesh))) }
+
+// Returns none if there's nothing to cut, and checks that the mesh then has only slivers.
+pub fn pattern_of(mesh: Mesh, paper: Paper, size: Int?) -> Pattern? {
+  pattern.make(peeled(mesh), paper, size) catch :no_size | :too_thin {
+    points = (try Proportions.of(mesh)).at(size else 100)
+    for face in mesh.corners.chunks(3) {
+      expect slivers.is_sliver(points[face[0]], points[face[1]], points[face[2]])
+    }
+
+    none
+  }
+}
 
 // A random sphere whose vertices are on a coarse grid, so that many are in line or at the same
 // place.

@@ -30,12 +30,13 @@ pub data Pattern {
   page_count: Size,
 }
 
-pub type Refusal = no_size | too_large(size_that_fits: Millimeters)
+pub type Refusal = no_size | too_thin | too_large(size_that_fits: Millimeters)
 
 pub Refusal is Shown {
   fn text(self) -> Text {
     match self {
       :no_size => "all of the mesh's vertices are at the same place"
+      :too_thin => "the model is too thin to cut out at this size"
       :too_large(size) =>
         "at that size a face is too large for the page, but at {size} mm all would fit"
     }
@@ -70,6 +71,8 @@ pub fn make(take peel: Peel, paper: Paper, asked_size: Millimeters?) -> Pattern 
   }
 
   planned = seams.plan(stretches, bends, net)
+  if planned.all(seam => seam.join is :fold) { fail :too_thin }
+
   var sheets = Pages.new(area), placements = List<Placement>()
 
   // One core places the pieces, while the others get the next ones ready.

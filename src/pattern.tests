@@ -1,5 +1,7 @@
 import vectors { vec3 }
-import ./helpers { degenerate_mesh, mesh_of, peeled, polygons_of, random_sphere, shared_area }
+import ./helpers {
+  degenerate_mesh, mesh_of, pattern_of, peeled, polygons_of, random_sphere, shared_area,
+}
 import ./mesh { Mesh }
 import ./plain_pages { PlainPages }
 import ./samples
@@ -34,9 +36,7 @@ fn expect_printable(pattern: Pattern) {
 
 test "nothing overlaps or leaves the page" (seed: Int, size: Small, paper: Paper, is_odd: Bool) {
   mesh = if is_odd { degenerate_mesh(seed, size) } else { mesh_of(random_sphere(seed, size)) }
-  if mesh.points.any(point => point != mesh.points[0]) {
-    expect_printable(make(peeled(mesh), paper, none))
-  }
+  expect_printable(pattern_of(mesh, paper, none) else return)
 }
 
 test "the same holds for the samples, from tiny to as large as will fit" {
@@ -82,5 +82,5 @@ test "each sample's pieces land where the plain version puts them" {
 
 test "so do a crumpled mesh's" (seed: Int, size: Small, paper: Paper, is_odd: Bool) {
   mesh = if is_odd { degenerate_mesh(seed, size) } else { mesh_of(random_sphere(seed, size)) }
-  expect_plain_placements(make(peeled(mesh), paper, none) catch :no_size { return })
+  expect_plain_placements(pattern_of(mesh, paper, none) else return)
 }
