@@ -156,6 +156,36 @@ test "nor is a .peel file" with scenarios {
   })
 }
 
+// A save stops at `partial` just before one of the command's file operations, and stays there until
+// the command has ended. Before the first, that would look like any other file.
+fn expect_no_partial_version(command: Str, before: [u8], partial: [u8]) {
+  expect run_command("{command} - -o whole", input: before).exit_code == 0
+  write_file("in", before)
+  write_file("out", "as it was")
+  operation = each(2..=most_file_operations)
+  (ran, changed) = sim.pause_at_file_operation(
+    operation,
+    1m,
+    () => run_command("{command} in -o out"),
+    _ => write_file("in", partial),
+  )
+
+  if operation == most_file_operations { expect changed is none }
+  if ran.exit_code == 0 {
+    expect read_file_bytes("out") == read_file_bytes("whole")
+  } else {
+    expect ran == CommandResult { exit_code: 2, stderr: "peel: {io.error("in", :changed)}\n" }
+    expect read_file("out") == "as it was"
+  }
+}
+
+test "encode --weld doesn't store a file that's half overwritten" with scenarios {
+  set_time_limit(120s)
+  (before, after) = (padded(1, 1 << 20), padded(2, 1 << 20))
+  partial = after[..1000] + before[1000..]
+  with_tool(() => expect_no_partial_version("encode --weld", before, partial))
+}
+
 test "whatever fails, a saved file is the old one or the new one" with scenarios {
   with_tool(() => {
     _ = run_command("encode - -o a.peel", input: run_command("sample cube").stdout)
