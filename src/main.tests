@@ -186,6 +186,33 @@ test "encode --weld doesn't store a file that's half overwritten" with scenarios
   with_tool(() => expect_no_partial_version("encode --weld", before, partial))
 }
 
+fn texts(before: Str, after: Str) -> List<List<u8>> { [copy before.bytes, copy after.bytes] }
+
+test "no command takes a save that's under way for a version, whatever the input" with scenarios {
+  set_time_limit(120s)
+  with_tool(() => {
+    peels = [tetrahedron, padded(2, 0)].map(mesh => {
+      _ = run_command("encode - -o a.peel", input: mesh)
+      read_file_bytes("a.peel") else panic("it was encoded")
+    })
+
+    (command, versions) = each(
+      ("encode", texts(padded(1, 100), padded(2, 100))),
+      ("encode", texts(padded(1, 1 << 20), padded(2, 1 << 20))),
+      ("encode", texts(roof, roof.replace("v -1 -1", "v -2 -2"))),
+      ("encode --weld", texts(seam, seam.replace("v 1 0 0", "v 2 0 0"))),
+      ("encode", texts(text_stl(wedge), text_stl(wedge).replace("2.5", "3.5"))),
+      ("encode", [binary_stl(2), binary_stl(3)].list()),
+      ("decode", peels),
+      ("unfold", peels),
+    )
+
+    // The save has emptied the file, or has then written half, or has written half in place.
+    (before, half) = (versions[0], versions[1][..versions[0].size / 2])
+    expect_no_partial_version(command, before, each([], copy half, half + before[half.size..]))
+  })
+}
+
 test "whatever fails, a saved file is the old one or the new one" with scenarios {
   with_tool(() => {
     _ = run_command("encode - -o a.peel", input: run_command("sample cube").stdout)
@@ -441,8 +468,8 @@ test "a text STL is welded, and peeled from its first facet that's kept" with sc
   })
 }
 
-test "a binary STL may begin with `solid`, and is refused if it's cut short" with scenarios {
-  points: [[F32; 3]; 4] = [[0, 0, 0], [0, 3, 0], [8, 0, 0], [0, 0, 2]]
+fn binary_stl(height: F32) -> List<u8> {
+  points: [[F32; 3]; 4] = [[0, 0, 0], [0, 3, 0], [8, 0, 0], [0, 0, height]]
   var file = copy "solid binary".pad_end(80).bytes
   file.put_le32(4)
   for facet in [[0, 1, 2], [0, 2, 3], [2, 1, 3], [1, 0, 3]] {
@@ -454,6 +481,11 @@ test "a binary STL may begin with `solid`, and is refused if it's cut short" wit
     file.grow_by(2, 0)
   }
 
+  file
+}
+
+test "a binary STL may begin with `solid`, and is refused if it's cut short" with scenarios {
+  file = binary_stl(2)
   with_tool(() => {
     write_file("binary.stl", file)
     expect run_command("encode binary.stl -o a.peel").stderr.contains("connectivity")
