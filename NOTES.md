@@ -16,8 +16,8 @@
 7. Every number on an edge is printed exactly twice, on the two stretches that I glue together.
 8. My finished model is never the mirror image of my mesh. Its print is outside, unless I ask for
    `--inside`. Then, if I follow the lines and numbers, no print or tab shows.
-9. The stored model is the one that I exported. No vertex is added or moved, and unless I'm warned, a
-   flat polygon's triangles cover exactly that polygon, facing the same way.
+9. The stored model is one that I saved, and never a mix of two. No vertex is added or moved, and unless
+   I'm warned, a flat polygon's triangles cover exactly that polygon, facing the same way.
 10. Splitting polygons never gets a sound mesh refused, or a flawed one accepted.
 11. Without `--weld`, a file that was accepted before polygons and STL were gives the same bytes and
     messages, just as fast.
@@ -109,4 +109,5 @@
 - An output file is replaced whole or not at all, and is refused if it's the input file, whether that's
   named or given by `<`.
 - An input file that's saved again during a run is read as either the old one or the new one, or else
-  the run stops with exit code 2. A change is noticed by the file's size and time.
+  the run stops with exit code 2, even if the save is only half done. A change is noticed by the file's
+  size and time, so a save that began before the run is only noticed if it goes on during it.

@@ -1,27 +1,53 @@
-// An input that can be read at any offset. A large file stays on the disk until it's needed.
+// An input that can be read at any offset. A file stays on the disk until it's needed, and every
+// read fails if it has changed since the run began, so all that's read is of one version.
 import io
 
-pub type Input = file(io.File, size: Size, when_opened: io.Stat) | bytes(List<u8>)
-
-const large_file = 1 << 20
+pub type Input = file(io.File, size: Size, at_start: io.Stat) | bytes(List<u8>)
 
 // Opens standard input if there's no path. Returns none if that has to be read in order.
-pub fn open_file(path: Path?) -> io.File? fails io.Error {
-  if path is some(name) { io.open(name) } else { io.open_stdin() }
+pub fn open_file(path: Path?) -> (io.File, io.Stat)? fails io.Error {
+  // A save that began just after the file was opened would otherwise pass for how it always was.
+  before = if path is some(name) { io.stat(name) } else { none }
+  file = if path is some(name) { io.open(name) } else { try io.open_stdin() }
+  stat = file.stat()
+  (file, if before is some(earlier) and earlier.is_same_file(stat) { earlier } else { stat })
 }
 
 // Reads standard input if there's no file.
-pub fn Input.of(take opened: io.File?) -> Input fails io.Error {
-  file = take opened else return :bytes(io.read_stdin())
-  stat = file.stat()
-  if stat.kind == :file and stat.size >= large_file { return :file(file, stat.size, stat) }
-  :bytes(file.read_all())
+pub fn Input.of(take opened: (io.File, io.Stat)?) -> Input fails io.Error {
+  (file, stat) = take opened else return :bytes(io.read_stdin())
+  if stat.kind == :file { :file(file, stat.size, stat) } else { :bytes(file.read_all()) }
+}
+
+fn check_unchanged(file: io.File, at_start: io.Stat) fails io.Error {
+  if file.stat() != at_start { fail file.error(:changed) }
 }
 
 pub fn Input.read_all(take self) -> List<u8> fails io.Error {
   match take self {
-    :file(file, _, _) => file.read_all()
+    :file(file, _, at_start) => {
+      bytes = file.read_all()
+      check_unchanged(file, at_start)
+      bytes
+    }
     :bytes(bytes) => bytes
+  }
+}
+
+// For slow work on the whole input. It looks for a change last, so it also notices a save that had
+// paused before the run, and goes on during the work. That outranks the work's own failure.
+pub fn Input.with_all<R: Owned, E>(self, work: fn([u8]) -> R fails E) -> R fails E | io.Error {
+  match self {
+    :file(file, _, at_start) => {
+      made = work(file.read_all()) catch e {
+        check_unchanged(file, at_start)
+        fail e
+      }
+
+      check_unchanged(file, at_start)
+      made
+    }
+    :bytes(bytes) => work(bytes)
   }
 }
 
@@ -32,12 +58,11 @@ pub fn Input.size(self) -> Size {
   }
 }
 
-// Fails if the file has changed since it was opened, so that all reads are of one version.
 fn Input.read_at(self, at: Size, edit into: [u8]) fails io.Error {
   match self {
-    :file(file, _, when_opened) => {
-      count = file.read_at(at, edit into)
-      if count < into.size or file.stat() != when_opened { fail file.error(:changed) }
+    :file(file, _, at_start) => {
+      if file.read_at(at, edit into) < into.size { fail file.error(:changed) }
+      check_unchanged(file, at_start)
     }
     :bytes(bytes) => into.copy_from(bytes[at..at + into.size])
   }

@@ -67,14 +67,14 @@ fn failure(cause: Cause, take message: Text) -> Failure { Failure { cause, messa
 // Opens standard input if there's no path. Fails if writing to `out` would destroy the input.
 fn open_input(path: Path?, out: Path?) -> Input {
   {
-    file = open_file(path)
-    if file is some(source)
+    opened = open_file(path)
+    if opened is some((_, source))
         and stat_output(out) is some(target)
-        and source.stat().is_same_file(target) {
+        and source.is_same_file(target) {
       fail failure(:cant_start, "the output would replace the input")
     }
 
-    Input.of(file)
+    Input.of(opened)
   } catch io.Error(e) {
     fail failure(:cant_start, "{e}")
   }
@@ -110,16 +110,22 @@ fn sample(shape: samples.Shape, options: Sample) {
 fn encode(path: Path?, out: Path, should_weld: Bool) {
   input = open_input(path, out)
   if input.size() > 16 << 20 { cores.use_huge_pages() }
-  if should_weld { return encode_plainly(read_all(input), out, should_weld) }
+  if should_weld { return encode_plainly(input, out, should_weld) }
   prepared = Encoder.of(input) catch e { fail failure(:cant_start, "{e}") }
-  var encoder = take prepared else return encode_plainly(read_all(input), out, should_weld)
+  var encoder = take prepared else return encode_plainly(input, out, should_weld)
   write_batches(out, edit encoder)
   report_size(encoder.face_count, encoder.size)
 }
 
 // This is much slower, but it says what's wrong with a mesh, and takes any kind and size of file.
-fn encode_plainly(input: [u8], out: Path, should_weld: Bool) {
-  loaded = exported.load(input, should_weld) catch e { fail failure(:refused, e.message) }
+fn encode_plainly(input: Input, out: Path, should_weld: Bool) {
+  loaded = input.with_all(bytes => exported.load(bytes, should_weld)) catch e {
+    fail match e {
+      exported.Refusal(refusal) => failure(:refused, refusal.message)
+      io.Error(error) => failure(:cant_start, "{error}")
+    }
+  }
+
   made = loaded.triangles
   file = peel.encode(made.surface)
   write_output(out, add => add(file))

@@ -139,7 +139,7 @@ const most_file_operations = 40
 test "a mesh that's saved again while it's read isn't mixed with the old one" with scenarios {
   set_time_limit(120s)
 
-  // A small file is read at once, and a large one in chunks.
+  // A small file is one chunk, and a large one several.
   (size, growth) = (each(100, 1 << 20), each(0, -9, 9))
   with_tool(() => expect_one_version("encode", padded(1, size), padded(2, size + growth)))
 }
