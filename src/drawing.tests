@@ -227,3 +227,63 @@ test "and for more pages than are drawn at once" {
   expect pear.page_count > pages_at_once
   expect_mirrored_inside(pear)
 }
+
+// A tab as it's printed, and as it was planned before any trimming. In both, x is the distance
+// along the stretch that it's glued to, and y is how far it reaches. They start at the end of that
+// stretch.
+data DrawnTab { mate: Span, rim: List<Spot>, full: List<Spot> }
+
+fn from_base(tab: [Spot]) -> List<Spot> {
+  (start, along) = (tab[tab.size - 1], (tab[0] - tab[tab.size - 1]).normalize_or_zero())
+  tab.map(spot => vec2(along.dot(spot - start), along.cross(spot - start)))
+}
+
+// Also checks that every planned tab is there.
+fn drawn_tabs(made: Pattern) -> List<DrawnTab> {
+  var tabs = List<DrawnTab>()
+  for page, (marks, _) in pages_of(written(made)) {
+    var drawn = marks.filter(mark => mark.style == "0.88 0.88 0.88").reversed()
+    for piece, faces in made.net.pieces {
+      if made.placements[piece].page != page { continue }
+      for face in faces {
+        for at in made.stretches.starts[face]..made.stretches.starts[face + 1] {
+          :cut(_, some(shape)) = made.seams[at].join else continue
+          (stretch, mark) = (made.stretches.all[at], drawn.pop() else panic("a tab is missing"))
+          (mate, full) = (made.stretches.all[stretch.mate], seams.tab_at(made.net, stretch, shape))
+          tabs.push(DrawnTab { mate: mate.span, rim: from_base(mark.spots), full: from_base(full) })
+        }
+      }
+    }
+
+    expect drawn.is_empty()
+  }
+
+  tabs
+}
+
+test "a fin's tabs are just the parts that fit on its faces" {
+  var fin = mesh_of([[0, 1, 2], [0, 2, 1]])
+  fin.points = [vec3(0, 0, 0), vec3(100, 0, 0), vec3(50, 4, 0)]
+  made = pattern.make(peeled(fin), :a4, 100)
+  tabs = drawn_tabs(made)
+  expect tabs.size == 2
+  for tab in tabs {
+    (corners, edge) = (made.net.triangle(tab.mate.edge / 3), Int(tab.mate.edge))
+    face = from_base([corners[(edge + 1) % 3], corners[(edge + 2) % 3], corners[edge % 3]])
+    expect area_of(tab.rim).is_near(shared_area(tab.full, face), 0.1)
+    expect area_of(tab.rim).is_near(shared_area(tab.rim, face), 0.1)
+  }
+}
+
+test "a plate's tabs are as deep as its thin sides, if that's where they're glued" {
+  var plate = samples.make(:cube, 1)
+  for edit point in plate.points { point = point.times(vec3(100, 60, 2)) }
+  made = pattern.make(peeled(plate), :a4, 100)
+  tabs = drawn_tabs(made)
+  expect tabs.size >= 5
+  for tab in tabs {
+    is_on_side = area_of(made.net.triangle(tab.mate.edge / 3)) < 101.0
+    depth = tab.rim.map(spot => spot.y).max() else panic("it has corners")
+    if is_on_side { expect depth.is_near(2.0, 0.01) } else { expect depth > 3.0 }
+  }
+}
