@@ -159,6 +159,36 @@ pub fn cone(count: Int, width: F64) -> Mesh {
   mesh
 }
 
+// The convex hull of points of which no four are in one plane.
+fn hull_of(points: [Point]) -> Mesh {
+  var mesh = Mesh { points: copy points }
+  for a in 0..points.size {
+    for b in a + 1..points.size {
+      for c in a + 1..points.size {
+        normal = (points[b] - points[a]).cross(points[c] - points[a])
+        others = List.filled_by(points.size, d => d).filter(d => d != a and d != b and d != c)
+        if others.all(d => normal.dot(points[d] - points[a]) < 0.0) { mesh.add_face(a, b, c) }
+      }
+    }
+  }
+
+  peeled(mesh).surface.mesh
+}
+
+// A convex shape in a box that's 1 long.
+pub fn thin_hull(edit rng: random.Rng, width: F64, thickness: F64) -> Mesh {
+  var points = List<Point>()
+  for _ in 0..4 + rng.below(4) {
+    // Two corners that are almost one above the other make a blunt edge.
+    (x, y) = (rng.float(), width * rng.float())
+    for _ in 0..=rng.below(2) {
+      points.push(vec3(x + 1e-4 * rng.float(), y + 1e-4 * rng.float(), thickness * rng.float()))
+    }
+  }
+
+  hull_of(points)
+}
+
 pub fn renamed(faces: [Face], rename: fn(Int) -> Int) -> List<Face> {
   faces.map(face => [rename(face[0]), rename(face[1]), rename(face[2])])
 }

@@ -3,7 +3,7 @@ import random
 import vectors { vec2, vec3 }
 import ./helpers {
   area_of, degenerate_mesh, mesh_of, peeled, polygons_of, random_sphere, ridge_with_fan,
-  shared_area,
+  shared_area, thin_hull,
 }
 import ./mesh { Mesh }
 import ./samples
@@ -157,36 +157,12 @@ test "a convex shape has no valley, however flat it's pressed and however it's t
   expect bends.has(:mountain) and not bends.has(:valley)
 }
 
-// The convex hull of points of which no four are in one plane.
-fn hull_of(points: [Point]) -> Mesh {
-  var mesh = Mesh { points: copy points }
-  for a in 0..points.size {
-    for b in a + 1..points.size {
-      for c in a + 1..points.size {
-        normal = (points[b] - points[a]).cross(points[c] - points[a])
-        others = List.filled_by(points.size, d => d).filter(d => d != a and d != b and d != c)
-        if others.all(d => normal.dot(points[d] - points[a]) < 0.0) { mesh.add_face(a, b, c) }
-      }
-    }
-  }
-
-  peeled(mesh).surface.mesh
-}
-
 test "nor has any hull that's thin enough to have slivers or crowds for sides" (seed: Int) {
   var rng = random.new(seed)
   for _ in 0..30 {
     (width, thickness) = (F64(0.0005).pow(rng.float()), 0.002 * F64(0.01).pow(rng.float()))
-    var points = List<Point>()
-    for _ in 0..4 + rng.below(4) {
-      // Two corners that are almost one above the other make a blunt edge.
-      (x, y) = (rng.float(), width * rng.float())
-      for _ in 0..=rng.below(2) {
-        points.push(vec3(x + 1e-4 * rng.float(), y + 1e-4 * rng.float(), thickness * rng.float()))
-      }
-    }
-
-    expect not bends_in(turned_at_random(hull_of(points), seed)).has(:valley)
+    hull = thin_hull(edit rng, width, thickness)
+    expect not bends_in(turned_at_random(hull, seed)).has(:valley)
   }
 }
 
