@@ -115,7 +115,7 @@ fn draw_piece(pattern: Pattern, side: Side, piece: Int, edit canvas: Canvas) {
     for at in starts[face]..starts[face + 1] {
       (stretch, seam) = (stretches[at], pattern.seams[at])
       Edge { from, to } = stretch.span.on(triangle)
-      (line, bend) = ([from, to], seam.bend.seen_from(side))
+      (line, bend) = ([from, to], seam.crease.bend.seen_from(side))
       match seam.join {
         // Both faces have the fold, and two sets of dashes would fill each other's gaps.
         :fold => if at < stretch.mate { canvas.stroke(line, fold_pen(bend)) }

@@ -69,8 +69,9 @@ test "a cube's pattern has each face, tab, number and fold once" {
   // A cube's 12 edges are mountains, and its 6 diagonals are level. Those that are cut have a fold
   // only where there's a tab. The key has one mountain and one valley.
   taped = cube.seams.filter(seam => seam.join is :cut(number, _) and not has_tab(cube, number))
-  expect file.count("0.6 0.25 0 RG") == 12 - taped.count(seam => seam.bend == :mountain) / 2 + 1
-  expect file.count("0.9 0.78 0.6 RG") == 6 - taped.count(seam => seam.bend == :level) / 2
+  expect file.count("0.6 0.25 0 RG")
+    == 12 - taped.count(seam => seam.crease.bend == :mountain) / 2 + 1
+  expect file.count("0.9 0.78 0.6 RG") == 6 - taped.count(seam => seam.crease.bend == :level) / 2
   expect file.count("0.1 0.3 0.75 RG") == 1
   for number in 1..=pairs {
     expect file.lines().count(line => line.starts_with("0 0 0 rg") and line.contains("({number})"))

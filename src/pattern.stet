@@ -59,18 +59,18 @@ pub fn make(take peel: Peel, paper: Paper, asked_size: Millimeters?) -> Pattern 
 
   size = asked_size else proportions.usual_size(room.x)
   points = proportions.at(size)
-  (net, (stretches, bends)) = parallel.both_complete(
+  (net, (stretches, creases)) = parallel.both_complete(
     () => strips.unfold(peel, points, room),
     () => {
       found = Stretches.of(peel.surface, points)
-      found_bends = seams.bends_of(peel.surface, points, found.all)
-      (found, found_bends)
+      found_creases = seams.creases_of(peel.surface, points, found.all)
+      (found, found_creases)
     },
   ) catch _ {
     fail :too_large(proportions.size_within(room.x))
   }
 
-  planned = seams.plan(stretches, bends, net)
+  planned = seams.plan(stretches, creases, net)
   if planned.all(seam => seam.join is :fold) { fail :too_thin }
 
   var sheets = Pages.new(area), placements = List<Placement>()

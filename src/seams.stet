@@ -37,14 +37,20 @@ pub type Join =
   | fold                               // The paper carries on into the face that has its mate.
   | cut(number: u32?, tab: TabShape?)  // It's glued to its mate, which has the same number or none.
 
-pub data Seam { bend: Bend, join: Join }
+// A *sharp* ridge is a fin's edge, or bends by more than 80 degrees, and no tab may cross one. In a
+// crowd, the edges beside one are folded as it is, though their own faces may hardly bend.
+pub type Sharpness = gentle | beside_sharp | sharp
+
+pub data Crease { bend: Bend, sharpness: Sharpness }
+
+pub data Seam { crease: Crease, join: Join }
 
 pub const max_tab_depth = 5.0
 const min_tab_depth = 1.0
 
 // Returns a seam for each stretch. Gluing them in the order of their numbers follows the spiral.
-pub fn plan(stretches: Stretches, bends: [Bend], net: Net) -> List<Seam> {
-  var seams = bends.map(bend => Seam { bend, join: :fold })
+pub fn plan(stretches: Stretches, creases: [Crease], net: Net) -> List<Seam> {
+  var seams = creases.map(crease => Seam { crease, join: :fold })
   var footprints = List<Footprint>(), piece_of: List<u32?> = List.filled(net.spots.size / 3, none)
   var last_number: u32 = 0
   for piece, faces in net.pieces {
@@ -99,28 +105,87 @@ const least_bend = 0.002
 // front. They're taken to be back to back, as in a fin, so that the print shows.
 const fin_angle = 0.001
 
-// Returns a bend for each stretch.
-pub fn bends_of(surface: Surface, points: [Point], stretches: [Stretch]) -> List<Bend> {
+const sharpest_gentle_ridge = F64(80).to_radians()
+
+// Returns a crease for each stretch.
+pub fn creases_of(surface: Surface, points: [Point], stretches: [Stretch]) -> List<Crease> {
   parallel.map(
     stretches,
-    stretch => bend_at(surface, points, stretch.span, stretches[stretch.mate].span),
+    stretch => crease_at(surface, points, stretch.span, stretches[stretch.mate].span),
   )
 }
 
-fn bend_at(surface: Surface, points: [Point], span: Span, mate: Span) -> Bend {
-  corners = surface.mesh.corners
-  (from, to) = (points[corners[span.edge]], points[corners[next(span.edge)]])
-  (middle, along) = (from.mix(to, span.at(0.5)), (to - from) / (to - from).length())
-  one = flank_beside(surface, points, span, middle, along) else return :level
-  other = flank_beside(surface, points, mate, middle, along) else return :level
-  angle = turn_between(one, other, along)
-  if angle.abs() < least_bend {
+fn crease_at(surface: Surface, points: [Point], span: Span, mate: Span) -> Crease {
+  if plain_turn(surface, points, span.edge) is some(turn) {
+    return Crease { bend: bend_by(turn), sharpness: if is_sharp(turn) { :sharp } else { :gentle } }
+  }
+
+  turn = turn_at(surface, points, span, mate, narrowest_face)
+  is_on_ridge = if surface.twins[span.edge] == mate.edge {
+    is_sharp(turn_at(surface, points, span, mate, hair))
+  } else {
+    is_sharp(turn) or doubles_back(surface, points, span, mate)
+  }
+
+  Crease {
+    bend: bend_by(turn else 0.0),
+    sharpness: if is_on_ridge { :sharp } else if is_sharp(turn) { :beside_sharp } else { :gentle },
+  }
+}
+
+// A quicker `turn_at`, for an edge that has no sliver on either side.
+fn plain_turn(surface: Surface, points: [Point], edge: u32) -> F64? {
+  (corners, twin) = (surface.mesh.corners, surface.twins[edge])
+  (from, to) = (points[corners[edge]], points[corners[twin]])
+  (tip, other_tip) = (points[corners[previous(edge)]], points[corners[previous(twin)]])
+  if is_sliver(from, to, tip) or is_sliver(to, from, other_tip) { return none }
+  along = (to - from) / (to - from).length()
+  angle_between(along.cross(tip - from), (other_tip - from).cross(along), along)
+}
+
+inline fn angle_between(normal: Point, other: Point, along: Point) -> F64 {
+  normal.cross(other).dot(along).atan2(normal.dot(other))
+}
+
+fn bend_by(turn: F64) -> Bend {
+  if turn.abs() < least_bend {
     :level
-  } else if angle < 0.0 and (angle + pi).abs() > fin_angle {
+  } else if turn < 0.0 and (turn + pi).abs() > fin_angle {
     :valley
   } else {
     :mountain
   }
+}
+
+// A needle, which has no turn, is like a fin's edge on every side.
+fn is_sharp(turn: F64?) -> Bool {
+  angle = turn else return true
+  bend_by(angle) == :mountain and angle.abs() > sharpest_gentle_ridge
+}
+
+// Whether slivers lead back over a span's own face to its mate, as they do round a needle's tip.
+// There's then a sharp ridge among them, even if the two faces are level.
+fn doubles_back(surface: Surface, points: [Point], span: Span, mate: Span) -> Bool {
+  corners = surface.mesh.corners
+  (from, to) = (points[corners[span.edge]], points[corners[next(span.edge)]])
+  normal = (to - from).cross(points[corners[previous(span.edge)]] - from)
+  normal.cross(to - from).normalize_or_zero().dot(middle_of(surface, points, mate) - from) > hair
+}
+
+fn middle_of(surface: Surface, points: [Point], span: Span) -> Point {
+  corners = surface.mesh.corners
+  points[corners[span.edge]].mix(points[corners[next(span.edge)]], span.at(0.5))
+}
+
+// Returns how far the surface turns between two spans, in radians, which is negative in a hollow.
+// It passes over faces that are narrower than `least_width`. Returns none if that's all there is.
+fn turn_at(surface: Surface, points: [Point], span: Span, mate: Span, least_width: F64) -> F64? {
+  corners = surface.mesh.corners
+  (from, to) = (points[corners[span.edge]], points[corners[next(span.edge)]])
+  (middle, along) = (middle_of(surface, points, span), (to - from) / (to - from).length())
+  one = try flank_beside(surface, points, span, middle, along, least_width)
+  other = try flank_beside(surface, points, mate, middle, along, least_width)
+  turn_between(one, other, along)
 }
 
 // The face that gives the surface its direction on one side of a fold. `start` is where it's
@@ -132,9 +197,8 @@ fn Flank.height_of(self, point: Point) -> F64 { @normal.dot(point - @start) / @n
 // In millimeters, this is more than a float's rounding adds to a height.
 const rounding = 1e-9
 
-// Returns how far the surface turns, in radians, which is negative in a hollow.
 fn turn_between(one: Flank, other: Flank, along: Point) -> F64 {
-  angle = one.normal.cross(other.normal).dot(along).atan2(one.normal.dot(other.normal))
+  angle = angle_between(one.normal, other.normal, along)
   if angle.abs() < least_bend { return angle }
 
   // Across slivers it can go past half a turn, as at the back of a thin wedge, and the normals then
@@ -157,15 +221,15 @@ fn flank_beside(
   span: Span,
   middle: Point,
   along: Point,
+  least_width: F64,
 ) -> Flank? {
   corners = surface.mesh.corners
-  var edge = span.edge
-  var start = points[corners[edge]].mix(points[corners[next(edge)]], span.at(0.5)) - middle
+  var edge = span.edge, start = middle_of(surface, points, span) - middle
   for _ in 0..most_slivers {
     (from, to) = (points[corners[edge]] - middle, points[corners[next(edge)]] - middle)
     tip = points[corners[previous(edge)]] - middle
     flank = Flank { normal: (to - from).cross(tip - from), start, center: (from + to + tip) / 3.0 }
-    if not is_sliver(from, to, tip) { return flank }
+    if not is_sliver(from, to, tip, least_width) { return flank }
 
     // The walk leaves between the tip and the corner that's on the other side of its path.
     (exit, corner) = if (tip.dot(along) < 0.0) == (from.dot(along) < 0.0) {
@@ -176,7 +240,7 @@ fn flank_beside(
 
     // Slivers that add up to some width are the surface itself, as on a finely divided cone.
     start = corner.mix(tip, corner.dot(along) / (corner - tip).dot(along))
-    if start.length() > narrowest_face { return flank }
+    if start.length() > least_width { return flank }
 
     edge = surface.twins[exit]
     if edge == span.edge { break }

@@ -16,7 +16,7 @@ fn checked_seams(mesh: Mesh, scale: F64) -> List<Seam> {
   points = peel.surface.mesh.points.map(point => point * scale)
   net = strips.unfold(peel, points, vec2(180, 260))
   stretches = Stretches.of(peel.surface, points)
-  seams = plan(stretches, bends_of(peel.surface, points, stretches.all), net)
+  seams = plan(stretches, creases_of(peel.surface, points, stretches.all), net)
 
   var numbers = List<Int>()
   for index, stretch in stretches.all {
@@ -55,7 +55,7 @@ fn checked_seams(mesh: Mesh, scale: F64) -> List<Seam> {
 }
 
 fn count_bends(seams: [Seam]) -> List<Int> {
-  Bend.all.map(bend => seams.count(seam => seam.bend == bend) / 2)
+  Bend.all.map(bend => seams.count(seam => seam.crease.bend == bend) / 2)
 }
 
 test "matching edges share a number that no others have, and tabs overlap nothing" (
@@ -115,6 +115,16 @@ test "an edge is level just up to the least bend, either way" {
   expect bends_in(mesh)[0] == expected
 }
 
+test "a ridge is sharp if it bends by more than 80 degrees, and so is a fin, but no valley is" {
+  degrees = F64(each(0.0, 79.9, 80.1, 179.0, 180.0, -79.9, -80.1, -179.0))
+  (sine, cosine) = (degrees.to_radians().sin(), degrees.to_radians().cos())
+  var mesh = mesh_of([[0, 1, 2], [1, 0, 3], [2, 1, 3], [0, 2, 3]])
+  mesh.points = [vec3(0, 0, 0), vec3(9, 0, 0), vec3(0, 9, 0), vec3(0, -cosine, -sine)]
+  surface = Surface.of(mesh)
+  expect creases_of(surface, mesh.points, Stretches.of(surface, mesh.points).all)[0].sharpness
+    == if degrees > 80.0 { :sharp } else { :gentle }
+}
+
 test "a triangle that's printed on both sides is folded with the print outside" {
   var mesh = mesh_of([[0, 1, 2], [0, 2, 1]])
   mesh.points = [vec3(0, 0, 0), vec3(1, 2, 3), vec3(3, 1, 1)]
@@ -143,8 +153,8 @@ fn tilted(mesh: Mesh, seed: Int) -> Mesh {
 fn spans_and_bends(mesh: Mesh) -> List<(Span, Bend)> {
   (surface, points) = (Surface.of(mesh), mesh.points.map(point => point * 100.0))
   stretches = Stretches.of(surface, points).all
-  bends = bends_of(surface, points, stretches)
-  List.filled_by(bends.size, index => (stretches[index].span, bends[index]))
+  creases = creases_of(surface, points, stretches)
+  List.filled_by(creases.size, index => (stretches[index].span, creases[index].bend))
 }
 
 fn bends_in(mesh: Mesh) -> List<Bend> { spans_and_bends(mesh).map(((_, bend)) => bend) }

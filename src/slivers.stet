@@ -13,9 +13,9 @@ pub const narrowest_face = 0.05
 // Without this, a mesh that's collapsed onto one line would take time by the square of its faces.
 pub const most_slivers = 1000
 
-pub inline fn is_sliver(a: Point, b: Point, c: Point) -> Bool {
+pub inline fn is_sliver(a: Point, b: Point, c: Point, least_width: F64 = narrowest_face) -> Bool {
   longest = greater((b - a).length(), greater((c - b).length(), (a - c).length()))
-  (b - a).cross(c - a).length() <= narrowest_face * longest
+  (b - a).cross(c - a).length() <= least_width * longest
 }
 
 // Part of an edge. Its ends are shares of the edge's length.
