@@ -1,9 +1,7 @@
 # Notes
 
 ## Open questions about the spec
-- **May `--inside` trim a tab that's wider than the face it's glued to?** Each seam has to keep its
-  tab, and no tab may show. But at a fin's corner of under 45°, a tab can reach past the fin's edge,
-  as it does without the flag. The tab is kept as it is, and README.md says to snip that corner off.
+None.
 
 ## Rules that must always hold
 1. I get back the triangles that I stored, in the same places and facing the same way.
@@ -15,7 +13,8 @@
 6. Nothing in my pattern overlaps anything else, or leaves the page.
 7. Every number on an edge is printed exactly twice, on the two stretches that I glue together.
 8. My finished model is never the mirror image of my mesh. Its print is outside, unless I ask for
-   `--inside`. Then, if I follow the lines and numbers, no print or tab shows.
+   `--inside`. If I follow the lines and numbers, no tab shows, and nor does any print with `--inside`.
+   README.md lists the limits.
 9. The stored model is one that I saved, and never a mix of two. No vertex is added or moved, and unless
    I'm warned, a flat polygon's triangles cover exactly that polygon, facing the same way.
 10. Splitting polygons never gets a sound mesh refused, or a flawed one accepted.
@@ -87,6 +86,14 @@
   a mountain, or as a valley with `--inside`.
 - A fold across slivers goes the way that the surface turns, even past half a turn. So a convex mesh has
   no valley, however thin it is, and the end of a slot that narrows toward its mouth is a valley.
+- A *sharp* ridge is a fin's edge, or bends by more than 80° from flat. A tab is laid straight out from
+  its seam, behind one face after another, and is trimmed along the first sharp ridge that each part
+  of it would cross. It may then be a triangle, or have a notch. It goes on over any other fold.
+- If a sharp ridge starts under a tab and runs away from the seam, the tab is slit from there.
+- A trimmed tab is kept however small it is, and on the same side of its seam. The room for the whole
+  tab is kept too, so no other tab or piece moves.
+- Across slivers, a ridge is sharp if the whole fold is, or if the slivers double back. In a crowd, it's
+  sharp if its own faces or its fold say so, unless that's just the tab's own fold marked again.
 - A face's front is the side from which its corners go counterclockwise. That side is printed, or with
   `--inside` the back is.
 - With `--inside`, each page's pieces are those without it, mirrored from left to right, so the cuts,

@@ -9,9 +9,10 @@ import ./output
 import ./pages { Placement }
 import ./pattern { Pattern, margin }
 import ./pdf { Canvas, Document, Paint, Pen }
-import ./seams { Bend, Side, Tab }
+import ./seams { Bend, Side }
 import ./slivers { Span }
 import ./stretches { Stretches }
+import ./tabs { trimmed_tab }
 
 const face_paint = Paint.of([1, 0.9, 0.74])
 const tab_paint = Paint.of([0.88, 0.88, 0.88])
@@ -99,11 +100,11 @@ fn draw_piece(pattern: Pattern, side: Side, piece: Int, edit canvas: Canvas) {
 
   // All of the color goes down first, so that it covers no line.
   for triangle in triangles { canvas.fill(triangle, face_paint) }
-  var tabs = List<Tab>(), tabs_done = 0
+  var tabs = List<List<Spot>>(), tabs_done = 0
   for face in faces {
     for at in starts[face]..starts[face + 1] {
       :cut(_, some(shape)) = pattern.seams[at].join else continue
-      tabs.push(view.tab(seams.tab_at(pattern.net, stretches[at], shape)))
+      tabs.push(view.tab(trimmed_tab(pattern, at, shape)))
     }
   }
 
@@ -156,10 +157,9 @@ fn View.triangle(self, spots: [Spot]) -> [Spot; 3] {
   [@spot(spots[0]), @spot(spots[1]), @spot(spots[2])]
 }
 
-fn View.tab(self, tab: Tab) -> Tab {
-  var placed = tab
-  for edit spot in placed { spot = @spot(spot) }
-  placed
+fn View.tab(self, take tab: List<Spot>) -> List<Spot> {
+  for edit spot in tab { spot = @spot(spot) }
+  tab
 }
 
 fn digit_count(number: Int) -> Int { u64(max(number, 1)).ilog10() + 1 }

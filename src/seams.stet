@@ -89,7 +89,7 @@ pub fn plan(stretches: Stretches, creases: [Crease], net: Net) -> List<Seam> {
 // Whether there's anything to write a number in, however small.
 fn has_area(net: Net, face: Int) -> Bool { flat.incircle(net.triangle(face)).radius >= hair }
 
-inline fn line_of(net: Net, span: Span) -> Edge { span.on(net.triangle(span.edge / 3)) }
+pub inline fn line_of(net: Net, span: Span) -> Edge { span.on(net.triangle(span.edge / 3)) }
 
 // This is true at each hinge, across hinged slivers, and also where a strip goes around a flat
 // vertex and meets itself.
@@ -279,6 +279,7 @@ fn add_tab(net: Net, sides: [(Stretch, Int)], edit footprints: [Footprint]) -> (
   none
 }
 
+// The whole tab, as room is kept for it. ./tabs may trim it.
 pub fn tab_at(net: Net, stretch: Stretch, shape: TabShape) -> Tab {
   tab_and_depth(net, stretch, shape).0
 }

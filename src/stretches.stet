@@ -18,6 +18,25 @@ pub data Stretch {
 // Those of face f are at `starts[f]..starts[f + 1]`, in the order of its edges.
 pub data Stretches { all: List<Stretch>, starts: List<u32> }
 
+// The next stretch around the same face. Those on one edge are kept in no order.
+pub fn Stretches.following(self, stretch: u32) -> u32 {
+  face = @all[stretch].span.edge / 3
+  var first = stretch, later: u32? = none
+  for other in @starts[face]..@starts[face + 1] {
+    if @place_of(other) < @place_of(first) { first = other }
+    if @place_of(stretch) < @place_of(other)
+        and (later is not some(best) or @place_of(other) < @place_of(best)) {
+      later = other
+    }
+  }
+
+  later else first
+}
+
+fn Stretches.place_of(self, stretch: u32) -> (u32, F64, u32) {
+  (@all[stretch].span.edge, @all[stretch].span.from, stretch)
+}
+
 // `points` are the mesh's vertices in millimeters.
 pub fn Stretches.of(surface: Surface, points: [Point]) -> Stretches {
   var search = Search {

@@ -297,7 +297,7 @@ def check_stretches(paper, mesh, matched, slack=0):
 
         pens = []
         for side in (one, other):
-            tab = next((t for t in loose_tabs[side.page] if is_near((t[0], t[3]), side.line, slack)), None)
+            tab = next((t for t in loose_tabs[side.page] if is_near((t[0], t[-1]), side.line, slack)), None)
             if tab:
                 loose_tabs[side.page].remove(tab)
             pens.append(stretch.bend if tab else "cut")
