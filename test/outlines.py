@@ -1,6 +1,8 @@
 #!/usr/bin/env python3
 """Encodes prisms on outlines of 100,000 corners, which has to be quick however they're turned."""
+import math
 import os
+import random
 import subprocess
 import time
 
@@ -26,6 +28,18 @@ def check_prism(name, outline, turn, digits="%r"):
     assert ran.stderr.splitlines()[1:] == [f"note: split {size + 2:,} polygons"], ran.stderr
 
 
+def turned_by(*angles):
+    """Each turn is about z, and then the axes change places, so three can make any turn."""
+    turns = [(math.cos(angle), math.sin(angle)) for angle in angles]
+
+    def turn(x, y, z):
+        for cos, sin in turns:
+            x, y, z = x * sin + y * cos, z, x * cos - y * sin
+        return x, y, z
+
+    return turn
+
+
 signal = [(0, -5), (CORNERS, -5)] + [(CORNERS - i, i * i % 21) for i in range(CORNERS + 1)]
 side = CORNERS // 4
 square = [(i, 0) for i in range(side)] + [(side, i) for i in range(side)]
@@ -34,3 +48,13 @@ square += [(side - x, side - y) for x, y in square]
 for name, outline in [("signal", signal), ("square", square)]:
     check_prism(f"a {name} along x", outline, lambda x, y, z: (x, y, z))
     check_prism(f"a {name} along y", outline, lambda x, y, z: (-y, x, z))
+
+# Rounding decides whether corners that are in line make tiny ears, so it's tried with and without.
+rng = random.Random(1)
+noise = signal[:2] + [(x, rng.randrange(21)) for x, _ in signal[2:]]
+wave = [(0, -5000), (CORNERS, -5000)] + [(x, 3000 * math.sin(x / 3000)) for x, _ in signal[2:]]
+for name, outline in [("signal", signal), ("square", square), ("noise", noise), ("wave", wave)]:
+    check_prism(f"a {name} on the diagonal", outline, turned_by(math.pi / 4))
+    for digits in ["%r", "%.6f"]:
+        angles = [rng.uniform(0, math.tau) for _ in range(3)]
+        check_prism(f"a {name} turned by {angles}", outline, turned_by(*angles), digits)
