@@ -1,5 +1,6 @@
 // A polygon as it's seen along its average normal. Its corners are numbered from 0.
 import vectors { Vec2, vec2, vec3 }
+import ./box_tree { Bounds, any_pair_meeting }
 import ./mesh { Point }
 
 type Spot = Vec2<F64>
@@ -102,7 +103,7 @@ pub fn Outline.contact(self) -> Contact {
   size = @size()
   edges = List.filled_by(size, corner => @bounds([corner, (corner + 1) % size]))
   var is_touching = false
-  is_crossing = any_pair_near(edges, (a, c) => {
+  is_crossing = any_pair_meeting(edges, (a, c) => {
     (b, d) = ((a + 1) % size, (c + 1) % size)
     if b == c or d == a { return false }
     astride = max(@side(a, b, c) * @side(a, b, d), @side(c, d, a) * @side(c, d, b))
@@ -115,8 +116,10 @@ pub fn Outline.contact(self) -> Contact {
 
 // Whether some area is covered by two of the triangles.
 pub fn Outline.has_overlap(self, triangles: [Triangle]) -> Bool {
-  seen = triangles.filter(([a, b, c]) => @side(a, b, c) > 0)
-  any_pair_near(seen.map(triangle => @bounds(triangle)), (first, second) => {
+  // The search is quicker if they're in the outline's order.
+  var seen = triangles.filter(([a, b, c]) => @side(a, b, c) > 0)
+  seen.sort_by_int(triangle => triangle[1])
+  any_pair_meeting(seen.map(triangle => @bounds(triangle)), (first, second) => {
     not @is_beyond_a_side(seen[first], seen[second])
       and not @is_beyond_a_side(seen[second], seen[first])
   })
@@ -126,8 +129,6 @@ fn Outline.is_beyond_a_side(self, triangle: Triangle, other: Triangle) -> Bool {
   [a, b, c] = other
   [(a, b), (b, c), (c, a)].any(((from, to)) => triangle.all(corner => @side(from, to, corner) <= 0))
 }
-
-pub data Bounds { low: Spot, high: Spot }
 
 pub fn Outline.bounds(self, corners: [Int]) -> Bounds {
   var low = @spots[corners[0]], high = low
@@ -150,17 +151,19 @@ pub inline fn Outline.is_all_turned_over(self, a: Int, bounds: Bounds, c: Int) -
   (best - @spots[a]).cross(ac) < -32.0 * @blur
 }
 
-// Tries `test` on the indexes of each two bounds that meet, until it returns true.
-fn any_pair_near(all: [Bounds], test: fn(Int, Int) -> Bool) -> Bool {
-  sorted = List.filled_by(all.size, index => (all[index], index)).sorted_by(each => each.0.low.x)
-  for place, (bounds, first) in sorted {
-    for (other, second) in sorted[place + 1..] {
-      if other.low.x > bounds.high.x { break }
-      if other.low.y <= bounds.high.y and bounds.low.y <= other.high.y and test(first, second) {
-        return true
-      }
-    }
-  }
+// A corner on one of the triangle's sides counts, unless it's where one of the triangle's own is.
+pub inline fn Outline.is_inside(self, corner: Int, triangle: Triangle) -> Bool {
+  [a, b, c] = triangle
+  @side(c, a, corner) >= 0
+    and @side(a, b, corner) >= 0
+    and @side(b, c, corner) >= 0
+    and triangle.all(own => @spots[own] != @spots[corner])
+}
 
-  false
+// If this is true, no corner in the bounds is inside the triangle.
+pub inline fn Outline.is_all_outside(self, bounds: Bounds, triangle: Triangle) -> Bool {
+  [a, b, c] = triangle
+  @is_all_turned_over(a, bounds, c)
+    or @is_all_turned_over(b, bounds, a)
+    or @is_all_turned_over(c, bounds, b)
 }

@@ -2,6 +2,7 @@
 //
 // If no triangle is turned over, each spot is covered as many times as the outline goes round it.
 // So such a split is clean, unless the outline goes round something twice.
+import ./box_tree { BoxTree }
 import ./mesh { Point }
 import ./outline { Grade, Outline, Triangle }
 import ./split_search
@@ -128,26 +129,53 @@ fn Remainder.cut_ears(edit self, is_free: fn(Int, Int) -> Bool, will_do: fn(Tria
   }
 }
 
+// A larger polygon's dents are kept in a tree. Where an outline meets itself, or nearly does, that
+// can give another split, so changing this would change the files that are stored.
+const most_corners_scanned = 1000
+
 // This leaves nothing if the outline never meets itself and every diagonal is free.
 fn Remainder.cut_clean_ears(edit self, shape: Outline, is_free: fn(Int, Int) -> Bool) {
   // If the outline reaches into an ear, it has a corner there that isn't convex.
   spots = shape.spots
-  dents = List
+  var dents = List
     .filled_by(shape.size(), corner => corner)
     .filter(corner => shape.side(@before[corner], corner, @after[corner]) <= 0)
-    .sorted_by(corner => spots[corner].x)
+  if shape.size() > most_corners_scanned { return @cut_ears_clear_of(dents, shape, is_free) }
 
+  dents.sort_by(corner => spots[corner].x)
   @cut_ears(is_free, ear => {
-    [a, b, c] = ear
-    if shape.side(a, b, c) <= 0 { return false }
+    if shape.side(ear[0], ear[1], ear[2]) <= 0 { return false }
     bounds = shape.bounds(ear)
     for dent in dents[dents.partition_point(corner => spots[corner].x < bounds.low.x)..] {
       if spots[dent].x > bounds.high.x { break }
-      is_inside =
-        shape.side(c, a, dent) >= 0 and shape.side(a, b, dent) >= 0 and shape.side(b, c, dent) >= 0
-      if is_inside and ear.all(corner => spots[corner] != spots[dent]) { return false }
+      if shape.is_inside(dent, ear) { return false }
     }
 
+    true
+  })
+}
+
+// A long ear often runs beside the dents that were cut off before it, so those leave the tree.
+fn Remainder.cut_ears_clear_of(
+  edit self,
+  take dents: List<Int>,
+  shape: Outline,
+  is_free: fn(Int, Int) -> Bool,
+) {
+  dents.retain(dent => not @is_cut[dent])
+  var uncut = BoxTree.of(dents.map(dent => shape.bounds([dent])))
+  @cut_ears(is_free, ear => {
+    if shape.side(ear[0], ear[1], ear[2]) <= 0 { return false }
+    bounds = shape.bounds(ear)
+    is_dented = uncut.any(
+      0,
+      box => box.meets(bounds) and not shape.is_all_outside(box, ear),
+      at => shape.is_inside(dents[at], ear),
+    )
+
+    if is_dented { return false }
+    place = dents.partition_point(dent => dent < ear[1])
+    if dents.get(place) == ear[1] { uncut.remove(place) }
     true
   })
 }

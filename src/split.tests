@@ -170,3 +170,28 @@ test "corners that are repeated in place cost a triangle each, and the rest have
   expect made.is_clean and least_sign(spots, made.triangles) >= 0
   expect made.triangles.count(each => area_of(spots, each) > 0) == distinct.size - 2
 }
+
+type Positive = Int where 1 <= it <= 100
+
+test "an outline of over 1,000 corners is covered exactly, however it's turned" (
+  seed: Int,
+  cosine: i8,
+  sine: Positive,
+) {
+  var rng = random.new(seed), strip = List<(Int, Int)>()
+
+  // Its sides wander, so they have long dents, and many corners in line.
+  var height = 0
+  for x in 0..1100 {
+    height += rng.below(3) - 1
+    strip.insert(0, (x, height + 1 + rng.below(3)))
+    strip.push((x, height))
+  }
+
+  spots = strip.map(((x, y)) => (x * cosine - y * sine, x * sine + y * cosine))
+  made = freely(level(spots))
+  expect made.is_clean and made.triangles.size == spots.size - 2
+  expect least_sign(spots, made.triangles) == 1
+  expect made.triangles.sum(each => area_of(spots, each))
+    == List.filled_by(spots.size - 1, a => area_of(spots, [0, a, a + 1])).sum()
+}
