@@ -1,4 +1,3 @@
-import arrays
 import math
 import random
 import vectors { vec3 }
@@ -306,8 +305,8 @@ fn model_of(mesh: Mesh, made: Pattern) -> Surface {
 data Axes { start: Point, along: Point, inward: Point, length: F64 }
 
 fn axes_of(model: Surface, edge: u32) -> Axes {
-  [a, b, c] =
-    arrays.map([edge, next(edge), previous(edge)], at => model.mesh.points[model.mesh.corners[at]])
+  (points, corners) = (model.mesh.points, model.mesh.corners)
+  (a, b, c) = (points[corners[edge]], points[corners[next(edge)]], points[corners[previous(edge)]])
   along = (b - a).normalize_or_zero()
   inward = along.cross(c - a).cross(along).normalize_or_zero()
   Axes { start: a, along, inward, length: (b - a).length() }
