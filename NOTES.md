@@ -20,8 +20,8 @@ None.
 10. Splitting polygons never gets a sound mesh refused, or a flawed one accepted.
 11. Without `--weld`, a file that was accepted before polygons and STL were gives the same bytes and
     messages, just as fast.
-12. Without `--inside`, every file and message is as it was before that flag, apart from the help, and
-    just as fast.
+12. A file or message that a change doesn't name stays as it was, and just as fast. That includes the
+    sample pear's pattern, and the split of any polygon of up to 1,000 corners.
 
 ## Other rules that a user would notice
 - Positions are kept exactly, in a section of their own in the same file.
@@ -65,8 +65,8 @@ None.
 - `encode`'s summary counts triangles. After it come a note of collapsed faces, a note of split polygons
   and a warning of those that weren't split cleanly, each only if there are any.
 - Faces with no area are accepted. A mesh that's all at one place can be stored, but not unfolded.
-- Nor can one whose pattern would have no cut line, which gets `the model is too thin to cut out at this
-  size`. A face that's too large for the page is reported first.
+- A pattern that would have no cut line is refused, with `the model is too thin to cut out at this size`.
+  A face that's too large for the page is reported first.
 - A face under 0.05 mm wide is a *sliver*. It's in the pattern with its true lengths, but has no line,
   number or tab. A piece of nothing else is counted, but has no orange number.
 - Two wider faces that meet across slivers are neighbors along the *stretch* that they share. If the
@@ -91,7 +91,7 @@ None.
   of it would cross. It may then be a triangle, or have a notch. It goes on over any other fold.
 - If a sharp ridge starts under a tab and runs away from the seam, the tab is slit from there.
 - A trimmed tab is kept however small it is, and on the same side of its seam. The room for the whole
-  tab is kept too, so no other tab or piece moves.
+  tab is kept too, so no other tab or piece moves. Beside slivers, it fits to within 0.05 mm.
 - Across slivers, a ridge is sharp if the whole fold is, or if the slivers double back. In a crowd, it's
   sharp if its own faces or its fold say so, unless that's just the tab's own fold marked again.
 - A face's front is the side from which its corners go counterclockwise. That side is printed, or with
@@ -114,7 +114,7 @@ None.
   from corner to corner.
 - Faces may touch in a piece, and an overlap of under 0.001 mm counts as touching.
 - An output file is replaced whole or not at all, and is refused if it's the input file, whether that's
-  named or given by `<`.
+  named or given by `<`. Standard output isn't checked.
 - An input file that's saved again during a run is read as either the old one or the new one, or else
   the run stops with exit code 2, even if the save is only half done. A change is noticed by the file's
   size and time, so a save that began before the run is only noticed if it goes on during it.

@@ -19,8 +19,9 @@ Build it with `stet build -o peel`, and then try:
 is described at the top of src/peel.stet. It keeps positions exactly, in a section of their own. A
 million faces come to 251 KB of connectivity and 3 MB of positions.
 
-It exits with 1 if the input is refused, 2 for a wrong command line or a file that can't be read,
-and 3 if the output can't be written.
+It exits with 1 if the input is refused, as when a model is too thin to cut out. It exits with 2 for a
+wrong command line, or a file that can't be read or is being saved, and with 3 if the output can't be
+written.
 
 ## Taking a model as it's exported
 - **Polygons** are split into triangles on their own corners, even if they're concave or warped. If
@@ -45,6 +46,9 @@ NOTES.md has the exact rules.
    number with its edge below it. If neither edge had room for a tab, tape them from behind. The
    orange numbers give the order of the pieces.
 
+A tab that would cross a fin's edge, or a ridge that bends by more than 80°, is drawn already trimmed
+to fit, so it may be shallow, pointed, notched or slit. Bend a tab round any other fold that it covers.
+
 Faces under 0.05 mm wide, called slivers, need no cutting or gluing unless they add up to that width.
 The faces on either side are joined to each other, so one edge may have several numbers, each beside
 its own stretch.
@@ -61,8 +65,23 @@ numbers and tabs, but each piece is mirrored, so don't mix the two sets of sheet
 2. **Put the glue on the blank side of the tab,** and not on the gray side. Press it onto the printed
    side of the face that has the same number, so that it ends up inside the model. Tape a seam that has
    no tab on the printed side too.
-3. If a tab's corner would reach past that face, as it can at the sharp tip of a fin, snip it off first.
-4. The numbers end up out of sight, and a tab may cover one, so find each pair before you glue it.
+3. The numbers end up out of sight, and a tab may cover one, so find each pair before you glue it.
+
+## Limits
+- **A fin that rounding bends past 0.001 radians** may be folded the wrong way, and then its tabs aren't
+  trimmed. A tilted, two-sided disc with four decimals is one. Export it with more digits.
+- **An inside-out mesh that's too thin isn't turned,** so its print ends up on the wrong side. That's
+  one whose volume is under a millionth of the cube of its size.
+- **The numbers round a finely divided polygon** may be too small to read at any size, with a warning,
+  as on the ends of a 32-sided cylinder. Export each end as a fan from its center.
+- **A polygon that's bridged to an inner outline** is refused for using a vertex twice.
+- **An OBJ in UTF-16** is refused as an STL that's cut short. Save it as UTF-8.
+- **Standard output that's sent onto the input,** as in `decode a.peel >> a.peel`, isn't noticed, and
+  damages the file.
+- **Some outlines are still slow,** with a time that grows as the square of their corners. Speed, below,
+  says which.
+- **A save can't be noticed** if it began before the run and is paused for all of it, or if the file
+  comes through a pipe, or by a standard input that's partly read or open for writing.
 
 ## Speed
 These are from four cores, with six decimals in each coordinate. An irregular mesh also has its faces
@@ -76,9 +95,13 @@ and vertices in no order. `slow/load.py FOLDER ./peel` measures them, and compar
 | Decode four million | 125 ms | 150 ms | under 40 MB |
 | Unfold 5,000 faces | 15 ms | 15 ms | 8 MB |
 
-A million triangles from quads, from STL or with `--weld` take 0.5 to 1.5 s, and up to 550 MB. A
-concave polygon of 10,000 corners usually takes under a second. It takes several if it has a spike of
-no width or the diagonals that it needs are taken, and over 20 if it goes twice round the same outline.
+A million triangles from quads, from STL or with `--weld` take 0.5 to 1.5 s, and up to 550 MB. A prism
+on an outline of 100,000 corners usually takes under a second, whichever way it's turned. These are slow:
+- A polygon of 10,000 corners takes several seconds if it has a spike of no width or the diagonals that
+  it needs are taken, and over 20 if it goes twice round the same outline.
+- One of 100,000 takes 20 or 30 s if it's a star of long spikes, or has a long, narrow part that lies
+  aslant with its corners exactly in line. It can take longer if it touches itself, as when it's rounded
+  more coarsely than its corners are spaced.
 
 There's a fast encoder and decoder (src/encoder.stet, src/decoder.stet), and a plain pair
 (src/peel.stet) that gives the same bytes. The plain pair says what's wrong with a refused file, reads
@@ -128,12 +151,14 @@ src/loops.stet define the two, and the longer proofs are in src/proofs/.
 - **Splitting polygons,** including that it doesn't crash. A small flat polygon's split is compared
   with every split that it has. Joining a mesh's triangles into polygons mustn't change whether it's
   accepted. test/exports.py sends polygons of 10,000 corners through the built program, and a million
-  triangles as quads, with split seams and as both kinds of STL.
+  triangles as quads, with split seams and as both kinds of STL. test/outlines.py times outlines of
+  100,000 corners, turned in several ways.
 - **Dropping collapsed faces,** the notes and the warning, and when `--weld` is suggested.
 - **That the positions come back exactly,** each with its own vertex.
 - **Putting the parts of an output together** and writing them, including that this doesn't crash. So
   it's only tested that `decode` accepts the whole file that `encode` wrote, and finds its steps there.
 - **That an input is never replaced by the output,** or mixed with a version that's saved during a run.
+  For each command and kind of input, a save is left half done at each file operation in turn.
 - **The plain pair's round trip,** and so that `unfold` gets the same faces as `decode`. It's tested on
   random triangulations, against a plain Edgebreaker, and on every list of up to seven steps. On
   generated meshes, sound and damaged, the fast pair has to write the plain pair's bytes and refuse
@@ -146,8 +171,11 @@ src/loops.stet define the two, and the longer proofs are in src/proofs/.
   meshes with slivers, also where they adjoin, it checks that each stretch is one fold, or a seam whose
   number is printed just there, once on each side. Where slivers add up to 0.05 mm, the tests check
   that matching edges meet in the mesh and that each number is printed twice, but not the lines. Each
-  piece has to land where a plain search of the page puts it.
+  piece has to land where a plain search of the page puts it. Thin convex hulls have to have no valley,
+  and a pattern has to have a line to cut.
+- **That no tab crosses a sharp ridge,** and that none is trimmed more than it needs. Each tab in the PDF
+  is compared with a walk over the mesh, straight out from its seam. With slivers, it's only tested on a
+  few ridges, and that the tabs of flat convex shapes stay within 0.05 mm of their outline.
 - **That `--inside` hides the print.** Each page has to be the mirror image of the one without the flag,
   with mountains and valleys swapped and its numbers still readable. test/glue.py also folds and glues
-  such patterns, and has to get the mesh with its print inside, and not its mirror image. Whether a
-  tab fits within the face that it's glued to isn't checked.
+  such patterns, and has to get the mesh with its print inside, and not its mirror image.
