@@ -388,7 +388,14 @@ const crossed_prism = "v 0 0 0\nv 4 4 0\nv 4 0 0\nv 0 1 0\nv 0 0 1\nv 4 4 1\nv 4
   + "f 1 2 6 5\nf 2 3 7 6\nf 3 4 8 7\nf 4 3 2 1\nf 4 1 5 8\nf 5 6 7 8\n"
 
 test "polygons that cross themselves are split too, with a warning" with scenarios {
+  bow = "v 0 0 0\nv 4 4 0\nv 4 0 0\nv 0 1 0\nv 2 1 3\n"
+    + "f 4 3 2 1\nf 1 2 5\nf 2 3 5\nf 3 4 5\nf 4 1 5\n"
   with_tool(() => {
+    expect notes_on(bow)
+      == (
+        6,
+        "note: split 1 polygon\nwarning: couldn't split 1 polygon cleanly, starting at line 6\n",
+      )
     expect notes_on(crossed_prism)
       == (
         12,
@@ -519,5 +526,46 @@ test "an OBJ that starts as an STL would is still an OBJ" with scenarios {
     expect notes_on(start + seam, "--weld") == (6, "note: split 2 polygons\n")
     expect run_command("encode - -o a.peel", input: start + "v 1\n" + tetrahedron)
       == refusal("line 2: a vertex needs three finite numbers")
+  })
+}
+
+// It has CR LF, colors, a vertex that no face uses, and faces that count back.
+const scanned = "v 9 9 9\r\nv 0 0 0 0.5 0.5 0.5\r\nv 4.000 0 0 1 0 0\r\nv 0 3 0 0 1 0\r\n"
+  + "v 0 0 25e-1 0 0 1\r\nf -4 -2 -3\r\nf -4 -3 -1\r\nf -3 -2 -1\r\nf -2 -4 -1\r\n"
+
+test "only a scan's faces and positions are kept, and its pattern can't replace it" with scenarios {
+  with_tool(() => {
+    write_file("scan.obj", scanned)
+    encoded = run_command("encode scan.obj -o scan.peel")
+    expect encoded.exit_code == 0 and encoded.stdout == "" and encoded.stderr.starts_with("4 faces")
+
+    stored = read_file_bytes("scan.peel")
+    expect run_command("unfold scan.peel -o scan.peel")
+      == CommandResult { exit_code: 2, stderr: "peel: the output would replace the input\n" }
+    expect read_file_bytes("scan.peel") == stored
+    expect run_command("decode scan.peel")
+      == CommandResult { stdout: "v 0 0 0\nv 0 3 0\nv 4 0 0\nv 0 0 2.5\n" + peeled_tetrahedron }
+
+    unfolded = run_command("unfold scan.peel -o scan.pdf --size 3")
+    expect unfolded.exit_code == 0 and unfolded.stdout == "" and unfolded.stderr.contains("warning")
+  })
+}
+
+test "a handle, a pinched point and a short .peel file are refused, and nothing is written"
+    with scenarios {
+  ring = "v 3 -3 0\nv -3 3 0\nv -3 -3 1\nv 3 3 1\nv -1 -2 3\nv 1 2 3\nv 0 0 15\n"
+    + "f 1 2 4\nf 1 4 3\nf 2 3 5\nf 2 5 4\nf 3 4 6\nf 3 6 5\nf 4 5 7\n"
+    + "f 4 7 6\nf 5 6 1\nf 5 1 7\nf 6 7 2\nf 6 2 1\nf 7 1 3\nf 7 3 2\n"
+  pinched = "v 0 0 0\nv 1 0 0\nv 0 1 0\nv 0 0 1\nv -1 0 0\nv 0 -1 0\nv 0 0 -1\n"
+    + "f 1 3 2\nf 1 2 4\nf 2 3 4\nf 3 1 4\nf 1 5 6\nf 1 7 5\nf 5 7 6\nf 6 7 1\n"
+  with_tool(() => {
+    write_file("ring.obj", ring)
+    expect run_command("encode ring.obj -o a.peel") == refusal("the mesh has 1 handle")
+    expect run_command("encode - -o a.peel", input: pinched)
+      == refusal("the mesh is pinched at vertex 1")
+    expect read_file_bytes("a.peel") is none
+
+    write_file("short.peel", "PEEL\u{1}\u{4}\u{0}\u{0}\u{0}^\u{0}\u{2}\u{2}\u{2}")
+    expect run_command("decode short.peel") == refusal("the file is damaged or cut short")
   })
 }
