@@ -4,12 +4,12 @@
 // drawn as it would look from behind, so the cuts, tabs, numbers and pages can't differ.
 import parallel
 import vectors { vec2 }
+import ./creases { Bend, Side }
 import ./flat { Circle, Edge, Spot, greater, hair, incircle, lesser }
 import ./output
 import ./pages { Placement }
 import ./pattern { Pattern, margin }
 import ./pdf { Canvas, Document, Paint, Pen }
-import ./seams { Bend, Side }
 import ./slivers { Span }
 import ./stretches { Stretches }
 import ./tabs { trimmed_tab }

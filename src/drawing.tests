@@ -8,6 +8,7 @@ import ./helpers {
 import ./mesh { Mesh, Point, next, previous }
 import ./pattern { Paper }
 import ./samples
+import ./seams
 import ./scale { Proportions }
 import ./surface { Surface }
 

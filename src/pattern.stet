@@ -1,6 +1,7 @@
 // Works out a whole pattern: its scale, its pieces, their seams and the pages that they go on.
 import parallel
 import vectors { vec2 }
+import ./creases { creases_of }
 import ./flat { Spot }
 import ./pages { Pages, Placement, Shape }
 import ./peel { Peel }
@@ -63,7 +64,7 @@ pub fn make(take peel: Peel, paper: Paper, asked_size: Millimeters?) -> Pattern 
     () => strips.unfold(peel, points, room),
     () => {
       found = Stretches.of(peel.surface, points)
-      found_creases = seams.creases_of(peel.surface, points, found.all)
+      found_creases = creases_of(peel.surface, points, found.all)
       (found, found_creases)
     },
   ) catch _ {
