@@ -12,7 +12,7 @@ import ./pattern { Pattern, margin }
 import ./pdf { Canvas, Document, Paint, Pen }
 import ./slivers { Span }
 import ./stretches { Stretches }
-import ./tabs { trimmed_tab }
+import ./trimming { trimmed_tab }
 
 const face_paint = Paint.of([1, 0.9, 0.74])
 const tab_paint = Paint.of([0.88, 0.88, 0.88])

@@ -101,7 +101,7 @@ fn add_tab(net: Net, sides: [(Stretch, Int)], edit footprints: [Footprint]) -> (
   none
 }
 
-// The whole tab, as room is kept for it. ./tabs may trim it.
+// The whole tab, as room is kept for it. ./trimming may trim it.
 pub fn tab_at(net: Net, stretch: Stretch, shape: TabShape) -> Tab {
   tab_and_depth(net, stretch, shape).0
 }
