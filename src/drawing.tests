@@ -8,9 +8,9 @@ import ./helpers {
 import ./mesh { Mesh, Point, next, previous }
 import ./pattern { Paper }
 import ./samples
-import ./seams
 import ./scale { Proportions }
 import ./surface { Surface }
+import ./tabs { tab_at }
 
 fn written(pattern: Pattern, side: Side = :outside) -> Text {
   var drawing = Drawing.of(pattern, side), file = List<u8>()
@@ -254,7 +254,7 @@ fn drawn_tabs(made: Pattern) -> List<DrawnTab> {
         for at in made.stretches.starts[face]..made.stretches.starts[face + 1] {
           :cut(_, some(shape)) = made.seams[at].join else continue
           (stretch, mark) = (made.stretches.all[at], drawn.pop() else panic("a tab is missing"))
-          (mate, full) = (made.stretches.all[stretch.mate], seams.tab_at(made.net, stretch, shape))
+          (mate, full) = (made.stretches.all[stretch.mate], tab_at(made.net, stretch, shape))
           tabs.push(DrawnTab { mate: mate.span, rim: from_base(mark.spots), full: from_base(full) })
         }
       }

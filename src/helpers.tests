@@ -8,10 +8,11 @@ import ./pattern { Paper, Pattern }
 import ./peel { Peel }
 import ./scale { Proportions }
 import ./seams { Seam }
+import ./slivers
 import ./stretches { Stretches }
 import ./strips { Net }
 import ./surface { Surface }
-import ./slivers
+import ./tabs { tab_at }
 
 pub type Face = [Int; 3]
 
@@ -238,7 +239,7 @@ pub fn polygons_of(
   for face in faces {
     for at in stretches.starts[face]..stretches.starts[face + 1] {
       if planned[at].join is :cut(_, some(shape)) {
-        polygons.push(seams.tab_at(net, stretches.all[at], shape).list())
+        polygons.push(tab_at(net, stretches.all[at], shape).list())
       }
     }
   }

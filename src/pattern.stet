@@ -9,6 +9,7 @@ import ./scale { Millimeters, Proportions }
 import ./seams { Seam }
 import ./stretches { Stretches }
 import ./strips { Net }
+import ./tabs { max_tab_depth }
 
 pub table Paper | width: F64 | height: F64 {
   a4            | 210.0      | 297.0
@@ -52,7 +53,7 @@ pub fn make(take peel: Peel, paper: Paper, asked_size: Millimeters?) -> Pattern 
   area = vec2(paper.width - margin, paper.height - margin) - area_corner
 
   // Tabs are added later, and may stick out on every side.
-  room = pages.largest_piece(area) - vec2(2.0, 2.0) * seams.max_tab_depth
+  room = pages.largest_piece(area) - vec2(2.0, 2.0) * max_tab_depth
 
   proportions = Proportions.of(peel.surface.mesh) else fail :no_size
   was_inside_out = proportions.is_inside_out()

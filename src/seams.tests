@@ -20,11 +20,11 @@ fn checked_seams(mesh: Mesh, scale: F64) -> List<Seam> {
   var numbers = List<Int>()
   for index, stretch in stretches.all {
     (span, mate) = (stretch.span, stretches.all[stretch.mate].span)
-    line = line_of(net, span)
+    line = net.line_of(span)
     match (seams[index].join, seams[stretch.mate].join) {
       (:fold, :fold) => {
         expect net.pieces.any(faces => faces.has(span.edge / 3) and faces.has(mate.edge / 3))
-        expect (line.from - line_of(net, mate).to).length() <= stretch.gap + hair
+        expect (line.from - net.line_of(mate).to).length() <= stretch.gap + hair
       }
       (:cut(some(number), tab), :cut(some(mate_number), mate_tab)) => {
         expect number == mate_number and (tab is none or mate_tab is none)

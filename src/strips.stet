@@ -3,9 +3,10 @@
 // Each face is hinged, at its gate, to the face that the spiral came from. So the faces form a
 // strip, which branches at each split. A face that can't lie beside that one starts a new piece.
 import vectors { vec2 }
-import ./flat { Footprint, Reach, Spot, hair }
+import ./flat { Edge, Footprint, Reach, Spot, hair }
 import ./mesh { Point }
 import ./peel { Peel }
+import ./slivers { Span }
 
 // Each piece has coordinates of its own. The faces' fronts are up.
 pub data Net {
@@ -14,6 +15,8 @@ pub data Net {
 }
 
 pub fn Net.triangle(self, face: Int) -> [Spot] { @spots[3 * face..3 * face + 3] }
+
+pub inline fn Net.line_of(self, span: Span) -> Edge { span.on(@triangle(span.edge / 3)) }
 
 pub data FaceTooLarge {}
 

@@ -8,13 +8,13 @@
 import vectors { vec2 }
 import ./flat { Edge, Spot, greater, hair, lesser }
 import ./pattern { Pattern }
-import ./seams { Tab, TabShape, line_of, max_tab_depth }
 import ./slivers { most_slivers, narrowest_face }
+import ./tabs { Tab, TabShape, max_tab_depth, tab_at }
 
 // Returns the corners of the tab on a stretch. They go counterclockwise, from one end of its base
 // to the other.
 pub fn trimmed_tab(pattern: Pattern, stretch: Int, shape: TabShape) -> List<Spot> {
-  tab = seams.tab_at(pattern.net, pattern.stretches.all[stretch], shape)
+  tab = tab_at(pattern.net, pattern.stretches.all[stretch], shape)
   frame = Frame { origin: tab[3], across: (tab[0] - tab[3]).normalize_or_zero() }
   whole: Tab = [frame.into(tab[0]), frame.into(tab[1]), frame.into(tab[2]), frame.into(tab[3])]
   stops = stops_under(pattern, pattern.stretches.all[stretch].mate, whole)
@@ -57,9 +57,9 @@ fn stops_under(pattern: Pattern, mate: u32, tab: Tab) -> List<Edge> {
   var waiting: List<Bundle> = [Bundle { entry: mate, line: base, left: 0.0, right: base.to.x }]
   while waiting.pop() is some(bundle) {
     entry = all[bundle.entry].span
-    (in_net, laid) = (Frame.at_middle(line_of(net, entry)), Frame.at_middle(bundle.line))
+    (in_net, laid) = (Frame.at_middle(net.line_of(entry)), Frame.at_middle(bundle.line))
     for exit in starts[entry.edge / 3]..starts[entry.edge / 3 + 1] {
-      Edge { from, to } = line_of(net, all[exit].span)
+      Edge { from, to } = net.line_of(all[exit].span)
       line = Edge { from: laid.out_of(in_net.into(from)), to: laid.out_of(in_net.into(to)) }
       (left, right) = (greater(bundle.left, line.to.x), lesser(bundle.right, line.from.x))
       if right - left < finest_bundle { continue }
