@@ -4,8 +4,8 @@ import parallel
 import ./flat { hair }
 import ./mesh { Point, next, previous }
 import ./slivers { Span, is_sliver, most_slivers, narrowest_face }
+import ./solid { Solid }
 import ./stretches { Stretch }
-import ./surface { Surface }
 
 // The way that the surface bends at an edge, as seen from its front.
 pub type Bend = mountain | valley | level
@@ -41,23 +41,20 @@ const fin_angle = 0.001
 const sharpest_gentle_ridge = F64(80).to_radians()
 
 // Returns a crease for each stretch.
-pub fn creases_of(surface: Surface, points: [Point], stretches: [Stretch]) -> List<Crease> {
-  parallel.map(
-    stretches,
-    stretch => crease_at(surface, points, stretch.span, stretches[stretch.mate].span),
-  )
+pub fn creases_of(solid: Solid, stretches: [Stretch]) -> List<Crease> {
+  parallel.map(stretches, stretch => crease_at(solid, stretch.span, stretches[stretch.mate].span))
 }
 
-fn crease_at(surface: Surface, points: [Point], span: Span, mate: Span) -> Crease {
-  if plain_turn(surface, points, span.edge) is some(turn) {
+fn crease_at(solid: Solid, span: Span, mate: Span) -> Crease {
+  if plain_turn(solid, span.edge) is some(turn) {
     return Crease { bend: bend_by(turn), sharpness: if is_sharp(turn) { :sharp } else { :gentle } }
   }
 
-  turn = turn_at(surface, points, span, mate, narrowest_face)
-  is_on_ridge = if surface.twins[span.edge] == mate.edge {
-    is_sharp(turn_at(surface, points, span, mate, hair))
+  turn = turn_at(solid, span, mate, narrowest_face)
+  is_on_ridge = if solid.twin_of(span.edge) == mate.edge {
+    is_sharp(turn_at(solid, span, mate, hair))
   } else {
-    is_sharp(turn) or doubles_back(surface, points, span, mate)
+    is_sharp(turn) or doubles_back(solid, span, mate)
   }
 
   Crease {
@@ -67,10 +64,9 @@ fn crease_at(surface: Surface, points: [Point], span: Span, mate: Span) -> Creas
 }
 
 // A quicker `turn_at`, for an edge that has no sliver on either side.
-fn plain_turn(surface: Surface, points: [Point], edge: u32) -> F64? {
-  (corners, twin) = (surface.mesh.corners, surface.twins[edge])
-  (from, to) = (points[corners[edge]], points[corners[twin]])
-  (tip, other_tip) = (points[corners[previous(edge)]], points[corners[previous(twin)]])
+fn plain_turn(solid: Solid, edge: u32) -> F64? {
+  (from, to) = solid.ends_of(edge)
+  (tip, other_tip) = (solid.tip_of(edge), solid.tip_of(solid.twin_of(edge)))
   if is_sliver(from, to, tip) or is_sliver(to, from, other_tip) { return none }
   along = (to - from) / (to - from).length()
   angle_between(along.cross(tip - from), (other_tip - from).cross(along), along)
@@ -98,26 +94,24 @@ fn is_sharp(turn: F64?) -> Bool {
 
 // Whether slivers lead back over a span's own face to its mate, as they do round a needle's tip.
 // There's then a sharp ridge among them, even if the two faces are level.
-fn doubles_back(surface: Surface, points: [Point], span: Span, mate: Span) -> Bool {
-  corners = surface.mesh.corners
-  (from, to) = (points[corners[span.edge]], points[corners[next(span.edge)]])
-  normal = (to - from).cross(points[corners[previous(span.edge)]] - from)
-  normal.cross(to - from).normalize_or_zero().dot(middle_of(surface, points, mate) - from) > hair
+fn doubles_back(solid: Solid, span: Span, mate: Span) -> Bool {
+  (from, to) = solid.ends_of(span.edge)
+  normal = (to - from).cross(solid.tip_of(span.edge) - from)
+  normal.cross(to - from).normalize_or_zero().dot(middle_of(solid, mate) - from) > hair
 }
 
-fn middle_of(surface: Surface, points: [Point], span: Span) -> Point {
-  corners = surface.mesh.corners
-  points[corners[span.edge]].mix(points[corners[next(span.edge)]], span.at(0.5))
+fn middle_of(solid: Solid, span: Span) -> Point {
+  (from, to) = solid.ends_of(span.edge)
+  from.mix(to, span.at(0.5))
 }
 
 // Returns how far the surface turns between two spans, in radians, which is negative in a hollow.
 // It passes over faces that are narrower than `least_width`. Returns none if that's all there is.
-fn turn_at(surface: Surface, points: [Point], span: Span, mate: Span, least_width: F64) -> F64? {
-  corners = surface.mesh.corners
-  (from, to) = (points[corners[span.edge]], points[corners[next(span.edge)]])
-  (middle, along) = (middle_of(surface, points, span), (to - from) / (to - from).length())
-  one = try flank_beside(surface, points, span, middle, along, least_width)
-  other = try flank_beside(surface, points, mate, middle, along, least_width)
+fn turn_at(solid: Solid, span: Span, mate: Span, least_width: F64) -> F64? {
+  (from, to) = solid.ends_of(span.edge)
+  (middle, along) = (middle_of(solid, span), (to - from) / (to - from).length())
+  one = try flank_beside(solid, span, middle, along, least_width)
+  other = try flank_beside(solid, mate, middle, along, least_width)
   turn_between(one, other, along)
 }
 
@@ -148,19 +142,11 @@ fn turn_between(one: Flank, other: Flank, along: Point) -> F64 {
 // Returns the flank on a span's own side. A sliver's direction is mostly rounding, so this walks
 // on over slivers, from `middle` and at right angles to the edge. Returns none if that doesn't lead
 // away from the edge.
-fn flank_beside(
-  surface: Surface,
-  points: [Point],
-  span: Span,
-  middle: Point,
-  along: Point,
-  least_width: F64,
-) -> Flank? {
-  corners = surface.mesh.corners
-  var edge = span.edge, start = middle_of(surface, points, span) - middle
+fn flank_beside(solid: Solid, span: Span, middle: Point, along: Point, least_width: F64) -> Flank? {
+  var edge = span.edge, start = middle_of(solid, span) - middle
   for _ in 0..most_slivers {
-    (from, to) = (points[corners[edge]] - middle, points[corners[next(edge)]] - middle)
-    tip = points[corners[previous(edge)]] - middle
+    ends = solid.ends_of(edge)
+    (from, to, tip) = (ends.0 - middle, ends.1 - middle, solid.tip_of(edge) - middle)
     flank = Flank { normal: (to - from).cross(tip - from), start, center: (from + to + tip) / 3.0 }
     if not is_sliver(from, to, tip, least_width) { return flank }
 
@@ -175,7 +161,7 @@ fn flank_beside(
     start = corner.mix(tip, corner.dot(along) / (corner - tip).dot(along))
     if start.length() > least_width { return flank }
 
-    edge = surface.twins[exit]
+    edge = solid.twin_of(exit)
     if edge == span.edge { break }
   }
 

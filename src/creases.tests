@@ -4,11 +4,13 @@ import ./helpers { mesh_of, peeled, thin_hull }
 import ./mesh { Mesh }
 import ./samples
 import ./stretches { Stretches }
+import ./surface { Surface }
 
 fn spans_and_bends(mesh: Mesh) -> List<(Span, Bend)> {
   (surface, points) = (Surface.of(mesh), mesh.points.map(point => point * 100.0))
-  stretches = Stretches.of(surface, points).all
-  creases = creases_of(surface, points, stretches)
+  solid = Solid { surface, points }
+  stretches = Stretches.of(solid).all
+  creases = creases_of(solid, stretches)
   List.filled_by(creases.size, index => (stretches[index].span, creases[index].bend))
 }
 
@@ -35,7 +37,8 @@ test "a ridge is sharp if it bends by more than 80 degrees, and so is a fin, but
   var mesh = mesh_of([[0, 1, 2], [1, 0, 3], [2, 1, 3], [0, 2, 3]])
   mesh.points = [vec3(0, 0, 0), vec3(9, 0, 0), vec3(0, 9, 0), vec3(0, -cosine, -sine)]
   surface = Surface.of(mesh)
-  expect creases_of(surface, mesh.points, Stretches.of(surface, mesh.points).all)[0].sharpness
+  solid = Solid { surface, points: mesh.points }
+  expect creases_of(solid, Stretches.of(solid).all)[0].sharpness
     == if degrees > 80.0 { :sharp } else { :gentle }
 }
 

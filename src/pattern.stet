@@ -7,6 +7,7 @@ import ./pages { Pages, Placement, Shape }
 import ./peel { Peel }
 import ./scale { Millimeters, Proportions }
 import ./seams { Seam }
+import ./solid { Solid }
 import ./stretches { Stretches }
 import ./strips { Net }
 import ./tabs { max_tab_depth }
@@ -64,8 +65,9 @@ pub fn make(take peel: Peel, paper: Paper, asked_size: Millimeters?) -> Pattern 
   (net, (stretches, creases)) = parallel.both_complete(
     () => strips.unfold(peel, points, room),
     () => {
-      found = Stretches.of(peel.surface, points)
-      found_creases = creases_of(peel.surface, points, found.all)
+      solid = Solid { surface: peel.surface, points }
+      found = Stretches.of(solid)
+      found_creases = creases_of(solid, found.all)
       (found, found_creases)
     },
   ) catch _ {

@@ -6,6 +6,7 @@ import ./helpers {
 }
 import ./mesh { Mesh }
 import ./samples
+import ./solid { Solid }
 
 type Small = Int where 0 <= it <= 60
 
@@ -14,8 +15,9 @@ fn checked_seams(mesh: Mesh, scale: F64) -> List<Seam> {
   peel = peeled(mesh)
   points = peel.surface.mesh.points.map(point => point * scale)
   net = strips.unfold(peel, points, vec2(180, 260))
-  stretches = Stretches.of(peel.surface, points)
-  seams = plan(stretches, creases_of(peel.surface, points, stretches.all), net)
+  solid = Solid { surface: peel.surface, points }
+  stretches = Stretches.of(solid)
+  seams = plan(stretches, creases_of(solid, stretches.all), net)
 
   var numbers = List<Int>()
   for index, stretch in stretches.all {

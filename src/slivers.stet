@@ -5,6 +5,7 @@
 import parallel
 import ./flat { Edge, Spot, greater, lesser }
 import ./mesh { Point, next, previous }
+import ./solid { Solid }
 import ./surface { Surface }
 
 // Paper that's narrower than this, in millimeters, is hidden by the lines on it.
@@ -54,9 +55,8 @@ fn Band.split(self, at: F64) -> (Band, Band) {
 // `foot` is how far the third corner is along the base, as a share, counting back from its end.
 data Sliver { base: u32, foot: F64, width: F64 }
 
-fn sliver_at(surface: Surface, points: [Point], face: Int) -> Sliver? {
-  vertices = surface.mesh.corners[3 * face..]
-  corners = [points[vertices[0]], points[vertices[1]], points[vertices[2]]]
+fn sliver_at(solid: Solid, face: Int) -> Sliver? {
+  corners = solid.corners_of(face)
   if not is_sliver(corners[0], corners[1], corners[2]) { return none }
 
   lengths = List.filled_by(3, side => (corners[(side + 1) % 3] - corners[side]).length())
@@ -100,10 +100,9 @@ fn Sliver.exit(self, entry: u32, at: F64, is_before_foot: Bool) -> (u32, F64, F6
 
 pub type Slivers { surface: read Surface, faces: List<Sliver?> }
 
-// `points` are the mesh's vertices in millimeters.
-pub fn Slivers.of(surface: read Surface, points: [Point]) -> Slivers {
-  faces = parallel.filled_by(surface.mesh.face_count(), face => sliver_at(surface, points, face))
-  Slivers { surface, faces }
+pub fn Slivers.of(solid: Solid) -> Slivers {
+  faces = parallel.filled_by(solid.surface.mesh.face_count(), face => sliver_at(solid, face))
+  Slivers { surface: solid.surface, faces }
 }
 
 pub fn Slivers.has_edge(self, edge: u32) -> Bool { @faces[edge / 3] is not none }

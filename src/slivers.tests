@@ -4,7 +4,7 @@ import ./mesh { Mesh }
 
 fn bands_from(mesh: Mesh, edge: u32) -> List<Band> {
   surface = Surface.of(mesh)
-  Slivers.of(surface, mesh.points).follow(Span { edge }, _ => {})
+  Slivers.of(Solid { surface, points: mesh.points }).follow(Span { edge }, _ => {})
 }
 
 fn point_on(mesh: Mesh, edge: u32, share: F64) -> Point {
@@ -48,7 +48,7 @@ test "slivers with no width lead every point of an edge to the same place on ano
 ) {
   mesh = degenerate_mesh(seed, size)
   surface = Surface.of(mesh)
-  slivers = Slivers.of(surface, mesh.points)
+  slivers = Slivers.of(Solid { surface, points: mesh.points })
   for edge in 0..u32(mesh.corners.size) {
     if slivers.has_edge(edge) { continue }
 

@@ -3,9 +3,8 @@
 // Faces then meet across the slivers, which have no stretches of their own. But slivers that are
 // too wide in all, or too many, are a *crowd*, and each meets its neighbors like any other face.
 import ./flat { hair, greater, lesser }
-import ./mesh { Point, next }
 import ./slivers { Band, Slivers, Span, narrowest_face }
-import ./surface { Surface }
+import ./solid { Solid }
 
 // One side of where two faces meet.
 pub data Stretch {
@@ -37,12 +36,11 @@ fn Stretches.place_of(self, stretch: u32) -> (u32, F64, u32) {
   (@all[stretch].span.edge, @all[stretch].span.from, stretch)
 }
 
-// `points` are the mesh's vertices in millimeters.
-pub fn Stretches.of(surface: Surface, points: [Point]) -> Stretches {
+pub fn Stretches.of(solid: Solid) -> Stretches {
+  surface = solid.surface
   var search = Search {
-    surface,
-    points,
-    slivers: Slivers.of(surface, points),
+    solid,
+    slivers: Slivers.of(solid),
     is_crossed: List.filled(surface.mesh.face_count(), false),
   }
 
@@ -65,8 +63,7 @@ pub fn Stretches.of(surface: Surface, points: [Point]) -> Stretches {
 data Meeting { sides: [Span; 2], needs_number: Bool = true, gap: F64 = 0.0 }
 
 type Search {
-  surface: read Surface,
-  points: [Point],
+  solid: Solid,
   slivers: Slivers,
   meetings: List<Meeting> = [],
   crossed: Map<u32, List<Span>> = Map(),  // What faces meet across, on the first of each two twins.
@@ -74,21 +71,21 @@ type Search {
 }
 
 fn Search.length_of(self, span: Span) -> F64 {
-  corners = @surface.mesh.corners
-  (@points[corners[next(span.edge)]] - @points[corners[span.edge]]).length() * (span.to - span.from)
+  (from, to) = @solid.ends_of(span.edge)
+  (to - from).length() * (span.to - span.from)
 }
 
 fn Search.join_twins(edit self, span: Span) {
-  @meetings.push(Meeting { sides: [span, span.twin(@surface)] })
+  @meetings.push(Meeting { sides: [span, span.twin(@solid.surface)] })
 }
 
 // Joins a wider face's edge to the later ones that it meets across slivers.
 fn Search.cross_slivers(edit self, edge: u32) {
   var bands = @slivers.follow(Span { edge }, _ => {})
-  bands.retain(band => edge < @surface.twins[band.end.edge])
+  bands.retain(band => edge < @solid.twin_of(band.end.edge))
   for band in @merged(bands) {
     _ = @slivers.follow(band.start, span => {
-      twin = span.twin(@surface)
+      twin = span.twin(@solid.surface)
       first = if span.edge < twin.edge { span } else { twin }
       @crossed.get_or_insert(first.edge, []).push(first)
       (@is_crossed[span.edge / 3], @is_crossed[twin.edge / 3]) = (true, true)
@@ -96,7 +93,7 @@ fn Search.cross_slivers(edit self, edge: u32) {
 
     length = lesser(@length_of(band.start), @length_of(band.end))
     if length <= hair { continue }
-    sides = [band.start, band.end.twin(@surface)]
+    sides = [band.start, band.end.twin(@solid.surface)]
     @meetings.push(Meeting { sides, needs_number: length >= narrowest_face, gap: band.width() })
   }
 }
@@ -131,7 +128,7 @@ fn Search.join_crowds(edit self, edges: [u32]) {
       if @length_of(span) < narrowest_face {
         short_edges.push(span)
       } else if @is_in_spike(span) {
-        (@is_crossed[edge / 3], @is_crossed[@surface.twins[edge] / 3]) = (true, true)
+        (@is_crossed[edge / 3], @is_crossed[@solid.twin_of(edge) / 3]) = (true, true)
       } else {
         @join_twins(span)
       }
@@ -140,7 +137,7 @@ fn Search.join_crowds(edit self, edges: [u32]) {
 
   // Paths over the end of a sliver run every which way, so a short edge goes by its two faces.
   for span in short_edges {
-    if not @is_crossed[span.edge / 3] and not @is_crossed[@surface.twins[span.edge] / 3] {
+    if not @is_crossed[span.edge / 3] and not @is_crossed[@solid.twin_of(span.edge) / 3] {
       @join_twins(span)
     }
   }

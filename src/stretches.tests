@@ -1,7 +1,8 @@
 import random
 import vectors { vec3 }
 import ./helpers { cone, degenerate_mesh, mesh_of, random_sphere, ridge_with_fan }
-import ./mesh { Mesh }
+import ./mesh { Mesh, Point, next }
+import ./surface { Surface }
 
 fn point_on(mesh: Mesh, span: Span, share: F64) -> Point {
   (from, to) = (mesh.points[mesh.corners[span.edge]], mesh.points[mesh.corners[next(span.edge)]])
@@ -19,7 +20,8 @@ fn is_on_sliver(mesh: Mesh, edge: u32) -> Bool {
 
 // Checks that mates lie together in the mesh, and that they cover each wider face's edges once.
 fn checked_stretches(mesh: Mesh) -> List<Stretch> {
-  Stretches { all, starts } = Stretches.of(Surface.of(mesh), mesh.points)
+  surface = Surface.of(mesh)
+  Stretches { all, starts } = Stretches.of(Solid { surface, points: mesh.points })
   for index, stretch in all {
     (span, mate) = (stretch.span, all[stretch.mate])
     expect starts[span.edge / 3] <= index < starts[span.edge / 3 + 1]

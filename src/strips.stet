@@ -7,6 +7,7 @@ import ./flat { Edge, Footprint, Reach, Spot, hair }
 import ./mesh { Point }
 import ./peel { Peel }
 import ./slivers { Span }
+import ./solid { Solid }
 
 // Each piece has coordinates of its own. The faces' fronts are up.
 pub data Net {
@@ -22,10 +23,11 @@ pub data FaceTooLarge {}
 
 // `points` are the mesh's vertices in millimeters, and `room` is the most that a piece may take.
 pub fn unfold(peel: Peel, points: [Point], room: Spot) -> Net fails FaceTooLarge {
+  solid = Solid { surface: peel.surface, points }
   var net = Net { spots: List.filled(peel.surface.twins.size, vec2(0, 0)), pieces: [] }
   var first_faces: List<u32> = [0]
   while first_faces.pop() is some(first) {
-    var piece = start_piece(peel, points, first, room, edit net.spots)
+    var piece = start_piece(solid, first, room, edit net.spots)
 
     // Going breadth first, a short side branch is laid before the main strip has used up the page.
     var done = 0
@@ -35,7 +37,7 @@ pub fn unfold(peel: Peel, points: [Point], room: Spot) -> Net fails FaceTooLarge
         neighbor = peel.face_entered_by(u32(edge)) else continue
         left = net.spots[3 * face + (edge + 1) % 3]
         right = net.spots[edge]
-        triangle = [left, right, tip_beyond(left, right, corners_of(peel, points, neighbor))]
+        triangle = [left, right, tip_beyond(left, right, solid.corners_of(neighbor))]
 
         // A hinge with no length wouldn't hold the paper together.
         if (right - left).length() > hair and piece.try_add(neighbor, triangle, room) {
@@ -56,8 +58,8 @@ const usual_face_count = 64
 
 type Piece { faces: List<u32>, footprint: Footprint, reach: Reach }
 
-fn start_piece(peel: Peel, points: [Point], face: u32, room: Spot, edit spots: [Spot]) -> Piece {
-  corners = corners_of(peel, points, face)
+fn start_piece(solid: Solid, face: u32, room: Spot, edit spots: [Spot]) -> Piece {
+  corners = solid.corners_of(face)
   left: Spot = vec2(0, 0)
   right = vec2((corners[1] - corners[0]).length(), 0)
   triangle = [left, right, tip_beyond(left, right, corners)]
@@ -81,11 +83,6 @@ fn Piece.try_add(edit self, face: u32, triangle: [Spot; 3], room: Spot) -> Bool 
   @footprint.add(quad)
   @reach.include(triangle[2])
   true
-}
-
-fn corners_of(peel: Peel, points: [Point], face: Int) -> [Point; 3] {
-  vertices = peel.surface.mesh.corners[3 * face..]
-  [points[vertices[0]], points[vertices[1]], points[vertices[2]]]
 }
 
 // A shorter gate counts as a point. Far below this, its square is too small to give its direction.

@@ -86,11 +86,12 @@ test "a mesh unfolds however thin it's squeezed, down to the smallest float" {
 fn expect_needed_breaks(mesh: Mesh, scale: F64, room: Spot) {
   peel = peeled(mesh)
   points = peel.surface.mesh.points.map(point => point * scale)
+  solid = Solid { surface: peel.surface, points }
   net = checked_net(mesh, scale, room)
   for faces in net.pieces[1..] {
     edge = peel.surface.twins[3 * faces[0]]
     (left, right) = (net.spots[next(edge)], net.spots[edge])
-    triangle = [left, right, tip_beyond(left, right, corners_of(peel, points, faces[0]))]
+    triangle = [left, right, tip_beyond(left, right, solid.corners_of(faces[0]))]
     piece = net.pieces.first_where(other => other.has(edge / 3)) else panic("it's in some piece")
     expect piece.any(face => shared_area(net.triangle(face), triangle) > 1e-9)
       or not fits_along_page(piece.flat_map(face => copy net.triangle(face)) + triangle, room)
