@@ -11,7 +11,6 @@ import ./pages { Placement }
 import ./pattern { Pattern, margin }
 import ./pdf { Canvas, Document, Paint, Pen }
 import ./slivers { Span }
-import ./stretches { Stretches }
 import ./trimming { trimmed_tab }
 
 const face_paint = Paint.of([1, 0.9, 0.74])
@@ -95,14 +94,14 @@ fn draw_page(pattern: Pattern, side: Side, page: Int, pieces: [Int]) -> Canvas {
 fn draw_piece(pattern: Pattern, side: Side, piece: Int, edit canvas: Canvas) {
   faces = pattern.net.pieces[piece]
   view = View { placement: pattern.placements[piece], side, page_width: pattern.paper.width }
-  Stretches { all: stretches, starts } = pattern.stretches
+  stretches = pattern.stretches.all
   triangles = faces.map(face => view.triangle(pattern.net.triangle(face)))
 
   // All of the color goes down first, so that it covers no line.
   for triangle in triangles { canvas.fill(triangle, face_paint) }
   var tabs = List<List<Spot>>(), tabs_done = 0
   for face in faces {
-    for at in starts[face]..starts[face + 1] {
+    for at in pattern.stretches.around(face) {
       :cut(_, some(shape)) = pattern.seams[at].join else continue
       tabs.push(view.tab(trimmed_tab(pattern, at, shape)))
     }
@@ -113,7 +112,7 @@ fn draw_piece(pattern: Pattern, side: Side, piece: Int, edit canvas: Canvas) {
   for index, face in faces {
     triangle = triangles[index]
     circle = incircle(triangle)
-    for at in starts[face]..starts[face + 1] {
+    for at in pattern.stretches.around(face) {
       (stretch, seam) = (stretches[at], pattern.seams[at])
       Edge { from, to } = stretch.span.on(triangle)
       (line, bend) = ([from, to], seam.crease.bend.seen_from(side))
@@ -139,7 +138,7 @@ fn draw_piece(pattern: Pattern, side: Side, piece: Int, edit canvas: Canvas) {
   }
 
   // A face with no stretches is a sliver, and a piece of nothing else isn't cut out.
-  visible = faces.filter(face => starts[face] < starts[face + 1])
+  visible = faces.filter(face => pattern.stretches.around(face).count() > 0)
   roomiest = visible.max_by(face => incircle(pattern.net.triangle(face)).radius) else return
   draw_piece_number(piece + 1, view.triangle(pattern.net.triangle(roomiest)), edit canvas)
 }
@@ -212,12 +211,12 @@ fn edge_label(triangle: [Spot], circle: Circle, side: Side, span: Span, number: 
 
 // A number is as large from either side.
 fn count_illegible(pattern: Pattern, piece: Int) -> Int {
-  Stretches { all: stretches, starts } = pattern.stretches
+  stretches = pattern.stretches.all
   var count = 0
   for face in pattern.net.pieces[piece] {
     triangle = pattern.net.triangle(face)
     circle = incircle(triangle)
-    for at in starts[face]..starts[face + 1] {
+    for at in pattern.stretches.around(face) {
       :cut(number, _) = pattern.seams[at].join else continue
       is_legible = number is some(printed)
         and edge_label(triangle, circle, :outside, stretches[at].span, printed).across.length()

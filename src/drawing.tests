@@ -251,7 +251,7 @@ fn drawn_tabs(made: Pattern) -> List<DrawnTab> {
     for piece, faces in made.net.pieces {
       if made.placements[piece].page != page { continue }
       for face in faces {
-        for at in made.stretches.starts[face]..made.stretches.starts[face + 1] {
+        for at in made.stretches.around(face) {
           :cut(_, some(shape)) = made.seams[at].join else continue
           (stretch, mark) = (made.stretches.all[at], drawn.pop() else panic("a tab is missing"))
           (mate, full) = (made.stretches.all[stretch.mate], tab_at(made.net, stretch, shape))

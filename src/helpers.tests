@@ -237,7 +237,7 @@ pub fn polygons_of(
 ) -> List<List<Vec2<F64>>> {
   var polygons = faces.map(face => copy net.triangle(face))
   for face in faces {
-    for at in stretches.starts[face]..stretches.starts[face + 1] {
+    for at in stretches.around(face) {
       if planned[at].join is :cut(_, some(shape)) {
         polygons.push(tab_at(net, stretches.all[at], shape).list())
       }

@@ -22,7 +22,7 @@ pub fn plan(stretches: Stretches, creases: [Crease], net: Net) -> List<Seam> {
     for face in faces { footprints[piece].add(flat.quad_of(net.triangle(face))) }
     for face in faces {
       piece_of[face] = u32(piece)
-      for index in stretches.starts[face]..stretches.starts[face + 1] {
+      for index in stretches.around(face) {
         // A pair is settled when its later side is reached. A face can meet itself across slivers.
         stretch = stretches.all[index]
         mate = stretches.all[stretch.mate]
@@ -72,7 +72,7 @@ pub fn edges_of(
   outline.reserve(3 * faces.size)
   for face in faces {
     flat.add_edges(net.triangle(face), edit edges)
-    for index in stretches.starts[face]..stretches.starts[face + 1] {
+    for index in stretches.around(face) {
       :cut(_, tab) = seams[index].join else continue
       stretch = stretches.all[index]
       if tab is some(shape) {

@@ -15,13 +15,29 @@ pub data Stretch {
 }
 
 // Those of face f are at `starts[f]..starts[f + 1]`, in the order of its edges.
-pub data Stretches { all: List<Stretch>, starts: List<u32> }
+pub type Stretches { pub readonly all: List<Stretch>, starts: List<u32> }
+
+// Gives the index in `all` of each of a face's stretches. A sliver has none, unless it's in a
+// crowd.
+pub inline fn Stretches.around(self, face: Int) -> Indexes {
+  Indexes { at: @starts[face], end: @starts[face + 1] }
+}
+
+pub type Indexes { at: u32, end: u32 }
+
+pub Indexes is Iterator {
+  fn next(edit self) -> u32? {
+    if @at >= @end { return none }
+    @at += 1
+    @at - 1
+  }
+}
 
 // The next stretch around the same face. Those on one edge are kept in no order.
 pub fn Stretches.following(self, stretch: u32) -> u32 {
   face = @all[stretch].span.edge / 3
   var first = stretch, later: u32? = none
-  for other in @starts[face]..@starts[face + 1] {
+  for other in @around(face) {
     if @place_of(other) < @place_of(first) { first = other }
     if @place_of(stretch) < @place_of(other)
         and (later is not some(best) or @place_of(other) < @place_of(best)) {

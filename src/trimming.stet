@@ -51,14 +51,14 @@ const finest_bundle = 1e-6
 // Returns where threads have to stop inside the tab, if it's glued to `mate`. Each stop is part of
 // a ridge and runs from right to left, or else is the end of a ridge.
 fn stops_under(pattern: Pattern, mate: u32, tab: Tab) -> List<Edge> {
-  (net, all, starts) = (pattern.net, pattern.stretches.all, pattern.stretches.starts)
+  (net, all) = (pattern.net, pattern.stretches.all)
   base = Edge { from: tab[3], to: tab[0] }
   var stops = List<Edge>()
   var waiting: List<Bundle> = [Bundle { entry: mate, line: base, left: 0.0, right: base.to.x }]
   while waiting.pop() is some(bundle) {
     entry = all[bundle.entry].span
     (in_net, laid) = (Frame.at_middle(net.line_of(entry)), Frame.at_middle(bundle.line))
-    for exit in starts[entry.edge / 3]..starts[entry.edge / 3 + 1] {
+    for exit in pattern.stretches.around(entry.edge / 3) {
       Edge { from, to } = net.line_of(all[exit].span)
       line = Edge { from: laid.out_of(in_net.into(from)), to: laid.out_of(in_net.into(to)) }
       (left, right) = (greater(bundle.left, line.to.x), lesser(bundle.right, line.from.x))
