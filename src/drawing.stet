@@ -5,7 +5,7 @@
 import parallel
 import vectors { vec2 }
 import ./creases { Bend, Side }
-import ./flat { Circle, Edge, Spot, greater, hair, incircle, lesser }
+import ./flat { Edge, Spot, greater, hair, incircle, lesser }
 import ./output
 import ./pages { Placement }
 import ./pattern { Pattern, margin }
@@ -91,56 +91,58 @@ fn draw_page(pattern: Pattern, side: Side, page: Int, pieces: [Int]) -> Canvas {
   canvas
 }
 
+// A stretch, with its face and any tab as they lie on the page.
+data PrintedStretch { index: u32, triangle: [Spot; 3], tab: List<Spot>? }
+
 fn draw_piece(pattern: Pattern, side: Side, piece: Int, edit canvas: Canvas) {
   faces = pattern.net.pieces[piece]
   view = View { placement: pattern.placements[piece], side, page_width: pattern.paper.width }
-  stretches = pattern.stretches.all
-  triangles = faces.map(face => view.triangle(pattern.net.triangle(face)))
 
   // All of the color goes down first, so that it covers no line.
-  for triangle in triangles { canvas.fill(triangle, face_paint) }
-  var tabs = List<List<Spot>>(), tabs_done = 0
+  var stretches = List<PrintedStretch>()
+  stretches.reserve(3 * faces.size)
   for face in faces {
-    for at in pattern.stretches.around(face) {
-      :cut(_, some(shape)) = pattern.seams[at].join else continue
-      tabs.push(view.tab(trimmed_tab(pattern, at, shape)))
+    triangle = view.triangle(pattern.net.triangle(face))
+    canvas.fill(triangle, face_paint)
+    for index in pattern.stretches.around(face) {
+      stretches.push(PrintedStretch { index, triangle, tab: view.tab_on(pattern, index) })
     }
   }
 
-  for tab in tabs { canvas.fill(tab, tab_paint) }
-
-  for index, face in faces {
-    triangle = triangles[index]
-    circle = incircle(triangle)
-    for at in pattern.stretches.around(face) {
-      (stretch, seam) = (stretches[at], pattern.seams[at])
-      Edge { from, to } = stretch.span.on(triangle)
-      (line, bend) = ([from, to], seam.crease.bend.seen_from(side))
-      match seam.join {
-        // Both faces have the fold, and two sets of dashes would fill each other's gaps.
-        :fold => if at < stretch.mate { canvas.stroke(line, fold_pen(bend)) }
-        :cut(number, tab) => {
-          if tab is not none {
-            canvas.stroke(tabs[tabs_done], cut_pen)
-            tabs_done += 1
-            canvas.stroke(line, fold_pen(bend))
-          } else {
-            canvas.stroke(line, cut_pen)
-          }
-
-          if number is some(printed) {
-            label = edge_label(triangle, circle, side, stretch.span, printed)
-            canvas.write_number(printed, label.start, label.across, ink)
-          }
-        }
-      }
-    }
+  for stretch in stretches {
+    if stretch.tab is some(tab) { canvas.fill(tab, tab_paint) }
   }
+
+  for stretch in stretches { draw_stretch(pattern, side, stretch, edit canvas) }
 
   // A face with no stretches is a sliver, and a piece of nothing else isn't cut out.
   visible = faces.filter(face => pattern.stretches.around(face).count() > 0)
   roomiest = visible.max_by(face => incircle(pattern.net.triangle(face)).radius) else return
   draw_piece_number(piece + 1, view.triangle(pattern.net.triangle(roomiest)), edit canvas)
+}
+
+// Draws its lines and its number.
+fn draw_stretch(pattern: Pattern, side: Side, printed: PrintedStretch, edit canvas: Canvas) {
+  (stretch, seam) = (pattern.stretches.all[printed.index], pattern.seams[printed.index])
+  Edge { from, to } = stretch.span.on(printed.triangle)
+  (line, bend) = ([from, to], seam.crease.bend.seen_from(side))
+  match seam.join {
+    // Both faces have the fold, and two sets of dashes would fill each other's gaps.
+    :fold => if printed.index < stretch.mate { canvas.stroke(line, fold_pen(bend)) }
+    :cut(number, _) => {
+      if printed.tab is some(tab) {
+        canvas.stroke(tab, cut_pen)
+        canvas.stroke(line, fold_pen(bend))
+      } else {
+        canvas.stroke(line, cut_pen)
+      }
+
+      if number is some(shown) {
+        label = edge_label(printed.triangle, side, stretch.span, shown)
+        canvas.write_number(shown, label.start, label.across, ink)
+      }
+    }
+  }
 }
 
 // Takes a piece to where it's printed. From inside, its faces and tabs go clockwise.
@@ -156,7 +158,9 @@ fn View.triangle(self, spots: [Spot]) -> [Spot; 3] {
   [@spot(spots[0]), @spot(spots[1]), @spot(spots[2])]
 }
 
-fn View.tab(self, take tab: List<Spot>) -> List<Spot> {
+fn View.tab_on(self, pattern: Pattern, stretch: u32) -> List<Spot>? {
+  :cut(_, some(shape)) = pattern.seams[stretch].join else return none
+  var tab = trimmed_tab(pattern, stretch, shape)
   for edit spot in tab { spot = @spot(spot) }
   tab
 }
@@ -171,7 +175,8 @@ data Lettering { start: Spot, across: Spot }
 
 // Stands a number on part of an edge, inside the wedge between that edge and the face's center,
 // where it can't touch another. The face has to have some area.
-fn edge_label(triangle: [Spot], circle: Circle, side: Side, span: Span, number: Int) -> Lettering {
+fn edge_label(triangle: [Spot], side: Side, span: Span, number: Int) -> Lettering {
+  circle = incircle(triangle)
   var from = triangle[span.edge % 3], to = triangle[(span.edge + 1) % 3]
   var share_before = span.from, share_after = 1.0 - span.to
 
@@ -215,11 +220,10 @@ fn count_illegible(pattern: Pattern, piece: Int) -> Int {
   var count = 0
   for face in pattern.net.pieces[piece] {
     triangle = pattern.net.triangle(face)
-    circle = incircle(triangle)
     for at in pattern.stretches.around(face) {
       :cut(number, _) = pattern.seams[at].join else continue
       is_legible = number is some(printed)
-        and edge_label(triangle, circle, :outside, stretches[at].span, printed).across.length()
+        and edge_label(triangle, :outside, stretches[at].span, printed).across.length()
           >= smallest_legible_font
       count += Int(stretches[at].needs_number and not is_legible)
     }
