@@ -225,7 +225,7 @@ fn count_illegible(pattern: Pattern, piece: Int) -> Int {
       is_legible = number is some(printed)
         and edge_label(triangle, :outside, stretches[at].span, printed).across.length()
           >= smallest_legible_font
-      count += Int(stretches[at].needs_number and not is_legible)
+      count += Int(stretches[at].needs_number() and not is_legible)
     }
   }
 

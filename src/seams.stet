@@ -32,7 +32,7 @@ pub fn plan(stretches: Stretches, creases: [Crease], net: Net) -> List<Seam> {
         if mate_piece == piece and lie_together(net, stretch, mate.span) { continue }
 
         var number: u32? = none
-        if stretch.needs_number and has_area(net, face) and has_area(net, mate_face) {
+        if stretch.needs_number() and has_area(net, face) and has_area(net, mate_face) {
           last_number += 1
           number = last_number
         }

@@ -9,10 +9,15 @@ import ./solid { Solid }
 // One side of where two faces meet.
 pub data Stretch {
   span: Span,
-  mate: u32,           // The other side, which runs the other way.
-  needs_number: Bool,  // If it's cut.
-  gap: F64,            // How wide the slivers between the two sides are, at most.
+  mate: u32,  // The other side, which runs the other way.
+  gap: F64,   // How wide the slivers between the two sides are, at most.
+
+  // This is false only where faces meet across slivers for less than `narrowest_face`.
+  is_visible: Bool,
 }
+
+// Whether it should have a number, if it's cut.
+pub fn Stretch.needs_number(self) -> Bool { @is_visible }
 
 // Those of face f are at `starts[f]..starts[f + 1]`, in the order of its edges.
 pub type Stretches { pub readonly all: List<Stretch>, starts: List<u32> }
@@ -76,7 +81,7 @@ pub fn Stretches.of(solid: Solid) -> Stretches {
   in_order(search.meetings, surface.mesh.face_count())
 }
 
-data Meeting { sides: [Span; 2], needs_number: Bool = true, gap: F64 = 0.0 }
+data Meeting { sides: [Span; 2], is_visible: Bool = true, gap: F64 = 0.0 }
 
 type Search {
   solid: Solid,
@@ -110,7 +115,7 @@ fn Search.cross_slivers(edit self, edge: u32) {
     length = lesser(@length_of(band.start), @length_of(band.end))
     if length <= hair { continue }
     sides = [band.start, band.end.twin(@solid.surface)]
-    @meetings.push(Meeting { sides, needs_number: length >= narrowest_face, gap: band.width() })
+    @meetings.push(Meeting { sides, is_visible: length >= narrowest_face, gap: band.width() })
   }
 }
 
@@ -194,12 +199,12 @@ fn in_order(meetings: [Meeting], face_count: Size) -> Stretches {
   for edge in 1..places.size { places[edge] += places[edge - 1] }
   starts = List.filled_by(face_count + 1, face => places[3 * face])
 
-  blank = Stretch { span: Span { edge: 0 }, mate: 0, needs_number: false, gap: 0.0 }
+  blank = Stretch { span: Span { edge: 0 }, mate: 0, is_visible: false, gap: 0.0 }
   var all = List.filled(2 * meetings.size, blank)
-  for Meeting { sides, needs_number, gap } in meetings {
+  for Meeting { sides, is_visible, gap } in meetings {
     (one, other) = (places[sides[0].edge], places[sides[1].edge])
-    all[one] = Stretch { span: sides[0], mate: other, needs_number, gap }
-    all[other] = Stretch { span: sides[1], mate: one, needs_number, gap }
+    all[one] = Stretch { span: sides[0], mate: other, is_visible, gap }
+    all[other] = Stretch { span: sides[1], mate: one, is_visible, gap }
     for side in sides { places[side.edge] += 1 }
   }
 

@@ -50,7 +50,7 @@ fn are_whole_edges(stretches: [Stretch], mesh: Mesh) -> Bool {
     Stretch {
       span: Span { edge: u32(edge) },
       mate: surface.twins[edge],
-      needs_number: true,
+      is_visible: true,
       gap: 0.0,
     }
   })
@@ -67,7 +67,7 @@ test "with no slivers, faces meet along their edges" (seed: Int, size: Small) {
 test "faces with no area have no stretches, however they adjoin" (seed: Int, size: Small) {
   mesh = degenerate_mesh(seed, size)
   for stretch in checked_stretches(mesh) {
-    expect not is_on_sliver(mesh, stretch.span.edge) and stretch.needs_number
+    expect not is_on_sliver(mesh, stretch.span.edge) and stretch.needs_number()
   }
 }
 

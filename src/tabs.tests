@@ -3,7 +3,7 @@ import ./slivers { Span }
 
 // A tab on the first edge of this face points down.
 const one_face = Net { spots: [vec2(0, 0), vec2(40, 0), vec2(20, 30)], pieces: [[0]] }
-const first_edge = Stretch { span: Span { edge: 0 }, mate: 0, needs_number: true, gap: 0.0 }
+const first_edge = Stretch { span: Span { edge: 0 }, mate: 0, is_visible: true, gap: 0.0 }
 
 // A piece that has used all of the paper from this far below that edge.
 fn clear_to(depth: F64) -> Footprint {

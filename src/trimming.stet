@@ -42,70 +42,107 @@ fn Frame.into(self, spot: Spot) -> Spot {
 fn Frame.out_of(self, spot: Spot) -> Spot { @origin + spot.rotate(@across) }
 
 // The threads from x = `left` to `right`, which enter a face by the same stretch. That lies at
-// `line`. They've crossed `steps` faces since they last got a face's width further, to `level`.
-data Bundle { entry: u32, line: Edge, left: F64, right: F64, level: F64 = 0.0, steps: Int = 0 }
+// `line`.
+data Bundle { entry: u32, line: Edge, left: F64, right: F64, progress: Progress }
 
-// A narrower bundle is only there by rounding.
-const finest_bundle = 1e-6
+// Threads have crossed `steps` faces since they last got a face's width further, to `level`.
+data Progress { level: F64 = 0.0, steps: Int = 0 }
+
+fn Progress.after_crossing(self, part: Edge) -> Progress {
+  level = lesser(part.from.y, part.to.y)
+  has_moved = level >= @level + narrowest_face
+  if has_moved { Progress { level } } else { Progress { level: @level, steps: @steps + 1 } }
+}
+
+// Without this, threads could go round and round a mesh that's collapsed onto one line.
+fn Progress.has_stalled(self) -> Bool { @steps > most_slivers }
 
 // Returns where threads have to stop inside the tab, if it's glued to `mate`. Each stop is part of
 // a ridge and runs from right to left, or else is the end of a ridge.
 fn stops_under(pattern: Pattern, mate: u32, tab: Tab) -> List<Edge> {
-  (net, all) = (pattern.net, pattern.stretches.all)
   base = Edge { from: tab[3], to: tab[0] }
-  var stops = List<Edge>()
-  var waiting: List<Bundle> = [Bundle { entry: mate, line: base, left: 0.0, right: base.to.x }]
+  first = Bundle { entry: mate, line: base, left: 0.0, right: base.to.x, progress: Progress {} }
+  var stops = List<Edge>(), waiting: List<Bundle> = [first]
   while waiting.pop() is some(bundle) {
-    entry = all[bundle.entry].span
-    (in_net, laid) = (Frame.at_middle(net.line_of(entry)), Frame.at_middle(bundle.line))
-    for exit in pattern.stretches.around(entry.edge / 3) {
-      Edge { from, to } = net.line_of(all[exit].span)
-      line = Edge { from: laid.out_of(in_net.into(from)), to: laid.out_of(in_net.into(to)) }
-      (left, right) = (greater(bundle.left, line.to.x), lesser(bundle.right, line.from.x))
-      if right - left < finest_bundle { continue }
-
-      part = Edge { from: spot_at(line, right), to: spot_at(line, left) }
+    face = LaidFace.entered_by(bundle, pattern)
+    for exit in pattern.stretches.around(face.index) {
+      stretch = pattern.stretches.all[exit]
+      line = face.lay(pattern.net.line_of(stretch.span))
+      part = bundle.part_of(line) else continue
       if not is_partly_under(part, tab) { continue }
 
-      // Without a count, threads could go round and round a mesh that's collapsed onto one line.
-      level = lesser(part.from.y, part.to.y)
-      has_moved = level >= bundle.level + narrowest_face
-      if is_barrier(pattern, exit, line) or (bundle.steps == most_slivers and not has_moved) {
+      progress = bundle.progress.after_crossing(part)
+      if is_barrier(pattern, exit, line) or progress.has_stalled() {
         stops.push(part)
         continue
       }
 
       // The fold of a stretch that's too short to see means little, so its neighbors decide.
-      if not all[exit].needs_number { continue }
+      if not stretch.is_visible { continue }
 
-      // A ridge that starts here may run between two threads, so that neither meets it.
-      for (end, ending_there) in [(line.to, exit), (line.from, all[exit].mate)] {
-        if left - finest_bundle <= end.x <= right + finest_bundle
-            and is_under(end, tab)
-            and ends_at_sharp_ridge(pattern, ending_there) {
-          stops.push(Edge { from: end, to: end })
-        }
-      }
-
-      onward = Bundle {
-        entry: all[exit].mate,
-        line: Edge { from: line.to, to: line.from },
-        left,
-        right,
-        level,
-      }
-
-      waiting.push(
-        if has_moved {
-          onward
-        } else {
-          Bundle { ..onward, level: bundle.level, steps: bundle.steps + 1 }
-        }
-      )
+      add_slits(pattern, exit, line, part, tab, edit stops)
+      beyond = Edge { from: line.to, to: line.from }
+      waiting.push(Bundle {
+        entry: stretch.mate,
+        line: beyond,
+        left: part.to.x,
+        right: part.from.x,
+        progress,
+      })
     }
   }
 
   stops
+}
+
+// A face that's laid flat under the tab. The frames are those of one stretch, in the net and there.
+data LaidFace { index: Int, in_net: Frame, under_tab: Frame }
+
+inline fn LaidFace.entered_by(bundle: Bundle, pattern: Pattern) -> LaidFace {
+  entry = pattern.stretches.all[bundle.entry].span
+  LaidFace {
+    index: entry.edge / 3,
+    in_net: Frame.at_middle(pattern.net.line_of(entry)),
+    under_tab: Frame.at_middle(bundle.line),
+  }
+}
+
+// Takes one of the face's lines from the net to its place under the tab.
+inline fn LaidFace.lay(self, line: Edge) -> Edge {
+  Edge {
+    from: @under_tab.out_of(@in_net.into(line.from)),
+    to: @under_tab.out_of(@in_net.into(line.to)),
+  }
+}
+
+// A narrower bundle is only there by rounding.
+const finest_bundle = 1e-6
+
+// The part of a line by which these threads leave their face. It runs from right to left.
+inline fn Bundle.part_of(self, line: Edge) -> Edge? {
+  (left, right) = (greater(@left, line.to.x), lesser(@right, line.from.x))
+  if right - left < finest_bundle { return none }
+  Edge { from: spot_at(line, right), to: spot_at(line, left) }
+}
+
+// A ridge that starts at either end of a stretch may run between two threads, so that neither meets
+// it. The stretch lies at `line`, and the threads cross `part` of that.
+inline fn add_slits(
+  pattern: Pattern,
+  stretch: u32,
+  line: Edge,
+  part: Edge,
+  tab: Tab,
+  edit stops: List<Edge>,
+) {
+  mate = pattern.stretches.all[stretch].mate
+  for (end, ending_there) in [(line.to, stretch), (line.from, mate)] {
+    if part.to.x - finest_bundle <= end.x <= part.from.x + finest_bundle
+        and is_under(end, tab)
+        and ends_at_sharp_ridge(pattern, ending_there) {
+      stops.push(Edge { from: end, to: end })
+    }
+  }
 }
 
 // In a crowd, the ridge that the tab's own base is folded as may be marked again, just beside it.
