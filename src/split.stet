@@ -2,7 +2,7 @@
 //
 // If no triangle is turned over, each spot is covered as many times as the outline goes round it.
 // So such a split is clean, unless the outline goes round something twice.
-import ./box_tree { BoxTree }
+import ./dents { Dents }
 import ./mesh { Point }
 import ./outline { Grade, Outline, Triangle }
 import ./split_search
@@ -129,53 +129,18 @@ fn Remainder.cut_ears(edit self, is_free: fn(Int, Int) -> Bool, will_do: fn(Tria
   }
 }
 
-// A larger polygon's dents are kept in a tree. Where an outline meets itself, or nearly does, that
-// can give another split, so changing this would change the files that are stored.
-const most_corners_scanned = 1000
-
 // This leaves nothing if the outline never meets itself and every diagonal is free.
 fn Remainder.cut_clean_ears(edit self, shape: Outline, is_free: fn(Int, Int) -> Bool) {
-  // If the outline reaches into an ear, it has a corner there that isn't convex.
-  spots = shape.spots
-  var dents = List
-    .filled_by(shape.size(), corner => corner)
-    .filter(corner => shape.side(@before[corner], corner, @after[corner]) <= 0)
-  if shape.size() > most_corners_scanned { return @cut_ears_clear_of(dents, shape, is_free) }
-
-  dents.sort_by(corner => spots[corner].x)
+  corners = List.filled_by(shape.size(), corner => corner)
+  not_convex = corners.filter(corner => not is_convex(shape, @ear_at(corner)))
+  var dents = Dents.of(not_convex, shape, @is_cut)
   @cut_ears(is_free, ear => {
-    if shape.side(ear[0], ear[1], ear[2]) <= 0 { return false }
-    bounds = shape.bounds(ear)
-    for dent in dents[dents.partition_point(corner => spots[corner].x < bounds.low.x)..] {
-      if spots[dent].x > bounds.high.x { break }
-      if shape.is_inside(dent, ear) { return false }
-    }
-
-    true
+    is_clean = is_convex(shape, ear) and not dents.any_inside(ear, shape)
+    if is_clean { dents.note_cut(ear[1]) }
+    is_clean
   })
 }
 
-// A long ear often runs beside the dents that were cut off before it, so those leave the tree.
-fn Remainder.cut_ears_clear_of(
-  edit self,
-  take dents: List<Int>,
-  shape: Outline,
-  is_free: fn(Int, Int) -> Bool,
-) {
-  dents.retain(dent => not @is_cut[dent])
-  var uncut = BoxTree.of(dents.map(dent => shape.bounds([dent])))
-  @cut_ears(is_free, ear => {
-    if shape.side(ear[0], ear[1], ear[2]) <= 0 { return false }
-    bounds = shape.bounds(ear)
-    is_dented = uncut.any(
-      0,
-      box => box.meets(bounds) and not shape.is_all_outside(box, ear),
-      at => shape.is_inside(dents[at], ear),
-    )
-
-    if is_dented { return false }
-    place = dents.partition_point(dent => dent < ear[1])
-    if dents.get(place) == ear[1] { uncut.remove(place) }
-    true
-  })
+inline fn is_convex(shape: Outline, ear: Triangle) -> Bool {
+  shape.side(ear[0], ear[1], ear[2]) > 0
 }
