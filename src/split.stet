@@ -4,7 +4,7 @@
 // So such a split is clean, unless the outline goes round something twice.
 import ./dents { Dents }
 import ./mesh { Point }
-import ./outline { Grade, Outline, Triangle }
+import ./outline { Contact, Grade, Outline, Triangle }
 import ./split_search
 
 // The first triangle starts with the polygon's first edge.
@@ -15,22 +15,35 @@ pub data Split { triangles: List<Triangle>, is_clean: Bool }
 pub fn Split.of(corners: [Point], is_free: fn(Int, Int) -> Bool) -> Split {
   require corners.size >= 4
 
+  // A quad has only two splits, so they're just compared.
   shape = Outline.of(corners)
   if corners.size == 4 { return split_quad(shape, is_free(0, 2), is_free(1, 3)) }
 
-  // An edge with no length has a triangle with no area in any split, so that's no loss.
+  // Cutting off ears is quick, and is all that most polygons need.
   var rest = Remainder.of(corners.size)
-  rest.cut_ears(is_free, ([a, b, c]) => corners[a] == corners[b] or corners[b] == corners[c])
+  rest.cut_ears_at_repeats(corners, is_free)
   rest.cut_clean_ears(shape, is_free)
-  contact = shape.contact()
-  if contact != :crossing {
-    found: List<Triangle>? = if rest.is_empty() { rest.ears } else { best_split(shape, is_free) }
-    if take found is some(triangles) {
-      is_clean = contact == :apart or not shape.has_overlap(triangles)
-      return Split { triangles: from_first_edge(triangles), is_clean }
-    }
-  }
 
+  // An outline that crosses itself has no clean split, even if its ears have all been cut off.
+  contact = shape.contact()
+  if contact == :crossing { return forced_split(rest, is_free) }
+  if rest.is_empty() { return judged_split(take rest.ears, shape, contact) }
+
+  // Ears can get stuck where the outline touches itself or a diagonal isn't free. The search starts
+  // afresh and misses no split, but it's far slower.
+  triangles = best_split(shape, is_free) else return forced_split(rest, is_free)
+  judged_split(triangles, shape, contact)
+}
+
+// None of the triangles is turned over. So they can only overlap if the outline touches itself, as
+// it does when it goes round twice.
+fn judged_split(take triangles: List<Triangle>, shape: Outline, contact: Contact) -> Split {
+  is_clean = contact == :apart or not shape.has_overlap(triangles)
+  Split { triangles: from_first_edge(triangles), is_clean }
+}
+
+// The last resort, which cuts off whatever ears are left, however they look.
+fn forced_split(take rest: Remainder, is_free: fn(Int, Int) -> Bool) -> Split {
   rest.cut_ears(is_free, _ => true)
   if not rest.is_empty() { panic("of two diagonals that cross, one is free") }
   Split { triangles: from_first_edge(take rest.ears), is_clean: false }
@@ -127,6 +140,11 @@ fn Remainder.cut_ears(edit self, is_free: fn(Int, Int) -> Bool, will_do: fn(Tria
     waiting.push_back(@ear_at(a))
     waiting.push_back(@ear_at(c))
   }
+}
+
+// An edge with no length has a triangle with no area in any split, so cutting that off is no loss.
+fn Remainder.cut_ears_at_repeats(edit self, corners: [Point], is_free: fn(Int, Int) -> Bool) {
+  @cut_ears(is_free, ([a, b, c]) => corners[a] == corners[b] or corners[b] == corners[c])
 }
 
 // This leaves nothing if the outline never meets itself and every diagonal is free.
