@@ -2,7 +2,10 @@
 // read fails if it has changed since the run began, so all that's read is of one version.
 import io
 
-pub type Input = file(io.File, size: Size, at_start: io.Stat) | bytes(List<u8>)
+pub type Input = file(io.File, at_start: SizedStat) | bytes(List<u8>)
+
+// A Stat's own size may be any Int.
+pub type SizedStat = io.Stat where Size.of(it.size) is not none
 
 // Opens standard input if there's no path. Returns none if that has to be read in order.
 pub fn open_file(path: Path?) -> (io.File, io.Stat)? fails io.Error {
@@ -16,29 +19,19 @@ pub fn open_file(path: Path?) -> (io.File, io.Stat)? fails io.Error {
 // Reads standard input if there's no file.
 pub fn Input.of(take opened: (io.File, io.Stat)?) -> Input fails io.Error {
   (file, stat) = take opened else return :bytes(io.read_stdin())
-  if stat.kind == :file { :file(file, stat.size, stat) } else { :bytes(file.read_all()) }
+  if stat.kind == :file { :file(file, stat) } else { :bytes(file.read_all()) }
 }
 
 fn check_unchanged(file: io.File, at_start: io.Stat) fails io.Error {
   if file.stat() != at_start { fail file.error(:changed) }
 }
 
-pub fn Input.read_all(take self) -> List<u8> fails io.Error {
-  match take self {
-    :file(file, _, at_start) => {
-      bytes = file.read_all()
-      check_unchanged(file, at_start)
-      bytes
-    }
-    :bytes(bytes) => bytes
-  }
-}
-
-// For slow work on the whole input. It looks for a change last, so it also notices a save that had
+// Gives the whole input to `work`. It looks for a change last, so it also notices a save that had
 // paused before the run, and goes on during the work. That outranks the work's own failure.
-pub fn Input.with_all<R: Owned, E>(self, work: fn([u8]) -> R fails E) -> R fails E | io.Error {
-  match self {
-    :file(file, _, at_start) => {
+pub fn Input.with_all<R: Owned, E>(take self, work: fn(take List<u8>) -> R fails E) -> R
+    fails E | io.Error {
+  match take self {
+    :file(file, at_start) => {
       made = work(file.read_all()) catch e {
         check_unchanged(file, at_start)
         fail e
@@ -53,14 +46,14 @@ pub fn Input.with_all<R: Owned, E>(self, work: fn([u8]) -> R fails E) -> R fails
 
 pub fn Input.size(self) -> Size {
   match self {
-    :file(_, size, _) => size
+    :file(_, at_start) => at_start.size
     :bytes(bytes) => bytes.size
   }
 }
 
 fn Input.read_at(self, at: Size, edit into: [u8]) fails io.Error {
   match self {
-    :file(file, _, at_start) => {
+    :file(file, at_start) => {
       if file.read_at(at, edit into) < into.size { fail file.error(:changed) }
       check_unchanged(file, at_start)
     }

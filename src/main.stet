@@ -66,30 +66,26 @@ fn failure(cause: Cause, take message: Text) -> Failure { Failure { cause, messa
 
 // Opens standard input if there's no path. Fails if writing to `out` would destroy the input.
 fn open_input(path: Path?, out: Path?) -> Input {
-  {
-    opened = open_file(path)
-    if opened is some((_, source))
-        and stat_output(out) is some(target)
-        and source.is_same_file(target) {
-      fail failure(:cant_start, "the output would replace the input")
-    }
-
-    Input.of(opened)
-  } catch io.Error(e) {
-    fail failure(:cant_start, "{e}")
+  opened = open_file(path)
+  if opened is some((_, source))
+      and stat_output(out) is some(target)
+      and source.is_same_file(target) {
+    fail failure(:cant_start, "the output would replace the input")
   }
+
+  Input.of(opened)
 }
 
 fn stat_output(out: Path?) -> io.Stat? {
   io.stat(try out) catch e { fail failure(:cant_write, "{e}") }
 }
 
-fn read_all(take input: Input) -> List<u8> {
-  input.read_all() catch e { fail failure(:cant_start, "{e}") }
+fn read_input(path: Path?, out: Path?) -> List<u8> {
+  open_input(path, out).with_all(bytes => bytes)
 }
 
 fn read_peel(path: Path?, out: Path?) -> Peel {
-  file = read_all(open_input(path, out))
+  file = read_input(path, out)
   peel.decode(file) catch damage { fail failure(:refused, damage.message) }
 }
 
@@ -111,19 +107,15 @@ fn encode(path: Path?, out: Path, should_weld: Bool) {
   input = open_input(path, out)
   if input.size() > 16 << 20 { cores.use_huge_pages() }
   if should_weld { return encode_plainly(input, out, should_weld) }
-  prepared = Encoder.of(input) catch e { fail failure(:cant_start, "{e}") }
-  var encoder = take prepared else return encode_plainly(input, out, should_weld)
+  var encoder = Encoder.of(input) else return encode_plainly(input, out, should_weld)
   write_batches(out, edit encoder)
   report_size(encoder.face_count, encoder.size)
 }
 
 // This is much slower, but it says what's wrong with a mesh, and takes any kind and size of file.
-fn encode_plainly(input: Input, out: Path, should_weld: Bool) {
-  loaded = input.with_all(bytes => exported.load(bytes, should_weld)) catch e {
-    fail match e {
-      exported.Refusal(refusal) => failure(:refused, refusal.message)
-      io.Error(error) => failure(:cant_start, "{error}")
-    }
+fn encode_plainly(take input: Input, out: Path, should_weld: Bool) {
+  loaded = input.with_all(bytes => exported.load(bytes, should_weld)) catch exported.Refusal(e) {
+    fail failure(:refused, e.message)
   }
 
   made = loaded.triangles
@@ -153,7 +145,7 @@ fn report_size(faces: Size, file_size: Size) {
 }
 
 fn decode(path: Path?, out: Path?) {
-  file = read_all(open_input(path, out))
+  file = read_input(path, out)
   var decoder = Decoder.of(file) catch damage { fail failure(:refused, damage.message) }
   write_batches(out, edit decoder)
 }
@@ -198,7 +190,13 @@ fn main() -> u8 {
       :unfold(file, options) => unfold(file.path(), options)
     }
   } catch e {
-    return io.report(e.cause.exit_code, "peel: {system.unquoted_line(e.message)}")
+    // Each use of the output turns its own I/O error into a Failure, so any other is the input's.
+    Failure { cause, message } = match e {
+      Failure(known) => known
+      io.Error(error) => failure(:cant_start, "{error}")
+    }
+
+    return io.report(cause.exit_code, "peel: {system.unquoted_line(message)}")
   }
 
   0
