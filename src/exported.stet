@@ -11,12 +11,25 @@ pub data Refusal { message: Text }
 
 pub data Loaded { triangles: Triangles, collapsed_count: Size = 0 }
 
+// An OBJ may be parsed twice, because a backslash can be read in two ways. The fast encoder passes
+// over all that follows a slash, even the backslash in `f 1/1 2/2 3/3\`, and a file mustn't be
+// stored differently here. So lines are joined only if the file isn't a sound mesh of triangles
+// without that, or if it's to be welded, which the fast encoder never does.
 pub fn load(input: [u8], should_weld: Bool = false) -> Loaded fails Refusal {
-  if not should_weld and as_plain_triangles(input) is some(triangles) {
+  if not should_weld and as_unjoined_triangles(input) is some(triangles) {
     return Loaded { triangles }
   }
 
   if is_stl(input) { load_stl(input) } else { load_obj(input, should_weld) }
+}
+
+// Returns none unless it's a sound mesh with a triangle on each `f` line.
+fn as_unjoined_triangles(input: [u8]) -> Triangles? {
+  claim never panics
+
+  Model { points, corners, faces } = obj.parse(input, joins_lines: false) catch _ { return none }
+  if corners.size != 3 * faces.size or faces.size > max_faces { return none }
+  Triangles { surface: Surface.of(Mesh { points, corners }) catch _ { return none } }
 }
 
 fn is_stl(input: [u8]) -> Bool {
@@ -53,14 +66,4 @@ fn load_welded(model: Model) -> Loaded {
 
   after = welded(model)
   Loaded { triangles: Triangles.of(after), collapsed_count: model.faces.size - after.faces.size }
-}
-
-// A sound mesh with a triangle on each `f` line is taken as that, as the fast encoder takes it. So
-// in such a file, the backslash in `f 1/1 2/2 3/3\` is passed over like all that follows a slash.
-fn as_plain_triangles(input: [u8]) -> Triangles? {
-  claim never panics
-
-  Model { points, corners, faces } = obj.parse(input, joins_lines: false) catch _ { return none }
-  if corners.size != 3 * faces.size or faces.size > max_faces { return none }
-  Triangles { surface: Surface.of(Mesh { points, corners }) catch _ { return none } }
 }

@@ -7,7 +7,7 @@ import ./model { Model }
 pub table Problem | message: Str {
   bad_vertex      | "a vertex needs three finite numbers"
   bad_face        | "a face needs whole vertex numbers"
-  not_triangle    | "this face isn't a triangle"
+  too_few_corners | "this face isn't a triangle"
   no_such_vertex  | "this face names a vertex that isn't in the file"
   too_large       | "the mesh is too large to number with 32 bits"
 }
@@ -50,7 +50,7 @@ pub fn parse(input: [u8], joins_lines: Bool = true) -> Model fails BadLine {
           model.corners.push(vertex)
         }
 
-        if model.corners.size < start + 3 { fail Problem.not_triangle }
+        if model.corners.size < start + 3 { fail Problem.too_few_corners }
         model.end_face(start, line_number)
       }
     } catch problem {

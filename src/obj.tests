@@ -47,11 +47,11 @@ test "a bad line is named" {
     ("v 1 2 3 x", Problem.bad_vertex),
     ("v 1 2 nan", Problem.bad_vertex),
     ("v 1 2 1e999", Problem.bad_vertex),
-    ("f 1 2", Problem.not_triangle),
+    ("f 1 2", Problem.too_few_corners),
     ("v 1 2 3 \\", Problem.bad_vertex),
-    ("f 1 2 \\\n", Problem.not_triangle),
+    ("f 1 2 \\\n", Problem.too_few_corners),
     ("f 1 2 \\\n x", Problem.bad_face),
-    ("f", Problem.not_triangle),
+    ("f", Problem.too_few_corners),
     ("f 1 2 3 x", Problem.bad_face),
     ("f 1 2 3 4", Problem.no_such_vertex),
     ("f 1 2 3.0", Problem.bad_face),

@@ -89,6 +89,9 @@ pub simd fn scan(text: [u8], vertices_before: Size?, edit corners: List<u32>) ->
   found
 }
 
+// A face has over three corners, so the file is for the plain encoder.
+data Polygon {}
+
 fn read_any_line(line: [u8], vertices_before: Size?, edit found: Scan, edit corners: List<u32>) {
   require (vertices_before else 0) <= max_vertices
   claim if succeeds and old corners.size % 3 == 0 { corners.size % 3 == 0 }
@@ -101,7 +104,7 @@ fn read_any_line(line: [u8], vertices_before: Size?, edit found: Scan, edit corn
   for corner in 0..3 {
     invariant corners.size == old corners.size + corner
 
-    word = words.next() else fail obj.Problem.not_triangle
+    word = words.next() else fail obj.Problem.too_few_corners
     if vertices_before is none and word.starts_with("-") {
       found.is_missing_faces = true
       return corners.truncate(corners.size.round_down(3))
@@ -110,7 +113,7 @@ fn read_any_line(line: [u8], vertices_before: Size?, edit found: Scan, edit corn
     corners.push(obj.parse_corner(word, (vertices_before else 0) + found.vertices.count()))
   }
 
-  if words.next() is not none { fail obj.Problem.not_triangle }
+  if words.next() is not none { fail Polygon {} }
 }
 
 // Nearly all lines are in long runs of one of two forms. Each line's form is checked with a bit for
