@@ -159,6 +159,10 @@ const step_starting_with: [Step; 8] = [
 spec fn bit_count(steps: [Step]) -> Int { steps.sum(step => loops.width_of(step)) }
 
 // The codes of any steps that close up into F faces add up to 2F - 1 bits.
+//
+// Nothing calls this, as it's here for its claim. With the one on `unpack`, that's all that gives
+// the size of the steps that the plain decoder accepts. The claims on `encode` and `PackedSteps.of`
+// cover only steps that have passed `PackedSteps.of`, which the plain decoder never asks.
 pub fn takes_two_bits_a_face(steps: [Step]) -> ProofOnly<Bool> {
   require steps.size < max_faces
   claim result
