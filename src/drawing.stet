@@ -5,7 +5,7 @@
 import parallel
 import vectors { vec2 }
 import ./creases { Bend, Side }
-import ./flat { Edge, Spot, greater, hair, incircle, lesser }
+import ./flat { Circle, Edge, Spot, greater, hair, incircle, lesser }
 import ./output
 import ./pages { Placement }
 import ./pattern { Pattern, margin }
@@ -92,7 +92,7 @@ fn draw_page(pattern: Pattern, side: Side, page: Int, pieces: [Int]) -> Canvas {
 }
 
 // A stretch, with its face and any tab as they lie on the page.
-data PrintedStretch { index: u32, triangle: [Spot; 3], tab: List<Spot>? }
+data PrintedStretch { index: u32, triangle: [Spot; 3], circle: Circle, tab: List<Spot>? }
 
 fn draw_piece(pattern: Pattern, side: Side, piece: Int, edit canvas: Canvas) {
   faces = pattern.net.pieces[piece]
@@ -103,9 +103,10 @@ fn draw_piece(pattern: Pattern, side: Side, piece: Int, edit canvas: Canvas) {
   stretches.reserve(3 * faces.size)
   for face in faces {
     triangle = view.triangle(pattern.net.triangle(face))
+    circle = incircle(triangle)
     canvas.fill(triangle, face_paint)
     for index in pattern.stretches.around(face) {
-      stretches.push(PrintedStretch { index, triangle, tab: view.tab_on(pattern, index) })
+      stretches.push(PrintedStretch { index, triangle, circle, tab: view.tab_on(pattern, index) })
     }
   }
 
@@ -138,7 +139,7 @@ fn draw_stretch(pattern: Pattern, side: Side, printed: PrintedStretch, edit canv
       }
 
       if number is some(shown) {
-        label = edge_label(printed.triangle, side, stretch.span, shown)
+        label = edge_label(printed.triangle, printed.circle, side, stretch.span, shown)
         canvas.write_number(shown, label.start, label.across, ink)
       }
     }
@@ -175,8 +176,7 @@ data Lettering { start: Spot, across: Spot }
 
 // Stands a number on part of an edge, inside the wedge between that edge and the face's center,
 // where it can't touch another. The face has to have some area.
-fn edge_label(triangle: [Spot], side: Side, span: Span, number: Int) -> Lettering {
-  circle = incircle(triangle)
+fn edge_label(triangle: [Spot], circle: Circle, side: Side, span: Span, number: Int) -> Lettering {
   var from = triangle[span.edge % 3], to = triangle[(span.edge + 1) % 3]
   var share_before = span.from, share_after = 1.0 - span.to
 
@@ -220,10 +220,11 @@ fn count_illegible(pattern: Pattern, piece: Int) -> Int {
   var count = 0
   for face in pattern.net.pieces[piece] {
     triangle = pattern.net.triangle(face)
+    circle = incircle(triangle)
     for at in pattern.stretches.around(face) {
       :cut(number, _) = pattern.seams[at].join else continue
       is_legible = number is some(printed)
-        and edge_label(triangle, :outside, stretches[at].span, printed).across.length()
+        and edge_label(triangle, circle, :outside, stretches[at].span, printed).across.length()
           >= smallest_legible_font
       count += Int(stretches[at].needs_number() and not is_legible)
     }

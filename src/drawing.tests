@@ -45,7 +45,7 @@ test "a face's numbers are inside it, each beside its part of an edge, and clear
     (corner, edge) = (triangle[side], triangle[(side + 1) % 3] - triangle[side])
     for at in 1..ends.size {
       span = Span { edge: u32(side), from: ends[at - 1], to: ends[at] }
-      box = box_of(edge_label(triangle, printed_side, span, number), number)
+      box = box_of(edge_label(triangle, incircle(triangle), printed_side, span, number), number)
       expect shared_area(box, counterclockwise).is_near(area_of(box), 1e-9) and area_of(box) > 0.0
       expect box.all(spot => span.from < (spot - corner).dot(edge) / edge.dot(edge) < span.to)
       expect boxes.all(other => shared_area(box, other) < 1e-9)
