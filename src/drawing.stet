@@ -85,65 +85,50 @@ pub Drawing is output.Source {
 
 fn draw_page(pattern: Pattern, side: Side, page: Int, pieces: [Int]) -> Canvas {
   faces = pieces.sum(piece => pattern.net.pieces[piece].size)
-  var canvas = Canvas.new(usual_bytes_per_face * (faces + 10))
-  for piece in pieces { draw_piece(pattern, side, piece, edit canvas) }
+  var canvas = Canvas.new(usual_bytes_per_face * (faces + 10)), top = Canvas.layer()
+  for piece in pieces { draw_piece(pattern, side, piece, edit canvas, edit top) }
   draw_footer(pattern, side, page, edit canvas)
   canvas
 }
 
-// A stretch, with its face and any tab as they lie on the page.
-data PrintedStretch { index: u32, triangle: [Spot; 3], circle: Circle, tab: List<Spot>? }
-
-fn draw_piece(pattern: Pattern, side: Side, piece: Int, edit canvas: Canvas) {
+// Lines and numbers wait on `top` until all of the piece's color is down, so that it covers none.
+fn draw_piece(pattern: Pattern, side: Side, piece: Int, edit canvas: Canvas, edit top: Canvas) {
   faces = pattern.net.pieces[piece]
   view = View { placement: pattern.placements[piece], side, page_width: pattern.paper.width }
+  triangles = faces.map(face => view.triangle(pattern.net.triangle(face)))
+  for triangle in triangles { canvas.fill(triangle, face_paint) }
 
-  // All of the color goes down first, so that it covers no line.
-  var stretches = List<PrintedStretch>()
-  stretches.reserve(3 * faces.size)
-  for face in faces {
-    triangle = view.triangle(pattern.net.triangle(face))
-    circle = incircle(triangle)
-    canvas.fill(triangle, face_paint)
-    for index in pattern.stretches.around(face) {
-      stretches.push(PrintedStretch { index, triangle, circle, tab: view.tab_on(pattern, index) })
+  for index, face in faces {
+    (triangle, circle) = (triangles[index], incircle(triangles[index]))
+    for at in pattern.stretches.around(face) {
+      (stretch, seam) = (pattern.stretches.all[at], pattern.seams[at])
+      Edge { from, to } = stretch.span.on(triangle)
+      (line, bend) = ([from, to], seam.crease.bend.seen_from(side))
+      match seam.join {
+        // Both faces have the fold, and two sets of dashes would fill each other's gaps.
+        :fold => if at < stretch.mate { top.stroke(line, fold_pen(bend)) }
+        :cut(_, none) => top.stroke(line, cut_pen)
+        :cut(_, some(shape)) => {
+          tab = view.tab(trimmed_tab(pattern, at, shape))
+          canvas.fill(tab, tab_paint)
+          top.stroke(tab, cut_pen)
+          top.stroke(line, fold_pen(bend))
+        }
+      }
+
+      if seam.join is :cut(some(number), _) {
+        label = edge_label(triangle, circle, side, stretch.span, number)
+        top.write_number(number, label.start, label.across, ink)
+      }
     }
   }
 
-  for stretch in stretches {
-    if stretch.tab is some(tab) { canvas.fill(tab, tab_paint) }
-  }
-
-  for stretch in stretches { draw_stretch(pattern, side, stretch, edit canvas) }
+  canvas.cover_with(edit top)
 
   // A face with no stretches is a sliver, and a piece of nothing else isn't cut out.
   visible = faces.filter(face => pattern.stretches.around(face).count() > 0)
   roomiest = visible.max_by(face => incircle(pattern.net.triangle(face)).radius) else return
   draw_piece_number(piece + 1, view.triangle(pattern.net.triangle(roomiest)), edit canvas)
-}
-
-// Draws its lines and its number.
-fn draw_stretch(pattern: Pattern, side: Side, printed: PrintedStretch, edit canvas: Canvas) {
-  (stretch, seam) = (pattern.stretches.all[printed.index], pattern.seams[printed.index])
-  Edge { from, to } = stretch.span.on(printed.triangle)
-  (line, bend) = ([from, to], seam.crease.bend.seen_from(side))
-  match seam.join {
-    // Both faces have the fold, and two sets of dashes would fill each other's gaps.
-    :fold => if printed.index < stretch.mate { canvas.stroke(line, fold_pen(bend)) }
-    :cut(number, _) => {
-      if printed.tab is some(tab) {
-        canvas.stroke(tab, cut_pen)
-        canvas.stroke(line, fold_pen(bend))
-      } else {
-        canvas.stroke(line, cut_pen)
-      }
-
-      if number is some(shown) {
-        label = edge_label(printed.triangle, printed.circle, side, stretch.span, shown)
-        canvas.write_number(shown, label.start, label.across, ink)
-      }
-    }
-  }
 }
 
 // Takes a piece to where it's printed. From inside, its faces and tabs go clockwise.
@@ -159,9 +144,7 @@ fn View.triangle(self, spots: [Spot]) -> [Spot; 3] {
   [@spot(spots[0]), @spot(spots[1]), @spot(spots[2])]
 }
 
-fn View.tab_on(self, pattern: Pattern, stretch: u32) -> List<Spot>? {
-  :cut(_, some(shape)) = pattern.seams[stretch].join else return none
-  var tab = trimmed_tab(pattern, stretch, shape)
+fn View.tab(self, take tab: List<Spot>) -> List<Spot> {
   for edit spot in tab { spot = @spot(spot) }
   tab
 }

@@ -33,6 +33,14 @@ pub fn Canvas.new(expected_size: Size) -> Canvas {
   canvas
 }
 
+pub fn Canvas.layer() -> Canvas { Canvas { bytes: [] } }
+
+// Moves all that's drawn on a layer to the top of this canvas.
+pub fn Canvas.cover_with(edit self, edit layer: Canvas) {
+  @add(layer.bytes[..layer.end])
+  layer.end = 0
+}
+
 const points_per_millimeter = 72.0 / 25.4
 const scale: Text = points_per_millimeter.to_fixed(8)
 const page_setup: Text = "{scale} 0 0 {scale} 0 0 cm 1 J 1 j\n"

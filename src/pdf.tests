@@ -50,3 +50,19 @@ test "numbers that are too long for the quick writers are still written" {
     "1 0 0 1 10000000000000000000000 -3000000 Tm (123456789) Tj ET\n"
   )
 }
+
+test "a layer goes over all that's on the canvas, and is then empty" {
+  triangle: [Spot; 3] = [vec2(0, 0), vec2(9, 0), vec2(0, 9)]
+  (paint, pen) = (Paint.of([1, 1, 0]), Pen.of([0, 0, 0], 0.25, []))
+  var layered = Canvas.new(0), top = Canvas.layer(), in_order = Canvas.new(0)
+  for _ in 0..2 {
+    top.stroke(triangle, pen)
+    layered.fill(triangle, paint)
+    layered.cover_with(edit top)
+
+    in_order.fill(triangle, paint)
+    in_order.stroke(triangle, pen)
+  }
+
+  expect layered.bytes[..layered.end] == in_order.bytes[..in_order.end]
+}
