@@ -7,22 +7,11 @@ import ./helpers {
 }
 import ./mesh { Mesh, Point, next, previous }
 import ./pattern { Paper }
+import ./printed { box_of, expect_mirrored_inside, pages_of, solid_black, written }
 import ./samples
 import ./scale { Proportions }
 import ./surface { Surface }
 import ./tabs { tab_at }
-
-fn written(pattern: Pattern, side: Side = :outside) -> Text {
-  var drawing = Drawing.of(pattern, side), file = List<u8>()
-  while drawing.next_batch() is some(batch) { file.append(batch.flatten()) }
-  file.into_text() else panic("it's all ASCII")
-}
-
-fn box_of(label: Lettering, number: Int) -> List<Spot> {
-  across = label.across * (pdf.digit_width * F64("{number}".size))
-  up = label.across.perpendicular() * pdf.digit_height
-  [label.start, label.start + across, label.start + across + up, label.start + up]
-}
 
 type Length = Int where 1 <= it <= 100
 
@@ -45,7 +34,8 @@ test "a face's numbers are inside it, each beside its part of an edge, and clear
     (corner, edge) = (triangle[side], triangle[(side + 1) % 3] - triangle[side])
     for at in 1..ends.size {
       span = Span { edge: u32(side), from: ends[at - 1], to: ends[at] }
-      box = box_of(edge_label(triangle, incircle(triangle), printed_side, span, number), number)
+      label = edge_label(triangle, incircle(triangle), printed_side, span, number)
+      box = box_of(label.start, label.across, number)
       expect shared_area(box, counterclockwise).is_near(area_of(box), 1e-9) and area_of(box) > 0.0
       expect box.all(spot => span.from < (spot - corner).dot(edge) / edge.dot(edge) < span.to)
       expect boxes.all(other => shared_area(box, other) < 1e-9)
@@ -134,39 +124,6 @@ test "in a crowd of slivers, a seam has a number on both sides or on neither, an
   expect illegible_in(ridge_with_fan(999, 0.0), 50) == 0
 }
 
-// One of a page's commands. Its spots are those of its path, or the corners of its number's box.
-data Mark { style: Text, spots: List<Spot>, text: Text = "" }
-
-fn spots_in(numbers: Str) -> List<Spot> {
-  numbers.words().filter_map(word => word.to_float()).chunks(2).map(pair => vec2(pair[0], pair[1]))
-}
-
-fn mark_of(command: Str) -> Mark? {
-  if command.cut_text("BT /F 1 Tf ") is (style, some(rest)) {
-    (matrix, some(shown)) = rest.cut_text(" Tm (") else panic("a text has a place")
-    [across, up, start] = spots_in(matrix) else panic("a matrix has six numbers")
-    expect up == across.perpendicular()  // Otherwise it's mirror writing.
-    text = shown.trim_suffix(") Tj ET")
-    number = text.to_int() else return Mark { style, spots: [start], text }
-    return Mark { style, spots: box_of(Lettering { start, across }, number), text }
-  }
-
-  (style, path) = command.cut_text(if command.ends_with(" S") { " 0 d " } else { " rg " })
-  Mark { style, spots: spots_in(try path) }
-}
-
-// Returns the marks above the foot of each page, and those in it.
-fn pages_of(file: Str) -> List<(List<Mark>, List<Mark>)> {
-  file.split_text("endstream").list().filter(part => part.contains("stream")).map(page => {
-    marks = page.lines().filter_map(command => mark_of(command))
-    (marks.filter(mark => mark.spots[0].y > 17.9), marks.filter(mark => mark.spots[0].y <= 17.9))
-  })
-}
-
-const solid_black = "0 0 0 RG 0.25 w []"
-const brown_dash_dot = "0.6 0.25 0 RG 0.15 w [2 0.7 0.1 0.7]"
-const blue_dashes = "0.1 0.3 0.75 RG 0.15 w [1 1]"
-
 test "a pattern has a line to cut, and a mesh with a face that can be seen has a pattern" (
   seed: Int,
   size: Small,
@@ -176,40 +133,6 @@ test "a pattern has a line to cut, and a mesh with a face that can be seen has a
   for edit point in mesh.points { point = vec3(point.x, point.y * width, point.z * thickness) }
   made = pattern_of(mesh, :a4, 100) else return
   expect pages_of(written(made)).any(((marks, _)) => marks.any(mark => mark.style == solid_black))
-}
-
-fn expect_seen_from_behind(mark: Mark, front: Mark, page_width: F64) {
-  expect mark.text == front.text and mark.spots.size == front.spots.size
-  expect mark.style
-    == if front.style == brown_dash_dot {
-      blue_dashes
-    } else if front.style == blue_dashes {
-      brown_dash_dot
-    } else {
-      front.style
-    }
-
-  // A number starts at the other end of its box, whose corners add up several roundings.
-  rounding = if mark.text == "" { 0.0015 } else { 0.005 }
-  for index, spot in mark.spots {
-    other = front.spots[if mark.text == "" { index } else { [1, 0, 3, 2][index] }]
-    expect (spot - vec2(page_width - other.x, other.y)).length() < rounding
-  }
-}
-
-fn expect_mirrored_inside(made: Pattern) {
-  (inside, outside) = (pages_of(written(made, :inside)), pages_of(written(made, :outside)))
-  expect inside.size == outside.size == made.page_count
-  for page, (marks, foot) in inside {
-    (front_marks, front_foot) = outside[page]
-    expect marks.size == front_marks.size > 0
-    for index, mark in marks {
-      expect_seen_from_behind(mark, front_marks[index], made.paper.width)
-    }
-
-    expect foot.filter(mark => mark.text != "print inside") == front_foot
-    expect foot.size == front_foot.size + 1
-  }
 }
 
 test "with the print inside, a page is mirrored and its folds swapped, and its foot says so" (
