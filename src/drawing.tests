@@ -1,8 +1,8 @@
 import random
 import vectors { vec3 }
 import ./helpers {
-  area_of, cone, degenerate_mesh, mesh_of, pattern_of, peeled, random_sphere, ridge_with_fan,
-  shared_area,
+  area_of, cone, crumpled_mesh, degenerate_mesh, mesh_of, pattern_of, peeled, random_sphere,
+  ridge_with_fan, shared_area,
 }
 import ./mesh { Mesh }
 import ./pattern { Paper }
@@ -135,9 +135,9 @@ test "with the print inside, a page is mirrored and its folds swapped, and its f
   seed: Int,
   size: Small,
   paper: Paper,
-  is_odd: Bool,
+  is_degenerate: Bool,
 ) {
-  mesh = if is_odd { degenerate_mesh(seed, size) } else { mesh_of(random_sphere(seed, size)) }
+  mesh = crumpled_mesh(seed, size, is_degenerate)
   expect_mirrored_inside(pattern_of(mesh, paper, none) else return)
 }
 

@@ -2,13 +2,13 @@
 import math { tau }
 import random
 import vectors { Vec2, vec3 }
-import ./mesh { Mesh, Point }
+import ./mesh { Mesh, Point, next }
 import ./model { Model }
 import ./pattern { Paper, Pattern }
 import ./peel { Peel }
 import ./scale { Proportions }
 import ./seams { Seam }
-import ./slivers
+import ./slivers { Span }
 import ./stretches { Stretches }
 import ./strips { Net }
 import ./surface { Surface }
@@ -110,13 +110,31 @@ pub fn area_of(polygon: [Vec2<F64>]) -> F64 {
 
 pub fn peeled(mesh: Mesh) -> Peel { peel.decode(peel.encode(Surface.of(mesh))) }
 
+pub fn point_on(mesh: Mesh, span: Span, share: F64) -> Point {
+  (from, to) = (mesh.points[mesh.corners[span.edge]], mesh.points[mesh.corners[next(span.edge)]])
+  from.mix(to, span.at(share))
+}
+
+// The mesh's points are taken to be in millimeters.
+pub fn is_sliver_at(mesh: Mesh, face: Int) -> Bool {
+  corners = mesh.corners.chunk(face, 3).map(vertex => mesh.points[vertex])
+  slivers.is_sliver(corners[0], corners[1], corners[2])
+}
+
+// Gives each face a turn at being the first, which decides which edges are cut.
+pub fn cut_each_way(mesh: Mesh) -> List<Mesh> {
+  List.filled_by(mesh.face_count(), first => {
+    var cut = copy mesh
+    for corner in 0..3 { cut.corners.swap(corner, 3 * first + corner) }
+    cut
+  })
+}
+
 // Returns none if there's nothing to cut, and checks that the mesh then has only slivers.
 pub fn pattern_of(mesh: Mesh, paper: Paper, size: Int?) -> Pattern? {
   pattern.make(peeled(mesh), paper, size) catch :no_size | :too_thin {
-    points = (try Proportions.of(mesh)).at(size else 100)
-    for face in mesh.corners.chunks(3) {
-      expect slivers.is_sliver(points[face[0]], points[face[1]], points[face[2]])
-    }
+    scaled = Mesh { ..mesh, points: (try Proportions.of(mesh)).at(size else 100) }
+    for face in 0..mesh.face_count() { expect is_sliver_at(scaled, face) }
 
     none
   }
@@ -128,6 +146,14 @@ pub fn degenerate_mesh(seed: Int, extra_vertices: Int) -> Mesh {
   var mesh = mesh_of(random_sphere(seed, extra_vertices))
   for edit point in mesh.points { point = point.map(x => (x * 2.0).round() / 2.0) }
   mesh
+}
+
+pub fn crumpled_mesh(seed: Int, extra_vertices: Int, is_degenerate: Bool) -> Mesh {
+  if is_degenerate {
+    degenerate_mesh(seed, extra_vertices)
+  } else {
+    mesh_of(random_sphere(seed, extra_vertices))
+  }
 }
 
 // A tetrahedron of 50 mm. Along its first edge is a fan of slivers, which is `width` wide in all.

@@ -1,7 +1,5 @@
 import vectors { vec3 }
-import ./helpers {
-  degenerate_mesh, mesh_of, pattern_of, peeled, polygons_of, random_sphere, shared_area,
-}
+import ./helpers { crumpled_mesh, pattern_of, peeled, polygons_of, shared_area }
 import ./mesh { Mesh }
 import ./plain_pages { PlainPages }
 import ./samples
@@ -34,8 +32,13 @@ fn expect_printable(pattern: Pattern) {
   expect polygons_on_page.all(polygons => not polygons.is_empty())
 }
 
-test "nothing overlaps or leaves the page" (seed: Int, size: Small, paper: Paper, is_odd: Bool) {
-  mesh = if is_odd { degenerate_mesh(seed, size) } else { mesh_of(random_sphere(seed, size)) }
+test "nothing overlaps or leaves the page" (
+  seed: Int,
+  size: Small,
+  paper: Paper,
+  is_degenerate: Bool,
+) {
+  mesh = crumpled_mesh(seed, size, is_degenerate)
   expect_printable(pattern_of(mesh, paper, none) else return)
 }
 
@@ -80,7 +83,7 @@ test "each sample's pieces land where the plain version puts them" {
   expect_plain_placements(make(peeled(samples.make(shape, detail)), paper, none))
 }
 
-test "so do a crumpled mesh's" (seed: Int, size: Small, paper: Paper, is_odd: Bool) {
-  mesh = if is_odd { degenerate_mesh(seed, size) } else { mesh_of(random_sphere(seed, size)) }
+test "so do a crumpled mesh's" (seed: Int, size: Small, paper: Paper, is_degenerate: Bool) {
+  mesh = crumpled_mesh(seed, size, is_degenerate)
   expect_plain_placements(pattern_of(mesh, paper, none) else return)
 }

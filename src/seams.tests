@@ -1,8 +1,8 @@
 import vectors { vec2, vec3 }
 import ./creases { Bend, creases_of }
 import ./helpers {
-  area_of, degenerate_mesh, mesh_of, peeled, polygons_of, random_sphere, ridge_with_fan,
-  shared_area,
+  area_of, cut_each_way, degenerate_mesh, mesh_of, peeled, polygons_of, random_sphere,
+  ridge_with_fan, shared_area,
 }
 import ./mesh { Mesh }
 import ./samples
@@ -74,12 +74,7 @@ test "a tetrahedron has three folds and three tabs" {
 }
 
 test "each seam still has a tab if slivers are left on both of its sides" {
-  var mesh = ridge_with_fan(4, 0.04)
-
-  // The first face decides which edges are cut.
-  first = each(0..mesh.face_count())
-  for corner in 0..3 { mesh.corners.swap(corner, 3 * first + corner) }
-  seams = checked_seams(mesh, 1.0)
+  seams = checked_seams(each(cut_each_way(ridge_with_fan(4, 0.04))), 1.0)
   expect 2 * seams.count(seam => seam.join is :cut(_, some(_)))
     == seams.count(seam => seam.join is :cut(some(_), _))
 }

@@ -1,14 +1,10 @@
 import vectors { vec3 }
-import ./helpers { degenerate_mesh, mesh_of, ridge_with_fan }
+import ./helpers { degenerate_mesh, mesh_of, point_on, ridge_with_fan }
 import ./mesh { Mesh }
 
 fn bands_from(mesh: Mesh, edge: u32) -> List<Band> {
   surface = Surface.of(mesh)
   Slivers.of(Solid { surface, points: mesh.points }).follow(Span { edge }, _ => {})
-}
-
-fn point_on(mesh: Mesh, edge: u32, share: F64) -> Point {
-  mesh.points[mesh.corners[edge]].mix(mesh.points[mesh.corners[next(edge)]], share)
 }
 
 test "a face is a sliver if it's under 0.05 mm wide, however long it is" {
@@ -57,8 +53,8 @@ test "slivers with no width lead every point of an edge to the same place on ano
       expect band.start.from == covered and not slivers.has_edge(surface.twins[band.end.edge])
       covered = band.start.to
       for share in [0.0, 1.0] {
-        start = point_on(mesh, edge, band.start.at(share))
-        expect (point_on(mesh, band.end.edge, band.end.at(share)) - start).length() < 1e-9
+        start = point_on(mesh, Span { ..band.start, edge }, share)
+        expect (point_on(mesh, band.end, share) - start).length() < 1e-9
       }
     }
 

@@ -1,30 +1,27 @@
 import random
 import vectors { vec3 }
-import ./helpers { cone, degenerate_mesh, mesh_of, random_sphere, ridge_with_fan }
-import ./mesh { Mesh, Point, next }
-import ./surface { Surface }
-
-fn point_on(mesh: Mesh, span: Span, share: F64) -> Point {
-  (from, to) = (mesh.points[mesh.corners[span.edge]], mesh.points[mesh.corners[next(span.edge)]])
-  from.mix(to, span.at(share))
+import ./helpers {
+  cone, degenerate_mesh, is_sliver_at, mesh_of, point_on, random_sphere, ridge_with_fan,
 }
+import ./mesh { Mesh }
+import ./surface { Surface }
 
 fn length_of(mesh: Mesh, span: Span) -> F64 {
   (point_on(mesh, span, 1.0) - point_on(mesh, span, 0.0)).length()
 }
 
-fn is_on_sliver(mesh: Mesh, edge: u32) -> Bool {
-  corners = mesh.corners.chunk(edge / 3, 3).map(vertex => mesh.points[vertex])
-  slivers.is_sliver(corners[0], corners[1], corners[2])
-}
-
 // Checks that mates lie together in the mesh, and that they cover each wider face's edges once.
 fn checked_stretches(mesh: Mesh) -> List<Stretch> {
   surface = Surface.of(mesh)
-  Stretches { all, starts } = Stretches.of(Solid { surface, points: mesh.points })
+  found = Stretches.of(Solid { surface, points: mesh.points })
+  all = found.all
+  for face in 0..mesh.face_count() {
+    expect found.around(face).list()
+      == List.filled_by(all.size, at => u32(at)).filter(at => all[at].span.edge / 3 == face)
+  }
+
   for index, stretch in all {
     (span, mate) = (stretch.span, all[stretch.mate])
-    expect starts[span.edge / 3] <= index < starts[span.edge / 3 + 1]
     expect mate.mate == index and stretch.mate != index and stretch.gap < 0.05
     expect (point_on(mesh, span, 0.0) - point_on(mesh, mate.span, 1.0)).length()
       <= stretch.gap + 1e-9
@@ -36,7 +33,7 @@ fn checked_stretches(mesh: Mesh) -> List<Stretch> {
     for span in spans.sorted_by(span => span.from) + [Span { edge, from: 1.0 }] {
       left_out = length_of(mesh, Span { edge, from, to: span.from })
       expect from <= span.from or left_out < 1e-9
-      expect left_out < 0.05 or is_on_sliver(mesh, edge)
+      expect left_out < 0.05 or is_sliver_at(mesh, edge / 3)
       from = span.to
     }
   }
@@ -67,7 +64,7 @@ test "with no slivers, faces meet along their edges" (seed: Int, size: Small) {
 test "faces with no area have no stretches, however they adjoin" (seed: Int, size: Small) {
   mesh = degenerate_mesh(seed, size)
   for stretch in checked_stretches(mesh) {
-    expect not is_on_sliver(mesh, stretch.span.edge) and stretch.needs_number()
+    expect not is_sliver_at(mesh, stretch.span.edge / 3) and stretch.needs_number()
   }
 }
 
@@ -81,7 +78,7 @@ test "if their vertices are shaken, a long stretch is still between wider faces"
     point = point * 100.0 + vec3(rng.float(), rng.float(), rng.float()) * reach
   }
 
-  expect checked_stretches(mesh).all(stretch => not is_on_sliver(mesh, stretch.span.edge))
+  expect checked_stretches(mesh).all(stretch => not is_sliver_at(mesh, stretch.span.edge / 3))
 }
 
 test "mates lie together even if some slivers add up to a crowd" (seed: Int, size: Small) {

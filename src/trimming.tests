@@ -3,7 +3,8 @@ import math
 import random
 import vectors { vec3 }
 import ./helpers {
-  area_of, mesh_of, pattern_of, peeled, random_sphere, ridge_with_fan, shared_area, thin_hull,
+  area_of, cut_each_way, is_sliver_at, mesh_of, pattern_of, peeled, random_sphere, ridge_with_fan,
+  shared_area, thin_hull,
 }
 import ./mesh { Mesh, Point, next, previous }
 import ./printed { expect_mirrored_inside, pages_of, written }
@@ -127,18 +128,13 @@ fn depth_at(rim: [Spot], x: F64) -> F64 {
   rim[at].mix(rim[at - 1], (x - rim[at].x) / (rim[at - 1].x - rim[at].x)).y
 }
 
-fn is_sliver(model: Surface, face: Int) -> Bool {
-  corners = model.mesh.corners.chunk(face, 3).map(vertex => model.mesh.points[vertex])
-  slivers.is_sliver(corners[0], corners[1], corners[2])
-}
-
 // Each tab reaches as far as it was planned to, or as far as there's room, whichever is less.
 // Slivers have tests of their own.
 fn expect_tabs_just_fit(mesh: Mesh, size: Int) {
   made = pattern.make(peeled(mesh), :a3, size)
   model = finished_model(mesh, made)
   for face in 0..model.mesh.face_count() {
-    if is_sliver(model, face) { return }
+    if is_sliver_at(model.mesh, face) { return }
   }
 
   for tab in drawn_tabs(made) {
@@ -193,13 +189,8 @@ fn prism(outline: [Spot], height: F64) -> Mesh {
   mesh
 }
 
-// The first face decides which edges are cut.
-fn cut_each_way(mesh: Mesh) -> List<Mesh> {
-  List.filled_by(mesh.face_count(), first => {
-    var cut = copy mesh
-    for corner in 0..3 { cut.corners.swap(corner, 3 * first + corner) }
-    cut
-  })
+fn notched_prism() -> Mesh {
+  prism([vec2(50, 0), vec2(100, 0), vec2(100, 30), vec2(50, 1), vec2(0, 30), vec2(0, 0)], 9.0)
 }
 
 test "that's a ridge of over 80 degrees, and a tab goes round a notch" {
@@ -209,7 +200,7 @@ test "that's a ridge of over 80 degrees, and a tab goes round a notch" {
       [vec2(0, 0), vec2(2, 0), vec2(2.0 + 50.0 * bend.cos(), 50.0 * bend.sin()), vec2(-60, 50)],
       100.0,
     ),
-    prism([vec2(50, 0), vec2(100, 0), vec2(100, 30), vec2(50, 1), vec2(0, 30), vec2(0, 0)], 9.0),
+    notched_prism(),
   )
 
   for cut in cut_each_way(mesh) { expect_tabs_just_fit(cut, 100) }
@@ -324,7 +315,7 @@ fn expect_no_tab_beyond_rim(seed: Int) {
     // round.
     folded_back = DrawnTab { ..tab, rim: tab.rim.map(spot => vec2(spot.x, -spot.y)) }
     expect is_within_rim(model, tab)
-      or (is_sliver(model, tab.mate.edge / 3) and is_within_rim(model, folded_back))
+      or (is_sliver_at(model.mesh, tab.mate.edge / 3) and is_within_rim(model, folded_back))
   }
 }
 
@@ -337,15 +328,7 @@ test "nor does one get past a tiny stretch, a needle's tip or a rim that's aslan
 }
 
 test "trimmed tabs are the same with the print inside" {
-  notched: List<Spot> = [
-    vec2(50, 0),
-    vec2(100, 0),
-    vec2(100, 30),
-    vec2(50, 1),
-    vec2(0, 30),
-    vec2(0, 0),
-  ]
-  made = cut_each_way(prism(notched, 9.0)).map(cut => pattern.make(peeled(cut), :a4, 100))
+  made = cut_each_way(notched_prism()).map(cut => pattern.make(peeled(cut), :a4, 100))
   expect made.any(each => drawn_tabs(each).any(tab => tab.rim.size > 4))
   for each in made { expect_mirrored_inside(each) }
 }
