@@ -69,7 +69,7 @@ test "a convex shape has no valley, however flat it's pressed and however it's t
   expect bends.has(:mountain) and not bends.has(:valley)
 }
 
-test "nor has any hull that's thin enough to have slivers or crowds for sides" (seed: Int) {
+test "a hull that's thin enough to have slivers or crowds for sides has no valley" (seed: Int) {
   var rng = random.new(seed)
   for _ in 0..30 {
     (width, thickness) = (F64(0.0005).pow(rng.float()), 0.002 * F64(0.01).pow(rng.float()))

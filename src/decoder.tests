@@ -32,7 +32,7 @@ test "each sample gives the plain version's text" {
 
 type Places = Int where 0 <= it <= 15
 
-test "so does a random sphere, and damage behind a good checksum has the same name" (
+test "a random sphere gives the plain version's text, or its name for any damage" (
   seed: Int,
   size: u8,
   places: Places?,

@@ -70,7 +70,7 @@ test "a cube's pattern has each face, tab, number and fold once" {
 
 type Small = Int where 0 <= it <= 20
 
-test "faces with no area are drawn too" (seed: Int, size: Small) {
+test "faces with no area are drawn, and every coordinate is finite" (seed: Int, size: Small) {
   made = pattern_of(degenerate_mesh(seed, size), :a4, none) else return
   file = written(made)
   expect file.count("1 0.9 0.74 rg") == 4 + 2 * size
@@ -100,7 +100,7 @@ test "every number is printed twice, however thin the faces are" (seed: Int, siz
   _ = count_unnumbered(mesh, 100)
 }
 
-test "the same holds for a mesh that's squeezed, down to the smallest float" {
+test "every number is printed twice on a mesh that's squeezed, down to the smallest float" {
   share = F64(0.1).powi(each(0..=324))
   var mesh = degenerate_mesh(1, 12)
   for edit point in mesh.points { point = vec3(point.x * share, point.y * share, point.z) }
@@ -141,12 +141,12 @@ test "with the print inside, a page is mirrored and its folds swapped, and its f
   expect_mirrored_inside(pattern_of(mesh, paper, none) else return)
 }
 
-test "the same holds for slivers and crowds" {
+test "with the print inside, pages with slivers and crowds are mirrored" {
   mesh = each(ridge_with_fan(4, 0.04), ridge_with_fan(1000, 0.0), cone(200, 0.03))
   expect_mirrored_inside(pattern.make(peeled(mesh), :a4, 50))
 }
 
-test "and for more pages than are drawn at once" {
+test "with the print inside, pages are mirrored even if there are more than are drawn at once" {
   pear = pattern.make(peeled(samples.make(:pear, 3)), :letter, 400)
   expect pear.page_count > pages_at_once
   expect_mirrored_inside(pear)

@@ -31,7 +31,7 @@ test "each sample gives the plain encoder's file, however it's cut" {
 type Places = Int where 0 <= it <= 15
 type ChunkSize = Int where 10 <= it <= 600
 
-test "so does a random sphere, with any number of places, and a damaged one is declined" (
+test "a random sphere gives the plain encoder's file, or is declined if it's damaged" (
   seed: Int,
   size: u8,
   places: Places?,
@@ -94,7 +94,7 @@ test "an empty file, a bad line anywhere and a vertex that isn't there are decli
   expect plain_file(text) is none and fast_file(text, 100) is none
 }
 
-test "both pass over a backslash after a slash, if the triangles are sound without it" {
+test "both encoders pass over a backslash after a slash, if the triangles are sound without it" {
   text = "v 0 0 0\nv 1 0 0\nv 0 1 0\nv -1 1 0\nf 1/1 2/2 3/3\\\n4\nf 3/3 2/2 1/1\\\n4\n"
   expect plain_file(text)?.le32(5) == 2
   expect_same(text, 100)

@@ -144,7 +144,7 @@ test "a mesh that's saved again while it's read isn't mixed with the old one" wi
   with_tool(() => expect_one_version("encode", padded(1, size), padded(2, size + growth)))
 }
 
-test "nor is a .peel file" with scenarios {
+test "a .peel file that's saved again while it's read isn't mixed with the old one" with scenarios {
   with_tool(() => {
     files = ["pear --detail 8", "sphere --detail 9"].map(shape => {
       _ = run_command("encode - -o a.peel", input: run_command("sample {shape}").stdout)
@@ -213,14 +213,14 @@ test "no command takes a save that's under way for a version, whatever the input
   })
 }
 
-test "whatever fails, a saved file is the old one or the new one" with scenarios {
+test "whatever fails, encode leaves its old output or the new one" with scenarios {
   with_tool(() => {
     _ = run_command("encode - -o a.peel", input: run_command("sample cube").stdout)
     check_all_or_nothing("encode in.obj -o a.peel", reads: ["decode a.peel"])
   })
 }
 
-test "the same goes for a decoded file" with scenarios {
+test "whatever fails, decode leaves its old output or the new one" with scenarios {
   with_tool(() => {
     _ = run_command("encode - -o a.peel", input: run_command("sample cube").stdout)
     check_all_or_nothing("decode a.peel -o in.obj", reads: ["encode in.obj -o /dev/stdout"])

@@ -55,7 +55,7 @@ test "bounds are ruled out only if each corner in them makes a triangle that's t
   }
 }
 
-test "and they are, if they're clear of the line" {
+test "bounds are ruled out if they're clear of the line, on its wrong side" {
   outline = notched(1.0)
   expect outline.is_all_turned_over(2, outline.bounds([0, 1]), 5)
   expect not outline.is_all_turned_over(5, outline.bounds([0, 1]), 2)

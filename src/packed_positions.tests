@@ -39,7 +39,10 @@ test "decimals give the plain version's lines, or are refused as it refuses them
   }
 }
 
-test "so do floats" (numbers: List<(F64, F64, u64)>, block_size: u8) {
+test "floats give the plain version's lines, or are refused as it refuses them" (
+  numbers: List<(F64, F64, u64)>,
+  block_size: u8,
+) {
   var section: List<u8> = [as_floats]
   for (x, y, z) in numbers { section.put_le64s([x.bits(), y.bits(), z], bits => bits) }
   for count in [numbers.size, numbers.size + 1] {

@@ -42,7 +42,7 @@ test "nothing overlaps or leaves the page" (
   expect_printable(pattern_of(mesh, paper, none) else return)
 }
 
-test "the same holds for the samples, from tiny to as large as will fit" {
+test "no sample overlaps itself or leaves the page, from tiny to as large as will fit" {
   shape = each(samples.Shape.all)
   if shape == :torus { return }
   peel = peeled(samples.make(shape, 2))
@@ -83,7 +83,12 @@ test "each sample's pieces land where the plain version puts them" {
   expect_plain_placements(make(peeled(samples.make(shape, detail)), paper, none))
 }
 
-test "so do a crumpled mesh's" (seed: Int, size: Small, paper: Paper, is_degenerate: Bool) {
+test "a crumpled mesh's pieces land where the plain version puts them" (
+  seed: Int,
+  size: Small,
+  paper: Paper,
+  is_degenerate: Bool,
+) {
   mesh = crumpled_mesh(seed, size, is_degenerate)
   expect_plain_placements(pattern_of(mesh, paper, none) else return)
 }

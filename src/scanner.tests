@@ -74,7 +74,9 @@ fn any_line() -> Text {
   line + sim.one_of(["\n", "\n", "\r\n"])
 }
 
-test "so are generated lines, even with a byte changed" (line_count: u8) {
+test "generated lines are read as the plain parser reads them, even with a byte changed" (
+  line_count: u8,
+) {
   lines = List.filled_by(1 + line_count % 12, _ => any_line()).join("")
   text = "v 0 0 0\nv 1 0 0\nv 0 1 0\n{lines}{padding}"
   trace(text)

@@ -19,7 +19,7 @@ test "a quad takes its shorter diagonal, or on a tie the one from its first corn
     == clean(from_second)
 }
 
-test "but not if it's outside, leaves a triangle with no area or isn't free" {
+test "a quad avoids a diagonal that's outside, leaves a triangle with no area or isn't free" {
   expect freely(level([(-1, 0), (0, 1), (1, 0), (0, 6)])) == clean(from_second)
   expect freely(level([(-1, 0), (0, 0), (1, 0), (0, 6)])) == clean(from_second)
   expect Split.of(level([(0, -1), (2, 0), (0, 1), (-2, 0)]), (a, _) => a == 1) == clean(from_second)

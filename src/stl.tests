@@ -49,7 +49,7 @@ test "a file that's cut anywhere is refused" {
   }
 }
 
-test "so is one that's malformed" {
+test "a text file that's malformed is refused, with the line and what it needs there" {
   (from, to, line_number, wanted) = each(
     ("0.1", "nan", 6, "a finite number"),
     ("0.1", "-inf", 6, "a finite number"),
@@ -69,7 +69,7 @@ test "so is one that's malformed" {
   expect false
 }
 
-test "or a binary one that's too long, or has a coordinate that isn't finite" {
+test "a binary file is refused if it's too long, or has a coordinate that isn't finite" {
   expect parse(binary("solid") + [0]) fails :too_long
   expect parse(binary("", F32.from_bits(each(0x7f80_0000, 0xffc0_0000)))) fails :not_finite(0)
 }

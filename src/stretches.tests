@@ -68,7 +68,7 @@ test "faces with no area have no stretches, however they adjoin" (seed: Int, siz
   }
 }
 
-test "if their vertices are shaken, a long stretch is still between wider faces" (
+test "if faces with no area are shaken, a long stretch is still between wider faces" (
   seed: Int,
   size: Small,
 ) {

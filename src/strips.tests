@@ -59,7 +59,7 @@ test "a crumpled mesh unfolds" (seed: Int, size: Small) {
   _ = checked_net(mesh_of(random_sphere(seed, size)), 90.0)
 }
 
-test "so does one whose faces have no area, or whose edges have no length" (
+test "a mesh unfolds even if its faces have no area, or its edges no length" (
   seed: Int,
   size: Small,
 ) {
@@ -102,7 +102,7 @@ test "a new piece is started only for an overlap or the page's edge" (seed: Int,
   expect_needed_breaks(mesh_of(random_sphere(seed, size)), 90.0, page)
 }
 
-test "the same holds for the samples, even on endless paper" {
+test "a sample starts a new piece only where it has to, even on endless paper" {
   shape = each(samples.Shape.all)
   room: Spot = each(page, vec2(1e4, 1e4))
   if shape != :torus {

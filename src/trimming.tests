@@ -193,7 +193,7 @@ fn notched_prism() -> Mesh {
   prism([vec2(50, 0), vec2(100, 0), vec2(100, 30), vec2(50, 1), vec2(0, 30), vec2(0, 0)], 9.0)
 }
 
-test "that's a ridge of over 80 degrees, and a tab goes round a notch" {
+test "a tab stops at a ridge of just over 80 degrees but not just under, and goes round a notch" {
   bend = F64(each(79.9, 80.1)).to_radians()
   mesh = each(
     prism(
@@ -269,7 +269,7 @@ fn laid_flat(model: Surface, tab: DrawnTab) -> List<Point> {
   tab.rim.map(spot => start + along * (tab.mate.from * length + spot.x) + inward * spot.y)
 }
 
-test "a ridge that's rounded off by a crowd stops a tab too" {
+test "a ridge that's rounded off by a crowd stops a tab" {
   var outline: List<Spot> = [vec2(-60, 0), vec2(0, 0)]
   for step in 0..=4 {
     angle = math.pi / 8.0 * F64(step)
@@ -323,7 +323,7 @@ test "no tab shows beyond a flat shape's rim, even if that's made of slivers" (s
   expect_no_tab_beyond_rim(seed)
 }
 
-test "nor does one get past a tiny stretch, a needle's tip or a rim that's aslant" {
+test "no tab gets past a tiny stretch, a needle's tip or a rim that's aslant" {
   expect_no_tab_beyond_rim(each(369367187497, 25769869311, 12337, 2490370, -398223591))
 }
 

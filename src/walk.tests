@@ -36,17 +36,17 @@ test "a sphere gives the plain version's steps, and a damaged one is refused jus
   }
 }
 
-test "so does each sample" {
+test "each sample gives the plain version's steps" {
   expect_same(samples.make(each(samples.Shape.all), each(1, 2, 7)))
 }
 
-test "so does a mesh that fills several buckets, with gaps in its numbers" {
+test "a mesh that fills several buckets, with gaps in its numbers, gives the plain steps" {
   mesh = samples.make(:pear, 16)
   spread = mesh.corners.map(vertex => vertex * 7 % 20_011)
   expect_same(mesh_of(spread.chunks(3).map(face => [Int(face[0]), Int(face[1]), Int(face[2])])))
 }
 
-test "so does one whose numbers span several arenas, and skip one" {
+test "a mesh whose numbers span several arenas, and skip one, gives the plain steps" {
   mesh = samples.make(:pear, 3)
   spread = mesh.corners.map(vertex => vertex * 7 + [u32(0), 524_000, 1_600_000][vertex % 3])
   var parts = [Wedges.new(1_700_000)].repeat(2)
