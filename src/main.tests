@@ -446,38 +446,58 @@ fn padded(scale: Int, comment_size: Size) -> Text {
     + tetrahedron_faces
 }
 
-type Change = written_over | renamed_over
+const most_file_operations = 40
 
-// Changes the input just before one of the command's file operations, trying each of them.
-fn expect_one_version(command: Str, before: [u8], after: [u8]) {
-  outputs = [before, after].map(version => {
+// Runs the command on the first version, and calls `save` just before one of its file operations,
+// trying each from `first_operation` on. The command has to write what it would for one of the
+// versions, or else stop and leave its output alone. Returns whether it wrote.
+fn run_during_save(command: Str, versions: [List<u8>], first_operation: Int, save: fn()) -> Bool {
+  outputs = versions.map(version => {
     expect run_command("{command} - -o whole", input: version).exit_code == 0
     read_file_bytes("whole")
   })
 
-  write_file("in", before)
-  (change, operation) = (each(Change.all), each(1..=most_file_operations))
-  (ran, changed) = sim.pause_at_file_operation(
+  write_file("in", versions[0])
+  old_output = read_file_bytes("out")
+  operation = each(first_operation..=most_file_operations)
+  (ran, saved) = sim.pause_at_file_operation(
     operation,
     1m,
     () => run_command("{command} in -o out"),
-    _ => match change {
-      :written_over => write_file("in", after)
-      :renamed_over => scenarios.main_host()
-        .run_function(() => io.save("in", after) catch _ { panic("the disk works") })
-    },
+    _ => save(),
   )
 
-  if operation == most_file_operations { expect changed is none }
-  if change == :written_over and ran.exit_code != 0 {
-    expect ran == CommandResult { exit_code: 2, stderr: "peel: {io.error("in", :changed)}\n" }
-    expect read_file_bytes("out") is none
+  if operation == most_file_operations { expect saved is none }
+  if ran.exit_code == 0 {
+    expect outputs.has(read_file_bytes("out"))
   } else {
-    expect ran.exit_code == 0 and outputs.has(read_file_bytes("out"))
+    expect ran == CommandResult { exit_code: 2, stderr: "peel: {io.error("in", :changed)}\n" }
+    expect read_file_bytes("out") == old_output
   }
+
+  ran.exit_code == 0
 }
 
-const most_file_operations = 40
+type Change = written_over | renamed_over
+
+// The save is over at once. If it's by a rename, the old file is still whole, so the run goes on.
+fn expect_one_version(command: Str, before: [u8], after: [u8]) {
+  change = each(Change.all)
+  has_written = run_during_save(command, [before, after], 1, () => match change {
+    :written_over => write_file("in", after)
+    :renamed_over => scenarios.main_host()
+      .run_function(() => io.save("in", after) catch _ { panic("the disk works") })
+  })
+
+  expect has_written or change == :written_over
+}
+
+// The save stops at `partial`, and stays there until the command has ended. Before the first file
+// operation, that would look like any other file.
+fn expect_no_partial_version(command: Str, before: [u8], partial: [u8]) {
+  write_file("out", "as it was")
+  _ = run_during_save(command, [before], 2, () => write_file("in", partial))
+}
 
 test "a mesh that's saved again while it's read isn't mixed with the old one" with scenarios {
   set_time_limit(120s)
@@ -497,29 +517,6 @@ test "a .peel file that's saved again while it's read isn't mixed with the old o
     first = each(0, 1)
     expect_one_version("decode", files[first], files[1 - first])
   })
-}
-
-// A save stops at `partial` just before one of the command's file operations, and stays there until
-// the command has ended. Before the first, that would look like any other file.
-fn expect_no_partial_version(command: Str, before: [u8], partial: [u8]) {
-  expect run_command("{command} - -o whole", input: before).exit_code == 0
-  write_file("in", before)
-  write_file("out", "as it was")
-  operation = each(2..=most_file_operations)
-  (ran, changed) = sim.pause_at_file_operation(
-    operation,
-    1m,
-    () => run_command("{command} in -o out"),
-    _ => write_file("in", partial),
-  )
-
-  if operation == most_file_operations { expect changed is none }
-  if ran.exit_code == 0 {
-    expect read_file_bytes("out") == read_file_bytes("whole")
-  } else {
-    expect ran == CommandResult { exit_code: 2, stderr: "peel: {io.error("in", :changed)}\n" }
-    expect read_file("out") == "as it was"
-  }
 }
 
 test "encode --weld doesn't store a file that's half overwritten" with scenarios {
