@@ -43,7 +43,7 @@ def write_obj(name, points, faces):
 
 
 def check_box(side):
-    """However a box of squares is exported, it's stored as the triangles that the ticket asks for."""
+    """However a box of squares is exported, each square is stored as two triangles from its first corner."""
     number, quads = {}, []
     for axis in range(3):
         for level, turn in [(0, -1), (side, 1)]:
