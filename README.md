@@ -1,47 +1,61 @@
 # peel
 
-Packs a closed triangle mesh's connectivity into two bits a face, in the manner of Edgebreaker, and
-replays those bits to peel the model into paper strips that you can print, cut out and glue.
+peel turns a 3D model into a paper pattern that you can print, cut out, fold and glue. It peels the
+surface like an orange, lays the strips out on pages, and gives them fold lines, numbers and glue tabs.
+It also stores the model in a small .peel file, from which you can get the same triangles back.
 
-Build it with `stet build -o peel`, and then try:
+The model has to be one closed surface with no hole, handle or pinched point. So a pear will do, but a
+doughnut won't. Patterns are meant for up to a few thousand faces, while a stored model may have millions.
 
-    ./peel sample pear -o pear.obj          # or tetrahedron, cube, star, sphere or torus
-    ./peel encode pear.obj -o pear.peel     # refuses holes, handles and pinched points
-    ./peel decode pear.peel -o back.obj     # the same triangles, with the vertices renumbered
-    ./peel unfold pear.peel -o pear.pdf     # 18 pieces on 6 pages, for a model of 197 mm
+## From a mesh to a pattern
+These commands build the program, make a sample mesh, store it, and unfold it into a PDF:
+
+    stet build -o peel
+    ./peel sample pear -o pear.obj
+    ./peel encode pear.obj -o pear.peel
+    ./peel unfold pear.peel -o pear.pdf
+
+The last one says `18 pieces on 6 pages, for a model of 197 mm`. Print pear.pdf, and follow the steps
+under "Making the model". For a model of your own, give `encode` a Wavefront OBJ file, or a text or
+binary STL file, in place of pear.obj. The other samples are `tetrahedron`, `cube`, `star`, `sphere`
+and `torus`, which is refused for its handle.
+
+You can choose the model's size in millimeters and the paper, which is `a4` unless you say `a3` or
+`letter`. You can also hide the print inside the model, or get the mesh back as an OBJ file:
+
     ./peel unfold pear.peel -o small.pdf --size 150 --paper letter
-    ./peel unfold pear.peel -o blank.pdf --inside   # the print ends up hidden
+    ./peel unfold pear.peel -o blank.pdf --inside
+    ./peel decode pear.peel -o back.obj
+
+The decoded mesh has the same triangles in exactly the same places, though its vertices are renumbered.
+A file name of `-` reads standard input, as in this command, which stores a million faces:
+
     ./peel sample pear --detail 224 | ./peel encode - -o million.peel
-    ./peel encode part.stl -o part.peel     # text or binary
-    ./peel encode seams.obj --weld -o seams.peel
 
-`encode` reads Wavefront OBJ and STL files, and `decode` writes an OBJ of triangles. The .peel format
-is described at the top of src/peel.stet. It keeps positions exactly, in a section of their own. A
-million faces come to 251 KB of connectivity and 3 MB of positions.
-
-It exits with 1 if the input is refused, as when a model is too thin to cut out. It exits with 2 for a
-wrong command line, or a file that can't be read or is being saved, and with 3 if the output can't be
-written.
+The program exits with 1 if the input is refused, as when a model is too thin to cut out. It exits with
+2 for a wrong command line, or a file that can't be read or is being saved, and with 3 if the output
+can't be written.
 
 ## Taking a model as it's exported
-- **Polygons** are split into triangles on their own corners, even if they're concave or warped. If
+- **Polygons are split into triangles** on their own corners, even if they're concave or warped. If
   one can't be covered exactly, as when its outline crosses itself, it's split anyway, with a warning.
-- **An STL** is told by its contents, and is always welded. A facet's front goes by the order of its
-  corners, and its stored normal is ignored.
-- **`--weld`** makes one vertex of all those at exactly the same place, which closes an OBJ's texture
-  seams. Faces that collapse are dropped. **There's no tolerance:** 0 equals -0, but vertices that
+- **`encode --weld` makes one vertex of all those at exactly the same place,** which closes an OBJ's
+  texture seams. Faces that collapse are dropped. There's no tolerance: 0 equals -0, but vertices that
   differ in their last digit stay apart, and still leave a hole. If welding would get a refused file
   accepted, the message ends with `; try --weld`.
+- **An STL is always welded.** It's told by its contents, and not by its name. A facet's front goes by
+  the order of its corners, and its stored normal is ignored.
 
-NOTES.md has the exact rules.
+NOTES.md has the finer rules, for these and for patterns.
 
 ## Making the model
 1. Print at 100%, and check the 50 mm ruler at the foot of the page. The printed side is the outside,
    unless you gave `--inside`. If the mesh is inside out, `unfold` turns its faces to point outward, and
    says so.
 2. Cut along the black lines. Fold the brown dash-dot lines as mountains, and the blue dashed ones as
-   valleys. The pale lines aren't folded. Faces that lie flat together are taken to be a fin, so a
-   slit of no width is marked as a mountain too, though it has to be folded as a valley.
+   valleys. The pale lines aren't folded. Faces that lie flat together, to within 0.001 radians, are
+   taken to be a fin, whose edge is a mountain. So a slit of no width is marked as a mountain too, though
+   it has to be folded as a valley.
 3. Glue each edge to the one with the same number, starting from 1, with the gray tab behind. Read a
    number with its edge below it. If neither edge had room for a tab, tape them from behind. The
    orange numbers give the order of the pieces.
@@ -84,7 +98,7 @@ numbers and tabs, but each piece is mirrored, so don't mix the two sets of sheet
   comes through a pipe, or by a standard input that's partly read or open for writing.
 
 ## Speed
-These are from four cores, with six decimals in each coordinate. An irregular mesh also has its faces
+These times are from four cores, with six decimals in each coordinate. An irregular mesh also has its faces
 and vertices in no order. `slow/load.py FOLDER ./peel` measures them, and compares several builds.
 
 | | Even mesh | Irregular mesh | Memory |
@@ -103,16 +117,24 @@ on an outline of 100,000 corners usually takes under a second, whichever way it'
   aslant with its corners exactly in line. It can take longer if it touches itself, as when it's rounded
   more coarsely than its corners are spaced.
 
+## How a model is stored
+`encode` spirals over the surface, in the manner of Edgebreaker, and records how each face meets those
+before it. These *steps* take about two bits a face, and `unfold` replays them to lay out its strips.
+The vertices' positions are kept in a section of their own. A million faces come to 251 KB of steps and
+3 MB of positions. The top of src/peel.stet describes the format.
+
 There's a fast encoder and decoder (src/encoder.stet, src/decoder.stet), and a plain pair
 (src/peel.stet) that gives the same bytes. The plain pair says what's wrong with a refused file, reads
 the file for `unfold`, and takes over for polygons, STL and `--weld`, and for rare input, such as a
 mesh of over 33 million vertices.
 
 ## What's proved
+Most of what's proved is about storing a mesh. Nearly everything about the pattern is only tested.
+
 A *sphere* here is a mesh in one part, with no hole, handle or pinched point, whose faces all face the
 same way. That goes by how the faces are joined, so a sphere may still touch or pass through itself.
-The *steps* are the bits in a .peel file that say how the faces are joined. src/sphere.stet and
-src/loops.stet define the two, and the longer proofs are in src/proofs/.
+src/sphere.stet defines a sphere, src/loops.stet defines the steps, and the longer proofs are in
+src/proofs/.
 
 - **No input crashes the reading:** scanning an OBJ or STL file, welding it, checking its shape, or
   unpacking a .peel file. Nor can the fast encoder crash while it packs the mesh, or `decode` while it
@@ -136,7 +158,7 @@ src/loops.stet define the two, and the longer proofs are in src/proofs/.
   each edge bends, drawing its line, and so that `--inside` hides the print, are only tested.
 
 ## What's checked on every call
-- A .peel file's checksum.
+- A .peel file's checksum is checked whenever the file is read.
 - The fast encoder checks as it walks that each step keeps the decoder's rule. If one doesn't, or
   anything else is in doubt, it leaves the mesh to the plain encoder. So the proofs would hold if it
   took no mesh at all, and it's only tested that it takes every sound one of an ordinary size.
@@ -145,37 +167,21 @@ src/loops.stet define the two, and the longer proofs are in src/proofs/.
 - The plain encoder checks that its steps describe a sphere in 2F - 1 bits, and panics if they don't.
 
 ## What's only tested
-- **Reading an OBJ file rightly:** that each of its faces and vertices is scanned once, with the right
-  numbers, however the file is cut into chunks.
-- **Reading an STL file rightly,** telling it from an OBJ, and refusing one that's damaged.
-- **Splitting polygons,** including that it doesn't crash. A small flat polygon's split is compared
-  with every split that it has. Joining a mesh's triangles into polygons mustn't change whether it's
-  accepted. test/exports.py sends polygons of 10,000 corners through the built program, and a million
-  triangles as quads, with split seams and as both kinds of STL. test/outlines.py times outlines of
-  100,000 corners, turned in several ways.
-- **Dropping collapsed faces,** the notes and the warning, and when `--weld` is suggested.
-- **That the positions come back exactly,** each with its own vertex.
-- **Putting the parts of an output together** and writing them, including that this doesn't crash. So
-  it's only tested that `decode` accepts the whole file that `encode` wrote, and finds its steps there.
-- **That an input is never replaced by the output,** or mixed with a version that's saved during a run.
-  For each command and kind of input, a save is left half done at each file operation in turn.
-- **The plain pair's round trip,** and so that `unfold` gets the same faces as `decode`. It's tested on
-  random triangulations, against a plain Edgebreaker, and on every list of up to seven steps. On
-  generated meshes, sound and damaged, the fast pair has to write the plain pair's bytes and refuse
-  just what it refuses. Two meshes of a million faces go through the built program.
-- **That a damaged file fails its checksum,** and that each refusal names the right flaw.
-- **The pattern,** including that making it doesn't crash: that each face is there once with its true
-  lengths, that nothing overlaps or leaves the page, that the numbers match, and that each line is
-  drawn as the cut, mountain, valley or level line that the mesh calls for. test/glue.py reads the PDF,
-  folds and glues it, and compares the result with the mesh. It does that for inside-out meshes too. On
-  meshes with slivers, also where they adjoin, it checks that each stretch is one fold, or a seam whose
-  number is printed just there, once on each side. Where slivers add up to 0.05 mm, the tests check
-  that matching edges meet in the mesh and that each number is printed twice, but not the lines. Each
-  piece has to land where a plain search of the page puts it. Thin convex hulls have to have no valley,
-  and a pattern has to have a line to cut.
-- **That no tab crosses a sharp ridge,** and that none is trimmed more than it needs. Each tab in the PDF
-  is compared with a walk over the mesh, straight out from its seam. With slivers, it's only tested on a
-  few ridges, and that the tabs of flat convex shapes stay within 0.05 mm of their outline.
-- **That `--inside` hides the print.** Each page has to be the mirror image of the one without the flag,
-  with mountains and valleys swapped and its numbers still readable. test/glue.py also folds and glues
-  such patterns, and has to get the mesh with its print inside, and not its mirror image.
+- **OBJ and STL files are read rightly,** and a damaged STL is refused.
+- **A polygon is split as cleanly as it can be,** without a crash, and splitting never changes whether a
+  mesh is accepted. Collapsed faces are dropped, and the notes, warnings and hints are right.
+- **A stored mesh comes back whole.** `decode` accepts the file that `encode` wrote, and each vertex has
+  exactly its own position. The plain pair loses no face either, so `unfold` gets the same faces as
+  `decode`. Putting an output together and writing it doesn't crash.
+- **A damaged .peel file is refused,** and each refusal names the right flaw.
+- **An input is never replaced by the output,** or mixed with a version that's saved during a run.
+- **The pattern glues into the mesh,** even if that was inside out, and making it doesn't crash. Each face
+  is there once with its true lengths, and nothing overlaps or leaves the page. The numbers match, and
+  each line is the cut or fold that the mesh calls for. Where slivers add up to 0.05 mm, the numbers are
+  tested, but the lines only in that a convex shape has no valley.
+- **No tab crosses a sharp ridge,** and none is trimmed more than it needs. Beside slivers, that's tested
+  only on a few ridges and on flat convex shapes.
+- **`--inside` hides the print,** and the model is still the mesh, and not its mirror image.
+
+`stet prove` checks the proofs. `stet test --scripts` runs the tests, which are beside the code in src/,
+and the scripts in test/, which try the built program.
