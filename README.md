@@ -168,8 +168,9 @@ src/proofs/.
 
 ## What's only tested
 - **OBJ and STL files are read rightly,** and a damaged STL is refused.
-- **A polygon is split as cleanly as it can be,** without a crash, and splitting never changes whether a
-  mesh is accepted. Collapsed faces are dropped, and the notes, warnings and hints are right.
+- **A flat polygon's triangles cover just that polygon,** unless you're warned. Splitting doesn't crash,
+  and never changes whether a mesh is accepted.
+- **Collapsed faces are dropped,** and `encode`'s notes, warning and hint of `--weld` are right.
 - **A stored mesh comes back whole.** `decode` accepts the file that `encode` wrote, and each vertex has
   exactly its own position. The plain pair loses no face either, so `unfold` gets the same faces as
   `decode`. Putting an output together and writing it doesn't crash.
